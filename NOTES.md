@@ -1,0 +1,14 @@
+# Notes
+
+## Open questions about the spec
+- **Is a scheme that needs lookahead allowed?** SPEC.md refuses a scheme in which two inputs could produce the same text, and says nothing of one in which a replacement begins with another, such as LF to CR LF with CR left alone. Every scheme that can be reversed is accepted, including those.
+- **What is "an escape sequence" when schemes are stacked?** We take the strictest reading: all that one input byte becomes, after every layer. So a cut never splits a sequence of any layer.
+- **What should unescaping do with text that the scheme would never write?** It's refused, even where a format's own readers would accept it, as with `%41` for `A`.
+
+## Rules that must always hold
+1. Unescaping gives me back my original bytes, through any number of layers.
+2. A scheme in which two inputs could produce the same text is refused, and no reversible scheme is.
+3. The size that I'm told is exactly the size of the output.
+4. Shortened output fits my limit, never ends partway through an escape sequence, and leaves out no byte that would have fitted next.
+5. Every reserved byte is replaced as my rules say, and no other byte is touched.
+6. Text that the scheme couldn't have written is refused, and never decoded to something else.
