@@ -1,0 +1,59 @@
+import escaping { Collision, Rule, Scheme }
+import random
+import ./model
+import ./samples { Format, any_rules, any_text, rules_of, scheme_of }
+
+test "familiar formats, worked by hand" {
+  expect scheme_of(:csv).escape(`say "hi"`) == `say ""hi""`.bytes
+  expect scheme_of(:json).escape("a\\b\n\u{1}") == `a\\b\n\u0001`.bytes
+  expect scheme_of(:html).escape("<b>R&D</b>") == "&lt;b&gt;R&amp;D&lt;/b&gt;".bytes
+  expect scheme_of(:percent).escape("é 1%") == "%c3%a9%201%25".bytes
+  expect scheme_of(:shell).escape("it's") == `it'\''s`.bytes
+  expect scheme_of(:csv).escape("").is_empty()
+}
+
+test "with no rules, nothing changes" {
+  expect Scheme([]).escape(samples.all_bytes()) == samples.all_bytes()
+}
+
+test "escape_into keeps what the list already holds" {
+  var out = copy "name=".bytes
+  scheme_of(:percent).escape_into(edit out, "a b")
+  expect out == "name=a%20b".bytes
+}
+
+test "an ambiguous scheme is refused, with two inputs that show why" {
+  _ = Scheme([Rule('\n', `\n`)]) catch e {
+    expect e == :ambiguous(Collision { first: ['\n'], second: ['\\', 'n'] })
+    expect "{e}" == "`<0a>` and `\\n` would be escaped to the same text"
+    return
+  }
+
+  panic("the scheme was accepted")
+}
+
+test "a rule may be repeated, but not contradicted" {
+  expect Scheme([Rule('"', `""`), Rule('"', `""`)]).escape(`"`) == `""`.bytes
+  expect Scheme([Rule('"', `""`), Rule('"', `\"`)]) fails :conflicting_rules('"')
+  expect Scheme([Rule('"', `"`), Rule('"', `""`)]) fails :conflicting_rules('"')
+}
+
+fn expect_escapes_as_model(rules: [Rule], seed: u64) {
+  var rng = random.new(seed)
+  scheme = Scheme(rules)
+  for _ in 0..20 {
+    text = any_text(edit rng, rules, 200)
+    expected = model.escape(rules, text)
+    expect scheme.escape(text) == expected
+    expect scheme.escaped_size(text) == expected.size
+  }
+}
+
+test "each format is escaped and measured as the model says" (format: Format, seed: u64) {
+  expect_escapes_as_model(rules_of(format), seed)
+}
+
+test "so are generated schemes" (seed: u64) {
+  var rng = random.new(seed)
+  expect_escapes_as_model(any_rules(edit rng), seed)
+}

@@ -1,0 +1,86 @@
+// Rules and texts for the tests.
+
+import escaping { Rule, Scheme }
+import random { Rng }
+
+pub type Format = csv | json | html | percent | hex | shell | slip | crlf | lookahead | swap | long
+
+pub fn rules_of(format: Format) -> List<Rule> {
+  match format {
+    :csv => [Rule('"', `""`)]
+    :json => json_rules()
+    :html => [Rule('<', "&lt;"), Rule('>', "&gt;"), Rule('&', "&amp;"), Rule('"', "&quot;")]
+    :percent => hex_rules("%", byte => not byte.is_letter() and not byte.is_digit())
+    :hex => hex_rules(`\x`, byte => byte < ' ' or byte > '~' or byte == '\\')
+    :shell => [Rule('\'', `'\''`)]
+    :slip => [Rule(0xc0, [0xdb, 0xdc]), Rule(0xdb, [0xdb, 0xdd])]
+    :crlf => [Rule('\n', "\r\n")]
+    // Whether "abbb…" starts with a or with b depends on where the b's end.
+    :lookahead => [Rule('b', "ab"), Rule('c', "bb")]
+    :swap => [Rule('a', "b"), Rule('b', "a"), Rule(0, [0xff]), Rule(0xff, [0])]
+    :long => [
+      Rule('$', "$" + "-".repeat(15)),
+      Rule('a', "$" + "a".repeat(16)),
+      Rule('b', "$" + "b".repeat(300)),
+    ]
+  }
+}
+
+fn json_rules() -> List<Rule> {
+  short = [Rule('"', `\"`), Rule('\\', `\\`), Rule('\n', `\n`), Rule('\r', `\r`), Rule('\t', `\t`)]
+  short.list() + hex_rules(`\u00`, byte => byte < ' ' and not short.any(rule => rule.byte == byte))
+}
+
+fn hex_rules(prefix: Str, is_reserved: fn(u8) -> Bool) -> List<Rule> {
+  all_bytes().filter(is_reserved).map(byte => Rule(byte, "{prefix}{Int(byte).hex(2)}"))
+}
+
+pub fn all_bytes() -> List<u8> { List.filled_by(256, byte => u8(byte)) }
+
+pub fn scheme_of(format: Format) -> Scheme { Scheme(rules_of(format)) }
+
+// Returns reversible rules. They draw on few bytes, so that replacements share their beginnings and
+// contain each other's reserved bytes.
+pub fn any_rules(edit rng: Rng) -> List<Rule> {
+  loop {
+    var alphabet = all_bytes()
+    rng.shuffle(edit alphabet)
+    if rng.below(2) == 0 { alphabet.sort_by(byte => (byte & 0xcc) != 0) }
+    alphabet.truncate(2 + rng.below([3, 8, 40][rng.below(3)]))
+
+    longest = [2, 2, 3, 4, 6, 20][rng.below(6)]
+    shortest = [1, 2, longest][rng.below(3)]
+    lead_count = 1 + rng.below(2)
+    var rules = List<Rule>()
+    for byte in alphabet[..1 + rng.below(alphabet.size)] {
+      size = shortest + rng.below(longest - shortest + 1)
+      replacement = List.filled_by(
+        size,
+        at => alphabet[rng.below(if at == 0 { lead_count } else { alphabet.size })],
+      )
+      if not rules.any(rule => rule.replacement == replacement) {
+        rules.push(Rule(byte, replacement))
+      }
+    }
+
+    _ = Scheme(rules) catch _ { continue }
+    return rules
+  }
+}
+
+// Returns a text in which the bytes that the rules mention are anything from rare to all there is.
+pub fn any_text(edit rng: Rng, rules: [Rule], max_size: Size) -> List<u8> {
+  var mentioned = List<u8>()
+  for _ in 0..1 + rng.below(6) {
+    rule = rng.choice(rules) else break
+    mentioned.push(rule.byte)
+    if rng.below(3) == 0 { mentioned.extend(rule.replacement) }
+  }
+
+  rarity = [1, 2, 5, 20, 100][rng.below(5)]
+  is_binary = rng.below(3) == 0
+  List.filled_by(rng.below(max_size + 1), _ => {
+    if rng.below(rarity) == 0 and rng.choice(mentioned) is some(byte) { return byte }
+    if is_binary { u8(rng.below(256)) } else { u8('d' + rng.below(20)) }
+  })
+}
