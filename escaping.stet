@@ -1,11 +1,12 @@
 // # Bulk text escaping
-// Replaces reserved bytes with escape sequences, by rules that you define.
+// Replaces reserved bytes with escape sequences, by rules that you define, and turns them back.
 
 pub module
 
 import ./src/ambiguity
 import ./src/code { Code }
 import ./src/measure { Measure }
+import ./src/reader { Reader }
 import ./src/writer { Writer }
 
 // Reserves a byte, and says what's written in its place.
@@ -36,8 +37,15 @@ TooLarge is Shown {
   fn text(self) -> Text { "the escaped text would be over 2^48 bytes" }
 }
 
+// The scheme couldn't have written this text. It could have written the part before offset `at`.
+pub data Malformed { at: Size }
+
+Malformed is Shown {
+  fn text(self) -> Text { "the escaped text is malformed at byte {@at}" }
+}
+
 // A way of escaping that's known to be reversible. Build one once, and use it for many texts.
-pub type Scheme { writer: Writer, measure: Measure }
+pub type Scheme { writer: Writer, reader: Reader, measure: Measure }
 
 // A byte that has no rule is written as it is. If a replacement begins with an escape character,
 // that character usually needs a rule too.
@@ -53,7 +61,7 @@ pub fn Scheme.new(rules: [Rule]) -> Scheme fails SchemeError {
   }
 
   if ambiguity.find_collision(code) is some(pair) { fail :ambiguous(pair) }
-  Scheme { measure: Measure(code), writer: Writer(code) }
+  Scheme { measure: Measure(code), reader: Reader(code), writer: Writer(code) }
 }
 
 // Returns the exact size of `escape(text)`, without building it.
@@ -71,6 +79,24 @@ pub fn Scheme.escape(self, text: [u8]) -> List<u8> fails TooLarge {
 // Appends `escape(text)` to `out`, which is left as it was if the call fails.
 pub fn Scheme.escape_into(self, edit out: List<u8>, text: [u8]) fails TooLarge {
   @writer.append(edit out, text, @escaped_size(text))
+}
+
+// Returns the bytes that were escaped to give this text. It fails on anything that `escape` never
+// returns, such as a bare reserved byte, or a sequence that's unknown or cut short.
+pub fn Scheme.unescape(self, text: [u8]) -> List<u8> fails Malformed {
+  var out = List<u8>()
+  @unescape_into(edit out, text)
+  out
+}
+
+// Appends `unescape(text)` to `out`, which is left as it was if the call fails.
+pub fn Scheme.unescape_into(self, edit out: List<u8>, text: [u8]) fails Malformed {
+  start = out.size
+  if @reader.append(edit out, text) { return }
+
+  at = @measure.size_of(out[start..]) else panic("what was read is no larger than the text")
+  out.truncate(start)
+  fail Malformed { at }
 }
 
 // Shows bytes in a message, with any that aren't plain ASCII in hex.

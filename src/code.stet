@@ -7,3 +7,14 @@ pub data Code { spellings: List<List<u8>> } where spellings.size == 256
 pub fn Code.new() -> Code { Code { spellings: List.filled_by(256, byte => [u8(byte)]) } }
 
 pub fn Code.spelling(self, byte: u8) -> [u8] { @spellings[byte] }
+
+// A plain byte is written as itself and begins no other spelling, so a reader can just copy it.
+pub fn Code.plain_bytes(self) -> [Bool; 256] {
+  var is_plain = [false; 256]
+  for byte, spelling in @spellings { is_plain[byte] = spelling == [u8(byte)] }
+  for spelling in @spellings {
+    if spelling.size > 1 { is_plain[spelling[0]] = false }
+  }
+
+  is_plain
+}

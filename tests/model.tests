@@ -15,3 +15,21 @@ pub fn escape(rules: [Rule], text: [u8]) -> List<u8> {
 
   out
 }
+
+// Returns the input whose escaped form is the longest start of the text.
+pub fn unescape_start(rules: [Rule], text: [u8]) -> List<u8> {
+  // inputs[n] is the input that gives the first n bytes, if there is one.
+  var inputs = List<List<u8>?>.filled(text.size + 1, none)
+  inputs[0] = []
+  for at, next in text {
+    input = copy inputs[at] else continue
+    if not rules.any(rule => rule.byte == next) { inputs[at + 1] = input + [next] }
+    for rule in rules {
+      if text[at..].starts_with(rule.replacement) {
+        inputs[at + rule.replacement.size] = input + [rule.byte]
+      }
+    }
+  }
+
+  inputs.filter_map(input => input).last() else panic("the empty input is there")
+}

@@ -84,3 +84,21 @@ pub fn any_text(edit rng: Rng, rules: [Rule], max_size: Size) -> List<u8> {
     if is_binary { u8(rng.below(256)) } else { u8('d' + rng.below(20)) }
   })
 }
+
+// Changes, adds or drops a byte, or cuts the text short.
+pub fn damage(edit rng: Rng, edit text: List<u8>) {
+  byte = if rng.below(2) == 0 and rng.choice(text) is some(used) {
+    used
+  } else {
+    u8(rng.below(256))
+  }
+
+  if text.is_empty() { return text.push(byte) }
+  at = rng.below(text.size)
+  match rng.below(4) {
+    0 => text[at] = byte
+    1 => text.insert(at, byte)
+    2 => text.remove(at)
+    else => text.truncate(at)
+  }
+}

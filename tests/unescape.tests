@@ -1,0 +1,70 @@
+import escaping { Malformed, Rule, Scheme }
+import random
+import ./model
+import ./samples { Format, any_rules, any_text, rules_of, scheme_of }
+
+test "familiar formats, worked by hand" {
+  expect scheme_of(:csv).unescape(`say ""hi""`) == `say "hi"`.bytes
+  expect scheme_of(:json).unescape(`a\\n\n\u0001`) == "a\\n\n\u{1}".bytes
+  expect scheme_of(:html).unescape("&amp;lt;&gt;") == "&lt;>".bytes
+  expect scheme_of(:percent).unescape("%c3%a9%201%25") == "é 1%".bytes
+  expect scheme_of(:csv).unescape("").is_empty()
+}
+
+test "a spelling that begins with another is told apart by what follows" {
+  expect scheme_of(:crlf).unescape("a\r\r\nb\r") == "a\r\nb\r".bytes
+  expect scheme_of(:lookahead).unescape("a" + "b".repeat(100)) == ("a" + "c".repeat(50)).bytes
+  expect scheme_of(:lookahead).unescape("a" + "b".repeat(101)) == ("b" + "c".repeat(50)).bytes
+}
+
+test "text that the scheme never writes is refused, with its place" {
+  json = scheme_of(:json)
+  expect json.unescape(`ab"`) fails Malformed { at: 2 }
+  expect json.unescape(`\n\q`) fails Malformed { at: 2 }
+  expect json.unescape(`abc\u00`) fails Malformed { at: 3 }
+  expect json.unescape(`\`) fails Malformed { at: 0 }
+  expect scheme_of(:percent).unescape("%20%41") fails Malformed { at: 3 }
+  expect scheme_of(:crlf).unescape("a\r\n\n") fails Malformed { at: 3 }
+  expect scheme_of(:lookahead).unescape("abbc") fails Malformed { at: 3 }
+}
+
+test "unescape_into keeps what the list already holds, and adds nothing if it fails" {
+  var out = copy "name=".bytes
+  scheme_of(:percent).unescape_into(edit out, "a%20b")
+  expect scheme_of(:percent).unescape_into(edit out, "c%2") fails Malformed { at: 1 }
+  scheme_of(:lookahead).unescape_into(edit out, "abb")
+  expect out == "name=a bac".bytes
+}
+
+test "every byte comes back, in every format" {
+  scheme = scheme_of(each(Format.all))
+  expect scheme.unescape(scheme.escape(samples.all_bytes())) == samples.all_bytes()
+}
+
+fn expect_unescapes_as_model(rules: [Rule], seed: u64) {
+  var rng = random.new(seed)
+  scheme = Scheme(rules)
+  for _ in 0..10 {
+    original = any_text(edit rng, rules, 200)
+    var text = model.escape(rules, original)
+    expect scheme.unescape(text) == original
+
+    samples.damage(edit rng, edit text)
+    start = model.unescape_start(rules, text)
+    well_formed = model.escape(rules, start).size
+    if well_formed == text.size {
+      expect scheme.unescape(text) == start
+    } else {
+      expect scheme.unescape(text) fails Malformed { at } and at == well_formed
+    }
+  }
+}
+
+test "each format's text is read as the model says, whole or damaged" (format: Format, seed: u64) {
+  expect_unescapes_as_model(rules_of(format), seed)
+}
+
+test "so is the text of generated schemes" (seed: u64) {
+  var rng = random.new(seed)
+  expect_unescapes_as_model(any_rules(edit rng), seed)
+}
