@@ -5,9 +5,7 @@ pub module
 
 import ./src/ambiguity
 import ./src/code { Code }
-import ./src/measure { Measure }
-import ./src/reader { Reader }
-import ./src/writer { Writer }
+import ./src/passes { Passes }
 
 // Reserves a byte, and says what's written in its place.
 pub data Rule { byte: u8, replacement: List<u8> }
@@ -45,7 +43,7 @@ Malformed is Shown {
 }
 
 // A way of escaping that's known to be reversible. Build one once, and use it for many texts.
-pub type Scheme { writer: Writer, reader: Reader, measure: Measure }
+pub type Scheme { passes: Passes }
 
 // A byte that has no rule is written as it is. If a replacement begins with an escape character,
 // that character usually needs a rule too.
@@ -61,12 +59,16 @@ pub fn Scheme.new(rules: [Rule]) -> Scheme fails SchemeError {
   }
 
   if ambiguity.find_collision(code) is some(pair) { fail :ambiguous(pair) }
-  Scheme { measure: Measure(code), reader: Reader(code), writer: Writer(code) }
+  Scheme { passes: Passes(code) }
 }
+
+// Returns the scheme that escapes with this one, and then escapes the result with `outer`. For a
+// CSV field inside a JSON string, that's `csv.then(json)`. Either may be a stack already.
+pub fn Scheme.then(self, outer: Scheme) -> Scheme { Scheme { passes: @passes.then(outer.passes) } }
 
 // Returns the exact size of `escape(text)`, without building it.
 pub fn Scheme.escaped_size(self, text: [u8]) -> Size fails TooLarge {
-  @measure.size_of(text) else fail TooLarge {}
+  @passes.measure.size_of(text) else fail TooLarge {}
 }
 
 // Returns the text with each reserved byte replaced.
@@ -78,7 +80,7 @@ pub fn Scheme.escape(self, text: [u8]) -> List<u8> fails TooLarge {
 
 // Appends `escape(text)` to `out`, which is left as it was if the call fails.
 pub fn Scheme.escape_into(self, edit out: List<u8>, text: [u8]) fails TooLarge {
-  @writer.append(edit out, text, @escaped_size(text))
+  @passes.write(edit out, text, @escaped_size(text))
 }
 
 // Returns the bytes that were escaped to give this text. It fails on anything that `escape` never
@@ -92,9 +94,9 @@ pub fn Scheme.unescape(self, text: [u8]) -> List<u8> fails Malformed {
 // Appends `unescape(text)` to `out`, which is left as it was if the call fails.
 pub fn Scheme.unescape_into(self, edit out: List<u8>, text: [u8]) fails Malformed {
   start = out.size
-  if @reader.append(edit out, text) { return }
+  if @passes.read(edit out, text) { return }
 
-  at = @measure.size_of(out[start..]) else panic("what was read is no larger than the text")
+  at = @passes.measure.size_of(out[start..]) else panic("what was read is no larger than the text")
   out.truncate(start)
   fail Malformed { at }
 }

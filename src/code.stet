@@ -18,3 +18,15 @@ pub fn Code.plain_bytes(self) -> [Bool; 256] {
 
   is_plain
 }
+
+// Returns the code that does this one's work and then `outer`'s, or none if it would have a
+// spelling of over `max_size` bytes.
+pub fn Code.then(self, outer: Code, max_size: Size) -> Code? {
+  var both = Code()
+  for byte, spelling in @spellings {
+    if spelling.sum(part => outer.spelling(part).size) > max_size { return none }
+    both.spellings[byte] = spelling.flat_map(part => outer.spellings[part])
+  }
+
+  both
+}

@@ -12,9 +12,13 @@ type CappedSize = Int where 0 <= it <= too_large
 // How many bytes of output each byte becomes.
 pub type Measure { sizes: [CappedSize; 256] }
 
-pub fn Measure.new(code: Code) -> Measure {
+// Returns the measure of leaving text as it is.
+pub fn Measure.new() -> Measure { Measure { sizes: [1; 256] } }
+
+// Returns the measure of writing text in `code` first, and then doing what this one measures.
+pub fn Measure.after(self, code: Code) -> Measure {
   var sizes: [CappedSize; 256] = [0; 256]
-  for byte, spelling in code.spellings { sizes[byte] = min(spelling.size, too_large) }
+  for byte, spelling in code.spellings { sizes[byte] = @size_of(spelling) else too_large }
   Measure { sizes }
 }
 

@@ -33,3 +33,10 @@ pub fn unescape_start(rules: [Rule], text: [u8]) -> List<u8> {
 
   inputs.filter_map(input => input).last() else panic("the empty input is there")
 }
+
+// Escapes the text with each layer's rules in turn, innermost first.
+pub fn escape_layers(layers: [List<Rule>], text: [u8]) -> List<u8> {
+  var out = copy text
+  for rules in layers { out = escape(rules, out) }
+  out
+}

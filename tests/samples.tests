@@ -102,3 +102,28 @@ pub fn damage(edit rng: Rng, edit text: List<u8>) {
     else => text.truncate(at)
   }
 }
+
+// Returns the rules of up to four layers, which are a mix of formats and generated ones.
+pub fn any_layers(edit rng: Rng) -> List<List<Rule>> {
+  List.filled_by(1 + rng.below(4), _ => {
+    if rng.below(3) == 0 { return any_rules(edit rng) }
+    format = Format.all[rng.below(Format.all.size)]
+
+    // Stacked on itself, :long would give megabytes for each byte.
+    rules_of(if format == :long { :json } else { format })
+  })
+}
+
+pub fn stack_of(layers: [List<Rule>]) -> Scheme {
+  var stack = Scheme(layers[0])
+  for rules in layers[1..] { stack = stack.then(Scheme(rules)) }
+  stack
+}
+
+// Returns the format stacked on itself.
+pub fn nested(format: Format, depth: Size) -> Scheme {
+  layer = scheme_of(format)
+  var stack = copy layer
+  for _ in 1..depth { stack = stack.then(layer) }
+  stack
+}
