@@ -83,6 +83,25 @@ pub fn Scheme.escape_into(self, edit out: List<u8>, text: [u8]) fails TooLarge {
   @passes.write(edit out, text, @escaped_size(text))
 }
 
+// Escaped text that was kept within a limit. It stands for the first `input_size` bytes of the
+// input.
+pub data Shortened { bytes: List<u8>, input_size: Size }
+
+// Escapes as much of the text as fits in `limit` bytes. Each input byte's output is kept whole or
+// left out, so the result never ends inside a sequence of any layer, and it can be unescaped.
+pub fn Scheme.escape_up_to(self, text: [u8], limit: Size) -> Shortened {
+  fit = @passes.measure.fit(text, limit)
+  var bytes = List<u8>()
+  @passes.write(edit bytes, text[..fit.input_size], fit.output_size)
+  Shortened { bytes, input_size: fit.input_size }
+}
+
+// Returns how many of the text's bytes `escape_up_to` would keep, without escaping them. Use it to
+// move the cut back, such as to the start of a UTF-8 character.
+pub fn Scheme.fitting_size(self, text: [u8], limit: Size) -> Size {
+  @passes.measure.fit(text, limit).input_size
+}
+
 // Returns the bytes that were escaped to give this text. It fails on anything that `escape` never
 // returns, such as a bare reserved byte, or a sequence that's unknown or cut short.
 pub fn Scheme.unescape(self, text: [u8]) -> List<u8> fails Malformed {

@@ -24,11 +24,21 @@ pub fn Measure.after(self, code: Code) -> Measure {
 
 // Returns none if the output would be more than a List can hold.
 pub fn Measure.size_of(self, text: [u8]) -> Size? {
+  fit = @fit(text, max_size)
+  if fit.input_size == text.size { fit.output_size } else { none }
+}
+
+// The size of a start of the text, before and after it's escaped.
+pub data Fit { input_size: Size, output_size: Size }
+
+// Finds the longest start of the text whose output is within the limit, and can be held in a List.
+pub fn Measure.fit(self, text: [u8], limit: Size) -> Fit {
+  room = min(limit, max_size)
   var total = 0
-  for byte in text {
+  for at, byte in text {
+    if total + @sizes[byte] > room { return Fit { input_size: at, output_size: total } }
     total += @sizes[byte]
-    if total > max_size { return none }
   }
 
-  total
+  Fit { input_size: text.size, output_size: total }
 }
