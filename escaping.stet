@@ -64,7 +64,9 @@ pub fn Scheme.new(rules: [Rule]) -> Scheme fails SchemeError {
 
 // Returns the scheme that escapes with this one, and then escapes the result with `outer`. For a
 // CSV field inside a JSON string, that's `csv.then(json)`. Either may be a stack already.
-pub fn Scheme.then(self, outer: Scheme) -> Scheme { Scheme { passes: @passes.then(outer.passes) } }
+pub fn Scheme.then(take self, outer: Scheme) -> Scheme {
+  Scheme { passes: @passes.then(outer.passes) }
+}
 
 // Returns the exact size of `escape(text)`, without building it.
 pub fn Scheme.escaped_size(self, text: [u8]) -> Size fails TooLarge {

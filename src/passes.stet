@@ -19,16 +19,20 @@ pub fn Passes.new(take code: Code) -> Passes {
   Passes { measure: Measure().after(code), list: [Pass(code)] }
 }
 
-pub fn Passes.then(self, outer: Passes) -> Passes {
+pub fn Passes.then(take self, outer: Passes) -> Passes {
   var measure = outer.measure
   for pass in reverse @list { measure = measure.after(pass.writer.code) }
 
-  last = @list.size - 1
-  if @list[last].writer.code.then(outer.list[0].writer.code, slot_size) is some(code) {
-    return Passes { list: @list[..last] + [Pass(code)] + outer.list[1..], measure }
+  var list = take @list
+  last = list.size - 1
+  if list[last].writer.code.then(outer.list[0].writer.code, slot_size) is some(code) {
+    list[last] = Pass(code)
+    list.extend(outer.list[1..])
+  } else {
+    list.extend(outer.list)
   }
 
-  Passes { list: @list + outer.list, measure }
+  Passes { list, measure }
 }
 
 // Appends the escaped text, which the caller has found to be `size` bytes.
