@@ -1,0 +1,23 @@
+test "any sizes are added up exactly, across spans" (
+  large: List<(u8, u16)>,
+  pattern: List<u8>,
+  limit: u32,
+) {
+  var sizes: [CappedSize; 256] = [1; 256]
+  for (byte, growth) in large { sizes[byte] = 1 + Int(growth) }
+  measure = measure_of(sizes)
+
+  cycle = pattern + large.map(((byte, _)) => byte) + [0]
+  text = List.filled_by(2 * span_size + 50, at => cycle[at % cycle.size])
+  expect measure.size_of(text) == text.sum(byte => Int(sizes[byte]))
+
+  fit = measure.fit(text, limit)
+  expect fit.output_size == text[..fit.input_size].sum(byte => Int(sizes[byte]))
+  expect fit.output_size <= limit
+  if text.get(fit.input_size) is some(next) { expect fit.output_size + sizes[next] > limit }
+}
+
+test "the vector sums hold the most that a span can grow by" {
+  size = each(256, 257)
+  expect measure_of([size; 256]).size_of(List.filled(3 * span_size, u8(7))) == 3 * span_size * size
+}

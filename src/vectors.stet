@@ -1,0 +1,99 @@
+// Looks up 32 bytes at once, in tables that are built from a caller's rules.
+//
+// A shuffle can only index 16 entries, so each table here is indexed by one half of a byte.
+
+import arrays
+import masks
+
+pub const row_size = 32
+pub type Row = [u8; row_size]
+
+pub inline fn load(text: [u8], at: Size) -> Row {
+  require at + row_size <= text.size
+
+  var row = [u8(0); row_size]
+  for k in 0..row_size { row[k] = text[at + k] }
+  row
+}
+
+// Returns a bit for each lane that isn't 0.
+pub inline fn nonzero_bits(row: Row) -> u32 { ~masks.bitmask_x32(k => row[k] == 0) }
+
+// A set of bytes, which has a byte if the entries for its two halves share a bit.
+//
+// High halves that go with the same low halves use the same bit. Real formats need fewer than the
+// eight that there are. If a set needs more, it gains members, so its users have to allow for that.
+pub type Filter { low: [u8; 16], high: [u8; 16] }
+
+// Returns a filter that has at least the wanted bytes.
+pub fn Filter.new(is_wanted: fn(u8) -> Bool) -> Filter {
+  var filter = Filter { low: [0; 16], high: [0; 16] }, patterns = List<u16>()
+  for high in 0..16 {
+    var pattern: u16 = 0
+    for low in 0..16 { pattern |= u16(is_wanted(u8(16 * high + low))) << low }
+    if pattern == 0 { continue }
+
+    patterns.push_unique(pattern)
+    bit = u8(1) << min(patterns.find(pattern) else panic("it was just added"), 7)
+    filter.high[high] = bit
+    for low in 0..16 {
+      if (pattern >> low) & 1 == 1 { filter.low[low] |= bit }
+    }
+  }
+
+  filter
+}
+
+pub fn Filter.has(self, byte: u8) -> Bool { @low[byte & 15] & @high[byte >> 4] != 0 }
+
+// Returns a row that's 0 in just those lanes whose byte the filter doesn't have.
+pub inline fn Filter.test(self, row: Row) -> Row {
+  low = @low
+  high = @high
+  var found = [u8(0); row_size]
+  for k in 0..row_size { found[k] = low[Int(row[k] & 15)] & high[Int(row[k] >> 4)] }
+  found
+}
+
+// Returns a bit for each lane whose byte the filter has.
+pub inline fn Filter.bits(self, row: Row) -> u32 { nonzero_bits(@test(row)) }
+
+// A function of a byte that's a sum of one entry for each of its halves. That can't be every
+// function, but real formats' rules mostly fit: a few bytes can be given any values, and a
+// constant, a hex digit or the byte itself fits for all of them.
+pub type SumTable { low: [u8; 16], high: [u8; 16] }
+
+// Fits the table to as many of the wanted values as it easily can. Check each with `get`.
+pub fn SumTable.new(wanted: fn(u8) -> u8?) -> SumTable {
+  var entries = List<(Int, Int, u8)>()
+  for byte in 0..256 {
+    if wanted(u8(byte)) is some(value) { entries.push((byte & 15, byte >> 4, value)) }
+  }
+
+  // Each round settles one more entry of the table. It goes on from a settled one if it can, since
+  // that leaves no choice to get wrong.
+  var low: [u8?; 16] = [none; 16], high: [u8?; 16] = [none; 16]
+  for _ in 0..32 {
+    (l, h, value) = entries.first_where(((l, h, _)) => (low[l] is none) != (high[h] is none))
+      else entries.first_where(((l, _, _)) => low[l] is none)
+      else break
+
+    if low[l] is some(part) { high[h] = value -% part } else { low[l] = value -% (high[h] else 0) }
+  }
+
+  SumTable {
+    low: arrays.map(low, entry => entry else 0),
+    high: arrays.map(high, entry => entry else 0),
+  }
+}
+
+pub fn SumTable.get(self, byte: u8) -> u8 { @low[byte & 15] +% @high[byte >> 4] }
+
+// Does `get` in each lane.
+pub inline fn SumTable.look_up(self, row: Row) -> Row {
+  low = @low
+  high = @high
+  var values = [u8(0); row_size]
+  for k in 0..row_size { values[k] = low[Int(row[k] & 15)] +% high[Int(row[k] >> 4)] }
+  values
+}
