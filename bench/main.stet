@@ -63,7 +63,7 @@ fn plain_escape(tables: [List<List<u8>>], text: [u8]) -> List<u8> {
 // Returns the best speed of several rounds. `work` returns a size, so that it can't be left out.
 fn speed<E>(texts: [List<u8>], plain_size: Size, work: fn([u8]) -> Size fails E) -> Text fails E {
   var best = 1h, total = 0
-  for _ in 0..5 {
+  for _ in 0..if plain_size > 1 << 24 { 3 } else { 40 } {
     start = Clock.monotonic()
     for text in texts { total += work(text) }
     best = min(best, Clock.monotonic() - start)

@@ -8,6 +8,8 @@ pub fn Code.new() -> Code { Code { spellings: List.filled_by(256, byte => [u8(by
 
 pub fn Code.spelling(self, byte: u8) -> [u8] { @spellings[byte] }
 
+pub fn Code.is_reserved(self, byte: u8) -> Bool { @spelling(byte) != [byte] }
+
 // A plain byte is written as itself and begins no other spelling, so a reader can just copy it.
 pub fn Code.plain_bytes(self) -> [Bool; 256] {
   var is_plain = [false; 256]

@@ -97,3 +97,19 @@ pub inline fn SumTable.look_up(self, row: Row) -> Row {
   for k in 0..row_size { values[k] = low[Int(row[k] & 15)] +% high[Int(row[k] >> 4)] }
   values
 }
+
+pub inline fn store<n>(edit out: [u8], to: Size, bytes: [u8; n]) {
+  require to + n <= out.size
+
+  for k in 0..n { out[to + k] = bytes[k] }
+}
+
+// What one shuffle works on, and also its pattern, which lists the lanes to take.
+pub type Lanes = [u8; 16]
+
+pub inline fn shuffle(source: Lanes, pattern: Lanes) -> Lanes {
+  var order = [u8(0); 16], shuffled = [u8(0); 16]
+  for k in 0..16 { order[k] = pattern[k] }
+  for k in 0..16 { shuffled[k] = source[Int(order[k] & 15)] }
+  shuffled
+}

@@ -57,3 +57,26 @@ test "so are generated schemes" (seed: u64) {
   var rng = random.new(seed)
   expect_escapes_as_model(any_rules(edit rng), seed)
 }
+
+test "every arrangement of eight reserved bytes is expanded, at each place in a row" {
+  rules = rules_of(:json)
+  scheme = Scheme(rules)
+  for key in 0..256 {
+    text = List.filled_by(96, at => if (key >> (at % 8)) & 1 == 1 {
+      "\"\n\\".bytes[at % 3]
+    } else {
+      u8('0' + at % 40)
+    })
+
+    expect scheme.escape(text) == model.escape(rules, text)
+  }
+}
+
+test "so is every arrangement of four sizes" {
+  rules = [Rule('a', "b"), Rule('b', "a"), Rule('c', "%1"), Rule('d', "%22"), Rule('%', "%345")]
+  scheme = Scheme(rules)
+  for key in 0..256 {
+    text = List.filled_by(96, at => ["acd%", "xcd%"][at / 8 % 2].bytes[(key >> (2 * (at % 4))) & 3])
+    expect scheme.escape(text) == model.escape(rules, text)
+  }
+}
