@@ -65,26 +65,38 @@ pub type SumTable { low: [u8; 16], high: [u8; 16] }
 
 // Fits the table to as many of the wanted values as it easily can. Check each with `get`.
 pub fn SumTable.new(wanted: fn(u8) -> u8?) -> SumTable {
-  var entries = List<(Int, Int, u8)>()
+  var sums = List<(u8, u8, u8)>()
   for byte in 0..256 {
-    if wanted(u8(byte)) is some(value) { entries.push((byte & 15, byte >> 4, value)) }
+    if wanted(u8(byte)) is some(value) { sums.push((u8(byte & 15), u8(byte >> 4), value)) }
   }
 
-  // Each round settles one more entry of the table. It goes on from a settled one if it can, since
-  // that leaves no choice to get wrong.
-  var low: [u8?; 16] = [none; 16], high: [u8?; 16] = [none; 16]
-  for _ in 0..32 {
-    (l, h, value) = entries.first_where(((l, h, _)) => (low[l] is none) != (high[h] is none))
-      else entries.first_where(((l, _, _)) => low[l] is none)
+  (low, high) = split_sums(sums)
+  SumTable {
+    low: arrays.filled_by(k => low[k] else 0),
+    high: arrays.filled_by(k => high[k] else 0),
+  }
+}
+
+// For each `(left, right, sum)`, tries to make `lefts[left] +% rights[right]` the sum. It succeeds
+// for all of them if that's possible. An entry is none if no sum uses it.
+pub fn split_sums(sums: [(u8, u8, u8)]) -> ([u8?; 256], [u8?; 256]) {
+  var lefts: [u8?; 256] = [none; 256], rights: [u8?; 256] = [none; 256]
+
+  // Each round settles one more entry. It goes on from a settled one if it can, since that leaves
+  // no choice to get wrong.
+  for _ in 0..512 {
+    (left, right, sum) = sums.first_where(((l, r, _)) => (lefts[l] is none) != (rights[r] is none))
+      else sums.first_where(((l, _, _)) => lefts[l] is none)
       else break
 
-    if low[l] is some(part) { high[h] = value -% part } else { low[l] = value -% (high[h] else 0) }
+    if lefts[left] is some(part) {
+      rights[right] = sum -% part
+    } else {
+      lefts[left] = if rights[right] is some(part) { sum -% part } else { 0 }
+    }
   }
 
-  SumTable {
-    low: arrays.map(low, entry => entry else 0),
-    high: arrays.map(high, entry => entry else 0),
-  }
+  (lefts, rights)
 }
 
 pub fn SumTable.get(self, byte: u8) -> u8 { @low[byte & 15] +% @high[byte >> 4] }

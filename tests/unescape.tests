@@ -68,3 +68,20 @@ test "so is the text of generated schemes" (seed: u64) {
   var rng = random.new(seed)
   expect_unescapes_as_model(any_rules(edit rng), seed)
 }
+
+test "a sequence is read, and a broken one refused, wherever it lies in a row" {
+  set_time_limit(120s)
+  rules = rules_of(each(Format.csv, :json, :percent, :hex, :html, :long))
+  scheme = Scheme(rules)
+  for rule in [rules[0], rules[rules.size - 1]] {
+    for offset in 0..70 {
+      before = "x".repeat(offset).bytes.list()
+      after = "y".repeat(70).bytes.list()
+      text = before + rule.replacement + rule.replacement + after
+      expect scheme.unescape(text) == before + [rule.byte, rule.byte] + after
+
+      broken = before + rule.replacement[..rule.replacement.size - 1] + after
+      expect scheme.unescape(broken) fails Malformed { at } and at == offset
+    }
+  }
+}
