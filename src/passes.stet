@@ -8,61 +8,85 @@ import ./measure { Measure }
 import ./reader { Reader }
 import ./writer { Writer, slot_size }
 
-type Pass { writer: Writer, reader: Reader }
-
-fn Pass.new(take code: Code) -> Pass { Pass { reader: Reader(code), writer: Writer(code) } }
-
-// The passes are in the order that they escape in, and the measure is of them all.
-pub type Passes { list: List<Pass>, pub readonly measure: Measure } where list.size > 0
+// Each list is in the order of escaping, and the measure is of the whole stack.
+pub type Passes {
+  writers: List<Writer>,
+  readers: List<Reader>,
+  // A shared pass has sequences of mixed sizes, which shuffles can't close. So if a text is thick
+  // with them, it's several times quicker to read it a layer at a time.
+  layer_readers: List<Reader>,
+  pub readonly measure: Measure,
+} where writers.size > 0, readers.size == writers.size, layer_readers.size >= readers.size
 
 pub fn Passes.new(take code: Code) -> Passes {
-  Passes { measure: Measure().after(code), list: [Pass(code)] }
+  reader = Reader(code)
+  Passes {
+    measure: Measure().after(code),
+    writers: [Writer(code)],
+    readers: [reader],
+    layer_readers: [reader],
+  }
 }
 
 pub fn Passes.then(take self, outer: Passes) -> Passes {
   var measure = outer.measure
-  for pass in reverse @list { measure = measure.after(pass.writer.code) }
+  for writer in reverse @writers { measure = measure.after(writer.code) }
 
-  var list = take @list
-  last = list.size - 1
-  if list[last].writer.code.then(outer.list[0].writer.code, slot_size) is some(code) {
-    list[last] = Pass(code)
-    list.extend(outer.list[1..])
-  } else {
-    list.extend(outer.list)
+  var writers = take @writers, readers = take @readers, layer_readers = take @layer_readers
+  var joined = 0
+  last = writers.size - 1
+  if writers[last].code.then(outer.writers[0].code, slot_size) is some(code) {
+    readers[last] = Reader(code)
+    writers[last] = Writer(code)
+    joined = 1
   }
 
-  Passes { list, measure }
+  writers.extend(outer.writers[joined..])
+  readers.extend(outer.readers[joined..])
+  layer_readers.extend(outer.layer_readers)
+  Passes { writers, readers, layer_readers, measure }
 }
 
 // Appends the escaped text, which the caller has found to be `size` bytes.
 pub fn Passes.write(self, edit out: List<u8>, text: [u8], size: Size) {
-  if @list.size == 1 { return @list[0].writer.append(edit out, text, size) }
+  last = @writers.size - 1
+  if last == 0 { return @writers[0].append(edit out, text, size) }
 
   // No pass shortens the text, so `size` is enough for each of them.
   var current = List<u8>(), next = List<u8>()
-  @list[0].writer.append(edit current, text, size)
-  for pass in @list[1..@list.size - 1] {
+  @writers[0].append(edit current, text, size)
+  for writer in @writers[1..last] {
     next.clear()
-    pass.writer.append(edit next, current, size)
+    writer.append(edit next, current, size)
     swap(edit current, edit next)
   }
 
-  @list[@list.size - 1].writer.append(edit out, current, size)
+  @writers[last].append(edit out, current, size)
 }
 
 // Appends what a well-formed start of the text stands for, and returns whether that was all of it.
-// If one pass stops early, the rest still read what it got, since they may stop earlier still.
 pub fn Passes.read(self, edit out: List<u8>, text: [u8]) -> Bool {
-  if @list.size == 1 { return @list[0].reader.append(edit out, text) }
+  if @layer_readers.size > @readers.size and @readers[@readers.size - 1].looks_dense(text) {
+    return read_with(@layer_readers, edit out, text)
+  }
+
+  read_with(@readers, edit out, text)
+}
+
+// If one reader stops early, the rest still read what it got, since they may stop earlier still.
+fn read_with(readers: [Reader], edit out: List<u8>, text: [u8]) -> Bool {
+  require readers.size > 0
+
+  last = readers.size - 1
+  if last == 0 { return readers[0].append(edit out, text) }
 
   var current = List<u8>(), next = List<u8>()
-  var is_whole = @list[@list.size - 1].reader.append(edit current, text)
-  for pass in reverse @list[1..@list.size - 1] {
+  var is_whole = readers[last].append(edit current, text)
+  for reader in reverse readers[1..last] {
     next.clear()
-    if not pass.reader.append(edit next, current) { is_whole = false }
+    if not reader.append(edit next, current) { is_whole = false }
     swap(edit current, edit next)
   }
 
-  @list[0].reader.append(edit out, current) and is_whole
+  readers[0].append(edit out, current) and is_whole
 }

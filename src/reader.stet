@@ -64,6 +64,11 @@ pub fn Reader.append(self, edit out: List<u8>, text: [u8]) -> Bool {
   @append_by_search(edit out, text)
 }
 
+// Guesses from its start whether a long text has many sequences. This only affects speed.
+pub fn Reader.looks_dense(self, text: [u8]) -> Bool {
+  text.size >= 1024 and text[..256].count(byte => not @is_plain[byte]) > 24
+}
+
 // Takes the longest spelling each time, until the text ends or none matches.
 fn Reader.read_greedily(self, text: [u8], edit out: [u8]) -> Progress {
   var done = match @contractor.width {

@@ -16,6 +16,14 @@ test "a fault in an inner layer is reported at its place in the outer text" {
   expect scheme_of(:long).then(scheme_of(:percent)).unescape("%20%24x %") fails Malformed { at: 3 }
 }
 
+test "a long text that's thick with sequences is read as a short one is" {
+  stack = scheme_of(:csv).then(scheme_of(:json))
+  count = each(10, 1000)
+  text = `a\"\"\n`.repeat(count)
+  expect stack.unescape(text) == "a\"\n".repeat(count).bytes
+  expect stack.unescape(text + `\"b"`) fails Malformed { at } and at == text.size
+}
+
 test "long replacements can be stacked" {
   layers = [rules_of(:long), rules_of(:json), rules_of(:long), rules_of(:percent)]
   stack = stack_of(layers)
@@ -56,7 +64,7 @@ test "a stack does what its layers do in turn, however it's put together" (seed:
   outer = any_layers(edit rng).first_items(2).list()
   stack = stack_of(inner).then(stack_of(outer))
   for _ in 0..5 {
-    original = any_text(edit rng, (inner + outer).flatten(), 100)
+    original = any_text(edit rng, (inner + outer).flatten(), [100, 1500][rng.below(2)])
     var text = model.escape_layers(inner + outer, original)
     expect stack.escape(original) == text
     expect stack.escaped_size(original) == text.size
