@@ -48,8 +48,31 @@ pub type Scheme { passes: Passes }
 // A byte that has no rule is written as it is. If a replacement begins with an escape character,
 // that character usually needs a rule too.
 pub fn Scheme.new(rules: [Rule]) -> Scheme fails SchemeError {
+  // If the rules are accepted, no two inputs come out as the same text.
+  claim if succeeds {
+    every a: List<u8>, b: List<u8> {
+      if escaped_by(rules, a) == escaped_by(rules, b) { a == b }
+    }
+  }
+
+  code = code_of(rules)
+  if ambiguity.find_collision(code) is some(pair) { fail :ambiguous(pair) }
+  prove every text: List<u8> { code.written(text) == escaped_by(rules, text) } by {
+    code_follows_rules(code, rules, text)
+  }
+
+  Scheme { passes: Passes(code) }
+}
+
+fn code_of(rules: [Rule]) -> Code fails SchemeError {
+  claim if succeeds {
+    every byte: u8 { result.spellings[byte] == replacement_by(rules, byte) }
+  }
+
   var code = Code(), has_rule = [false; 256]
-  for rule in rules {
+  for at, rule in rules {
+    invariant every byte: u8 { code.spellings[byte] == replacement_by(rules[..at], byte) }
+
     if has_rule[rule.byte] and code.spelling(rule.byte) != rule.replacement {
       fail :conflicting_rules(rule.byte)
     }
@@ -58,8 +81,7 @@ pub fn Scheme.new(rules: [Rule]) -> Scheme fails SchemeError {
     has_rule[rule.byte] = true
   }
 
-  if ambiguity.find_collision(code) is some(pair) { fail :ambiguous(pair) }
-  Scheme { passes: Passes(code) }
+  code
 }
 
 // Returns the scheme that escapes with this one, and then escapes the result with `outer`. For a
@@ -130,4 +152,23 @@ fn quoted(bytes: [u8]) -> Text {
   }
 
   shown + "`"
+}
+
+// The rest of this file is only for the proofs.
+
+// What the rules say to write for a byte.
+spec fn replacement_by(rules: [Rule], byte: u8) -> [u8] {
+  rule = rules.last() else return [byte]
+  if rule.byte == byte { rule.replacement } else { replacement_by(rules[..rules.size - 1], byte) }
+}
+
+// What the rules say to write for a text.
+spec fn escaped_by(rules: [Rule], text: [u8]) -> [u8] {
+  first = text.first() else return []
+  replacement_by(rules, first) + escaped_by(rules, text[1..])
+}
+
+proof fn code_follows_rules(code: Code, rules: [Rule], text: [u8]) {
+  require every byte: u8 { code.spellings[byte] == replacement_by(rules, byte) }
+  claim code.written(text) == escaped_by(rules, text)
 }

@@ -16,6 +16,8 @@ type Step { byte: u8, start: Size, added: u8, parent: Size? }
 
 // Returns none if the code can be reversed.
 pub fn find_collision(code: Code) -> Collision? {
+  claim if result is none { code.is_reversible() }
+
   if code.spellings.find_where(spelling => spelling.is_empty()) is some(byte) {
     return Collision { first: [u8(byte)], second: [] }
   }
@@ -24,9 +26,33 @@ pub fn find_collision(code: Code) -> Collision? {
     List.filled_by(256, byte => Step { byte: u8(byte), start: 0, added: u8(byte), parent: none })
   var seen = Set<(u8, Size)>(), next: Size = 0
   while next < steps.size {
+    invariant next <= steps.size
+    invariant every step in steps { step.start < code.spellings[step.byte].size }
+    invariant every byte: u8 { is_reached(steps, byte, 0) }
+    invariant every key in seen { is_reached(steps, key.0, key.1) }
+    invariant every i in 0..next {
+      every added: u8 {
+        is_followed(code, steps, steps[i].byte, steps[i].start, added)
+      }
+    }
+
     step = steps[next]
     overhang = code.spelling(step.byte)[step.start..]
     for index, spelling in code.spellings {
+      invariant next < steps.size and steps[next] == step
+      invariant every each in steps { each.start < code.spellings[each.byte].size }
+      invariant every byte: u8 { is_reached(steps, byte, 0) }
+      invariant every key in seen { is_reached(steps, key.0, key.1) }
+      invariant every i in 0..next {
+        every added: u8 {
+          is_followed(code, steps, steps[i].byte, steps[i].start, added)
+        }
+      }
+
+      invariant every added: u8 {
+        if added < index { is_followed(code, steps, step.byte, step.start, added) }
+      }
+
       added = u8(index)
       if step.start == 0 and added == step.byte { continue }
       if spelling == overhang { return retrace(code, steps, next, added) }
@@ -45,6 +71,7 @@ pub fn find_collision(code: Code) -> Collision? {
     next += 1
   }
 
+  proof complete_search_shows_reversible(code, steps)
   none
 }
 
@@ -68,4 +95,91 @@ fn retrace(code: Code, steps: [Step], last: Size, closing: u8) -> Collision {
   }
 
   collision
+}
+
+// The rest of this file is only for the proof.
+
+spec fn is_reached(steps: [Step], byte: u8, start: Int) -> Bool {
+  any step in steps { step.byte == byte and step.start == start }
+}
+
+// Adding this byte to the shorter side doesn't end in a collision, and if the sides still agree,
+// the search has the overhang that's left.
+spec fn is_followed(code: Code, steps: [Step], byte: u8, start: Int, added: u8) -> Bool {
+  if not 0 <= start < code.spellings[byte].size { return false }
+  overhang = code.spellings[byte][start..]
+  spelling = code.spellings[added]
+  if start == 0 and added == byte { return true }
+  if spelling == overhang { return false }
+  if overhang.starts_with(spelling) { return is_reached(steps, byte, start + spelling.size) }
+  if spelling.starts_with(overhang) { return is_reached(steps, added, overhang.size) }
+  true
+}
+
+spec fn is_complete(code: Code, steps: [Step]) -> Bool {
+  (every byte: u8 { code.spellings[byte].size > 0 and is_reached(steps, byte, 0) })
+    and every step in steps {
+      every added: u8 { is_followed(code, steps, step.byte, step.start, added) }
+    }
+}
+
+// Whatever is added to either side of an overhang that the search reached, they never come out
+// even.
+proof fn never_evens_out(
+  code: Code,
+  steps: [Step],
+  byte: u8,
+  start: Int,
+  ahead: [u8],
+  behind: [u8],
+) {
+  require is_complete(code, steps), is_reached(steps, byte, start)
+  require 0 <= start < code.spellings[byte].size
+  require start > 0 or behind.size == 0 or behind[0] != byte
+  decreases ahead.size + behind.size
+  claim code.spellings[byte][start..] + code.written(ahead) != code.written(behind)
+
+  if behind.size > 0 {
+    added = behind[0]
+    overhang = code.spellings[byte][start..]
+    spelling = code.spellings[added]
+    prove is_followed(code, steps, byte, start, added)
+    if overhang + code.written(ahead) == spelling + code.written(behind[1..]) {
+      if spelling.size < overhang.size {
+        prove overhang.starts_with(spelling)
+        prove overhang[spelling.size..] + code.written(ahead) == code.written(behind[1..])
+        never_evens_out(code, steps, byte, start + spelling.size, ahead, behind[1..])
+      } else {
+        prove spelling.starts_with(overhang)
+        prove spelling.size > overhang.size
+        prove spelling[overhang.size..] + code.written(behind[1..]) == code.written(ahead)
+        never_evens_out(code, steps, added, overhang.size, behind[1..], ahead)
+      }
+    }
+  }
+}
+
+proof fn same_text_has_same_input(code: Code, steps: [Step], a: [u8], b: [u8]) {
+  require is_complete(code, steps)
+  decreases a.size
+  claim if code.written(a) == code.written(b) { a == b }
+
+  if a.size > 0 and b.size > 0 {
+    if a[0] == b[0] {
+      same_text_has_same_input(code, steps, a[1..], b[1..])
+    } else {
+      never_evens_out(code, steps, a[0], 0, a[1..], b)
+    }
+  }
+}
+
+proof fn complete_search_shows_reversible(code: Code, steps: [Step]) {
+  require is_complete(code, steps)
+  claim code.is_reversible()
+
+  prove every a: List<u8>, b: List<u8> {
+    if code.written(a) == code.written(b) { a == b }
+  } by {
+    same_text_has_same_input(code, steps, a, b)
+  }
 }

@@ -32,3 +32,18 @@ pub fn Code.then(self, outer: Code, max_size: Size) -> Code? {
 
   both
 }
+
+// The rest of this file is only for the proofs.
+
+// What a code makes of an input.
+pub spec fn Code.written(self, input: [u8]) -> [u8] {
+  first = input.first() else return []
+  @spellings[first] + @written(input[1..])
+}
+
+// No two inputs come out as the same text.
+pub spec fn Code.is_reversible(self) -> Bool {
+  every a: List<u8>, b: List<u8> {
+    if @written(a) == @written(b) { a == b }
+  }
+}
