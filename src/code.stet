@@ -24,10 +24,21 @@ pub fn Code.plain_bytes(self) -> [Bool; 256] {
 // Returns the code that does this one's work and then `outer`'s, or none if it would have a
 // spelling of over `max_size` bytes.
 pub fn Code.then(self, outer: Code, max_size: Size) -> Code? {
+  claim if result is some(both) {
+    every text: List<u8> { both.written(text) == outer.written(@written(text)) }
+  }
+
   var both = Code()
   for byte, spelling in @spellings {
+    invariant every done in 0..byte { both.spellings[done] == outer.written(@spellings[done]) }
+
     if spelling.sum(part => outer.spelling(part).size) > max_size { return none }
     both.spellings[byte] = spelling.flat_map(part => outer.spellings[part])
+    proof written_is_flat_map(outer, spelling)
+  }
+
+  prove every text: List<u8> { both.written(text) == outer.written(@written(text)) } by {
+    shared_pass_is_both(self, outer, both, text)
   }
 
   both
@@ -45,5 +56,23 @@ pub spec fn Code.written(self, input: [u8]) -> [u8] {
 pub spec fn Code.is_reversible(self) -> Bool {
   every a: List<u8>, b: List<u8> {
     if @written(a) == @written(b) { a == b }
+  }
+}
+
+proof fn written_is_flat_map(code: Code, text: [u8]) {
+  claim code.written(text) == text.flat_map(byte => code.spellings[byte])
+}
+
+proof fn written_joins(code: Code, a: [u8], b: [u8]) {
+  claim code.written(a + b) == code.written(a) + code.written(b)
+}
+
+proof fn shared_pass_is_both(inner: Code, outer: Code, both: Code, text: [u8]) {
+  require every byte: u8 { both.spellings[byte] == outer.written(inner.spellings[byte]) }
+  claim both.written(text) == outer.written(inner.written(text))
+
+  if text.size > 0 {
+    shared_pass_is_both(inner, outer, both, text[1..])
+    written_joins(outer, inner.spellings[text[0]], inner.written(text[1..]))
   }
 }
