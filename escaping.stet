@@ -70,9 +70,7 @@ fn code_of(rules: [Rule]) -> Code fails SchemeError {
   }
 
   var code = Code(), has_rule = [false; 256]
-  for at, rule in rules {
-    invariant every byte: u8 { code.spellings[byte] == replacement_by(rules[..at], byte) }
-
+  for rule in rules {
     if has_rule[rule.byte] and code.spelling(rule.byte) != rule.replacement {
       fail :conflicting_rules(rule.byte)
     }

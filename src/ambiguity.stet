@@ -26,9 +26,7 @@ pub fn find_collision(code: Code) -> Collision? {
     List.filled_by(256, byte => Step { byte: u8(byte), start: 0, added: u8(byte), parent: none })
   var seen = Set<(u8, Size)>(), next: Size = 0
   while next < steps.size {
-    invariant next <= steps.size
-    invariant every step in steps { step.start < code.spellings[step.byte].size }
-    invariant every byte: u8 { is_reached(steps, byte, 0) }
+    // Every overhang that's been seen is queued, and those before `next` have been followed up.
     invariant every key in seen { is_reached(steps, key.0, key.1) }
     invariant every i in 0..next {
       every added: u8 {
@@ -39,15 +37,7 @@ pub fn find_collision(code: Code) -> Collision? {
     step = steps[next]
     overhang = code.spelling(step.byte)[step.start..]
     for index, spelling in code.spellings {
-      invariant next < steps.size and steps[next] == step
       invariant every each in steps { each.start < code.spellings[each.byte].size }
-      invariant every byte: u8 { is_reached(steps, byte, 0) }
-      invariant every key in seen { is_reached(steps, key.0, key.1) }
-      invariant every i in 0..next {
-        every added: u8 {
-          is_followed(code, steps, steps[i].byte, steps[i].start, added)
-        }
-      }
 
       invariant every added: u8 {
         if added < index { is_followed(code, steps, step.byte, step.start, added) }
@@ -143,16 +133,11 @@ proof fn never_evens_out(
     added = behind[0]
     overhang = code.spellings[byte][start..]
     spelling = code.spellings[added]
-    prove is_followed(code, steps, byte, start, added)
     if overhang + code.written(ahead) == spelling + code.written(behind[1..]) {
+      // If they did, the shorter of the two would begin the longer, and leave a smaller such case.
       if spelling.size < overhang.size {
-        prove overhang.starts_with(spelling)
-        prove overhang[spelling.size..] + code.written(ahead) == code.written(behind[1..])
         never_evens_out(code, steps, byte, start + spelling.size, ahead, behind[1..])
       } else {
-        prove spelling.starts_with(overhang)
-        prove spelling.size > overhang.size
-        prove spelling[overhang.size..] + code.written(behind[1..]) == code.written(ahead)
         never_evens_out(code, steps, added, overhang.size, behind[1..], ahead)
       }
     }

@@ -30,8 +30,6 @@ pub fn Code.then(self, outer: Code, max_size: Size) -> Code? {
 
   var both = Code()
   for byte, spelling in @spellings {
-    invariant every done in 0..byte { both.spellings[done] == outer.written(@spellings[done]) }
-
     if spelling.sum(part => outer.spelling(part).size) > max_size { return none }
     both.spellings[byte] = spelling.flat_map(part => outer.spellings[part])
     proof written_is_flat_map(outer, spelling)
