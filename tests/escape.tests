@@ -80,3 +80,9 @@ test "so is every arrangement of four sizes" {
     expect scheme.escape(text) == model.escape(rules, text)
   }
 }
+
+test "failures explain themselves" {
+  expect "{escaping.SchemeError.conflicting_rules('"')}"
+    == "two rules give `\"` different replacements"
+  expect "{escaping.TooLarge {}}" == "the escaped text would be over 2^48 bytes"
+}
