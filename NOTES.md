@@ -12,3 +12,10 @@
 4. Shortened output fits my limit, never ends partway through an escape sequence, and leaves out no byte that would have fitted next.
 5. Every reserved byte is replaced as my rules say, and no other byte is touched.
 6. Text that the scheme couldn't have written is refused, and never decoded to something else.
+
+## Other rules
+- A rule may be given twice, or replace a byte with itself. Two different replacements for one byte are refused.
+- An empty replacement is refused as ambiguous.
+- Each layer has to be reversible by itself, even if the layers inside it never write the bytes that would collide.
+- `Malformed.at` is an offset in the text that was passed in, even for a fault in an inner layer, and the text before it can be unescaped. It's the largest such offset, except in a stack where some layer has a replacement or an unreserved byte that begins another replacement.
+- `escape_up_to` and `fitting_size` treat a limit above 2^48 as 2^48, and never fail.

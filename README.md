@@ -1,2 +1,61 @@
 # escaping
-A package that replaces reserved bytes with escape sequences, by rules that its caller defines. SPEC.md says what it's for, and NOTES.md has the rules that it keeps.
+A package that replaces reserved bytes with escape sequences, by rules that you define, and turns them back. You can stack schemes for text that passes through several formats, get the exact output size first, and cut the output to a limit.
+
+Add it to your project with `stet add PATH/TO/THIS/FOLDER local/escaping`, and then:
+
+```stet
+import local/escaping { Rule, Scheme }
+
+fn main() {
+  csv = Scheme([Rule('"', `""`)])
+  json = Scheme([Rule('"', `\"`), Rule('\\', `\\`), Rule('\n', `\n`)])
+  stack = csv.then(json)  // A CSV field, inside a JSON string.
+
+  escaped = stack.escape(`2" nails`)
+  Console.print(escaped.utf8_lossy())                                 // 2\"\" nails
+  Console.print(stack.unescape(escaped).utf8_lossy())                 // 2" nails
+  Console.print("{stack.escaped_size(`2" nails`)}")                   // 11
+  Console.print(stack.escape_up_to(`2" nails`, 4).bytes.utf8_lossy()) // 2
+}
+```
+demo/main.stet does a little more, with JSON's control characters too. Build it with `stet build demo/main.stet -o tmp/demo`.
+
+| Call | What it does |
+|-|-|
+| `Scheme(rules)` | Builds a scheme. It fails with `:ambiguous`, which holds two inputs that would give the same text, or with `:conflicting_rules`. Build a scheme once, and keep it. |
+| `inner.then(outer)` | Stacks two schemes. The result is a scheme too. |
+| `escape(text)` | Returns the escaped bytes. |
+| `escaped_size(text)` | Returns their exact size, without writing them. |
+| `escape_up_to(text, limit)` | Returns as much as fits in `limit` bytes, and how much of the input that is. It never ends inside a sequence of any layer. |
+| `fitting_size(text, limit)` | Returns just how much of the input fits. |
+| `unescape(text)` | Returns the original bytes. It fails with `Malformed { at }` on any text that `escape` couldn't have written, so it isn't a parser for other programs' JSON or HTML. |
+| `escape_into(edit out, text)`, `unescape_into(edit out, text)` | Append to your list, and leave it alone if they fail. |
+
+- **Cuts are between bytes.** To keep UTF-8 characters whole too, escape `text.first_bytes(scheme.fitting_size(text, limit))`.
+- **Each layer can double the output.** `escape` and `escaped_size` fail with `TooLarge` above 2^48 bytes, but memory runs out long before that. With a deep stack and outside input, ask for the size first, or use `escape_up_to`. A stack that takes several passes also needs two buffers of up to the escaped text's size.
+
+## Speed
+Text is handled 32 bytes at a time. Shuffles open the gaps for replacements of up to four bytes, and close them where the sequences are of one size, as in CSV, JSON and percent-encoding. Other rows, such as those with HTML's longer entities, are done by vector copies of the runs between sequences. Layers share one pass while their combined replacements stay within 16 bytes.
+
+These are GB of unescaped text a second, for 64 KB texts on one core of a Xeon with AVX2, when 0%, 5% and 30% of the bytes are reserved. To time your own machine, build bench/main.stet as you would the demo.
+
+| Format | A plain loop's escape | `escape` | `unescape` |
+|-|-|-|-|
+| JSON | 1.1, 0.6, 0.2 | 4.8, 2.1, 2.3 | 10, 2.2, 1.9 |
+| Percent-encoding | 1.1, 0.6, 0.2 | 5.0, 1.4, 1.3 | 11, 1.9, 1.4 |
+| HTML | 1.1, 0.6, 0.2 | 4.8, 1.1, 0.8 | 12, 1.2, 0.4 |
+| CSV in JSON | 0.5, 0.3, 0.1 | 4.6, 1.3, 1.3 | 9.5, 0.9, 0.9 |
+
+A 1 GB text of JSON runs at 1 to 2 GB a second each way. A text of under 64 bytes is done a byte at a time, at about the plain loop's speed.
+
+## What's proved
+- If `Scheme(rules)` accepts the rules, then replacing bytes as they say never gives the same text for two inputs.
+- When two layers are merged into one table of replacements, that table gives the same text as the two in turn.
+
+Both are about the replacements, and not the code that applies them.
+
+## What's only tested
+- That every reversible scheme is accepted, and that a refusal's two inputs do collide. Every small code is compared with a search of its inputs.
+- That `escape`, the sizes and the cuts follow the rules, that `unescape` returns the original bytes through any number of layers, and that it refuses everything else. They're compared with the plain version in tests/model.tests, on real formats and generated ones, alone and stacked, with whole and damaged text. test/large.stet does the same with megabytes of text, and a thousand layers.
+
+Indexes and sums that aren't proved safe are checked at run time.
