@@ -4,9 +4,9 @@
 // by spelling it again. If all the lanes that do begin a sequence were right, their guesses take
 // the place of those first bytes, and a shuffle closes the gaps that the rest leave.
 
-import arrays
 import masks
 import ./code { Code }
+import ./tables { table_of }
 import ./vectors { Filter, Lanes, Row, SumTable, load, row_size, shuffle, split_sums, store }
 
 const max_width = 4
@@ -36,7 +36,7 @@ pub fn Contractor.new(code: Code) -> Contractor {
 
   next_to_last = SumTable(byte => lefts[byte])
   last = SumTable(byte => rights[byte])
-  parts: [SumTable; max_width] = arrays.filled_by(n => SumTable(byte => {
+  parts: [SumTable; max_width] = table_of(n => SumTable(byte => {
     if n < width and bytes.has(byte) { code.spelling(byte)[n] } else { none }
   }))
 
@@ -79,8 +79,8 @@ fn keep_pattern(first: Int, key: Int) -> Lanes {
 }
 
 const keep_patterns: [[Lanes; 256]; 2] = [
-  arrays.filled_by(key => keep_pattern(0, key)),
-  arrays.filled_by(key => keep_pattern(8, key)),
+  table_of(key => keep_pattern(0, key)),
+  table_of(key => keep_pattern(8, key)),
 ]
 
 // Returns where sequences begin, if they're all pairs: at every other byte of a run of special

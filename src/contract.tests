@@ -16,7 +16,7 @@ fn contracted<width>(code: Code, text: Str) -> (Size, Text)? {
 
   rows = text.pad_end(2 * row_size, '.').bytes.list()
   is_plain = code.plain_bytes()
-  is_special: Row = arrays.filled_by(k => u8(not is_plain[rows[k]]))
+  is_special: Row = table_of(k => u8(not is_plain[rows[k]]))
   special = masks.bitmask_x32(k => is_special[k] != 0)
   var out = List.filled(2 * row_size, u8(0))
   row = try contractor.contract<width>(rows, is_special, special, u32.max_value(), edit out)

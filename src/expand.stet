@@ -4,9 +4,9 @@
 // lanes' first bytes, opens a gap after each reserved one, and fills it with the rest of its
 // spelling. The shuffle's pattern is looked up by the sizes of those lanes' spellings.
 
-import arrays
 import masks
 import ./code { Code }
+import ./tables { table_of }
 import ./vectors { Filter, Lanes, Row, SumTable, nonzero_bits, row_size, shuffle, store }
 
 const max_short = 4
@@ -33,7 +33,7 @@ pub fn Expander.new(code: Code) -> Expander {
   for byte in short { is_short[byte] = true }
 
   sizes = SumTable(byte => if is_short[byte] { u8(code.spelling(byte).size) } else { none })
-  parts: [SumTable; max_short] = arrays.filled_by(n => SumTable(byte => {
+  parts: [SumTable; max_short] = table_of(n => SumTable(byte => {
     if is_short[byte] and n < code.spelling(byte).size { code.spelling(byte)[n] } else { none }
   }))
 
@@ -65,17 +65,14 @@ fn pattern(width: Int, size_of: fn(Int) -> Int) -> Lanes {
 }
 
 // For eight lanes, the key has a bit for each one that's reserved.
-const pair_patterns: [Lanes; 256] =
-  arrays.filled_by(key => pattern(2, lane => 1 + ((key >> lane) & 1)))
+const pair_patterns: [Lanes; 256] = table_of(key => pattern(2, lane => 1 + ((key >> lane) & 1)))
 
 // For four lanes, the key has each one's growth, which is 0 to 3: four low bits, then four high.
 fn quad_size(key: Int, lane: Int) -> Int { 1 + ((key >> lane) & 1) + 2 * ((key >> (lane + 4)) & 1) }
 
-const quad_patterns: [Lanes; 256] =
-  arrays.filled_by(key => pattern(4, lane => quad_size(key, lane)))
+const quad_patterns: [Lanes; 256] = table_of(key => pattern(4, lane => quad_size(key, lane)))
 
-const quad_totals: [u8; 256] =
-  arrays.filled_by(key => u8([0, 1, 2, 3].sum(lane => quad_size(key, lane))))
+const quad_totals: [u8; 256] = table_of(key => u8([0, 1, 2, 3].sum(lane => quad_size(key, lane))))
 
 // The most that either function below may touch.
 pub const max_reach = 4 * row_size

@@ -4,7 +4,6 @@
 // spelling at the leaf is then compared whole. For most formats that takes one node or two, however
 // long the spellings are. Plain bytes are left out.
 
-import hint
 import ./code { Code }
 
 // A link below `first_node` is a leaf, and is the byte that's spelled. Others are nodes.
@@ -67,7 +66,6 @@ fn split(code: Code, group: [u8], edit groups: List<List<u8>>) -> Node {
 
 // Returns the byte with the longest spelling that's in the text at `at`.
 pub fn Matcher.longest(self, code: Code, text: [u8], at: Size) -> u8? {
-  hint.no_inline()  // The reader's hot loop seldom needs this, and is short of registers.
   var byte = @candidate(text, at)
   while not text[at..].starts_with(code.spelling(byte)) { byte = try @prefix_of(byte) }
   byte

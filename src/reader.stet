@@ -4,12 +4,11 @@
 // gets to the end, that's the answer. It always does unless one spelling begins with another, and
 // only then is there a slower search to fall back on.
 
-import arrays
-import hint
 import masks
 import ./code { Code }
 import ./contract { Contractor }
 import ./matcher { Matcher }
+import ./tables { table_of }
 import ./vectors { Filter, load, nonzero_bits, row_size, store }
 
 // How far past the end of its output a store may reach.
@@ -45,7 +44,7 @@ pub fn Reader.new(code: Code) -> Reader {
     special: Filter(byte => not is_plain[byte]),
     contractor: Contractor(code),
     matcher: Matcher(code),
-    words: arrays.filled_by(byte => Word(code.spellings[byte])),
+    words: table_of(byte => Word(code.spellings[byte])),
   }
 }
 
@@ -143,7 +142,6 @@ inline fn Reader.next(self, text: [u8], at: Size) -> (u8, Size)? {
   word = @words[likely]
   if text.le64(at) is some(bits) and bits & word.mask == word.bits { return (likely, word.size) }
 
-  hint.cold_path()
   byte = try @matcher.longest(@code, text, at)
   (byte, @words[byte].size)
 }

@@ -2,8 +2,8 @@
 //
 // A shuffle can only index 16 entries, so each table here is indexed by one half of a byte.
 
-import arrays
 import masks
+import ./tables { table_of }
 
 pub const row_size = 32
 pub type Row = [u8; row_size]
@@ -71,10 +71,7 @@ pub fn SumTable.new(wanted: fn(u8) -> u8?) -> SumTable {
   }
 
   (low, high) = split_sums(sums)
-  SumTable {
-    low: arrays.filled_by(k => low[k] else 0),
-    high: arrays.filled_by(k => high[k] else 0),
-  }
+  SumTable { low: table_of(k => low[k] else 0), high: table_of(k => high[k] else 0) }
 }
 
 // For each `(left, right, sum)`, tries to make `lefts[left] +% rights[right]` the sum. It succeeds
