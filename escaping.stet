@@ -89,7 +89,7 @@ pub fn Scheme.then(take self, outer: Scheme) -> Scheme {
 }
 
 // Returns the exact size of `escape(text)`, without building it.
-pub fn Scheme.escaped_size(self, text: [u8]) -> Size fails TooLarge {
+pub simd fn Scheme.escaped_size(self, text: [u8]) -> Size fails TooLarge {
   @passes.measure.size_of(text) else fail TooLarge {}
 }
 
