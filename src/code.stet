@@ -1,5 +1,8 @@
 // A code says how each byte is written. It's what a scheme's rules come down to.
 
+// The longest spelling that shuffles handle.
+pub const max_width = 4
+
 // `spellings[byte]` is the byte's replacement if it's reserved, and otherwise the byte itself.
 pub data Code { spellings: List<List<u8>> } where spellings.size == 256
 
@@ -9,6 +12,23 @@ pub fn Code.new() -> Code { Code { spellings: List.filled_by(256, byte => [u8(by
 pub fn Code.spelling(self, byte: u8) -> [u8] { @spellings[byte] }
 
 pub fn Code.is_reserved(self, byte: u8) -> Bool { @spelling(byte) != [byte] }
+
+pub fn Code.longest_size(self) -> Size {
+  @spellings.map(spelling => spelling.size).max() else panic("there are 256 spellings")
+}
+
+// Returns the size that shuffles should be set up for, which is the most common from two to
+// `max_width`.
+pub fn Code.usual_width(self) -> Int {
+  counts =
+    List.filled_by(max_width + 1, size => @spellings.count(spelling => spelling.size == size))
+  var width = 2
+  for size in 3..=max_width {
+    if counts[size] > counts[width] { width = size }
+  }
+
+  width
+}
 
 // A plain byte is written as itself and begins no other spelling, so a reader can just copy it.
 pub fn Code.plain_bytes(self) -> [Bool; 256] {

@@ -1,62 +1,49 @@
-// Escapes a row of bytes by shuffles, if its reserved bytes all have short spellings.
+// Escapes a row of bytes by shuffles, if its reserved bytes all have spellings of the code's usual
+// size.
 //
-// Tables give every lane's first byte of output, its second, and so on. A shuffle then takes a few
+// Tables give every lane's first byte of output, its second, and so on. A shuffle then takes eight
 // lanes' first bytes, opens a gap after each reserved one, and fills it with the rest of its
-// spelling. The shuffle's pattern is looked up by the sizes of those lanes' spellings.
+// spelling. The shuffle's pattern is looked up by which of those lanes are reserved.
 
-import masks
-import ./code { Code }
+import ./code { Code, max_width }
+import ./rows { Row, choose, key_of, row_size }
 import ./tables { table_of }
-import ./vectors { Filter, Lanes, Row, SumTable, nonzero_bits, row_size, shuffle, store }
-
-const max_short = 4
+import ./vectors { Filter, Lanes, SumTable, shuffle, store }
 
 // A byte that's in `reserved` and not in `unfit` has a spelling that the tables give exactly. One
 // that isn't in `reserved` is spelled as itself.
 pub type Expander {
+  // The size of the spellings that it writes, or 0 if it's no use for this code.
+  pub readonly width: Int,
   pub readonly reserved: Filter,
   pub readonly unfit: Filter,
-  sizes: SumTable,
   // parts[n] gives byte n of a spelling.
-  parts: [SumTable; max_short],
-  // Whether all the spellings that fit are two bytes long.
-  pub readonly are_pairs: Bool,
+  parts: [SumTable; max_width],
 }
 
 pub fn Expander.new(code: Code) -> Expander {
-  reserved = Filter(byte => code.is_reserved(byte))
-  short = List
-    .filled_by(256, byte => u8(byte))
-    .filter(byte => code.is_reserved(byte) and code.spelling(byte).size <= max_short)
-
-  var is_short = [false; 256]
-  for byte in short { is_short[byte] = true }
-
-  sizes = SumTable(byte => if is_short[byte] { u8(code.spelling(byte).size) } else { none })
-  parts: [SumTable; max_short] = table_of(n => SumTable(byte => {
-    if is_short[byte] and n < code.spelling(byte).size { code.spelling(byte)[n] } else { none }
+  width = code.usual_width()
+  parts: [SumTable; max_width] = table_of(n => SumTable(byte => {
+    if n < width and code.spelling(byte).size == width { code.spelling(byte)[n] } else { none }
   }))
 
+  reserved = Filter(byte => code.is_reserved(byte))
   unfit = Filter(byte => {
-    spelling = code.spelling(byte)
-    fits = is_short[byte]
-      and sizes.get(byte) == spelling.size
-      and spelling == List.filled_by(spelling.size, n => parts[n].get(byte))
-
-    reserved.has(byte) and not fits
+    reserved.has(byte) and code.spelling(byte) != List.filled_by(width, n => parts[n].get(byte))
   })
 
-  are_pairs = short.all(byte => code.spelling(byte).size == 2)
-  Expander { reserved, unfit, sizes, parts, are_pairs }
+  // Trying a row and giving up costs time. Control characters are too rare in text to count.
+  common = List.filled_by(256, byte => u8(byte)).filter(byte => byte >= ' ' or byte.is_space())
+  is_useful = 2 * common.count(byte => unfit.has(byte)) < common.count(byte => reserved.has(byte))
+  Expander { width: if is_useful { width } else { 0 }, reserved, unfit, parts }
 }
 
-// The source has a slot of `width` bytes for each lane, of which the first `size_of(lane)` are
-// used.
-fn pattern(width: Int, size_of: fn(Int) -> Int) -> Lanes {
-  var lanes = [u8(0); 16], to = 0
-  for lane in 0..16 / width {
-    for part in 0..size_of(lane) {
-      lanes[to] = u8(width * lane + part)
+// The source has an equal slot for each of eight lanes. The key has a bit for each that's reserved.
+fn pattern<n>(width: Int, key: Int) -> [u8; n] {
+  var lanes = [u8(0); n], to = 0
+  for lane in 0..8 {
+    for part in 0..if (key >> lane) & 1 == 1 { width } else { 1 } {
+      lanes[to] = u8(n / 8 * lane + part)
       to += 1
     }
   }
@@ -64,87 +51,78 @@ fn pattern(width: Int, size_of: fn(Int) -> Int) -> Lanes {
   lanes
 }
 
-// For eight lanes, the key has a bit for each one that's reserved.
-const pair_patterns: [Lanes; 256] = table_of(key => pattern(2, lane => 1 + ((key >> lane) & 1)))
+const pair_patterns: [Lanes; 256] = table_of(key => pattern<16>(2, key))
+const triple_patterns: [[u8; 32]; 256] = table_of(key => pattern<32>(3, key))
+const quad_patterns: [[u8; 32]; 256] = table_of(key => pattern<32>(4, key))
 
-// For four lanes, the key has each one's growth, which is 0 to 3: four low bits, then four high.
-fn quad_size(key: Int, lane: Int) -> Int { 1 + ((key >> lane) & 1) + 2 * ((key >> (lane + 4)) & 1) }
+// The most that `expand` may touch: seven groups' output, and then a whole shuffle.
+pub fn reach(width: Int) -> Int { 7 * 8 * width + 32 }
 
-const quad_patterns: [Lanes; 256] = table_of(key => pattern(4, lane => quad_size(key, lane)))
+// `reserved` has a bit for each lane to expand, of which none may be unfit. Returns how much the
+// row grew by.
+pub inline fn Expander.expand<width>(self, row: Row, reserved: u64, edit out: [u8]) -> Size {
+  require 2 <= width <= max_width, out.size == reach(width)
 
-const quad_totals: [u8; 256] = table_of(key => u8([0, 1, 2, 3].sum(lane => quad_size(key, lane))))
-
-// The most that either function below may touch.
-pub const max_reach = 4 * row_size
-
-// For spellings of two bytes. Returns the size of the output.
-pub inline fn Expander.expand_pairs(self, row: Row, is_reserved: Row, edit out: [u8]) -> Size {
-  require out.size >= max_reach
-
-  firsts = @first_bytes(row, is_reserved)
+  firsts = choose(reserved, @parts[0].look_up(row), row)
   seconds = @parts[1].look_up(row)
-  keys = nonzero_bits(is_reserved)
-
-  var to: Size = 0
-  for group in 0..4 {
-    var slots = [u8(0); 16]
-    for k in 0..8 {
-      slots[2 * k] = firsts[8 * group + k]
-      slots[2 * k + 1] = seconds[8 * group + k]
-    }
-
-    key = u8.wrap(keys >> (8 * group))
-    store(edit out, to, shuffle(slots, pair_patterns[key]))
-    to += 8 + key.count_ones()
+  if width == 2 {
+    open_pairs(firsts, seconds, reserved, edit out)
+  } else {
+    thirds = @parts[2].look_up(row)
+    fourths = if width == 4 { @parts[3].look_up(row) } else { thirds }
+    open_wide<width>([firsts, seconds, thirds, fourths], reserved, edit out)
   }
-
-  to
 }
 
-// For spellings of one to four bytes. Returns the size of the output.
-pub inline fn Expander.expand_quads(self, row: Row, is_reserved: Row, edit out: [u8]) -> Size {
-  require out.size >= max_reach
+// One shuffle does the even groups of eight lanes, and another the odd ones.
+inline fn open_pairs(firsts: Row, seconds: Row, reserved: u64, edit out: [u8]) -> Size {
+  require out.size == reach(2)
 
-  sizes = @sizes.look_up(row)
-  var growth = [u8(0); row_size]
-  for k in 0..row_size {
-    growth[k] = if is_reserved[k] == 0 { 0 } else { sizes[k] -% 1 }
+  var opened = [[u8(0); row_size]; 2]
+  for half in 0..2 {
+    var slots = [u8(0); row_size], order = [u8(0); row_size]
+    for k in 0..row_size {
+      lane = (k & 48) + 8 * half + (k & 15) / 2
+      slots[k] = if k % 2 == 0 { firsts[lane] } else { seconds[lane] }
+    }
+
+    for quarter in 0..4 {
+      lanes = pair_patterns[key_of(reserved, 2 * quarter + half)]
+      for k in 0..16 { order[16 * quarter + k] = lanes[k] }
+    }
+
+    for k in 0..row_size { opened[half][k] = slots[(k & 48) + Int(order[k] & 15)] }
   }
 
-  low = masks.bitmask_x32(k => growth[k] & 1 == 1)
-  high = masks.bitmask_x32(k => growth[k] & 2 == 2)
-  even_keys = (low & 0x0f0f_0f0f) | ((high & 0x0f0f_0f0f) << 4)
-  odd_keys = ((low >> 4) & 0x0f0f_0f0f) | (high & 0xf0f0_f0f0)
-
-  firsts = @first_bytes(row, is_reserved)
-  seconds = @parts[1].look_up(row)
-  thirds = @parts[2].look_up(row)
-  fourths = @parts[3].look_up(row)
-
-  var to: Size = 0
+  var count: Size = 0
   for group in 0..8 {
-    var slots = [u8(0); 16]
-    for k in 0..4 {
-      slots[4 * k] = firsts[4 * group + k]
-      slots[4 * k + 1] = seconds[4 * group + k]
-      slots[4 * k + 2] = thirds[4 * group + k]
-      slots[4 * k + 3] = fourths[4 * group + k]
+    for k in 0..16 {
+      out[8 * group + count + k] = opened[group % 2][16 * (group / 2) + k]
     }
 
-    key = u8.wrap((if group % 2 == 0 { even_keys } else { odd_keys }) >> (8 * (group / 2)))
-    store(edit out, to, shuffle(slots, quad_patterns[key]))
-    to += quad_totals[key]
+    count += key_of(reserved, group).count_ones()
   }
 
-  to
+  count
 }
 
-inline fn Expander.first_bytes(self, row: Row, is_reserved: Row) -> Row {
-  leads = @parts[0].look_up(row)
-  var firsts = [u8(0); row_size]
-  for k in 0..row_size {
-    firsts[k] = if is_reserved[k] == 0 { row[k] } else { leads[k] }
+inline fn open_wide<width>(parts: [Row; 4], reserved: u64, edit out: [u8]) -> Size {
+  require 3 <= width <= max_width, out.size == reach(width)
+
+  var count: Size = 0
+  for quarter in 0..4 {
+    var slots = [u8(0); row_size]
+    for k in 0..row_size { slots[k] = parts[k % 4][16 * quarter + k / 4] }
+    for half in 0..2 {
+      var source = [u8(0); 32]
+      for k in 0..32 { source[k] = slots[32 * half + k] }
+      group = 2 * quarter + half
+      key = key_of(reserved, group)
+      order = if width == 3 { triple_patterns[key] } else { quad_patterns[key] }
+      store(edit out, 8 * group + (width - 1) * count, shuffle(source, order))
+      count += key.count_ones()
+    }
   }
 
-  firsts
+  (width - 1) * count
 }

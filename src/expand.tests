@@ -15,7 +15,9 @@ fn unfit_bytes(code: Code) -> List<u8> {
 }
 
 test "hex escapes fit the tables, however many bytes are reserved" {
-  expect unfit_bytes(hex_code(each("%", `\x`))).is_empty()
+  prefix = each("%", `\x`)
+  expect unfit_bytes(hex_code(prefix)).is_empty()
+  expect Expander(hex_code(prefix)).width == prefix.size + 2
 }
 
 test "a long spelling doesn't keep the short ones from fitting" {
@@ -25,5 +27,5 @@ test "a long spelling doesn't keep the short ones from fitting" {
   }
 
   expect unfit_bytes(code) == [1]
-  expect Expander(code).are_pairs
+  expect Expander(code).width == 2
 }

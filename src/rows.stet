@@ -20,11 +20,24 @@ pub inline fn load_short(text: [u8]) -> Row {
   row
 }
 
+// Loads the row at `at`, from a text that's either short or has all of it. Code that's written with
+// this can be inlined twice: once for whole rows, and once for a text's end.
+pub inline fn load_from(text: [u8], at: Size, is_short: Bool) -> Row {
+  if is_short { load_short(text[at..]) } else { load(text, at) }
+}
+
 // Returns a bit for each of a row's first `count` lanes.
 pub inline fn first_lanes(count: Size) -> u64 {
   require count <= row_size
 
   if count == row_size { u64.max_value() } else { (u64(1) << count) - 1 }
+}
+
+// Returns the mask's bits for one group of eight lanes.
+pub inline fn key_of(mask: u64, group: Int) -> u8 {
+  require 0 <= group < 8
+
+  u8.wrap(mask >> (8 * group))
 }
 
 // Takes a lane from `set` if it has a bit in the mask, and otherwise from `clear`.
@@ -36,3 +49,17 @@ pub inline fn choose(mask: u64, set: Row, clear: Row) -> Row {
 
   row
 }
+
+// A running average of how many lanes in a row need work. Choosing how to handle a row by this, and
+// not by the row alone, makes the choice one that the processor can predict.
+pub type Density { level: u64 }
+
+pub fn Density.new() -> Density { Density { level: 0 } }
+
+// The level settles at 64 times the average.
+pub inline fn Density.add(edit self, lanes: u64) {
+  @level = @level - (@level >> 3) + 8 * u64(lanes.count_ones())
+}
+
+// Whether shuffles would be quicker than copying each run.
+pub inline fn Density.is_high(self) -> Bool { @level > 40 }

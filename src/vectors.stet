@@ -3,6 +3,7 @@
 // A shuffle can only index 16 entries, so each table here is indexed by one half of a byte.
 
 import masks
+import ./rows
 import ./tables { table_of }
 
 pub const row_size = 32
@@ -47,16 +48,18 @@ pub fn Filter.new(is_wanted: fn(u8) -> Bool) -> Filter {
 pub fn Filter.has(self, byte: u8) -> Bool { @low[byte & 15] & @high[byte >> 4] != 0 }
 
 // Returns a row that's 0 in just those lanes whose byte the filter doesn't have.
-pub inline fn Filter.test(self, row: Row) -> Row {
-  low = @low
-  high = @high
-  var found = [u8(0); row_size]
-  for k in 0..row_size { found[k] = low[Int(row[k] & 15)] & high[Int(row[k] >> 4)] }
+pub inline fn Filter.test<n>(self, row: [u8; n]) -> [u8; n] {
+  (low, high) = look_up_halves(@low, @high, row)
+  var found = [u8(0); n]
+  for k in 0..n { found[k] = low[k] & high[k] }
   found
 }
 
 // Returns a bit for each lane whose byte the filter has.
-pub inline fn Filter.bits(self, row: Row) -> u32 { nonzero_bits(@test(row)) }
+pub inline fn Filter.bits(self, row: rows.Row) -> u64 {
+  found = @test(row)
+  masks.bitmask_x64(k => found[k] != 0)
+}
 
 // A function of a byte that's a sum of one entry for each of its halves. That can't be every
 // function, but real formats' rules mostly fit: a few bytes can be given any values, and a
@@ -99,12 +102,21 @@ pub fn split_sums(sums: [(u8, u8, u8)]) -> ([u8?; 256], [u8?; 256]) {
 pub fn SumTable.get(self, byte: u8) -> u8 { @low[byte & 15] +% @high[byte >> 4] }
 
 // Does `get` in each lane.
-pub inline fn SumTable.look_up(self, row: Row) -> Row {
-  low = @low
-  high = @high
-  var values = [u8(0); row_size]
-  for k in 0..row_size { values[k] = low[Int(row[k] & 15)] +% high[Int(row[k] >> 4)] }
+pub inline fn SumTable.look_up<n>(self, row: [u8; n]) -> [u8; n] {
+  (low, high) = look_up_halves(@low, @high, row)
+  var values = [u8(0); n]
+  for k in 0..n { values[k] = low[k] +% high[k] }
   values
+}
+
+// Each 16 lanes index their own copy of a table, which is what the quickest shuffle does.
+inline fn look_up_halves<n>(low: [u8; 16], high: [u8; 16], row: [u8; n]) -> ([u8; n], [u8; n]) {
+  var lows = [u8(0); n], highs = [u8(0); n], by_low = [u8(0); n], by_high = [u8(0); n]
+  for k in 0..n { lows[k] = low[k & 15] }
+  for k in 0..n { highs[k] = high[k & 15] }
+  for k in 0..n { by_low[k] = lows[(k & 48) + Int(row[k] & 15)] }
+  for k in 0..n { by_high[k] = highs[(k & 48) + Int(row[k] >> 4)] }
+  (by_low, by_high)
 }
 
 pub inline fn store<n>(edit out: [u8], to: Size, bytes: [u8; n]) {
@@ -113,12 +125,13 @@ pub inline fn store<n>(edit out: [u8], to: Size, bytes: [u8; n]) {
   for k in 0..n { out[to + k] = bytes[k] }
 }
 
-// What one shuffle works on, and also its pattern, which lists the lanes to take.
+// What the smallest shuffle works on, and also its pattern, which lists the lanes to take.
 pub type Lanes = [u8; 16]
 
-pub inline fn shuffle(source: Lanes, pattern: Lanes) -> Lanes {
-  var order = [u8(0); 16], shuffled = [u8(0); 16]
-  for k in 0..16 { order[k] = pattern[k] }
-  for k in 0..16 { shuffled[k] = source[Int(order[k] & 15)] }
+// The number of lanes has to be a power of two.
+pub inline fn shuffle<n>(source: [u8; n], pattern: [u8; n]) -> [u8; n] {
+  var order = [u8(0); n], shuffled = [u8(0); n]
+  for k in 0..n { order[k] = pattern[k] }
+  for k in 0..n { shuffled[k] = source[Int(order[k] & u8(n - 1))] }
   shuffled
 }

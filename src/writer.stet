@@ -1,103 +1,157 @@
-// Writes text in one code, a row of 32 bytes at a time.
+// Writes text in one code, a row of 64 bytes at a time.
 //
-// A row with nothing reserved is copied, and one whose spellings are all short is expanded by
+// Where reserved bytes are common, and have spellings of the usual size, a row is expanded by
 // shuffles. Any other is written piece by piece.
 
 import masks
 import ./code { Code }
-import ./expand { Expander, max_reach }
-import ./vectors { load, nonzero_bits, row_size, store }
+import ./expand { Expander, reach }
+import ./rows { Density, first_lanes, load, load_from, load_short, row_size }
+import ./vectors { store }
 
 // A spelling of up to this size is written by one store, whose excess the next store covers.
 pub const slot_size = 16
+type SlotSize = Int where 0 <= it <= slot_size
 
 // If a row has more reserved bytes than this, it's quicker to write every byte from its slot.
-const max_runs = 8
-
-// How far past the end of its output a store may reach.
-const slack = max_reach
+const max_runs = 24
 
 pub type Writer {
   pub readonly code: Code,
-  sizes: [Size; 256],
+  // The size of the longest spelling.
+  pub readonly longest: Size,
+  // How far past the end of its output a store may reach.
+  pub readonly slack: Size,
+  // A spelling that's too long for its slot has a size of 0 here.
+  sizes: [SlotSize; 256],
   slots: [[u8; slot_size]; 256],
   expander: Expander,
 }
 
 pub fn Writer.new(take code: Code) -> Writer {
-  var sizes: [Size; 256] = [0; 256], slots = [[u8(0); slot_size]; 256]
+  var sizes: [SlotSize; 256] = [0; 256], slots = [[u8(0); slot_size]; 256]
   for byte, spelling in code.spellings {
+    if spelling.size > slot_size { continue }
     sizes[byte] = spelling.size
-    if spelling.size <= slot_size { slots[byte][..spelling.size].copy_from(spelling) }
+    slots[byte][..spelling.size].copy_from(spelling)
   }
 
-  Writer { expander: Expander(code), code, sizes, slots }
+  expander = Expander(code)
+  slack = max(reach(expander.width), slot_size + row_size)
+  Writer { longest: code.longest_size(), slack, expander, code, sizes, slots }
 }
 
 // Appends the escaped text, which the caller has found to be at most `max_size` bytes.
 pub fn Writer.append(self, edit out: List<u8>, text: [u8], max_size: Size) {
   start = out.size
-  out.grow_by(max_size + slack, 0)
+  out.grow_by(max_size + @slack, 0)
   written = @write(text, edit out[start..])
   out.truncate(start + written)
 }
 
-// Returns the number of bytes written.
-simd fn Writer.write(self, text: [u8], edit out: [u8]) -> Size {
-  var from: Size = 0, to: Size = 0
-  while from + 2 * row_size <= text.size {
-    row = load(text, from)
-    is_reserved = @expander.reserved.test(row)
-    reserved = nonzero_bits(is_reserved)
-    if reserved == 0 {
-      store(edit out, to, row)
-      to += row_size
-    } else if @expander.unfit.bits(row) != 0 {
-      to = @copy_runs(text[from..from + 2 * row_size], reserved, edit out, to)
-    } else if @expander.are_pairs {
-      to += @expander.expand_pairs(row, is_reserved, edit out[to..to + max_reach])
-    } else {
-      to += @expander.expand_quads(row, is_reserved, edit out[to..to + max_reach])
-    }
+// Needs room for the output and the slack. Returns the size of the output.
+pub fn Writer.write(self, text: [u8], edit out: [u8]) -> Size {
+  if @longest > slot_size { return @write_long_spellings(text, edit out) }
+  match @expander.width {
+    2 => @write_rows<2>(text, edit out)
+    3 => @write_rows<3>(text, edit out)
+    4 => @write_rows<4>(text, edit out)
+    else => @write_rows<0>(text, edit out)
+  }
+}
 
+simd fn Writer.write_rows<width>(self, text: [u8], edit out: [u8]) -> Size {
+  var from: Size = 0, to: Size = 0, density = Density()
+
+  // A row's reserved bytes are found one row early, so that a wrong guess at a branch on them is
+  // noticed sooner.
+  var next = if text.size >= 2 * row_size { @expander.reserved.bits(load(text, 0)) } else { 0 }
+  while from <= text.size - 2 * row_size {
+    rows = text[from..from + 2 * row_size]
+    reserved = replace(edit next, @expander.reserved.bits(load(rows, row_size)))
+    to = @write_row<width>(rows, false, reserved, edit density, edit out, to)
     from += row_size
   }
 
-  for byte in text[from..] { to = @put(byte, edit out, to) }
+  while from < text.size {
+    short = text[from..].first_items(row_size)
+    reserved = @expander.reserved.bits(load_short(short)) & first_lanes(short.size)
+    to = @write_row<width>(short, true, reserved, edit density, edit out, to)
+    from += short.size
+  }
+
   to
 }
 
-// Escapes the first of two rows, whatever its spellings are, and returns where the output ends.
-// Each run of unreserved bytes is copied as a whole row, whose excess the next store covers.
-inline fn Writer.copy_runs(self, rows: [u8], reserved: u32, edit out: [u8], start: Size) -> Size {
-  require rows.size == 2 * row_size
+// Escapes the row that the text begins with, and returns where the output ends.
+inline fn Writer.write_row<width>(
+  self,
+  text: [u8],
+  is_short: Bool,
+  reserved: u64,
+  edit density: Density,
+  edit out: [u8],
+  start: Size,
+) -> Size {
+  require if is_short { text.size <= row_size } else { text.size == 2 * row_size }
 
-  var left = u64(reserved), from = 0, to = start
-  if reserved.count_ones() > max_runs {
-    for byte in rows[..row_size] { to = @put(byte, edit out, to) }
-    return to
+  count = min(text.size, row_size)
+  row = load_from(text, 0, is_short)
+  density.add(reserved)
+  if width > 0 and density.is_high() and @expander.unfit.bits(row) & reserved == 0 {
+    growth = @expander.expand<width>(row, reserved, edit out[start..start + reach(width)])
+    return start + count + growth
   }
 
-  store(edit out, to, load(rows, 0))
+  // Each run of unreserved bytes is copied as a whole row, whose excess the next store covers.
+  store(edit out, start, row)
+  if reserved.count_ones() > max_runs { return @put_each(text[..count], edit out, start) }
+
+  // Lane k is written at `shift + k`.
+  var left = reserved, shift = Int(start)
   while left != 0 {
     at = masks.first_set_bit(left)
     left = masks.clear_first_set_bit(left)
-    to = @put(rows[at], edit out, to + at - from)
-    from = at + 1
-    store(edit out, to, load(rows, from))
+    byte = text[at]
+    size = @sizes[byte]
+    edit piece = out[shift + at..shift + at + slot_size + row_size]
+    store(edit piece, 0, @slots[byte])
+    store(edit piece, size, load_from(text, at + 1, is_short))
+    shift += size - 1
   }
 
-  to + row_size - from
+  shift + count
 }
 
-// Writes one byte's spelling at `to`, and returns where it ends.
-inline fn Writer.put(self, byte: u8, edit out: [u8], to: Size) -> Size {
-  size = @sizes[byte]
-  if size <= slot_size {
-    out[to..to + slot_size].copy_from(@slots[byte])
-  } else {
-    out[to..to + size].copy_from(@code.spelling(byte))
+inline fn Writer.put_each(self, text: [u8], edit out: [u8], start: Size) -> Size {
+  var to = Int(start)
+  for byte in text {
+    store(edit out, to, @slots[byte])
+    to += @sizes[byte]
   }
 
-  to + size
+  to
+}
+
+// For a code with a spelling that's too long for its slot.
+simd fn Writer.write_long_spellings(self, text: [u8], edit out: [u8]) -> Size {
+  var to: Size = 0
+  for short in text.chunks(row_size) {
+    var left = @expander.reserved.bits(load_short(short)) & first_lanes(short.size), from = 0
+    loop {
+      store(edit out, to, load_short(short[from..]))
+      if left == 0 { break }
+      at = masks.first_set_bit(left)
+      left = masks.clear_first_set_bit(left)
+      spelling = @code.spelling(short[at])
+      to += at - from
+      out[to..to + spelling.size].copy_from(spelling)
+      to += spelling.size
+      from = at + 1
+    }
+
+    to += short.size - from
+  }
+
+  to
 }

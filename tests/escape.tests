@@ -59,13 +59,14 @@ test "so are generated schemes" (seed: u64) {
 }
 
 test "every arrangement of eight reserved bytes is expanded, at each place in a row" {
-  rules = rules_of(:json)
+  rules = rules_of(each(Format.json, :percent, :hex))
   scheme = Scheme(rules)
+  reserved = rules[..3].map(rule => rule.byte)
   for key in 0..256 {
-    text = List.filled_by(96, at => if (key >> (at % 8)) & 1 == 1 {
-      "\"\n\\".bytes[at % 3]
+    text = List.filled_by(160, at => if (key >> (at % 8)) & 1 == 1 {
+      reserved[at % 3]
     } else {
-      u8('0' + at % 40)
+      u8('A' + at % 26)
     })
 
     expect scheme.escape(text) == model.escape(rules, text)
