@@ -5,11 +5,10 @@
 // the place of those first bytes, and a shuffle closes the gaps that the rest leave.
 
 import masks
-import ./code { Code }
+import ./code { Code, max_width }
+import ./rows { Row, choose, key_of, row_size }
 import ./tables { table_of }
-import ./vectors { Filter, Lanes, Row, SumTable, load, row_size, shuffle, split_sums, store }
-
-const max_width = 4
+import ./vectors { Filter, Lanes, SumTable, shuffle, split_sums }
 
 pub type Contractor {
   // The size of the sequences that it reads, or 0 if it's no use for this code.
@@ -94,70 +93,74 @@ inline fn pair_starts(special: u64) -> u64 {
   (even_runs & even) | (special & ~even_runs & ~even)
 }
 
-// How much of the input a row's sequences took up, counted from the row's start, and their output.
+// Where the row's last sequence ends, which may be in the next row, and the size of its output.
 pub data Contracted { end: Size, output_size: Size }
 
-// Reads the `unread` lanes of the first of two rows, and the rest of a sequence that runs into the
-// second. Any byte that isn't plain has to be marked in `is_special`, and if it's unread, in
-// `special`. Returns none, and writes nothing, if the row has anything that it can't read.
+// Reads a row's `unread` lanes, of which `special` has at least those that aren't plain.
+// `rows[n]` is the text from n bytes into the row. Returns none, and writes nothing, if the row has
+// anything that it can't read.
 pub inline fn Contractor.contract<width>(
   self,
-  rows: [u8],
-  is_special: Row,
-  special: u32,
-  unread: u32,
+  rows: [Row; max_width],
+  special: u64,
+  unread: u64,
   edit out: [u8],
 ) -> Contracted? {
-  require rows.size == 2 * row_size, out.size == 2 * row_size, 2 <= width <= max_width
+  require out.size == row_size, 2 <= width <= max_width
 
-  starts = if width == 2 { pair_starts(special) } else { u64(special) }
+  starts = if width == 2 { pair_starts(special) } else { special }
   var gaps: u64 = 0
   for n in 1..width { gaps |= starts <<% n }
 
   guesses = @guess<width>(rows)
-  if starts & (gaps | ~u64(@right_guesses<width>(rows, guesses))) != 0 { return none }
+  if starts & (gaps | @wrong_guesses<width>(rows, guesses)) != 0 { return none }
 
-  row = load(rows, 0)
-  var decoded = [u8(0); row_size]
-  for k in 0..row_size {
-    decoded[k] = if is_special[k] == 0 { row[k] } else { guesses[k] }
+  Contracted {
+    end: if starts == 0 { 0 } else { starts.bit_width() + width - 1 },
+    output_size: close_gaps(choose(starts, guesses, rows[0]), unread & ~gaps, edit out),
   }
-
-  kept = unread & ~u32.wrap(gaps)
-  var to: Size = 0
-  for group in 0..4 {
-    var source = [u8(0); 16]
-    for k in 0..16 { source[k] = decoded[16 * (group / 2) + k] }
-    key = u8.wrap(kept >> (8 * group))
-    store(edit out, to, shuffle(source, keep_patterns[group % 2][key]))
-    to += key.count_ones()
-  }
-
-  Contracted { end: row_size + (gaps >> row_size).count_ones(), output_size: to }
 }
 
-inline fn Contractor.guess<width>(self, rows: [u8]) -> Row {
-  require rows.size == 2 * row_size, 2 <= width <= max_width
+inline fn Contractor.guess<width>(self, rows: [Row; max_width]) -> Row {
+  require 2 <= width <= max_width
 
-  var guesses = @last.look_up(load(rows, width - 1))
+  var guesses = @last.look_up(rows[width - 1])
   if width > 2 {
-    rest = @next_to_last.look_up(load(rows, width - 2))
+    rest = @next_to_last.look_up(rows[width - 2])
     for k in 0..row_size { guesses[k] +%= rest[k] }
   }
 
   guesses
 }
 
-// Returns a bit for each lane at which the text has its guess's spelling.
-inline fn Contractor.right_guesses<width>(self, rows: [u8], guesses: Row) -> u32 {
-  require rows.size == 2 * row_size, 2 <= width <= max_width
+// Returns a bit for each lane at which the text doesn't have its guess's spelling.
+inline fn Contractor.wrong_guesses<width>(self, rows: [Row; max_width], guesses: Row) -> u64 {
+  require 2 <= width <= max_width
 
   var wrong = @unfit.test(guesses)
   for n in 0..width {
     expected = @parts[n].look_up(guesses)
-    found = load(rows, n)
-    for k in 0..row_size { wrong[k] |= expected[k] ^ found[k] }
+    for k in 0..row_size { wrong[k] |= expected[k] ^ rows[n][k] }
   }
 
-  masks.bitmask_x32(k => wrong[k] == 0)
+  masks.bitmask_x64(k => wrong[k] != 0)
+}
+
+// Writes the lanes that are kept, and returns how many those are.
+inline fn close_gaps(row: Row, kept: u64, edit out: [u8]) -> Size {
+  require out.size == row_size
+
+  var to: Size = 0
+  for quarter in 0..4 {
+    var source = [u8(0); 16]
+    for k in 0..16 { source[k] = row[16 * quarter + k] }
+    for half in 0..2 {
+      key = key_of(kept, 2 * quarter + half)
+      closed = shuffle(source, keep_patterns[half][key])
+      for k in 0..8 { out[to + k] = closed[k] }
+      to += key.count_ones()
+    }
+  }
+
+  to
 }

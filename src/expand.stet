@@ -6,9 +6,9 @@
 // spelling. The shuffle's pattern is looked up by which of those lanes are reserved.
 
 import ./code { Code, max_width }
-import ./rows { Row, choose, key_of, row_size }
+import ./rows { Row, choose, key_of, row_size, store }
 import ./tables { table_of }
-import ./vectors { Filter, Lanes, SumTable, shuffle, store }
+import ./vectors { Filter, Lanes, SumTable, shuffle }
 
 // A byte that's in `reserved` and not in `unfit` has a spelling that the tables give exactly. One
 // that isn't in `reserved` is spelled as itself.

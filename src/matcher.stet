@@ -84,6 +84,9 @@ pub inline fn Matcher.candidate(self, text: [u8], at: Size) -> u8 {
   u8(link)
 }
 
+// Returns the first offset at which two spellings differ, or 0 if there's only one.
+pub fn Matcher.first_offset(self) -> Size { @nodes.first()?.offset else 0 }
+
 // Returns the byte with the longest spelling that this byte's begins with.
 pub fn Matcher.prefix_of(self, byte: u8) -> u8? { @prefixes[byte] }
 

@@ -8,11 +8,12 @@ import masks
 import ./code { Code }
 import ./contract { Contractor }
 import ./matcher { Matcher }
+import ./rows { Density, first_lanes, load, load_from, row_size, store }
 import ./tables { table_of }
-import ./vectors { Filter, load, nonzero_bits, row_size, store }
+import ./vectors { Filter }
 
 // How far past the end of its output a store may reach.
-const slack = 2 * row_size
+pub const slack = row_size
 
 pub type Reader {
   code: Code,
@@ -22,29 +23,58 @@ pub type Reader {
   contractor: Contractor,
   matcher: Matcher,
   words: [Word; 256],
+  // For most formats, the byte at one offset in a sequence says which it is. These are the words to
+  // try first, by that byte.
+  key_offset: Int where 0 <= it < 8,
+  likely_words: [Word; 256],
 }
 
-// A spelling as a number, to compare with eight bytes of text. A longer spelling never matches.
-data Word { bits: u64, mask: u64, size: Size }
+// A spelling as a number, to compare with eight bytes of text.
+data Word { bits: u64, mask: u64, size: u8, byte: u8 }
 
-fn Word.new(spelling: [u8]) -> Word {
-  size = spelling.size
-  if not 1 <= size <= 8 { return Word { bits: 1, mask: 0, size } }
-  Word { bits: spelling.load_le64_padded(), mask: u64.max_value() >> (64 - 8 * size), size }
+const never_matches = Word { bits: 1, mask: 0, size: 0, byte: 0 }
+
+fn Word.new(code: Code, byte: u8) -> Word {
+  spelling = code.spelling(byte)
+  if not 1 <= spelling.size <= 8 { return never_matches }
+  mask = u64.max_value() >> (64 - 8 * spelling.size)
+  Word { bits: spelling.load_le64_padded(), mask, size: u8(spelling.size), byte }
+}
+
+// Where two spellings have the same key, the shorter is likelier. One that begins another is left
+// out, since the longer has to be tried first.
+fn likely_words(code: Code, matcher: Matcher, key_offset: Size) -> [Word; 256] {
+  var words = [never_matches; 256], is_left_out = code.plain_bytes()
+  for byte in 0..256 {
+    if matcher.prefix_of(u8(byte)) is some(prefix) { is_left_out[prefix] = true }
+  }
+
+  for byte, spelling in code.spellings {
+    key = spelling.get(key_offset) else continue
+    if not is_left_out[byte] and (words[key] == never_matches or spelling.size < words[key].size) {
+      words[key] = Word(code, u8(byte))
+    }
+  }
+
+  words
 }
 
 // How many bytes have been read, and how many they stood for.
-data Progress { from: Size, to: Size }
+pub data Progress { from: Size, to: Size }
 
 pub fn Reader.new(code: Code) -> Reader {
   is_plain = code.plain_bytes()
+  matcher = Matcher(code)
+  key_offset = min(matcher.first_offset(), 7)
   Reader {
     code,
     is_plain,
     special: Filter(byte => not is_plain[byte]),
     contractor: Contractor(code),
-    matcher: Matcher(code),
-    words: table_of(byte => Word(code.spellings[byte])),
+    words: table_of(byte => Word(code, u8(byte))),
+    key_offset,
+    likely_words: likely_words(code, matcher, key_offset),
+    matcher,
   }
 }
 
@@ -68,82 +98,132 @@ pub fn Reader.looks_dense(self, text: [u8]) -> Bool {
   text.size >= 1024 and text[..256].count(byte => not @is_plain[byte]) > 24
 }
 
-// Takes the longest spelling each time, until the text ends or none matches.
-fn Reader.read_greedily(self, text: [u8], edit out: [u8]) -> Progress {
-  var done = match @contractor.width {
+// Takes the longest spelling each time, until the text ends or none matches. It needs room for the
+// text and the slack.
+pub fn Reader.read_greedily(self, text: [u8], edit out: [u8]) -> Progress {
+  match @contractor.width {
     2 => @read_rows<2>(text, edit out)
     3 => @read_rows<3>(text, edit out)
     4 => @read_rows<4>(text, edit out)
     else => @read_rows<0>(text, edit out)
   }
-
-  while done.from < text.size {
-    (byte, size) = @next(text, done.from) else break
-    out[done.to] = byte
-    done = Progress { from: done.from + size, to: done.to + 1 }
-  }
-
-  done
 }
 
-// Reads 32 bytes at a time, until the text is nearly over or nothing matches.
+// Where a reader has got to. Rows are a fixed step apart, so that loading one doesn't wait for the
+// last to be read. That one's final sequence may have taken up `skipped` bytes of this one.
+data Cursor { start: Size, skipped: Size, to: Size, density: Density }
+
 simd fn Reader.read_rows<width>(self, text: [u8], edit out: [u8]) -> Progress {
-  // Rows are a fixed step apart, so that loading one doesn't wait for the last to be read. The last
-  // one's final sequence may have taken up the first lanes of this one.
-  var base: Size = 0, from: Size = 0, to: Size = 0
-  while base + 2 * row_size <= text.size {
-    rows = text[base..base + 2 * row_size]
-    start = base
-    skipped = from - start
-    base += row_size
-    if skipped >= row_size { continue }
+  var cursor = Cursor { start: 0, skipped: 0, to: 0, density: Density() }
 
-    unread = u32.max_value() <<% skipped
-    is_special = @special.test(load(rows, 0))
-    special = nonzero_bits(is_special) & unread
-    if width > 0
-        and special != 0
-        and @contractor.contract<width>(rows, is_special, special, unread, edit out[to..to + slack])
-          is some(row) {
-      from = start + row.end
-      to += row.output_size
-      continue
-    }
-
-    // Each run of plain bytes is copied as a whole row, whose excess the next store covers.
-    var left = u64(special)
-    while left != 0 {
-      at = start + masks.first_set_bit(left)
-      left = masks.clear_first_set_bit(left)
-      if at < from { continue }
-
-      store(edit out, to, load(text, from))
-      to += at - from
-      (byte, size) = @next(text, at) else return Progress { from: at, to }
-      out[to] = byte
-      to += 1
-      from = at + size
-    }
-
-    if from < base {
-      store(edit out, to, load(text, from))
-      to += base - from
-      from = base
+  // A row's special bytes are found one row early, so that a wrong guess at a branch on them is
+  // noticed sooner.
+  var next = if text.size >= 2 * row_size { @special.bits(load(text, 0)) } else { 0 }
+  while cursor.start <= text.size - 2 * row_size {
+    special = replace(edit next, @special.bits(load(text, cursor.start + row_size)))
+    if not @read_row<width>(text, false, special, edit cursor, edit out) {
+      return cursor.progress()
     }
   }
 
-  Progress { from, to }
+  while cursor.start < text.size {
+    special = @special.bits(load_from(text, cursor.start, true))
+    if not @read_row<width>(text, true, special, edit cursor, edit out) { break }
+  }
+
+  cursor.progress()
+}
+
+fn Cursor.progress(self) -> Progress { Progress { from: @start + @skipped, to: @to } }
+
+// Reads the sequences that begin in one row, and returns false if it stopped at one that's broken.
+inline fn Reader.read_row<width>(
+  self,
+  text: [u8],
+  is_near_end: Bool,
+  special: u64,
+  edit cursor: Cursor,
+  edit out: [u8],
+) -> Bool {
+  require text.size - cursor.start >= if is_near_end { 0 } else { 2 * row_size }
+
+  rest = text[cursor.start..]
+  count = if is_near_end { min(rest.size, row_size) } else { row_size }
+  if cursor.skipped >= count {
+    cursor.start += count
+    cursor.skipped -= count
+    return true
+  }
+
+  unread = first_lanes(count) & (u64.max_value() <<% cursor.skipped)
+  var left = special & unread
+  cursor.density.add(left)
+  if width > 0 and cursor.density.is_high() {
+    shifted = [
+      load_from(rest, 0, is_near_end),
+      load_from(rest, 1, is_near_end),
+      load_from(rest, 2, is_near_end),
+      load_from(rest, 3, is_near_end),
+    ]
+    if @contractor.contract<width>(shifted, left, unread, edit out[cursor.to..cursor.to + row_size])
+          is some(row)
+        and (not is_near_end or row.end <= rest.size) {
+      cursor.start += count
+      cursor.skipped = max(row.end - row_size, 0)
+      cursor.to += row.output_size
+      return true
+    }
+  }
+
+  // Each run of plain bytes is copied as a whole row, whose excess the next store covers.
+  var from = Int(cursor.skipped), to = Int(cursor.to)
+  while left != 0 {
+    at = masks.first_set_bit(left)
+    left = masks.clear_first_set_bit(left)
+    if at < from { continue }
+
+    store(edit out, to, load_from(rest, from, is_near_end))
+    to += at - from
+    (byte, size) = @next(rest, at) else {
+      cursor.skipped = at
+      cursor.to = to
+      return false
+    }
+
+    out[to] = byte
+    to += 1
+    from = at + size
+  }
+
+  if from < count {
+    store(edit out, to, load_from(rest, from, is_near_end))
+    to += count - from
+    from = count
+  }
+
+  cursor.start += count
+  cursor.skipped = from - count
+  cursor.to = to
+  true
 }
 
 // Returns the byte with the longest spelling at `at`, and that spelling's size.
 inline fn Reader.next(self, text: [u8], at: Size) -> (u8, Size)? {
+  if text.le64(at) is some(bits) {
+    word = @likely_words[text[at + @key_offset]]
+    if bits & word.mask == word.bits { return (word.byte, word.size) }
+  }
+
+  @next_by_matcher(text, at)
+}
+
+fn Reader.next_by_matcher(self, text: [u8], at: Size) -> (u8, Size)? {
   if @is_plain[text[at]] { return (text[at], 1) }
-  likely = @matcher.candidate(text, at)
-  word = @words[likely]
-  if text.le64(at) is some(bits) and bits & word.mask == word.bits { return (likely, word.size) }
+  word = @words[@matcher.candidate(text, at)]
+  if text.le64(at) is some(bits) and bits & word.mask == word.bits { return (word.byte, word.size) }
 
   byte = try @matcher.longest(@code, text, at)
-  (byte, @words[byte].size)
+  (byte, @code.spelling(byte).size)
 }
 
 // Does what `append` does, by following every spelling that matches, in one pass over the text.

@@ -20,10 +20,20 @@ pub inline fn load_short(text: [u8]) -> Row {
   row
 }
 
-// Loads the row at `at`, from a text that's either short or has all of it. Code that's written with
-// this can be inlined twice: once for whole rows, and once for a text's end.
-pub inline fn load_from(text: [u8], at: Size, is_short: Bool) -> Row {
-  if is_short { load_short(text[at..]) } else { load(text, at) }
+// Loads the row at `at`, with zeros for any lanes past the end of the text if that's near. Code
+// that's written with this is inlined twice: once for whole rows, and once for the last ones.
+pub inline fn load_from(text: [u8], at: Size, is_near_end: Bool) -> Row {
+  if is_near_end {
+    load_short(text[min(at, text.size)..].first_items(row_size))
+  } else {
+    load(text, at)
+  }
+}
+
+pub inline fn store<n>(edit out: [u8], to: Size, bytes: [u8; n]) {
+  require to + n <= out.size
+
+  for k in 0..n { out[to + k] = bytes[k] }
 }
 
 // Returns a bit for each of a row's first `count` lanes.

@@ -1,24 +1,10 @@
-// Looks up 32 bytes at once, in tables that are built from a caller's rules.
+// Looks up a row of bytes at once, in tables that are built from a caller's rules.
 //
 // A shuffle can only index 16 entries, so each table here is indexed by one half of a byte.
 
 import masks
-import ./rows
+import ./rows { Row, row_size }
 import ./tables { table_of }
-
-pub const row_size = 32
-pub type Row = [u8; row_size]
-
-pub inline fn load(text: [u8], at: Size) -> Row {
-  require at + row_size <= text.size
-
-  var row = [u8(0); row_size]
-  for k in 0..row_size { row[k] = text[at + k] }
-  row
-}
-
-// Returns a bit for each lane that isn't 0.
-pub inline fn nonzero_bits(row: Row) -> u32 { ~masks.bitmask_x32(k => row[k] == 0) }
 
 // A set of bytes, which has a byte if the entries for its two halves share a bit.
 //
@@ -48,15 +34,15 @@ pub fn Filter.new(is_wanted: fn(u8) -> Bool) -> Filter {
 pub fn Filter.has(self, byte: u8) -> Bool { @low[byte & 15] & @high[byte >> 4] != 0 }
 
 // Returns a row that's 0 in just those lanes whose byte the filter doesn't have.
-pub inline fn Filter.test<n>(self, row: [u8; n]) -> [u8; n] {
+pub inline fn Filter.test(self, row: Row) -> Row {
   (low, high) = look_up_halves(@low, @high, row)
-  var found = [u8(0); n]
-  for k in 0..n { found[k] = low[k] & high[k] }
+  var found = [u8(0); row_size]
+  for k in 0..row_size { found[k] = low[k] & high[k] }
   found
 }
 
 // Returns a bit for each lane whose byte the filter has.
-pub inline fn Filter.bits(self, row: rows.Row) -> u64 {
+pub inline fn Filter.bits(self, row: Row) -> u64 {
   found = @test(row)
   masks.bitmask_x64(k => found[k] != 0)
 }
@@ -102,27 +88,24 @@ pub fn split_sums(sums: [(u8, u8, u8)]) -> ([u8?; 256], [u8?; 256]) {
 pub fn SumTable.get(self, byte: u8) -> u8 { @low[byte & 15] +% @high[byte >> 4] }
 
 // Does `get` in each lane.
-pub inline fn SumTable.look_up<n>(self, row: [u8; n]) -> [u8; n] {
+pub inline fn SumTable.look_up(self, row: Row) -> Row {
   (low, high) = look_up_halves(@low, @high, row)
-  var values = [u8(0); n]
-  for k in 0..n { values[k] = low[k] +% high[k] }
+  var values = [u8(0); row_size]
+  for k in 0..row_size { values[k] = low[k] +% high[k] }
   values
 }
 
 // Each 16 lanes index their own copy of a table, which is what the quickest shuffle does.
-inline fn look_up_halves<n>(low: [u8; 16], high: [u8; 16], row: [u8; n]) -> ([u8; n], [u8; n]) {
-  var lows = [u8(0); n], highs = [u8(0); n], by_low = [u8(0); n], by_high = [u8(0); n]
-  for k in 0..n { lows[k] = low[k & 15] }
-  for k in 0..n { highs[k] = high[k & 15] }
-  for k in 0..n { by_low[k] = lows[(k & 48) + Int(row[k] & 15)] }
-  for k in 0..n { by_high[k] = highs[(k & 48) + Int(row[k] >> 4)] }
+inline fn look_up_halves(low: [u8; 16], high: [u8; 16], row: Row) -> (Row, Row) {
+  var lows = [u8(0); row_size]
+  var highs = [u8(0); row_size]
+  var by_low = [u8(0); row_size]
+  var by_high = [u8(0); row_size]
+  for k in 0..row_size { lows[k] = low[k & 15] }
+  for k in 0..row_size { highs[k] = high[k & 15] }
+  for k in 0..row_size { by_low[k] = lows[(k & 48) + Int(row[k] & 15)] }
+  for k in 0..row_size { by_high[k] = highs[(k & 48) + Int(row[k] >> 4)] }
   (by_low, by_high)
-}
-
-pub inline fn store<n>(edit out: [u8], to: Size, bytes: [u8; n]) {
-  require to + n <= out.size
-
-  for k in 0..n { out[to + k] = bytes[k] }
 }
 
 // What the smallest shuffle works on, and also its pattern, which lists the lanes to take.

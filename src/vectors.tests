@@ -1,11 +1,11 @@
-fn row_from(first: Int) -> rows.Row { table_of(k => u8(first + k)) }
+fn row_from(first: Int) -> Row { table_of(k => u8(first + k)) }
 
 test "a filter has every wanted byte, singly and in a row" (wanted: List<u8>) {
   filter = Filter(byte => wanted.has(byte))
   expect wanted.all(byte => filter.has(byte))
-  for first in 0..256 by rows.row_size {
+  for first in 0..256 by row_size {
     bits = filter.bits(row_from(first))
-    for k in 0..rows.row_size { expect ((bits >> k) & 1 == 1) == filter.has(u8(first + k)) }
+    for k in 0..row_size { expect ((bits >> k) & 1 == 1) == filter.has(u8(first + k)) }
   }
 }
 
@@ -17,9 +17,9 @@ test "a filter gains members only if it needs more than eight patterns" {
 }
 
 test "a table gives the same values in a row as singly" (table: SumTable) {
-  for first in 0..256 by rows.row_size {
+  for first in 0..256 by row_size {
     values = table.look_up(row_from(first))
-    for k in 0..rows.row_size { expect values[k] == table.get(u8(first + k)) }
+    for k in 0..row_size { expect values[k] == table.get(u8(first + k)) }
   }
 }
 

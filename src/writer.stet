@@ -6,8 +6,7 @@
 import masks
 import ./code { Code }
 import ./expand { Expander, reach }
-import ./rows { Density, first_lanes, load, load_from, load_short, row_size }
-import ./vectors { store }
+import ./rows { Density, first_lanes, load, load_from, load_short, row_size, store }
 
 // A spelling of up to this size is written by one store, whose excess the next store covers.
 pub const slot_size = 16
