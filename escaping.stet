@@ -94,14 +94,16 @@ pub simd fn Scheme.escaped_size(self, text: [u8]) -> Size fails TooLarge {
 }
 
 // Returns the text with each reserved byte replaced.
-pub fn Scheme.escape(self, text: [u8]) -> List<u8> fails TooLarge {
+pub simd fn Scheme.escape(self, text: [u8]) -> List<u8> fails TooLarge {
+  if @passes.write_short(text) is some(short) { return short.list() }
   var out = List<u8>()
-  @escape_into(edit out, text)
+  @passes.write(edit out, text, @escaped_size(text))
   out
 }
 
 // Appends `escape(text)` to `out`, which is left as it was if the call fails.
-pub fn Scheme.escape_into(self, edit out: List<u8>, text: [u8]) fails TooLarge {
+pub simd fn Scheme.escape_into(self, edit out: List<u8>, text: [u8]) fails TooLarge {
+  if @passes.write_short(text) is some(short) { return short.append_to(edit out) }
   @passes.write(edit out, text, @escaped_size(text))
 }
 
@@ -111,7 +113,13 @@ pub data Shortened { bytes: List<u8>, input_size: Size }
 
 // Escapes as much of the text as fits in `limit` bytes. Each input byte's output is kept whole or
 // left out, so the result never ends inside a sequence of any layer, and it can be unescaped.
-pub fn Scheme.escape_up_to(self, text: [u8], limit: Size) -> Shortened {
+pub simd fn Scheme.escape_up_to(self, text: [u8], limit: Size) -> Shortened {
+  // No byte's output is empty, so if this much fits, no more would.
+  start = text.first_items(limit)
+  if @passes.write_short(start) is some(short) and short.size <= limit {
+    return Shortened { bytes: short.list(), input_size: start.size }
+  }
+
   fit = @passes.measure.fit(text, limit)
   var bytes = List<u8>()
   @passes.write(edit bytes, text[..fit.input_size], fit.output_size)

@@ -50,6 +50,7 @@ pub fn Measure.after(self, code: Code) -> Measure {
 
 // Returns none if the output would be more than a List can hold.
 pub inline fn Measure.size_of(self, text: [u8]) -> Size? {
+  text.prefetch(512)
   if text.size < row_size and @is_regular { return @size_of_short(text, true) }
   fit = @fit(text, max_size)
   if fit.input_size == text.size { fit.output_size } else { none }

@@ -3,9 +3,12 @@
 // Layers that follow each other amount to one code, so they share a pass. But spellings can double
 // in size with each layer, so a new pass starts once they'd outgrow the writer's slots.
 
+import masks
 import ./code { Code }
 import ./measure { Measure }
 import ./reader { Reader }
+import ./rows { Short, first_lanes, load_short, row_size }
+import ./vectors { Filter }
 import ./writer { Writer, slot_size }
 
 // Each list is in the order of escaping, and the measure is of the whole stack.
@@ -16,12 +19,15 @@ pub type Passes {
   // with them, it's several times quicker to read it a layer at a time.
   layer_readers: List<Reader>,
   pub readonly measure: Measure,
+  // Has at least the bytes that some pass reserves.
+  reserved: Filter,
 } where writers.size > 0, readers.size == writers.size, layer_readers.size >= readers.size
 
 pub fn Passes.new(take code: Code) -> Passes {
   reader = Reader(code)
   Passes {
     measure: Measure().after(code),
+    reserved: Filter(byte => code.is_reserved(byte)),
     writers: [Writer(code)],
     readers: [reader],
     layer_readers: [reader],
@@ -44,7 +50,18 @@ pub fn Passes.then(take self, outer: Passes) -> Passes {
   writers.extend(outer.writers[joined..])
   readers.extend(outer.readers[joined..])
   layer_readers.extend(outer.layer_readers)
-  Passes { writers, readers, layer_readers, measure }
+  reserved = Filter(byte => @reserved.has(byte) or outer.reserved.has(byte))
+  Passes { writers, readers, layer_readers, measure, reserved }
+}
+
+// Escapes a text if that can be done within one row.
+pub inline fn Passes.write_short(self, text: [u8]) -> Short? {
+  if text.size > row_size { return none }
+  row = load_short(text)
+  reserved = @reserved.bits(row)
+  if masks.first_set_bit(reserved) >= text.size { return Short { row, size: text.size } }
+  if @writers.size > 1 { return none }
+  @writers[0].write_short(text, row, reserved & first_lanes(text.size))
 }
 
 // Appends the escaped text, which the caller has found to be `size` bytes.

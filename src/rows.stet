@@ -60,6 +60,22 @@ pub inline fn choose(mask: u64, set: Row, clear: Row) -> Row {
   row
 }
 
+// Up to a row of text.
+pub data Short { row: Row, size: Int where 0 <= it <= row_size }
+
+// One whole store is quicker than a partial one, and the list then drops the excess.
+pub inline fn Short.append_to(self, edit out: List<u8>) {
+  end = out.size + @size
+  out.extend(@row)
+  out.truncate(end)
+}
+
+pub inline fn Short.list(self) -> List<u8> {
+  var out = List<u8>()
+  @append_to(edit out)
+  out
+}
+
 // A running average of how many lanes in a row need work. Choosing how to handle a row by this, and
 // not by the row alone, makes the choice one that the processor can predict.
 pub type Density { level: u64 }

@@ -6,11 +6,19 @@
 import masks
 import ./code { Code }
 import ./expand { Expander, reach }
-import ./rows { Density, first_lanes, load, load_from, load_short, row_size, store }
+import ./rows {
+  Density, Row, Short, choose, first_lanes, load, load_from, load_short, row_size, store,
+}
+import ./tables { table_of }
+import ./vectors { shuffle }
 
 // A spelling of up to this size is written by one store, whose excess the next store covers.
 pub const slot_size = 16
 type SlotSize = Int where 0 <= it <= slot_size
+
+const slots_size = 2 * row_size + 256 * slot_size
+
+fn slot_of(byte: u8) -> Size { row_size + slot_size * Int(byte) }
 
 // If a row has more reserved bytes than this, it's quicker to write every byte from its slot.
 const max_runs = 24
@@ -23,16 +31,18 @@ pub type Writer {
   pub readonly slack: Size,
   // A spelling that's too long for its slot has a size of 0 here.
   sizes: [SlotSize; 256],
-  slots: [[u8; slot_size]; 256],
+  // A row of padding, each byte's slot, and then another row, so that a row can be loaded with a
+  // slot in any lane.
+  slots: [u8; slots_size],
   expander: Expander,
 }
 
 pub fn Writer.new(take code: Code) -> Writer {
-  var sizes: [SlotSize; 256] = [0; 256], slots = [[u8(0); slot_size]; 256]
+  var sizes: [SlotSize; 256] = [0; 256], slots = [u8(0); slots_size]
   for byte, spelling in code.spellings {
     if spelling.size > slot_size { continue }
     sizes[byte] = spelling.size
-    slots[byte][..spelling.size].copy_from(spelling)
+    slots[slot_of(u8(byte))..][..spelling.size].copy_from(spelling)
   }
 
   expander = Expander(code)
@@ -47,6 +57,36 @@ pub fn Writer.append(self, edit out: List<u8>, text: [u8], max_size: Size) {
   written = @write(text, edit out[start..])
   out.truncate(start + written)
 }
+
+// Escapes a text whose output fits in a row, without storing anything, or else returns none. `row`
+// holds the text, and `reserved` has a bit for at least each of its reserved bytes.
+pub inline fn Writer.write_short(self, text: [u8], row: Row, reserved: u64) -> Short? {
+  require text.size <= row_size
+
+  // One shuffle opens all the gaps, and the lanes in `spelled` then come from `spellings`.
+  var order = lane_numbers, spellings = row, spelled: u64 = 0
+  var left = reserved, growth = 0
+  while left != 0 {
+    at = masks.first_set_bit(left)
+    left = masks.clear_first_set_bit(left)
+    byte = text[at]
+    size = @sizes[byte]
+    to = at + growth
+    growth += size - 1
+    if size == 0 or text.size + growth > row_size { return none }
+
+    onward = u64.max_value() <<% to
+    spelled |= ((u64(1) << size) - 1) <<% to
+    spellings = choose(onward, load(@slots, slot_of(byte) - to), spellings)
+    var moved = [u8(0); row_size]
+    for k in 0..row_size { moved[k] = lane_numbers[k] -% u8(growth) }
+    order = choose(onward, moved, order)
+  }
+
+  Short { row: choose(spelled, spellings, shuffle(row, order)), size: text.size + growth }
+}
+
+const lane_numbers: Row = table_of(k => u8(k))
 
 // Needs room for the output and the slack. Returns the size of the output.
 pub fn Writer.write(self, text: [u8], edit out: [u8]) -> Size {
@@ -114,7 +154,7 @@ inline fn Writer.write_row<width>(
     byte = text[at]
     size = @sizes[byte]
     edit piece = out[shift + at..shift + at + slot_size + row_size]
-    store(edit piece, 0, @slots[byte])
+    @put(byte, edit piece, 0)
     store(edit piece, size, load_from(text, at + 1, is_short))
     shift += size - 1
   }
@@ -122,10 +162,14 @@ inline fn Writer.write_row<width>(
   shift + count
 }
 
+inline fn Writer.put(self, byte: u8, edit out: [u8], to: Size) {
+  out[to..to + slot_size].copy_from(@slots[slot_of(byte)..][..slot_size])
+}
+
 inline fn Writer.put_each(self, text: [u8], edit out: [u8], start: Size) -> Size {
   var to = Int(start)
   for byte in text {
-    store(edit out, to, @slots[byte])
+    @put(byte, edit out, to)
     to += @sizes[byte]
   }
 

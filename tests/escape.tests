@@ -87,3 +87,22 @@ test "failures explain themselves" {
     == "two rules give `\"` different replacements"
   expect "{escaping.TooLarge {}}" == "the escaped text would be over 2^48 bytes"
 }
+
+test "a short text is escaped and cut at every size, as its output outgrows a row" {
+  rules = rules_of(each(Format.all))
+  scheme = Scheme(rules)
+  step = each(1, 7, 63)
+  text = List.filled_by(70, at => if at % step == 0 { rules[at % rules.size].byte } else { 'x' })
+  for size in 0..text.size {
+    expected = model.escape(rules, text[..size])
+    expect scheme.escape(text[..size]) == expected
+
+    var out = copy "kept".bytes
+    scheme.escape_into(edit out, text[..size])
+    expect out == "kept".bytes + expected
+
+    cut = escaping.Shortened { bytes: expected, input_size: size }
+    expect scheme.escape_up_to(text, expected.size) == cut
+    expect scheme.escape_up_to(text, model.escape(rules, text[..size + 1]).size - 1) == cut
+  }
+}
