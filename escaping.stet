@@ -134,14 +134,20 @@ pub fn Scheme.fitting_size(self, text: [u8], limit: Size) -> Size {
 
 // Returns the bytes that were escaped to give this text. It fails on anything that `escape` never
 // returns, such as a bare reserved byte, or a sequence that's unknown or cut short.
-pub fn Scheme.unescape(self, text: [u8]) -> List<u8> fails Malformed {
+pub simd fn Scheme.unescape(self, text: [u8]) -> List<u8> fails Malformed {
+  var short = List<u8>()
+  if @passes.read_short(edit short, text) { return short }
   var out = List<u8>()
-  @unescape_into(edit out, text)
+  @unescape_long(edit out, text)
   out
 }
 
 // Appends `unescape(text)` to `out`, which is left as it was if the call fails.
-pub fn Scheme.unescape_into(self, edit out: List<u8>, text: [u8]) fails Malformed {
+pub simd fn Scheme.unescape_into(self, edit out: List<u8>, text: [u8]) fails Malformed {
+  if not @passes.read_short(edit out, text) { @unescape_long(edit out, text) }
+}
+
+fn Scheme.unescape_long(self, edit out: List<u8>, text: [u8]) fails Malformed {
   start = out.size
   if @passes.read(edit out, text) { return }
 

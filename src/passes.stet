@@ -19,8 +19,9 @@ pub type Passes {
   // with them, it's several times quicker to read it a layer at a time.
   layer_readers: List<Reader>,
   pub readonly measure: Measure,
-  // Has at least the bytes that some pass reserves.
+  // These have at least the bytes that some pass reserves, and that aren't plain to some pass.
   reserved: Filter,
+  special: Filter,
 } where writers.size > 0, readers.size == writers.size, layer_readers.size >= readers.size
 
 pub fn Passes.new(take code: Code) -> Passes {
@@ -28,6 +29,7 @@ pub fn Passes.new(take code: Code) -> Passes {
   Passes {
     measure: Measure().after(code),
     reserved: Filter(byte => code.is_reserved(byte)),
+    special: reader.special,
     writers: [Writer(code)],
     readers: [reader],
     layer_readers: [reader],
@@ -51,7 +53,8 @@ pub fn Passes.then(take self, outer: Passes) -> Passes {
   readers.extend(outer.readers[joined..])
   layer_readers.extend(outer.layer_readers)
   reserved = Filter(byte => @reserved.has(byte) or outer.reserved.has(byte))
-  Passes { writers, readers, layer_readers, measure, reserved }
+  special = Filter(byte => @special.has(byte) or outer.special.has(byte))
+  Passes { writers, readers, layer_readers, measure, reserved, special }
 }
 
 // Escapes a text if that can be done within one row.
@@ -79,6 +82,25 @@ pub fn Passes.write(self, edit out: List<u8>, text: [u8], size: Size) {
   }
 
   @writers[last].append(edit out, current, size)
+}
+
+// Appends what a text stands for if that can be done within one row, and returns whether it was.
+pub inline fn Passes.read_short(self, edit out: List<u8>, text: [u8]) -> Bool {
+  if text.size > row_size { return false }
+  start = out.size
+  row = load_short(text)
+  special = @special.bits(row)
+  out.extend(row)
+  size = if masks.first_set_bit(special) >= text.size {
+    text.size
+  } else if @readers.size == 1 {
+    @readers[0].read_short(row, text.size, special, edit out[start..])
+  } else {
+    none
+  }
+
+  out.truncate(start + (size else 0))
+  size is not none
 }
 
 // Appends what a well-formed start of the text stands for, and returns whether that was all of it.

@@ -8,7 +8,7 @@ import masks
 import ./code { Code }
 import ./contract { Contractor }
 import ./matcher { Matcher }
-import ./rows { Density, first_lanes, load, load_from, row_size, store }
+import ./rows { Density, Row, first_lanes, load, load_from, row_size, shift_down, store }
 import ./tables { table_of }
 import ./vectors { Filter }
 
@@ -19,7 +19,7 @@ pub type Reader {
   code: Code,
   is_plain: [Bool; 256],
   // Has at least the bytes that aren't plain.
-  special: Filter,
+  pub readonly special: Filter,
   contractor: Contractor,
   matcher: Matcher,
   words: [Word; 256],
@@ -91,6 +91,24 @@ pub fn Reader.append(self, edit out: List<u8>, text: [u8]) -> Bool {
 
   out.truncate(start)
   @append_by_search(edit out, text)
+}
+
+// Reads a text of up to a row by shuffles alone, into a row of `out`, and returns the output's
+// size. Returns none if they can't read it. `row` holds the text, and `special` has a bit for at
+// least each of its bytes that aren't plain.
+pub inline fn Reader.read_short(self, row: Row, size: Size, special: u64, edit out: [u8]) -> Size? {
+  require size <= row_size, out.size == row_size
+
+  shifted = [row, shift_down(row, 1), shift_down(row, 2), shift_down(row, 3)]
+  lanes = first_lanes(size)
+  done = try match @contractor.width {
+    2 => @contractor.contract<2>(shifted, special & lanes, lanes, edit out)
+    3 => @contractor.contract<3>(shifted, special & lanes, lanes, edit out)
+    4 => @contractor.contract<4>(shifted, special & lanes, lanes, edit out)
+    else => none
+  }
+
+  if done.end <= size { done.output_size } else { none }
 }
 
 // Guesses from its start whether a long text has many sequences. This only affects speed.

@@ -50,6 +50,13 @@ pub inline fn key_of(mask: u64, group: Int) -> u8 {
   u8.wrap(mask >> (8 * group))
 }
 
+// Drops the first `count` lanes. Those that come in at the end mean nothing.
+pub inline fn shift_down(row: Row, count: Size) -> Row {
+  var shifted = [u8(0); row_size]
+  for k in 0..row_size { shifted[k] = row[(k + count) % row_size] }
+  shifted
+}
+
 // Takes a lane from `set` if it has a bit in the mask, and otherwise from `clear`.
 pub inline fn choose(mask: u64, set: Row, clear: Row) -> Row {
   var row = [u8(0); row_size]

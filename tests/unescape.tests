@@ -74,14 +74,34 @@ test "a sequence is read, and a broken one refused, wherever it lies in a row" {
   rules = rules_of(each(Format.csv, :json, :percent, :hex, :html, :long))
   scheme = Scheme(rules)
   for rule in [rules[0], rules[rules.size - 1]] {
-    for offset in 0..70 {
+    for offset in 0..134 {
       before = "x".repeat(offset).bytes.list()
-      after = "y".repeat(70).bytes.list()
+      after = "y".repeat(134).bytes.list()
       text = before + rule.replacement + rule.replacement + after
       expect scheme.unescape(text) == before + [rule.byte, rule.byte] + after
 
       broken = before + rule.replacement[..rule.replacement.size - 1] + after
       expect scheme.unescape(broken) fails Malformed { at } and at == offset
+    }
+  }
+}
+
+test "a text is read at every size around a row, and refused if it ends inside a sequence" {
+  // A row is padded with zeros, which mustn't be taken for the end of this sequence.
+  zeros: List<Rule> = [Rule('%', ['%', 0, 0]), Rule('&', ['%', 1, 0])]
+  rules = each(zeros, rules_of(:csv), rules_of(:percent), rules_of(:hex), rules_of(:html))
+  scheme = Scheme(rules)
+  rule = rules[0]
+  for size in 0..140 {
+    before = List.filled_by(size, at => if at == 3 { rule.byte } else { 'x' })
+    escaped = model.escape(rules, before)
+    expect scheme.unescape(escaped) == before
+    expect scheme.unescape(escaped + rule.replacement) == before + [rule.byte]
+    for end in 1..rule.replacement.size {
+      var out = copy "kept".bytes
+      broken = escaped + rule.replacement[..end]
+      expect scheme.unescape_into(edit out, broken) fails Malformed { at } and at == escaped.size
+      expect out == "kept".bytes
     }
   }
 }
