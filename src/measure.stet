@@ -1,7 +1,9 @@
 // Works out the size of escaped text without writing it.
 
 import masks
+import parallel
 import ./code { Code }
+import ./pieces { min_parallel_size, piece_size }
 import ./rows { Row, choose, first_lanes, load, load_short, row_size }
 import ./tables { table_of }
 
@@ -64,7 +66,33 @@ pub inline fn Measure.fit(self, text: [u8], limit: Size) -> Fit {
   // No byte's output is empty, so no more of the text than this can fit.
   room = min(limit, max_size)
   start = text.first_items(room)
-  if @is_regular { @fit_regular(start, room) } else { @fit_irregular(start, room) }
+  if start.size >= min_parallel_size {
+    @fit_in_pieces(start, room, piece_size)
+  } else {
+    @fit_whole(start, room)
+  }
+}
+
+fn Measure.fit_in_pieces(self, text: [u8], room: Room, step: Size) -> Fit {
+  require step > 0
+
+  fits = parallel.filled_by(
+    text.size.ceil_div(step),
+    index => @fit_whole(text.chunk_up_to(index, step), room),
+  )
+  var end: Size = 0, total: Room = 0
+  for fit in fits {
+    if fit.input_size < step or total + fit.output_size > room { break }
+    end += step
+    total += fit.output_size
+  }
+
+  last = @fit_whole(text[end..].first_items(step), room - total)
+  Fit { input_size: end + last.input_size, output_size: total + last.output_size }
+}
+
+inline fn Measure.fit_whole(self, text: [u8], room: Room) -> Fit {
+  if @is_regular { @fit_regular(text, room) } else { @fit_irregular(text, room) }
 }
 
 // Each of these gets a copy of the loops to itself.

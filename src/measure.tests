@@ -15,6 +15,7 @@ test "any sizes are added up exactly, across spans" (
   expect fit.output_size == text[..fit.input_size].sum(byte => Int(sizes[byte]))
   expect fit.output_size <= limit
   if text.get(fit.input_size) is some(next) { expect fit.output_size + sizes[next] > limit }
+  expect measure.fit_in_pieces(text, limit, 50) == fit
 }
 
 test "the vector sums hold the most that a span can grow by" {
@@ -36,6 +37,7 @@ test "a short text is measured and cut at every size, with either kind of table"
   for end in 0..text.size {
     size = text[..end].sum(byte => Int(measure.sizes[byte]))
     expect measure.size_of(text[..end]) == size
+    expect measure.fit_in_pieces(text, size, 10) == Fit { input_size: end, output_size: size }
     expect measure.fit(text, size) == Fit { input_size: end, output_size: size }
     expect measure.fit(text, size + measure.sizes[text[end]] - 1).input_size == end
   }

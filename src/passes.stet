@@ -6,8 +6,10 @@
 import masks
 import ./code { Code }
 import ./measure { Measure }
+import ./pieces { min_parallel_size, piece_size }
 import ./reader { Reader }
 import ./rows { Short, first_lanes, load_short, row_size }
+import ./seams { Seams }
 import ./vectors { Filter }
 import ./writer { Writer, slot_size }
 
@@ -22,6 +24,8 @@ pub type Passes {
   // These have at least the bytes that some pass reserves, and that aren't plain to some pass.
   reserved: Filter,
   special: Filter,
+  // Only a stack of one pass has these.
+  seams: Seams?,
 } where writers.size > 0, readers.size == writers.size, layer_readers.size >= readers.size
 
 pub fn Passes.new(take code: Code) -> Passes {
@@ -30,6 +34,7 @@ pub fn Passes.new(take code: Code) -> Passes {
     measure: Measure().after(code),
     reserved: Filter(byte => code.is_reserved(byte)),
     special: reader.special,
+    seams: Seams(code),
     writers: [Writer(code)],
     readers: [reader],
     layer_readers: [reader],
@@ -52,9 +57,10 @@ pub fn Passes.then(take self, outer: Passes) -> Passes {
   writers.extend(outer.writers[joined..])
   readers.extend(outer.readers[joined..])
   layer_readers.extend(outer.layer_readers)
+  seams = if writers.size == 1 { Seams(writers[0].code) } else { none }
   reserved = Filter(byte => @reserved.has(byte) or outer.reserved.has(byte))
   special = Filter(byte => @special.has(byte) or outer.special.has(byte))
-  Passes { writers, readers, layer_readers, measure, reserved, special }
+  Passes { writers, readers, layer_readers, measure, reserved, special, seams }
 }
 
 // Escapes a text if that can be done within one row.
@@ -69,6 +75,26 @@ pub inline fn Passes.write_short(self, text: [u8]) -> Short? {
 
 // Appends the escaped text, which the caller has found to be `size` bytes.
 pub fn Passes.write(self, edit out: List<u8>, text: [u8], size: Size) {
+  // If the text grows by more than this, the pieces' buffers could be as large as the output.
+  if text.size >= min_parallel_size and size <= slot_size * text.size {
+    out.reserve(size)
+    @write_in_pieces(edit out, text, piece_size)
+  } else {
+    @write_whole(edit out, text, size)
+  }
+}
+
+fn Passes.write_in_pieces(self, edit out: List<u8>, text: [u8], step: Size) {
+  require step > 0
+
+  _ = pieces.append_all(edit out, text.size.ceil_div(step), (index, edit bytes) => {
+    piece = text.chunk_up_to(index, step)
+    @write_whole(edit bytes, piece, @measure.size_of(piece) else panic("the whole text fits"))
+    true
+  })
+}
+
+fn Passes.write_whole(self, edit out: List<u8>, text: [u8], size: Size) {
   last = @writers.size - 1
   if last == 0 { return @writers[0].append(edit out, text, size) }
 
@@ -105,6 +131,29 @@ pub inline fn Passes.read_short(self, edit out: List<u8>, text: [u8]) -> Bool {
 
 // Appends what a well-formed start of the text stands for, and returns whether that was all of it.
 pub fn Passes.read(self, edit out: List<u8>, text: [u8]) -> Bool {
+  // Seams can't be trusted in malformed text, so that's read again to find its well-formed start.
+  (text.size >= min_parallel_size and @read_in_pieces(edit out, text, piece_size))
+    or @read_whole(edit out, text)
+}
+
+// Returns false, and appends nothing, if the text is malformed or the stack has no seams. If every
+// piece is well formed then so is the text, and they stand for the one input that gives it.
+fn Passes.read_in_pieces(self, edit out: List<u8>, text: [u8], step: Size) -> Bool {
+  require step > 0
+
+  seams = @seams else return false
+  bounds = seams.split(text, step)
+  start = out.size
+  out.reserve(text.size)
+  is_whole = pieces.append_all(edit out, bounds.size - 1, (index, edit bytes) => {
+    @read_whole(edit bytes, text[bounds[index]..bounds[index + 1]])
+  })
+
+  if not is_whole { out.truncate(start) }
+  is_whole
+}
+
+fn Passes.read_whole(self, edit out: List<u8>, text: [u8]) -> Bool {
   if @layer_readers.size > @readers.size and @readers[@readers.size - 1].looks_dense(text) {
     return read_with(@layer_readers, edit out, text)
   }

@@ -13,13 +13,14 @@ import ./tables { table_of }
 import ./vectors { Filter }
 
 // How far past the end of its output a store may reach.
-pub const slack = row_size
+const slack = row_size
 
 pub type Reader {
   code: Code,
   is_plain: [Bool; 256],
   // Has at least the bytes that aren't plain.
   pub readonly special: Filter,
+  is_special_exact: Bool,
   contractor: Contractor,
   matcher: Matcher,
   words: [Word; 256],
@@ -60,16 +61,18 @@ fn likely_words(code: Code, matcher: Matcher, key_offset: Size) -> [Word; 256] {
 }
 
 // How many bytes have been read, and how many they stood for.
-pub data Progress { from: Size, to: Size }
+data Progress { from: Size, to: Size }
 
 pub fn Reader.new(code: Code) -> Reader {
   is_plain = code.plain_bytes()
+  special = Filter(byte => not is_plain[byte])
   matcher = Matcher(code)
   key_offset = min(matcher.first_offset(), 7)
   Reader {
     code,
     is_plain,
-    special: Filter(byte => not is_plain[byte]),
+    special,
+    is_special_exact: List.filled_by(256, byte => not special.has(u8(byte))) == is_plain,
     contractor: Contractor(code),
     words: table_of(byte => Word(code, u8(byte))),
     key_offset,
@@ -113,12 +116,22 @@ pub inline fn Reader.read_short(self, row: Row, size: Size, special: u64, edit o
 
 // Guesses from its start whether a long text has many sequences. This only affects speed.
 pub fn Reader.looks_dense(self, text: [u8]) -> Bool {
-  text.size >= 1024 and text[..256].count(byte => not @is_plain[byte]) > 24
+  text.size >= 1024 and @count_special(text[..4 * row_size]) > 24
+}
+
+simd fn Reader.count_special(self, text: [u8]) -> Int {
+  if not @is_special_exact { return text.count(byte => not @is_plain[byte]) }
+  var count = 0
+  for at in 0..text.size / row_size {
+    count += @special.bits(load(text, at * row_size)).count_ones()
+  }
+
+  count
 }
 
 // Takes the longest spelling each time, until the text ends or none matches. It needs room for the
 // text and the slack.
-pub fn Reader.read_greedily(self, text: [u8], edit out: [u8]) -> Progress {
+fn Reader.read_greedily(self, text: [u8], edit out: [u8]) -> Progress {
   match @contractor.width {
     2 => @read_rows<2>(text, edit out)
     3 => @read_rows<3>(text, edit out)
@@ -139,6 +152,7 @@ simd fn Reader.read_rows<width>(self, text: [u8], edit out: [u8]) -> Progress {
   var next = if text.size >= 2 * row_size { @special.bits(load(text, 0)) } else { 0 }
   while cursor.start <= text.size - 2 * row_size {
     special = replace(edit next, @special.bits(load(text, cursor.start + row_size)))
+    text.prefetch(cursor.start + 2048)
     if not @read_row<width>(text, false, special, edit cursor, edit out) {
       return cursor.progress()
     }

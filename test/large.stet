@@ -25,6 +25,22 @@ fn check(name: Str, layers: [List<Rule>], text: [u8]) {
   if not expected.starts_with(cut.bytes) or scheme.unescape(cut.bytes) != text[..cut.input_size] {
     panic("{name}: wrong cut")
   }
+
+  var out = copy "kept".bytes
+  scheme.escape_into(edit out, text)
+  scheme.unescape_into(edit out, expected)
+  if out != concat(["kept", expected, text]) { panic("{name}: not appended") }
+}
+
+// A bare quote is put at the start, in the middle and at the end of a long text.
+fn check_refusals(json: Scheme, text: [u8]) {
+  for end in [0, text.size / 2, text.size] {
+    before = json.escape(text[..end])
+    var out = copy "kept".bytes, place: Size? = none
+    broken = concat([before, `"`, json.escape(text[end..])])
+    json.unescape_into(edit out, broken) catch e { place = e.at }
+    if place != before.size or out != "kept".bytes { panic("wrong refusal at {end}") }
+  }
 }
 
 fn hex_rules(prefix: Str, is_reserved: fn(u8) -> Bool) -> List<Rule> {
@@ -56,6 +72,8 @@ fn main() {
   check("html", [html], text)
   check("percent", [percent], text)
   check("hex", [hex_rules(`\x`, byte => byte > '~' or byte == '\\')], text)
+  check("three layers", [csv, json, percent], text)
+  check_refusals(Scheme(json), text)
   check("five layers", [csv, json, html, json, percent], text[..2 << 20])
 
   // Only the last byte says how to read the first, so this needs the slower search.
