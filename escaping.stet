@@ -6,6 +6,7 @@ pub module
 import ./src/ambiguity
 import ./src/code { Code }
 import ./src/passes { Passes }
+import ./src/rows { row_size }
 
 // Reserves a byte, and says what's written in its place.
 pub data Rule { byte: u8, replacement: List<u8> }
@@ -95,7 +96,7 @@ pub simd fn Scheme.escaped_size(self, text: [u8]) -> Size fails TooLarge {
 
 // Returns the text with each reserved byte replaced.
 pub simd fn Scheme.escape(self, text: [u8]) -> List<u8> fails TooLarge {
-  if @passes.write_short(text) is some(short) { return short.list() }
+  if @passes.write_all_short(text) is some(short) { return short.list() }
   var out = List<u8>()
   @passes.write(edit out, text, @escaped_size(text))
   out
@@ -103,7 +104,7 @@ pub simd fn Scheme.escape(self, text: [u8]) -> List<u8> fails TooLarge {
 
 // Appends `escape(text)` to `out`, which is left as it was if the call fails.
 pub simd fn Scheme.escape_into(self, edit out: List<u8>, text: [u8]) fails TooLarge {
-  if @passes.write_short(text) is some(short) { return short.append_to(edit out) }
+  if @passes.write_all_short(text) is some(short) { return short.append_to(edit out) }
   @passes.write(edit out, text, @escaped_size(text))
 }
 
@@ -114,10 +115,12 @@ pub data Shortened { bytes: List<u8>, input_size: Size }
 // Escapes as much of the text as fits in `limit` bytes. Each input byte's output is kept whole or
 // left out, so the result never ends inside a sequence of any layer, and it can be unescaped.
 pub simd fn Scheme.escape_up_to(self, text: [u8], limit: Size) -> Shortened {
-  // No byte's output is empty, so if this much fits, no more would.
+  // No byte's output is empty, so no more of the text than this can fit.
   start = text.first_items(limit)
-  if @passes.write_short(start) is some(short) and short.size <= limit {
-    return Shortened { bytes: short.list(), input_size: start.size }
+  if start.size <= row_size
+      and @passes.write_short(start, min(limit, row_size)) is some(written)
+      and (limit <= row_size or written.input_size == start.size) {
+    return Shortened { bytes: written.output.list(), input_size: written.input_size }
   }
 
   fit = @passes.measure.fit(text, limit)

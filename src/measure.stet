@@ -4,7 +4,7 @@ import masks
 import parallel
 import ./code { Code }
 import ./pieces { min_parallel_size, piece_size }
-import ./rows { Row, choose, first_lanes, load, load_short, row_size }
+import ./rows { Row, choose, first_lanes, load, load_field, row_size }
 import ./tables { table_of }
 
 // The most bytes that a List can hold.
@@ -52,7 +52,6 @@ pub fn Measure.after(self, code: Code) -> Measure {
 
 // Returns none if the output would be more than a List can hold.
 pub inline fn Measure.size_of(self, text: [u8]) -> Size? {
-  text.prefetch(512)
   if text.size < row_size and @is_regular { return @size_of_short(text, true) }
   fit = @fit(text, max_size)
   if fit.input_size == text.size { fit.output_size } else { none }
@@ -147,7 +146,7 @@ inline fn Measure.size_of_rows(self, span: [u8], is_regular: Bool) -> Int {
 inline fn Measure.size_of_short(self, text: [u8], is_regular: Bool) -> Size {
   require text.size <= row_size
 
-  all_growth = @growth_of(load_short(text), is_regular)
+  all_growth = @growth_of(load_field(text), is_regular)
   growth = choose(first_lanes(text.size), all_growth, [0; row_size])
   var grown: u64 = 0
   for k in 0..row_size { grown += u64(growth[k]) }

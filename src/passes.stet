@@ -8,10 +8,10 @@ import ./code { Code }
 import ./measure { Measure }
 import ./pieces { min_parallel_size, piece_size }
 import ./reader { Reader }
-import ./rows { Short, first_lanes, load_short, row_size }
+import ./rows { Short, first_lanes, load_field, row_size }
 import ./seams { Seams }
 import ./vectors { Filter }
-import ./writer { Writer, slot_size }
+import ./writer { Writer, Written, slot_size }
 
 // Each list is in the order of escaping, and the measure is of the whole stack.
 pub type Passes {
@@ -63,14 +63,25 @@ pub fn Passes.then(take self, outer: Passes) -> Passes {
   Passes { writers, readers, layer_readers, measure, reserved, special, seams }
 }
 
-// Escapes a text if that can be done within one row.
-pub inline fn Passes.write_short(self, text: [u8]) -> Short? {
-  if text.size > row_size { return none }
-  row = load_short(text)
+// Escapes as much of a text as fits in `room` bytes, if that can be done within one row.
+pub inline fn Passes.write_short(self, text: [u8], room: Size) -> Written? {
+  require text.size <= room <= row_size
+
+  row = load_field(text)
   reserved = @reserved.bits(row)
-  if masks.first_set_bit(reserved) >= text.size { return Short { row, size: text.size } }
+  if masks.first_set_bit(reserved) >= text.size {
+    return Written { output: Short { row, size: text.size }, input_size: text.size }
+  }
+
   if @writers.size > 1 { return none }
-  @writers[0].write_short(text, row, reserved & first_lanes(text.size))
+  @writers[0].write_short(text, row, reserved & first_lanes(text.size), room)
+}
+
+// Escapes all of a text, if that can be done within one row.
+pub inline fn Passes.write_all_short(self, text: [u8]) -> Short? {
+  if text.size > row_size { return none }
+  written = try @write_short(text, row_size)
+  if written.input_size == text.size { written.output } else { none }
 }
 
 // Appends the escaped text, which the caller has found to be `size` bytes.
@@ -114,7 +125,7 @@ fn Passes.write_whole(self, edit out: List<u8>, text: [u8], size: Size) {
 pub inline fn Passes.read_short(self, edit out: List<u8>, text: [u8]) -> Bool {
   if text.size > row_size { return false }
   start = out.size
-  row = load_short(text)
+  row = load_field(text)
   special = @special.bits(row)
   out.extend(row)
   size = if masks.first_set_bit(special) >= text.size {

@@ -20,6 +20,15 @@ pub inline fn load_short(text: [u8]) -> Row {
   row
 }
 
+// Loads a whole text of up to a row. A caller's short texts often lie one after another, and the
+// processor doesn't fetch ahead by itself for partial loads.
+pub inline fn load_field(text: [u8]) -> Row {
+  require text.size <= row_size
+
+  text.prefetch(1024)
+  load_short(text)
+}
+
 // Loads the row at `at`, with zeros for any lanes past the end of the text if that's near. Code
 // that's written with this is inlined twice: once for whole rows, and once for the last ones.
 pub inline fn load_from(text: [u8], at: Size, is_near_end: Bool) -> Row {

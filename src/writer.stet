@@ -14,7 +14,7 @@ import ./vectors { shuffle }
 
 // A spelling of up to this size is written by one store, whose excess the next store covers.
 pub const slot_size = 16
-type SlotSize = Int where 0 <= it <= slot_size
+type SlotSize = Int where 1 <= it <= slot_size
 
 const slots_size = 2 * row_size + 256 * slot_size
 
@@ -23,13 +23,16 @@ fn slot_of(byte: u8) -> Size { row_size + slot_size * Int(byte) }
 // If a row has more reserved bytes than this, it's quicker to write every byte from its slot.
 const max_runs = 24
 
+// The output for the first `input_size` bytes of a text.
+pub data Written { output: Short, input_size: Size }
+
 pub type Writer {
   pub readonly code: Code,
   // The size of the longest spelling.
   pub readonly longest: Size,
   // How far past the end of its output a store may reach.
   pub readonly slack: Size,
-  // A spelling that's too long for its slot has a size of 0 here.
+  // These and the slots are only used if every spelling fits its slot.
   sizes: [SlotSize; 256],
   // A row of padding, each byte's slot, and then another row, so that a row can be loaded with a
   // slot in any lane.
@@ -38,7 +41,7 @@ pub type Writer {
 }
 
 pub fn Writer.new(take code: Code) -> Writer {
-  var sizes: [SlotSize; 256] = [0; 256], slots = [u8(0); slots_size]
+  var sizes: [SlotSize; 256] = [1; 256], slots = [u8(0); slots_size]
   for byte, spelling in code.spellings {
     if spelling.size > slot_size { continue }
     sizes[byte] = spelling.size
@@ -58,23 +61,35 @@ pub fn Writer.append(self, edit out: List<u8>, text: [u8], max_size: Size) {
   out.truncate(start + written)
 }
 
-// Escapes a text whose output fits in a row, without storing anything, or else returns none. `row`
-// holds the text, and `reserved` has a bit for at least each of its reserved bytes.
-pub inline fn Writer.write_short(self, text: [u8], row: Row, reserved: u64) -> Short? {
-  require text.size <= row_size
+// Escapes as much of a text as fits in `room` bytes, without storing anything. `row` holds the
+// text, and `reserved` has a bit for at least each of its reserved bytes. Returns none if the
+// code's spellings don't all fit their slots.
+pub inline fn Writer.write_short(
+  self,
+  text: [u8],
+  row: Row,
+  reserved: u64,
+  room: Size,
+) -> Written? {
+  require text.size <= room <= row_size
+
+  if @longest > slot_size { return none }
 
   // One shuffle opens all the gaps, and the lanes in `spelled` then come from `spellings`.
   var order = lane_numbers, spellings = row, spelled: u64 = 0
-  var left = reserved, growth = 0
+  var left = reserved, growth = 0, end = Int(text.size)
   while left != 0 {
     at = masks.first_set_bit(left)
     left = masks.clear_first_set_bit(left)
     byte = text[at]
     size = @sizes[byte]
     to = at + growth
-    growth += size - 1
-    if size == 0 or text.size + growth > row_size { return none }
+    if to + size > room {
+      end = at
+      break
+    }
 
+    growth += size - 1
     onward = u64.max_value() <<% to
     spelled |= ((u64(1) << size) - 1) <<% to
     spellings = choose(onward, load(@slots, slot_of(byte) - to), spellings)
@@ -83,7 +98,9 @@ pub inline fn Writer.write_short(self, text: [u8], row: Row, reserved: u64) -> S
     order = choose(onward, moved, order)
   }
 
-  Short { row: choose(spelled, spellings, shuffle(row, order)), size: text.size + growth }
+  input_size = min(end, room - growth)
+  output = Short { row: choose(spelled, spellings, shuffle(row, order)), size: input_size + growth }
+  Written { output, input_size }
 }
 
 const lane_numbers: Row = table_of(k => u8(k))
