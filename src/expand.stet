@@ -32,8 +32,9 @@ pub fn Expander.new(code: Code) -> Expander {
     reserved.has(byte) and code.spelling(byte) != List.filled_by(width, n => parts[n].get(byte))
   })
 
-  // Trying a row and giving up costs time. Control characters are too rare in text to count.
-  common = List.filled_by(256, byte => u8(byte)).filter(byte => byte >= ' ' or byte.is_space())
+  // Trying a row and giving up costs time. Control characters other than a line break are too
+  // rare in text to count.
+  common = List.filled_by(256, byte => u8(byte)).filter(byte => byte >= ' ' or byte == '\n')
   is_useful = 2 * common.count(byte => unfit.has(byte)) < common.count(byte => reserved.has(byte))
   Expander { width: if is_useful { width } else { 0 }, reserved, unfit, parts }
 }

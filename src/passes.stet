@@ -17,8 +17,9 @@ import ./writer { Writer, Written, slot_size }
 pub type Passes {
   writers: List<Writer>,
   readers: List<Reader>,
-  // A shared pass has sequences of mixed sizes, which shuffles can't close. So if a text is thick
-  // with them, it's several times quicker to read it a layer at a time.
+  // A shared pass has sequences of mixed sizes, which shuffles can't open or close. So if a text is
+  // thick with them, it's quicker to handle it a layer at a time.
+  layer_writers: List<Writer>,
   layer_readers: List<Reader>,
   pub readonly measure: Measure,
   // These have at least the bytes that some pass reserves, and that aren't plain to some pass.
@@ -26,17 +27,23 @@ pub type Passes {
   special: Filter,
   // Only a stack of one pass has these.
   seams: Seams?,
-} where writers.size > 0, readers.size == writers.size, layer_readers.size >= readers.size
+}
+  where writers.size > 0,
+    readers.size == writers.size,
+    layer_readers.size >= readers.size,
+    layer_writers.size == layer_readers.size
 
 pub fn Passes.new(take code: Code) -> Passes {
   reader = Reader(code)
+  writer = Writer(code)
   Passes {
     measure: Measure().after(code),
     reserved: Filter(byte => code.is_reserved(byte)),
     special: reader.special,
     seams: Seams(code),
-    writers: [Writer(code)],
+    writers: [writer],
     readers: [reader],
+    layer_writers: [writer],
     layer_readers: [reader],
   }
 }
@@ -45,7 +52,8 @@ pub fn Passes.then(take self, outer: Passes) -> Passes {
   var measure = outer.measure
   for writer in reverse @writers { measure = measure.after(writer.code) }
 
-  var writers = take @writers, readers = take @readers, layer_readers = take @layer_readers
+  var writers = take @writers, readers = take @readers
+  var layer_writers = take @layer_writers, layer_readers = take @layer_readers
   var joined = 0
   last = writers.size - 1
   if writers[last].code.then(outer.writers[0].code, slot_size) is some(code) {
@@ -56,11 +64,12 @@ pub fn Passes.then(take self, outer: Passes) -> Passes {
 
   writers.extend(outer.writers[joined..])
   readers.extend(outer.readers[joined..])
+  layer_writers.extend(outer.layer_writers)
   layer_readers.extend(outer.layer_readers)
   seams = if writers.size == 1 { Seams(writers[0].code) } else { none }
   reserved = Filter(byte => @reserved.has(byte) or outer.reserved.has(byte))
   special = Filter(byte => @special.has(byte) or outer.special.has(byte))
-  Passes { writers, readers, layer_readers, measure, reserved, special, seams }
+  Passes { writers, readers, layer_writers, layer_readers, measure, reserved, special, seams }
 }
 
 // Escapes as much of a text as fits in `room` bytes, if that can be done within one row.
@@ -106,19 +115,30 @@ fn Passes.write_in_pieces(self, edit out: List<u8>, text: [u8], step: Size) {
 }
 
 fn Passes.write_whole(self, edit out: List<u8>, text: [u8], size: Size) {
-  last = @writers.size - 1
-  if last == 0 { return @writers[0].append(edit out, text, size) }
+  // Many layers would take longer than one slow pass.
+  if @writers.size == 1 and 1 < @layer_writers.size <= 4 and @writers[0].looks_mixed(text) {
+    return write_with(@layer_writers, edit out, text, size)
+  }
+
+  write_with(@writers, edit out, text, size)
+}
+
+fn write_with(writers: [Writer], edit out: List<u8>, text: [u8], size: Size) {
+  require writers.size > 0
+
+  last = writers.size - 1
+  if last == 0 { return writers[0].append(edit out, text, size) }
 
   // No pass shortens the text, so `size` is enough for each of them.
   var current = List<u8>(), next = List<u8>()
-  @writers[0].append(edit current, text, size)
-  for writer in @writers[1..last] {
+  writers[0].append(edit current, text, size)
+  for writer in writers[1..last] {
     next.clear()
     writer.append(edit next, current, size)
     swap(edit current, edit next)
   }
 
-  @writers[last].append(edit out, current, size)
+  writers[last].append(edit out, current, size)
 }
 
 // Appends what a text stands for if that can be done within one row, and returns whether it was.

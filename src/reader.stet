@@ -116,17 +116,15 @@ pub inline fn Reader.read_short(self, row: Row, size: Size, special: u64, edit o
 
 // Guesses from its start whether a long text has many sequences. This only affects speed.
 pub fn Reader.looks_dense(self, text: [u8]) -> Bool {
-  text.size >= 1024 and @count_special(text[..4 * row_size]) > 24
-}
-
-simd fn Reader.count_special(self, text: [u8]) -> Int {
-  if not @is_special_exact { return text.count(byte => not @is_plain[byte]) }
-  var count = 0
-  for at in 0..text.size / row_size {
-    count += @special.bits(load(text, at * row_size)).count_ones()
+  if text.size < 1024 { return false }
+  start = text[..256]
+  count = if @is_special_exact {
+    @special.count_in(start)
+  } else {
+    start.count(byte => not @is_plain[byte])
   }
 
-  count
+  count > 24
 }
 
 // Takes the longest spelling each time, until the text ends or none matches. It needs room for the

@@ -3,7 +3,7 @@
 // A shuffle can only index 16 entries, so each table here is indexed by one half of a byte.
 
 import masks
-import ./rows { Row, row_size }
+import ./rows { Row, load, row_size }
 import ./tables { table_of }
 
 // A set of bytes, which has a byte if the entries for its two halves share a bit.
@@ -45,6 +45,15 @@ pub inline fn Filter.test(self, row: Row) -> Row {
 pub inline fn Filter.bits(self, row: Row) -> u64 {
   found = @test(row)
   masks.bitmask_x64(k => found[k] != 0)
+}
+
+// Returns how many bytes the filter has, in a text of whole rows.
+pub simd fn Filter.count_in(self, text: [u8]) -> Int {
+  require text.size % row_size == 0
+
+  var count = 0
+  for index in 0..text.size / row_size { count += @bits(load(text, index * row_size)).count_ones() }
+  count
 }
 
 // A function of a byte that's a sum of one entry for each of its halves. That can't be every

@@ -105,6 +105,12 @@ pub inline fn Writer.write_short(
 
 const lane_numbers: Row = table_of(k => u8(k))
 
+// Guesses from its start whether a long text has many bytes that shuffles can't write. This only
+// affects speed.
+pub inline fn Writer.looks_mixed(self, text: [u8]) -> Bool {
+  text.size >= 512 and @expander.unfit.count_in(text[..512]) > 12
+}
+
 // Needs room for the output and the slack. Returns the size of the output.
 pub fn Writer.write(self, text: [u8], edit out: [u8]) -> Size {
   if @longest > slot_size { return @write_long_spellings(text, edit out) }
