@@ -17,13 +17,14 @@ pub fn Code.longest_size(self) -> Size {
   @spellings.map(spelling => spelling.size).max() else panic("there are 256 spellings")
 }
 
-// Returns the size that shuffles should be set up for, which is the most common from two to
-// `max_width`.
+// Returns the most common size of a replacement, of those up to `max_width`.
 pub fn Code.usual_width(self) -> Int {
-  counts =
-    List.filled_by(max_width + 1, size => @spellings.count(spelling => spelling.size == size))
-  var width = 2
-  for size in 3..=max_width {
+  var counts = [0; max_width + 1], width = 1
+  for byte, spelling in @spellings {
+    if @is_reserved(u8(byte)) and spelling.size <= max_width { counts[spelling.size] += 1 }
+  }
+
+  for size in 2..=max_width {
     if counts[size] > counts[width] { width = size }
   }
 

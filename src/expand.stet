@@ -24,7 +24,8 @@ pub type Expander {
 pub fn Expander.new(code: Code) -> Expander {
   width = code.usual_width()
   parts: [SumTable; max_width] = table_of(n => SumTable(byte => {
-    if n < width and code.spelling(byte).size == width { code.spelling(byte)[n] } else { none }
+    spelling = code.spelling(byte)
+    if code.is_reserved(byte) and n < width and spelling.size == width { spelling[n] } else { none }
   }))
 
   reserved = Filter(byte => code.is_reserved(byte))
@@ -62,9 +63,14 @@ pub fn reach(width: Int) -> Int { 7 * 8 * width + 32 }
 // `reserved` has a bit for each lane to expand, of which none may be unfit. Returns how much the
 // row grew by.
 pub inline fn Expander.expand<width>(self, row: Row, reserved: u64, edit out: [u8]) -> Size {
-  require 2 <= width <= max_width, out.size == reach(width)
+  require 1 <= width <= max_width, out.size == reach(width)
 
   firsts = choose(reserved, @parts[0].look_up(row), row)
+  if width == 1 {
+    store(edit out, 0, firsts)
+    return 0
+  }
+
   seconds = @parts[1].look_up(row)
   if width == 2 {
     open_pairs(firsts, seconds, reserved, edit out)

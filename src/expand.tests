@@ -29,3 +29,11 @@ test "a long spelling doesn't keep the short ones from fitting" {
   expect unfit_bytes(code) == [1]
   expect Expander(code).width == 2
 }
+
+test "bytes that are swapped for others fit too" {
+  var code = Code()
+  code.spellings['a'] = ['b']
+  code.spellings['b'] = ['a']
+  expect unfit_bytes(code).is_empty()
+  expect Expander(code).width == 1
+}

@@ -23,6 +23,9 @@ fn slot_of(byte: u8) -> Size { row_size + slot_size * Int(byte) }
 // If a row has more reserved bytes than this, it's quicker to write every byte from its slot.
 const max_runs = 24
 
+// If a short text has more than this, it's quicker to write it as a long one.
+const max_short_runs = 12
+
 // The output for the first `input_size` bytes of a text.
 pub data Written { output: Short, input_size: Size }
 
@@ -62,8 +65,8 @@ pub fn Writer.append(self, edit out: List<u8>, text: [u8], max_size: Size) {
 }
 
 // Escapes as much of a text as fits in `room` bytes, without storing anything. `row` holds the
-// text, and `reserved` has a bit for at least each of its reserved bytes. Returns none if the
-// code's spellings don't all fit their slots.
+// text, and `reserved` has a bit for at least each of its reserved bytes. Returns none if there are
+// many of those, or the code's spellings don't all fit their slots.
 pub inline fn Writer.write_short(
   self,
   text: [u8],
@@ -73,7 +76,7 @@ pub inline fn Writer.write_short(
 ) -> Written? {
   require text.size <= room <= row_size
 
-  if @longest > slot_size { return none }
+  if @longest > slot_size or reserved.count_ones() > max_short_runs { return none }
 
   // One shuffle opens all the gaps, and the lanes in `spelled` then come from `spellings`.
   var order = lane_numbers, spellings = row, spelled: u64 = 0
@@ -115,6 +118,7 @@ pub inline fn Writer.looks_mixed(self, text: [u8]) -> Bool {
 pub fn Writer.write(self, text: [u8], edit out: [u8]) -> Size {
   if @longest > slot_size { return @write_long_spellings(text, edit out) }
   match @expander.width {
+    1 => @write_rows<1>(text, edit out)
     2 => @write_rows<2>(text, edit out)
     3 => @write_rows<3>(text, edit out)
     4 => @write_rows<4>(text, edit out)
