@@ -133,7 +133,8 @@ inline fn Measure.size_of_rows(self, span: [u8], is_regular: Bool) -> Int {
   while at <= span.size - row_size {
     invariant grown <= max_growth * at
 
-    span.prefetch(at + 2048)
+    // This loop is quicker than memory, and is often first to read the text.
+    span.prefetch(at + 8192)
     growth = @growth_of(load(span, at), is_regular)
     for k in 0..row_size { grown += u64(growth[k]) }
     if not is_regular { excess += @excess_of(span[at..], growth) }

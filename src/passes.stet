@@ -175,7 +175,6 @@ fn Passes.read_in_pieces(self, edit out: List<u8>, text: [u8], step: Size) -> Bo
   seams = @seams else return false
   bounds = seams.split(text, step)
   start = out.size
-  out.reserve(text.size)
   is_whole = pieces.append_all(edit out, bounds.size - 1, (index, edit bytes) => {
     @read_whole(edit bytes, text[bounds[index]..bounds[index + 1]])
   })
