@@ -91,12 +91,14 @@ pub fn Scheme.then(take self, outer: Scheme) -> Scheme {
 
 // Returns the exact size of `escape(text)`, without building it.
 pub simd fn Scheme.escaped_size(self, text: [u8]) -> Size fails TooLarge {
+  if @passes.reserved.misses_two_rows(text) { return text.size }
   @passes.measure.size_of(text) else fail TooLarge {}
 }
 
 // Returns the text with each reserved byte replaced.
 pub simd fn Scheme.escape(self, text: [u8]) -> List<u8> fails TooLarge {
   if @passes.write_all_short(text) is some(short) { return short.list() }
+  if @passes.reserved.misses_two_rows(text) { return copy text }
   var out = List<u8>()
   @passes.write(edit out, text, @escaped_size(text))
   out
@@ -105,6 +107,7 @@ pub simd fn Scheme.escape(self, text: [u8]) -> List<u8> fails TooLarge {
 // Appends `escape(text)` to `out`, which is left as it was if the call fails.
 pub simd fn Scheme.escape_into(self, edit out: List<u8>, text: [u8]) fails TooLarge {
   if @passes.write_all_short(text) is some(short) { return short.append_to(edit out) }
+  if @passes.reserved.misses_two_rows(text) { return out.extend(text) }
   @passes.write(edit out, text, @escaped_size(text))
 }
 
@@ -150,7 +153,8 @@ pub simd fn Scheme.unescape_into(self, edit out: List<u8>, text: [u8]) fails Mal
   if not @passes.read_short(edit out, text) { @unescape_long(edit out, text) }
 }
 
-fn Scheme.unescape_long(self, edit out: List<u8>, text: [u8]) fails Malformed {
+simd fn Scheme.unescape_long(self, edit out: List<u8>, text: [u8]) fails Malformed {
+  if @passes.special.misses_two_rows(text) { return out.extend(text) }
   start = out.size
   if @passes.read(edit out, text) { return }
 

@@ -23,8 +23,8 @@ pub type Passes {
   layer_readers: List<Reader>,
   pub readonly measure: Measure,
   // These have at least the bytes that some pass reserves, and that aren't plain to some pass.
-  reserved: Filter,
-  special: Filter,
+  pub readonly reserved: Filter,
+  pub readonly special: Filter,
   // Only a stack of one pass has these.
   seams: Seams?,
 }

@@ -103,5 +103,6 @@ pub inline fn Density.add(edit self, lanes: u64) {
   @level = @level - (@level >> 3) + 8 * u64(lanes.count_ones())
 }
 
-// Whether shuffles would be quicker than copying each run.
+// Whether shuffles would be quicker than copying each run. They are from about 0.6 lanes a row,
+// since the processor guesses wrong at most runs.
 pub inline fn Density.is_high(self) -> Bool { @level > 40 }

@@ -47,6 +47,12 @@ pub inline fn Filter.bits(self, row: Row) -> u64 {
   masks.bitmask_x64(k => found[k] != 0)
 }
 
+// Returns whether a text is one to two rows long, and has none of the filter's bytes.
+pub inline fn Filter.misses_two_rows(self, text: [u8]) -> Bool {
+  row_size <= text.size <= 2 * row_size
+    and @bits(load(text, 0)) | @bits(load(text, text.size - row_size)) == 0
+}
+
 // Returns how many bytes the filter has, in a text of whole rows.
 pub simd fn Filter.count_in(self, text: [u8]) -> Int {
   require text.size % row_size == 0

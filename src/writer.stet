@@ -32,9 +32,9 @@ pub data Written { output: Short, input_size: Size }
 pub type Writer {
   pub readonly code: Code,
   // The size of the longest spelling.
-  pub readonly longest: Size,
+  longest: Size,
   // How far past the end of its output a store may reach.
-  pub readonly slack: Size,
+  slack: Size,
   // These and the slots are only used if every spelling fits its slot.
   sizes: [SlotSize; 256],
   // A row of padding, each byte's slot, and then another row, so that a row can be loaded with a
@@ -115,7 +115,7 @@ pub inline fn Writer.looks_mixed(self, text: [u8]) -> Bool {
 }
 
 // Needs room for the output and the slack. Returns the size of the output.
-pub fn Writer.write(self, text: [u8], edit out: [u8]) -> Size {
+fn Writer.write(self, text: [u8], edit out: [u8]) -> Size {
   if @longest > slot_size { return @write_long_spellings(text, edit out) }
   match @expander.width {
     1 => @write_rows<1>(text, edit out)

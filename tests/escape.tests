@@ -106,3 +106,23 @@ test "a short text is escaped and cut at every size, as its output outgrows a ro
     expect scheme.escape_up_to(text, model.escape(rules, text[..size + 1]).size - 1) == cut
   }
 }
+
+test "one reserved byte is found wherever it lies in a text of about two rows" {
+  csv = scheme_of(:csv)
+  size = each(64, 65, 127, 128, 129)
+  plain = List.filled(size, u8('x'))
+  expect csv.escaped_size(plain) == size
+  expect csv.escape(plain) == plain and csv.unescape(plain) == plain
+  for at in 0..size {
+    text = plain[..at] + ['"'] + plain[at + 1..]
+    escaped = model.escape(rules_of(:csv), text)
+    expect csv.escaped_size(text) == size + 1
+    expect csv.escape(text) == escaped and csv.unescape(escaped) == text
+    expect csv.unescape(text) fails escaping.Malformed { at: place } and place == at
+
+    var out = copy plain
+    csv.escape_into(edit out, plain)
+    csv.escape_into(edit out, text)
+    expect out == plain + plain + escaped
+  }
+}
