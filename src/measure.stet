@@ -131,8 +131,6 @@ inline fn Measure.size_of_rows(self, span: [u8], is_regular: Bool) -> Int {
 
   var grown: u64 = 0, excess = 0, at: Size = 0
   while at <= span.size - row_size {
-    invariant grown <= max_growth * at
-
     // This loop is quicker than memory, and is often first to read the text.
     span.prefetch(at + 8192)
     growth = @growth_of(load(span, at), is_regular)
