@@ -10,20 +10,41 @@ fn plain_escape(rules: [Rule], text: [u8]) -> List<u8> {
   out
 }
 
-fn check(name: Str, layers: [List<Rule>], text: [u8]) {
-  var scheme = Scheme([]), expected = copy text
-  for rules in layers {
-    scheme = scheme.then(Scheme(rules))
-    expected = plain_escape(rules, expected)
-  }
+fn plain_layers(layers: [List<Rule>], text: [u8]) -> List<u8> {
+  var out = copy text
+  for rules in layers { out = plain_escape(rules, out) }
+  out
+}
 
+fn stack_of(layers: [List<Rule>]) -> Scheme {
+  var scheme = Scheme([])
+  for rules in layers { scheme = scheme.then(Scheme(rules)) }
+  scheme
+}
+
+fn check(name: Str, layers: [List<Rule>], text: [u8]) {
+  scheme = stack_of(layers)
+  expected = plain_layers(layers, text)
   if scheme.escaped_size(text) != expected.size { panic("{name}: wrong size") }
   if scheme.escape(text) != expected { panic("{name}: wrong output") }
   if scheme.unescape(expected) != text { panic("{name}: not restored") }
 
-  cut = scheme.escape_up_to(text, expected.size / 2)
-  if not expected.starts_with(cut.bytes) or scheme.unescape(cut.bytes) != text[..cut.input_size] {
-    panic("{name}: wrong cut")
+  // The limits lie where threads begin, where a piece of input ends, and where the text does.
+  piece_end = plain_layers(layers, text.first_items(320 << 10)).size
+  for limit in [256 << 10, piece_end - 1, piece_end, expected.size / 2, expected.size - 1] {
+    cut = scheme.escape_up_to(text, limit)
+    kept = text[..cut.input_size]
+    if cut.bytes.size > limit { panic("{name}: a cut is over its limit of {limit}") }
+    if not expected.starts_with(cut.bytes) or scheme.unescape(cut.bytes) != kept {
+      panic("{name}: wrong cut at {limit}")
+    }
+
+    if text.get(kept.size) is some(next)
+        and cut.bytes.size + plain_layers(layers, [next]).size <= limit {
+      panic("{name}: another byte would have fitted in {limit}")
+    }
+
+    if scheme.fitting_size(text, limit) != kept.size { panic("{name}: wrong fit in {limit}") }
   }
 
   var out = copy "kept".bytes

@@ -51,3 +51,10 @@ test "shortened output is the longest start of the input that fits" (seed: u64) 
     }
   }
 }
+
+test "a text that's measured in pieces is cut at its limit too" {
+  // Each four bytes become nine, so the limits fall on every byte of a sequence.
+  text = `abc"`.repeat(80_000)
+  limit = each(300_000..300_009)
+  expect scheme_of(:html).fitting_size(text, limit) == limit / 9 * 4 + min(limit % 9, 3)
+}
