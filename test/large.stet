@@ -53,14 +53,16 @@ fn check(name: Str, layers: [List<Rule>], text: [u8]) {
   if out != concat(["kept", expected, text]) { panic("{name}: not appended") }
 }
 
-// A bare quote is put at the start, in the middle and at the end of a long text.
-fn check_refusals(json: Scheme, text: [u8]) {
+// Puts a fault at the start of a long text, in its middle, and at its end. The fault has to be one
+// that no well-formed text begins with, even when more text follows it.
+fn check_refusals(name: Str, layers: [List<Rule>], text: [u8], fault: [u8]) {
+  scheme = stack_of(layers)
   for end in [0, text.size / 2, text.size] {
-    before = json.escape(text[..end])
+    before = plain_layers(layers, text[..end])
+    after = if end == text.size { [] } else { plain_layers(layers, concat(["x", text[end..]])) }
     var out = copy "kept".bytes, place: Size? = none
-    broken = concat([before, `"`, json.escape(text[end..])])
-    json.unescape_into(edit out, broken) catch e { place = e.at }
-    if place != before.size or out != "kept".bytes { panic("wrong refusal at {end}") }
+    scheme.unescape_into(edit out, concat([before, fault, after])) catch e { place = e.at }
+    if place != before.size or out != "kept".bytes { panic("{name}: wrong refusal at {end}") }
   }
 }
 
@@ -94,11 +96,25 @@ fn main() {
   check("percent", [percent], text)
   check("hex", [hex_rules(`\x`, byte => byte > '~' or byte == '\\')], text)
   check("three layers", [csv, json, percent], text)
-  check_refusals(Scheme(json), text)
   check("five layers", [csv, json, html, json, percent], text[..2 << 20])
 
   // Only the last byte says how to read the first, so this needs the slower search.
   check("lookahead", [[Rule('b', "ab"), Rule('c', "bb")]], "a" + "c".repeat(4 << 20))
   check("a long replacement", [[Rule('$', "$" + "ab".repeat(50_000))]], "a$$b$".repeat(20))
   check("a thousand layers", List.filled(1000, json), "no reserved bytes".repeat(100))
+
+  check_refusals("a bare quote", [json], text, `"`)
+
+  // This is long enough for several waves of pieces.
+  long = text[..1200 << 10]
+  crlf: List<Rule> = [Rule('\n', "\r\n")]
+  check_refusals("a pair cut short", [csv], long, `"`)
+  check_refusals("a sequence cut short", [json], long, `\u00`)
+  check_refusals("an entity cut short", [html], long, "&quot")
+  check_refusals("an inner layer's fault", [csv, json], long, `\"`)
+  check_refusals("an outer layer's fault", [csv, json], long, `\"\`)
+  check_refusals("several passes, inside", [csv, json, html, json, percent], long, "%26")
+  check_refusals("several passes, outside", [csv, json, html, json, percent], long, "%2")
+  check_refusals("lookahead", [[Rule('b', "ab"), Rule('c', "bb")]], "a" + "c".repeat(1 << 20), "c")
+  check_refusals("lookahead in a stack", [crlf, json], long.replace("\r", " "), `\n`)
 }

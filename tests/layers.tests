@@ -58,6 +58,20 @@ test "sizes are exact up to the most that a List can hold" {
   expect stack.escaped_size(`"`.repeat(70_000)) fails TooLarge {}
 }
 
+test "so are those of a text that's measured in pieces" {
+  // Each quote becomes 2^30 bytes, and the quotes alone fill whole pieces.
+  stack = nested(:csv, 30)
+  full = `"`.repeat(1 << 18)
+  expect stack.escaped_size(full) == 1 << 48
+  expect stack.fitting_size(full + "a", 1 << 56) == full.size
+
+  var out = copy "kept".bytes
+  over = each(full + "a", "a" + full)
+  expect stack.escaped_size(over) fails TooLarge {}
+  expect stack.escape_into(edit out, over) fails TooLarge {}
+  expect out == "kept".bytes
+}
+
 test "a stack does what its layers do in turn, however it's put together" (seed: u64) {
   var rng = random.new(seed)
   inner = any_layers(edit rng)
