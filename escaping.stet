@@ -56,12 +56,19 @@ pub fn Scheme.new(rules: [Rule]) -> Scheme fails SchemeError {
     }
   }
 
+  // They're only refused for a true reason.
+  claim (fails :conflicting_rules(_)) == any byte: u8 { has_conflict(rules, byte) }
+  claim if fails :conflicting_rules(byte) { has_conflict(rules, byte) }
+  claim if fails :ambiguous(pair) {
+    pair.first != pair.second and escaped_by(rules, pair.first) == escaped_by(rules, pair.second)
+  }
+
   code = code_of(rules)
-  if ambiguity.find_collision(code) is some(pair) { fail :ambiguous(pair) }
   prove every text: List<u8> { code.written(text) == escaped_by(rules, text) } by {
     code_follows_rules(code, rules, text)
   }
 
+  if ambiguity.find_collision(code) is some(pair) { fail :ambiguous(pair) }
   Scheme { passes: Passes(code) }
 }
 
@@ -70,8 +77,25 @@ fn code_of(rules: [Rule]) -> Code fails SchemeError {
     every byte: u8 { result.spellings[byte] == replacement_by(rules, byte) }
   }
 
+  claim if succeeds {
+    every byte: u8 { not has_conflict(rules, byte) }
+  }
+
+  claim if fails { fails :conflicting_rules(byte) and has_conflict(rules, byte) }
+
   var code = Code(), has_rule = [false; 256]
-  for rule in rules {
+  for at, rule in rules {
+    invariant every byte: u8 { code.spellings[byte] == replacement_by(rules[..at], byte) }
+    invariant every i in 0..at {
+      has_rule[rules[i].byte] and code.spellings[rules[i].byte] == rules[i].replacement
+    }
+
+    invariant every byte: u8 {
+      if has_rule[byte] {
+        any i in 0..at { rules[i].byte == byte }
+      }
+    }
+
     if has_rule[rule.byte] and code.spelling(rule.byte) != rule.replacement {
       fail :conflicting_rules(rule.byte)
     }
@@ -174,6 +198,13 @@ fn quoted(bytes: [u8]) -> Text {
 }
 
 // The rest of this file is only for the proofs.
+
+// Two rules give the byte different replacements.
+spec fn has_conflict(rules: [Rule], byte: u8) -> Bool {
+  any a in rules, b in rules {
+    a.byte == byte and b.byte == byte and a.replacement != b.replacement
+  }
+}
 
 // What the rules say to write for a byte.
 spec fn replacement_by(rules: [Rule], byte: u8) -> [u8] {

@@ -82,8 +82,14 @@ proof fn written_is_flat_map(code: Code, text: [u8]) {
   claim code.written(text) == text.flat_map(byte => code.spellings[byte])
 }
 
-proof fn written_joins(code: Code, a: [u8], b: [u8]) {
+pub proof fn written_joins(code: Code, a: [u8], b: [u8]) {
   claim code.written(a + b) == code.written(a) + code.written(b)
+}
+
+pub proof fn written_grows(code: Code, text: [u8], byte: u8) {
+  claim code.written(text + [byte]) == code.written(text) + code.spellings[byte]
+
+  written_joins(code, text, [byte])
 }
 
 proof fn shared_pass_is_both(inner: Code, outer: Code, both: Code, text: [u8]) {
