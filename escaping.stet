@@ -4,7 +4,7 @@
 pub module
 
 import ./src/ambiguity
-import ./src/code { Code }
+import ./src/code { Code, input_is_unique }
 import ./src/passes { Passes }
 import ./src/rows { row_size }
 
@@ -46,9 +46,17 @@ Malformed is Shown {
 // A way of escaping that's known to be reversible. Build one once, and use it for many texts.
 pub type Scheme { passes: Passes }
 
+// What the scheme makes of a text. `new` and `then` claim what that is, and each other method's
+// claims are in terms of it.
+pub spec fn Scheme.escaped(self, text: [u8]) -> [u8] { @passes.escaped(text) }
+
 // A byte that has no rule is written as it is. If a replacement begins with an escape character,
 // that character usually needs a rule too.
 pub fn Scheme.new(rules: [Rule]) -> Scheme fails SchemeError {
+  claim if succeeds {
+    every text: List<u8> { result.escaped(text) == escaped_by(rules, text) }
+  }
+
   // If the rules are accepted, no two inputs come out as the same text.
   claim if succeeds {
     every a: List<u8>, b: List<u8> {
@@ -69,6 +77,12 @@ pub fn Scheme.new(rules: [Rule]) -> Scheme fails SchemeError {
   }
 
   if ambiguity.find_collision(code) is some(pair) { fail :ambiguous(pair) }
+  prove every a: List<u8>, b: List<u8> {
+    if code.written(a) == code.written(b) { a == b }
+  } by {
+    input_is_unique(code, a, b)
+  }
+
   Scheme { passes: Passes(code) }
 }
 
@@ -110,19 +124,24 @@ fn code_of(rules: [Rule]) -> Code fails SchemeError {
 // Returns the scheme that escapes with this one, and then escapes the result with `outer`. For a
 // CSV field inside a JSON string, that's `csv.then(json)`. Either may be a stack already.
 pub fn Scheme.then(take self, outer: Scheme) -> Scheme {
+  claim every text: List<u8> { result.escaped(text) == outer.escaped(@escaped(text)) }
+
   Scheme { passes: @passes.then(outer.passes) }
 }
 
 // Returns the exact size of `escape(text)`, without building it.
 pub simd fn Scheme.escaped_size(self, text: [u8]) -> Size fails TooLarge {
-  if @passes.reserved.misses_two_rows(text) { return text.size }
-  @passes.measure.size_of(text) else fail TooLarge {}
+  claim fails == (@escaped(text).size > 1 << 48)
+  claim if succeeds { result == @escaped(text).size }
+
+  if @passes.is_short_and_unreserved(text) { return text.size }
+  @passes.size_of(text) else fail TooLarge {}
 }
 
 // Returns the text with each reserved byte replaced.
 pub simd fn Scheme.escape(self, text: [u8]) -> List<u8> fails TooLarge {
   if @passes.write_all_short(text) is some(short) { return short.list() }
-  if @passes.reserved.misses_two_rows(text) { return copy text }
+  if @passes.is_short_and_unreserved(text) { return copy text }
   var out = List<u8>()
   @passes.write(edit out, text, @escaped_size(text))
   out
@@ -131,7 +150,7 @@ pub simd fn Scheme.escape(self, text: [u8]) -> List<u8> fails TooLarge {
 // Appends `escape(text)` to `out`, which is left as it was if the call fails.
 pub simd fn Scheme.escape_into(self, edit out: List<u8>, text: [u8]) fails TooLarge {
   if @passes.write_all_short(text) is some(short) { return short.append_to(edit out) }
-  if @passes.reserved.misses_two_rows(text) { return out.extend(text) }
+  if @passes.is_short_and_unreserved(text) { return out.extend(text) }
   @passes.write(edit out, text, @escaped_size(text))
 }
 
@@ -150,7 +169,7 @@ pub simd fn Scheme.escape_up_to(self, text: [u8], limit: Size) -> Shortened {
     return Shortened { bytes: written.output.list(), input_size: written.input_size }
   }
 
-  fit = @passes.measure.fit(text, limit)
+  fit = @passes.fit(text, limit)
   var bytes = List<u8>()
   @passes.write(edit bytes, text[..fit.input_size], fit.output_size)
   Shortened { bytes, input_size: fit.input_size }
@@ -159,7 +178,9 @@ pub simd fn Scheme.escape_up_to(self, text: [u8], limit: Size) -> Shortened {
 // Returns how many of the text's bytes `escape_up_to` would keep, without escaping them. Use it to
 // move the cut back, such as to the start of a UTF-8 character.
 pub fn Scheme.fitting_size(self, text: [u8], limit: Size) -> Size {
-  @passes.measure.fit(text, limit).input_size
+  claim @is_cut(text, limit, result)
+
+  @passes.fit(text, limit).input_size
 }
 
 // Returns the bytes that were escaped to give this text. It fails on anything that `escape` never
@@ -182,7 +203,7 @@ simd fn Scheme.unescape_long(self, edit out: List<u8>, text: [u8]) fails Malform
   start = out.size
   if @passes.read(edit out, text) { return }
 
-  at = @passes.measure.size_of(out[start..]) else panic("what was read is no larger than the text")
+  at = @passes.size_of(out[start..]) else panic("what was read is no larger than the text")
   out.truncate(start)
   fail Malformed { at }
 }
@@ -198,6 +219,14 @@ fn quoted(bytes: [u8]) -> Text {
 }
 
 // The rest of this file is only for the proofs.
+
+// The first `size` bytes of the text fit in the limit once they're escaped, and one more wouldn't.
+pub spec fn Scheme.is_cut(self, text: [u8], limit: Int, size: Int) -> Bool {
+  room = min(limit, 1 << 48)
+  0 <= size <= text.size
+    and @escaped(text[..size]).size <= room
+    and (size == text.size or @escaped(text[..size + 1]).size > room)
+}
 
 // Two rules give the byte different replacements.
 spec fn has_conflict(rules: [Rule], byte: u8) -> Bool {

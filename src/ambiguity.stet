@@ -5,7 +5,7 @@
 // spelling. The search adds a byte to the shorter side in every way that keeps them in agreement,
 // and the code is ambiguous exactly if that can leave no overhang.
 
-import ./code { Code, written_grows }
+import ./code { AnyText, Code, written_grows }
 
 // Two different inputs that a code writes as the same text.
 pub data Collision { first: List<u8>, second: List<u8> }
@@ -275,9 +275,10 @@ proof fn complete_search_shows_reversible(code: Code, steps: [Step]) {
   require is_complete(code, steps)
   claim code.is_reversible()
 
-  prove every a: List<u8>, b: List<u8> {
-    if code.written(a) == code.written(b) { a == b }
+  unfold code.is_reversible()
+  prove every a: AnyText, b: AnyText {
+    if code.written(a.bytes) == code.written(b.bytes) { a.bytes == b.bytes }
   } by {
-    same_text_has_same_input(code, steps, a, b)
+    same_text_has_same_input(code, steps, a.bytes, b.bytes)
   }
 }

@@ -33,6 +33,8 @@ pub fn Code.usual_width(self) -> Int {
 
 // A plain byte is written as itself and begins no other spelling, so a reader can just copy it.
 pub fn Code.plain_bytes(self) -> [Bool; 256] {
+  claim every byte: u8 { result[byte] == @is_plain(byte) }
+
   var is_plain = [false; 256]
   for byte, spelling in @spellings { is_plain[byte] = spelling == [u8(byte)] }
   for spelling in @spellings {
@@ -48,6 +50,8 @@ pub fn Code.then(self, outer: Code, max_size: Size) -> Code? {
   claim if result is some(both) {
     every text: List<u8> { both.written(text) == outer.written(@written(text)) }
   }
+
+  claim if result is some(both) { both.does_both(self, outer) }
 
   var both = Code()
   for byte, spelling in @spellings {
@@ -71,10 +75,70 @@ pub spec fn Code.written(self, input: [u8]) -> [u8] {
   @spellings[first] + @written(input[1..])
 }
 
+// A text of any size. The layers of a deep stack can make one that no List could hold.
+pub spec data AnyText { bytes: List<u8> }
+
 // No two inputs come out as the same text.
 pub spec fn Code.is_reversible(self) -> Bool {
-  every a: List<u8>, b: List<u8> {
-    if @written(a) == @written(b) { a == b }
+  opaque
+
+  every a: AnyText, b: AnyText {
+    if @written(a.bytes) == @written(b.bytes) { a.bytes == b.bytes }
+  }
+}
+
+pub spec fn Code.is_plain(self, byte: u8) -> Bool {
+  @spellings[byte] == [byte]
+    and every spelling in @spellings { spelling.size <= 1 or spelling[0] != byte }
+}
+
+pub spec fn Code.does_both(self, inner: Code, outer: Code) -> Bool {
+  every byte: u8 { @spellings[byte] == outer.written(inner.spellings[byte]) }
+}
+
+pub proof fn input_is_unique(code: Code, a: [u8], b: [u8]) {
+  require code.is_reversible()
+  claim if code.written(a) == code.written(b) { a == b }
+
+  unfold code.is_reversible()
+  x = AnyText { bytes: a }
+  y = AnyText { bytes: b }
+  prove if code.written(x.bytes) == code.written(y.bytes) { x.bytes == y.bytes }
+}
+
+pub proof fn written_one(code: Code, byte: u8) {
+  claim code.written([byte]) == code.spellings[byte]
+}
+
+pub proof fn no_spelling_is_empty(code: Code) {
+  require code.is_reversible()
+  claim every spelling in code.spellings { spelling.size > 0 }
+
+  prove every byte in 0..256 { code.spellings[byte].size > 0 } by {
+    input_is_unique(code, [u8(byte)], [])
+  }
+}
+
+pub proof fn written_never_shrinks(code: Code, text: [u8]) {
+  require code.is_reversible()
+  claim code.written(text).size >= text.size
+
+  no_spelling_is_empty(code)
+  if text.size > 0 { written_never_shrinks(code, text[1..]) }
+}
+
+pub proof fn shared_pass_is_reversible(inner: Code, outer: Code, both: Code) {
+  require inner.is_reversible(), outer.is_reversible(), both.does_both(inner, outer)
+  claim both.is_reversible()
+
+  unfold both.is_reversible()
+  prove every a: AnyText, b: AnyText {
+    if both.written(a.bytes) == both.written(b.bytes) { a.bytes == b.bytes }
+  } by {
+    shared_pass_is_both(inner, outer, both, a.bytes)
+    shared_pass_is_both(inner, outer, both, b.bytes)
+    input_is_unique(outer, inner.written(a.bytes), inner.written(b.bytes))
+    input_is_unique(inner, a.bytes, b.bytes)
   }
 }
 
@@ -92,8 +156,8 @@ pub proof fn written_grows(code: Code, text: [u8], byte: u8) {
   written_joins(code, text, [byte])
 }
 
-proof fn shared_pass_is_both(inner: Code, outer: Code, both: Code, text: [u8]) {
-  require every byte: u8 { both.spellings[byte] == outer.written(inner.spellings[byte]) }
+pub proof fn shared_pass_is_both(inner: Code, outer: Code, both: Code, text: [u8]) {
+  require both.does_both(inner, outer)
   claim both.written(text) == outer.written(inner.written(text))
 
   if text.size > 0 {

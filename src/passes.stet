@@ -3,13 +3,16 @@
 // Layers that follow each other amount to one code, so they share a pass. But spellings can double
 // in size with each layer, so a new pass starts once they'd outgrow the writer's slots.
 
+part proofs/passes
+
 import masks
-import ./code { Code }
-import ./measure { Measure }
+import ./code { Code, no_spelling_is_empty, shared_pass_is_reversible, written_one }
+import ./measure { Fit, Measure, max_size, too_large }
 import ./pieces { min_parallel_size, piece_size }
 import ./reader { Reader }
 import ./rows { Short, first_lanes, load_field, row_size }
 import ./seams { Seams }
+import ./stack { agree, are_reversible, through }
 import ./vectors { Filter }
 import ./writer { Writer, Written, slot_size }
 
@@ -21,9 +24,9 @@ pub type Passes {
   // thick with them, it's quicker to handle it a layer at a time.
   layer_writers: List<Writer>,
   layer_readers: List<Reader>,
-  pub readonly measure: Measure,
+  measure: Measure,
   // These have at least the bytes that some pass reserves, and that aren't plain to some pass.
-  pub readonly reserved: Filter,
+  reserved: Filter,
   pub readonly special: Filter,
   // Only a stack of one pass has these.
   seams: Seams?,
@@ -32,12 +35,38 @@ pub type Passes {
     readers.size == writers.size,
     layer_readers.size >= readers.size,
     layer_writers.size == layer_readers.size
+  claim identical(codes_read(@readers), codes_written(@writers))
+  claim identical(codes_read(@layer_readers), codes_written(@layer_writers))
+  claim are_reversible(codes_written(@writers)), are_reversible(codes_written(@layer_writers))
+  claim agree(codes_written(@writers), codes_written(@layer_writers))
+  claim measures(@measure, codes_written(@writers))
+  claim covers(@reserved, codes_written(@writers)), covers(@special, codes_written(@writers))
+
+// What the stack makes of a text.
+pub spec fn Passes.escaped(self, text: [u8]) -> [u8] { through(codes_written(@writers), text) }
 
 pub fn Passes.new(take code: Code) -> Passes {
+  proved require code.is_reversible()
+  claim every text: List<u8> { result.escaped(text) == code.written(text) }
+
+  proof no_spelling_is_empty(code)
   reader = Reader(code)
   writer = Writer(code)
+  unchanged = Measure()
+  measure = unchanged.after(code)
+  prove identical(codes_written([writer]), [code])
+  proof measure_takes_layer(unchanged, [], code, measure)
+  prove every text: List<u8> { through([code], text) == code.written(text) } by {
+    stack.through_one(code, text)
+  }
+
+  prove every byte: u8 { through([code], [byte]) == code.spellings[byte] } by {
+    stack.through_one(code, [byte])
+    written_one(code, byte)
+  }
+
   Passes {
-    measure: Measure().after(code),
+    measure,
     reserved: Filter(byte => code.is_reserved(byte)),
     special: reader.special,
     seams: Seams(code),
@@ -49,14 +78,35 @@ pub fn Passes.new(take code: Code) -> Passes {
 }
 
 pub fn Passes.then(take self, outer: Passes) -> Passes {
+  claim every text: List<u8> { result.escaped(text) == outer.escaped(@escaped(text)) }
+
+  spec inner_codes = codes_written(@writers)
+  spec outer_codes = codes_written(outer.writers)
+  spec inner_layers = codes_written(@layer_writers)
+  spec outer_layers = codes_written(outer.layer_writers)
   var measure = outer.measure
-  for writer in reverse @writers { measure = measure.after(writer.code) }
+  for at, writer in reverse @writers {
+    invariant measures(measure, inner_codes[at..] + outer_codes)
+
+    spec before = measure
+    prove identical(writer.code, inner_codes[at])
+    proof no_spelling_is_empty(writer.code)
+    measure = measure.after(writer.code)
+    proof measure_takes_layer(before, inner_codes[at + 1..] + outer_codes, writer.code, measure)
+    prove identical(
+      [writer.code] + (inner_codes[at + 1..] + outer_codes),
+      inner_codes[at..] + outer_codes,
+    )
+  }
 
   var writers = take @writers, readers = take @readers
   var layer_writers = take @layer_writers, layer_readers = take @layer_readers
   var joined = 0
+  spec var codes = inner_codes + outer_codes
   last = writers.size - 1
   if writers[last].code.then(outer.writers[0].code, slot_size) is some(code) {
+    spec codes = inner_codes[..last] + [code] + outer_codes[1..]
+    proof merging_keeps_stack(inner_codes, outer_codes, code)
     readers[last] = Reader(code)
     writers[last] = Writer(code)
     joined = 1
@@ -66,10 +116,49 @@ pub fn Passes.then(take self, outer: Passes) -> Passes {
   readers.extend(outer.readers[joined..])
   layer_writers.extend(outer.layer_writers)
   layer_readers.extend(outer.layer_readers)
+  prove identical(codes_written(writers), codes), identical(codes_read(readers), codes)
+  prove identical(codes_written(layer_writers), inner_layers + outer_layers)
+  prove identical(codes_read(layer_readers), inner_layers + outer_layers)
+  proof stacks_join(codes, inner_codes, outer_codes, inner_layers, outer_layers)
+  prove every byte: u8 {
+    through(codes, [byte]) == through(outer_codes, through(inner_codes, [byte]))
+  }
+
   seams = if writers.size == 1 { Seams(writers[0].code) } else { none }
   reserved = Filter(byte => @reserved.has(byte) or outer.reserved.has(byte))
   special = Filter(byte => @special.has(byte) or outer.special.has(byte))
   Passes { writers, readers, layer_writers, layer_readers, measure, reserved, special, seams }
+}
+
+// Returns whether a text is one to two rows long, and is written as it is.
+pub inline fn Passes.is_short_and_unreserved(self, text: [u8]) -> Bool {
+  claim if result { @escaped(text) == text }
+
+  proof unmarked_text_is_kept(@reserved, codes_written(@writers), text)
+  @reserved.misses_two_rows(text)
+}
+
+// Returns none if the output would be more than a List can hold.
+pub inline fn Passes.size_of(self, text: [u8]) -> Size? {
+  claim (result is none) == (@escaped(text).size > max_size)
+  claim if result is some(size) { size == @escaped(text).size }
+
+  proof total_is_size(@measure, codes_written(@writers), text)
+  @measure.size_of(text)
+}
+
+// Finds the longest start of the text whose output is within the limit, and can be held in a List.
+pub inline fn Passes.fit(self, text: [u8], limit: Size) -> Fit {
+  spec room = min(limit, max_size)
+
+  claim result.input_size <= text.size, result.output_size <= room
+  claim result.output_size == @escaped(text[..result.input_size]).size
+  claim result.input_size == text.size or @escaped(text[..result.input_size + 1]).size > room
+
+  fit = @measure.fit(text, limit)
+  proof total_is_size(@measure, codes_written(@writers), text[..fit.input_size])
+  proof total_is_size(@measure, codes_written(@writers), text[..min(fit.input_size + 1, text.size)])
+  fit
 }
 
 // Escapes as much of a text as fits in `room` bytes, if that can be done within one row.
@@ -109,7 +198,7 @@ fn Passes.write_in_pieces(self, edit out: List<u8>, text: [u8], step: Size) {
 
   _ = pieces.append_all(edit out, text.size.ceil_div(step), (index, edit bytes) => {
     piece = text.chunk_up_to(index, step)
-    @write_whole(edit bytes, piece, @measure.size_of(piece) else panic("the whole text fits"))
+    @write_whole(edit bytes, piece, @size_of(piece) else panic("the whole text fits"))
     true
   })
 }

@@ -16,7 +16,7 @@ import ./vectors { Filter }
 const slack = row_size
 
 pub type Reader {
-  code: Code,
+  pub readonly code: Code,
   is_plain: [Bool; 256],
   // Has at least the bytes that aren't plain.
   pub readonly special: Filter,
@@ -29,6 +29,7 @@ pub type Reader {
   key_offset: Int where 0 <= it < 8,
   likely_words: [Word; 256],
 }
+  claim every byte: u8 { @special.has(byte) or @code.spellings[byte] == [byte] }
 
 // A spelling as a number, to compare with eight bytes of text.
 data Word { bits: u64, mask: u64, size: u8, byte: u8 }
@@ -64,6 +65,8 @@ fn likely_words(code: Code, matcher: Matcher, key_offset: Size) -> [Word; 256] {
 data Progress { from: Size, to: Size }
 
 pub fn Reader.new(code: Code) -> Reader {
+  claim identical(result.code, code)
+
   is_plain = code.plain_bytes()
   special = Filter(byte => not is_plain[byte])
   matcher = Matcher(code)

@@ -5,6 +5,7 @@ pub type Row = [u8; row_size]
 
 pub inline fn load(text: [u8], at: Size) -> Row {
   require at + row_size <= text.size
+  claim every k in 0..row_size { result[k] == text[at + k] }
 
   var row = [u8(0); row_size]
   for k in 0..row_size { row[k] = text[at + k] }
@@ -14,6 +15,7 @@ pub inline fn load(text: [u8], at: Size) -> Row {
 // Fills the lanes past the text's end with zeros. With AVX-512 this is one load, and has no branch.
 pub inline fn load_short(text: [u8]) -> Row {
   require text.size <= row_size
+  claim every k in 0..row_size { result[k] == (text.get(k) else 0) }
 
   var row = [u8(0); row_size]
   row[..text.size].copy_from(text)
@@ -48,6 +50,7 @@ pub inline fn store<n>(edit out: [u8], to: Size, bytes: [u8; n]) {
 // Returns a bit for each of a row's first `count` lanes.
 pub inline fn first_lanes(count: Size) -> u64 {
   require count <= row_size
+  claim every k in 0..row_size { has_bit(result, k) == (k < count) }
 
   if count == row_size { u64.max_value() } else { (u64(1) << count) - 1 }
 }
@@ -68,6 +71,10 @@ pub inline fn shift_down(row: Row, count: Size) -> Row {
 
 // Takes a lane from `set` if it has a bit in the mask, and otherwise from `clear`.
 pub inline fn choose(mask: u64, set: Row, clear: Row) -> Row {
+  claim every k in 0..row_size {
+    result[k] == if has_bit(mask, k) { set[k] } else { clear[k] }
+  }
+
   var row = [u8(0); row_size]
   for k in 0..row_size {
     row[k] = if (mask >> k) & 1 == 1 { set[k] } else { clear[k] }

@@ -14,16 +14,36 @@ pub type Filter { low: [u8; 16], high: [u8; 16] }
 
 // Returns a filter that has at least the wanted bytes.
 pub fn Filter.new(is_wanted: fn(u8) -> Bool) -> Filter {
+  claim every byte: u8 {
+    if is_wanted(byte) { result.has(byte) }
+  }
+
   var filter = Filter { low: [0; 16], high: [0; 16] }, patterns = List<u16>()
   for high in 0..16 {
+    invariant every byte: u8 {
+      if byte >> 4 < high and is_wanted(byte) { filter.has(byte) }
+    }
+
     var pattern: u16 = 0
-    for low in 0..16 { pattern |= u16(is_wanted(u8(16 * high + low))) << low }
+    for low in 0..16 {
+      invariant every k in 0..16 {
+        ((pattern >> k) & 1 == 1) == (k < low and is_wanted(u8(16 * high + k)))
+      }
+
+      pattern |= u16(is_wanted(u8(16 * high + low))) << low
+    }
+
     if pattern == 0 { continue }
 
     patterns.push_unique(pattern)
     bit = u8(1) << min(patterns.find(pattern) else panic("it was just added"), 7)
     filter.high[high] = bit
     for low in 0..16 {
+      invariant filter.high[high] == bit
+      invariant every byte: u8 {
+        if byte < 16 * high + low and is_wanted(byte) { filter.has(byte) }
+      }
+
       if (pattern >> low) & 1 == 1 { filter.low[low] |= bit }
     }
   }
@@ -35,6 +55,8 @@ pub fn Filter.has(self, byte: u8) -> Bool { @low[byte & 15] & @high[byte >> 4] !
 
 // Returns a row that's 0 in just those lanes whose byte the filter doesn't have.
 pub inline fn Filter.test(self, row: Row) -> Row {
+  claim every k in 0..row_size { (result[k] != 0) == @has(row[k]) }
+
   (low, high) = look_up_halves(@low, @high, row)
   var found = [u8(0); row_size]
   for k in 0..row_size { found[k] = low[k] & high[k] }
@@ -43,12 +65,18 @@ pub inline fn Filter.test(self, row: Row) -> Row {
 
 // Returns a bit for each lane whose byte the filter has.
 pub inline fn Filter.bits(self, row: Row) -> u64 {
+  claim every k in 0..row_size { has_bit(result, k) == @has(row[k]) }
+
   found = @test(row)
   masks.bitmask_x64(k => found[k] != 0)
 }
 
 // Returns whether a text is one to two rows long, and has none of the filter's bytes.
 pub inline fn Filter.misses_two_rows(self, text: [u8]) -> Bool {
+  claim if result {
+    every byte in text { not @has(byte) }
+  }
+
   row_size <= text.size <= 2 * row_size
     and @bits(load(text, 0)) | @bits(load(text, text.size - row_size)) == 0
 }
@@ -104,6 +132,8 @@ pub fn SumTable.get(self, byte: u8) -> u8 { @low[byte & 15] +% @high[byte >> 4] 
 
 // Does `get` in each lane.
 pub inline fn SumTable.look_up(self, row: Row) -> Row {
+  claim every k in 0..row_size { result[k] == @get(row[k]) }
+
   (low, high) = look_up_halves(@low, @high, row)
   var values = [u8(0); row_size]
   for k in 0..row_size { values[k] = low[k] +% high[k] }
@@ -112,6 +142,10 @@ pub inline fn SumTable.look_up(self, row: Row) -> Row {
 
 // Each 16 lanes index their own copy of a table, which is what the quickest shuffle does.
 inline fn look_up_halves(low: [u8; 16], high: [u8; 16], row: Row) -> (Row, Row) {
+  claim every k in 0..row_size {
+    result.0[k] == low[row[k] & 15] and result.1[k] == high[row[k] >> 4]
+  }
+
   var lows = [u8(0); row_size]
   var highs = [u8(0); row_size]
   var by_low = [u8(0); row_size]
@@ -128,6 +162,8 @@ pub type Lanes = [u8; 16]
 
 // The number of lanes has to be a power of two.
 pub inline fn shuffle<n>(source: [u8; n], pattern: [u8; n]) -> [u8; n] {
+  claim every k in 0..n { result[k] == source[pattern[k] % n] }
+
   var order = [u8(0); n], shuffled = [u8(0); n]
   for k in 0..n { order[k] = pattern[k] }
   for k in 0..n { shuffled[k] = source[Int(order[k] & u8(n - 1))] }

@@ -44,6 +44,8 @@ pub type Writer {
 }
 
 pub fn Writer.new(take code: Code) -> Writer {
+  claim identical(result.code, code)
+
   var sizes: [SlotSize; 256] = [1; 256], slots = [u8(0); slots_size]
   for byte, spelling in code.spellings {
     if spelling.size > slot_size { continue }

@@ -1,0 +1,94 @@
+// The terms and lemmas for the proofs in passes.stet.
+
+part of passes
+
+spec fn codes_written(writers: [Writer]) -> [Code] { writers.map(writer => writer.code) }
+
+spec fn codes_read(readers: [Reader]) -> [Code] { readers.map(reader => reader.code) }
+
+// The measure has the size of each byte's output.
+spec fn measures(measure: Measure, codes: [Code]) -> Bool {
+  every byte: u8 {
+    measure.sizes[byte] == min(through(codes, [byte]).size, too_large)
+  }
+}
+
+// The filter has every byte that isn't written as itself.
+spec fn covers(filter: Filter, codes: [Code]) -> Bool {
+  every byte: u8 { filter.has(byte) or through(codes, [byte]) == [byte] }
+}
+
+proof fn unmarked_text_is_kept(filter: Filter, codes: [Code], text: [u8]) {
+  require covers(filter, codes)
+  decreases text.size
+  claim if every byte in text { not filter.has(byte) } { through(codes, text) == text }
+
+  stack.through_last(codes, text)
+  if text.size > 0 { unmarked_text_is_kept(filter, codes, text[..text.size - 1]) }
+}
+
+proof fn total_is_size(measure: Measure, codes: [Code], text: [u8]) {
+  require measures(measure, codes)
+  decreases text.size
+  claim min(measure.total(text), too_large) == min(through(codes, text).size, too_large)
+
+  stack.through_last(codes, text)
+  if text.size > 0 { total_is_size(measure, codes, text[..text.size - 1]) }
+}
+
+proof fn measure_takes_layer(before: Measure, codes: [Code], code: Code, after: Measure) {
+  require measures(before, codes)
+  require every byte: u8 {
+    after.sizes[byte] == min(before.total(code.spellings[byte]), too_large)
+  }
+
+  claim measures(after, [code] + codes)
+
+  prove every byte: u8 {
+    after.sizes[byte] == min(through([code] + codes, [byte]).size, too_large)
+  } by {
+    stack.through_both([code], codes, [byte])
+    stack.through_one(code, [byte])
+    written_one(code, byte)
+    total_is_size(before, codes, code.spellings[byte])
+  }
+}
+
+proof fn merging_keeps_stack(inner: [Code], outer: [Code], both: Code) {
+  spec last = inner.size - 1
+  spec merged = inner[..last] + [both] + outer[1..]
+
+  require inner.size > 0, outer.size > 0, both.does_both(inner[last], outer[0])
+  require are_reversible(inner), are_reversible(outer)
+
+  claim are_reversible(merged), agree(merged, inner + outer)
+
+  shared_pass_is_reversible(inner[last], outer[0], both)
+  prove every byte: u8 { through(merged, [byte]) == through(inner + outer, [byte]) } by {
+    stack.through_merged(inner, outer, both, [byte])
+    stack.through_both(inner, outer, [byte])
+  }
+}
+
+proof fn stacks_join(
+  codes: [Code],
+  inner: [Code],
+  outer: [Code],
+  inner_layers: [Code],
+  outer_layers: [Code],
+) {
+  require agree(codes, inner + outer), agree(inner, inner_layers), agree(outer, outer_layers)
+  claim agree(codes, inner_layers + outer_layers)
+  claim every text: List<u8> { through(codes, text) == through(outer, through(inner, text)) } by {
+    stack.agree_on_texts(codes, inner + outer, text)
+    stack.through_both(inner, outer, text)
+  }
+
+  prove every byte: u8 {
+    through(codes, [byte]) == through(inner_layers + outer_layers, [byte])
+  } by {
+    stack.through_both(inner, outer, [byte])
+    stack.through_both(inner_layers, outer_layers, [byte])
+    stack.agree_on_texts(outer, outer_layers, through(inner, [byte]))
+  }
+}
