@@ -19,6 +19,8 @@ pub fn Code.longest_size(self) -> Size {
 
 // Returns the most common size of a replacement, of those up to `max_width`.
 pub fn Code.usual_width(self) -> Int {
+  claim 1 <= result <= max_width
+
   var counts = [0; max_width + 1], width = 1
   for byte, spelling in @spellings {
     if @is_reserved(u8(byte)) and spelling.size <= max_width { counts[spelling.size] += 1 }

@@ -43,6 +43,10 @@ pub inline fn load_from(text: [u8], at: Size, is_near_end: Bool) -> Row {
 
 pub inline fn store<n>(edit out: [u8], to: Size, bytes: [u8; n]) {
   require to + n <= out.size
+  claim out.size == old out.size
+  claim every k in 0..out.size {
+    out[k] == if to <= k < to + n { bytes[k - to] } else { (old out)[k] }
+  }
 
   for k in 0..n { out[to + k] = bytes[k] }
 }
@@ -58,6 +62,7 @@ pub inline fn first_lanes(count: Size) -> u64 {
 // Returns the mask's bits for one group of eight lanes.
 pub inline fn key_of(mask: u64, group: Int) -> u8 {
   require 0 <= group < 8
+  claim every k in 0..8 { has_bit(result, k) == has_bit(mask, 8 * group + k) }
 
   u8.wrap(mask >> (8 * group))
 }
@@ -113,3 +118,18 @@ pub inline fn Density.add(edit self, lanes: u64) {
 // Whether shuffles would be quicker than copying each run. They are from about 0.6 lanes a row,
 // since the processor guesses wrong at most runs.
 pub inline fn Density.is_high(self) -> Bool { @level > 40 }
+
+// The rest of this file is only for the proofs.
+
+// How many of the first `count` lanes have a bit in the mask.
+pub spec fn ones_below(mask: u64, count: Int) -> Int {
+  claim 0 <= result <= max(count, 0)
+
+  if count <= 0 { 0 } else { ones_below(mask, count - 1) + Int(has_bit(mask, count - 1)) }
+}
+
+pub proof fn key_has_ones(key: u8) {
+  claim key.count_ones() == ones_below(key, 8)
+
+  unfold ones_below(key, 8) 9
+}

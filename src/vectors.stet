@@ -140,6 +140,11 @@ pub inline fn SumTable.look_up(self, row: Row) -> Row {
   values
 }
 
+// Returns whether each table gives the next byte of the spelling.
+pub fn spells(parts: [SumTable], byte: u8, spelling: [u8]) -> Bool {
+  spelling.size == parts.size and every n in 0..parts.size { parts[n].get(byte) == spelling[n] }
+}
+
 // Each 16 lanes index their own copy of a table, which is what the quickest shuffle does.
 inline fn look_up_halves(low: [u8; 16], high: [u8; 16], row: Row) -> (Row, Row) {
   claim every k in 0..row_size {
