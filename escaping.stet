@@ -5,7 +5,7 @@ pub module
 
 import ./src/ambiguity
 import ./src/code { Code, input_is_unique }
-import ./src/passes { Passes }
+import ./src/passes { Passes, escaped_never_shrinks, escaped_splits }
 import ./src/rows { row_size }
 
 // Reserves a byte, and says what's written in its place.
@@ -140,6 +140,9 @@ pub simd fn Scheme.escaped_size(self, text: [u8]) -> Size fails TooLarge {
 
 // Returns the text with each reserved byte replaced.
 pub simd fn Scheme.escape(self, text: [u8]) -> List<u8> fails TooLarge {
+  claim fails == (@escaped(text).size > 1 << 48)
+  claim if succeeds { result == @escaped(text) }
+
   if @passes.write_all_short(text) is some(short) { return short.list() }
   if @passes.is_short_and_unreserved(text) { return copy text }
   var out = List<u8>()
@@ -149,6 +152,9 @@ pub simd fn Scheme.escape(self, text: [u8]) -> List<u8> fails TooLarge {
 
 // Appends `escape(text)` to `out`, which is left as it was if the call fails.
 pub simd fn Scheme.escape_into(self, edit out: List<u8>, text: [u8]) fails TooLarge {
+  claim fails == (@escaped(text).size > 1 << 48)
+  claim out == if succeeds { old out + @escaped(text) } else { old out }
+
   if @passes.write_all_short(text) is some(short) { return short.append_to(edit out) }
   if @passes.is_short_and_unreserved(text) { return out.extend(text) }
   @passes.write(edit out, text, @escaped_size(text))
@@ -161,11 +167,14 @@ pub data Shortened { bytes: List<u8>, input_size: Size }
 // Escapes as much of the text as fits in `limit` bytes. Each input byte's output is kept whole or
 // left out, so the result never ends inside a sequence of any layer, and it can be unescaped.
 pub simd fn Scheme.escape_up_to(self, text: [u8], limit: Size) -> Shortened {
+  claim @is_cut(text, limit, result.input_size), result.bytes == @escaped(text[..result.input_size])
+
   // No byte's output is empty, so no more of the text than this can fit.
   start = text.first_items(limit)
   if start.size <= row_size
       and @passes.write_short(start, min(limit, row_size)) is some(written)
       and (limit <= row_size or written.input_size == start.size) {
+    proof escaped_never_shrinks(@passes, text.first_items(written.input_size + 1))
     return Shortened { bytes: written.output.list(), input_size: written.input_size }
   }
 

@@ -14,6 +14,8 @@ pub fn Code.spelling(self, byte: u8) -> [u8] { @spellings[byte] }
 pub fn Code.is_reserved(self, byte: u8) -> Bool { @spelling(byte) != [byte] }
 
 pub fn Code.longest_size(self) -> Size {
+  claim every spelling in @spellings { spelling.size <= result }
+
   @spellings.map(spelling => spelling.size).max() else panic("there are 256 spellings")
 }
 
@@ -110,6 +112,35 @@ pub proof fn input_is_unique(code: Code, a: [u8], b: [u8]) {
 
 pub proof fn written_one(code: Code, byte: u8) {
   claim code.written([byte]) == code.spellings[byte]
+}
+
+pub proof fn written_splits(code: Code, text: [u8], middle: Int, end: Int) {
+  require 0 <= middle <= end <= text.size
+  claim code.written(text[..end]) == code.written(text[..middle]) + code.written(text[middle..end])
+
+  written_joins(code, text[..middle], text[middle..end])
+  prove text[..end] == text[..middle] + text[middle..end]
+}
+
+// The text is written as it is from `start` to `end`, and then comes the spelling of any next byte.
+pub proof fn written_run(code: Code, text: [u8], start: Int, end: Int) {
+  require 0 <= start <= end <= text.size
+  require every k in start..end { code.spellings[text[k]] == [text[k]] }
+  decreases end
+  claim code.written(text[..end]) == code.written(text[..start]) + text[start..end]
+  claim if end < text.size {
+    code.written(text[..end + 1]) == code.written(text[..end]) + code.spellings[text[end]]
+      and code.written(text[..end + 1]).size <= code.written(text).size
+  }
+
+  claim code.written(text[..end]).size <= code.written(text).size
+
+  written_splits(code, text, end, text.size)
+  if end > start { written_run(code, text, start, end - 1) }
+  if end < text.size {
+    written_splits(code, text, end, end + 1)
+    written_splits(code, text, end + 1, text.size)
+  }
 }
 
 pub proof fn no_spelling_is_empty(code: Code) {

@@ -8,7 +8,7 @@ part proofs/passes
 import masks
 import ./code { Code, no_spelling_is_empty, shared_pass_is_reversible, written_one }
 import ./measure { Fit, Measure, max_size, too_large }
-import ./pieces { min_parallel_size, piece_size }
+import ./pieces { Source, min_parallel_size, piece_size }
 import ./reader { Reader }
 import ./rows { Short, first_lanes, load_field, row_size }
 import ./seams { Seams }
@@ -44,6 +44,13 @@ pub type Passes {
 
 // What the stack makes of a text.
 pub spec fn Passes.escaped(self, text: [u8]) -> [u8] { through(codes_written(@writers), text) }
+
+// The first `size` bytes of the text fit in the room once they're escaped, and one more wouldn't.
+pub spec fn Passes.is_cut(self, text: [u8], room: Int, size: Int) -> Bool {
+  0 <= size <= text.size
+    and @escaped(text[..size]).size <= room
+    and (size == text.size or @escaped(text[..size + 1]).size > room)
+}
 
 pub fn Passes.new(take code: Code) -> Passes {
   proved require code.is_reversible()
@@ -149,11 +156,8 @@ pub inline fn Passes.size_of(self, text: [u8]) -> Size? {
 
 // Finds the longest start of the text whose output is within the limit, and can be held in a List.
 pub inline fn Passes.fit(self, text: [u8], limit: Size) -> Fit {
-  spec room = min(limit, max_size)
-
-  claim result.input_size <= text.size, result.output_size <= room
+  claim @is_cut(text, min(limit, max_size), result.input_size)
   claim result.output_size == @escaped(text[..result.input_size]).size
-  claim result.input_size == text.size or @escaped(text[..result.input_size + 1]).size > room
 
   fit = @measure.fit(text, limit)
   proof total_is_size(@measure, codes_written(@writers), text[..fit.input_size])
@@ -164,19 +168,27 @@ pub inline fn Passes.fit(self, text: [u8], limit: Size) -> Fit {
 // Escapes as much of a text as fits in `room` bytes, if that can be done within one row.
 pub inline fn Passes.write_short(self, text: [u8], room: Size) -> Written? {
   require text.size <= room <= row_size
+  claim if result is some(written) {
+    @is_cut(text, room, written.input_size)
+      and written.output.bytes() == @escaped(text[..written.input_size])
+  }
 
   row = load_field(text)
   reserved = @reserved.bits(row)
   if masks.first_set_bit(reserved) >= text.size {
+    proof unmarked_text_is_kept(@reserved, codes_written(@writers), text)
     return Written { output: Short { row, size: text.size }, input_size: text.size }
   }
 
   if @writers.size > 1 { return none }
+  proof one_pass_is_all(codes_written(@writers))
   @writers[0].write_short(text, row, reserved & first_lanes(text.size), room)
 }
 
 // Escapes all of a text, if that can be done within one row.
 pub inline fn Passes.write_all_short(self, text: [u8]) -> Short? {
+  claim if result is some(short) { short.bytes() == @escaped(text) }
+
   if text.size > row_size { return none }
   written = try @write_short(text, row_size)
   if written.input_size == text.size { written.output } else { none }
@@ -184,6 +196,9 @@ pub inline fn Passes.write_all_short(self, text: [u8]) -> Short? {
 
 // Appends the escaped text, which the caller has found to be `size` bytes.
 pub fn Passes.write(self, edit out: List<u8>, text: [u8], size: Size) {
+  proved require size == @escaped(text).size, size <= max_size
+  claim out == old out + @escaped(text)
+
   // If the text grows by more than this, the pieces' buffers could be as large as the output.
   if text.size >= min_parallel_size and size <= slot_size * text.size {
     out.reserve(size)
@@ -195,17 +210,46 @@ pub fn Passes.write(self, edit out: List<u8>, text: [u8], size: Size) {
 
 fn Passes.write_in_pieces(self, edit out: List<u8>, text: [u8], step: Size) {
   require step > 0
+  proved require @escaped(text).size <= max_size
+  claim out == old out + @escaped(text)
 
-  _ = pieces.append_all(edit out, text.size.ceil_div(step), (index, edit bytes) => {
-    piece = text.chunk_up_to(index, step)
-    @write_whole(edit bytes, piece, @size_of(piece) else panic("the whole text fits"))
+  proof stack.through_nothing(codes_written(@writers))
+  _ = pieces.append_all(edit out, Writing { passes: self, text, step })
+}
+
+// Each piece is the output for `step` bytes of the text.
+type Writing { passes: read Passes, text: [u8], step: Size where it > 0 }
+  claim @passes.escaped(@text).size <= max_size
+
+Writing is Source {
+  fn count(self) -> Size { @text.size.ceil_div(@step) }
+
+  spec fn is_start(self, count: Int, bytes: [u8]) -> Bool {
+    opaque
+
+    bytes == @passes.escaped(@text.first_items(max(count, 0) * @step))
+  }
+
+  spec fn may_fail(self) -> Bool { false }
+
+  fn make(self, index: Size, edit bytes: List<u8>) -> Bool {
+    piece = @text.chunk_up_to(index, @step)
+    spec start = index * @step
+    prove piece == @text[start..start + piece.size]
+    prove @text.first_items((index + 1) * @step) == @text[..start + piece.size]
+    proof stack.through_splits(codes_written(@passes.writers), @text, start, start + piece.size)
+    @passes.write_whole(edit bytes, piece, @passes.size_of(piece) else panic("the whole text fits"))
     true
-  })
+  }
 }
 
 fn Passes.write_whole(self, edit out: List<u8>, text: [u8], size: Size) {
+  proved require size == @escaped(text).size, size <= max_size
+  claim out == old out + @escaped(text)
+
   // Many layers would take longer than one slow pass.
   if @writers.size == 1 and 1 < @layer_writers.size <= 4 and @writers[0].looks_mixed(text) {
+    proof stack.agree_on_texts(codes_written(@writers), codes_written(@layer_writers), text)
     return write_with(@layer_writers, edit out, text, size)
   }
 
@@ -213,20 +257,29 @@ fn Passes.write_whole(self, edit out: List<u8>, text: [u8], size: Size) {
 }
 
 fn write_with(writers: [Writer], edit out: List<u8>, text: [u8], size: Size) {
+  spec codes = codes_written(writers)
+
   require writers.size > 0
+  proved require are_reversible(codes), through(codes, text).size <= size <= max_size
+  claim out == old out + through(codes, text)
 
   last = writers.size - 1
+  proof stack.through_step(codes, text, 0)
   if last == 0 { return writers[0].append(edit out, text, size) }
 
   // No pass shortens the text, so `size` is enough for each of them.
   var current = List<u8>(), next = List<u8>()
   writers[0].append(edit current, text, size)
-  for writer in writers[1..last] {
+  for at, writer in writers[1..last] {
+    invariant current == through(codes[..at + 1], text)
+
+    proof stack.through_step(codes, text, at + 1)
     next.clear()
     writer.append(edit next, current, size)
     swap(edit current, edit next)
   }
 
+  proof stack.through_step(codes, text, last)
   writers[last].append(edit out, current, size)
 }
 
@@ -264,12 +317,24 @@ fn Passes.read_in_pieces(self, edit out: List<u8>, text: [u8], step: Size) -> Bo
   seams = @seams else return false
   bounds = seams.split(text, step)
   start = out.size
-  is_whole = pieces.append_all(edit out, bounds.size - 1, (index, edit bytes) => {
-    @read_whole(edit bytes, text[bounds[index]..bounds[index + 1]])
-  })
-
+  is_whole = pieces.append_all(edit out, Reading { passes: self, text, bounds })
   if not is_whole { out.truncate(start) }
   is_whole
+}
+
+// Each piece is what the text between two bounds stands for.
+type Reading { passes: read Passes, text: [u8], bounds: [Int] }
+
+Reading is Source {
+  fn count(self) -> Size { @bounds.size - 1 }
+
+  spec fn is_start(self, count: Int, bytes: [u8]) -> Bool { true }
+
+  spec fn may_fail(self) -> Bool { true }
+
+  fn make(self, index: Size, edit bytes: List<u8>) -> Bool {
+    @passes.read_whole(edit bytes, @text[@bounds[index]..@bounds[index + 1]])
+  }
 }
 
 fn Passes.read_whole(self, edit out: List<u8>, text: [u8]) -> Bool {

@@ -13,30 +13,88 @@ const pieces_per_wave = 32
 
 data Piece { bytes: List<u8> = [], is_made: Bool = true }
 
-// Appends pieces 0 to `count - 1`. `make` appends one to an empty list, and returns whether it
-// could. If it can't, this returns false, and may have appended some of the earlier pieces.
-pub fn append_all(
-  edit out: List<u8>,
-  count: Size,
-  make: pure fn(Size, edit List<u8>) -> Bool,
-) -> Bool {
-  wave_count = count.ceil_div(pieces_per_wave)
-  var waves = List.filled(2, List.filled(pieces_per_wave, Piece {}))
+pub trait Source {
+  count(self) -> Size
+
+  // Whether these bytes are what the first `count` pieces should come to.
+  spec is_start(self, count: Int, bytes: [u8]) -> Bool
+
+  // Appends a piece to an empty list, and returns whether it could.
+  pure make(self, index: Size, edit bytes: List<u8>) -> Bool
+    proved require index < @count(), bytes.is_empty()
+    claim if result { is_piece(self, index, bytes) }
+    claim result or @may_fail()
+
+  spec may_fail(self) -> Bool
+}
+
+// Appends all of the pieces. If one can't be made, this returns false, and may have appended some
+// of the earlier ones.
+pub fn append_all<S: Source>(edit out: List<u8>, source: S) -> Bool {
+  proved require source.is_start(0, [])
+  claim (old out).is_prefix_of(out), result or source.may_fail()
+  claim if result { source.is_start(source.count(), out[(old out).size..]) }
+
+  wave_count = source.count().ceil_div(pieces_per_wave)
+  var waves = List.filled(2, [Piece {}; pieces_per_wave])
   made_count = waves.pipeline(
     wave_count,
+    (number, edit wave) => make_wave(source, number * pieces_per_wave, edit wave),
     (number, edit wave) => {
-      wave.parallel_each((k, edit piece) => {
-        index = number * pieces_per_wave + k
-        piece.bytes.clear()
-        piece.is_made = index >= count or make(index, edit piece.bytes)
-      })
+      invariant (old out).is_prefix_of(out)
+      invariant source.is_start(
+        min(number * pieces_per_wave, source.count()),
+        out[(old out).size..],
+      )
 
-      wave.all(piece => piece.is_made)
-    },
-    (_, edit wave) => {
-      for piece in wave { out.extend(piece.bytes) }
+      spec first = number * pieces_per_wave
+      prove is_wave(source, first, wave)
+      for k, piece in wave {
+        invariant (old out).is_prefix_of(out)
+        invariant source.is_start(min(first + k, source.count()), out[(old out).size..])
+
+        spec before = out[(old out).size..]
+        out.extend(piece.bytes)
+        prove out[(old out).size..] == before + piece.bytes
+      }
+
+      prove source.is_start(
+        min((number + 1) * pieces_per_wave, source.count()),
+        out[(old out).size..],
+      )
     },
   )
 
   made_count == wave_count
+}
+
+// Makes the pieces from `first` on, and returns whether it could. Any past the last are empty.
+fn make_wave<S: Source>(source: S, first: Size, edit wave: [Piece; pieces_per_wave]) -> Bool {
+  claim result or source.may_fail()
+  claim if result { is_wave(source, first, wave) }
+
+  wave.parallel_each((k, edit piece) => {
+    index = first + k
+    piece.bytes.clear()
+    piece.is_made = index >= source.count() or source.make(index, edit piece.bytes)
+  })
+
+  wave.all(piece => piece.is_made)
+}
+
+spec fn is_wave<S: Source>(source: S, first: Int, wave: [Piece]) -> Bool {
+  every k, piece in wave {
+    if first + k < source.count() {
+      is_piece(source, first + k, piece.bytes)
+    } else {
+      piece.bytes.is_empty()
+    }
+  }
+}
+
+// These bytes are the right ones to follow the pieces before them.
+pub spec fn is_piece<S: Source>(source: S, index: Int, bytes: [u8]) -> Bool {
+  every before: List<u8> {
+    if source.is_start(index, before) { source.is_start(index + 1, before + bytes) }
+  }
 }

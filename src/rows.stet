@@ -91,14 +91,20 @@ pub inline fn choose(mask: u64, set: Row, clear: Row) -> Row {
 // Up to a row of text.
 pub data Short { row: Row, size: Int where 0 <= it <= row_size }
 
+pub spec fn Short.bytes(self) -> [u8] { @row[..@size] }
+
 // One whole store is quicker than a partial one, and the list then drops the excess.
 pub inline fn Short.append_to(self, edit out: List<u8>) {
+  claim out == old out + @bytes()
+
   end = out.size + @size
   out.extend(@row)
   out.truncate(end)
 }
 
 pub inline fn Short.list(self) -> List<u8> {
+  claim result == @bytes()
+
   var out = List<u8>()
   @append_to(edit out)
   out
@@ -120,6 +126,11 @@ pub inline fn Density.add(edit self, lanes: u64) {
 pub inline fn Density.is_high(self) -> Bool { @level > 40 }
 
 // The rest of this file is only for the proofs.
+
+// `left` is the mask's bits from lane `from` on.
+pub spec fn is_left(left: u64, mask: u64, from: Int) -> Bool {
+  every k in 0..row_size { has_bit(left, k) == (k >= from and has_bit(mask, k)) }
+}
 
 // How many of the first `count` lanes have a bit in the mask.
 pub spec fn ones_below(mask: u64, count: Int) -> Int {

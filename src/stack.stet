@@ -74,6 +74,29 @@ pub proof fn through_never_shrinks(codes: [Code], text: [u8]) {
   }
 }
 
+pub proof fn through_splits(codes: [Code], text: [u8], middle: Int, end: Int) {
+  require 0 <= middle <= end <= text.size
+  claim through(codes, text[..end])
+    == through(codes, text[..middle]) + through(codes, text[middle..end])
+  claim through(codes, text[..end]).size <= through(codes, text).size
+
+  through_joins(codes, text[..middle], text[middle..end])
+  prove text[..end] == text[..middle] + text[middle..end]
+  through_joins(codes, text[..end], text[end..])
+  prove text == text[..end] + text[end..]
+}
+
+// What one more of the codes makes of a text, which is no larger than what they all do.
+pub proof fn through_step(codes: [Code], text: [u8], at: Int) {
+  require are_reversible(codes), 0 <= at < codes.size
+  claim through(codes[..at + 1], text) == codes[at].written(through(codes[..at], text))
+  claim through(codes[..at + 1], text).size <= through(codes, text).size
+
+  through_both(codes[..at + 1], codes[at + 1..], text)
+  through_never_shrinks(codes[at + 1..], through(codes[..at + 1], text))
+  prove identical(codes, codes[..at + 1] + codes[at + 1..])
+}
+
 pub proof fn agree_on_texts(a: [Code], b: [Code], text: [u8]) {
   require agree(a, b)
   decreases text.size

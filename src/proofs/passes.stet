@@ -27,6 +27,33 @@ proof fn unmarked_text_is_kept(filter: Filter, codes: [Code], text: [u8]) {
   if text.size > 0 { unmarked_text_is_kept(filter, codes, text[..text.size - 1]) }
 }
 
+proof fn one_pass_is_all(codes: [Code]) {
+  require codes.size == 1
+  claim every byte: u8 { through(codes, [byte]) == codes[0].spellings[byte] } by {
+    stack.through_one(codes[0], [byte])
+    written_one(codes[0], byte)
+  }
+
+  claim every text: List<u8> { through(codes, text) == codes[0].written(text) } by {
+    stack.through_one(codes[0], text)
+  }
+
+  prove identical(codes, [codes[0]])
+}
+
+pub proof fn escaped_splits(passes: Passes, text: [u8], middle: Int) {
+  require 0 <= middle <= text.size
+  claim passes.escaped(text) == passes.escaped(text[..middle]) + passes.escaped(text[middle..])
+
+  stack.through_splits(codes_written(passes.writers), text, middle, text.size)
+}
+
+pub proof fn escaped_never_shrinks(passes: Passes, text: [u8]) {
+  claim passes.escaped(text).size >= text.size
+
+  stack.through_never_shrinks(codes_written(passes.writers), text)
+}
+
 proof fn total_is_size(measure: Measure, codes: [Code], text: [u8]) {
   require measures(measure, codes)
   decreases text.size
