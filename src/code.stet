@@ -96,6 +96,20 @@ pub spec fn Code.is_plain(self, byte: u8) -> Bool {
     and every spelling in @spellings { spelling.size <= 1 or spelling[0] != byte }
 }
 
+// The byte's spelling is in the text at `at`.
+pub spec fn Code.is_at(self, text: [u8], at: Int, byte: u8) -> Bool {
+  appears_at(text, @spellings[byte], at)
+}
+
+// The first byte's spelling begins the second's, and they're different bytes.
+pub spec fn Code.begins(self, first: u8, second: u8) -> Bool {
+  first != second and @spellings[first].is_prefix_of(@spellings[second])
+}
+
+pub spec fn Code.is_prefix_free(self) -> Bool {
+  every first: u8, second: u8 { not @begins(first, second) }
+}
+
 pub spec fn Code.does_both(self, inner: Code, outer: Code) -> Bool {
   every byte: u8 { @spellings[byte] == outer.written(inner.spellings[byte]) }
 }
@@ -149,6 +163,20 @@ pub proof fn no_spelling_is_empty(code: Code) {
 
   prove every byte in 0..256 { code.spellings[byte].size > 0 } by {
     input_is_unique(code, [u8(byte)], [])
+  }
+}
+
+pub proof fn beginnings_are_shorter(code: Code) {
+  require code.is_reversible()
+  claim every first: u8, second: u8 {
+    if code.begins(first, second) {
+      0 < code.spellings[first].size < code.spellings[second].size
+        and not code.is_plain(first)
+        and not code.is_plain(second)
+    }
+  } by {
+    no_spelling_is_empty(code)
+    input_is_unique(code, [first], [second])
   }
 }
 

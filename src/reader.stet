@@ -4,10 +4,12 @@
 // gets to the end, that's the answer. It always does unless one spelling begins with another, and
 // only then is there a slower search to fall back on.
 
+part proofs/reader
+
 import masks
-import ./code { Code }
+import ./code { Code, beginnings_are_shorter, no_spelling_is_empty }
 import ./contract { Contractor }
-import ./matcher { Matcher }
+import ./matcher { Matcher, has_nothing_plain_at, is_longest_at, is_longest_prefix }
 import ./rows { Density, Row, first_lanes, load, load_from, row_size, shift_down, store }
 import ./tables { table_of }
 import ./vectors { Filter }
@@ -30,6 +32,10 @@ pub type Reader {
   likely_words: [Word; 256],
 }
   claim every byte: u8 { @special.has(byte) or @code.spellings[byte] == [byte] }
+  claim @code.is_reversible(), identical(@matcher.code, @code)
+  claim every byte: u8 { @is_plain[byte] == @code.is_plain(byte) }
+  claim every byte: u8 { @words[byte].is_for(@code, byte) }
+  claim every word in @likely_words { word.is_final(@code) }
 
 // A spelling as a number, to compare with eight bytes of text.
 data Word { bits: u64, mask: u64, size: u8, byte: u8 }
@@ -37,6 +43,8 @@ data Word { bits: u64, mask: u64, size: u8, byte: u8 }
 const never_matches = Word { bits: 1, mask: 0, size: 0, byte: 0 }
 
 fn Word.new(code: Code, byte: u8) -> Word {
+  claim result.is_for(code, byte)
+
   spelling = code.spelling(byte)
   if not 1 <= spelling.size <= 8 { return never_matches }
   mask = u64.max_value() >> (64 - 8 * spelling.size)
@@ -46,12 +54,27 @@ fn Word.new(code: Code, byte: u8) -> Word {
 // Where two spellings have the same key, the shorter is likelier. One that begins another is left
 // out, since the longer has to be tried first.
 fn likely_words(code: Code, matcher: Matcher, key_offset: Size) -> [Word; 256] {
+  proved require identical(matcher.code, code)
+  claim every word in result { word.is_final(code) }
+
   var words = [never_matches; 256], is_left_out = code.plain_bytes()
   for byte in 0..256 {
+    invariant every done in 0..byte {
+      if matcher.prefixes[done] is some(prefix) { is_left_out[prefix] }
+    }
+
     if matcher.prefix_of(u8(byte)) is some(prefix) { is_left_out[prefix] = true }
   }
 
+  prove every first: u8, second: u8 {
+    if code.begins(first, second) { is_left_out[first] }
+  } by {
+    beginning_is_a_prefix(matcher, is_left_out, first, second)
+  }
+
   for byte, spelling in code.spellings {
+    invariant every word in words { word.is_final(code) }
+
     key = spelling.get(key_offset) else continue
     if not is_left_out[byte] and (words[key] == never_matches or spelling.size < words[key].size) {
       words[key] = Word(code, u8(byte))
@@ -65,6 +88,7 @@ fn likely_words(code: Code, matcher: Matcher, key_offset: Size) -> [Word; 256] {
 data Progress { from: Size, to: Size }
 
 pub fn Reader.new(code: Code) -> Reader {
+  proved require code.is_reversible()
   claim identical(result.code, code)
 
   is_plain = code.plain_bytes()
@@ -242,8 +266,12 @@ inline fn Reader.read_row<width>(
 
 // Returns the byte with the longest spelling at `at`, and that spelling's size.
 inline fn Reader.next(self, text: [u8], at: Size) -> (u8, Size)? {
+  require at < text.size
+  claim is_next(@code, text, at, result)
+
   if text.le64(at) is some(bits) {
     word = @likely_words[text[at + @key_offset]]
+    proof word_matches(@code, word, text, at, bits)
     if bits & word.mask == word.bits { return (word.byte, word.size) }
   }
 
@@ -251,9 +279,16 @@ inline fn Reader.next(self, text: [u8], at: Size) -> (u8, Size)? {
 }
 
 fn Reader.next_by_matcher(self, text: [u8], at: Size) -> (u8, Size)? {
+  require at < text.size
+  claim is_next(@code, text, at, result)
+
+  proof plain_byte_stands_alone(@code, text, at)
   if @is_plain[text[at]] { return (text[at], 1) }
   word = @words[@matcher.candidate(text, at)]
-  if text.le64(at) is some(bits) and bits & word.mask == word.bits { return (word.byte, word.size) }
+  if text.le64(at) is some(bits) and bits & word.mask == word.bits {
+    proof word_matches(@code, word, text, at, bits)
+    return (word.byte, word.size)
+  }
 
   byte = try @matcher.longest(@code, text, at)
   (byte, @code.spelling(byte).size)

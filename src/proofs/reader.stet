@@ -1,0 +1,72 @@
+// The terms and lemmas for the proofs in reader.stet.
+
+part of reader
+
+// The word stands for the byte's spelling, unless it matches nothing.
+spec fn Word.is_for(self, code: Code, byte: u8) -> Bool {
+  spelling = code.spellings[byte]
+  self == never_matches
+    or @byte == byte
+      and @size == spelling.size
+      and 1 <= @size <= 8
+      and @mask == u64.max_value() >> (64 - 8 * @size)
+      and every k in 0..spelling.size { u8.wrap(@bits >> (8 * k)) == spelling[k] }
+}
+
+// Where the word matches, no longer spelling can.
+spec fn Word.is_final(self, code: Code) -> Bool {
+  @is_for(code, @byte)
+    and (self == never_matches or every other: u8 { not code.begins(@byte, other) })
+}
+
+// The byte with the longest spelling at `at`, and that spelling's size.
+spec fn is_next(code: Code, text: [u8], at: Int, found: (u8, Size)?) -> Bool {
+  (byte, size) = found else return is_longest_at(code, text, at, none)
+  is_longest_at(code, text, at, byte) and size == code.spellings[byte].size and size > 0
+}
+
+proof fn word_matches(code: Code, word: Word, text: [u8], at: Size, bits: u64) {
+  require word.is_for(code, word.byte), text.le64(at) == bits
+  claim if bits & word.mask == word.bits {
+    word != never_matches and code.is_at(text, at, word.byte)
+  }
+
+  if bits & word.mask == word.bits {
+    loaded_word_has_bytes(text, at)
+    prove every k in 0..8 { u8.wrap(bits >> (8 * k)) == text[at + k] }
+    prove every k in 0..8 {
+      if k < word.size { u8.wrap(word.bits >> (8 * k)) == u8.wrap(bits >> (8 * k)) }
+    }
+  }
+}
+
+// A spelling that begins another is the longest to begin the shortest of those.
+proof fn beginning_is_a_prefix(matcher: Matcher, is_prefix: [Bool; 256], first: u8, second: u8) {
+  spec code = matcher.code
+
+  require every byte: u8 {
+    if matcher.prefixes[byte] is some(prefix) { is_prefix[prefix] }
+  }
+
+  decreases code.spellings[second].size
+
+  claim if code.begins(first, second) { is_prefix[first] }
+
+  beginnings_are_shorter(code)
+  prove is_longest_prefix(code, second, matcher.prefixes[second])
+  if code.begins(first, second) and matcher.prefixes[second] is some(prefix) and prefix != first {
+    prove code.begins(first, prefix)
+    beginning_is_a_prefix(matcher, is_prefix, first, prefix)
+  }
+}
+
+proof fn plain_byte_stands_alone(code: Code, text: [u8], at: Size) {
+  require code.is_reversible(), at < text.size
+  claim if code.is_plain(text[at]) {
+    is_longest_at(code, text, at, text[at])
+  } else {
+    has_nothing_plain_at(code, text, at)
+  }
+
+  no_spelling_is_empty(code)
+}
