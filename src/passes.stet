@@ -293,7 +293,9 @@ pub inline fn Passes.read_short(self, edit out: List<u8>, text: [u8]) -> Bool {
   size = if masks.first_set_bit(special) >= text.size {
     text.size
   } else if @readers.size == 1 {
-    @readers[0].read_short(row, text.size, special, edit out[start..])
+    proof one_pass_is_all(codes_written(@writers))
+    prove identical(@readers[0].code, codes_read(@readers)[0])
+    @readers[0].read_short(text, row, special, edit out[start..])
   } else {
     none
   }

@@ -7,10 +7,13 @@
 part proofs/reader
 
 import masks
-import ./code { Code, beginnings_are_shorter, no_spelling_is_empty }
-import ./contract { Contractor }
+import ./code {
+  Code, beginnings_are_shorter, no_spelling_is_empty, written_never_shrinks, written_one,
+  written_run, written_splits,
+}
+import ./contract { Contractor, Source }
 import ./matcher { Matcher, has_nothing_plain_at, is_longest_at, is_longest_prefix }
-import ./rows { Density, Row, first_lanes, load, load_from, row_size, shift_down, store }
+import ./rows { Density, Row, first_lanes, is_left, load, load_from, row_size, shift_down, store }
 import ./tables { table_of }
 import ./vectors { Filter }
 
@@ -32,7 +35,7 @@ pub type Reader {
   likely_words: [Word; 256],
 }
   claim every byte: u8 { @special.has(byte) or @code.spellings[byte] == [byte] }
-  claim @code.is_reversible(), identical(@matcher.code, @code)
+  claim @code.is_reversible(), identical(@matcher.code, @code), @contractor.is_for(@code)
   claim every byte: u8 { @is_plain[byte] == @code.is_plain(byte) }
   claim every byte: u8 { @words[byte].is_for(@code, byte) }
   claim every word in @likely_words { word.is_final(@code) }
@@ -126,19 +129,24 @@ pub fn Reader.append(self, edit out: List<u8>, text: [u8]) -> Bool {
 // Reads a text of up to a row by shuffles alone, into a row of `out`, and returns the output's
 // size. Returns none if they can't read it. `row` holds the text, and `special` has a bit for at
 // least each of its bytes that aren't plain.
-pub inline fn Reader.read_short(self, row: Row, size: Size, special: u64, edit out: [u8]) -> Size? {
-  require size <= row_size, out.size == row_size
+pub inline fn Reader.read_short(self, text: [u8], row: Row, special: u64, edit out: [u8]) -> Size? {
+  require text.size <= row_size, out.size == row_size
+  proved require text.is_prefix_of(row), marks_special(@code, text, special)
+  claim out.size == old out.size
+  claim if result is some(size) { size <= row_size and @code.written(out[..size]) == text }
 
   shifted = [row, shift_down(row, 1), shift_down(row, 2), shift_down(row, 3)]
-  lanes = first_lanes(size)
+  lanes = first_lanes(text.size)
+  source: ProofOnly<Source> = proof_only(Source { code: @code, text, from: 0 })
+  prove source.is_loaded(shifted, special & lanes, lanes)
   done = try match @contractor.width {
-    2 => @contractor.contract<2>(shifted, special & lanes, lanes, edit out)
-    3 => @contractor.contract<3>(shifted, special & lanes, lanes, edit out)
-    4 => @contractor.contract<4>(shifted, special & lanes, lanes, edit out)
+    2 => @contractor.contract<2>(shifted, special & lanes, lanes, edit out, source)
+    3 => @contractor.contract<3>(shifted, special & lanes, lanes, edit out, source)
+    4 => @contractor.contract<4>(shifted, special & lanes, lanes, edit out, source)
     else => none
   }
 
-  if done.end <= size { done.output_size } else { none }
+  if done.end <= text.size { done.output_size } else { none }
 }
 
 // Guesses from its start whether a long text has many sequences. This only affects speed.
@@ -157,6 +165,10 @@ pub fn Reader.looks_dense(self, text: [u8]) -> Bool {
 // Takes the longest spelling each time, until the text ends or none matches. It needs room for the
 // text and the slack.
 fn Reader.read_greedily(self, text: [u8], edit out: [u8]) -> Progress {
+  proved require text.size + slack <= out.size
+  claim out.size == old out.size, result.is_true(@code, text, out)
+  claim result.from == text.size or is_longest_at(@code, text, result.from, none)
+
   match @contractor.width {
     2 => @read_rows<2>(text, edit out)
     3 => @read_rows<3>(text, edit out)
@@ -170,12 +182,22 @@ fn Reader.read_greedily(self, text: [u8], edit out: [u8]) -> Progress {
 data Cursor { start: Size, skipped: Size, to: Size, density: Density }
 
 simd fn Reader.read_rows<width>(self, text: [u8], edit out: [u8]) -> Progress {
+  proved require width == 0 or width == @contractor.width
+  proved require text.size + slack <= out.size
+  claim out.size == old out.size, result.is_true(@code, text, out)
+  claim result.from == text.size or is_longest_at(@code, text, result.from, none)
+
   var cursor = Cursor { start: 0, skipped: 0, to: 0, density: Density() }
 
   // A row's special bytes are found one row early, so that a wrong guess at a branch on them is
   // noticed sooner.
   var next = if text.size >= 2 * row_size { @special.bits(load(text, 0)) } else { 0 }
   while cursor.start <= text.size - 2 * row_size {
+    invariant out.size == old out.size, cursor.is_true(@code, text, out)
+    invariant if cursor.start <= text.size - 2 * row_size {
+      marks_special(@code, text[cursor.start..], next)
+    }
+
     special = replace(edit next, @special.bits(load(text, cursor.start + row_size)))
     text.prefetch(cursor.start + 2048)
     if not @read_row<width>(text, false, special, edit cursor, edit out) {
@@ -184,6 +206,8 @@ simd fn Reader.read_rows<width>(self, text: [u8], edit out: [u8]) -> Progress {
   }
 
   while cursor.start < text.size {
+    invariant out.size == old out.size, cursor.is_true(@code, text, out)
+
     special = @special.bits(load_from(text, cursor.start, true))
     if not @read_row<width>(text, true, special, edit cursor, edit out) { break }
   }
@@ -203,6 +227,15 @@ inline fn Reader.read_row<width>(
   edit out: [u8],
 ) -> Bool {
   require text.size - cursor.start >= if is_near_end { 0 } else { 2 * row_size }
+  proved require width == 0 or width == @contractor.width, text.size + slack <= out.size
+  proved require cursor.is_true(@code, text, out),
+    marks_special(@code, text[cursor.start..], special)
+  claim out.size == old out.size, cursor.is_true(@code, text, out)
+  claim if result {
+    cursor.start == min((old cursor).start + row_size, text.size)
+  } else {
+    is_longest_at(@code, text, cursor.start + cursor.skipped, none)
+  }
 
   rest = text[cursor.start..]
   count = if is_near_end { min(rest.size, row_size) } else { row_size }
@@ -213,7 +246,13 @@ inline fn Reader.read_row<width>(
   }
 
   unread = first_lanes(count) & (u64.max_value() <<% cursor.skipped)
+  prove every k in 0..row_size { has_bit(unread, k) == (cursor.skipped <= k < count) }
   var left = special & unread
+  spec marked = left
+  prove every k in 0..row_size {
+    has_bit(marked, k) == (has_bit(special, k) and has_bit(unread, k))
+  }
+
   cursor.density.add(left)
   if width > 0 and cursor.density.is_high() {
     shifted = [
@@ -222,9 +261,22 @@ inline fn Reader.read_row<width>(
       load_from(rest, 2, is_near_end),
       load_from(rest, 3, is_near_end),
     ]
-    if @contractor.contract<width>(shifted, left, unread, edit out[cursor.to..cursor.to + row_size])
-          is some(row)
+    source: ProofOnly<Source> = proof_only(Source { code: @code, text: rest, from: cursor.skipped })
+    prove source.is_loaded(shifted, left, unread)
+    spec before = out
+    edit room = out[cursor.to..cursor.to + row_size]
+    if @contractor.contract<width>(shifted, left, unread, edit room, source) is some(row)
         and (not is_near_end or row.end <= rest.size) {
+      proof reading_goes_on(
+        @code,
+        text,
+        before,
+        out,
+        cursor.start + cursor.skipped,
+        cursor.to,
+        cursor.start + max(count, row.end),
+        cursor.to + row.output_size,
+      )
       cursor.start += count
       cursor.skipped = max(row.end - row_size, 0)
       cursor.to += row.output_size
@@ -234,26 +286,52 @@ inline fn Reader.read_row<width>(
 
   // Each run of plain bytes is copied as a whole row, whose excess the next store covers.
   var from = Int(cursor.skipped), to = Int(cursor.to)
+  spec var visited = 0
   while left != 0 {
+    invariant out.size == old out.size, is_read(@code, text, out, cursor.start + from, to)
+    invariant cursor.skipped <= from, 0 <= visited <= from, is_left(left, marked, visited)
+
     at = masks.first_set_bit(left)
     left = masks.clear_first_set_bit(left)
+    spec visited = at + 1
     if at < from { continue }
 
+    spec before = out
     store(edit out, to, load_from(rest, from, is_near_end))
+    prove every k in from..at { @code.spellings[rest[k]] == [rest[k]] }
+    proof run_is_read(@code, text, before, out, cursor.start + from, to, at - from)
     to += at - from
     (byte, size) = @next(rest, at) else {
+      proof nothing_is_at(@code, text, cursor.start, at)
       cursor.skipped = at
       cursor.to = to
       return false
     }
 
+    spec copied = out
     out[to] = byte
+    proof written_one(@code, byte)
+    prove out[to..to + 1] == [byte],
+      text[cursor.start + at..cursor.start + at + size] == @code.spellings[byte]
+    proof reading_goes_on(
+      @code,
+      text,
+      copied,
+      out,
+      cursor.start + at,
+      to,
+      cursor.start + at + size,
+      to + 1,
+    )
     to += 1
     from = at + size
   }
 
   if from < count {
+    spec before = out
     store(edit out, to, load_from(rest, from, is_near_end))
+    prove every k in from..count { @code.spellings[rest[k]] == [rest[k]] }
+    proof run_is_read(@code, text, before, out, cursor.start + from, to, count - from)
     to += count - from
     from = count
   }

@@ -25,6 +25,73 @@ spec fn is_next(code: Code, text: [u8], at: Int, found: (u8, Size)?) -> Bool {
   is_longest_at(code, text, at, byte) and size == code.spellings[byte].size and size > 0
 }
 
+// Each of the row's bytes that has no bit in the mask is spelled as itself.
+pub spec fn marks_special(code: Code, text: [u8], mask: u64) -> Bool {
+  every k in 0..min(text.size, row_size) {
+    has_bit(mask, k) or code.spellings[text[k]] == [text[k]]
+  }
+}
+
+// The first `to` bytes of the output stand for the first `from` of the text.
+spec fn is_read(code: Code, text: [u8], out: [u8], from: Int, to: Int) -> Bool {
+  0 <= to <= from <= text.size and to <= out.size and code.written(out[..to]) == text[..from]
+}
+
+spec fn Progress.is_true(self, code: Code, text: [u8], out: [u8]) -> Bool {
+  is_read(code, text, out, @from, @to)
+}
+
+spec fn Cursor.is_true(self, code: Code, text: [u8], out: [u8]) -> Bool {
+  is_read(code, text, out, @start + @skipped, @to)
+}
+
+proof fn reading_goes_on(
+  code: Code,
+  text: [u8],
+  before: [u8],
+  out: [u8],
+  from: Int,
+  to: Int,
+  next_from: Int,
+  next_to: Int,
+) {
+  require code.is_reversible(), is_read(code, text, before, from, to)
+  require from <= next_from <= text.size, to <= next_to <= out.size, out[..to] == before[..to]
+  require code.written(out[to..next_to]) == text[from..next_from]
+  claim is_read(code, text, out, next_from, next_to)
+
+  written_splits(code, out, to, next_to)
+  written_never_shrinks(code, out[..next_to])
+}
+
+proof fn run_is_read(
+  code: Code,
+  text: [u8],
+  before: [u8],
+  out: [u8],
+  from: Int,
+  to: Int,
+  size: Int,
+) {
+  require code.is_reversible(), is_read(code, text, before, from, to)
+  require 0 <= size, from + size <= text.size, to + size <= out.size, out[..to] == before[..to]
+  require out[to..to + size] == text[from..from + size]
+  require every k in from..from + size { code.spellings[text[k]] == [text[k]] }
+  claim is_read(code, text, out, from + size, to + size)
+
+  written_run(code, text[from..], 0, size)
+  reading_goes_on(code, text, before, out, from, to, from + size, to + size)
+}
+
+proof fn nothing_is_at(code: Code, text: [u8], start: Int, at: Int) {
+  require 0 <= start <= text.size, 0 <= at, is_longest_at(code, text[start..], at, none)
+  claim is_longest_at(code, text, start + at, none)
+
+  prove every byte: u8 {
+    code.is_at(text, start + at, byte) == code.is_at(text[start..], at, byte)
+  }
+}
+
 proof fn word_matches(code: Code, word: Word, text: [u8], at: Size, bits: u64) {
   require word.is_for(code, word.byte), text.le64(at) == bits
   claim if bits & word.mask == word.bits {
