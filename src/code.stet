@@ -110,6 +110,18 @@ pub spec fn Code.is_prefix_free(self) -> Bool {
   every first: u8, second: u8 { not @begins(first, second) }
 }
 
+// No input is written as a start of the text that's longer than `size`.
+pub spec fn Code.has_no_longer_start(self, text: [u8], size: Int) -> Bool {
+  every input: AnyText {
+    if @written(input.bytes).is_prefix_of(text) { @written(input.bytes).size <= size }
+  }
+}
+
+// The input is written as the longest well-formed start of the text.
+pub spec fn Code.reads_as(self, text: [u8], input: [u8]) -> Bool {
+  @written(input).is_prefix_of(text) and @has_no_longer_start(text, @written(input).size)
+}
+
 pub spec fn Code.does_both(self, inner: Code, outer: Code) -> Bool {
   every byte: u8 { @spellings[byte] == outer.written(inner.spellings[byte]) }
 }
@@ -177,6 +189,23 @@ pub proof fn beginnings_are_shorter(code: Code) {
   } by {
     no_spelling_is_empty(code)
     input_is_unique(code, [first], [second])
+  }
+}
+
+// If no spelling begins another, then each byte of an input is settled as soon as it's been read.
+pub proof fn prefix_free_keeps_order(code: Code, a: [u8], b: [u8]) {
+  require code.is_reversible(), code.is_prefix_free(), code.written(a).is_prefix_of(code.written(b))
+  decreases a.size
+  claim a.is_prefix_of(b)
+
+  no_spelling_is_empty(code)
+  if a.size > 0 {
+    prove b.size > 0
+    prove code.spellings[a[0]].is_prefix_of(code.written(b)),
+      code.spellings[b[0]].is_prefix_of(code.written(b))
+    prove not code.begins(a[0], b[0]), not code.begins(b[0], a[0])
+    prove a[0] == b[0]
+    prefix_free_keeps_order(code, a[1..], b[1..])
   }
 }
 

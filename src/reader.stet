@@ -8,8 +8,8 @@ part proofs/reader
 
 import masks
 import ./code {
-  Code, beginnings_are_shorter, no_spelling_is_empty, written_never_shrinks, written_one,
-  written_run, written_splits,
+  AnyText, Code, beginnings_are_shorter, no_spelling_is_empty, prefix_free_keeps_order,
+  written_grows, written_never_shrinks, written_one, written_run, written_splits,
 }
 import ./contract { Contractor, Source }
 import ./matcher { Matcher, has_nothing_plain_at, is_longest_at, is_longest_prefix }
@@ -114,11 +114,17 @@ pub fn Reader.new(code: Code) -> Reader {
 // Appends what the longest well-formed start of the text stands for, and returns whether that was
 // all of the text.
 pub fn Reader.append(self, edit out: List<u8>, text: [u8]) -> Bool {
+  claim (old out).is_prefix_of(out), @code.reads_as(text, out[(old out).size..])
+  claim result == (@code.written(out[(old out).size..]).size == text.size)
+
   start = out.size
   out.grow_by(text.size + slack, 0)
   done = @read_greedily(text, edit out[start..])
   if done.from == text.size or @matcher.is_prefix_free() {
+    spec input = out[start..][..done.to]
     out.truncate(start + done.to)
+    prove out[start..] == input
+    proof if done.from < text.size { greedy_reading_is_longest(@code, text, input) }
     return done.from == text.size
   }
 
@@ -374,26 +380,59 @@ fn Reader.next_by_matcher(self, text: [u8], at: Size) -> (u8, Size)? {
 
 // Does what `append` does, by following every spelling that matches, in one pass over the text.
 fn Reader.append_by_search(self, edit out: List<u8>, text: [u8]) -> Bool {
+  claim (old out).is_prefix_of(out), @code.reads_as(text, out[(old out).size..])
+  claim result == (@code.written(out[(old out).size..]).size == text.size)
+
   // If text[..end] is well formed, last_bytes[end] is the last byte that it stands for.
   var last_bytes = List<u8?>.filled(text.size + 1, none), well_formed: Size = 0
+  proof beginnings_are_shorter(@code)
+  proof no_spelling_is_empty(@code)
   for at in 0..text.size {
+    invariant is_traced(@code, text, last_bytes, well_formed),
+      is_searched(@code, text, last_bytes, at)
+
     if at > 0 and last_bytes[at] is none { continue }
     var found = @next(text, at).map(((byte, _)) => byte)
     while found is some(byte) {
+      invariant is_traced(@code, text, last_bytes, well_formed),
+        is_searched(@code, text, last_bytes, at)
+      invariant is_reached(last_bytes, at)
+      invariant if found is some(next) { @code.is_at(text, at, next) }
+      invariant every other: u8 {
+        if @code.is_at(text, at, other) {
+          is_reached(last_bytes, at + @code.spellings[other].size)
+            or found is some(next) and @code.spellings[other].is_prefix_of(@code.spellings[next])
+        }
+      }
+
+      decreases if found is some(next) { @code.spellings[next].size } else { 0 }
+
       end = at + @code.spelling(byte).size
       last_bytes[end] = byte
       well_formed = max(well_formed, end)
+      prove is_longest_prefix(@code, byte, @matcher.prefixes[byte])
       found = @matcher.prefix_of(byte)
     }
   }
 
+  prove @code.has_no_longer_start(text, well_formed) by {
+    search_misses_nothing(@code, text, last_bytes, well_formed)
+  }
+
   start = out.size
   var end = well_formed
+  spec var input: [u8] = []
   while last_bytes[end] is some(byte) {
+    invariant 0 <= end <= well_formed, is_reached(last_bytes, end)
+    invariant out == old out + input.reversed(), @code.written(input) == text[end..well_formed]
+    decreases end
+
     out.push(byte)
     end -= @code.spelling(byte).size
+    spec input = [byte] + input
   }
 
   out[start..].reverse()
+  prove out[start..] == input
   well_formed == text.size
 }

@@ -137,3 +137,82 @@ proof fn plain_byte_stands_alone(code: Code, text: [u8], at: Size) {
 
   no_spelling_is_empty(code)
 }
+
+// If no spelling begins another, there's no way to read past a place at which none matches.
+proof fn greedy_reading_is_longest(code: Code, text: [u8], input: [u8]) {
+  spec size = code.written(input).size
+
+  require code.is_reversible(), code.is_prefix_free(), code.written(input).is_prefix_of(text)
+  require is_longest_at(code, text, size, none)
+
+  claim code.has_no_longer_start(text, size)
+
+  prove every other: AnyText {
+    if code.written(other.bytes).is_prefix_of(text) { code.written(other.bytes).size <= size }
+  } by {
+    if code.written(other.bytes).size > size {
+      prefix_free_keeps_order(code, input, other.bytes)
+      written_run(code, other.bytes, input.size, input.size)
+      written_splits(code, other.bytes, input.size + 1, other.bytes.size)
+      prove code.is_at(text, size, other.bytes[input.size])
+    }
+  }
+}
+
+// The search has found that the text is well formed up to here.
+spec fn is_reached(last_bytes: [u8?], at: Int) -> Bool {
+  at == 0 or 0 < at < last_bytes.size and last_bytes[at] is not none
+}
+
+// Each byte that the search has noted is spelled there, from a place that it had reached.
+// `furthest` is the last place.
+spec fn is_traced(code: Code, text: [u8], last_bytes: [u8?], furthest: Int) -> Bool {
+  last_bytes.size == text.size + 1
+    and is_reached(last_bytes, furthest)
+    and every end, last in last_bytes {
+      if last is some(byte) {
+        end <= furthest
+          and code.is_at(text, end - code.spellings[byte].size, byte)
+          and is_reached(last_bytes, end - code.spellings[byte].size)
+      }
+    }
+}
+
+// The search has followed every spelling from each place that it reached before `count`.
+spec fn is_searched(code: Code, text: [u8], last_bytes: [u8?], count: Int) -> Bool {
+  every at in 0..count, byte: u8 {
+    if is_reached(last_bytes, at) and code.is_at(text, at, byte) {
+      is_reached(last_bytes, at + code.spellings[byte].size)
+    }
+  }
+}
+
+proof fn search_reaches(code: Code, text: [u8], last_bytes: [u8?], input: [u8]) {
+  require code.is_reversible(),
+    is_searched(code, text, last_bytes, text.size),
+    code.written(input).is_prefix_of(text)
+  decreases input.size
+  claim is_reached(last_bytes, code.written(input).size)
+
+  no_spelling_is_empty(code)
+  if input.last() is some(last) {
+    rest = input[..input.size - 1]
+    written_grows(code, rest, last)
+    prove input == rest + [last]
+    search_reaches(code, text, last_bytes, rest)
+    prove code.is_at(text, code.written(rest).size, last)
+  }
+}
+
+proof fn search_misses_nothing(code: Code, text: [u8], last_bytes: [u8?], furthest: Int) {
+  require code.is_reversible(),
+    is_traced(code, text, last_bytes, furthest),
+    is_searched(code, text, last_bytes, text.size)
+  claim code.has_no_longer_start(text, furthest)
+
+  prove every input: AnyText {
+    if code.written(input.bytes).is_prefix_of(text) { code.written(input.bytes).size <= furthest }
+  } by {
+    search_reaches(code, text, last_bytes, input.bytes)
+  }
+}
