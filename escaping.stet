@@ -4,8 +4,8 @@
 pub module
 
 import ./src/ambiguity
-import ./src/code { Code, input_is_unique }
-import ./src/passes { Passes, escaped_never_shrinks, escaped_splits }
+import ./src/code { AnyText, Code, input_is_unique }
+import ./src/passes { Passes, escaped_is_unique, escaped_never_shrinks }
 import ./src/rows { row_size }
 
 // Reserves a byte, and says what's written in its place.
@@ -55,6 +55,10 @@ pub spec fn Scheme.escaped(self, text: [u8]) -> [u8] { @passes.escaped(text) }
 pub fn Scheme.new(rules: [Rule]) -> Scheme fails SchemeError {
   claim if succeeds {
     every text: List<u8> { result.escaped(text) == escaped_by(rules, text) }
+  }
+
+  claim if succeeds {
+    result.layer_count() == 1 and result.needs_lookahead() == has_overlap(rules)
   }
 
   // If the rules are accepted, no two inputs come out as the same text.
@@ -125,6 +129,8 @@ fn code_of(rules: [Rule]) -> Code fails SchemeError {
 // CSV field inside a JSON string, that's `csv.then(json)`. Either may be a stack already.
 pub fn Scheme.then(take self, outer: Scheme) -> Scheme {
   claim every text: List<u8> { result.escaped(text) == outer.escaped(@escaped(text)) }
+  claim result.layer_count() == @layer_count() + outer.layer_count()
+  claim result.needs_lookahead() == (@needs_lookahead() or outer.needs_lookahead())
 
   Scheme { passes: @passes.then(outer.passes) }
 }
@@ -195,6 +201,10 @@ pub fn Scheme.fitting_size(self, text: [u8], limit: Size) -> Size {
 // Returns the bytes that were escaped to give this text. It fails on anything that `escape` never
 // returns, such as a bare reserved byte, or a sequence that's unknown or cut short.
 pub simd fn Scheme.unescape(self, text: [u8]) -> List<u8> fails Malformed {
+  claim succeeds == @could_write(text)
+  claim if succeeds { @escaped(result) == text }
+  claim if fails Malformed { at } { @is_fault(text, at) }
+
   var short = List<u8>()
   if @passes.read_short(edit short, text) { return short }
   var out = List<u8>()
@@ -204,15 +214,30 @@ pub simd fn Scheme.unescape(self, text: [u8]) -> List<u8> fails Malformed {
 
 // Appends `unescape(text)` to `out`, which is left as it was if the call fails.
 pub simd fn Scheme.unescape_into(self, edit out: List<u8>, text: [u8]) fails Malformed {
+  claim succeeds == @could_write(text)
+  claim if succeeds {
+    (old out).is_prefix_of(out) and @escaped(out[(old out).size..]) == text
+  }
+
+  claim if fails Malformed { at } { @is_fault(text, at) and out == old out }
+
   if not @passes.read_short(edit out, text) { @unescape_long(edit out, text) }
 }
 
 simd fn Scheme.unescape_long(self, edit out: List<u8>, text: [u8]) fails Malformed {
-  if @passes.special.misses_two_rows(text) { return out.extend(text) }
+  claim succeeds == @could_write(text)
+  claim if succeeds {
+    (old out).is_prefix_of(out) and @escaped(out[(old out).size..]) == text
+  }
+
+  claim if fails Malformed { at } { @is_fault(text, at) and out == old out }
+
+  if @passes.is_short_and_plain(text) { return out.extend(text) }
   start = out.size
   if @passes.read(edit out, text) { return }
 
   at = @passes.size_of(out[start..]) else panic("what was read is no larger than the text")
+  proof reading_shows_fault(self, text, out[start..])
   out.truncate(start)
   fail Malformed { at }
 }
@@ -237,6 +262,31 @@ pub spec fn Scheme.is_cut(self, text: [u8], limit: Int, size: Int) -> Bool {
     and (size == text.size or @escaped(text[..size + 1]).size > room)
 }
 
+pub spec fn Scheme.could_write(self, text: [u8]) -> Bool {
+  any input: List<u8> { @escaped(input) == text }
+}
+
+// The scheme could have written the text up to `at`. It couldn't have written any more of it,
+// except in a stack that needs lookahead.
+pub spec fn Scheme.is_fault(self, text: [u8], at: Size) -> Bool {
+  at < text.size
+    and @could_write(text[..at])
+    and (@layer_count() > 1 and @needs_lookahead()
+      or every end in at + 1..=text.size { not @could_write(text[..end]) })
+}
+
+pub spec fn Scheme.layer_count(self) -> Int { @passes.layer_count() }
+
+// Some layer's rules overlap, as `has_overlap` says.
+pub spec fn Scheme.needs_lookahead(self) -> Bool { @passes.needs_lookahead() }
+
+// What's written for one byte begins what's written for another.
+spec fn has_overlap(rules: [Rule]) -> Bool {
+  any a: u8, b: u8 {
+    a != b and replacement_by(rules, a).is_prefix_of(replacement_by(rules, b))
+  }
+}
+
 // Two rules give the byte different replacements.
 spec fn has_conflict(rules: [Rule], byte: u8) -> Bool {
   any a in rules, b in rules {
@@ -259,4 +309,23 @@ spec fn escaped_by(rules: [Rule], text: [u8]) -> [u8] {
 proof fn code_follows_rules(code: Code, rules: [Rule], text: [u8]) {
   require every byte: u8 { code.spellings[byte] == replacement_by(rules, byte) }
   claim code.written(text) == escaped_by(rules, text)
+}
+
+proof fn reading_shows_fault(scheme: Scheme, text: [u8], input: [u8]) {
+  spec at = scheme.escaped(input).size
+
+  require input.size <= 1 << 48, text.size <= 1 << 48, scheme.passes.reads_as(text, input, false)
+
+  claim not scheme.could_write(text), scheme.is_fault(text, at)
+
+  prove scheme.escaped(input) == text[..at]
+  prove every other: List<u8> {
+    scheme.escaped(other) != text
+      and (scheme.layer_count() > 1 and scheme.needs_lookahead()
+        or not scheme.escaped(other).is_prefix_of(text)
+        or scheme.escaped(other).size <= at)
+  } by {
+    any_size = AnyText { bytes: other }
+    prove scheme.escaped(any_size.bytes) != text
+  }
 }

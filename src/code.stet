@@ -232,6 +232,19 @@ pub proof fn shared_pass_is_reversible(inner: Code, outer: Code, both: Code) {
   }
 }
 
+pub proof fn shared_pass_is_prefix_free(inner: Code, outer: Code, both: Code) {
+  require inner.is_prefix_free(),
+    outer.is_prefix_free(),
+    outer.is_reversible(),
+    both.does_both(inner, outer)
+  claim both.is_prefix_free()
+
+  prove every first: u8, second: u8 { not both.begins(first, second) } by {
+    prefix_free_keeps_order(outer, inner.spellings[first], inner.spellings[second])
+    prove inner.begins(first, second)
+  }
+}
+
 proof fn written_is_flat_map(code: Code, text: [u8]) {
   claim code.written(text) == text.flat_map(byte => code.spellings[byte])
 }

@@ -6,13 +6,18 @@
 part proofs/passes
 
 import masks
-import ./code { Code, no_spelling_is_empty, shared_pass_is_reversible, written_one }
+import ./code {
+  AnyText, Code, no_spelling_is_empty, shared_pass_is_prefix_free, shared_pass_is_reversible,
+  written_one,
+}
 import ./measure { Fit, Measure, max_size, too_large }
 import ./pieces { Source, min_parallel_size, piece_size }
 import ./reader { Reader }
 import ./rows { Short, first_lanes, load_field, row_size }
-import ./seams { Seams }
-import ./stack { agree, are_reversible, through }
+import ./seams { Seams, are_bounds }
+import ./stack {
+  agree, are_prefix_free, are_reversible, has_no_longer_start, is_best_reading, is_reading, through,
+}
 import ./vectors { Filter }
 import ./writer { Writer, Written, slot_size }
 
@@ -27,7 +32,7 @@ pub type Passes {
   measure: Measure,
   // These have at least the bytes that some pass reserves, and that aren't plain to some pass.
   reserved: Filter,
-  pub readonly special: Filter,
+  special: Filter,
   // Only a stack of one pass has these.
   seams: Seams?,
 }
@@ -39,6 +44,9 @@ pub type Passes {
   claim identical(codes_read(@layer_readers), codes_written(@layer_writers))
   claim are_reversible(codes_written(@writers)), are_reversible(codes_written(@layer_writers))
   claim agree(codes_written(@writers), codes_written(@layer_writers))
+  claim if are_prefix_free(codes_written(@layer_writers)) {
+    are_prefix_free(codes_written(@writers))
+  }
   claim measures(@measure, codes_written(@writers))
   claim covers(@reserved, codes_written(@writers)), covers(@special, codes_written(@writers))
 
@@ -52,9 +60,27 @@ pub spec fn Passes.is_cut(self, text: [u8], room: Int, size: Int) -> Bool {
     and (size == text.size or @escaped(text[..size + 1]).size > room)
 }
 
+pub spec fn Passes.layer_count(self) -> Int { @layer_writers.size }
+
+// In some layer, one spelling begins another.
+pub spec fn Passes.needs_lookahead(self) -> Bool {
+  not are_prefix_free(codes_written(@layer_writers))
+}
+
+// The input is escaped to a start of the text, which is all of it if any input is. It's the longest
+// such start, except in a stack that needs lookahead.
+pub spec fn Passes.reads_as(self, text: [u8], input: [u8], is_whole: Bool) -> Bool {
+  codes = codes_written(@writers)
+  is_reading(codes, text, input, is_whole)
+    and (is_whole
+      or @layer_count() > 1 and @needs_lookahead()
+      or has_no_longer_start(codes, text, @escaped(input).size))
+}
+
 pub fn Passes.new(take code: Code) -> Passes {
   proved require code.is_reversible()
   claim every text: List<u8> { result.escaped(text) == code.written(text) }
+  claim result.layer_count() == 1, result.needs_lookahead() == not code.is_prefix_free()
 
   proof no_spelling_is_empty(code)
   reader = Reader(code)
@@ -86,6 +112,8 @@ pub fn Passes.new(take code: Code) -> Passes {
 
 pub fn Passes.then(take self, outer: Passes) -> Passes {
   claim every text: List<u8> { result.escaped(text) == outer.escaped(@escaped(text)) }
+  claim result.layer_count() == @layer_count() + outer.layer_count()
+  claim result.needs_lookahead() == (@needs_lookahead() or outer.needs_lookahead())
 
   spec inner_codes = codes_written(@writers)
   spec outer_codes = codes_written(outer.writers)
@@ -126,6 +154,8 @@ pub fn Passes.then(take self, outer: Passes) -> Passes {
   prove identical(codes_written(writers), codes), identical(codes_read(readers), codes)
   prove identical(codes_written(layer_writers), inner_layers + outer_layers)
   prove identical(codes_read(layer_readers), inner_layers + outer_layers)
+  prove are_prefix_free(inner_layers + outer_layers)
+    == (are_prefix_free(inner_layers) and are_prefix_free(outer_layers))
   proof stacks_join(codes, inner_codes, outer_codes, inner_layers, outer_layers)
   prove every byte: u8 {
     through(codes, [byte]) == through(outer_codes, through(inner_codes, [byte]))
@@ -285,12 +315,19 @@ fn write_with(writers: [Writer], edit out: List<u8>, text: [u8], size: Size) {
 
 // Appends what a text stands for if that can be done within one row, and returns whether it was.
 pub inline fn Passes.read_short(self, edit out: List<u8>, text: [u8]) -> Bool {
+  claim if result {
+    (old out).is_prefix_of(out) and @escaped(out[(old out).size..]) == text
+  } else {
+    out == old out
+  }
+
   if text.size > row_size { return false }
   start = out.size
   row = load_field(text)
   special = @special.bits(row)
   out.extend(row)
   size = if masks.first_set_bit(special) >= text.size {
+    proof unmarked_text_is_kept(@special, codes_written(@writers), text)
     text.size
   } else if @readers.size == 1 {
     proof one_pass_is_all(codes_written(@writers))
@@ -300,12 +337,24 @@ pub inline fn Passes.read_short(self, edit out: List<u8>, text: [u8]) -> Bool {
     none
   }
 
+  spec input = out[start..][..(size else 0)]
   out.truncate(start + (size else 0))
+  prove out[start..] == input
   size is not none
+}
+
+// Returns whether a text is one to two rows long, and stands for itself.
+pub inline fn Passes.is_short_and_plain(self, text: [u8]) -> Bool {
+  claim if result { @escaped(text) == text }
+
+  proof unmarked_text_is_kept(@special, codes_written(@writers), text)
+  @special.misses_two_rows(text)
 }
 
 // Appends what a well-formed start of the text stands for, and returns whether that was all of it.
 pub fn Passes.read(self, edit out: List<u8>, text: [u8]) -> Bool {
+  claim (old out).is_prefix_of(out), @reads_as(text, out[(old out).size..], result)
+
   // Seams can't be trusted in malformed text, so that's read again to find its well-formed start.
   (text.size >= min_parallel_size and @read_in_pieces(edit out, text, piece_size))
     or @read_whole(edit out, text)
@@ -315,7 +364,13 @@ pub fn Passes.read(self, edit out: List<u8>, text: [u8]) -> Bool {
 // piece is well formed then so is the text, and they stand for the one input that gives it.
 fn Passes.read_in_pieces(self, edit out: List<u8>, text: [u8], step: Size) -> Bool {
   require step > 0
+  claim if result {
+    (old out).is_prefix_of(out) and @escaped(out[(old out).size..]) == text
+  } else {
+    out == old out
+  }
 
+  proof stack.through_nothing(codes_written(@writers))
   seams = @seams else return false
   bounds = seams.split(text, step)
   start = out.size
@@ -325,42 +380,78 @@ fn Passes.read_in_pieces(self, edit out: List<u8>, text: [u8], step: Size) -> Bo
 }
 
 // Each piece is what the text between two bounds stands for.
-type Reading { passes: read Passes, text: [u8], bounds: [Int] }
+type Reading { passes: read Passes, text: [u8], bounds: [Int] } where bounds.size > 0
+  claim are_bounds(@bounds, @text.size)
 
 Reading is Source {
   fn count(self) -> Size { @bounds.size - 1 }
 
-  spec fn is_start(self, count: Int, bytes: [u8]) -> Bool { true }
+  spec fn is_start(self, count: Int, bytes: [u8]) -> Bool {
+    opaque
+
+    @bounds.get(count) is some(end) and @passes.escaped(bytes) == @text.first_items(max(end, 0))
+  }
 
   spec fn may_fail(self) -> Bool { true }
 
   fn make(self, index: Size, edit bytes: List<u8>) -> Bool {
-    @passes.read_whole(edit bytes, @text[@bounds[index]..@bounds[index + 1]])
+    is_whole = @passes.read_whole(edit bytes, @text[@bounds[index]..@bounds[index + 1]])
+    prove every before: List<u8> {
+      if is_whole and @is_start(index, before) { @is_start(index + 1, before + bytes) }
+    } by {
+      stack.through_joins(codes_written(@passes.writers), before, bytes)
+    }
+
+    is_whole
   }
 }
 
 fn Passes.read_whole(self, edit out: List<u8>, text: [u8]) -> Bool {
+  claim (old out).is_prefix_of(out), @reads_as(text, out[(old out).size..], result)
+
+  spec start = out.size
   if @layer_readers.size > @readers.size and @readers[@readers.size - 1].looks_dense(text) {
-    return read_with(@layer_readers, edit out, text)
+    is_whole = read_with(@layer_readers, edit out, text)
+    proof reading_serves(self, codes_read(@layer_readers), text, out[start..], is_whole)
+    return is_whole
   }
 
-  read_with(@readers, edit out, text)
+  is_whole = read_with(@readers, edit out, text)
+  proof reading_serves(self, codes_read(@readers), text, out[start..], is_whole)
+  is_whole
 }
 
 // If one reader stops early, the rest still read what it got, since they may stop earlier still.
 fn read_with(readers: [Reader], edit out: List<u8>, text: [u8]) -> Bool {
-  require readers.size > 0
+  spec codes = codes_read(readers)
 
+  require readers.size > 0
+  proved require are_reversible(codes)
+  claim (old out).is_prefix_of(out), is_best_reading(codes, text, out[(old out).size..], result)
+
+  spec start = out.size
+  proof stack.reading_starts(codes, text)
   last = readers.size - 1
-  if last == 0 { return readers[0].append(edit out, text) }
+  if last == 0 {
+    is_whole = readers[0].append(edit out, text)
+    proof stack.reading_goes_in(codes, 0, text, text, true, out[start..])
+    return is_whole
+  }
 
   var current = List<u8>(), next = List<u8>()
   var is_whole = readers[last].append(edit current, text)
-  for reader in reverse readers[1..last] {
+  proof stack.reading_goes_in(codes, last, text, text, true, current)
+  for at in reverse 1..last {
+    invariant is_best_reading(codes[at..], text, current, is_whole)
+
+    spec was_whole = is_whole
     next.clear()
-    if not reader.append(edit next, current) { is_whole = false }
+    if not readers[at].append(edit next, current) { is_whole = false }
+    proof stack.reading_goes_in(codes, at, text, current, was_whole, next)
     swap(edit current, edit next)
   }
 
-  readers[0].append(edit out, current) and is_whole
+  is_inner_whole = readers[0].append(edit out, current)
+  proof stack.reading_goes_in(codes, 0, text, current, is_whole, out[start..])
+  is_inner_whole and is_whole
 }

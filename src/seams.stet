@@ -26,9 +26,14 @@ const search_size = 256
 // at least `step` bytes, and they're longer where the text has no seam.
 pub fn Seams.split(self, text: [u8], step: Size) -> List<Int> {
   require step > 0
+  claim are_bounds(result, text.size)
 
   var bounds: List<Int> = [0], from = step
   while from < text.size {
+    invariant 0 < from,
+      bounds.size > 0,
+      are_bounds(bounds + [min(from, text.size)], min(from, text.size))
+
     end = min(from + search_size, text.size)
     while from < end and @followers[text[from - 1]] & bit_of(text[from]) != 0 { from += 1 }
     if from < end { bounds.push(from) }
@@ -37,4 +42,12 @@ pub fn Seams.split(self, text: [u8], step: Size) -> List<Int> {
 
   bounds.push(text.size)
   bounds
+}
+
+// The bounds go up from 0 to `size`.
+pub spec fn are_bounds(bounds: [Int], size: Int) -> Bool {
+  bounds.size >= 2
+    and bounds[0] == 0
+    and bounds[bounds.size - 1] == size
+    and every k in 1..bounds.size { 0 <= bounds[k - 1] <= bounds[k] <= size }
 }

@@ -1,6 +1,9 @@
 // Says what a stack of codes does to a text. It's only for the proofs.
 
-import ./code { Code, shared_pass_is_both, written_joins, written_never_shrinks }
+import ./code {
+  AnyText, Code, input_is_unique, prefix_free_keeps_order, shared_pass_is_both, written_joins,
+  written_never_shrinks,
+}
 
 // What the codes make of a text, innermost first.
 pub spec fn through(codes: [Code], text: [u8]) -> [u8] {
@@ -10,6 +13,34 @@ pub spec fn through(codes: [Code], text: [u8]) -> [u8] {
 
 pub spec fn are_reversible(codes: [Code]) -> Bool {
   every code in codes { code.is_reversible() }
+}
+
+pub spec fn are_prefix_free(codes: [Code]) -> Bool {
+  every code in codes { code.is_prefix_free() }
+}
+
+// No input comes out as a start of the text that's longer than `size`.
+pub spec fn has_no_longer_start(codes: [Code], text: [u8], size: Int) -> Bool {
+  every input: AnyText {
+    if through(codes, input.bytes).is_prefix_of(text) { through(codes, input.bytes).size <= size }
+  }
+}
+
+// The input comes out as a start of the text. That's all of it if any input comes out so, and
+// `is_whole` says whether it is.
+pub spec fn is_reading(codes: [Code], text: [u8], input: [u8], is_whole: Bool) -> Bool {
+  through(codes, input).is_prefix_of(text)
+    and is_whole == (through(codes, input).size == text.size)
+    and (is_whole or every other: AnyText { through(codes, other.bytes) != text })
+}
+
+// It's also the longest such start, unless a code outside the innermost needs lookahead.
+pub spec fn is_best_reading(codes: [Code], text: [u8], input: [u8], is_whole: Bool) -> Bool {
+  opaque
+
+  is_reading(codes, text, input, is_whole)
+    and (not are_prefix_free(codes[min(1, codes.size)..])
+      or has_no_longer_start(codes, text, through(codes, input).size))
 }
 
 // The two stacks write each byte in the same way.
@@ -123,4 +154,99 @@ pub proof fn through_merged(inner: [Code], outer: [Code], both: Code, text: [u8]
   through_both([outer[0]], outer[1..], through(inner, text))
   through_one(outer[0], through(inner, text))
   prove identical([outer[0]] + outer[1..], outer)
+}
+
+pub proof fn through_is_unique(codes: [Code], a: [u8], b: [u8]) {
+  require are_reversible(codes)
+  decreases codes.size
+  claim if through(codes, a) == through(codes, b) { a == b }
+
+  if codes.size > 0 {
+    inner = codes[..codes.size - 1]
+    through_is_unique(inner, a, b)
+    input_is_unique(codes[codes.size - 1], through(inner, a), through(inner, b))
+  }
+}
+
+proof fn through_keeps_order(codes: [Code], a: [u8], b: [u8]) {
+  require are_reversible(codes),
+    are_prefix_free(codes),
+    through(codes, a).is_prefix_of(through(codes, b))
+  decreases codes.size
+  claim a.is_prefix_of(b)
+
+  if codes.size > 0 {
+    inner = codes[..codes.size - 1]
+    prefix_free_keeps_order(codes[codes.size - 1], through(inner, a), through(inner, b))
+    through_keeps_order(inner, a, b)
+  }
+}
+
+proof fn through_keeps_prefix(codes: [Code], a: [u8], b: [u8]) {
+  require are_reversible(codes), a.is_prefix_of(b)
+  claim through(codes, a).is_prefix_of(through(codes, b))
+  claim (through(codes, a).size == through(codes, b).size) == (a.size == b.size)
+
+  through_splits(codes, b, a.size, b.size)
+  through_never_shrinks(codes, b[a.size..])
+}
+
+proof fn through_first(codes: [Code], at: Int, text: [u8]) {
+  require 0 <= at < codes.size
+  claim through(codes[at..], text) == through(codes[at + 1..], codes[at].written(text))
+
+  through_both([codes[at]], codes[at + 1..], text)
+  through_one(codes[at], text)
+  prove identical(codes[at..], [codes[at]] + codes[at + 1..])
+}
+
+pub proof fn reading_starts(codes: [Code], text: [u8]) {
+  claim is_best_reading(codes[codes.size..], text, text, true)
+}
+
+// What the codes outside this one have read is read in turn.
+pub proof fn reading_goes_in(
+  codes: [Code],
+  at: Int,
+  text: [u8],
+  current: [u8],
+  was_whole: Bool,
+  next: [u8],
+) {
+  spec code = codes[at]
+  spec outer = codes[at + 1..]
+  spec is_whole = was_whole and code.written(next).size == current.size
+  spec size = through(codes[at..], next).size
+
+  require 0 <= at < codes.size, are_reversible(codes)
+  require is_best_reading(outer, text, current, was_whole), code.reads_as(current, next)
+
+  claim is_best_reading(codes[at..], text, next, is_whole)
+
+  unfold is_best_reading(outer, text, current, was_whole)
+  unfold is_best_reading(codes[at..], text, next, is_whole)
+  through_first(codes, at, next)
+  through_keeps_prefix(outer, code.written(next), current)
+  prove every other: AnyText { is_whole or through(codes[at..], other.bytes) != text } by {
+    through_first(codes, at, other.bytes)
+    written = AnyText { bytes: code.written(other.bytes) }
+    prove through(outer, written.bytes) == text
+    through_is_unique(outer, written.bytes, current)
+  }
+
+  prove identical(codes[at..][1..], outer)
+  if are_prefix_free(outer) {
+    prove are_prefix_free(outer[min(1, outer.size)..])
+    prove every other: AnyText {
+      if through(codes[at..], other.bytes).is_prefix_of(text) {
+        through(codes[at..], other.bytes).size <= size
+      }
+    } by {
+      through_first(codes, at, other.bytes)
+      written = AnyText { bytes: code.written(other.bytes) }
+      prove through(outer, written.bytes).size <= through(outer, current).size
+      through_keeps_order(outer, written.bytes, current)
+      through_keeps_prefix(outer, written.bytes, code.written(next))
+    }
+  }
 }

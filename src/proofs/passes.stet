@@ -89,6 +89,9 @@ proof fn merging_keeps_stack(inner: [Code], outer: [Code], both: Code) {
   require are_reversible(inner), are_reversible(outer)
 
   claim are_reversible(merged), agree(merged, inner + outer)
+  claim if are_prefix_free(inner) and are_prefix_free(outer) { are_prefix_free(merged) } by {
+    shared_pass_is_prefix_free(inner[last], outer[0], both)
+  }
 
   shared_pass_is_reversible(inner[last], outer[0], both)
   prove every byte: u8 { through(merged, [byte]) == through(inner + outer, [byte]) } by {
@@ -118,4 +121,30 @@ proof fn stacks_join(
     stack.through_both(inner_layers, outer_layers, [byte])
     stack.agree_on_texts(outer, outer_layers, through(inner, [byte]))
   }
+}
+
+pub proof fn escaped_is_unique(passes: Passes, a: [u8]) {
+  claim every b: List<u8> {
+    if passes.escaped(a) == passes.escaped(b) { a == b }
+  } by {
+    stack.through_is_unique(codes_written(passes.writers), a, b)
+  }
+}
+
+// It makes no difference whether the text is read by passes or by layers.
+proof fn reading_serves(passes: Passes, codes: [Code], text: [u8], input: [u8], is_whole: Bool) {
+  spec own = codes_written(passes.writers)
+
+  require identical(codes, own) or identical(codes, codes_written(passes.layer_writers))
+  require is_best_reading(codes, text, input, is_whole)
+
+  claim passes.reads_as(text, input, is_whole)
+
+  unfold is_best_reading(codes, text, input, is_whole)
+  stack.agree_on_texts(own, codes, input)
+  prove every other: AnyText { through(own, other.bytes) == through(codes, other.bytes) } by {
+    stack.agree_on_texts(own, codes, other.bytes)
+  }
+
+  prove passes.layer_count() > 1 and passes.needs_lookahead() or are_prefix_free(codes[1..])
 }
