@@ -5,7 +5,7 @@ pub module
 
 import ./src/ambiguity
 import ./src/code { AnyText, Code, input_is_unique }
-import ./src/passes { Passes, escaped_is_unique, escaped_never_shrinks }
+import ./src/passes { Passes }
 import ./src/rows { row_size }
 
 // Reserves a byte, and says what's written in its place.
@@ -180,7 +180,7 @@ pub simd fn Scheme.escape_up_to(self, text: [u8], limit: Size) -> Shortened {
   if start.size <= row_size
       and @passes.write_short(start, min(limit, row_size)) is some(written)
       and (limit <= row_size or written.input_size == start.size) {
-    proof escaped_never_shrinks(@passes, text.first_items(written.input_size + 1))
+    proof escaped_never_shrinks(self, text.first_items(written.input_size + 1))
     return Shortened { bytes: written.output.list(), input_size: written.input_size }
   }
 
@@ -281,29 +281,56 @@ pub spec fn Scheme.layer_count(self) -> Int { @passes.layer_count() }
 pub spec fn Scheme.needs_lookahead(self) -> Bool { @passes.needs_lookahead() }
 
 // What's written for one byte begins what's written for another.
-spec fn has_overlap(rules: [Rule]) -> Bool {
+pub spec fn has_overlap(rules: [Rule]) -> Bool {
   any a: u8, b: u8 {
     a != b and replacement_by(rules, a).is_prefix_of(replacement_by(rules, b))
   }
 }
 
 // Two rules give the byte different replacements.
-spec fn has_conflict(rules: [Rule], byte: u8) -> Bool {
+pub spec fn has_conflict(rules: [Rule], byte: u8) -> Bool {
   any a in rules, b in rules {
     a.byte == byte and b.byte == byte and a.replacement != b.replacement
   }
 }
 
 // What the rules say to write for a byte.
-spec fn replacement_by(rules: [Rule], byte: u8) -> [u8] {
+pub spec fn replacement_by(rules: [Rule], byte: u8) -> [u8] {
+  claim if any rule in rules { rule.byte == byte } {
+    any rule in rules { rule.byte == byte and rule.replacement == result }
+  } else {
+    result == [byte]
+  }
+
   rule = rules.last() else return [byte]
   if rule.byte == byte { rule.replacement } else { replacement_by(rules[..rules.size - 1], byte) }
 }
 
 // What the rules say to write for a text.
-spec fn escaped_by(rules: [Rule], text: [u8]) -> [u8] {
+pub spec fn escaped_by(rules: [Rule], text: [u8]) -> [u8] {
   first = text.first() else return []
   replacement_by(rules, first) + escaped_by(rules, text[1..])
+}
+
+pub proof fn escaped_is_unique(scheme: Scheme, text: [u8]) {
+  claim every other: List<u8> {
+    if scheme.escaped(other) == scheme.escaped(text) { other == text }
+  }
+
+  passes.escaped_is_unique(scheme.passes, text)
+}
+
+pub proof fn escaped_splits(scheme: Scheme, text: [u8], middle: Int) {
+  require 0 <= middle <= text.size
+  claim scheme.escaped(text) == scheme.escaped(text[..middle]) + scheme.escaped(text[middle..])
+
+  passes.escaped_splits(scheme.passes, text, middle)
+}
+
+pub proof fn escaped_never_shrinks(scheme: Scheme, text: [u8]) {
+  claim scheme.escaped(text).size >= text.size
+
+  passes.escaped_never_shrinks(scheme.passes, text)
 }
 
 proof fn code_follows_rules(code: Code, rules: [Rule], text: [u8]) {

@@ -1,0 +1,74 @@
+// SPEC.md's promises, stated of the calls that a user makes.
+
+import ./escaping { Rule, Scheme, escaped_is_unique, escaped_never_shrinks, escaped_splits }
+
+// Unescaping gives back the original bytes, whatever the scheme is made of.
+pub proof fn unescaping_restores(scheme: Scheme, text: [u8]) {
+  claim if scheme.escape(text) returns escaped { scheme.unescape(escaped) == text }
+
+  escaped_is_unique(scheme, text)
+}
+
+// The reader of each format can take off its own layer, and hand on the rest.
+pub proof fn layers_come_off_in_turn(inner: Scheme, outer: Scheme, text: [u8]) {
+  claim if inner.then(outer).escape(text) returns escaped {
+    inner.unescape(outer.unescape(escaped)) == text
+  }
+
+  escaped_never_shrinks(outer, inner.escaped(text))
+  escaped_is_unique(outer, inner.escaped(text))
+  escaped_is_unique(inner, text)
+}
+
+pub proof fn the_size_is_exact(scheme: Scheme, text: [u8]) {
+  claim if scheme.escape(text) returns escaped { scheme.escaped_size(text) == escaped.size }
+}
+
+// A cut keeps to its limit, is a start of the whole output, and gives back a start of the text.
+pub proof fn a_cut_is_safe(scheme: Scheme, text: [u8], limit: Size) {
+  spec cut = scheme.escape_up_to(text, limit)
+
+  claim cut.bytes.size <= limit, cut.bytes.is_prefix_of(scheme.escaped(text))
+  claim scheme.unescape(cut.bytes) == text[..cut.input_size]
+
+  escaped_splits(scheme, text, cut.input_size)
+  escaped_is_unique(scheme, text[..cut.input_size])
+}
+
+// It doesn't end inside a sequence of an inner layer either.
+pub proof fn a_cut_is_whole_in_each_layer(inner: Scheme, outer: Scheme, text: [u8], limit: Size) {
+  claim if inner.then(outer) returns stack and stack.escape_up_to(text, limit) returns cut {
+    inner.unescape(outer.unescape(cut.bytes)) == text[..cut.input_size]
+  }
+
+  if inner.then(outer) returns stack and stack.escape_up_to(text, limit) returns cut {
+    kept = text[..cut.input_size]
+    escaped_never_shrinks(outer, inner.escaped(kept))
+    escaped_is_unique(outer, inner.escaped(kept))
+    escaped_is_unique(inner, kept)
+    prove cut.bytes == outer.escaped(inner.escaped(kept))
+    prove outer.could_write(cut.bytes), inner.could_write(inner.escaped(kept))
+  }
+}
+
+// No longer start of the text would have fitted. So there's only one place to cut it, which
+// `escape_up_to` and `fitting_size` both find.
+pub proof fn a_cut_wastes_nothing(scheme: Scheme, text: [u8], limit: Size, cut: Size, size: Size) {
+  require scheme.is_cut(text, limit, cut), cut < size <= text.size
+  claim scheme.escaped(text[..size]).size > min(limit, 1 << 48)
+
+  escaped_splits(scheme, text[..size], cut + 1)
+}
+
+// Each rule is followed, and a byte that has none is left alone.
+pub proof fn the_rules_are_followed(rules: [Rule], byte: u8) {
+  claim if Scheme(rules) returns scheme {
+    (every rule in rules {
+      rule.byte != byte or scheme.escaped([byte]) == rule.replacement
+    }) and (rules.any(rule => rule.byte == byte) or scheme.escaped([byte]) == [byte])
+  }
+
+  prove escaping.escaped_by(rules, [byte]) == escaping.replacement_by(rules, byte)
+
+  if Scheme(rules) returns _ { prove not escaping.has_conflict(rules, byte) }
+}
