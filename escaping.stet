@@ -3,6 +3,9 @@
 
 pub module
 
+// Text comes from outside, so every index and sum has to be proved safe.
+must only panic explicitly
+
 import ./src/ambiguity
 import ./src/code { AnyText, Code, input_is_unique }
 import ./src/passes { Passes }
@@ -236,7 +239,7 @@ simd fn Scheme.unescape_long(self, edit out: List<u8>, text: [u8]) fails Malform
   start = out.size
   if @passes.read(edit out, text) { return }
 
-  at = @passes.size_of(out[start..]) else panic("what was read is no larger than the text")
+  at = @passes.size_of(out[start..]) else never
   proof reading_shows_fault(self, text, out[start..])
   out.truncate(start)
   fail Malformed { at }

@@ -50,7 +50,7 @@ pub fn Code.plain_bytes(self) -> [Bool; 256] {
 
 // Returns the code that does this one's work and then `outer`'s, or none if it would have a
 // spelling of over `max_size` bytes.
-pub fn Code.then(self, outer: Code, max_size: Size) -> Code? {
+pub fn Code.then(self, outer: Code, max_size: u8) -> Code? {
   claim if result is some(both) {
     every text: List<u8> { both.written(text) == outer.written(@written(text)) }
   }
@@ -59,6 +59,7 @@ pub fn Code.then(self, outer: Code, max_size: Size) -> Code? {
 
   var both = Code()
   for byte, spelling in @spellings {
+    if spelling.size > max_size { return none }
     if spelling.sum(part => outer.spelling(part).size) > max_size { return none }
     both.spellings[byte] = spelling.flat_map(part => outer.spellings[part])
     proof written_is_flat_map(outer, spelling)

@@ -268,7 +268,7 @@ Writing is Source {
     prove piece == @text[start..start + piece.size]
     prove @text.first_items((index + 1) * @step) == @text[..start + piece.size]
     proof stack.through_splits(codes_written(@passes.writers), @text, start, start + piece.size)
-    @passes.write_whole(edit bytes, piece, @passes.size_of(piece) else panic("the whole text fits"))
+    @passes.write_whole(edit bytes, piece, @passes.size_of(piece) else never)
     true
   }
 }

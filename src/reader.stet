@@ -221,7 +221,11 @@ simd fn Reader.read_rows<width>(self, text: [u8], edit out: [u8]) -> Progress {
   cursor.progress()
 }
 
-fn Cursor.progress(self) -> Progress { Progress { from: @start + @skipped, to: @to } }
+fn Cursor.progress(self) -> Progress {
+  proved require @start + @skipped <= 1 << 48
+
+  Progress { from: @start + @skipped, to: @to }
+}
 
 // Reads the sequences that begin in one row, and returns false if it stopped at one that's broken.
 inline fn Reader.read_row<width>(

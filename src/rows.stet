@@ -34,6 +34,8 @@ pub inline fn load_field(text: [u8]) -> Row {
 // Loads the row at `at`, with zeros for any lanes past the end of the text if that's near. Code
 // that's written with this is inlined twice: once for whole rows, and once for the last ones.
 pub inline fn load_from(text: [u8], at: Size, is_near_end: Bool) -> Row {
+  proved require is_near_end or at + row_size <= text.size
+
   if is_near_end {
     load_short(text[min(at, text.size)..].first_items(row_size))
   } else {
