@@ -3,8 +3,9 @@
 
 pub module
 
-// Text comes from outside, so every index and sum has to be proved safe.
-must only panic explicitly
+// Text and rules may come from outside, and mustn't be able to stop the caller's program.
+must not panic
+must terminate
 
 import ./src/ambiguity
 import ./src/code { AnyText, Code, input_is_unique }

@@ -34,6 +34,7 @@ pub fn find_collision(code: Code) -> Collision? {
   }
 
   var seen = Set<(u8, Size)>(), next: Size = 0
+  spec longest = code.longest_size()
   while next < steps.size {
     // Every overhang that's been seen is queued, and those before `next` have been followed up.
     invariant every key in seen { is_reached(steps, key.0, key.1) }
@@ -46,10 +47,15 @@ pub fn find_collision(code: Code) -> Collision? {
     invariant is_linked(steps)
     invariant every each in steps { is_real(code, each.trail, each.byte, each.start) }
 
+    invariant steps.size == 256 + seen.size, next <= steps.size
+    decreases 256 + 256 * longest - next
+
+    proof pigeonhole_in_range(seen.keys(), key => 256 * key.1 + key.0, 0, 256 * longest)
     step = steps[next]
     overhang = code.spelling(step.byte)[step.start..]
     for index, spelling in code.spellings {
       invariant every each in steps { each.start < code.spellings[each.byte].size }
+      invariant steps.size == 256 + seen.size
       invariant is_linked(steps), identical(steps[next], step)
       invariant every each in steps { is_real(code, each.trail, each.byte, each.start) }
 
@@ -101,6 +107,8 @@ fn retrace(code: Code, steps: [Step], last: Size, closing: u8) -> Collision {
       some(i) => i < steps.size and steps[i].trail + added.reversed() == trail
       none => added.reversed() == trail
     }
+
+    decreases if at is some(i) { i + 1 } else { 0 }
 
     added.push(steps[index].added)
     at = steps[index].parent

@@ -6,7 +6,7 @@
 
 part proofs/matcher
 
-import ./code { Code, beginnings_are_shorter }
+import ./code { Code, beginnings_are_shorter, input_is_unique }
 
 // A link below `first_node` is a leaf, and is the byte that's spelled. Others are nodes.
 type Link = u16
@@ -57,12 +57,18 @@ pub fn Matcher.new(code: Code) -> Matcher {
     invariant nodes.size <= groups.size,
       is_tree(code, nodes, groups),
       root < first_node + groups.size
-    invariant every each in groups { each.size > 0 }
+    invariant every each in groups { is_group(each) }
+    invariant nodes.size + nodes_needed(groups[nodes.size..]) < 256
     invariant every byte: u8 { code.is_plain(byte) or is_below(groups, root, byte) }
 
+    decreases 256 - nodes.size
+
     spec before = groups
+    prove before[nodes.size..] == [before[nodes.size]] + before[nodes.size + 1..]
+    proof each_group_needs_a_node(before[nodes.size + 1..])
     group = copy groups[nodes.size]
     node = split(code, group, edit groups)
+    prove groups[nodes.size + 1..] == before[nodes.size + 1..] + groups[before.size..]
     proof tree_grows(code, nodes, before, node, groups)
     nodes.push(node)
   }
@@ -83,25 +89,37 @@ fn longest_prefix(code: Code, byte: u8, candidates: [u8]) -> u8? {
 }
 
 fn link_to(take group: List<u8>, edit groups: List<List<u8>>) -> Link {
+  proved require groups.size < 512
   claim groups == if group.size == 1 { old groups } else { old groups + [group] }
   claim result == if group.size == 1 { Int(group[0]) } else { first_node + (old groups).size }
 
   if group.size == 1 { return group[0] }
   groups.push(group)
-  Link.of(first_node + groups.size - 1) else panic("256 spellings need under 256 nodes")
+  Link(first_node + groups.size - 1)
 }
 
 // Returns a node for the first offset at which the group's spellings differ.
 fn split(code: Code, group: [u8], edit groups: List<List<u8>>) -> Node {
   require group.size > 0
-  proved require every each in groups { each.size > 0 }
-  claim (old groups).is_prefix_of(groups), every each in groups { each.size > 0 }
+  proved require code.is_reversible(), is_group(group), groups.size + group.size < 512
+  proved require every each in groups { is_group(each) }
+  claim nodes_needed(groups[(old groups).size..]) < group.size - 1
+  claim (old groups).is_prefix_of(groups), every each in groups { is_group(each) }
   claim is_node(code, result, group, groups, (old groups).size)
 
   var shared = code.spelling(group[0])
   for at, byte in group {
     invariant every i in 0..at { shared.is_prefix_of(code.spellings[group[i]]) }
 
+    invariant if at <= 1 {
+      shared == code.spellings[group[0]]
+    } else {
+      any other in group {
+        code.spellings[other].get(shared.size) != code.spellings[group[0]].get(shared.size)
+      }
+    }
+
+    proof input_is_unique(code, [byte], [group[0]])
     shared = shared.common_prefix(code.spelling(byte))
   }
 
@@ -111,8 +129,15 @@ fn split(code: Code, group: [u8], edit groups: List<List<u8>>) -> Node {
   // in the group leads to those.
   var children = [Link(group[0]); 256]
   parts = group.group_by(byte => code.spelling(byte).get(offset).map(b => b))
+  spec var placed = 0
   for next, part in parts {
-    invariant (old groups).is_prefix_of(groups), every each in groups { each.size > 0 }
+    spec needed = nodes_needed(groups[(old groups).size..])
+
+    invariant placed == group.count(byte => not _rest.has(code.spellings[byte].get(offset)))
+    invariant groups.size - (old groups).size <= needed,
+      needed <= max(placed - 1, 0),
+      needed < group.size - 1
+    invariant (old groups).is_prefix_of(groups), every each in groups { is_group(each) }
     invariant every child in children { leads_within(groups, child, group, (old groups).size) }
     invariant every byte in group {
       if code.spellings[byte].get(offset) is some(key) and not _rest.has(key) {
@@ -124,6 +149,9 @@ fn split(code: Code, group: [u8], edit groups: List<List<u8>>) -> Node {
       part.has(byte) == (group.has(byte) and code.spellings[byte].get(offset) == next)
     }
 
+    prove part.size < group.size, part.all_distinct(byte => byte)
+    spec placed += part.size
+    prove placed <= group.size
     if next is some(key) { children[key] = link_to(part, edit groups) }
   }
 

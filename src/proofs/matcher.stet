@@ -30,6 +30,11 @@ pub spec fn is_longest_prefix(code: Code, byte: u8, found: u8?) -> Bool {
   }
 }
 
+spec fn is_group(bytes: [u8]) -> Bool { bytes.size > 1 and bytes.all_distinct(byte => byte) }
+
+// Each node splits its group, so a group needs fewer nodes than it has bytes.
+spec fn nodes_needed(groups: [List<u8>]) -> Int { groups.sum(group => group.size - 1) }
+
 spec fn is_below(groups: [List<u8>], link: Link, byte: u8) -> Bool {
   if link < first_node { return link == byte }
   link - first_node < groups.size and groups[link - first_node].has(byte)
@@ -73,6 +78,11 @@ spec fn is_on_course(code: Code, groups: [List<u8>], text: [u8], at: Int, link: 
       }
     }
   }
+}
+
+proof fn each_group_needs_a_node(groups: [List<u8>]) {
+  require every group in groups { is_group(group) }
+  claim groups.size <= nodes_needed(groups)
 }
 
 proof fn node_stays(
