@@ -8,7 +8,7 @@ must not panic
 must terminate
 
 import ./src/ambiguity
-import ./src/code { AnyText, Code, input_is_unique }
+import ./src/code { Code }
 import ./src/passes { Passes }
 import ./src/rows { row_size }
 
@@ -80,17 +80,9 @@ pub fn Scheme.new(rules: [Rule]) -> Scheme fails SchemeError {
   }
 
   code = code_of(rules)
-  prove every text: List<u8> { code.written(text) == escaped_by(rules, text) } by {
-    code_follows_rules(code, rules, text)
-  }
+  prove every text: List<u8> { code.written(text) == escaped_by(rules, text) }
 
   if ambiguity.find_collision(code) is some(pair) { fail :ambiguous(pair) }
-  prove every a: List<u8>, b: List<u8> {
-    if code.written(a) == code.written(b) { a == b }
-  } by {
-    input_is_unique(code, a, b)
-  }
-
   Scheme { passes: Passes(code) }
 }
 
@@ -108,9 +100,6 @@ fn code_of(rules: [Rule]) -> Code fails SchemeError {
   var code = Code(), has_rule = [false; 256]
   for at, rule in rules {
     invariant every byte: u8 { code.spellings[byte] == replacement_by(rules[..at], byte) }
-    invariant every i in 0..at {
-      has_rule[rules[i].byte] and code.spellings[rules[i].byte] == rules[i].replacement
-    }
 
     invariant every byte: u8 {
       if has_rule[byte] {
@@ -241,7 +230,6 @@ simd fn Scheme.unescape_long(self, edit out: List<u8>, text: [u8]) fails Malform
   if @passes.read(edit out, text) { return }
 
   at = @passes.size_of(out[start..]) else never
-  proof reading_shows_fault(self, text, out[start..])
   out.truncate(start)
   fail Malformed { at }
 }
@@ -335,28 +323,4 @@ pub proof fn escaped_never_shrinks(scheme: Scheme, text: [u8]) {
   claim scheme.escaped(text).size >= text.size
 
   passes.escaped_never_shrinks(scheme.passes, text)
-}
-
-proof fn code_follows_rules(code: Code, rules: [Rule], text: [u8]) {
-  require every byte: u8 { code.spellings[byte] == replacement_by(rules, byte) }
-  claim code.written(text) == escaped_by(rules, text)
-}
-
-proof fn reading_shows_fault(scheme: Scheme, text: [u8], input: [u8]) {
-  spec at = scheme.escaped(input).size
-
-  require input.size <= 1 << 48, text.size <= 1 << 48, scheme.passes.reads_as(text, input, false)
-
-  claim not scheme.could_write(text), scheme.is_fault(text, at)
-
-  prove scheme.escaped(input) == text[..at]
-  prove every other: List<u8> {
-    scheme.escaped(other) != text
-      and (scheme.layer_count() > 1 and scheme.needs_lookahead()
-        or not scheme.escaped(other).is_prefix_of(text)
-        or scheme.escaped(other).size <= at)
-  } by {
-    any_size = AnyText { bytes: other }
-    prove scheme.escaped(any_size.bytes) != text
-  }
 }

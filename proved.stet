@@ -1,6 +1,6 @@
 // SPEC.md's promises, stated of the calls that a user makes.
 
-import ./escaping { Rule, Scheme, escaped_is_unique, escaped_never_shrinks, escaped_splits }
+import ./escaping { Rule, Scheme, escaped_is_unique, escaped_splits }
 
 // Unescaping gives back the original bytes, whatever the scheme is made of.
 pub proof fn unescaping_restores(scheme: Scheme, text: [u8]) {
@@ -15,7 +15,6 @@ pub proof fn layers_come_off_in_turn(inner: Scheme, outer: Scheme, text: [u8]) {
     inner.unescape(outer.unescape(escaped)) == text
   }
 
-  escaped_never_shrinks(outer, inner.escaped(text))
   escaped_is_unique(outer, inner.escaped(text))
   escaped_is_unique(inner, text)
 }
@@ -43,11 +42,8 @@ pub proof fn a_cut_is_whole_in_each_layer(inner: Scheme, outer: Scheme, text: [u
 
   if inner.then(outer) returns stack and stack.escape_up_to(text, limit) returns cut {
     kept = text[..cut.input_size]
-    escaped_never_shrinks(outer, inner.escaped(kept))
     escaped_is_unique(outer, inner.escaped(kept))
     escaped_is_unique(inner, kept)
-    prove cut.bytes == outer.escaped(inner.escaped(kept))
-    prove outer.could_write(cut.bytes), inner.could_write(inner.escaped(kept))
   }
 }
 

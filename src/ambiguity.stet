@@ -283,7 +283,6 @@ proof fn complete_search_shows_reversible(code: Code, steps: [Step]) {
   require is_complete(code, steps)
   claim code.is_reversible()
 
-  unfold code.is_reversible()
   prove every a: AnyText, b: AnyText {
     if code.written(a.bytes) == code.written(b.bytes) { a.bytes == b.bytes }
   } by {

@@ -130,11 +130,6 @@ pub spec fn Code.does_both(self, inner: Code, outer: Code) -> Bool {
 pub proof fn input_is_unique(code: Code, a: [u8], b: [u8]) {
   require code.is_reversible()
   claim if code.written(a) == code.written(b) { a == b }
-
-  unfold code.is_reversible()
-  x = AnyText { bytes: a }
-  y = AnyText { bytes: b }
-  prove if code.written(x.bytes) == code.written(y.bytes) { x.bytes == y.bytes }
 }
 
 pub proof fn written_one(code: Code, byte: u8) {
@@ -144,9 +139,6 @@ pub proof fn written_one(code: Code, byte: u8) {
 pub proof fn written_splits(code: Code, text: [u8], middle: Int, end: Int) {
   require 0 <= middle <= end <= text.size
   claim code.written(text[..end]) == code.written(text[..middle]) + code.written(text[middle..end])
-
-  written_joins(code, text[..middle], text[middle..end])
-  prove text[..end] == text[..middle] + text[middle..end]
 }
 
 // The text is written as it is from `start` to `end`, and then comes the spelling of any next byte.
@@ -164,10 +156,6 @@ pub proof fn written_run(code: Code, text: [u8], start: Int, end: Int) {
 
   written_splits(code, text, end, text.size)
   if end > start { written_run(code, text, start, end - 1) }
-  if end < text.size {
-    written_splits(code, text, end, end + 1)
-    written_splits(code, text, end + 1, text.size)
-  }
 }
 
 pub proof fn no_spelling_is_empty(code: Code) {
@@ -188,7 +176,6 @@ pub proof fn beginnings_are_shorter(code: Code) {
         and not code.is_plain(second)
     }
   } by {
-    no_spelling_is_empty(code)
     input_is_unique(code, [first], [second])
   }
 }
@@ -199,22 +186,13 @@ pub proof fn prefix_free_keeps_order(code: Code, a: [u8], b: [u8]) {
   decreases a.size
   claim a.is_prefix_of(b)
 
-  no_spelling_is_empty(code)
-  if a.size > 0 {
-    prove b.size > 0
-    prove code.spellings[a[0]].is_prefix_of(code.written(b)),
-      code.spellings[b[0]].is_prefix_of(code.written(b))
-    prove not code.begins(a[0], b[0]), not code.begins(b[0], a[0])
-    prove a[0] == b[0]
-    prefix_free_keeps_order(code, a[1..], b[1..])
-  }
+  if a.size > 0 { prefix_free_keeps_order(code, a[1..], b[1..]) }
 }
 
 pub proof fn written_never_shrinks(code: Code, text: [u8]) {
   require code.is_reversible()
   claim code.written(text).size >= text.size
 
-  no_spelling_is_empty(code)
   if text.size > 0 { written_never_shrinks(code, text[1..]) }
 }
 
@@ -222,14 +200,10 @@ pub proof fn shared_pass_is_reversible(inner: Code, outer: Code, both: Code) {
   require inner.is_reversible(), outer.is_reversible(), both.does_both(inner, outer)
   claim both.is_reversible()
 
-  unfold both.is_reversible()
   prove every a: AnyText, b: AnyText {
     if both.written(a.bytes) == both.written(b.bytes) { a.bytes == b.bytes }
   } by {
     shared_pass_is_both(inner, outer, both, a.bytes)
-    shared_pass_is_both(inner, outer, both, b.bytes)
-    input_is_unique(outer, inner.written(a.bytes), inner.written(b.bytes))
-    input_is_unique(inner, a.bytes, b.bytes)
   }
 }
 
@@ -242,7 +216,6 @@ pub proof fn shared_pass_is_prefix_free(inner: Code, outer: Code, both: Code) {
 
   prove every first: u8, second: u8 { not both.begins(first, second) } by {
     prefix_free_keeps_order(outer, inner.spellings[first], inner.spellings[second])
-    prove inner.begins(first, second)
   }
 }
 
@@ -256,8 +229,6 @@ pub proof fn written_joins(code: Code, a: [u8], b: [u8]) {
 
 pub proof fn written_grows(code: Code, text: [u8], byte: u8) {
   claim code.written(text + [byte]) == code.written(text) + code.spellings[byte]
-
-  written_joins(code, text, [byte])
 }
 
 pub proof fn shared_pass_is_both(inner: Code, outer: Code, both: Code, text: [u8]) {

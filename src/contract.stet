@@ -230,12 +230,10 @@ inline fn close_gaps(row: Row, kept: u64, edit out: [u8]) -> Size {
 
       key = key_of(kept, 2 * quarter + half)
       closed = shuffle(source, keep_patterns[half][key])
-      spec before = out
       for k in 0..8 { out[to + k] = closed[k] }
       proof key_has_ones(key)
       proof keep_patterns_are_right(half, key)
       proof group_closes(row, kept, quarter, half, keep_patterns[half][key], closed, 8)
-      prove out[..to + 8] == before[..to] + closed[..8]
       to += key.count_ones()
     }
   }

@@ -8,7 +8,7 @@
 part proofs/expand
 
 import ./code { Code, max_width, written_grows }
-import ./rows { Row, choose, key_has_ones, key_of, ones_below, row_size, store }
+import ./rows { Row, choose, key_of, ones_below, row_size, store }
 import ./tables { table_of }
 import ./vectors { Filter, Lanes, SumTable, shuffle, spells }
 
@@ -132,11 +132,9 @@ inline fn open_pairs(firsts: Row, seconds: Row, reserved: u64, edit out: [u8]) -
   halves = [open_half(firsts, seconds, reserved, 0), open_half(firsts, seconds, reserved, 1)]
   var count: Size = 0
   for group in 0..8 {
-    invariant out.size == old out.size, count <= 8 * group
     invariant 8 * group + count == offset(2, reserved, 8 * group)
     invariant opened(parts, 2, reserved, 8 * group).is_prefix_of(out)
 
-    spec before = out
     for k in 0..16 {
       out[8 * group + count + k] = halves[group % 2][16 * (group / 2) + k]
     }
@@ -144,9 +142,7 @@ inline fn open_pairs(firsts: Row, seconds: Row, reserved: u64, edit out: [u8]) -
     spec key = key_of(reserved, group)
     spec lanes = halves[group % 2][16 * (group / 2)..][..16]
     proof patterns_are_right(key)
-    proof key_has_ones(key)
     proof group_opens(parts, 2, reserved, group, pair_patterns[key], lanes, 8)
-    prove out[..8 * group + count + 16] == before[..8 * group + count] + lanes
     count += key_of(reserved, group).count_ones()
   }
 
@@ -187,16 +183,13 @@ inline fn open_wide<width>(parts: [Row; 4], reserved: u64, edit out: [u8]) -> Si
 
   var count: Size = 0
   for quarter in 0..4 {
-    invariant out.size == old out.size, count <= 16 * quarter
     invariant 16 * quarter + (width - 1) * count == offset(width, reserved, 16 * quarter)
-    invariant opened(parts, width, reserved, 16 * quarter).is_prefix_of(out)
 
     var slots = [u8(0); row_size]
     for k in 0..row_size { slots[k] = parts[k % 4][16 * quarter + k / 4] }
     for half in 0..2 {
       spec done = 16 * quarter + 8 * half
 
-      invariant out.size == old out.size, count <= done
       invariant done + (width - 1) * count == offset(width, reserved, done)
       invariant opened(parts, width, reserved, done).is_prefix_of(out)
 
@@ -207,13 +200,10 @@ inline fn open_wide<width>(parts: [Row; 4], reserved: u64, edit out: [u8]) -> Si
       order = if width == 3 { triple_patterns[key] } else { quad_patterns[key] }
       lanes = shuffle(source, order)
       to = 8 * group + (width - 1) * count
-      spec before = out
       store(edit out, to, lanes)
       proof patterns_are_right(key)
-      proof key_has_ones(key)
       prove is_shuffled(lanes, parts, group, order)
       proof group_opens(parts, width, reserved, group, order, lanes, 8)
-      prove out[..to + 32] == before[..to] + lanes
       count += key.count_ones()
     }
   }

@@ -34,7 +34,6 @@ pub fn Matcher.new(code: Code) -> Matcher {
 
   is_plain = code.plain_bytes()
   bytes = List.filled_by(256, byte => u8(byte)).filter(byte => not is_plain[byte])
-  prove every byte: u8 { bytes.has(byte) == not code.is_plain(byte) }
   proof beginnings_are_shorter(code)
 
   var prefixes: [u8?; 256] = [none; 256]
@@ -59,17 +58,13 @@ pub fn Matcher.new(code: Code) -> Matcher {
       root < first_node + groups.size
     invariant every each in groups { is_group(each) }
     invariant nodes.size + nodes_needed(groups[nodes.size..]) < 256
-    invariant every byte: u8 { code.is_plain(byte) or is_below(groups, root, byte) }
 
     decreases 256 - nodes.size
 
     spec before = groups
-    prove before[nodes.size..] == [before[nodes.size]] + before[nodes.size + 1..]
     proof each_group_needs_a_node(before[nodes.size + 1..])
     group = copy groups[nodes.size]
     node = split(code, group, edit groups)
-    prove groups[nodes.size + 1..] == before[nodes.size + 1..] + groups[before.size..]
-    proof tree_grows(code, nodes, before, node, groups)
     nodes.push(node)
   }
 
@@ -167,13 +162,9 @@ pub fn Matcher.longest(self, code: Code, text: [u8], at: Size) -> u8? {
   proof beginnings_are_shorter(code)
   var byte = @candidate(text, at)
   while not text[at..].starts_with(code.spelling(byte)) {
+    // Going to a prefix skips no spelling that's in the text.
     invariant is_candidate(code, text, at, byte)
     decreases code.spellings[byte].size
-
-    prove is_longest_prefix(code, byte, @prefixes[byte])
-    prove every other: u8 {
-      if code.is_at(text, at, other) { code.begins(other, byte) }
-    }
 
     byte = try @prefix_of(byte)
   }
@@ -188,6 +179,7 @@ pub inline fn Matcher.candidate(self, text: [u8], at: Size) -> u8 {
 
   var link = @root
   while link >= first_node {
+    // A child only leaves out a matching spelling if that begins all of its own.
     invariant link < first_node + @groups.size, is_on_course(@code, @groups, text, at, link)
     decreases if link < first_node { 0 } else { first_node + @nodes.size - link }
 

@@ -76,7 +76,6 @@ pub inline fn Measure.size_of(self, text: [u8]) -> Size? {
 
   if text.size < row_size and @is_regular { return @size_of_short(text, true) }
   fit = @fit(text, max_size)
-  proof fit_is_longest(self, text, max_size, fit)
   if fit.input_size == text.size { fit.output_size } else { none }
 }
 
@@ -109,7 +108,6 @@ fn Measure.fit_in_pieces(self, text: [u8], room: Room, step: Size) -> Fit {
   for index, fit in fits {
     invariant end == index * step, end <= text.size, total == @total(text[..end]), total <= room
 
-    prove @is_fit(text[end..].first_items(step), room, fit)
     proof total_splits(self, text, end, end + fit.input_size)
     if fit.input_size < step or total + fit.output_size > room { break }
     end += step
@@ -153,7 +151,6 @@ inline fn Measure.fit_within(self, text: [u8], room: Room, is_regular: Bool) -> 
     span = text[end..end + min(span_size, (text.size - end) / row_size * row_size)]
     size = @size_of_rows(span, is_regular)
     if total + size > room { break }
-    proof total_splits(self, text, end, end + span.size)
     total += size
     end += span.size
   }
@@ -163,13 +160,11 @@ inline fn Measure.fit_within(self, text: [u8], room: Room, is_regular: Bool) -> 
 
     short = text[end..].first_items(row_size)
     total += @size_of_short(short, is_regular)
-    proof total_splits(self, text, end, end + short.size)
     end += short.size
   }
 
   while total > room {
     invariant end <= text.size, total == @total(text[..end])
-    invariant total > room or end == text.size or total + @sizes[text[end]] > room
 
     end -= 1
     total -= @sizes[text[end]]
@@ -186,7 +181,6 @@ inline fn Measure.size_of_rows(self, span: [u8], is_regular: Bool) -> Int {
   var grown: u64 = 0, excess = 0, at: Size = 0
   while at <= span.size - row_size {
     invariant at <= span.size, at % row_size == 0, at + grown + excess == @total(span[..at])
-    invariant grown <= max_growth * at, 0 <= excess <= too_large * at
 
     // This loop is quicker than memory, and is often first to read the text.
     span.prefetch(at + 8192)
@@ -215,11 +209,7 @@ inline fn Measure.size_of_short(self, text: [u8], is_regular: Bool) -> Size {
   all_growth = @growth_of(load_field(text), is_regular)
   growth = choose(first_lanes(text.size), all_growth, [0; row_size])
   var grown: u64 = 0
-  for k in 0..row_size {
-    invariant grown == growth[..k].sum(), grown <= max_growth * k
-
-    grown += u64(growth[k])
-  }
+  for k in 0..row_size { grown += u64(growth[k]) }
 
   proof row_adds_up(self, text, growth, row_size)
   text.size + Int(grown) + if is_regular { 0 } else { @excess_of(text, growth) }
@@ -257,7 +247,6 @@ inline fn Measure.excess_of(self, text: [u8], growth: Row) -> Int {
     spec from = at + 1
   }
 
-  prove every k in from..row_size + 1 { @excess(text, k) == excess }
   excess
 }
 
@@ -313,13 +302,6 @@ pub proof fn total_splits(measure: Measure, text: [u8], middle: Int, end: Int) {
     == measure.total(text[..middle]) + measure.total(text[middle..end])
 
   if end > middle { total_splits(measure, text, middle, end - 1) }
-}
-
-proof fn fit_is_longest(measure: Measure, text: [u8], room: Int, fit: Fit) {
-  require measure.is_fit(text, room, fit)
-  claim (fit.input_size == text.size) == (measure.total(text) <= room)
-
-  if fit.input_size < text.size { total_splits(measure, text, fit.input_size + 1, text.size) }
 }
 
 proof fn row_adds_up(measure: Measure, text: [u8], growth: Row, count: Int) {

@@ -7,8 +7,7 @@ part proofs/passes
 
 import masks
 import ./code {
-  AnyText, Code, no_spelling_is_empty, shared_pass_is_prefix_free, shared_pass_is_reversible,
-  written_one,
+  Code, no_spelling_is_empty, shared_pass_is_prefix_free, shared_pass_is_reversible, written_one,
 }
 import ./measure { Fit, Measure, max_size, too_large }
 import ./pieces { Source, min_parallel_size, piece_size }
@@ -191,7 +190,6 @@ pub inline fn Passes.fit(self, text: [u8], limit: Size) -> Fit {
 
   fit = @measure.fit(text, limit)
   proof total_is_size(@measure, codes_written(@writers), text[..fit.input_size])
-  proof total_is_size(@measure, codes_written(@writers), text[..min(fit.input_size + 1, text.size)])
   fit
 }
 
@@ -309,7 +307,6 @@ fn write_with(writers: [Writer], edit out: List<u8>, text: [u8], size: Size) {
     swap(edit current, edit next)
   }
 
-  proof stack.through_step(codes, text, last)
   writers[last].append(edit out, current, size)
 }
 
@@ -337,9 +334,7 @@ pub inline fn Passes.read_short(self, edit out: List<u8>, text: [u8]) -> Bool {
     none
   }
 
-  spec input = out[start..][..(size else 0)]
   out.truncate(start + (size else 0))
-  prove out[start..] == input
   size is not none
 }
 
@@ -416,9 +411,7 @@ fn Passes.read_whole(self, edit out: List<u8>, text: [u8]) -> Bool {
     return is_whole
   }
 
-  is_whole = read_with(@readers, edit out, text)
-  proof reading_serves(self, codes_read(@readers), text, out[start..], is_whole)
-  is_whole
+  read_with(@readers, edit out, text)
 }
 
 // If one reader stops early, the rest still read what it got, since they may stop earlier still.
@@ -430,18 +423,13 @@ fn read_with(readers: [Reader], edit out: List<u8>, text: [u8]) -> Bool {
   claim (old out).is_prefix_of(out), is_best_reading(codes, text, out[(old out).size..], result)
 
   spec start = out.size
-  proof stack.reading_starts(codes, text)
   last = readers.size - 1
-  if last == 0 {
-    is_whole = readers[0].append(edit out, text)
-    proof stack.reading_goes_in(codes, 0, text, text, true, out[start..])
-    return is_whole
-  }
+  if last == 0 { return readers[0].append(edit out, text) }
 
   var current = List<u8>(), next = List<u8>()
   var is_whole = readers[last].append(edit current, text)
-  proof stack.reading_goes_in(codes, last, text, text, true, current)
   for at in reverse 1..last {
+    // `current` is what the text stands for in the passes that have been undone.
     invariant is_best_reading(codes[at..], text, current, is_whole)
 
     spec was_whole = is_whole

@@ -13,6 +13,7 @@ const pieces_per_wave = 32
 
 data Piece { bytes: List<u8> = [], is_made: Bool = true }
 
+// What the pieces are made from. It isn't a closure, since that couldn't claim what it makes.
 pub trait Source {
   count(self) -> Size
 
@@ -25,6 +26,7 @@ pub trait Source {
     claim if result { is_piece(self, index, bytes) }
     claim result or @may_fail()
 
+  // Whether `make` may return false.
   spec may_fail(self) -> Bool
 }
 
@@ -81,6 +83,8 @@ fn make_wave<S: Source>(source: S, first: Size, edit wave: [Piece; pieces_per_wa
 
   wave.all(piece => piece.is_made)
 }
+
+// The rest of this file is only for the proofs.
 
 spec fn is_wave<S: Source>(source: S, first: Int, wave: [Piece]) -> Bool {
   every k, piece in wave {

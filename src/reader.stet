@@ -9,10 +9,10 @@ part proofs/reader
 import masks
 import ./code {
   AnyText, Code, beginnings_are_shorter, no_spelling_is_empty, prefix_free_keeps_order,
-  written_grows, written_never_shrinks, written_one, written_run, written_splits,
+  written_never_shrinks, written_run, written_splits,
 }
 import ./contract { Contractor, Source }
-import ./matcher { Matcher, has_nothing_plain_at, is_longest_at, is_longest_prefix }
+import ./matcher { Matcher, is_longest_at, is_longest_prefix }
 import ./rows { Density, Row, first_lanes, is_left, load, load_from, row_size, shift_down, store }
 import ./tables { table_of }
 import ./vectors { Filter }
@@ -62,10 +62,6 @@ fn likely_words(code: Code, matcher: Matcher, key_offset: Size) -> [Word; 256] {
 
   var words = [never_matches; 256], is_left_out = code.plain_bytes()
   for byte in 0..256 {
-    invariant every done in 0..byte {
-      if matcher.prefixes[done] is some(prefix) { is_left_out[prefix] }
-    }
-
     if matcher.prefix_of(u8(byte)) is some(prefix) { is_left_out[prefix] = true }
   }
 
@@ -76,8 +72,6 @@ fn likely_words(code: Code, matcher: Matcher, key_offset: Size) -> [Word; 256] {
   }
 
   for byte, spelling in code.spellings {
-    invariant every word in words { word.is_final(code) }
-
     key = spelling.get(key_offset) else continue
     if not is_left_out[byte] and (words[key] == never_matches or spelling.size < words[key].size) {
       words[key] = Word(code, u8(byte))
@@ -123,7 +117,6 @@ pub fn Reader.append(self, edit out: List<u8>, text: [u8]) -> Bool {
   if done.from == text.size or @matcher.is_prefix_free() {
     spec input = out[start..][..done.to]
     out.truncate(start + done.to)
-    prove out[start..] == input
     proof if done.from < text.size { greedy_reading_is_longest(@code, text, input) }
     return done.from == text.size
   }
@@ -144,7 +137,6 @@ pub inline fn Reader.read_short(self, text: [u8], row: Row, special: u64, edit o
   shifted = [row, shift_down(row, 1), shift_down(row, 2), shift_down(row, 3)]
   lanes = first_lanes(text.size)
   source: ProofOnly<Source> = proof_only(Source { code: @code, text, from: 0 })
-  prove source.is_loaded(shifted, special & lanes, lanes)
   done = try match @contractor.width {
     2 => @contractor.contract<2>(shifted, special & lanes, lanes, edit out, source)
     3 => @contractor.contract<3>(shifted, special & lanes, lanes, edit out, source)
@@ -199,6 +191,7 @@ simd fn Reader.read_rows<width>(self, text: [u8], edit out: [u8]) -> Progress {
   // noticed sooner.
   var next = if text.size >= 2 * row_size { @special.bits(load(text, 0)) } else { 0 }
   while cursor.start <= text.size - 2 * row_size {
+    // The output so far would be escaped to the text so far.
     invariant out.size == old out.size, cursor.is_true(@code, text, out)
     invariant if cursor.start <= text.size - 2 * row_size {
       marks_special(@code, text[cursor.start..], next)
@@ -212,8 +205,6 @@ simd fn Reader.read_rows<width>(self, text: [u8], edit out: [u8]) -> Progress {
   }
 
   while cursor.start < text.size {
-    invariant out.size == old out.size, cursor.is_true(@code, text, out)
-
     special = @special.bits(load_from(text, cursor.start, true))
     if not @read_row<width>(text, true, special, edit cursor, edit out) { break }
   }
@@ -272,7 +263,6 @@ inline fn Reader.read_row<width>(
       load_from(rest, 3, is_near_end),
     ]
     source: ProofOnly<Source> = proof_only(Source { code: @code, text: rest, from: cursor.skipped })
-    prove source.is_loaded(shifted, left, unread)
     spec before = out
     edit room = out[cursor.to..cursor.to + row_size]
     if @contractor.contract<width>(shifted, left, unread, edit room, source) is some(row)
@@ -320,9 +310,6 @@ inline fn Reader.read_row<width>(
 
     spec copied = out
     out[to] = byte
-    proof written_one(@code, byte)
-    prove out[to..to + 1] == [byte],
-      text[cursor.start + at..cursor.start + at + size] == @code.spellings[byte]
     proof reading_goes_on(
       @code,
       text,
@@ -370,7 +357,6 @@ fn Reader.next_by_matcher(self, text: [u8], at: Size) -> (u8, Size)? {
   require at < text.size
   claim is_next(@code, text, at, result)
 
-  proof plain_byte_stands_alone(@code, text, at)
   if @is_plain[text[at]] { return (text[at], 1) }
   word = @words[@matcher.candidate(text, at)]
   if text.le64(at) is some(bits) and bits & word.mask == word.bits {

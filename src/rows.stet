@@ -141,8 +141,4 @@ pub spec fn ones_below(mask: u64, count: Int) -> Int {
   if count <= 0 { 0 } else { ones_below(mask, count - 1) + Int(has_bit(mask, count - 1)) }
 }
 
-pub proof fn key_has_ones(key: u8) {
-  claim key.count_ones() == ones_below(key, 8)
-
-  unfold ones_below(key, 8) 9
-}
+pub proof fn key_has_ones(key: u8) { claim key.count_ones() == ones_below(key, 8) }

@@ -30,10 +30,6 @@ pub fn Seams.split(self, text: [u8], step: Size) -> List<Int> {
 
   var bounds: List<Int> = [0], from = step
   while from < text.size {
-    invariant 0 < from,
-      bounds.size > 0,
-      are_bounds(bounds + [min(from, text.size)], min(from, text.size))
-
     end = min(from + search_size, text.size)
     while from < end and @followers[text[from - 1]] & bit_of(text[from]) != 0 { from += 1 }
     if from < end { bounds.push(from) }

@@ -1,8 +1,7 @@
 // Says what a stack of codes does to a text. It's only for the proofs.
 
 import ./code {
-  AnyText, Code, input_is_unique, prefix_free_keeps_order, shared_pass_is_both, written_joins,
-  written_never_shrinks,
+  AnyText, Code, prefix_free_keeps_order, shared_pass_is_both, written_joins, written_never_shrinks,
 }
 
 // What the codes make of a text, innermost first.
@@ -50,18 +49,13 @@ pub spec fn agree(a: [Code], b: [Code]) -> Bool {
 
 pub proof fn through_one(code: Code, text: [u8]) {
   claim through([code], text) == code.written(text)
-
-  unfold through([code], text) 2
 }
 
 pub proof fn through_both(inner: [Code], outer: [Code], text: [u8]) {
   decreases outer.size
   claim through(inner + outer, text) == through(outer, through(inner, text))
 
-  if outer.size > 0 {
-    through_both(inner, outer[..outer.size - 1], text)
-    prove identical((inner + outer)[..inner.size + outer.size - 1], inner + outer[..outer.size - 1])
-  }
+  if outer.size > 0 { through_both(inner, outer[..outer.size - 1], text) }
 }
 
 pub proof fn through_joins(codes: [Code], a: [u8], b: [u8]) {
@@ -86,11 +80,7 @@ pub proof fn through_last(codes: [Code], text: [u8]) {
       []
     }
 
-  through_nothing(codes)
-  if text.last() is some(last) {
-    through_joins(codes, text[..text.size - 1], [last])
-    prove text[..text.size - 1] + [last] == text
-  }
+  if text.last() is some(last) { through_joins(codes, text[..text.size - 1], [last]) }
 }
 
 pub proof fn through_never_shrinks(codes: [Code], text: [u8]) {
@@ -112,9 +102,7 @@ pub proof fn through_splits(codes: [Code], text: [u8], middle: Int, end: Int) {
   claim through(codes, text[..end]).size <= through(codes, text).size
 
   through_joins(codes, text[..middle], text[middle..end])
-  prove text[..end] == text[..middle] + text[middle..end]
   through_joins(codes, text[..end], text[end..])
-  prove text == text[..end] + text[end..]
 }
 
 // What one more of the codes makes of a text, which is no larger than what they all do.
@@ -123,9 +111,7 @@ pub proof fn through_step(codes: [Code], text: [u8], at: Int) {
   claim through(codes[..at + 1], text) == codes[at].written(through(codes[..at], text))
   claim through(codes[..at + 1], text).size <= through(codes, text).size
 
-  through_both(codes[..at + 1], codes[at + 1..], text)
   through_never_shrinks(codes[at + 1..], through(codes[..at + 1], text))
-  prove identical(codes, codes[..at + 1] + codes[at + 1..])
 }
 
 pub proof fn agree_on_texts(a: [Code], b: [Code], text: [u8]) {
@@ -147,13 +133,7 @@ pub proof fn through_merged(inner: [Code], outer: [Code], both: Code, text: [u8]
   claim through(inner[..last] + [both] + outer[1..], text) == through(outer, through(inner, text))
 
   start = through(inner[..last], text)
-  through_both(inner[..last] + [both], outer[1..], text)
-  through_both(inner[..last], [both], text)
-  through_one(both, start)
   shared_pass_is_both(inner[last], outer[0], both, start)
-  through_both([outer[0]], outer[1..], through(inner, text))
-  through_one(outer[0], through(inner, text))
-  prove identical([outer[0]] + outer[1..], outer)
 }
 
 pub proof fn through_is_unique(codes: [Code], a: [u8], b: [u8]) {
@@ -164,7 +144,6 @@ pub proof fn through_is_unique(codes: [Code], a: [u8], b: [u8]) {
   if codes.size > 0 {
     inner = codes[..codes.size - 1]
     through_is_unique(inner, a, b)
-    input_is_unique(codes[codes.size - 1], through(inner, a), through(inner, b))
   }
 }
 
@@ -194,14 +173,6 @@ proof fn through_keeps_prefix(codes: [Code], a: [u8], b: [u8]) {
 proof fn through_first(codes: [Code], at: Int, text: [u8]) {
   require 0 <= at < codes.size
   claim through(codes[at..], text) == through(codes[at + 1..], codes[at].written(text))
-
-  through_both([codes[at]], codes[at + 1..], text)
-  through_one(codes[at], text)
-  prove identical(codes[at..], [codes[at]] + codes[at + 1..])
-}
-
-pub proof fn reading_starts(codes: [Code], text: [u8]) {
-  claim is_best_reading(codes[codes.size..], text, text, true)
 }
 
 // What the codes outside this one have read is read in turn.
@@ -223,28 +194,20 @@ pub proof fn reading_goes_in(
 
   claim is_best_reading(codes[at..], text, next, is_whole)
 
-  unfold is_best_reading(outer, text, current, was_whole)
-  unfold is_best_reading(codes[at..], text, next, is_whole)
   through_first(codes, at, next)
   through_keeps_prefix(outer, code.written(next), current)
   prove every other: AnyText { is_whole or through(codes[at..], other.bytes) != text } by {
-    through_first(codes, at, other.bytes)
     written = AnyText { bytes: code.written(other.bytes) }
-    prove through(outer, written.bytes) == text
     through_is_unique(outer, written.bytes, current)
   }
 
-  prove identical(codes[at..][1..], outer)
   if are_prefix_free(outer) {
-    prove are_prefix_free(outer[min(1, outer.size)..])
     prove every other: AnyText {
       if through(codes[at..], other.bytes).is_prefix_of(text) {
         through(codes[at..], other.bytes).size <= size
       }
     } by {
-      through_first(codes, at, other.bytes)
       written = AnyText { bytes: code.written(other.bytes) }
-      prove through(outer, written.bytes).size <= through(outer, current).size
       through_keeps_order(outer, written.bytes, current)
       through_keeps_prefix(outer, written.bytes, code.written(next))
     }

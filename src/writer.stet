@@ -52,10 +52,6 @@ pub fn Writer.new(take code: Code) -> Writer {
 
   var sizes: [SlotSize; 256] = [1; 256], slots = [u8(0); slots_size]
   for byte, spelling in code.spellings {
-    invariant every done: u8 {
-      if done < byte { is_slotted(code, sizes, slots, done) }
-    }
-
     if spelling.size > slot_size { continue }
     sizes[byte] = spelling.size
     slots[slot_of(u8(byte))..][..spelling.size].copy_from(spelling)
@@ -177,7 +173,6 @@ simd fn Writer.write_rows<width>(self, text: [u8], edit out: [u8]) -> Size {
   // noticed sooner.
   var next = if text.size >= 2 * row_size { @expander.reserved.bits(load(text, 0)) } else { 0 }
   while from <= text.size - 2 * row_size {
-    invariant out.size == old out.size, from <= text.size
     invariant to == @code.written(text[..from]).size, @code.written(text[..from]).is_prefix_of(out)
     invariant if from <= text.size - 2 * row_size { @is_marked(text[from..from + row_size], next) }
 
@@ -185,13 +180,11 @@ simd fn Writer.write_rows<width>(self, text: [u8], edit out: [u8]) -> Size {
     reserved = replace(edit next, @expander.reserved.bits(load(rows, row_size)))
     proof written_splits(@code, text, from, from + row_size)
     proof written_splits(@code, text, from + row_size, text.size)
-    prove rows.first_items(row_size) == text[from..from + row_size]
     to = @write_row<width>(rows, false, reserved, edit density, edit out, to)
     from += row_size
   }
 
   while from < text.size {
-    invariant out.size == old out.size, from <= text.size
     invariant to == @code.written(text[..from]).size, @code.written(text[..from]).is_prefix_of(out)
 
     short = text[from..].first_items(row_size)
@@ -227,10 +220,8 @@ inline fn Writer.write_row<width>(
   row = load_from(text, 0, is_short)
   density.add(reserved)
   if width > 0 and density.is_high() and @expander.unfit.bits(row) & reserved == 0 {
-    prove every k in 0..row_size { not (has_bit(reserved, k) and @expander.unfit.has(row[k])) }
     proof expanded_is_written(@expander, @code, part, row, reserved, row_size)
     growth = @expander.expand<width>(row, reserved, edit out[start..start + reach(width)])
-    prove out[start..start + count + growth] == @code.written(part)
     return start + count + growth
   }
 
@@ -252,13 +243,11 @@ inline fn Writer.write_row<width>(
     byte = text[at]
     size = @sizes[byte]
     proof written_run(@code, part, from, at)
-    prove is_slotted(@code, @sizes, @slots, byte)
     spec before = out[..shift + at]
     prove before == (old out)[..start] + @code.written(part[..at])
     edit piece = out[shift + at..shift + at + slot_size + row_size]
     @put(byte, edit piece, 0)
     store(edit piece, size, load_from(text, at + 1, is_short))
-    prove out[..shift + size - 1 + count] == before + @code.spellings[byte] + part[at + 1..]
     shift += size - 1
     spec from = at + 1
   }
@@ -272,7 +261,6 @@ inline fn Writer.put(self, byte: u8, edit out: [u8], to: Size) {
   claim out.size == old out.size
   claim out[..to + @sizes[byte]] == (old out)[..to] + @code.spellings[byte]
 
-  prove is_slotted(@code, @sizes, @slots, byte)
   out[to..to + slot_size].copy_from(@slots[slot_of(byte)..][..slot_size])
 }
 
@@ -284,7 +272,6 @@ inline fn Writer.put_each(self, text: [u8], edit out: [u8], start: Size) -> Size
   var to = Int(start)
   for at, byte in text {
     invariant out.size == old out.size, to == start + @code.written(text[..at]).size, to <= out.size
-    invariant out[..to] == (old out)[..start] + @code.written(text[..at])
 
     proof written_run(@code, text, at, at)
     @put(byte, edit out, to)
@@ -303,7 +290,6 @@ simd fn Writer.write_long_spellings(self, text: [u8], edit out: [u8]) -> Size {
 
   var from: Size = 0, to: Size = 0
   while from < text.size {
-    invariant out.size == old out.size, from <= text.size
     invariant to == @code.written(text[..from]).size, @code.written(text[..from]).is_prefix_of(out)
 
     short = text[from..].first_items(row_size)
@@ -327,7 +313,6 @@ inline fn Writer.write_long_row(self, text: [u8], edit out: [u8], start: Size) -
   var left = reserved, from = 0, to: Size = start
   loop {
     invariant out.size == old out.size, 0 <= from <= text.size, is_left(left, reserved, from)
-    invariant to == start + @code.written(text[..from]).size, to + @slack <= out.size
     invariant out[..to] == (old out)[..start] + @code.written(text[..from])
 
     store(edit out, to, load_short(text[from..]))

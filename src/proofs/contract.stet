@@ -112,7 +112,6 @@ proof fn group_closes(
 
   if count > 0 {
     group_closes(row, kept, quarter, half, order, closed, count - 1)
-    prove has_bit(key, count - 1) == has_bit(kept, first + count - 1)
   }
 }
 

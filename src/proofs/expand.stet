@@ -114,7 +114,6 @@ proof fn group_opens(
   if count > 0 {
     group_opens(parts, width, mask, group, order, lanes, count - 1)
     start = offset(width, key, count - 1)
-    prove has_bit(key, count - 1) == has_bit(mask, 8 * group + count - 1)
     prove every k in start..offset(width, key, count) {
       lanes[k] == parts[k - start][8 * group + count - 1]
     }
@@ -179,9 +178,6 @@ pub proof fn expanded_is_written(
 
   if count > 0 {
     expanded_is_written(expander, code, text, row, mask, count - 1)
-    if count <= text.size {
-      written_grows(code, text[..count - 1], text[count - 1])
-      prove text[..count] == text[..count - 1] + [text[count - 1]]
-    }
+    if count <= text.size { written_grows(code, text[..count - 1], text[count - 1]) }
   }
 }

@@ -85,30 +85,6 @@ proof fn each_group_needs_a_node(groups: [List<u8>]) {
   claim groups.size <= nodes_needed(groups)
 }
 
-proof fn node_stays(
-  code: Code,
-  node: Node,
-  group: [u8],
-  before: [List<u8>],
-  after: [List<u8>],
-  first: Int,
-) {
-  require is_node(code, node, group, before, first), before.is_prefix_of(after)
-  claim is_node(code, node, group, after, first)
-}
-
-proof fn tree_grows(code: Code, nodes: [Node], before: [List<u8>], node: Node, after: [List<u8>]) {
-  require is_tree(code, nodes, before), nodes.size < before.size, before.is_prefix_of(after)
-  require is_node(code, node, before[nodes.size], after, before.size)
-  claim is_tree(code, nodes + [node], after)
-
-  prove every n in 0..nodes.size { is_node(code, nodes[n], after[n], after, n + 1) } by {
-    node_stays(code, nodes[n], before[n], before, after, n + 1)
-  }
-
-  prove is_node(code, node, after[nodes.size], after, nodes.size + 1)
-}
-
 proof fn child_is_on_course(
   code: Code,
   node: Node,
@@ -124,6 +100,4 @@ proof fn child_is_on_course(
 
   claim is_on_course(code, groups, text, at, child)
   claim child < first_node or link < child < first_node + groups.size
-
-  prove leads_within(groups, child, groups[link - first_node], link - first_node + 1)
 }

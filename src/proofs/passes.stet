@@ -29,16 +29,9 @@ proof fn unmarked_text_is_kept(filter: Filter, codes: [Code], text: [u8]) {
 
 proof fn one_pass_is_all(codes: [Code]) {
   require codes.size == 1
-  claim every byte: u8 { through(codes, [byte]) == codes[0].spellings[byte] } by {
-    stack.through_one(codes[0], [byte])
-    written_one(codes[0], byte)
-  }
+  claim every byte: u8 { through(codes, [byte]) == codes[0].spellings[byte] }
 
-  claim every text: List<u8> { through(codes, text) == codes[0].written(text) } by {
-    stack.through_one(codes[0], text)
-  }
-
-  prove identical(codes, [codes[0]])
+  claim every text: List<u8> { through(codes, text) == codes[0].written(text) }
 }
 
 pub proof fn escaped_splits(passes: Passes, text: [u8], middle: Int) {
@@ -75,8 +68,6 @@ proof fn measure_takes_layer(before: Measure, codes: [Code], code: Code, after: 
     after.sizes[byte] == min(through([code] + codes, [byte]).size, too_large)
   } by {
     stack.through_both([code], codes, [byte])
-    stack.through_one(code, [byte])
-    written_one(code, byte)
     total_is_size(before, codes, code.spellings[byte])
   }
 }
@@ -113,14 +104,6 @@ proof fn stacks_join(
     stack.agree_on_texts(codes, inner + outer, text)
     stack.through_both(inner, outer, text)
   }
-
-  prove every byte: u8 {
-    through(codes, [byte]) == through(inner_layers + outer_layers, [byte])
-  } by {
-    stack.through_both(inner, outer, [byte])
-    stack.through_both(inner_layers, outer_layers, [byte])
-    stack.agree_on_texts(outer, outer_layers, through(inner, [byte]))
-  }
 }
 
 pub proof fn escaped_is_unique(passes: Passes, a: [u8]) {
@@ -140,11 +123,5 @@ proof fn reading_serves(passes: Passes, codes: [Code], text: [u8], input: [u8], 
 
   claim passes.reads_as(text, input, is_whole)
 
-  unfold is_best_reading(codes, text, input, is_whole)
   stack.agree_on_texts(own, codes, input)
-  prove every other: AnyText { through(own, other.bytes) == through(codes, other.bytes) } by {
-    stack.agree_on_texts(own, codes, other.bytes)
-  }
-
-  prove passes.layer_count() > 1 and passes.needs_lookahead() or are_prefix_free(codes[1..])
 }

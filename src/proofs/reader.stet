@@ -60,7 +60,6 @@ proof fn reading_goes_on(
   require code.written(out[to..next_to]) == text[from..next_from]
   claim is_read(code, text, out, next_from, next_to)
 
-  written_splits(code, out, to, next_to)
   written_never_shrinks(code, out[..next_to])
 }
 
@@ -86,10 +85,6 @@ proof fn run_is_read(
 proof fn nothing_is_at(code: Code, text: [u8], start: Int, at: Int) {
   require 0 <= start <= text.size, 0 <= at, is_longest_at(code, text[start..], at, none)
   claim is_longest_at(code, text, start + at, none)
-
-  prove every byte: u8 {
-    code.is_at(text, start + at, byte) == code.is_at(text[start..], at, byte)
-  }
 }
 
 proof fn word_matches(code: Code, word: Word, text: [u8], at: Size, bits: u64) {
@@ -99,8 +94,6 @@ proof fn word_matches(code: Code, word: Word, text: [u8], at: Size, bits: u64) {
   }
 
   if bits & word.mask == word.bits {
-    loaded_word_has_bytes(text, at)
-    prove every k in 0..8 { u8.wrap(bits >> (8 * k)) == text[at + k] }
     prove every k in 0..8 {
       if k < word.size { u8.wrap(word.bits >> (8 * k)) == u8.wrap(bits >> (8 * k)) }
     }
@@ -120,22 +113,9 @@ proof fn beginning_is_a_prefix(matcher: Matcher, is_prefix: [Bool; 256], first: 
   claim if code.begins(first, second) { is_prefix[first] }
 
   beginnings_are_shorter(code)
-  prove is_longest_prefix(code, second, matcher.prefixes[second])
   if code.begins(first, second) and matcher.prefixes[second] is some(prefix) and prefix != first {
-    prove code.begins(first, prefix)
     beginning_is_a_prefix(matcher, is_prefix, first, prefix)
   }
-}
-
-proof fn plain_byte_stands_alone(code: Code, text: [u8], at: Size) {
-  require code.is_reversible(), at < text.size
-  claim if code.is_plain(text[at]) {
-    is_longest_at(code, text, at, text[at])
-  } else {
-    has_nothing_plain_at(code, text, at)
-  }
-
-  no_spelling_is_empty(code)
 }
 
 // If no spelling begins another, there's no way to read past a place at which none matches.
@@ -154,7 +134,6 @@ proof fn greedy_reading_is_longest(code: Code, text: [u8], input: [u8]) {
       prefix_free_keeps_order(code, input, other.bytes)
       written_run(code, other.bytes, input.size, input.size)
       written_splits(code, other.bytes, input.size + 1, other.bytes.size)
-      prove code.is_at(text, size, other.bytes[input.size])
     }
   }
 }
@@ -194,13 +173,9 @@ proof fn search_reaches(code: Code, text: [u8], last_bytes: [u8?], input: [u8]) 
   decreases input.size
   claim is_reached(last_bytes, code.written(input).size)
 
-  no_spelling_is_empty(code)
   if input.last() is some(last) {
     rest = input[..input.size - 1]
-    written_grows(code, rest, last)
-    prove input == rest + [last]
     search_reaches(code, text, last_bytes, rest)
-    prove code.is_at(text, code.written(rest).size, last)
   }
 }
 
