@@ -16,7 +16,7 @@ pub fn Code.is_reserved(self, byte: u8) -> Bool { @spelling(byte) != [byte] }
 pub fn Code.longest_size(self) -> Size {
   claim every spelling in @spellings { spelling.size <= result }
 
-  @spellings.map(spelling => spelling.size).max() else panic("there are 256 spellings")
+  @spellings.map(spelling => spelling.size).max() else never
 }
 
 // Returns the most common size of a replacement, of those up to `max_width`.

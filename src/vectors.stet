@@ -36,7 +36,7 @@ pub fn Filter.new(is_wanted: fn(u8) -> Bool) -> Filter {
     if pattern == 0 { continue }
 
     patterns.push_unique(pattern)
-    bit = u8(1) << min(patterns.find(pattern) else panic("it was just added"), 7)
+    bit = u8(1) << min(patterns.find(pattern) else never, 7)
     filter.high[high] = bit
     for low in 0..16 {
       invariant filter.high[high] == bit
