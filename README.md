@@ -61,13 +61,26 @@ bench/main.stet times each call by itself. These are GB of unescaped text a seco
 | CSV in JSON | 0.8, 0.5, 0.2 | 27, 6.4, 4.4 | 32, 3.7, 2.8 |
 
 ## What's proved
-- If `Scheme(rules)` accepts the rules, then replacing bytes as they say never gives the same text for two inputs.
-- When two layers are merged into one table of replacements, that table gives the same text as the two in turn.
+These hold for any rules, any number of layers and any text. They're proved of the code that runs, including its shuffles and its pieces on several cores.
+- **Your rules are followed.** `escape` replaces each reserved byte as its rule says, and touches no other. A stack gives what its layers would in turn.
+- **Unescaping gives back the original bytes,** whether you take off all the layers at once or one at a time.
+- **`unescape` refuses just the text that the scheme couldn't have written.** The scheme could have written the part before `Malformed.at`. It couldn't have written any longer start, except in a stack where what some layer writes for one byte begins what it writes for another.
+- **Rules are refused just when they conflict or are ambiguous.** The byte in `:conflicting_rules` does have two replacements, and the two inputs in `:ambiguous` do differ, and do give the same text.
+- **Sizes are exact.** `TooLarge` comes just when the output would be over 2^48 bytes.
+- **A cut keeps to its limit, and never ends inside a sequence of any layer.** It's the whole output for a start of your text, and no longer start would have fitted. `fitting_size` finds the same place. A limit above 2^48 counts as 2^48.
+- **`escape_into` and `unescape_into` append just that output,** and leave your list alone if they fail.
+- **No call panics or runs forever.** Every index and sum is proved safe. A build still checks some of them as it runs, and `stet add` counts a few as unproved, since their proofs rest on the claims. None of those checks can fail.
 
-Both are about the replacements, and not the code that applies them.
+The claims are on the functions in escaping.stet, and proved.stet has those that are about several calls. `stet doc FILE --code` prints a file without its proofs.
+
+### Where the proofs stop
+- **Running out of memory** can still stop your program. A deep stack, or a long replacement, can ask for far more than the text's size.
+- **They say nothing about time.** A shortcut that was never taken would pass them.
+- **They trust Stet** and its standard library, including that the compiler turns rows into the right vector instructions, and that work on several cores gives a plain loop's result.
 
 ## What's only tested
-- That every reversible scheme is accepted, and that a refusal's two inputs do collide. Every small code is compared with a search of its inputs.
-- That `escape`, the sizes and the cuts follow the rules, that `unescape` returns the original bytes through any number of layers, and that it refuses everything else. They're compared with the plain version in tests/model.tests, on real formats and generated ones, alone and stacked, with whole and damaged text. test/large.stet does the same with megabytes of text on several cores, and with a thousand layers.
+- The wording of the failures' messages.
+- That the shuffles' tables fit common formats, so that those take the quick path. Speed itself is only measured, by bench/.
+- That a real build does what the source says. test/large.stet compares one with a plain loop, on megabytes of text on several cores, with cuts, faults and a thousand layers.
 
-Indexes and sums that aren't proved safe are checked at run time.
+The tests also compare each call with the plain version in tests/model.tests, on real formats and generated ones, alone and stacked, with whole and damaged text. That would catch a claim that says the wrong thing.
