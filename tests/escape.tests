@@ -88,6 +88,13 @@ test "failures explain themselves" {
   expect "{escaping.TooLarge {}}" == "the escaped text would be over 2^48 bytes"
 }
 
+test "a message tells a byte that's shown in hex from text that looks like one" {
+  expect Scheme([Rule('\n', "<0a>")]) fails e
+    and "{e}" == "`<0a>` and `<3c>0a>` would be escaped to the same text"
+  expect Scheme([Rule('\n', "<br>")]) fails e
+    and "{e}" == "`<0a>` and `<br>` would be escaped to the same text"
+}
+
 test "a short text is escaped and cut at every size, as its output outgrows a row" {
   rules = rules_of(each(Format.all))
   scheme = Scheme(rules)
