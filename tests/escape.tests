@@ -1,3 +1,4 @@
+import codec
 import escaping { Collision, Rule, Scheme }
 import random
 import ./model
@@ -93,6 +94,30 @@ test "a message tells a byte that's shown in hex from text that looks like one" 
     and "{e}" == "`<0a>` and `<3c>0a>` would be escaped to the same text"
   expect Scheme([Rule('\n', "<br>")]) fails e
     and "{e}" == "`<0a>` and `<br>` would be escaped to the same text"
+}
+
+// Takes each <hh> as one byte, as the reader of a message would.
+fn bytes_meant_by(shown: [u8]) -> List<u8> {
+  if shown.is_empty() { return [] }
+  if shown is ['<', high, low, '>', ..] and codec.from_hex([high, low]) is some(byte) {
+    return byte + bytes_meant_by(shown[4..])
+  }
+
+  shown[..1] + bytes_meant_by(shown[1..])
+}
+
+test "the bytes in a message can always be read back from it" (seed: u64) {
+  var rng = random.new(seed)
+  parts = ["<", ">", "0", "a", "0a", "3c", "<0a>", "<3c>", "<0A>", "<br>", "\n", "é", "`"]
+  var first = List<u8>()
+  for _ in 0..rng.below(8) {
+    if rng.below(8) == 0 { first.push(u8(rng.below(256))) }
+    first.extend(parts[rng.below(parts.size)])
+  }
+
+  message = "{escaping.SchemeError.ambiguous(Collision { first, second: [] })}"
+  shown = message.strip_prefix("`")?.strip_suffix("` and `` would be escaped to the same text")
+  expect shown is some(text) and bytes_meant_by(text) == first
 }
 
 test "a short text is escaped and cut at every size, as its output outgrows a row" {
