@@ -234,14 +234,20 @@ simd fn Scheme.unescape_long(self, edit out: List<u8>, text: [u8]) fails Malform
   fail Malformed { at }
 }
 
-// Shows bytes in a message, with any that aren't plain ASCII in hex.
+// Shows bytes in a message, with any that aren't plain ASCII in hex, as in <0a>. So that different
+// bytes are never shown alike, a `<` is in hex too where the text itself looks like that.
 fn quoted(bytes: [u8]) -> Text {
   var shown = "`"
-  for byte in bytes {
-    shown.add(if byte is ' '..='~' { "{Char(byte)}" } else { "<{Int(byte).hex(2)}>" })
+  for at, byte in bytes {
+    is_clear = byte is ' '..='~' and not starts_like_hex(bytes[at..])
+    shown.add(if is_clear { "{Char(byte)}" } else { "<{Int(byte).hex(2)}>" })
   }
 
   shown + "`"
+}
+
+fn starts_like_hex(text: [u8]) -> Bool {
+  text is ['<', _, _, '>', ..] and text[1..3].all(digit => digit.to_digit(16) is not none)
 }
 
 // The rest of this file is only for the proofs.
