@@ -1,4 +1,4 @@
-import escaping { Malformed, Scheme, TooLarge }
+import escaping { Malformed, Rule, Scheme, TooLarge }
 import random
 import ./model
 import ./samples { any_layers, any_text, nested, rules_of, scheme_of, stack_of }
@@ -22,6 +22,20 @@ test "a long text that's thick with sequences is read as a short one is" {
   text = `a\"\"\n`.repeat(count)
   expect stack.unescape(text) == "a\"\n".repeat(count).bytes
   expect stack.unescape(text + `\"b"`) fails Malformed { at } and at == text.size
+}
+
+test "its fault is found at the same place too, when the outer layer needs lookahead" {
+  count = each(10, 1000, 300_000)
+
+  // The inner layer writes a CR as it is, but never an LF.
+  lines = Scheme([Rule('\n', `\n`), Rule('\\', `\\`)]).then(scheme_of(:crlf))
+  start = `\n`.repeat(count) + "\r"
+  expect lines.unescape(start + "\n") fails Malformed { at } and at == start.size
+
+  // With one more b, the outer layer reads the text as starting with a bare b.
+  letters = Scheme([Rule('b', "%1"), Rule('%', "%2")]).then(scheme_of(:lookahead))
+  whole = letters.escape("a" + "c".repeat(count))
+  expect letters.unescape(whole + ['b']) fails Malformed { at } and at == whole.size
 }
 
 test "long replacements can be stacked" {
