@@ -62,7 +62,7 @@ pub fn Scheme.new(rules: [Rule]) -> Scheme fails SchemeError {
   }
 
   claim if succeeds {
-    result.layer_count() == 1 and result.needs_lookahead() == has_overlap(rules)
+    result.is_one_pass() and result.needs_lookahead() == has_overlap(rules)
   }
 
   // If the rules are accepted, no two inputs come out as the same text.
@@ -122,8 +122,10 @@ fn code_of(rules: [Rule]) -> Code fails SchemeError {
 // CSV field inside a JSON string, that's `csv.then(json)`. Either may be a stack already.
 pub fn Scheme.then(take self, outer: Scheme) -> Scheme {
   claim every text: List<u8> { result.escaped(text) == outer.escaped(@escaped(text)) }
-  claim result.layer_count() == @layer_count() + outer.layer_count()
   claim result.needs_lookahead() == (@needs_lookahead() or outer.needs_lookahead())
+  claim if @is_one_pass() and outer.is_one_pass() {
+    result.is_one_pass() or any byte: u8 { result.escaped([byte]).size > 16 }
+  }
 
   Scheme { passes: @passes.then(outer.passes) }
 }
@@ -265,15 +267,16 @@ pub spec fn Scheme.could_write(self, text: [u8]) -> Bool {
 }
 
 // The scheme could have written the text up to `at`. It couldn't have written any more of it,
-// except in a stack that needs lookahead.
+// except in a stack that needs lookahead and takes several passes.
 pub spec fn Scheme.is_fault(self, text: [u8], at: Size) -> Bool {
   at < text.size
     and @could_write(text[..at])
-    and (@layer_count() > 1 and @needs_lookahead()
+    and (not @is_one_pass() and @needs_lookahead()
       or every end in at + 1..=text.size { not @could_write(text[..end]) })
 }
 
-pub spec fn Scheme.layer_count(self) -> Int { @passes.layer_count() }
+// All the layers are handled in one pass over the text. `new` and `then` claim when they are.
+pub spec fn Scheme.is_one_pass(self) -> Bool { @passes.is_one_pass() }
 
 // Some layer's rules overlap, as `has_overlap` says.
 pub spec fn Scheme.needs_lookahead(self) -> Bool { @passes.needs_lookahead() }

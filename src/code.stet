@@ -56,9 +56,15 @@ pub fn Code.then(self, outer: Code, max_size: u8) -> Code? {
   }
 
   claim if result is some(both) { both.does_both(self, outer) }
+  claim if result is none and outer.is_reversible() {
+    any byte: u8 { outer.written(@spellings[byte]).size > max_size }
+  }
 
   var both = Code()
   for byte, spelling in @spellings {
+    proof written_size_is_sum(outer, spelling)
+    proof if outer.is_reversible() { written_never_shrinks(outer, spelling) }
+    prove spelling == @spellings[u8(byte)]
     if spelling.size > max_size { return none }
     if spelling.sum(part => outer.spelling(part).size) > max_size { return none }
     both.spellings[byte] = spelling.flat_map(part => outer.spellings[part])
@@ -221,6 +227,10 @@ pub proof fn shared_pass_is_prefix_free(inner: Code, outer: Code, both: Code) {
 
 proof fn written_is_flat_map(code: Code, text: [u8]) {
   claim code.written(text) == text.flat_map(byte => code.spellings[byte])
+}
+
+proof fn written_size_is_sum(code: Code, text: [u8]) {
+  claim code.written(text).size == text.sum(byte => code.spelling(byte).size)
 }
 
 pub proof fn written_joins(code: Code, a: [u8], b: [u8]) {

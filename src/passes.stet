@@ -59,7 +59,7 @@ pub spec fn Passes.is_cut(self, text: [u8], room: Int, size: Int) -> Bool {
     and (size == text.size or @escaped(text[..size + 1]).size > room)
 }
 
-pub spec fn Passes.layer_count(self) -> Int { @layer_writers.size }
+pub spec fn Passes.is_one_pass(self) -> Bool { @writers.size == 1 }
 
 // In some layer, one spelling begins another.
 pub spec fn Passes.needs_lookahead(self) -> Bool {
@@ -67,19 +67,19 @@ pub spec fn Passes.needs_lookahead(self) -> Bool {
 }
 
 // The input is escaped to a start of the text, which is all of it if any input is. It's the longest
-// such start, except in a stack that needs lookahead.
+// such start, except in a stack that needs lookahead and takes several passes.
 pub spec fn Passes.reads_as(self, text: [u8], input: [u8], is_whole: Bool) -> Bool {
   codes = codes_written(@writers)
   is_reading(codes, text, input, is_whole)
     and (is_whole
-      or @layer_count() > 1 and @needs_lookahead()
+      or not @is_one_pass() and @needs_lookahead()
       or has_no_longer_start(codes, text, @escaped(input).size))
 }
 
 pub fn Passes.new(take code: Code) -> Passes {
   proved require code.is_reversible()
   claim every text: List<u8> { result.escaped(text) == code.written(text) }
-  claim result.layer_count() == 1, result.needs_lookahead() == not code.is_prefix_free()
+  claim result.is_one_pass(), result.needs_lookahead() == not code.is_prefix_free()
 
   proof no_spelling_is_empty(code)
   reader = Reader(code)
@@ -111,8 +111,10 @@ pub fn Passes.new(take code: Code) -> Passes {
 
 pub fn Passes.then(take self, outer: Passes) -> Passes {
   claim every text: List<u8> { result.escaped(text) == outer.escaped(@escaped(text)) }
-  claim result.layer_count() == @layer_count() + outer.layer_count()
   claim result.needs_lookahead() == (@needs_lookahead() or outer.needs_lookahead())
+  claim if @is_one_pass() and outer.is_one_pass() {
+    result.is_one_pass() or any byte: u8 { result.escaped([byte]).size > slot_size }
+  }
 
   spec inner_codes = codes_written(@writers)
   spec outer_codes = codes_written(outer.writers)
@@ -158,6 +160,15 @@ pub fn Passes.then(take self, outer: Passes) -> Passes {
   proof stacks_join(codes, inner_codes, outer_codes, inner_layers, outer_layers)
   prove every byte: u8 {
     through(codes, [byte]) == through(outer_codes, through(inner_codes, [byte]))
+  }
+
+  proof if inner_codes.size == 1 and outer_codes.size == 1 {
+    prove every byte: u8 {
+      through(codes, [byte]) == outer_codes[0].written(inner_codes[0].spellings[byte])
+    } by {
+      one_pass_is_all(inner_codes)
+      stack.through_one(outer_codes[0], inner_codes[0].spellings[byte])
+    }
   }
 
   seams = if writers.size == 1 { Seams(writers[0].code) } else { none }
