@@ -17,5 +17,5 @@
 - A rule may be given twice, or replace a byte with itself. Two different replacements for one byte are refused.
 - An empty replacement is refused as ambiguous.
 - Each layer has to be reversible by itself, even if the layers inside it never write the bytes that would collide.
-- `Malformed.at` is an offset in the text that was passed in, even for a fault in an inner layer, and the text before it can be unescaped. It's the largest such offset, except in a stack where some layer has a replacement or an unreserved byte that begins another replacement.
+- `Malformed.at` is an offset in the text that was passed in, even for a fault in an inner layer, and the text before it can be unescaped. It's the largest such offset, except in a stack that needs lookahead, and in which some layers' combined replacements are over 16 bytes.
 - `escape_up_to` and `fitting_size` treat a limit above 2^48 as 2^48, and never fail.

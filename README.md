@@ -64,7 +64,7 @@ bench/main.stet times each call by itself. These are GB of unescaped text a seco
 These hold for any rules, any number of layers and any text. They're proved of the code that runs, including its shuffles and its pieces on several cores.
 - **Your rules are followed.** `escape` replaces each reserved byte as its rule says, and touches no other. A stack gives what its layers would in turn.
 - **Unescaping gives back the original bytes,** whether you take off all the layers at once or one at a time.
-- **`unescape` refuses just the text that the scheme couldn't have written.** The scheme could have written the part before `Malformed.at`. It couldn't have written any longer start, except in a stack where what some layer writes for one byte begins what it writes for another.
+- **`unescape` refuses just the text that the scheme couldn't have written.** The scheme could have written the part before `Malformed.at`. It couldn't have written any longer start, except in a stack that needs lookahead, and in which some layers' combined replacements are over 16 bytes. A scheme needs lookahead if what it writes for one byte begins what it writes for another, as when LF becomes CR LF and CR is left alone.
 - **Rules are refused just when they conflict or are ambiguous.** The byte in `:conflicting_rules` does have two replacements, and the two inputs in `:ambiguous` do differ, and do give the same text.
 - **Sizes are exact.** `TooLarge` comes just when the output would be over 2^48 bytes.
 - **A cut keeps to its limit, and never ends inside a sequence of any layer.** It's the whole output for a start of your text, and no longer start would have fitted. `fitting_size` finds the same place. A limit above 2^48 counts as 2^48.

@@ -415,11 +415,15 @@ Reading is Source {
 fn Passes.read_whole(self, edit out: List<u8>, text: [u8]) -> Bool {
   claim (old out).is_prefix_of(out), @reads_as(text, out[(old out).size..], result)
 
-  spec start = out.size
+  start = out.size
   if @layer_readers.size > @readers.size and @readers[@readers.size - 1].looks_dense(text) {
-    is_whole = read_with(@layer_readers, edit out, text)
-    proof reading_serves(self, codes_read(@layer_readers), text, out[start..], is_whole)
-    return is_whole
+    if read_with(@layer_readers, edit out, text) {
+      proof reading_serves(self, text, out[start..])
+      return true
+    }
+
+    // A layer that's read alone may look ahead to a fault, and so misread the text before it.
+    out.truncate(start)
   }
 
   read_with(@readers, edit out, text)

@@ -114,14 +114,13 @@ pub proof fn escaped_is_unique(passes: Passes, a: [u8]) {
   }
 }
 
-// It makes no difference whether the text is read by passes or by layers.
-proof fn reading_serves(passes: Passes, codes: [Code], text: [u8], input: [u8], is_whole: Bool) {
-  spec own = codes_written(passes.writers)
+// If the text is well formed, it makes no difference whether it's read by passes or by layers.
+proof fn reading_serves(passes: Passes, text: [u8], input: [u8]) {
+  spec layers = codes_written(passes.layer_writers)
 
-  require identical(codes, own) or identical(codes, codes_written(passes.layer_writers))
-  require is_best_reading(codes, text, input, is_whole)
+  require is_best_reading(layers, text, input, true)
 
-  claim passes.reads_as(text, input, is_whole)
+  claim passes.reads_as(text, input, true)
 
-  stack.agree_on_texts(own, codes, input)
+  stack.agree_on_texts(codes_written(passes.writers), layers, input)
 }
