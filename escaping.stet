@@ -99,6 +99,7 @@ fn code_of(rules: [Rule]) -> Code fails SchemeError {
 
   var code = Code(), has_rule = [false; 256]
   for at, rule in rules {
+    // The code follows the rules that have been read so far.
     invariant every byte: u8 { code.spellings[byte] == replacement_by(rules[..at], byte) }
 
     invariant every byte: u8 {

@@ -64,7 +64,6 @@ pub fn Code.then(self, outer: Code, max_size: u8) -> Code? {
   for byte, spelling in @spellings {
     proof written_size_is_sum(outer, spelling)
     proof if outer.is_reversible() { written_never_shrinks(outer, spelling) }
-    prove spelling == @spellings[u8(byte)]
     if spelling.size > max_size { return none }
     if spelling.sum(part => outer.spelling(part).size) > max_size { return none }
     both.spellings[byte] = spelling.flat_map(part => outer.spellings[part])
@@ -160,7 +159,6 @@ pub proof fn written_run(code: Code, text: [u8], start: Int, end: Int) {
 
   claim code.written(text[..end]).size <= code.written(text).size
 
-  written_splits(code, text, end, text.size)
   if end > start { written_run(code, text, start, end - 1) }
 }
 

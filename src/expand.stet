@@ -132,6 +132,7 @@ inline fn open_pairs(firsts: Row, seconds: Row, reserved: u64, edit out: [u8]) -
   halves = [open_half(firsts, seconds, reserved, 0), open_half(firsts, seconds, reserved, 1)]
   var count: Size = 0
   for group in 0..8 {
+    // The groups before this one have been opened, and lie end to end in the output.
     invariant 8 * group + count == offset(2, reserved, 8 * group)
     invariant opened(parts, 2, reserved, 8 * group).is_prefix_of(out)
 

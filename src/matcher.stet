@@ -56,7 +56,6 @@ pub fn Matcher.new(code: Code) -> Matcher {
     invariant nodes.size <= groups.size,
       is_tree(code, nodes, groups),
       root < first_node + groups.size
-    invariant every each in groups { is_group(each) }
     invariant nodes.size + nodes_needed(groups[nodes.size..]) < 256
 
     decreases 256 - nodes.size

@@ -108,7 +108,6 @@ fn Measure.fit_in_pieces(self, text: [u8], room: Room, step: Size) -> Fit {
   for index, fit in fits {
     invariant end == index * step, end <= text.size, total == @total(text[..end]), total <= room
 
-    proof total_splits(self, text, end, end + fit.input_size)
     if fit.input_size < step or total + fit.output_size > room { break }
     end += step
     total += fit.output_size
@@ -146,6 +145,7 @@ inline fn Measure.fit_within(self, text: [u8], room: Room, is_regular: Bool) -> 
 
   var end: Size = 0, total = 0
   while end + row_size <= text.size {
+    // In all three loops, `total` is the size of the output for the text up to `end`.
     invariant end <= text.size, total == @total(text[..end]), total <= room
 
     span = text[end..end + min(span_size, (text.size - end) / row_size * row_size)]

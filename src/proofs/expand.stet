@@ -113,10 +113,6 @@ proof fn group_opens(
 
   if count > 0 {
     group_opens(parts, width, mask, group, order, lanes, count - 1)
-    start = offset(width, key, count - 1)
-    prove every k in start..offset(width, key, count) {
-      lanes[k] == parts[k - start][8 * group + count - 1]
-    }
   }
 }
 
