@@ -32,13 +32,16 @@ demo/main.stet does a little more, with JSON's control characters too. Build it 
 | `escape_into(edit out, text)`, `unescape_into(edit out, text)` | Append to your list, and leave it alone if they fail. |
 
 - **Cuts are between bytes.** To keep UTF-8 characters whole too, escape `text.first_bytes(scheme.fitting_size(text, limit))`.
-- **Each layer can double the output.** `escape` and `escaped_size` fail with `TooLarge` above 2^48 bytes, but memory runs out long before that. With a deep stack and outside input, ask for the size first, or use `escape_up_to`. A stack that takes several passes also needs two buffers of up to the escaped text's size.
+- **A limit is a `Size`,** from 0 to 2^56. Any other Int panics at your call, so test a remaining budget that could be negative.
+- **Each layer multiplies the output,** by up to the size of its longest replacement. `escape` and `escaped_size` fail with `TooLarge` above 2^48 bytes, but memory runs out long before that. With a deep stack and outside input, ask for the size first, or use `escape_up_to`. A stack that takes several passes also needs two buffers of up to the escaped text's size.
+- **Lookahead has costs.** A scheme needs lookahead if what it writes for one byte begins what it writes for another, as when LF becomes CR LF and CR is left alone. Unescaping may then need two more bytes of memory for each byte of text.
+- **Rules from outside can be slow,** if they need lookahead and have long replacements. Crafted rules of 32 KB made `unescape` take 5 s for each MB, and 3 MB of them kept `Scheme(rules)` busy for five minutes. Building a stack also takes four times as long for twice the layers, and about a second for a thousand. So limit the size of such rules, or do the work in `tasks.isolated`, with limits on CPU time and memory.
 
 ## Speed
 Text is handled 64 bytes at a time. Where a row's replacements all have the format's usual size, of up to four bytes, shuffles open the gaps for them and close them again, as in CSV, JSON and percent-encoding. Other rows, such as those with HTML's entities or with few reserved bytes, are done by vector copies of the runs between sequences. Layers share one pass while their combined replacements stay within 16 bytes, and take a pass each if the text is thick with sequences.
 
 - **A short field** is usually handled inside one row. A new list for one has room for 64 bytes, so if you keep millions, append them to one list with `escape_into`.
-- **A text of 256 KB or more** is handled in pieces on all the idle cores, with a few MB of buffers. The answers are the same on any number of cores, and `STET_CORES=1` keeps it to one. This brings in the runtime's threads, which add about 1 MB to a program. A stack whose combined replacements are over 16 bytes is unescaped on one core.
+- **A text of 256 KB or more** is handled in pieces on all the idle cores, with a few MB of buffers. The answers are the same on any number of cores, and `STET_CORES=1` keeps it to one. This brings in the runtime's threads, which add about 1 MB to a program. A stack whose combined replacements are over 16 bytes is unescaped on one core. So is a stretch in which any two neighboring bytes could be inside one sequence, such as a run of CSV quotes or text that's all hex digits, and that takes a buffer of up to its own size.
 
 bench/export.stet sizes, escapes, cuts and unescapes 85 MB of each kind of text below. These are its times in ms, on four cores of an EPYC with AVX-512. With only AVX2, the whole export takes twice as long, and on one core the documents do. To time your own machine, build it as you would the demo.
 
@@ -64,7 +67,7 @@ bench/main.stet times each call by itself. These are GB of unescaped text a seco
 These hold for any rules, any number of layers and any text. They're proved of the code that runs, including its shuffles and its pieces on several cores.
 - **Your rules are followed.** `escape` replaces each reserved byte as its rule says, and touches no other. A stack gives what its layers would in turn.
 - **Unescaping gives back the original bytes,** whether you take off all the layers at once or one at a time.
-- **`unescape` refuses just the text that the scheme couldn't have written.** The scheme could have written the part before `Malformed.at`. It couldn't have written any longer start, except in a stack that needs lookahead, and in which some layers' combined replacements are over 16 bytes. A scheme needs lookahead if what it writes for one byte begins what it writes for another, as when LF becomes CR LF and CR is left alone.
+- **`unescape` refuses just the text that the scheme couldn't have written.** The scheme could have written the part before `Malformed.at`. It couldn't have written any longer start, except in a stack that needs lookahead, and in which some layers' combined replacements are over 16 bytes.
 - **Rules are refused just when they conflict or are ambiguous.** The byte in `:conflicting_rules` does have two replacements, and the two inputs in `:ambiguous` do differ, and do give the same text.
 - **Sizes are exact.** `TooLarge` comes just when the output would be over 2^48 bytes.
 - **A cut keeps to its limit, and never ends inside a sequence of any layer.** It's the whole output for a start of your text, and no longer start would have fitted. `fitting_size` finds the same place. A limit above 2^48 counts as 2^48.
@@ -79,7 +82,8 @@ The claims are on the functions in escaping.stet, and proved.stet has those that
 - **They trust Stet** and its standard library, including that the compiler turns rows into the right vector instructions, and that work on several cores gives a plain loop's result.
 
 ## What's only tested
-- The wording of the failures' messages.
+- The wording of the failures' messages, and that they never show two different inputs alike.
+- That `Malformed.at` is near the fault, in the stacks that are excepted above. It can be a byte early under CR LF, and with odd rules it can be 0 for a fault at the end.
 - That the shuffles' tables fit common formats, so that those take the quick path. Speed itself is only measured, by bench/.
 - That a real build does what the source says. test/large.stet compares one with a plain loop, on megabytes of text on several cores, with cuts, faults and a thousand layers.
 
