@@ -85,6 +85,6 @@ The claims are on the functions in escaping.stet, and proved.stet has those that
 - The wording of the failures' messages, and that they never show two different inputs alike.
 - That `Malformed.at` is near the fault, in the stacks that are excepted above. It can be a byte early under CR LF, and with odd rules it can be 0 for a fault at the end.
 - That the shuffles' tables fit common formats, so that those take the quick path. Speed itself is only measured, by bench/.
-- That a real build does what the source says. test/large.stet compares one with a plain loop, on megabytes of text on several cores, with cuts, faults and a thousand layers.
+- That a real build does what the source says. test/large.sh compares one with a plain loop, on megabytes of text, with cuts, faults and a thousand layers. It does so on one core and on several, with and without AVX-512 if the machine has it.
 
 The tests also compare each call with the plain version in tests/model.tests, on real formats and generated ones, alone and stacked, with whole and damaged text. That would catch a claim that says the wrong thing.

@@ -1,4 +1,5 @@
-// Runs large inputs through the built package, and compares it with a plain loop.
+// Runs large inputs through the built package, and compares it with a plain loop. test/large.sh
+// builds it and runs it.
 
 import escaping { Rule, Scheme }
 import random
