@@ -1,7 +1,7 @@
 # Notes
 
 ## Open questions about the spec
-- **Is a scheme that needs lookahead allowed?** SPEC.md refuses a scheme in which two inputs could produce the same text, and says nothing of one in which a replacement begins with another, such as LF to CR LF with CR left alone. Every scheme that can be reversed is accepted, including those. They alone can be crafted to take minutes, or to make `Malformed.at` early, as README.md says. Refusing them would end both, but would refuse LF to CR LF too.
+- **Is a scheme that needs lookahead allowed?** SPEC.md refuses a scheme in which two inputs could produce the same text, and says nothing of one in which a replacement begins with another, such as LF to CR LF with CR left alone. Every scheme that can be reversed is accepted, including those. Only such rules can be crafted so that one layer takes minutes, or so that `Malformed.at` is early (see README.md). Refusing them would end both, but would refuse LF to CR LF too.
 - **Should rules and output have a size limit?** SPEC.md gives none, so there's none below 2^48 bytes. One quote through 40 layers of CSV asks for a terabyte, and running out of memory ends the caller's program. The alternative is a limit that callers can set, with a failure above it.
 - **What is "an escape sequence" when schemes are stacked?** We take the strictest reading: all that one input byte becomes, after every layer. So a cut never splits a sequence of any layer.
 - **What should unescaping do with text that the scheme would never write?** It's refused, even where a format's own readers would accept it, as with `%41` for `A`.

@@ -83,7 +83,7 @@ The claims are on the functions in escaping.stet, and proved.stet has those that
 
 ## What's only tested
 - The wording of the failures' messages, and that they never show two different inputs alike.
-- That `Malformed.at` is near the fault, in the stacks that are excepted above. It can be a byte early under CR LF, and with odd rules it can be 0 for a fault at the end.
+- That `Malformed.at` finds a bare reserved byte in the stacks that are excepted above. For other faults it can be early there: by a byte under CR LF, and with odd rules it can be 0 for a fault at the end.
 - That the shuffles' tables fit common formats, so that those take the quick path. Speed itself is only measured, by bench/.
 - That a real build does what the source says. test/large.sh compares one with a plain loop, on megabytes of text, with cuts, faults and a thousand layers. It does so on one core and on several, with and without AVX-512 if the machine has it.
 
