@@ -1,22 +1,27 @@
 # Notes
 
 ## Open questions about the spec
-- **Is a scheme that needs lookahead allowed?** SPEC.md refuses a scheme in which two inputs could produce the same text, and says nothing of one in which a replacement begins with another, such as LF to CR LF with CR left alone. Every scheme that can be reversed is accepted, including those. Only such rules can be crafted so that one layer takes minutes, or so that `Malformed.at` is early (see README.md). Refusing them would end both, but would refuse LF to CR LF too.
-- **Should rules and output have a size limit?** SPEC.md gives none, so there's none below 2^48 bytes. One quote through 40 layers of CSV asks for a terabyte, and running out of memory ends the caller's program. The alternative is a limit that callers can set, with a failure above it.
-- **What is "an escape sequence" when schemes are stacked?** We take the strictest reading: all that one input byte becomes, after every layer. So a cut never splits a sequence of any layer.
-- **What should unescaping do with text that the scheme would never write?** It's refused, even where a format's own readers would accept it, as with `%41` for `A`.
+- **Should a scheme with openings and closings be the same type as one without?** It's a second type, `Enclosed`, since programs that use neither have to work unchanged. A cut can now fail, and rules can be refused for new reasons. If `Scheme` did either, a caller that lists its failures or matches on `SchemeError` would no longer compile. The price is that a `Scheme` joins such a stack by `Enclosed.of(scheme)`. The two could become one in a release that may break callers.
 
 ## Rules that must always hold
 1. Unescaping gives me back my original bytes, through any number of layers.
-2. A scheme in which two inputs could produce the same text is refused, and no reversible scheme is.
-3. The size that I'm told is exactly the size of the output.
-4. Shortened output fits my limit, never ends partway through an escape sequence, and leaves out no byte that would have fitted next.
-5. Every reserved byte is replaced as my rules say, and no other byte is touched.
+2. A scheme in which two inputs could produce the same text is refused. A reversible one is only refused if it has a closing, and either its rules need lookahead or the closing begins with what it writes for some byte.
+3. The size that I'm told is exactly the size of the output, with its openings and closings.
+4. Shortened output fits my limit, has every opening and closing whole, never ends partway through an escape sequence, and leaves out no byte that would have fitted next. If even empty input wouldn't fit, I get no output, and am told so.
+5. Every reserved byte is replaced as my rules say, and no other byte is touched. A layer's own opening and closing are only escaped by the layers outside it.
 6. Text that the scheme couldn't have written is refused, and never decoded to something else.
+7. No text can break out of its enclosure. Reading a field gives back my bytes and stops at its end, whatever follows, unless the outermost closing and what follows begin with a replacement of that layer.
 
 ## Other rules
 - A rule may be given twice, or replace a byte with itself. Two different replacements for one byte are refused.
 - An empty replacement is refused as ambiguous.
-- Each layer has to be reversible by itself, even if the layers inside it never write the bytes that would collide.
-- `Malformed.at` is an offset in the text that was passed in, even for a fault in an inner layer, and the text before it can be unescaped. It's the largest such offset, except in a stack that needs lookahead, and in which some layers' combined replacements are over 16 bytes.
-- `escape_up_to` and `fitting_size` treat a limit above 2^48 as 2^48, and never fail.
+- Rules that need lookahead, such as LF to CR LF with CR left alone, are allowed in a layer that has no closing.
+- Each layer is judged by itself. It has to be reversible, even if the layers inside it never write the bytes that would collide.
+- A layer is refused first for conflicting or ambiguous rules, then for lookahead, and then for its closing. A closing may be just the start of a replacement, as CSV's quote is.
+- Rules and output have no size limit below 2^48 bytes. A stack whose openings and closings are larger than that can still be built.
+- In a stack, an escape sequence is all that one input byte becomes, after every layer.
+- Unescaping is strict. It refuses text that a format's own readers would accept, such as `%41` for `A`, a missing opening or closing, and anything after the closings.
+- `Malformed.at` is an offset in the text that was passed in, even for a fault in an inner layer. It's 0 if the text doesn't begin with all the openings. Otherwise the text before it can be unescaped once the closings are added, and it may be the text's size. It's the largest such offset, except in a stack that needs lookahead, and in which some layers' combined replacements are over 16 bytes.
+- The outermost layer alone finds where a field ends, by passing over what it writes for each byte for as long as it can. A missing or damaged field fails with the offset that unescaping the whole text would give. The time that it takes never depends on what follows the field.
+- If the outermost layer has no closing, reading a field fails for that reason, whatever the text is.
+- `escape_up_to` and `fitting_size` treat a limit above 2^48 as 2^48. They only fail if the openings and closings don't fit.
