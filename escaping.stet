@@ -7,9 +7,13 @@ pub module
 must not panic
 must terminate
 
+part enclosed
+
 import ./src/ambiguity
 import ./src/code { Code }
+import ./src/measure { max_size }
 import ./src/passes { Passes }
+import ./src/reader { Reader }
 import ./src/rows { row_size }
 
 // Reserves a byte, and says what's written in its place.

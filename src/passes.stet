@@ -177,6 +177,9 @@ pub fn Passes.then(take self, outer: Passes) -> Passes {
   Passes { writers, readers, layer_writers, layer_readers, measure, reserved, special, seams }
 }
 
+// Returns the reader of the outermost layer alone.
+pub fn Passes.outermost(self) -> read Reader { @layer_readers[@layer_readers.size - 1] }
+
 // Returns whether a text is one to two rows long, and is written as it is.
 pub inline fn Passes.is_short_and_unreserved(self, text: [u8]) -> Bool {
   claim if result { @escaped(text) == text }

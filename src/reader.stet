@@ -147,6 +147,26 @@ pub inline fn Reader.read_short(self, text: [u8], row: Row, special: u64, edit o
   if done.end <= text.size { done.output_size } else { none }
 }
 
+// Returns two bytes of which the first's spelling begins the second's, if there are any.
+pub fn Reader.overlap(self) -> (u8, u8)? {
+  claim (result is none) == @code.is_prefix_free()
+  claim if result is some((first, second)) { @code.begins(first, second) }
+
+  for byte, prefix in @matcher.prefixes {
+    if prefix is some(first) { return (first, u8(byte)) }
+  }
+
+  none
+}
+
+// Returns the byte with the longest spelling that the text begins with.
+pub fn Reader.first_byte(self, text: [u8]) -> u8? {
+  claim is_longest_at(@code, text, 0, result)
+
+  if text.is_empty() { return none }
+  @next(text, 0).map(((byte, _)) => byte)
+}
+
 // Guesses from its start whether a long text has many sequences. This only affects speed.
 pub fn Reader.looks_dense(self, text: [u8]) -> Bool {
   if text.size < 1024 { return false }

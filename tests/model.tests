@@ -40,3 +40,25 @@ pub fn escape_layers(layers: [List<Rule>], text: [u8]) -> List<u8> {
   for rules in layers { out = escape(rules, out) }
   out
 }
+
+pub data Layer { rules: List<Rule>, opening: List<u8>, closing: List<u8> }
+
+// Each layer in turn writes its opening, the escaped text and its closing, innermost first.
+pub fn enclose(layers: [Layer], text: [u8]) -> List<u8> {
+  var out = copy text
+  for layer in layers {
+    out = layer.opening + escape(layer.rules, out) + layer.closing
+  }
+
+  out
+}
+
+// Returns what's written for each of the 256 bytes.
+pub fn spellings(rules: [Rule]) -> List<List<u8>> {
+  List.filled_by(256, byte => escape(rules, [u8(byte)]))
+}
+
+pub fn needs_lookahead(rules: [Rule]) -> Bool {
+  all = spellings(rules)
+  rules.any(rule => all.count(other => rule.replacement.starts_with(other)) > 1)
+}

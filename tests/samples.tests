@@ -1,7 +1,8 @@
 // Rules and texts for the tests.
 
-import escaping { Rule, Scheme }
+import escaping { Enclosed, Rule, Scheme }
 import random { Rng }
+import ./model { Layer }
 
 pub type Format = csv | json | html | percent | hex | shell | slip | crlf | lookahead | swap | long
 
@@ -126,4 +127,36 @@ pub fn nested(format: Format, depth: Size) -> Scheme {
   var stack = copy layer
   for _ in 1..depth { stack = stack.then(layer) }
   stack
+}
+
+pub type Enclosure = csv | json | query | cell | shell
+
+pub fn layer_of(enclosure: Enclosure) -> Layer {
+  (rules, opening, closing): (List<Rule>, Str, Str) = match enclosure {
+    :csv => (rules_of(:csv), `"`, `"`)
+    :json => ([Rule('"', `\"`), Rule('\\', `\\`), Rule('\n', `\n`)], `"`, `"`)
+    :query => ([Rule('%', "%25"), Rule('"', "%22"), Rule(' ', "%20")], "?q=", "")
+    :cell => ([Rule('<', "&lt;"), Rule('&', "&amp;")], "<td>", "</td>")
+    :shell => (rules_of(:shell), "'", "'")
+  }
+
+  Layer { rules, opening: opening.bytes, closing: closing.bytes }
+}
+
+pub fn built(layer: Layer) -> Enclosed { Enclosed(layer.rules, layer.opening, layer.closing) }
+
+pub fn enclosed_of(enclosure: Enclosure) -> Enclosed { built(layer_of(enclosure)) }
+
+// Returns an opening or a closing, which is often a reserved byte or a start of a replacement.
+pub fn any_mark(edit rng: Rng, rules: [Rule]) -> List<u8> {
+  var mark = List<u8>()
+  if rng.choice(rules) is some(rule) {
+    match rng.below(3) {
+      0 => mark.push(rule.byte)
+      1 => mark.extend(rule.replacement.first_items(rng.below(4)))
+      else => {}
+    }
+  }
+
+  mark + any_text(edit rng, rules, rng.below(3))
 }

@@ -1,0 +1,125 @@
+// Schemes whose layers put their text between an opening and a closing, such as quotes or tags.
+//
+// They're a type of their own because they can fail in ways that a Scheme can't. Adding those to
+// Scheme would stop its callers from compiling, if they list or match their failures.
+
+part of escaping
+
+// What's written for the byte `shorter` begins what's written for `longer`.
+pub data Overlap { shorter: u8, longer: u8 }
+
+// Why a layer can't have its closing. Either would let a reader mistake where the text ends.
+pub type ClosingError = needs_lookahead(Overlap) | closing_reads_as(u8)
+
+ClosingError is Shown {
+  fn text(self) -> Text {
+    match self {
+      :needs_lookahead(Overlap { shorter, longer }) =>
+        "what's written for {quoted([shorter])} begins what's written for {quoted([longer])}, "
+          + "so the layer can't have a closing"
+      :closing_reads_as(byte) => "the closing begins with what's written for {quoted([byte])}"
+    }
+  }
+}
+
+// A scheme whose layers may each have an opening and a closing. Build one once, as you would a
+// Scheme.
+pub type Enclosed { scheme: Scheme, opening: List<u8>, closing: List<u8> }
+
+// What the scheme makes of a text.
+pub spec fn Enclosed.escaped(self, text: [u8]) -> [u8] {
+  @opening + @scheme.escaped(text) + @closing
+}
+
+// Builds a layer that writes its opening, the escaped text and its closing. Either may be empty,
+// and the layer escapes neither.
+pub fn Enclosed.new(rules: [Rule], opening: [u8], closing: [u8]) -> Enclosed
+    fails SchemeError | ClosingError {
+  claim if succeeds {
+    every text: List<u8> {
+      result.escaped(text) == opening + escaped_by(rules, text) + closing
+    }
+  }
+
+  // The rules are judged first, just as they are without a closing.
+  claim if Scheme(rules) fails problem { fails SchemeError(e) and e == problem }
+  claim if Scheme(rules) succeeds {
+    fails == (closing.size > 0 and (has_overlap(rules) or reads_as_text(rules, closing)))
+      and not fails SchemeError
+  }
+
+  claim if fails ClosingError.needs_lookahead(Overlap { shorter, longer }) {
+    shorter != longer and replacement_by(rules, shorter).is_prefix_of(replacement_by(rules, longer))
+  }
+
+  claim if fails ClosingError.closing_reads_as(byte) {
+    not has_overlap(rules) and replacement_by(rules, byte).is_prefix_of(closing)
+  }
+
+  scheme = Scheme(rules)
+  if not closing.is_empty() { check_closing(scheme.passes.outermost(), closing) }
+  Enclosed { scheme, opening, closing }
+}
+
+fn check_closing(reader: Reader, closing: [u8]) fails ClosingError {
+  if reader.overlap() is some((shorter, longer)) {
+    fail :needs_lookahead(Overlap { shorter, longer })
+  }
+
+  if reader.first_byte(closing) is some(byte) { fail :closing_reads_as(byte) }
+}
+
+// Returns the exact size of `escape(text)`, without building it.
+pub simd fn Enclosed.escaped_size(self, text: [u8]) -> Size fails TooLarge {
+  claim fails == (@escaped(text).size > 1 << 48)
+  claim if succeeds { result == @escaped(text).size }
+
+  size = @empty_size() + @scheme.escaped_size(text)
+  if size > max_size { fail TooLarge {} }
+  size
+}
+
+// Returns the escaped text, with its openings and closings.
+pub fn Enclosed.escape(self, text: [u8]) -> List<u8> fails TooLarge {
+  claim fails == (@escaped(text).size > 1 << 48)
+  claim if succeeds { result == @escaped(text) }
+
+  var out = List<u8>()
+  @escape_into(edit out, text)
+  out
+}
+
+// Appends `escape(text)` to `out`, which is left as it was if the call fails.
+pub fn Enclosed.escape_into(self, edit out: List<u8>, text: [u8]) fails TooLarge {
+  claim fails == (@escaped(text).size > 1 << 48)
+  claim out == if succeeds { old out + @escaped(text) } else { old out }
+
+  @write(edit out, text, @escaped_size(text))
+}
+
+// Appends the output for a text, which the caller has found to be `size` bytes.
+simd fn Enclosed.write(self, edit out: List<u8>, text: [u8], size: Size) {
+  proved require size == @escaped(text).size, size <= max_size
+  claim out == old out + @escaped(text)
+
+  // A short text is stored as a whole row.
+  out.reserve(size + row_size)
+  out.extend(@opening)
+  if @scheme.passes.write_all_short(text) is some(short) {
+    short.append_to(edit out)
+  } else {
+    @scheme.passes.write(edit out, text, size - @empty_size())
+  }
+
+  out.extend(@closing)
+}
+
+// The size of the output for empty input.
+fn Enclosed.empty_size(self) -> Size { @opening.size + @closing.size }
+
+// The rest of this file is only for the proofs.
+
+// The closing is, or begins with, what the rules say to write for some byte.
+pub spec fn reads_as_text(rules: [Rule], closing: [u8]) -> Bool {
+  any byte: u8 { replacement_by(rules, byte).is_prefix_of(closing) }
+}
