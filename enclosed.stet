@@ -24,12 +24,19 @@ ClosingError is Shown {
 
 // A scheme whose layers may each have an opening and a closing. Build one once, as you would a
 // Scheme.
-pub type Enclosed { scheme: Scheme, opening: List<u8>, closing: List<u8> }
+pub type Enclosed { scheme: Scheme, opening: Edge, closing: Edge }
+  claim @opening.side == :opening, @opening.is_for(@scheme.passes)
+  claim @closing.side == :closing, @closing.is_for(@scheme.passes)
 
 // What the scheme makes of a text.
 pub spec fn Enclosed.escaped(self, text: [u8]) -> [u8] {
-  @opening + @scheme.escaped(text) + @closing
+  @openings() + @scheme.escaped(text) + @closings()
 }
+
+// All the layers' openings, and all their closings, as the stack writes them.
+pub spec fn Enclosed.openings(self) -> [u8] { @opening.text() }
+
+pub spec fn Enclosed.closings(self) -> [u8] { @closing.text() }
 
 // Builds a layer that writes its opening, the escaped text and its closing. Either may be empty,
 // and the layer escapes neither.
@@ -39,6 +46,10 @@ pub fn Enclosed.new(rules: [Rule], opening: [u8], closing: [u8]) -> Enclosed
     every text: List<u8> {
       result.escaped(text) == opening + escaped_by(rules, text) + closing
     }
+  }
+
+  claim if succeeds {
+    result.openings() == opening and result.closings() == closing
   }
 
   // The rules are judged first, just as they are without a closing.
@@ -58,7 +69,11 @@ pub fn Enclosed.new(rules: [Rule], opening: [u8], closing: [u8]) -> Enclosed
 
   scheme = Scheme(rules)
   if not closing.is_empty() { check_closing(scheme.passes.outermost(), closing) }
-  Enclosed { scheme, opening, closing }
+  Enclosed {
+    opening: Edge(:opening, scheme.passes, opening),
+    closing: Edge(:closing, scheme.passes, closing),
+    scheme,
+  }
 }
 
 fn check_closing(reader: Reader, closing: [u8]) fails ClosingError {
@@ -67,6 +82,34 @@ fn check_closing(reader: Reader, closing: [u8]) fails ClosingError {
   }
 
   if reader.first_byte(closing) is some(byte) { fail :closing_reads_as(byte) }
+}
+
+// Returns a scheme that has no openings or closings, ready to be stacked with ones that do.
+pub fn Enclosed.of(take scheme: Scheme) -> Enclosed {
+  claim every text: List<u8> { result.escaped(text) == scheme.escaped(text) }
+  claim result.openings() == [], result.closings() == []
+
+  Enclosed {
+    opening: Edge(:opening, scheme.passes, []),
+    closing: Edge(:closing, scheme.passes, []),
+    scheme,
+  }
+}
+
+// Returns the scheme that gives this one's whole output to `outer`, which escapes the openings and
+// closings with the rest. Either may be a stack already.
+pub fn Enclosed.then(take self, outer: Enclosed) -> Enclosed {
+  claim every text: List<u8> { result.escaped(text) == outer.escaped(@escaped(text)) }
+  claim result.openings() + outer.closings() == outer.escaped(@openings())
+  claim outer.openings() + result.closings() == outer.escaped(@closings())
+
+  Enclosed { scheme: inner, opening, closing } = take self
+  scheme = inner.then(outer.scheme)
+  Enclosed {
+    opening: opening.then(outer.opening, outer.scheme.passes, scheme.passes),
+    closing: closing.then(outer.closing, outer.scheme.passes, scheme.passes),
+    scheme,
+  }
 }
 
 // Returns the exact size of `escape(text)`, without building it.
@@ -104,17 +147,17 @@ simd fn Enclosed.write(self, edit out: List<u8>, text: [u8], size: Size) {
 
   // A short text is stored as a whole row.
   out.reserve(size + row_size)
-  out.extend(@opening)
+  @opening.append_to(edit out, @scheme.passes)
   if @scheme.passes.write_all_short(text) is some(short) {
     short.append_to(edit out)
   } else {
     @scheme.passes.write(edit out, text, size - @empty_size())
   }
 
-  out.extend(@closing)
+  @closing.append_to(edit out, @scheme.passes)
 }
 
-// The size of the output for empty input.
+// The size of the output for empty input, or some size above `max_size` if that is.
 fn Enclosed.empty_size(self) -> Size { @opening.size + @closing.size }
 
 // The rest of this file is only for the proofs.

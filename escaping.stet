@@ -11,6 +11,7 @@ part enclosed
 
 import ./src/ambiguity
 import ./src/code { Code }
+import ./src/edge { Edge }
 import ./src/measure { max_size }
 import ./src/passes { Passes }
 import ./src/reader { Reader }

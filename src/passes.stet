@@ -26,7 +26,7 @@ pub type Passes {
   readers: List<Reader>,
   // A shared pass has sequences of mixed sizes, which shuffles can't open or close. So if a text is
   // thick with them, it's quicker to handle it a layer at a time.
-  layer_writers: List<Writer>,
+  pub readonly layer_writers: List<Writer>,
   layer_readers: List<Reader>,
   measure: Measure,
   // These have at least the bytes that some pass reserves, and that aren't plain to some pass.
@@ -51,6 +51,9 @@ pub type Passes {
 
 // What the stack makes of a text.
 pub spec fn Passes.escaped(self, text: [u8]) -> [u8] { through(codes_written(@writers), text) }
+
+// Each layer's code, innermost first.
+pub spec fn Passes.layers(self) -> [Code] { codes_written(@layer_writers) }
 
 // The first `size` bytes of the text fit in the room once they're escaped, and one more wouldn't.
 pub spec fn Passes.is_cut(self, text: [u8], room: Int, size: Int) -> Bool {
@@ -80,6 +83,7 @@ pub fn Passes.new(take code: Code) -> Passes {
   proved require code.is_reversible()
   claim every text: List<u8> { result.escaped(text) == code.written(text) }
   claim result.is_one_pass(), result.needs_lookahead() == not code.is_prefix_free()
+  claim identical(result.layers(), [code])
 
   proof no_spelling_is_empty(code)
   reader = Reader(code)
@@ -115,6 +119,8 @@ pub fn Passes.then(take self, outer: Passes) -> Passes {
   claim if @is_one_pass() and outer.is_one_pass() {
     result.is_one_pass() or any byte: u8 { result.escaped([byte]).size > slot_size }
   }
+
+  claim identical(result.layers(), @layers() + outer.layers())
 
   spec inner_codes = codes_written(@writers)
   spec outer_codes = codes_written(outer.writers)

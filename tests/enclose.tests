@@ -1,7 +1,10 @@
-import escaping { ClosingError, Enclosed, Overlap, Rule, SchemeError }
+import escaping { ClosingError, Enclosed, Overlap, Rule, SchemeError, TooLarge }
 import random
 import ./model { Layer }
-import ./samples { any_mark, any_rules, any_text, built, enclosed_of, rules_of }
+import ./samples {
+  any_enclosures, any_mark, any_rules, any_text, built, enclosed_of, enclosed_stack, layer_of,
+  nested_csv, rules_of, scheme_of,
+}
 
 test "a layer writes its opening, the escaped text and its closing" {
   csv = enclosed_of(:csv)
@@ -71,5 +74,62 @@ test "a generated layer is refused, or writes its text, as the model says" (seed
       expect built(layer).escape(text) == model.enclose([layer], text)
       expect built(layer).escaped_size(text) == model.enclose([layer], text).size
     }
+  }
+}
+
+test "the layers outside escape a layer's opening and closing" {
+  in_json = enclosed_of(:csv).then(enclosed_of(:json))
+  expect in_json.escape(`2" nails`) == `"\"2\"\" nails\""`.bytes
+  expect in_json.escaped_size(`2" nails`) == 17
+  expect in_json.escape("") == `"\"\""`.bytes and in_json.escaped_size("") == 6
+
+  in_query = enclosed_of(:csv).then(enclosed_of(:query))
+  expect in_query.escape(`2" nails`) == "?q=%222%22%22%20nails%22".bytes
+  expect in_query.escaped_size(`2" nails`) == 24
+}
+
+test "a Scheme can go inside them or outside" {
+  bare = Enclosed.of(scheme_of(:csv).then(scheme_of(:json)))
+  expect bare.escape(`a"`) == `a\"\"`.bytes
+  expect bare.then(enclosed_of(:cell)).escape(`<"`) == `<td>&lt;\"\"</td>`.bytes
+  expect enclosed_of(:csv).then(bare).escape("a") == `\"\"a\"\"`.bytes
+}
+
+test "a deep stack is built and measured without writing its quotes" {
+  expect nested_csv(40).escaped_size("") == 2_199_023_255_550
+  expect nested_csv(47).escaped_size("") == 281_474_976_710_654
+  expect nested_csv(47).escaped_size("ab") == 1 << 48
+  expect nested_csv(47).escaped_size("abc") fails TooLarge {}
+  expect nested_csv(20).then(nested_csv(20)).escaped_size("") == 2_199_023_255_550
+
+  stack = nested_csv(each(48, 49, 100))
+  var out = copy "kept".bytes
+  expect stack.escaped_size("") fails TooLarge {}
+  expect stack.escape_into(edit out, "") fails TooLarge {}
+  expect out == "kept".bytes
+}
+
+test "openings and closings of over 64 KB are written in the right order" {
+  // Each is under that size by itself, and the layers outside it take it over.
+  long = (`<"` + "a".repeat(65_530)).bytes.list()
+  var layers = [layer_of(:cell), layer_of(:csv), layer_of(:json)].list()
+  layers.insert(each(0, 2), Layer { rules: rules_of(:html), opening: long, closing: long })
+
+  var rng = random.new(1)
+  stack = enclosed_stack(edit rng, layers)
+  expected = model.enclose(layers, `a"<`)
+  expect stack.escaped_size(`a"<`) == expected.size
+  expect stack.escape(`a"<`) == expected
+}
+
+test "a stack does what its layers do in turn, however it's put together" (seed: u64) {
+  var rng = random.new(seed)
+  layers = any_enclosures(edit rng)
+  stack = enclosed_stack(edit rng, layers)
+  for _ in 0..5 {
+    text = any_text(edit rng, layers.flat_map(layer => layer.rules), [3, 200][rng.below(2)])
+    expected = model.enclose(layers, text)
+    expect stack.escape(text) == expected
+    expect stack.escaped_size(text) == expected.size
   }
 }

@@ -160,3 +160,33 @@ pub fn any_mark(edit rng: Rng, rules: [Rule]) -> List<u8> {
 
   mark + any_text(edit rng, rules, rng.below(3))
 }
+
+// Returns up to four layers, each of which can be built. Some have no opening or no closing.
+pub fn any_enclosures(edit rng: Rng) -> List<Layer> {
+  any_layers(edit rng).map(rules => {
+    if rng.below(4) == 0 {
+      return layer_of(Enclosure.all[rng.below(Enclosure.all.size)])
+    }
+
+    opening = any_mark(edit rng, rules)
+    layer = Layer { rules, opening, closing: any_mark(edit rng, rules) }
+    _ = built(layer) catch _ { return Layer { rules, opening, closing: [] } }
+    layer
+  })
+}
+
+// Stacks the layers, with a choice of which ones are joined first.
+pub fn enclosed_stack(edit rng: Rng, layers: [Layer]) -> Enclosed {
+  if layers is [layer] { return built(layer) }
+  middle = 1 + rng.below(layers.size - 1)
+  inner = enclosed_stack(edit rng, layers[..middle])
+  inner.then(enclosed_stack(edit rng, layers[middle..]))
+}
+
+// Returns quoted CSV, stacked on itself.
+pub fn nested_csv(depth: Size) -> Enclosed {
+  layer = enclosed_of(:csv)
+  var stack = copy layer
+  for _ in 1..depth { stack = stack.then(layer) }
+  stack
+}

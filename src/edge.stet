@@ -1,0 +1,121 @@
+// An edge is what a stack writes on one side of its text: all its openings, or all its closings.
+//
+// Each layer's part is escaped by the layers outside it, so an edge can double in size with each
+// layer. A large one is therefore only measured, and is spelled out when a call needs its bytes.
+
+import ./code { Code }
+import ./measure { Measure, max_size, too_large }
+import ./passes { Passes }
+
+// A stack's edge is kept spelled out up to this size.
+const max_kept_size = 64 << 10
+
+pub type Side = opening | closing
+
+// Its methods are given the passes of the stack that it belongs to.
+pub type Edge {
+  pub readonly side: Side,
+  // Each layer's own opening or closing, innermost first.
+  parts: List<List<u8>>,
+  pub readonly size: Int where 0 <= it <= too_large,
+  kept: List<u8>?,
+  layers: ProofOnly<List<Code>>,
+} where parts.size > 0
+  claim @parts.size == @layers.size, @size == min(@text().size, too_large)
+  claim if @kept is some(bytes) { bytes == @text() }
+
+pub spec fn Edge.text(self) -> [u8] { edge_of(@side, @layers, @parts) }
+
+pub spec fn Edge.is_for(self, passes: Passes) -> Bool { identical(@layers, passes.layers()) }
+
+// Returns the edge of a stack in which only the outermost layer has a part.
+pub fn Edge.new(side: Side, passes: Passes, part: [u8]) -> Edge {
+  claim result.side == side, result.is_for(passes), result.text() == part
+
+  var parts = List.filled(passes.layer_writers.size - 1, List<u8>())
+  parts.push(part)
+  Edge { side, parts, size: part.size, kept: copy part, layers: proof_only(passes.layers()) }
+}
+
+// Returns the edge of `stack`, which is this edge's layers and then `outer_passes`.
+pub fn Edge.then(take self, outer: Edge, outer_passes: Passes, stack: Passes) -> Edge {
+  proved require @side == outer.side, outer.is_for(outer_passes)
+  proved require identical(stack.layers(), @layers + outer.layers)
+  claim result.side == @side, result.is_for(stack)
+  claim result.text() == @side.joined(outer.text(), outer_passes.escaped(@text()))
+
+  var kept: List<u8>? = none
+  if @kept is some(inner)
+      and outer.kept is some(own)
+      and outer_passes.size_of(inner) is some(size)
+      and own.size + size <= max_kept_size {
+    var bytes = List<u8>()
+    outer_passes.write(edit bytes, inner, size)
+    kept = @side.join(own, bytes)
+  }
+
+  var parts = take @parts
+  parts.extend(outer.parts)
+  size = if kept is some(bytes) { bytes.size } else { size_of(parts, stack) else too_large }
+  Edge { side: @side, parts, size, kept, layers: proof_only(stack.layers()) }
+}
+
+// Puts a layer's own part on the outside of what it wrote.
+fn Side.join(self, own: [u8], inner: [u8]) -> List<u8> {
+  claim result == @joined(own, inner)
+
+  match self {
+    :opening => own + inner
+    :closing => inner + own
+  }
+}
+
+// Returns none if the edge would be more than a List can hold.
+fn size_of(parts: [List<u8>], passes: Passes) -> Size? {
+  proved require parts.size == passes.layers().size
+
+  var outside = Measure(), total: Size = 0
+  for at, part in reverse parts {
+    total += try outside.size_of(part)
+    if total > max_size { return none }
+    outside = outside.after(passes.layer_writers[at].code)
+  }
+
+  total
+}
+
+pub inline fn Edge.append_to(self, edit out: List<u8>, passes: Passes) {
+  proved require @is_for(passes), @size <= max_size
+  claim out == old out + @text()
+
+  if @kept is some(bytes) { out.extend(bytes) } else { out.extend(@spell_out(passes)) }
+}
+
+fn Edge.spell_out(self, passes: Passes) -> List<u8> {
+  proved require @is_for(passes), @size <= max_size
+  claim result == @text()
+
+  var bytes = List<u8>()
+  for at, part in @parts {
+    writer = passes.layer_writers[at]
+    var written = List<u8>()
+    writer.append(edit written, bytes, Measure().after(writer.code).size_of(bytes) else never)
+    bytes = @side.join(part, written)
+  }
+
+  bytes
+}
+
+// The rest of this file is only for the proofs.
+
+pub spec fn Side.joined(self, own: [u8], inner: [u8]) -> [u8] {
+  if self == :opening { own + inner } else { inner + own }
+}
+
+// Each layer escapes the edge of those inside it, and adds its own part.
+spec fn edge_of(side: Side, layers: [Code], parts: [List<u8>]) -> [u8] {
+  outer = layers.last() else return []
+  own = parts.last() else return []
+  inner = edge_of(side, layers[..layers.size - 1], parts[..parts.size - 1])
+  side.joined(own, outer.written(inner))
+}
