@@ -22,6 +22,13 @@ ClosingError is Shown {
   }
 }
 
+// The limit is too small for the openings and closings, so even empty input wouldn't fit.
+pub data TooSmall {}
+
+TooSmall is Shown {
+  fn text(self) -> Text { "the limit is too small for the openings and closings" }
+}
+
 // A scheme whose layers may each have an opening and a closing. Build one once, as you would a
 // Scheme.
 pub type Enclosed { scheme: Scheme, opening: Edge, closing: Edge }
@@ -140,6 +147,33 @@ pub fn Enclosed.escape_into(self, edit out: List<u8>, text: [u8]) fails TooLarge
   @write(edit out, text, @escaped_size(text))
 }
 
+// Returns the whole output for the longest start of the text that fits in `limit` bytes. So it has
+// every opening and closing, and never ends inside a sequence of any layer.
+pub fn Enclosed.escape_up_to(self, text: [u8], limit: Size) -> Shortened fails TooSmall {
+  claim fails == (@escaped([]).size > min(limit, 1 << 48))
+  claim if succeeds {
+    @is_cut(text, limit, result.input_size) and result.bytes == @escaped(text[..result.input_size])
+  }
+
+  fit = @scheme.passes.fit(text, @room_within(limit))
+  var bytes = List<u8>()
+  @write(edit bytes, text[..fit.input_size], @empty_size() + fit.output_size)
+  Shortened { bytes, input_size: fit.input_size }
+}
+
+// Returns how many of the text's bytes `escape_up_to` would keep, without escaping them.
+pub fn Enclosed.fitting_size(self, text: [u8], limit: Size) -> Size fails TooSmall {
+  claim fails == (@escaped([]).size > min(limit, 1 << 48))
+  claim if succeeds { @is_cut(text, limit, result) }
+
+  @scheme.fitting_size(text, @room_within(limit))
+}
+
+// Returns how much of the limit the openings and closings leave for the text.
+fn Enclosed.room_within(self, limit: Size) -> Size fails TooSmall {
+  Size.of(min(limit, max_size) - @empty_size()) else fail TooSmall {}
+}
+
 // Appends the output for a text, which the caller has found to be `size` bytes.
 simd fn Enclosed.write(self, edit out: List<u8>, text: [u8], size: Size) {
   proved require size == @escaped(text).size, size <= max_size
@@ -161,6 +195,15 @@ simd fn Enclosed.write(self, edit out: List<u8>, text: [u8], size: Size) {
 fn Enclosed.empty_size(self) -> Size { @opening.size + @closing.size }
 
 // The rest of this file is only for the proofs.
+
+// The output for the first `size` bytes of the text fits in the limit, and that for one more
+// wouldn't.
+pub spec fn Enclosed.is_cut(self, text: [u8], limit: Int, size: Int) -> Bool {
+  room = min(limit, 1 << 48)
+  0 <= size <= text.size
+    and @escaped(text[..size]).size <= room
+    and (size == text.size or @escaped(text[..size + 1]).size > room)
+}
 
 // The closing is, or begins with, what the rules say to write for some byte.
 pub spec fn reads_as_text(rules: [Rule], closing: [u8]) -> Bool {

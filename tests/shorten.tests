@@ -1,7 +1,10 @@
-import escaping { Shortened }
+import escaping { Shortened, TooSmall }
 import random
 import ./model
-import ./samples { any_layers, any_text, nested, scheme_of, stack_of }
+import ./samples {
+  any_enclosures, any_layers, any_text, enclosed_of, enclosed_stack, nested, nested_csv, scheme_of,
+  stack_of,
+}
 
 fn shortened(bytes: Str, input_size: Size) -> Shortened {
   Shortened { bytes: copy bytes.bytes, input_size }
@@ -57,4 +60,56 @@ test "a text that's measured in pieces is cut at its limit too" {
   text = `abc"`.repeat(80_000)
   limit = each(300_000..300_009)
   expect scheme_of(:html).fitting_size(text, limit) == limit / 9 * 4 + min(limit % 9, 3)
+}
+
+test "a cut keeps every opening and closing, and they count against its limit" {
+  stack = enclosed_of(:csv).then(enclosed_of(:json))
+  (limit, expected) = each(
+    (6, shortened(`"\"\""`, 0)),
+    (7, shortened(`"\"2\""`, 1)),
+    (10, shortened(`"\"2\""`, 1)),
+    (11, shortened(`"\"2\"\"\""`, 2)),
+    (16, shortened(`"\"2\"\" nail\""`, 7)),
+    (17, shortened(`"\"2\"\" nails\""`, 8)),
+    (1 << 56, shortened(`"\"2\"\" nails\""`, 8)),
+  )
+  expect stack.escape_up_to(`2" nails`, limit) == expected
+  expect stack.fitting_size(`2" nails`, limit) == expected.input_size
+}
+
+test "there's no output if they alone are over the limit" {
+  stack = enclosed_of(:csv).then(enclosed_of(:json))
+  (text, limit) = (each(`2" nails`, ""), each(0, 5))
+  expect stack.escape_up_to(text, limit) fails TooSmall {}
+  expect stack.fitting_size(text, limit) fails TooSmall {}
+  expect "{TooSmall {}}" == "the limit is too small for the openings and closings"
+}
+
+test "a deep stack finds that out without writing them" {
+  stack = nested_csv(each(40, 47, 48))
+  expect stack.escape_up_to("a", 1000) fails TooSmall {}
+  expect stack.fitting_size("a", 1000) fails TooSmall {}
+}
+
+test "they count against the most that a List can hold too" {
+  expect nested_csv(47).fitting_size("abc", 1 << 56) == 2
+  expect nested_csv(48).fitting_size("abc", 1 << 56) fails TooSmall {}
+}
+
+test "an enclosed cut is the whole output for the longest start that fits" (seed: u64) {
+  var rng = random.new(seed)
+  layers = any_enclosures(edit rng)
+  stack = enclosed_stack(edit rng, layers)
+  text = any_text(edit rng, layers.flat_map(layer => layer.rules), [40, 300][rng.below(2)])
+  least = model.enclose(layers, []).size
+  most = model.enclose(layers, text).size
+  if least > 0 { expect stack.escape_up_to(text, least - 1) fails TooSmall {} }
+  for limit in [least, least + rng.below(most - least + 1), max(most - 1, least), most] {
+    cut = stack.escape_up_to(text, limit)
+    expect cut.bytes.size <= limit and cut.bytes == model.enclose(layers, text[..cut.input_size])
+    expect stack.fitting_size(text, limit) == cut.input_size
+    if cut.input_size < text.size {
+      expect model.enclose(layers, text[..cut.input_size + 1]).size > limit
+    }
+  }
 }
