@@ -59,6 +59,10 @@ pub fn Enclosed.new(rules: [Rule], opening: [u8], closing: [u8]) -> Enclosed
     result.openings() == opening and result.closings() == closing
   }
 
+  claim if succeeds {
+    result.is_one_pass() and result.needs_lookahead() == has_overlap(rules)
+  }
+
   // The rules are judged first, just as they are without a closing.
   claim if Scheme(rules) fails problem { fails SchemeError(e) and e == problem }
   claim if Scheme(rules) succeeds {
@@ -95,6 +99,8 @@ fn check_closing(reader: Reader, closing: [u8]) fails ClosingError {
 pub fn Enclosed.of(take scheme: Scheme) -> Enclosed {
   claim every text: List<u8> { result.escaped(text) == scheme.escaped(text) }
   claim result.openings() == [], result.closings() == []
+  claim result.is_one_pass() == scheme.is_one_pass()
+  claim result.needs_lookahead() == scheme.needs_lookahead()
 
   Enclosed {
     opening: Edge(:opening, scheme.passes, []),
@@ -109,6 +115,11 @@ pub fn Enclosed.then(take self, outer: Enclosed) -> Enclosed {
   claim every text: List<u8> { result.escaped(text) == outer.escaped(@escaped(text)) }
   claim result.openings() + outer.closings() == outer.escaped(@openings())
   claim outer.openings() + result.closings() == outer.escaped(@closings())
+  claim result.needs_lookahead() == (@needs_lookahead() or outer.needs_lookahead())
+  claim if @is_one_pass() and outer.is_one_pass() {
+    result.is_one_pass()
+      or any byte: u8 { result.escaped([byte]).size > result.escaped([]).size + 16 }
+  }
 
   Enclosed { scheme: inner, opening, closing } = take self
   scheme = inner.then(outer.scheme)
@@ -191,6 +202,57 @@ simd fn Enclosed.write(self, edit out: List<u8>, text: [u8], size: Size) {
   @closing.append_to(edit out, @scheme.passes)
 }
 
+// Returns the bytes that were escaped to give this text. It fails on anything that `escape` never
+// returns, such as a text that lacks an opening or a closing, or goes on after them.
+pub fn Enclosed.unescape(self, text: [u8]) -> List<u8> fails Malformed {
+  claim succeeds == @could_write(text)
+  claim if succeeds { @escaped(result) == text }
+  claim if fails Malformed { at } { @is_fault(text, at) }
+
+  var out = List<u8>()
+  @unescape_into(edit out, text)
+  out
+}
+
+// Appends `unescape(text)` to `out`, which is left as it was if the call fails.
+pub fn Enclosed.unescape_into(self, edit out: List<u8>, text: [u8]) fails Malformed {
+  claim succeeds == @could_write(text)
+  claim if succeeds {
+    (old out).is_prefix_of(out) and @escaped(out[(old out).size..]) == text
+  }
+
+  claim if fails Malformed { at } { @is_fault(text, at) and out == old out }
+
+  if not @read(edit out, text) { fail Malformed { at: @find_fault(text) } }
+}
+
+// Appends what a text stands for if it's well formed, and returns whether it was.
+fn Enclosed.read(self, edit out: List<u8>, text: [u8]) -> Bool {
+  claim result == @could_write(text)
+  claim if result {
+    (old out).is_prefix_of(out) and @escaped(out[(old out).size..]) == text
+  } else {
+    out == old out
+  }
+
+  if text.size < @empty_size() { return false }
+  end = text.size - @closing.size
+  if not @opening.begins(text, @scheme.passes) { return false }
+  if not @closing.begins(text[end..], @scheme.passes) { return false }
+  @scheme.unescape_into(edit out, text[@opening.size..end]) catch _ { return false }
+  true
+}
+
+// This reads on into what may be the closings, since those can pass for text too. In CSV, `"a""`
+// is well formed to its end, and only lacks a closing.
+fn Enclosed.find_fault(self, text: [u8]) -> Size {
+  claim @is_fault(text, result)
+
+  if not @opening.begins(text, @scheme.passes) { return 0 }
+  _ = @scheme.unescape(text[@opening.size..]) catch e { return @opening.size + e.at }
+  text.size
+}
+
 // The size of the output for empty input, or some size above `max_size` if that is.
 fn Enclosed.empty_size(self) -> Size { @opening.size + @closing.size }
 
@@ -204,6 +266,26 @@ pub spec fn Enclosed.is_cut(self, text: [u8], limit: Int, size: Int) -> Bool {
     and @escaped(text[..size]).size <= room
     and (size == text.size or @escaped(text[..size + 1]).size > room)
 }
+
+pub spec fn Enclosed.could_write(self, text: [u8]) -> Bool {
+  any input: List<u8> { @escaped(input) == text }
+}
+
+// `at` is 0 if the text lacks an opening. Otherwise the scheme could have written the text up to
+// `at` and then the closings. It couldn't have written any more of it before them, except in a
+// stack that needs lookahead and takes several passes.
+pub spec fn Enclosed.is_fault(self, text: [u8], at: Size) -> Bool {
+  if not @openings().is_prefix_of(text) { return at == 0 }
+  at <= text.size
+    and @could_write(text[..at] + @closings())
+    and (not @is_one_pass() and @needs_lookahead()
+      or every end in at + 1..=text.size { not @could_write(text[..end] + @closings()) })
+}
+
+// Openings and closings make no difference to these two.
+pub spec fn Enclosed.is_one_pass(self) -> Bool { @scheme.is_one_pass() }
+
+pub spec fn Enclosed.needs_lookahead(self) -> Bool { @scheme.needs_lookahead() }
 
 // The closing is, or begins with, what the rules say to write for some byte.
 pub spec fn reads_as_text(rules: [Rule], closing: [u8]) -> Bool {

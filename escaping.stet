@@ -45,7 +45,8 @@ TooLarge is Shown {
   fn text(self) -> Text { "the escaped text would be over 2^48 bytes" }
 }
 
-// The scheme couldn't have written this text. It could have written the part before offset `at`.
+// The scheme couldn't have written this text. It could have written the part before offset `at`,
+// followed by any closings. But if the text lacks an opening, `at` is 0.
 pub data Malformed { at: Size }
 
 Malformed is Shown {

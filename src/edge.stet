@@ -91,6 +91,16 @@ pub inline fn Edge.append_to(self, edit out: List<u8>, passes: Passes) {
   if @kept is some(bytes) { out.extend(bytes) } else { out.extend(@spell_out(passes)) }
 }
 
+// Returns whether the text begins with this edge. One that's longer than the text is never spelled
+// out.
+pub inline fn Edge.begins(self, text: [u8], passes: Passes) -> Bool {
+  proved require @is_for(passes)
+  claim result == @text().is_prefix_of(text)
+
+  if @kept is some(bytes) { return text.starts_with(bytes) }
+  @size <= text.size and text.starts_with(@spell_out(passes))
+}
+
 fn Edge.spell_out(self, passes: Passes) -> List<u8> {
   proved require @is_for(passes), @size <= max_size
   claim result == @text()

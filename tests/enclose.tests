@@ -1,4 +1,4 @@
-import escaping { ClosingError, Enclosed, Overlap, Rule, SchemeError, TooLarge }
+import escaping { ClosingError, Enclosed, Malformed, Overlap, Rule, SchemeError, TooLarge }
 import random
 import ./model { Layer }
 import ./samples {
@@ -109,7 +109,7 @@ test "a deep stack is built and measured without writing its quotes" {
   expect out == "kept".bytes
 }
 
-test "openings and closings of over 64 KB are written in the right order" {
+test "openings and closings of over 64 KB are written and read in the right order" {
   // Each is under that size by itself, and the layers outside it take it over.
   long = (`<"` + "a".repeat(65_530)).bytes.list()
   var layers = [layer_of(:cell), layer_of(:csv), layer_of(:json)].list()
@@ -120,6 +120,8 @@ test "openings and closings of over 64 KB are written in the right order" {
   expected = model.enclose(layers, `a"<`)
   expect stack.escaped_size(`a"<`) == expected.size
   expect stack.escape(`a"<`) == expected
+  expect stack.unescape(expected) == `a"<`.bytes
+  expect stack.unescape(expected[..1000] + ['b'] + expected[1001..]) fails Malformed { at: 0 }
 }
 
 test "a stack does what its layers do in turn, however it's put together" (seed: u64) {

@@ -62,3 +62,20 @@ pub fn needs_lookahead(rules: [Rule]) -> Bool {
   all = spellings(rules)
   rules.any(rule => all.count(other => rule.replacement.starts_with(other)) > 1)
 }
+
+// Returns the offset of an enclosed text's fault: 0 if it lacks an opening, and otherwise the last
+// place at which the closings could come.
+pub fn fault(layers: [Layer], text: [u8]) -> Size {
+  openings = enclose(layers.map(layer => Layer { ..layer, closing: [] }), [])
+  rest = text.strip_prefix(openings) else return 0
+  rules = combined_rules(layers)
+  openings.size + escape(rules, unescape_start(rules, rest)).size
+}
+
+// Returns one set of rules that does to a text what all the layers' rules do.
+pub fn combined_rules(layers: [Layer]) -> List<Rule> {
+  all = layers.map(layer => layer.rules)
+  Set.of(all.flatten().map(rule => rule.byte))
+    .keys()
+    .map(byte => Rule(byte, escape_layers(all, [byte])))
+}

@@ -1,7 +1,10 @@
-import escaping { Malformed, Rule, Scheme }
+import escaping { Enclosed, Malformed, Rule, Scheme }
 import random
-import ./model
-import ./samples { Format, any_rules, any_text, rules_of, scheme_of }
+import ./model { Layer }
+import ./samples {
+  Format, any_enclosures, any_rules, any_text, enclosed_of, enclosed_stack, nested_csv, rules_of,
+  scheme_of,
+}
 
 test "familiar formats, worked by hand" {
   expect scheme_of(:csv).unescape(`say ""hi""`) == `say "hi"`.bytes
@@ -103,5 +106,75 @@ test "a text is read at every size around a row, and refused if it ends inside a
       expect scheme.unescape_into(edit out, broken) fails Malformed { at } and at == escaped.size
       expect out == "kept".bytes
     }
+  }
+}
+
+test "openings and closings are taken off" {
+  csv = enclosed_of(:csv)
+  expect csv.unescape(`"2"" nails"`) == `2" nails`.bytes and csv.unescape(`""`).is_empty()
+  expect csv.then(enclosed_of(:json)).unescape(`"\"2\"\" nails\""`) == `2" nails`.bytes
+  expect csv.then(enclosed_of(:json)).unescape(`"\"\""`).is_empty()
+  expect csv.then(enclosed_of(:query)).unescape("?q=%222%22%22%20nails%22") == `2" nails`.bytes
+}
+
+test "none may be missing, and nothing may follow" {
+  (text, offset) = each((`"abc`, 4), (`abc"`, 0), (`"a\qb"`, 2), (`"`, 1), ("", 0), (`"a","b"`, 2))
+  var out = copy "kept".bytes
+  expect enclosed_of(:json).unescape_into(edit out, text) fails Malformed { at } and at == offset
+  enclosed_of(:json).unescape_into(edit out, `"\n"`)
+  expect out == "kept\n".bytes
+}
+
+test "a fault is at the last place where the closings could come" {
+  csv = enclosed_of(:csv)
+  expect csv.unescape(`"a""`) fails Malformed { at: 4 }
+  expect csv.then(enclosed_of(:json)).unescape(`"\"a"`) fails Malformed { at: 4 }
+  expect csv.then(enclosed_of(:json)).unescape(`"\"a\"`) fails Malformed { at: 4 }
+  expect csv.then(enclosed_of(:json)).unescape(`"a\""`) fails Malformed { at: 0 }
+  expect enclosed_of(:cell).unescape("<td>a</td") fails Malformed { at: 5 }
+}
+
+test "a deep stack refuses a short text without writing its openings or closings" {
+  expect nested_csv(each(40, 47, 48)).unescape(`"a"`) fails Malformed { at: 0 }
+
+  only_closing = Enclosed(rules_of(:csv), "", `"`)
+  var stack = copy only_closing
+  for _ in 1..60 { stack = stack.then(only_closing) }
+  expect stack.unescape(`ab"""`) fails Malformed { at: 2 }
+}
+
+// A fault's offset may be early if a layer needs lookahead, and some of the layers' combined
+// replacements are over 16 bytes.
+fn may_be_early(layers: [Layer]) -> Bool {
+  var longest = 0
+  for first in 0..layers.size {
+    for rule in model.combined_rules(layers[first..]) {
+      longest = max(longest, rule.replacement.size)
+    }
+  }
+
+  layers.size > 1 and longest > 16 and layers.any(layer => model.needs_lookahead(layer.rules))
+}
+
+test "enclosed text is read as the model says, whole or damaged" (seed: u64) {
+  var rng = random.new(seed)
+  layers = any_enclosures(edit rng).first_items(3).list()
+  stack = enclosed_stack(edit rng, layers)
+  closings = model.enclose(layers.map(layer => Layer { ..layer, opening: [] }), [])
+  for _ in 0..5 {
+    original = any_text(edit rng, layers.flat_map(layer => layer.rules), [3, 60][rng.below(2)])
+    var text = model.enclose(layers, original)
+    expect stack.unescape(text) == original
+
+    samples.damage(edit rng, edit text)
+    read = stack.unescape(text) catch e {
+      expected = model.fault(layers, text)
+      expect e.at == expected or (e.at < expected and may_be_early(layers))
+      if expected == 0 { continue }
+      text = text[..e.at] + closings
+      stack.unescape(text)
+    }
+
+    expect model.enclose(layers, read) == text
   }
 }
