@@ -29,11 +29,22 @@ TooSmall is Shown {
   fn text(self) -> Text { "the limit is too small for the openings and closings" }
 }
 
+// The outermost layer has no closing, so nothing marks where a field ends.
+pub data NoClosing {}
+
+NoClosing is Shown {
+  fn text(self) -> Text {
+    "a field can't be read, since the outermost layer has no closing"
+  }
+}
+
 // A scheme whose layers may each have an opening and a closing. Build one once, as you would a
 // Scheme.
 pub type Enclosed { scheme: Scheme, opening: Edge, closing: Edge }
   claim @opening.side == :opening, @opening.is_for(@scheme.passes)
   claim @closing.side == :closing, @closing.is_for(@scheme.passes)
+  claim @outer_closing().is_empty()
+    or @scheme.passes.outer_code().is_prefix_free() and not @reads_on(@outer_closing())
 
 // What the scheme makes of a text.
 pub spec fn Enclosed.escaped(self, text: [u8]) -> [u8] {
@@ -61,6 +72,12 @@ pub fn Enclosed.new(rules: [Rule], opening: [u8], closing: [u8]) -> Enclosed
 
   claim if succeeds {
     result.is_one_pass() and result.needs_lookahead() == has_overlap(rules)
+  }
+
+  claim if succeeds {
+    result.outer_closing() == closing and every byte: u8 {
+      result.outer_replacement(byte) == replacement_by(rules, byte)
+    }
   }
 
   // The rules are judged first, just as they are without a closing.
@@ -98,7 +115,7 @@ fn check_closing(reader: Reader, closing: [u8]) fails ClosingError {
 // Returns a scheme that has no openings or closings, ready to be stacked with ones that do.
 pub fn Enclosed.of(take scheme: Scheme) -> Enclosed {
   claim every text: List<u8> { result.escaped(text) == scheme.escaped(text) }
-  claim result.openings() == [], result.closings() == []
+  claim result.openings() == [], result.closings() == [], result.outer_closing() == []
   claim result.is_one_pass() == scheme.is_one_pass()
   claim result.needs_lookahead() == scheme.needs_lookahead()
 
@@ -115,6 +132,11 @@ pub fn Enclosed.then(take self, outer: Enclosed) -> Enclosed {
   claim every text: List<u8> { result.escaped(text) == outer.escaped(@escaped(text)) }
   claim result.openings() + outer.closings() == outer.escaped(@openings())
   claim outer.openings() + result.closings() == outer.escaped(@closings())
+  claim result.outer_closing() == outer.outer_closing()
+  claim every byte: u8 {
+    result.outer_replacement(byte) == outer.outer_replacement(byte)
+  }
+
   claim result.needs_lookahead() == (@needs_lookahead() or outer.needs_lookahead())
   claim if @is_one_pass() and outer.is_one_pass() {
     result.is_one_pass()
@@ -226,6 +248,59 @@ pub fn Enclosed.unescape_into(self, edit out: List<u8>, text: [u8]) fails Malfor
   if not @read(edit out, text) { fail Malformed { at: @find_fault(text) } }
 }
 
+// A field's original bytes, and how much of the text it took up, with its openings and closings.
+pub data Field { bytes: List<u8>, size: Size }
+
+// Reads the field that the text begins with, whatever comes after it. The outermost layer alone
+// finds the end. A missing or damaged field fails as `unescape(text)` would.
+pub fn Enclosed.read_field(self, text: [u8]) -> Field fails Malformed | NoClosing {
+  claim (fails NoClosing) == @outer_closing().is_empty()
+  claim succeeds == (@outer_closing().size > 0 and any input: List<u8> { @is_field(text, input) })
+  claim if succeeds {
+    @is_field(text, result.bytes) and result.size == @escaped(result.bytes).size
+  }
+
+  claim if fails Malformed { at } { @is_fault(text, at) }
+
+  var bytes = List<u8>()
+  size = @read_field_into(edit bytes, text)
+  Field { bytes, size }
+}
+
+// Appends the bytes of `read_field(text)` to `out`, and returns the field's size in the text. `out`
+// is left as it was if the call fails.
+pub fn Enclosed.read_field_into(self, edit out: List<u8>, text: [u8]) -> Size
+    fails Malformed | NoClosing {
+  claim (fails NoClosing) == @outer_closing().is_empty()
+  claim succeeds == (@outer_closing().size > 0 and any input: List<u8> { @is_field(text, input) })
+  claim if succeeds {
+    (old out).is_prefix_of(out)
+      and @is_field(text, out[(old out).size..])
+      and result == @escaped(out[(old out).size..]).size
+  } else {
+    out == old out
+  }
+
+  claim if fails Malformed { at } { @is_fault(text, at) }
+
+  opening = @opening.outermost()
+  closing = @closing.outermost()
+  if closing.is_empty() { fail NoClosing {} }
+  if not text.starts_with(opening) { fail Malformed { at: 0 } }
+
+  start = out.size
+  end = opening.size + @scheme.passes.outermost().append_start(edit out, text[opening.size..])
+  is_closed = text[end..].starts_with(closing)
+
+  // A lone layer has been unescaped already. A stack is read again, by the passes that it shares.
+  if is_closed and @scheme.passes.layer_writers.size == 1 { return end + closing.size }
+  out.truncate(start)
+  if is_closed and @read(edit out, text[..end + closing.size]) { return end + closing.size }
+
+  // No well-formed start goes past `end`, so what follows can't move the fault.
+  fail Malformed { at: @find_fault(text[..end]) }
+}
+
 // Appends what a text stands for if it's well formed, and returns whether it was.
 fn Enclosed.read(self, edit out: List<u8>, text: [u8]) -> Bool {
   claim result == @could_write(text)
@@ -280,6 +355,25 @@ pub spec fn Enclosed.is_fault(self, text: [u8], at: Size) -> Bool {
     and @could_write(text[..at] + @closings())
     and (not @is_one_pass() and @needs_lookahead()
       or every end in at + 1..=text.size { not @could_write(text[..end] + @closings()) })
+}
+
+// The text begins with the output for `input`, and the outermost layer can't read on from where its
+// closing is.
+pub spec fn Enclosed.is_field(self, text: [u8], input: [u8]) -> Bool {
+  field = @escaped(input)
+  field.is_prefix_of(text) and not @reads_on(@outer_closing() + text[field.size..])
+}
+
+// The text begins with what the outermost layer writes for some byte.
+pub spec fn Enclosed.reads_on(self, text: [u8]) -> Bool {
+  any byte: u8 { @outer_replacement(byte).is_prefix_of(text) }
+}
+
+// The outermost layer's own closing, and what that layer alone writes for a byte.
+pub spec fn Enclosed.outer_closing(self) -> [u8] { @closing.outermost() }
+
+pub spec fn Enclosed.outer_replacement(self, byte: u8) -> [u8] {
+  @scheme.passes.outer_code().spellings[byte]
 }
 
 // Openings and closings make no difference to these two.

@@ -84,6 +84,9 @@ fn size_of(parts: [List<u8>], passes: Passes) -> Size? {
   total
 }
 
+// Returns the outermost layer's own opening or closing.
+pub fn Edge.outermost(self) -> [u8] { @parts[@parts.size - 1] }
+
 pub inline fn Edge.append_to(self, edit out: List<u8>, passes: Passes) {
   proved require @is_for(passes), @size <= max_size
   claim out == old out + @text()

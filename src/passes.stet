@@ -55,6 +55,8 @@ pub spec fn Passes.escaped(self, text: [u8]) -> [u8] { through(codes_written(@wr
 // Each layer's code, innermost first.
 pub spec fn Passes.layers(self) -> [Code] { codes_written(@layer_writers) }
 
+pub spec fn Passes.outer_code(self) -> Code { @layer_writers[@layer_writers.size - 1].code }
+
 // The first `size` bytes of the text fit in the room once they're escaped, and one more wouldn't.
 pub spec fn Passes.is_cut(self, text: [u8], room: Int, size: Int) -> Bool {
   0 <= size <= text.size

@@ -20,6 +20,9 @@ import ./vectors { Filter }
 // How far past the end of its output a store may reach.
 const slack = row_size
 
+// The most text that `append_start` takes on at a time. Its output then stays in the cache.
+const max_window_size = 16 << 10
+
 pub type Reader {
   pub readonly code: Code,
   is_plain: [Bool; 256],
@@ -123,6 +126,30 @@ pub fn Reader.append(self, edit out: List<u8>, text: [u8]) -> Bool {
 
   out.truncate(start)
   @append_by_search(edit out, text)
+}
+
+// Appends what the text stands for up to a place at which no spelling matches, and returns that
+// place. It reads in windows that double in size, so what lies beyond costs it nothing.
+pub fn Reader.append_start(self, edit out: List<u8>, text: [u8]) -> Size {
+  claim (old out).is_prefix_of(out), result <= text.size
+  claim @code.written(out[(old out).size..]) == text[..result]
+  claim is_longest_at(@code, text[result..], 0, none)
+
+  var from: Size = 0, window_size = row_size
+  loop {
+    window = text[from..].first_items(window_size)
+    start = out.size
+    out.grow_by(window.size + slack, 0)
+    done = @read_greedily(window, edit out[start..])
+    out.truncate(start + done.to)
+    from += done.from
+
+    // The window may have ended inside a spelling, which could be longer than any window.
+    byte = @first_byte(text[from..]) else return from
+    out.push(byte)
+    from += @code.spelling(byte).size
+    window_size = min(2 * window_size, max_window_size)
+  }
 }
 
 // Reads a text of up to a row by shuffles alone, into a row of `out`, and returns the output's

@@ -79,3 +79,14 @@ pub fn combined_rules(layers: [Layer]) -> List<Rule> {
     .keys()
     .map(byte => Rule(byte, escape_layers(all, [byte])))
 }
+
+// Returns the size of the stretch that a layer takes for the field at the start of the text.
+pub fn field_size(layer: Layer, text: [u8]) -> Size? {
+  all = spellings(layer.rules)
+  var rest = try text.strip_prefix(layer.opening)
+  while all.first_where(spelling => rest.starts_with(spelling)) is some(spelling) {
+    rest = rest[spelling.size..]
+  }
+
+  text.size - (try rest.strip_prefix(layer.closing)).size
+}
