@@ -1,7 +1,7 @@
 // Runs large inputs through the built package, and compares it with a plain loop. test/large.sh
 // builds it and runs it.
 
-import escaping { Rule, Scheme }
+import escaping { Enclosed, Malformed, Rule, Scheme }
 import random
 
 fn plain_escape(rules: [Rule], text: [u8]) -> List<u8> {
@@ -67,6 +67,63 @@ fn check_refusals(name: Str, layers: [List<Rule>], text: [u8], fault: [u8]) {
   }
 }
 
+// Each layer puts its text between quotes.
+fn plain_quoted(layers: [List<Rule>], text: [u8]) -> List<u8> {
+  var out = copy text
+  for rules in layers { out = concat([`"`, plain_escape(rules, out), `"`]) }
+  out
+}
+
+fn quoted_stack_of(layers: [List<Rule>]) -> Enclosed {
+  var scheme = Enclosed(layers[0], `"`, `"`)
+  for rules in layers[1..] { scheme = scheme.then(Enclosed(rules, `"`, `"`)) }
+  scheme
+}
+
+fn check_quoted(name: Str, layers: [List<Rule>], text: [u8]) {
+  scheme = quoted_stack_of(layers)
+  expected = plain_quoted(layers, text)
+  if scheme.escaped_size(text) != expected.size { panic("{name}: wrong size") }
+  if scheme.escape(text) != expected { panic("{name}: wrong output") }
+  if scheme.unescape(expected) != text { panic("{name}: not restored") }
+
+  half = text[..text.size / 2]
+  cut = plain_quoted(layers, half)
+  if scheme.escape_up_to(text, cut.size).bytes != cut { panic("{name}: wrong cut") }
+  if scheme.fitting_size(text, cut.size - 1) != half.size - 1 { panic("{name}: wrong fit") }
+
+  field = scheme.read_field(concat([expected, ",", cut]))
+  if field.bytes != text or field.size != expected.size { panic("{name}: wrong field") }
+
+  // The document ends before the field's last quote.
+  unclosed = expected[..expected.size - 1]
+  var out = copy "kept".bytes, fault: Size? = none, place: Size? = none
+  scheme.unescape_into(edit out, unclosed) catch e { fault = e.at }
+  _ = scheme.read_field_into(edit out, unclosed) catch Malformed(e) { place = e.at }
+  if fault is none or place != fault or out != "kept".bytes { panic("{name}: wrong refusal") }
+}
+
+// Reads a document of short fields, of which every other one is damaged. If either kind took time
+// for what follows it, this would run for an hour.
+fn check_document(name: Str, layers: [List<Rule>], text: [u8], damaged: [u8], fault: Size) {
+  scheme = quoted_stack_of(layers)
+  var document = List<u8>(), out = List<u8>(), at = 0
+  for part in text.chunks(20) {
+    scheme.escape_into(edit document, part)
+    document.extend(concat([",", damaged]))
+  }
+
+  while at < document.size {
+    at += scheme.read_field_into(edit out, document[at..]) + 1
+    var place: Size? = none
+    _ = scheme.read_field_into(edit out, document[at..]) catch Malformed(e) { place = e.at }
+    if place != fault { panic("{name}: wrong refusal at {at}") }
+    at += damaged.size
+  }
+
+  if out != text { panic("{name}: wrong fields") }
+}
+
 fn hex_rules(prefix: Str, is_reserved: fn(u8) -> Bool) -> List<Rule> {
   List
     .filled_by(256, byte => u8(byte))
@@ -118,4 +175,13 @@ fn main() {
   check_refusals("several passes, outside", [csv, json, html, json, percent], long, "%2")
   check_refusals("lookahead", [[Rule('b', "ab"), Rule('c', "bb")]], "a" + "c".repeat(1 << 20), "c")
   check_refusals("lookahead in a stack", [crlf, json], long.replace("\r", " "), `\n`)
+
+  check_quoted("quoted csv", [csv], text)
+  check_quoted("quoted percent", [percent], text)
+  check_quoted("three quoted layers", [csv, json, percent], text)
+  check_quoted("five quoted layers", [csv, json, html, json, percent], long)
+  check_quoted("a million quotes on each side", List.filled(20, csv), `a"b"`)
+  check_quoted("300 quoted layers", List.filled(300, percent), `a"b%`)
+  check_document("json fields", [json], text, `"a\qb"`, 2)
+  check_document("csv in json fields", [csv, json], text, `"\"ab"`, 5)
 }
