@@ -143,13 +143,18 @@ pub fn Enclosed.then(take self, outer: Enclosed) -> Enclosed {
       or any byte: u8 { result.escaped([byte]).size > result.escaped([]).size + 16 }
   }
 
+  spec before = self
   Enclosed { scheme: inner, opening, closing } = take self
   scheme = inner.then(outer.scheme)
-  Enclosed {
+  both = Enclosed {
     opening: opening.then(outer.opening, outer.scheme.passes, scheme.passes),
     closing: closing.then(outer.closing, outer.scheme.passes, scheme.passes),
     scheme,
   }
+
+  proof enclosures_nest(before, outer, both)
+  proof edges_are_all_that_is_added(both)
+  both
 }
 
 // Returns the exact size of `escape(text)`, without building it.
@@ -204,6 +209,12 @@ pub fn Enclosed.fitting_size(self, text: [u8], limit: Size) -> Size fails TooSma
 
 // Returns how much of the limit the openings and closings leave for the text.
 fn Enclosed.room_within(self, limit: Size) -> Size fails TooSmall {
+  claim fails == (@escaped([]).size > min(limit, 1 << 48))
+  claim if succeeds {
+    result == min(limit, 1 << 48) - @openings().size - @closings().size
+  }
+
+  proof passes.nothing_is_escaped(@scheme.passes)
   Size.of(min(limit, max_size) - @empty_size()) else fail TooSmall {}
 }
 
@@ -286,19 +297,40 @@ pub fn Enclosed.read_field_into(self, edit out: List<u8>, text: [u8]) -> Size
   opening = @opening.outermost()
   closing = @closing.outermost()
   if closing.is_empty() { fail NoClosing {} }
-  if not text.starts_with(opening) { fail Malformed { at: 0 } }
+  if not text.starts_with(opening) {
+    proof outermost_writes_all(self, [])
+    prove not @openings().is_prefix_of(text)
+    fail Malformed { at: 0 }
+  }
 
   start = out.size
   end = opening.size + @scheme.passes.outermost().append_start(edit out, text[opening.size..])
   is_closed = text[end..].starts_with(closing)
+  spec read = out[start..]
+  prove text[opening.size..][end - opening.size..] == text[end..]
+  prove @stops_at(text, read, end)
 
   // A lone layer has been unescaped already. A stack is read again, by the passes that it shares.
-  if is_closed and @scheme.passes.layer_writers.size == 1 { return end + closing.size }
+  if is_closed and @scheme.passes.layer_writers.size == 1 {
+    proof one_layer_is_all(self, read)
+    proof stop_ends_field(self, text, read, end, read)
+    return end + closing.size
+  }
+
   out.truncate(start)
-  if is_closed and @read(edit out, text[..end + closing.size]) { return end + closing.size }
+  if is_closed and @read(edit out, text[..end + closing.size]) {
+    proof stop_ends_field(self, text, read, end, out[start..])
+    return end + closing.size
+  }
+
+  prove every input: List<u8> { not @is_field(text, input) } by {
+    if @is_field(text, input) { field_ends_at_stop(self, text, read, end, input) }
+  }
 
   // No well-formed start goes past `end`, so what follows can't move the fault.
-  fail Malformed { at: @find_fault(text[..end]) }
+  fault = @find_fault(text[..end])
+  proof fault_is_before_stop(self, text, read, end, fault)
+  fail Malformed { at: fault }
 }
 
 // Appends what a text stands for if it's well formed, and returns whether it was.
@@ -384,4 +416,36 @@ pub spec fn Enclosed.needs_lookahead(self) -> Bool { @scheme.needs_lookahead() }
 // The closing is, or begins with, what the rules say to write for some byte.
 pub spec fn reads_as_text(rules: [Rule], closing: [u8]) -> Bool {
   any byte: u8 { replacement_by(rules, byte).is_prefix_of(closing) }
+}
+
+pub proof fn enclosed_is_unique(enclosed: Enclosed, text: [u8]) {
+  claim every other: List<u8> {
+    if enclosed.escaped(other) == enclosed.escaped(text) { other == text }
+  } by {
+    prove enclosed.scheme.escaped(other) == enclosed.scheme.escaped(text)
+  }
+
+  escaped_is_unique(enclosed.scheme, text)
+}
+
+pub proof fn enclosed_grows(enclosed: Enclosed, text: [u8], size: Int) {
+  require 0 <= size <= text.size
+  claim enclosed.escaped(text[..size]).size <= enclosed.escaped(text).size
+
+  escaped_splits(enclosed.scheme, text, size)
+}
+
+// A text begins with at most one field.
+pub proof fn field_is_unique(enclosed: Enclosed, text: [u8], a: List<u8>, b: List<u8>) {
+  require enclosed.outer_closing().size > 0, enclosed.is_field(text, a), enclosed.is_field(text, b)
+  claim a == b
+
+  outermost_writes_all(enclosed, a)
+  inside = enclosed.inner_start(a) + enclosed.closing.inner()
+  end = enclosed.escaped(a).size - enclosed.outer_closing().size
+  prove text[end..] == enclosed.outer_closing() + text[enclosed.escaped(a).size..]
+  reads_on_is_a_match(enclosed, text[end..])
+  prove enclosed.stops_at(text, inside, end)
+  field_ends_at_stop(enclosed, text, inside, end, b)
+  enclosed_is_unique(enclosed, a)
 }

@@ -8,10 +8,12 @@ must not panic
 must terminate
 
 part enclosed
+part src/proofs/enclosed
 
 import ./src/ambiguity
-import ./src/code { Code }
+import ./src/code { Code, written_joins }
 import ./src/edge { Edge }
+import ./src/matcher { is_longest_at }
 import ./src/measure { max_size }
 import ./src/passes { Passes }
 import ./src/reader { Reader }

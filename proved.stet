@@ -1,6 +1,6 @@
 // SPEC.md's promises, stated of the calls that a user makes.
 
-import ./escaping { Rule, Scheme, escaped_is_unique, escaped_splits }
+import ./escaping { Enclosed, Rule, Scheme, escaped_is_unique, escaped_splits }
 
 // Unescaping gives back the original bytes, whatever the scheme is made of.
 pub proof fn unescaping_restores(scheme: Scheme, text: [u8]) {
@@ -67,4 +67,66 @@ pub proof fn the_rules_are_followed(rules: [Rule], byte: u8) {
   prove escaping.escaped_by(rules, [byte]) == escaping.replacement_by(rules, byte)
 
   if Scheme(rules) returns _ { prove not escaping.has_conflict(rules, byte) }
+}
+
+// The same holds with openings and closings.
+pub proof fn enclosed_text_is_restored(scheme: Enclosed, text: [u8]) {
+  claim if scheme.escape(text) returns escaped {
+    scheme.unescape(escaped) == text and scheme.escaped_size(text) == escaped.size
+  }
+
+  escaping.enclosed_is_unique(scheme, text)
+}
+
+// A cut keeps to its limit, and is properly closed.
+pub proof fn an_enclosed_cut_is_safe(scheme: Enclosed, text: [u8], limit: Size) {
+  claim if scheme.escape_up_to(text, limit) returns cut {
+    cut.bytes.size <= limit and scheme.unescape(cut.bytes) == text[..cut.input_size]
+  }
+
+  if scheme.escape_up_to(text, limit) returns cut {
+    escaping.enclosed_is_unique(scheme, text[..cut.input_size])
+  }
+}
+
+pub proof fn an_enclosed_cut_wastes_nothing(
+  scheme: Enclosed,
+  text: [u8],
+  limit: Size,
+  cut: Size,
+  size: Size,
+) {
+  require scheme.is_cut(text, limit, cut), cut < size <= text.size
+  claim scheme.escaped(text[..size]).size > min(limit, 1 << 48)
+
+  escaping.enclosed_grows(scheme, text[..size], cut + 1)
+  prove text[..size][..cut + 1] == text[..cut + 1]
+}
+
+// No text can break out of its enclosure. Whatever follows a field, it's read back and no further,
+// unless the outermost closing and what follows begin with what that layer writes for some byte.
+pub proof fn no_text_breaks_out(scheme: Enclosed, text: List<u8>, rest: [u8], document: [u8]) {
+  require scheme.outer_closing().size > 0, document == scheme.escaped(text) + rest
+  require not scheme.reads_on(scheme.outer_closing() + rest)
+  claim scheme.read_field(document) returns field
+    and field.bytes == text
+    and field.size == document.size - rest.size
+
+  prove document[scheme.escaped(text).size..] == rest
+  prove scheme.is_field(document, text)
+
+  if scheme.read_field(document) returns field {
+    escaping.field_is_unique(scheme, document, text, field.bytes)
+  }
+}
+
+// For that to happen, the closing has to be just the start of a replacement. So it never does at
+// the end of a document, or with a closing such as JSON's or `</td>`.
+pub proof fn only_a_longer_replacement_reads_on(scheme: Enclosed, rest: [u8], byte: u8) {
+  spec closing = scheme.outer_closing()
+  spec replacement = scheme.outer_replacement(byte)
+
+  require closing.size > 0, replacement.is_prefix_of(closing + rest)
+
+  claim closing.is_prefix_of(replacement), closing.size < replacement.size
 }

@@ -3,9 +3,12 @@
 // Each layer's part is escaped by the layers outside it, so an edge can double in size with each
 // layer. A large one is therefore only measured, and is spelled out when a call needs its bytes.
 
-import ./code { Code }
+part proofs/edge
+
+import ./code { Code, no_spelling_is_empty, written_joins }
 import ./measure { Measure, max_size, too_large }
-import ./passes { Passes }
+import ./passes { Passes, layers_are_the_stack, measure_takes_layer, measures, total_is_size }
+import ./stack { are_reversible, through }
 
 // A stack's edge is kept spelled out up to this size.
 const max_kept_size = 64 << 10
@@ -33,17 +36,23 @@ pub fn Edge.new(side: Side, passes: Passes, part: [u8]) -> Edge {
   claim result.side == side, result.is_for(passes), result.text() == part
 
   var parts = List.filled(passes.layer_writers.size - 1, List<u8>())
+  proof empty_parts_add_nothing(side, passes.layers()[..parts.size], parts)
+  spec inner = parts
   parts.push(part)
+  prove parts[..parts.size - 1] == inner
   Edge { side, parts, size: part.size, kept: copy part, layers: proof_only(passes.layers()) }
 }
 
-// Returns the edge of `stack`, which is this edge's layers and then `outer_passes`.
-pub fn Edge.then(take self, outer: Edge, outer_passes: Passes, stack: Passes) -> Edge {
+// Returns the edge of the stack `both`, which is this edge's layers and then `outer_passes`.
+pub fn Edge.then(take self, outer: Edge, outer_passes: Passes, both: Passes) -> Edge {
   proved require @side == outer.side, outer.is_for(outer_passes)
-  proved require identical(stack.layers(), @layers + outer.layers)
-  claim result.side == @side, result.is_for(stack)
+  proved require identical(both.layers(), @layers + outer.layers)
+  claim result.side == @side, result.is_for(both)
   claim result.text() == @side.joined(outer.text(), outer_passes.escaped(@text()))
 
+  spec all_parts = @parts + outer.parts
+  spec whole = @side.joined(outer.text(), outer_passes.escaped(@text()))
+  proof layers_are_the_stack(outer_passes, @text())
   var kept: List<u8>? = none
   if @kept is some(inner)
       and outer.kept is some(own)
@@ -54,10 +63,17 @@ pub fn Edge.then(take self, outer: Edge, outer_passes: Passes, stack: Passes) ->
     kept = @side.join(own, bytes)
   }
 
+  prove edge_of(@side, both.layers(), all_parts) == whole by {
+    middle = @parts.size
+    edge_splits(@side, both.layers(), all_parts, middle)
+    prove identical(both.layers()[..middle], @layers), all_parts[..middle] == @parts
+    prove identical(both.layers()[middle..], outer.layers), all_parts[middle..] == outer.parts
+  }
+
   var parts = take @parts
   parts.extend(outer.parts)
-  size = if kept is some(bytes) { bytes.size } else { size_of(parts, stack) else too_large }
-  Edge { side: @side, parts, size, kept, layers: proof_only(stack.layers()) }
+  size = if kept is some(bytes) { bytes.size } else { size_of(@side, parts, both) else too_large }
+  Edge { side: @side, parts, size, kept, layers: proof_only(both.layers()) }
 }
 
 // Puts a layer's own part on the outside of what it wrote.
@@ -71,16 +87,32 @@ fn Side.join(self, own: [u8], inner: [u8]) -> List<u8> {
 }
 
 // Returns none if the edge would be more than a List can hold.
-fn size_of(parts: [List<u8>], passes: Passes) -> Size? {
-  proved require parts.size == passes.layers().size
+fn size_of(side: Side, parts: [List<u8>], passes: Passes) -> Size? {
+  spec layers = passes.layers()
+
+  proved require parts.size == layers.size
+  claim (result is none) == (edge_of(side, layers, parts).size > max_size)
+  claim if result is some(size) { size == edge_of(side, layers, parts).size }
 
   var outside = Measure(), total: Size = 0
   for at, part in reverse parts {
+    invariant measures(outside, layers[at..])
+    invariant total == edge_of(side, layers[at..], parts[at..]).size, total <= max_size
+
+    proof edge_grows_inward(side, layers, parts, at)
+    proof total_is_size(outside, layers[at + 1..], part)
     total += try outside.size_of(part)
     if total > max_size { return none }
+
+    spec before = outside
+    prove identical(passes.layer_writers[at].code, layers[at])
+    proof no_spelling_is_empty(layers[at])
     outside = outside.after(passes.layer_writers[at].code)
+    proof measure_takes_layer(before, layers[at + 1..], layers[at], outside)
+    prove identical([layers[at]] + layers[at + 1..], layers[at..])
   }
 
+  prove identical(layers[0..], layers), parts[0..] == parts
   total
 }
 
@@ -110,16 +142,29 @@ fn Edge.spell_out(self, passes: Passes) -> List<u8> {
 
   var bytes = List<u8>()
   for at, part in @parts {
+    invariant bytes == edge_of(@side, @layers[..at], @parts[..at])
+
     writer = passes.layer_writers[at]
+    prove identical(writer.code, @layers[at])
+    proof edge_grows_outward(@side, @layers, @parts, at)
+    unchanged = Measure()
+    measure = unchanged.after(writer.code)
+    proof layer_is_measured(unchanged, writer.code, measure, bytes)
     var written = List<u8>()
-    writer.append(edit written, bytes, Measure().after(writer.code).size_of(bytes) else never)
+    writer.append(edit written, bytes, measure.size_of(bytes) else never)
     bytes = @side.join(part, written)
   }
 
+  prove identical(@layers[..@parts.size], @layers), @parts[..@parts.size] == @parts
   bytes
 }
 
 // The rest of this file is only for the proofs.
+
+// The edge of all but the outermost layer.
+pub spec fn Edge.inner(self) -> [u8] {
+  edge_of(@side, @layers[..@parts.size - 1], @parts[..@parts.size - 1])
+}
 
 pub spec fn Side.joined(self, own: [u8], inner: [u8]) -> [u8] {
   if self == :opening { own + inner } else { inner + own }

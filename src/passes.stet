@@ -186,7 +186,13 @@ pub fn Passes.then(take self, outer: Passes) -> Passes {
 }
 
 // Returns the reader of the outermost layer alone.
-pub fn Passes.outermost(self) -> read Reader { @layer_readers[@layer_readers.size - 1] }
+pub fn Passes.outermost(self) -> read Reader {
+  claim identical(result.code, @outer_code())
+
+  last = @layer_readers.size - 1
+  prove identical(@layer_readers[last].code, codes_read(@layer_readers)[last])
+  @layer_readers[last]
+}
 
 // Returns whether a text is one to two rows long, and is written as it is.
 pub inline fn Passes.is_short_and_unreserved(self, text: [u8]) -> Bool {

@@ -9,7 +9,7 @@ part proofs/reader
 import masks
 import ./code {
   AnyText, Code, beginnings_are_shorter, no_spelling_is_empty, prefix_free_keeps_order,
-  written_never_shrinks, written_run, written_splits,
+  written_grows, written_joins, written_never_shrinks, written_run, written_splits,
 }
 import ./contract { Contractor, Source }
 import ./matcher { Matcher, is_longest_at, is_longest_prefix }
@@ -136,17 +136,30 @@ pub fn Reader.append_start(self, edit out: List<u8>, text: [u8]) -> Size {
   claim is_longest_at(@code, text[result..], 0, none)
 
   var from: Size = 0, window_size = row_size
+  proof no_spelling_is_empty(@code)
   loop {
+    invariant (old out).is_prefix_of(out), from <= text.size
+    invariant @code.written(out[(old out).size..]) == text[..from]
+    decreases text.size - from
+
+    spec before = out[(old out).size..]
     window = text[from..].first_items(window_size)
     start = out.size
     out.grow_by(window.size + slack, 0)
     done = @read_greedily(window, edit out[start..])
+    spec input = out[start..][..done.to]
     out.truncate(start + done.to)
+    prove out[(old out).size..] == before + input
+    proof written_joins(@code, before, input)
+    prove text[..from + done.from] == text[..from] + window[..done.from]
     from += done.from
 
     // The window may have ended inside a spelling, which could be longer than any window.
     byte = @first_byte(text[from..]) else return from
     out.push(byte)
+    prove out[(old out).size..] == before + input + [byte]
+    proof written_grows(@code, before + input, byte)
+    prove text[..from + @code.spellings[byte].size] == text[..from] + @code.spellings[byte]
     from += @code.spelling(byte).size
     window_size = min(2 * window_size, max_window_size)
   }
@@ -190,6 +203,7 @@ pub fn Reader.overlap(self) -> (u8, u8)? {
 pub fn Reader.first_byte(self, text: [u8]) -> u8? {
   claim is_longest_at(@code, text, 0, result)
 
+  proof no_spelling_is_empty(@code)
   if text.is_empty() { return none }
   @next(text, 0).map(((byte, _)) => byte)
 }

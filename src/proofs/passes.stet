@@ -7,7 +7,7 @@ spec fn codes_written(writers: [Writer]) -> [Code] { writers.map(writer => write
 spec fn codes_read(readers: [Reader]) -> [Code] { readers.map(reader => reader.code) }
 
 // The measure has the size of each byte's output.
-spec fn measures(measure: Measure, codes: [Code]) -> Bool {
+pub spec fn measures(measure: Measure, codes: [Code]) -> Bool {
   every byte: u8 {
     measure.sizes[byte] == min(through(codes, [byte]).size, too_large)
   }
@@ -41,13 +41,44 @@ pub proof fn escaped_splits(passes: Passes, text: [u8], middle: Int) {
   stack.through_splits(codes_written(passes.writers), text, middle, text.size)
 }
 
+pub proof fn escaped_joins(passes: Passes, a: [u8], b: [u8]) {
+  claim passes.escaped(a + b) == passes.escaped(a) + passes.escaped(b)
+
+  stack.through_joins(codes_written(passes.writers), a, b)
+}
+
 pub proof fn escaped_never_shrinks(passes: Passes, text: [u8]) {
   claim passes.escaped(text).size >= text.size
 
   stack.through_never_shrinks(codes_written(passes.writers), text)
 }
 
-proof fn total_is_size(measure: Measure, codes: [Code], text: [u8]) {
+pub proof fn nothing_is_escaped(passes: Passes) {
+  claim passes.escaped([]) == []
+
+  stack.through_nothing(codes_written(passes.writers))
+}
+
+pub proof fn layers_are_the_stack(passes: Passes, text: [u8]) {
+  claim through(passes.layers(), text) == passes.escaped(text)
+
+  stack.agree_on_texts(codes_written(passes.writers), passes.layers(), text)
+}
+
+// What all but the outermost layer make of a text.
+pub spec fn Passes.inner_escaped(self, text: [u8]) -> [u8] {
+  through(@layers()[..@layer_writers.size - 1], text)
+}
+
+pub proof fn outermost_comes_off(passes: Passes, text: [u8]) {
+  claim passes.escaped(text) == passes.outer_code().written(passes.inner_escaped(text))
+  claim passes.outer_code().is_reversible()
+
+  layers_are_the_stack(passes, text)
+  prove identical(passes.outer_code(), passes.layers()[passes.layer_writers.size - 1])
+}
+
+pub proof fn total_is_size(measure: Measure, codes: [Code], text: [u8]) {
   require measures(measure, codes)
   decreases text.size
   claim min(measure.total(text), too_large) == min(through(codes, text).size, too_large)
@@ -56,7 +87,7 @@ proof fn total_is_size(measure: Measure, codes: [Code], text: [u8]) {
   if text.size > 0 { total_is_size(measure, codes, text[..text.size - 1]) }
 }
 
-proof fn measure_takes_layer(before: Measure, codes: [Code], code: Code, after: Measure) {
+pub proof fn measure_takes_layer(before: Measure, codes: [Code], code: Code, after: Measure) {
   require measures(before, codes)
   require every byte: u8 {
     after.sizes[byte] == min(before.total(code.spellings[byte]), too_large)

@@ -138,6 +138,19 @@ proof fn greedy_reading_is_longest(code: Code, text: [u8], input: [u8]) {
   }
 }
 
+pub proof fn stop_is_furthest(code: Code, text: [u8], input: [u8], other: [u8]) {
+  spec size = code.written(input).size
+
+  require code.is_reversible(), code.is_prefix_free(), code.written(input).is_prefix_of(text)
+  require is_longest_at(code, text[size..], 0, none), code.written(other).is_prefix_of(text)
+
+  claim code.written(other).size <= size
+
+  nothing_is_at(code, text, size, 0)
+  greedy_reading_is_longest(code, text, input)
+  prove code.written(AnyText { bytes: other }.bytes).size <= size
+}
+
 // The search has found that the text is well formed up to here.
 spec fn is_reached(last_bytes: [u8?], at: Int) -> Bool {
   at == 0 or 0 < at < last_bytes.size and last_bytes[at] is not none

@@ -1,0 +1,155 @@
+// The terms and lemmas for the proofs in enclosed.stet.
+
+part of escaping
+
+proof fn enclosures_nest(inner: Enclosed, outer: Enclosed, both: Enclosed) {
+  require both.openings() == outer.openings() + outer.scheme.escaped(inner.openings())
+  require both.closings() == outer.scheme.escaped(inner.closings()) + outer.closings()
+  require every text: List<u8> {
+    both.scheme.escaped(text) == outer.scheme.escaped(inner.scheme.escaped(text))
+  }
+
+  claim every text: List<u8> { both.escaped(text) == outer.escaped(inner.escaped(text)) } by {
+    body = inner.scheme.escaped(text)
+    passes.escaped_joins(outer.scheme.passes, inner.openings(), body)
+    passes.escaped_joins(outer.scheme.passes, inner.openings() + body, inner.closings())
+  }
+}
+
+proof fn edges_are_all_that_is_added(enclosed: Enclosed) {
+  claim every byte: u8 {
+    enclosed.escaped([byte]).size
+      == enclosed.escaped([]).size + enclosed.scheme.escaped([byte]).size
+  }
+
+  passes.nothing_is_escaped(enclosed.scheme.passes)
+}
+
+// From the end of its opening, the outermost layer reads the text as `read`, and can go no further
+// than `end`.
+spec fn Enclosed.stops_at(self, text: [u8], read: [u8], end: Int) -> Bool {
+  opening = @opening.outermost()
+  @outer_closing().size > 0
+    and opening.size <= end <= text.size
+    and opening.is_prefix_of(text)
+    and @scheme.passes.outer_code().written(read) == text[opening.size..end]
+    and is_longest_at(@scheme.passes.outer_code(), text[end..], 0, none)
+}
+
+// What the outermost layer is given for an input, up to the closings of the layers inside it.
+spec fn Enclosed.inner_start(self, input: [u8]) -> [u8] {
+  @opening.inner() + @scheme.passes.inner_escaped(input)
+}
+
+proof fn outermost_writes_all(enclosed: Enclosed, input: [u8]) {
+  spec code = enclosed.scheme.passes.outer_code()
+  spec opening = enclosed.opening.outermost()
+  spec start = enclosed.inner_start(input)
+
+  claim opening.is_prefix_of(enclosed.openings())
+  claim enclosed.openings() + enclosed.scheme.escaped(input) == opening + code.written(start)
+  claim enclosed.escaped(input)
+    == opening + code.written(start + enclosed.closing.inner()) + enclosed.outer_closing()
+
+  edge.outermost_comes_off(enclosed.opening, enclosed.scheme.passes)
+  edge.outermost_comes_off(enclosed.closing, enclosed.scheme.passes)
+  passes.outermost_comes_off(enclosed.scheme.passes, input)
+  written_joins(code, enclosed.opening.inner(), enclosed.scheme.passes.inner_escaped(input))
+  written_joins(code, start, enclosed.closing.inner())
+}
+
+// A lone layer's reading is the stack's.
+proof fn one_layer_is_all(enclosed: Enclosed, input: [u8]) {
+  require enclosed.scheme.passes.layer_writers.size == 1
+  claim enclosed.escaped(input)
+    == enclosed.opening.outermost()
+      + enclosed.scheme.passes.outer_code().written(input)
+      + enclosed.outer_closing()
+
+  outermost_writes_all(enclosed, input)
+  prove enclosed.opening.inner() == [], enclosed.closing.inner() == []
+  prove enclosed.scheme.passes.inner_escaped(input) == input
+  prove enclosed.inner_start(input) + enclosed.closing.inner() == input
+}
+
+proof fn reads_on_is_a_match(enclosed: Enclosed, text: [u8]) {
+  spec code = enclosed.scheme.passes.outer_code()
+
+  claim enclosed.reads_on(text) == not is_longest_at(code, text, 0, none)
+
+  prove every byte: u8 {
+    enclosed.outer_replacement(byte).is_prefix_of(text) == code.is_at(text, 0, byte)
+  }
+}
+
+// A field's closing is where the outermost layer stops.
+proof fn field_ends_at_stop(enclosed: Enclosed, text: [u8], read: [u8], end: Int, input: [u8]) {
+  spec closing = enclosed.outer_closing()
+
+  require enclosed.stops_at(text, read, end), enclosed.is_field(text, input)
+
+  claim closing.is_prefix_of(text[end..]), enclosed.escaped(input) == text[..end + closing.size]
+
+  outermost_writes_all(enclosed, input)
+  code = enclosed.scheme.passes.outer_code()
+  inside = enclosed.inner_start(input) + enclosed.closing.inner()
+  rest = text[enclosed.opening.outermost().size..]
+  size = enclosed.escaped(input).size
+  passes.outermost_comes_off(enclosed.scheme.passes, input)
+  prove code.written(inside).is_prefix_of(rest)
+  prove closing + text[size..] == rest[code.written(inside).size..]
+  prove text[end..] == rest[code.written(read).size..]
+  reads_on_is_a_match(enclosed, rest[code.written(inside).size..])
+  reader.stop_is_furthest(code, rest, read, inside)
+  reader.stop_is_furthest(code, rest, inside, read)
+  prove size == end + closing.size
+}
+
+proof fn stop_ends_field(enclosed: Enclosed, text: [u8], read: [u8], end: Int, input: [u8]) {
+  spec closing = enclosed.outer_closing()
+
+  require enclosed.stops_at(text, read, end), closing.is_prefix_of(text[end..])
+  require enclosed.escaped(input) == text[..end + closing.size]
+
+  claim enclosed.is_field(text, input)
+
+  prove closing + text[end + closing.size..] == text[end..]
+  reads_on_is_a_match(enclosed, text[end..])
+}
+
+// No well-formed start of the text goes past the place where the outermost layer stops.
+proof fn start_ends_by_stop(enclosed: Enclosed, text: [u8], read: [u8], end: Int, input: [u8]) {
+  spec start = enclosed.openings() + enclosed.scheme.escaped(input)
+
+  require enclosed.stops_at(text, read, end), start.is_prefix_of(text)
+
+  claim start.size <= end
+
+  outermost_writes_all(enclosed, input)
+  code = enclosed.scheme.passes.outer_code()
+  rest = text[enclosed.opening.outermost().size..]
+  passes.outermost_comes_off(enclosed.scheme.passes, input)
+  prove code.written(enclosed.inner_start(input)).is_prefix_of(rest)
+  prove text[end..] == rest[code.written(read).size..]
+  reader.stop_is_furthest(code, rest, read, enclosed.inner_start(input))
+}
+
+proof fn fault_is_before_stop(enclosed: Enclosed, text: [u8], read: [u8], end: Int, at: Size) {
+  require enclosed.stops_at(text, read, end), enclosed.is_fault(text[..end], at)
+  claim enclosed.is_fault(text, at)
+
+  if enclosed.openings().is_prefix_of(text) {
+    passes.nothing_is_escaped(enclosed.scheme.passes)
+    start_ends_by_stop(enclosed, text, read, end, [])
+    prove enclosed.openings().is_prefix_of(text[..end])
+    prove every cut in 0..=end { text[..end][..cut] == text[..cut] }
+    prove every cut in end + 1..=text.size, input: List<u8> {
+      enclosed.escaped(input) != text[..cut] + enclosed.closings()
+    } by {
+      if enclosed.escaped(input) == text[..cut] + enclosed.closings() {
+        prove enclosed.openings() + enclosed.scheme.escaped(input) == text[..cut]
+        start_ends_by_stop(enclosed, text, read, end, input)
+      }
+    }
+  }
+}
