@@ -297,31 +297,24 @@ pub fn Enclosed.read_field_into(self, edit out: List<u8>, text: [u8]) -> Size
   opening = @opening.outermost()
   closing = @closing.outermost()
   if closing.is_empty() { fail NoClosing {} }
-  if not text.starts_with(opening) {
-    proof outermost_writes_all(self, [])
-    prove not @openings().is_prefix_of(text)
-    fail Malformed { at: 0 }
-  }
+  if not text.starts_with(opening) { fail Malformed { at: 0 } }
 
   start = out.size
   end = opening.size + @scheme.passes.outermost().append_start(edit out, text[opening.size..])
   is_closed = text[end..].starts_with(closing)
   spec read = out[start..]
-  prove text[opening.size..][end - opening.size..] == text[end..]
+
+  // The rest of the proof only needs to know where the outermost layer stopped.
   prove @stops_at(text, read, end)
 
   // A lone layer has been unescaped already. A stack is read again, by the passes that it shares.
   if is_closed and @scheme.passes.layer_writers.size == 1 {
     proof one_layer_is_all(self, read)
-    proof stop_ends_field(self, text, read, end, read)
     return end + closing.size
   }
 
   out.truncate(start)
-  if is_closed and @read(edit out, text[..end + closing.size]) {
-    proof stop_ends_field(self, text, read, end, out[start..])
-    return end + closing.size
-  }
+  if is_closed and @read(edit out, text[..end + closing.size]) { return end + closing.size }
 
   prove every input: List<u8> { not @is_field(text, input) } by {
     if @is_field(text, input) { field_ends_at_stop(self, text, read, end, input) }
@@ -421,8 +414,6 @@ pub spec fn reads_as_text(rules: [Rule], closing: [u8]) -> Bool {
 pub proof fn enclosed_is_unique(enclosed: Enclosed, text: [u8]) {
   claim every other: List<u8> {
     if enclosed.escaped(other) == enclosed.escaped(text) { other == text }
-  } by {
-    prove enclosed.scheme.escaped(other) == enclosed.scheme.escaped(text)
   }
 
   escaped_is_unique(enclosed.scheme, text)
@@ -443,9 +434,7 @@ pub proof fn field_is_unique(enclosed: Enclosed, text: [u8], a: List<u8>, b: Lis
   outermost_writes_all(enclosed, a)
   inside = enclosed.inner_start(a) + enclosed.closing.inner()
   end = enclosed.escaped(a).size - enclosed.outer_closing().size
-  prove text[end..] == enclosed.outer_closing() + text[enclosed.escaped(a).size..]
   reads_on_is_a_match(enclosed, text[end..])
-  prove enclosed.stops_at(text, inside, end)
   field_ends_at_stop(enclosed, text, inside, end, b)
   enclosed_is_unique(enclosed, a)
 }

@@ -100,7 +100,6 @@ pub proof fn an_enclosed_cut_wastes_nothing(
   claim scheme.escaped(text[..size]).size > min(limit, 1 << 48)
 
   escaping.enclosed_grows(scheme, text[..size], cut + 1)
-  prove text[..size][..cut + 1] == text[..cut + 1]
 }
 
 // No text can break out of its enclosure. Whatever follows a field, it's read back and no further,
@@ -111,9 +110,6 @@ pub proof fn no_text_breaks_out(scheme: Enclosed, text: List<u8>, rest: [u8], do
   claim scheme.read_field(document) returns field
     and field.bytes == text
     and field.size == document.size - rest.size
-
-  prove document[scheme.escaped(text).size..] == rest
-  prove scheme.is_field(document, text)
 
   if scheme.read_field(document) returns field {
     escaping.field_is_unique(scheme, document, text, field.bytes)

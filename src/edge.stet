@@ -37,9 +37,7 @@ pub fn Edge.new(side: Side, passes: Passes, part: [u8]) -> Edge {
 
   var parts = List.filled(passes.layer_writers.size - 1, List<u8>())
   proof empty_parts_add_nothing(side, passes.layers()[..parts.size], parts)
-  spec inner = parts
   parts.push(part)
-  prove parts[..parts.size - 1] == inner
   Edge { side, parts, size: part.size, kept: copy part, layers: proof_only(passes.layers()) }
 }
 
@@ -96,6 +94,7 @@ fn size_of(side: Side, parts: [List<u8>], passes: Passes) -> Size? {
 
   var outside = Measure(), total: Size = 0
   for at, part in reverse parts {
+    // Both are about the layers that are done, which are those outside this one.
     invariant measures(outside, layers[at..])
     invariant total == edge_of(side, layers[at..], parts[at..]).size, total <= max_size
 
@@ -105,14 +104,10 @@ fn size_of(side: Side, parts: [List<u8>], passes: Passes) -> Size? {
     if total > max_size { return none }
 
     spec before = outside
-    prove identical(passes.layer_writers[at].code, layers[at])
-    proof no_spelling_is_empty(layers[at])
     outside = outside.after(passes.layer_writers[at].code)
     proof measure_takes_layer(before, layers[at + 1..], layers[at], outside)
-    prove identical([layers[at]] + layers[at + 1..], layers[at..])
   }
 
-  prove identical(layers[0..], layers), parts[0..] == parts
   total
 }
 

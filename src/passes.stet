@@ -190,7 +190,6 @@ pub fn Passes.outermost(self) -> read Reader {
   claim identical(result.code, @outer_code())
 
   last = @layer_readers.size - 1
-  prove identical(@layer_readers[last].code, codes_read(@layer_readers)[last])
   @layer_readers[last]
 }
 

@@ -136,7 +136,6 @@ pub fn Reader.append_start(self, edit out: List<u8>, text: [u8]) -> Size {
   claim is_longest_at(@code, text[result..], 0, none)
 
   var from: Size = 0, window_size = row_size
-  proof no_spelling_is_empty(@code)
   loop {
     invariant (old out).is_prefix_of(out), from <= text.size
     invariant @code.written(out[(old out).size..]) == text[..from]
@@ -149,7 +148,6 @@ pub fn Reader.append_start(self, edit out: List<u8>, text: [u8]) -> Size {
     done = @read_greedily(window, edit out[start..])
     spec input = out[start..][..done.to]
     out.truncate(start + done.to)
-    prove out[(old out).size..] == before + input
     proof written_joins(@code, before, input)
     prove text[..from + done.from] == text[..from] + window[..done.from]
     from += done.from
@@ -159,7 +157,6 @@ pub fn Reader.append_start(self, edit out: List<u8>, text: [u8]) -> Size {
     out.push(byte)
     prove out[(old out).size..] == before + input + [byte]
     proof written_grows(@code, before + input, byte)
-    prove text[..from + @code.spellings[byte].size] == text[..from] + @code.spellings[byte]
     from += @code.spelling(byte).size
     window_size = min(2 * window_size, max_window_size)
   }

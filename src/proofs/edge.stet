@@ -31,18 +31,10 @@ proof fn edge_splits(side: Side, layers: [Code], parts: [List<u8>], middle: Int)
   if middle < layers.size {
     last = layers.size - 1
     edge_splits(side, layers[..last], parts[..last], middle)
-    prove identical(layers[..last][..middle], layers[..middle]),
-      parts[..last][..middle] == parts[..middle]
-    prove identical(layers[middle..][..last - middle], layers[..last][middle..])
-    prove parts[middle..][..last - middle] == parts[..last][middle..]
     own = edge_of(side, layers[..last][middle..], parts[..last][middle..])
     rest = through(layers[..last][middle..], inner)
-    prove outer == side.joined(parts[last], layers[last].written(own))
-    prove through(layers[middle..], inner) == layers[last].written(rest)
     written_joins(layers[last], own, rest)
     written_joins(layers[last], rest, own)
-  } else {
-    prove identical(layers[..middle], layers), parts[..middle] == parts
   }
 }
 
@@ -59,7 +51,6 @@ proof fn edge_grows_inward(side: Side, layers: [Code], parts: [List<u8>], at: In
 
   edge_splits(side, layers, parts, at)
   edge_splits(side, layers[at..], parts[at..], 1)
-  prove identical(layers[at..][1..], layers[at + 1..]), parts[at..][1..] == parts[at + 1..]
   prove edge_of(side, layers[at..][..1], parts[at..][..1]) == parts[at]
 }
 
@@ -72,8 +63,6 @@ proof fn edge_grows_outward(side: Side, layers: [Code], parts: [List<u8>], at: I
   claim edge_of(side, layers[..at + 1], parts[..at + 1]) == side.joined(parts[at], written)
   claim written.size <= edge_of(side, layers, parts).size
 
-  prove identical(layers[..at + 1][..at], layers[..at]), parts[..at + 1][..at] == parts[..at]
-  edge_splits(side, layers, parts, at + 1)
   stack.through_never_shrinks(layers[at + 1..], edge_of(side, layers[..at + 1], parts[..at + 1]))
 }
 
@@ -86,6 +75,4 @@ proof fn layer_is_measured(unchanged: Measure, code: Code, measure: Measure, tex
   claim min(measure.total(text), too_large) == min(code.written(text).size, too_large)
 
   measure_takes_layer(unchanged, [], code, measure)
-  total_is_size(measure, [code], text)
-  stack.through_one(code, text)
 }

@@ -11,7 +11,6 @@ proof fn enclosures_nest(inner: Enclosed, outer: Enclosed, both: Enclosed) {
 
   claim every text: List<u8> { both.escaped(text) == outer.escaped(inner.escaped(text)) } by {
     body = inner.scheme.escaped(text)
-    passes.escaped_joins(outer.scheme.passes, inner.openings(), body)
     passes.escaped_joins(outer.scheme.passes, inner.openings() + body, inner.closings())
   }
 }
@@ -51,11 +50,9 @@ proof fn outermost_writes_all(enclosed: Enclosed, input: [u8]) {
   claim enclosed.escaped(input)
     == opening + code.written(start + enclosed.closing.inner()) + enclosed.outer_closing()
 
-  edge.outermost_comes_off(enclosed.opening, enclosed.scheme.passes)
   edge.outermost_comes_off(enclosed.closing, enclosed.scheme.passes)
   passes.outermost_comes_off(enclosed.scheme.passes, input)
   written_joins(code, enclosed.opening.inner(), enclosed.scheme.passes.inner_escaped(input))
-  written_joins(code, start, enclosed.closing.inner())
 }
 
 // A lone layer's reading is the stack's.
@@ -67,19 +64,12 @@ proof fn one_layer_is_all(enclosed: Enclosed, input: [u8]) {
       + enclosed.outer_closing()
 
   outermost_writes_all(enclosed, input)
-  prove enclosed.opening.inner() == [], enclosed.closing.inner() == []
-  prove enclosed.scheme.passes.inner_escaped(input) == input
-  prove enclosed.inner_start(input) + enclosed.closing.inner() == input
 }
 
 proof fn reads_on_is_a_match(enclosed: Enclosed, text: [u8]) {
   spec code = enclosed.scheme.passes.outer_code()
 
   claim enclosed.reads_on(text) == not is_longest_at(code, text, 0, none)
-
-  prove every byte: u8 {
-    enclosed.outer_replacement(byte).is_prefix_of(text) == code.is_at(text, 0, byte)
-  }
 }
 
 // A field's closing is where the outermost layer stops.
@@ -94,27 +84,9 @@ proof fn field_ends_at_stop(enclosed: Enclosed, text: [u8], read: [u8], end: Int
   code = enclosed.scheme.passes.outer_code()
   inside = enclosed.inner_start(input) + enclosed.closing.inner()
   rest = text[enclosed.opening.outermost().size..]
-  size = enclosed.escaped(input).size
   passes.outermost_comes_off(enclosed.scheme.passes, input)
-  prove code.written(inside).is_prefix_of(rest)
-  prove closing + text[size..] == rest[code.written(inside).size..]
-  prove text[end..] == rest[code.written(read).size..]
   reads_on_is_a_match(enclosed, rest[code.written(inside).size..])
   reader.stop_is_furthest(code, rest, read, inside)
-  reader.stop_is_furthest(code, rest, inside, read)
-  prove size == end + closing.size
-}
-
-proof fn stop_ends_field(enclosed: Enclosed, text: [u8], read: [u8], end: Int, input: [u8]) {
-  spec closing = enclosed.outer_closing()
-
-  require enclosed.stops_at(text, read, end), closing.is_prefix_of(text[end..])
-  require enclosed.escaped(input) == text[..end + closing.size]
-
-  claim enclosed.is_field(text, input)
-
-  prove closing + text[end + closing.size..] == text[end..]
-  reads_on_is_a_match(enclosed, text[end..])
 }
 
 // No well-formed start of the text goes past the place where the outermost layer stops.
@@ -129,8 +101,6 @@ proof fn start_ends_by_stop(enclosed: Enclosed, text: [u8], read: [u8], end: Int
   code = enclosed.scheme.passes.outer_code()
   rest = text[enclosed.opening.outermost().size..]
   passes.outermost_comes_off(enclosed.scheme.passes, input)
-  prove code.written(enclosed.inner_start(input)).is_prefix_of(rest)
-  prove text[end..] == rest[code.written(read).size..]
   reader.stop_is_furthest(code, rest, read, enclosed.inner_start(input))
 }
 
@@ -141,14 +111,11 @@ proof fn fault_is_before_stop(enclosed: Enclosed, text: [u8], read: [u8], end: I
   if enclosed.openings().is_prefix_of(text) {
     passes.nothing_is_escaped(enclosed.scheme.passes)
     start_ends_by_stop(enclosed, text, read, end, [])
-    prove enclosed.openings().is_prefix_of(text[..end])
-    prove every cut in 0..=end { text[..end][..cut] == text[..cut] }
     prove every cut in end + 1..=text.size, input: List<u8> {
       enclosed.escaped(input) != text[..cut] + enclosed.closings()
     } by {
       if enclosed.escaped(input) == text[..cut] + enclosed.closings() {
         prove enclosed.openings() + enclosed.scheme.escaped(input) == text[..cut]
-        start_ends_by_stop(enclosed, text, read, end, input)
       }
     }
   }

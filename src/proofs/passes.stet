@@ -75,7 +75,6 @@ pub proof fn outermost_comes_off(passes: Passes, text: [u8]) {
   claim passes.outer_code().is_reversible()
 
   layers_are_the_stack(passes, text)
-  prove identical(passes.outer_code(), passes.layers()[passes.layer_writers.size - 1])
 }
 
 pub proof fn total_is_size(measure: Measure, codes: [Code], text: [u8]) {

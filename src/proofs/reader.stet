@@ -146,9 +146,7 @@ pub proof fn stop_is_furthest(code: Code, text: [u8], input: [u8], other: [u8]) 
 
   claim code.written(other).size <= size
 
-  nothing_is_at(code, text, size, 0)
   greedy_reading_is_longest(code, text, input)
-  prove code.written(AnyText { bytes: other }.bytes).size <= size
 }
 
 // The search has found that the text is well formed up to here.
