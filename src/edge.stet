@@ -10,8 +10,9 @@ import ./measure { Measure, max_size, too_large }
 import ./passes { Passes, layers_are_the_stack, measure_takes_layer, measures, total_is_size }
 import ./stack { are_reversible, through }
 
-// A stack's edge is kept spelled out up to this size.
-const max_kept_size = 64 << 10
+// A stack's edge is kept spelled out up to this size for each layer, which is less than the layer's
+// tables take. Any other is measured again, a layer at a time, whenever the stack grows.
+const kept_size_per_layer = 16 << 10
 
 pub type Side = opening | closing
 
@@ -55,7 +56,7 @@ pub fn Edge.then(take self, outer: Edge, outer_passes: Passes, both: Passes) -> 
   if @kept is some(inner)
       and outer.kept is some(own)
       and outer_passes.size_of(inner) is some(size)
-      and own.size + size <= max_kept_size {
+      and (own.size + size) / kept_size_per_layer < both.layer_writers.size {
     var bytes = List<u8>()
     outer_passes.write(edit bytes, inner, size)
     kept = @side.join(own, bytes)

@@ -65,7 +65,10 @@ pub fn Measure.after(self, code: Code) -> Measure {
   }
 
   var sizes: [CappedSize; 256] = [1; 256]
-  for byte, spelling in code.spellings { sizes[byte] = @size_of(spelling) else too_large }
+  for byte, spelling in code.spellings {
+    sizes[byte] = if spelling is [only] { @sizes[only] } else { @size_of(spelling) else too_large }
+  }
+
   measure_of(sizes)
 }
 

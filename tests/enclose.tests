@@ -110,7 +110,7 @@ test "a deep stack is built and measured without writing its quotes" {
 }
 
 test "openings and closings of over 64 KB are written and read in the right order" {
-  // Each is under that size by itself, and the layers outside it take it over.
+  // That's the most that four layers keep spelled out. The other layers take these over it.
   long = (`<"` + "a".repeat(65_530)).bytes.list()
   var layers = [layer_of(:cell), layer_of(:csv), layer_of(:json)].list()
   layers.insert(each(0, 2), Layer { rules: rules_of(:html), opening: long, closing: long })

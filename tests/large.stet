@@ -124,6 +124,16 @@ fn check_document(name: Str, layers: [List<Rule>], text: [u8], damaged: [u8], fa
   if out != text { panic("{name}: wrong fields") }
 }
 
+// This would take minutes if the openings were measured again as each layer was added.
+fn check_deep_openings() {
+  layer = Enclosed([], "<".repeat(20), "")
+  var scheme = copy layer
+  for _ in 1..5000 { scheme = scheme.then(layer) }
+  expected = "<".repeat(100_000) + "a"
+  if scheme.escape("a") != expected.bytes { panic("deep openings: wrong output") }
+  if scheme.unescape(expected) != "a".bytes { panic("deep openings: not restored") }
+}
+
 fn hex_rules(prefix: Str, is_reserved: fn(u8) -> Bool) -> List<Rule> {
   List
     .filled_by(256, byte => u8(byte))
@@ -182,6 +192,7 @@ fn main() {
   check_quoted("five quoted layers", [csv, json, html, json, percent], long)
   check_quoted("a million quotes on each side", List.filled(20, csv), `a"b"`)
   check_quoted("300 quoted layers", List.filled(300, percent), `a"b%`)
+  check_deep_openings()
   check_document("json fields", [json], text, `"a\qb"`, 2)
   check_document("csv in json fields", [csv, json], text, `"\"ab"`, 5)
 }
