@@ -18,7 +18,7 @@
 - Rules that need lookahead, such as LF to CR LF with CR left alone, are allowed in a layer that has no closing.
 - Each layer is judged by itself. It has to be reversible, even if the layers inside it never write the bytes that would collide.
 - A layer is refused first for conflicting or ambiguous rules, then for lookahead, and then for its closing. A closing may be just the start of a replacement, as CSV's quote is.
-- Rules and output have no size limit below 2^48 bytes. A stack whose openings and closings are larger than that can still be built.
+- Rules and output have no size limit below 2^48 bytes. A stack whose openings and closings are larger than that can still be built, and its faults are placed as if it could write them.
 - In a stack, an escape sequence is all that one input byte becomes, after every layer.
 - Unescaping is strict. It refuses text that a format's own readers would accept, such as `%41` for `A`, a missing opening or closing, and anything after the closings.
 - `Malformed.at` is an offset in the text that was passed in, even for a fault in an inner layer. It's 0 if the text doesn't begin with all the openings. Otherwise the text before it can be unescaped once the closings are added, and it may be the text's size. It's the largest such offset, except in a stack that needs lookahead, and in which some layers' combined replacements are over 16 bytes.

@@ -1,5 +1,5 @@
 # escaping
-A package that replaces reserved bytes with escape sequences, by rules that you define, and turns them back. You can stack schemes for text that passes through several formats, get the exact output size first, and cut the output to a limit.
+A package that replaces reserved bytes with escape sequences, by rules that you define, and turns them back. You can stack schemes for text that passes through several formats, get the exact output size first, and cut the output to a limit. A layer can also put its text between quotes or tags, and read such a field back out of a document.
 
 Add it to your project with `stet add PATH/TO/THIS/FOLDER local/escaping`, and then:
 
@@ -37,6 +37,39 @@ demo/main.stet does a little more, with JSON's control characters too. Build it 
 - **Lookahead has costs.** A scheme needs lookahead if what it writes for one byte begins what it writes for another, as when LF becomes CR LF and CR is left alone. Unescaping may then need two more bytes of memory for each byte of text.
 - **Rules from outside can be slow,** if they need lookahead and have long replacements. Crafted rules of 32 KB made `unescape` take 5 s for each MB, and 3 MB of them kept `Scheme(rules)` busy for five minutes. Building a stack also takes four times as long for twice the layers, and about a second for a thousand. So limit the size of such rules, or do the work in `tasks.isolated`, with limits on CPU time and memory.
 
+## Quotes and tags
+An `Enclosed` is a scheme whose layers each have an opening and a closing. Either may be empty. A layer doesn't escape its own, but the layers outside it do.
+
+```stet
+import local/escaping { Enclosed, Rule }
+
+fn main() {
+  csv = Enclosed([Rule('"', `""`)], `"`, `"`)
+  json = Enclosed([Rule('"', `\"`), Rule('\\', `\\`), Rule('\n', `\n`)], `"`, `"`)
+  stack = csv.then(json)
+
+  Console.print(stack.escape(`2" nails`).utf8_lossy())                 // "\"2\"\" nails\""
+  Console.print(stack.escape_up_to(`2" nails`, 10).bytes.utf8_lossy()) // "\"2\""
+
+  field = csv.read_field(`"a""b","c"`)
+  Console.print("{field.bytes.utf8_lossy()} took {field.size}")        // a"b took 6
+}
+```
+
+It has all the calls above, and its sizes and limits include the openings and closings. It's a separate type so that `Scheme`'s calls gain no new failures.
+
+| Call | What's new |
+|-|-|
+| `Enclosed(rules, opening, closing)` | Builds a layer. It fails as `Scheme(rules)` does. If the closing isn't empty, it then fails with `:needs_lookahead`, which holds two bytes that show it, or with `:closing_reads_as(byte)` if the closing begins with what's written for that byte. |
+| `Enclosed.of(scheme)` | Lets a `Scheme` be stacked with these, as in `csv.then(Enclosed.of(percent))`. |
+| `escape_up_to`, `fitting_size` | A cut keeps every opening and closing. They fail with `TooSmall` if even empty input wouldn't fit. |
+| `unescape`, `unescape_into` | No opening or closing may be missing, and nothing may follow. `Malformed.at` is 0 if an opening is missing, and otherwise the last place where the closings could have come, which may be the text's end. |
+| `read_field(text)` | Returns the original bytes of the field that the text begins with, and the field's size in the text. It fails with the `Malformed` that `unescape(text)` would give, or with `NoClosing` if the outermost layer has none. |
+| `read_field_into(edit out, text)` | Appends those bytes and returns the size. It leaves your list alone if it fails. |
+
+- **Put a separator after a field if its closing starts a replacement.** The outermost layer reads on for as long as it can, so CSV takes `"a""b"` for one field. That can't happen with a closing such as JSON's quote or `</td>`.
+- **Openings and closings multiply too.** Forty layers of CSV write two terabytes for empty input. Building such a stack, sizing its output and refusing a short text or a small limit never write that much. Those of over about 16 KB for each layer are worked out again by each call that writes or compares them, with a pass for each layer.
+
 ## Speed
 Text is handled 64 bytes at a time. Where a row's replacements all have the format's usual size, of up to four bytes, shuffles open the gaps for them and close them again, as in CSV, JSON and percent-encoding. Other rows, such as those with HTML's entities or with few reserved bytes, are done by vector copies of the runs between sequences. Layers share one pass while their combined replacements stay within 16 bytes, and take a pass each if the text is thick with sequences.
 
@@ -63,18 +96,27 @@ bench/main.stet times each call by itself. These are GB of unescaped text a seco
 | HTML | 1.7, 0.9, 0.3 | 32, 7.6, 2.0 | 37, 4.5, 1.3 |
 | CSV in JSON | 0.8, 0.5, 0.2 | 27, 6.4, 4.4 | 32, 3.7, 2.8 |
 
+`read_field` takes time for the field alone, however much follows it. It finds the end by the same shuffles, on one core, and a stack then unescapes the field. In bench/enclosed.stet, it takes one to three times as long as `unescape` for notes and documents, and 40 to 200 ns for a short field.
+
 ## What's proved
 These hold for any rules, any number of layers and any text. They're proved of the code that runs, including its shuffles and its pieces on several cores.
 - **Your rules are followed.** `escape` replaces each reserved byte as its rule says, and touches no other. A stack gives what its layers would in turn.
 - **Unescaping gives back the original bytes,** whether you take off all the layers at once or one at a time.
 - **`unescape` refuses just the text that the scheme couldn't have written.** The scheme could have written the part before `Malformed.at`. It couldn't have written any longer start, except in a stack that needs lookahead, and in which some layers' combined replacements are over 16 bytes.
-- **Rules are refused just when they conflict or are ambiguous.** The byte in `:conflicting_rules` does have two replacements, and the two inputs in `:ambiguous` do differ, and do give the same text.
+- **`Scheme(rules)` refuses rules just when they conflict or are ambiguous.** The byte in `:conflicting_rules` does have two replacements, and the two inputs in `:ambiguous` do differ, and do give the same text.
 - **Sizes are exact.** `TooLarge` comes just when the output would be over 2^48 bytes.
 - **A cut keeps to its limit, and never ends inside a sequence of any layer.** It's the whole output for a start of your text, and no longer start would have fitted. `fitting_size` finds the same place. A limit above 2^48 counts as 2^48.
 - **`escape_into` and `unescape_into` append just that output,** and leave your list alone if they fail.
 - **No call panics or runs forever.** Every index and sum is proved safe. A build still checks some of them as it runs, and `stet add` counts a few as unproved, since their proofs rest on the claims. None of those checks can fail.
 
-The claims are on the functions in escaping.stet, and proved.stet has those that are about several calls. `stet doc FILE --code` prints a file without its proofs.
+With openings and closings, it's still proved that unescaping gives back the original bytes, that sizes are exact, that a cut keeps the longest start that fits, that appending adds just the output, and that no call panics or runs forever. So are these:
+- **A layer writes its opening, the escaped text and its closing,** and a stack gives what its layers would in turn.
+- **A layer is refused just for the reasons given, in that order,** and the bytes in the refusal do show it.
+- **A cut is properly closed.** `TooSmall` comes just when the output for empty input is over the limit.
+- **`unescape` refuses just the text that the scheme couldn't have written.** `Malformed.at` is 0 if an opening is missing. Otherwise the closings could have come there, and no later, except in the same stacks as above.
+- **No text can break out of its enclosure.** If the outermost layer has a closing, `read_field` gives back your bytes and stops at their field's end, whatever follows, unless that closing and what follows begin with a longer replacement of that layer. It accepts nothing but such a field, and its `Malformed.at` keeps the same rule as `unescape`'s.
+
+The claims are on the functions in escaping.stet and enclosed.stet, and proved.stet has those that are about several calls. `stet doc FILE --code` prints a file without its proofs.
 
 ### Where the proofs stop
 - **Running out of memory** can still stop your program. A deep stack, or a long replacement, can ask for far more than the text's size.
@@ -84,7 +126,9 @@ The claims are on the functions in escaping.stet, and proved.stet has those that
 ## What's only tested
 - The wording of the failures' messages, and that they never show two different inputs alike.
 - That `Malformed.at` finds a bare reserved byte in the stacks that are excepted above. For other faults it can be early there: by a byte under CR LF, and with odd rules it can be 0 for a fault at the end.
+- That `read_field` and `unescape` give the very same offset in those stacks. In any other, the rule leaves only one.
+- That `read_field` takes no time for what follows the field, and that a deep stack's openings and closings aren't written until they're needed.
 - That the shuffles' tables fit common formats, so that those take the quick path. Speed itself is only measured, by bench/.
-- That a real build does what the source says. test/large.sh compares one with a plain loop, on megabytes of text, with cuts, faults and a thousand layers. It does so on one core and on several, with and without AVX-512 if the machine has it.
+- That a real build does what the source says. test/large.sh compares one with a plain loop, on megabytes of text, with cuts, faults, fields and a thousand layers. It does so on one core and on several, with and without AVX-512 if the machine has it.
 
 The tests also compare each call with the plain version in tests/model.tests, on real formats and generated ones, alone and stacked, with whole and damaged text. That would catch a claim that says the wrong thing.
