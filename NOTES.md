@@ -1,16 +1,18 @@
 # Notes
 
 ## Open questions about the spec
-- **Should a scheme with openings and closings be the same type as one without?** It's a second type, `Enclosed`, since programs that use neither have to work unchanged. A cut can now fail, and rules can be refused for new reasons. If `Scheme` did either, a caller that lists its failures or matches on `SchemeError` would no longer compile. The price is that a `Scheme` joins such a stack by `Enclosed.of(scheme)`. The two could become one in a release that may break callers.
+- **What if the text has to be cut, and the marker doesn't fit even with none of it?** The call fails with `NoRoomForMarker`, and gives no output, since part of a marker, or none, would break rule 8. A cut without a marker can't fail that way, so a marker is given to calls of its own, and existing callers still compile.
+- **Is the marker escaped?** Yes, by every layer, as if it were the end of the input, and it's the escaped size that counts against the limit. The ticket's cases have no reserved byte in a marker. Written as it is, one with a quote in it would break rules 5 and 7.
 
 ## Rules that must always hold
 1. Unescaping gives me back my original bytes, through any number of layers.
 2. A scheme in which two inputs could produce the same text is refused. A reversible one is only refused if it has a closing, and either its rules need lookahead or the closing begins with what it writes for some byte.
 3. The size that I'm told is exactly the size of the output, with its openings and closings.
-4. Shortened output fits my limit, has every opening and closing whole, never ends partway through an escape sequence, and leaves out no byte that would have fitted next. If even empty input wouldn't fit, I get no output, and am told so.
+4. Shortened output fits my limit, has every opening and closing whole, never ends partway through an escape sequence, and leaves out no byte that would have fitted next, with room left for any marker. If even empty input wouldn't fit, or the text has to be cut and my marker alone wouldn't fit, I get no output, and am told so.
 5. Every reserved byte is replaced as my rules say, and no other byte is touched. A layer's own opening and closing are only escaped by the layers outside it.
 6. Text that the scheme couldn't have written is refused, and never decoded to something else.
 7. No text can break out of its enclosure. Reading a field gives back my bytes and stops at its end, whatever follows, unless the outermost closing and what follows begin with a replacement of that layer.
+8. Shortened output always ends its text with my whole marker, and output that left nothing out never gains one.
 
 ## Other rules
 - A rule may be given twice, or replace a byte with itself. Two different replacements for one byte are refused.
@@ -24,4 +26,6 @@
 - `Malformed.at` is an offset in the text that was passed in, even for a fault in an inner layer. It's 0 if the text doesn't begin with all the openings. Otherwise the text before it can be unescaped once the closings are added, and it may be the text's size. It's the largest such offset, except in a stack that needs lookahead, and in which some layers' combined replacements are over 16 bytes.
 - The outermost layer alone finds where a field ends, by passing over what it writes for each byte for as long as it can. A missing or damaged field fails with the offset that unescaping the whole text would give. The time that it takes never depends on what follows the field.
 - If the outermost layer has no closing, reading a field fails for that reason, whatever the text is.
-- `escape_up_to` and `fitting_size` treat a limit above 2^48 as 2^48. They only fail if the openings and closings don't fit.
+- Every cut treats a limit above 2^48 as 2^48. It fails first if the openings and closings don't fit, and otherwise only if a marker is needed and doesn't fit. A text that fits whole is returned however large the marker is.
+- The marker comes inside every closing, and isn't counted among the input bytes that were kept. Unescaping and reading a field return it as part of the text.
+- A cut takes time for its limit, however large the text or the marker is.
