@@ -226,12 +226,7 @@ simd fn Enclosed.write(self, edit out: List<u8>, text: [u8], size: Size) {
   // A short text is stored as a whole row.
   out.reserve(size + row_size)
   @opening.append_to(edit out, @scheme.passes)
-  if @scheme.passes.write_all_short(text) is some(short) {
-    short.append_to(edit out)
-  } else {
-    @scheme.passes.write(edit out, text, size - @empty_size())
-  }
-
+  @scheme.write(edit out, text, size - @empty_size())
   @closing.append_to(edit out, @scheme.passes)
 }
 

@@ -14,7 +14,7 @@ import ./src/ambiguity
 import ./src/code { Code, written_joins }
 import ./src/edge { Edge }
 import ./src/matcher { is_longest_at }
-import ./src/measure { max_size }
+import ./src/measure { Fit, max_size }
 import ./src/passes { Passes }
 import ./src/reader { Reader }
 import ./src/rows { row_size }
@@ -171,7 +171,7 @@ pub simd fn Scheme.escape_into(self, edit out: List<u8>, text: [u8]) fails TooLa
 }
 
 // Escaped text that was kept within a limit. It stands for the first `input_size` bytes of the
-// input.
+// input, followed by any marker if those aren't all of it.
 pub data Shortened { bytes: List<u8>, input_size: Size }
 
 // Escapes as much of the text as fits in `limit` bytes. Each input byte's output is kept whole or
@@ -200,6 +200,88 @@ pub fn Scheme.fitting_size(self, text: [u8], limit: Size) -> Size {
   claim @is_cut(text, limit, result)
 
   @passes.fit(text, limit).input_size
+}
+
+// The text has to be cut, and the marker wouldn't fit in the limit even with none of the text.
+pub data NoRoomForMarker {}
+
+NoRoomForMarker is Shown {
+  fn text(self) -> Text {
+    "the text has to be cut, and the limit is too small for the marker"
+  }
+}
+
+// Escapes the whole text if that fits in `limit` bytes. Otherwise it escapes as much as leaves room
+// for the marker, and then the marker, as if that were the rest of the text.
+pub simd fn Scheme.escape_up_to_marked(self, text: [u8], limit: Size, marker: [u8]) -> Shortened
+    fails NoRoomForMarker {
+  claim fails == @lacks_room(text, limit, marker)
+  claim if succeeds {
+    @is_marked_cut(text, limit, marker, result.input_size)
+      and result.bytes == @escaped(marked(text, result.input_size, marker))
+  }
+
+  fit = @fit_marked(text, limit, marker)
+  var bytes = List<u8>()
+  bytes.reserve(fit.output_size() + row_size)
+  @write_marked(edit bytes, text, marker, fit)
+  Shortened { bytes, input_size: fit.text.input_size }
+}
+
+// Returns how many of the text's bytes `escape_up_to_marked` would keep, without escaping them.
+pub fn Scheme.fitting_size_marked(self, text: [u8], limit: Size, marker: [u8]) -> Size
+    fails NoRoomForMarker {
+  claim fails == @lacks_room(text, limit, marker)
+  claim if succeeds { @is_marked_cut(text, limit, marker, result) }
+
+  @fit_marked(text, limit, marker).text.input_size
+}
+
+// How much of each is written. That's all of the text and none of the marker, or else some of the
+// text and all of the marker.
+data MarkedFit { text: Fit, marker: Fit }
+
+fn MarkedFit.output_size(self) -> Int { @text.output_size + @marker.output_size }
+
+// `fit` never looks further than its limit, so this takes no time for the rest of a huge text, or
+// of a huge marker.
+fn Scheme.fit_marked(self, text: [u8], limit: Size, marker: [u8]) -> MarkedFit
+    fails NoRoomForMarker {
+  claim fails == @lacks_room(text, limit, marker)
+  claim if succeeds {
+    @is_marked_cut(text, limit, marker, result.text.input_size) and @has_sizes(text, marker, result)
+  }
+
+  room = min(limit, max_size)
+  unmarked = @passes.fit(text, room)
+  if unmarked.input_size == text.size {
+    return MarkedFit { text: unmarked, marker: Fit { input_size: 0, output_size: 0 } }
+  }
+
+  mark = @passes.fit(marker, room)
+  if mark.input_size < marker.size { fail NoRoomForMarker {} }
+  MarkedFit { text: @passes.fit(text, room - mark.output_size), marker: mark }
+}
+
+inline fn Scheme.write_marked(self, edit out: List<u8>, text: [u8], marker: [u8], fit: MarkedFit) {
+  proved require @has_sizes(text, marker, fit)
+  claim out == old out + @escaped(marked(text, fit.text.input_size, marker))
+
+  @write(edit out, text[..fit.text.input_size], fit.text.output_size)
+  if fit.marker.input_size > 0 { @write(edit out, marker, fit.marker.output_size) }
+}
+
+// Appends the escaped text, which the caller has found to be `size` bytes. A short text is stored
+// as a whole row, so reserve that much more.
+inline fn Scheme.write(self, edit out: List<u8>, text: [u8], size: Size) {
+  proved require size == @escaped(text).size, size <= max_size
+  claim out == old out + @escaped(text)
+
+  if @passes.write_all_short(text) is some(short) {
+    short.append_to(edit out)
+  } else {
+    @passes.write(edit out, text, size)
+  }
 }
 
 // Returns the bytes that were escaped to give this text. It fails on anything that `escape` never
@@ -269,6 +351,36 @@ pub spec fn Scheme.is_cut(self, text: [u8], limit: Int, size: Int) -> Bool {
   0 <= size <= text.size
     and @escaped(text[..size]).size <= room
     and (size == text.size or @escaped(text[..size + 1]).size > room)
+}
+
+// What a marked cut stands for: the first `size` bytes of the text, and then the marker if they
+// aren't all of it.
+pub spec fn marked(text: [u8], size: Int, marker: [u8]) -> [u8] {
+  if 0 <= size < text.size { text[..size] + marker } else { text }
+}
+
+// `size` is the whole text's if that fits in the limit. Otherwise the first `size` bytes fit along
+// with the marker, and one more wouldn't.
+pub spec fn Scheme.is_marked_cut(self, text: [u8], limit: Int, marker: [u8], size: Int) -> Bool {
+  room = min(limit, 1 << 48)
+  if @escaped(text).size <= room { return size == text.size }
+  0 <= size < text.size
+    and @escaped(text[..size] + marker).size <= room
+    and @escaped(text[..size + 1] + marker).size > room
+}
+
+// Neither the whole text nor the marker alone fits in the limit.
+pub spec fn Scheme.lacks_room(self, text: [u8], limit: Int, marker: [u8]) -> Bool {
+  min(@escaped(text).size, @escaped(marker).size) > min(limit, 1 << 48)
+}
+
+// The fit has the sizes of a start of the text, and of the marker if that's needed.
+spec fn Scheme.has_sizes(self, text: [u8], marker: [u8], fit: MarkedFit) -> Bool {
+  fit.text.input_size <= text.size
+    and fit.marker.input_size == (if fit.text.input_size < text.size { marker.size } else { 0 })
+    and fit.text.output_size == @escaped(text[..fit.text.input_size]).size
+    and fit.marker.output_size == @escaped(marker[..fit.marker.input_size]).size
+    and fit.output_size() <= max_size
 }
 
 pub spec fn Scheme.could_write(self, text: [u8]) -> Bool {

@@ -53,6 +53,19 @@ pub fn enclose(layers: [Layer], text: [u8]) -> List<u8> {
   out
 }
 
+// Returns how much of the text is kept by a cut with a marker, and the output, or none if there's
+// no way to keep to the limit.
+pub fn marked_cut(layers: [Layer], text: [u8], limit: Size, marker: [u8]) -> (Size, List<u8>)? {
+  whole = enclose(layers, text)
+  if whole.size <= limit { return (text.size, whole) }
+  for kept in reverse 0..text.size {
+    out = enclose(layers, text[..kept] + marker)
+    if out.size <= limit { return (kept, out) }
+  }
+
+  none
+}
+
 // Returns what's written for each of the 256 bytes.
 pub fn spellings(rules: [Rule]) -> List<List<u8>> {
   List.filled_by(256, byte => escape(rules, [u8(byte)]))
