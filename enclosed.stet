@@ -207,6 +207,36 @@ pub fn Enclosed.fitting_size(self, text: [u8], limit: Size) -> Size fails TooSma
   @scheme.fitting_size(text, @room_within(limit))
 }
 
+// Returns the whole output if that fits in `limit` bytes. Otherwise it's the output for as much of
+// the text as leaves room for the marker, followed by the marker, which is inside every closing.
+pub simd fn Enclosed.escape_up_to_marked(self, text: [u8], limit: Size, marker: [u8]) -> Shortened
+    fails TooSmall | NoRoomForMarker {
+  claim (fails TooSmall) == (@escaped([]).size > min(limit, 1 << 48))
+  claim fails == @lacks_room(text, limit, marker)
+  claim if succeeds {
+    @is_marked_cut(text, limit, marker, result.input_size)
+      and result.bytes == @escaped(marked(text, result.input_size, marker))
+  }
+
+  fit = @scheme.fit_marked(text, @room_within(limit), marker)
+  var bytes = List<u8>()
+  bytes.reserve(@empty_size() + fit.output_size() + row_size)
+  @opening.append_to(edit bytes, @scheme.passes)
+  @scheme.write_marked(edit bytes, text, marker, fit)
+  @closing.append_to(edit bytes, @scheme.passes)
+  Shortened { bytes, input_size: fit.text.input_size }
+}
+
+// Returns how many of the text's bytes `escape_up_to_marked` would keep, without escaping them.
+pub fn Enclosed.fitting_size_marked(self, text: [u8], limit: Size, marker: [u8]) -> Size
+    fails TooSmall | NoRoomForMarker {
+  claim (fails TooSmall) == (@escaped([]).size > min(limit, 1 << 48))
+  claim fails == @lacks_room(text, limit, marker)
+  claim if succeeds { @is_marked_cut(text, limit, marker, result) }
+
+  @scheme.fitting_size_marked(text, @room_within(limit), marker)
+}
+
 // Returns how much of the limit the openings and closings leave for the text.
 fn Enclosed.room_within(self, limit: Size) -> Size fails TooSmall {
   claim fails == (@escaped([]).size > min(limit, 1 << 48))
@@ -360,6 +390,21 @@ pub spec fn Enclosed.is_cut(self, text: [u8], limit: Int, size: Int) -> Bool {
   0 <= size <= text.size
     and @escaped(text[..size]).size <= room
     and (size == text.size or @escaped(text[..size + 1]).size > room)
+}
+
+// `size` is the whole text's if its output fits in the limit. Otherwise the output for the first
+// `size` bytes and the marker fits, and that with one more wouldn't.
+pub spec fn Enclosed.is_marked_cut(self, text: [u8], limit: Int, marker: [u8], size: Int) -> Bool {
+  room = min(limit, 1 << 48)
+  if @escaped(text).size <= room { return size == text.size }
+  0 <= size < text.size
+    and @escaped(text[..size] + marker).size <= room
+    and @escaped(text[..size + 1] + marker).size > room
+}
+
+// Neither the output for the whole text nor that for the marker alone fits in the limit.
+pub spec fn Enclosed.lacks_room(self, text: [u8], limit: Int, marker: [u8]) -> Bool {
+  min(@escaped(text).size, @escaped(marker).size) > min(limit, 1 << 48)
 }
 
 pub spec fn Enclosed.could_write(self, text: [u8]) -> Bool {

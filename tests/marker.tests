@@ -1,7 +1,10 @@
-import escaping { NoRoomForMarker, Scheme, Shortened }
+import escaping { Field, NoRoomForMarker, Scheme, Shortened, TooSmall }
 import random
 import ./model { Layer }
-import ./samples { any_layers, any_text, layer_of, nested, scheme_of, stack_of }
+import ./samples {
+  any_enclosures, any_layers, any_mark, any_text, enclosed_of, enclosed_stack, layer_of, nested,
+  nested_csv, scheme_of, stack_of,
+}
 
 fn shortened(bytes: Str, input_size: Size) -> Shortened {
   Shortened { bytes: copy bytes.bytes, input_size }
@@ -59,7 +62,7 @@ test "the marker counts against the most that a List can hold too" {
   expect nested(:csv, 47).fitting_size_marked(`"""`, 1 << 56, ".") == 1
 }
 
-test "a marked cut is what the model says, and with no marker it's a plain cut" (seed: u64) {
+test "a marked cut is what the model says, and an empty marker gives a plain cut" (seed: u64) {
   var rng = random.new(seed)
   rules = any_layers(edit rng)
   stack = stack_of(rules)
@@ -72,6 +75,116 @@ test "a marked cut is what the model says, and with no marker it's a plain cut" 
     if model.marked_cut(layers, text, limit, marker) is some((input_size, bytes)) {
       expect stack.escape_up_to_marked(text, limit, marker) == Shortened { bytes, input_size }
       expect stack.fitting_size_marked(text, limit, marker) == input_size
+    } else {
+      expect stack.escape_up_to_marked(text, limit, marker) fails NoRoomForMarker {}
+      expect stack.fitting_size_marked(text, limit, marker) fails NoRoomForMarker {}
+    }
+
+    expect stack.escape_up_to_marked(text, limit, "") == stack.escape_up_to(text, limit)
+  }
+}
+
+test "the marker comes inside every closing" {
+  stack = enclosed_of(:csv).then(enclosed_of(:json))
+  (limit, expected) = each(
+    (17, shortened(`"\"2\"\" nails\""`, 8)),
+    (16, shortened(`"\"2\"\" n...\""`, 4)),
+    (13, shortened(`"\"2...\""`, 1)),
+    (9, shortened(`"\"...\""`, 0)),
+  )
+  expect stack.escape_up_to_marked(`2" nails`, limit, "...") == expected
+  expect stack.fitting_size_marked(`2" nails`, limit, "...") == expected.input_size
+}
+
+test "it's read back as part of the text" {
+  stack = enclosed_of(:csv).then(enclosed_of(:json))
+  expect stack.unescape(stack.escape_up_to_marked(`2" nails`, 16, "...").bytes) == `2" n...`.bytes
+
+  cell = enclosed_of(:cell)
+  document = concat([cell.escape_up_to_marked("a<b & c", 22, "…").bytes, "<td>"])
+  expect cell.read_field(document) == Field { bytes: copy "a<b …".bytes, size: 19 }
+}
+
+test "a marker is measured in bytes, and not in characters" {
+  cell = enclosed_of(:cell)
+  (limit, expected) =
+    each((23, shortened("<td>a&lt;b &amp; c</td>", 7)), (22, shortened("<td>a&lt;b …</td>", 4)))
+  expect cell.escape_up_to_marked("a<b & c", limit, "…") == expected
+  expect cell.fitting_size_marked("a<b & c", limit, "…") == expected.input_size
+}
+
+test "a text that fits is never marked, whatever the marker is and however the text ends" {
+  csv = enclosed_of(:csv)
+  (text, limit, marker, expected) = each(
+    ("ab", 4, "[cut]", shortened(`"ab"`, 2)),
+    ("", 2, "[cut]", shortened(`""`, 0)),
+    ("wait...", 9, "...", shortened(`"wait..."`, 7)),
+    ("wait...", 8, "...", shortened(`"wai..."`, 3)),
+  )
+  expect csv.escape_up_to_marked(text, limit, marker) == expected
+  expect csv.fitting_size_marked(text, limit, marker) == expected.input_size
+}
+
+test "an empty marker gives a plain enclosed cut" {
+  stack = enclosed_of(:csv).then(enclosed_of(:json))
+  (limit, expected) = each((16, shortened(`"\"2\"\" nail\""`, 7)), (6, shortened(`"\"\""`, 0)))
+  expect stack.escape_up_to_marked(`2" nails`, limit, "") == expected
+  expect stack.fitting_size_marked(`2" nails`, limit, "") == expected.input_size
+}
+
+test "the openings and closings have to fit first, and then the marker" {
+  stack = enclosed_of(:csv).then(enclosed_of(:json))
+  marker = each("", "...")
+  expect stack.escape_up_to_marked(`2" nails`, 5, marker) fails TooSmall {}
+  expect stack.fitting_size_marked(`2" nails`, 5, marker) fails TooSmall {}
+
+  limit = each(6, 8)
+  expect stack.escape_up_to_marked(`2" nails`, limit, "...") fails NoRoomForMarker {}
+  expect stack.fitting_size_marked(`2" nails`, limit, "...") fails NoRoomForMarker {}
+}
+
+test "a deep stack refuses a marker without writing its quotes" {
+  deep = nested_csv(47)
+  expect deep.escape_up_to_marked("abc", 1000, ".") fails TooSmall {}
+  expect deep.escape_up_to_marked("abc", 1 << 56, "...") fails NoRoomForMarker {}
+  expect deep.fitting_size_marked("abc", 1 << 56, ".") == 1
+}
+
+test "a marker can't break out of its field" {
+  csv = enclosed_of(:csv)
+  cut = csv.escape_up_to_marked("abcdefgh", 9, `","`)
+  expect cut == shortened(`"ab"","""`, 2)
+  expect csv.read_field(concat([cut.bytes, `,"c"`])) == Field { bytes: copy `ab","`.bytes, size: 9 }
+}
+
+test "a million quotes are cut between two pairs" {
+  csv = enclosed_of(:csv)
+  text = `"`.repeat(1_000_000)
+  cut = csv.escape_up_to_marked(text, 1_000_000, "...")
+  expect cut.input_size == 499_997 and csv.fitting_size_marked(text, 1_000_000, "...") == 499_997
+  expect cut.bytes.size == 999_999 and cut.bytes == (`"` + `""`.repeat(499_997) + `..."`).bytes
+}
+
+test "an enclosed marked cut is what the model says, and can be read back" (seed: u64) {
+  var rng = random.new(seed)
+  layers = any_enclosures(edit rng)
+  stack = enclosed_stack(edit rng, layers)
+  rules = layers.flat_map(layer => layer.rules)
+  text = any_text(edit rng, rules, [8, 100][rng.below(2)])
+  marker = any_mark(edit rng, rules) + any_text(edit rng, rules, [0, 0, 80][rng.below(3)])
+  empty = model.enclose(layers, []).size
+  least = model.enclose(layers, marker).size
+  most = model.enclose(layers, text).size
+  if empty > 0 {
+    expect stack.escape_up_to_marked(text, empty - 1, marker) fails TooSmall {}
+  }
+
+  for wanted in [least - 1, least, empty + rng.below(most - empty + 1), most - 1, most] {
+    limit = max(wanted, empty)
+    if model.marked_cut(layers, text, limit, marker) is some((input_size, bytes)) {
+      expect stack.escape_up_to_marked(text, limit, marker) == Shortened { bytes, input_size }
+      expect stack.fitting_size_marked(text, limit, marker) == input_size
+      expect stack.unescape(bytes) == if limit < most { text[..input_size] + marker } else { text }
     } else {
       expect stack.escape_up_to_marked(text, limit, marker) fails NoRoomForMarker {}
       expect stack.fitting_size_marked(text, limit, marker) fails NoRoomForMarker {}
