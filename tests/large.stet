@@ -1,7 +1,7 @@
 // Runs large inputs through the built package, and compares it with a plain loop. test/large.sh
 // builds it and runs it.
 
-import escaping { Enclosed, Malformed, Rule, Scheme }
+import escaping { Enclosed, Malformed, NoRoomForMarker, Rule, Scheme }
 import random
 
 fn plain_escape(rules: [Rule], text: [u8]) -> List<u8> {
@@ -103,6 +103,47 @@ fn check_quoted(name: Str, layers: [List<Rule>], text: [u8]) {
   if fault is none or place != fault or out != "kept".bytes { panic("{name}: wrong refusal") }
 }
 
+// Cuts a text to just the size of its first half and the marker, with and without quotes.
+fn check_marked(name: Str, layers: [List<Rule>], text: [u8], marker: [u8]) {
+  kept = text.size / 2
+  marked = text[..kept] + marker
+  scheme = stack_of(layers)
+  expected = plain_layers(layers, marked)
+  cut = scheme.escape_up_to_marked(text, expected.size, marker)
+  if cut.bytes != expected or cut.input_size != kept { panic("{name}: wrong marked cut") }
+  if scheme.fitting_size_marked(text, expected.size - 1, marker) != kept - 1 {
+    panic("{name}: wrong marked fit")
+  }
+
+  quoted = quoted_stack_of(layers)
+  for (input, size) in [(marked, kept), (copy text, text.size)] {
+    field = plain_quoted(layers, input)
+    if quoted.escape_up_to_marked(text, field.size, marker).bytes != field
+        or quoted.fitting_size_marked(text, field.size, marker) != size {
+      panic("{name}: wrong marked field of {size}")
+    }
+  }
+}
+
+// If a cut took time for all of a huge text or a huge marker, this would run for an hour.
+fn check_small_limits(rules: [Rule]) {
+  scheme = Scheme(rules)
+  quoted = Enclosed(rules, `"`, `"`)
+  huge = List.filled(256 << 20, u8('a'))
+  for round in 0..500_000 {
+    limit = 5 + round % 200
+    if scheme.escape_up_to_marked(huge, limit, "...").input_size != limit - 3
+        or scheme.fitting_size_marked(huge, limit, "...") != limit - 3
+        or quoted.escape_up_to_marked(huge, limit, "...").input_size != limit - 5
+        or quoted.fitting_size_marked(huge, limit, "...") != limit - 5 {
+      panic("a huge text: wrong cut at {limit}")
+    }
+
+    _ = quoted.escape_up_to_marked(huge, limit, huge) catch NoRoomForMarker(_) { continue }
+    panic("a huge marker: not refused at {limit}")
+  }
+}
+
 // Reads a document of short fields, of which every other one is damaged. If either kind took time
 // for what follows it, this would run for an hour.
 fn check_document(name: Str, layers: [List<Rule>], text: [u8], damaged: [u8], fault: Size) {
@@ -195,4 +236,9 @@ fn main() {
   check_deep_openings()
   check_document("json fields", [json], text, `"a\qb"`, 2)
   check_document("csv in json fields", [csv, json], text, `"\"ab"`, 5)
+
+  check_marked("a short marker", [json], text, `"...`)
+  check_marked("a marker in pieces", [csv, json, percent], text, text[..1 << 20])
+  check_marked("a marker in several passes", [csv, json, html, json, percent], long, `<"cut">`)
+  check_small_limits(csv)
 }
