@@ -254,19 +254,27 @@ fn Scheme.fit_marked(self, text: [u8], limit: Size, marker: [u8]) -> MarkedFit
 
   room = min(limit, max_size)
   unmarked = @passes.fit(text, room)
+  proof passes.nothing_is_escaped(@passes)
+  proof escaped_splits(self, text, min(unmarked.input_size + 1, text.size))
   if unmarked.input_size == text.size {
     return MarkedFit { text: unmarked, marker: Fit { input_size: 0, output_size: 0 } }
   }
 
   mark = @passes.fit(marker, room)
+  proof escaped_splits(self, marker, min(mark.input_size + 1, marker.size))
   if mark.input_size < marker.size { fail NoRoomForMarker {} }
-  MarkedFit { text: @passes.fit(text, room - mark.output_size), marker: mark }
+
+  kept = @passes.fit(text, room - mark.output_size)
+  proof passes.escaped_joins(@passes, text[..kept.input_size], marker)
+  proof passes.escaped_joins(@passes, text.first_items(kept.input_size + 1), marker)
+  MarkedFit { text: kept, marker: mark }
 }
 
 inline fn Scheme.write_marked(self, edit out: List<u8>, text: [u8], marker: [u8], fit: MarkedFit) {
   proved require @has_sizes(text, marker, fit)
   claim out == old out + @escaped(marked(text, fit.text.input_size, marker))
 
+  proof passes.escaped_joins(@passes, text[..fit.text.input_size], marker)
   @write(edit out, text[..fit.text.input_size], fit.text.output_size)
   if fit.marker.input_size > 0 { @write(edit out, marker, fit.marker.output_size) }
 }
@@ -447,6 +455,15 @@ pub proof fn escaped_splits(scheme: Scheme, text: [u8], middle: Int) {
   claim scheme.escaped(text) == scheme.escaped(text[..middle]) + scheme.escaped(text[middle..])
 
   passes.escaped_splits(scheme.passes, text, middle)
+}
+
+pub proof fn marked_text_grows(scheme: Scheme, text: [u8], marker: [u8], less: Int, more: Int) {
+  require 0 <= less <= more <= text.size
+  claim scheme.escaped(text[..less] + marker).size <= scheme.escaped(text[..more] + marker).size
+
+  escaped_splits(scheme, text[..more], less)
+  passes.escaped_joins(scheme.passes, text[..less], marker)
+  passes.escaped_joins(scheme.passes, text[..more], marker)
 }
 
 pub proof fn escaped_never_shrinks(scheme: Scheme, text: [u8]) {

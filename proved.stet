@@ -1,6 +1,6 @@
 // SPEC.md's promises, stated of the calls that a user makes.
 
-import ./escaping { Enclosed, Rule, Scheme, escaped_is_unique, escaped_splits }
+import ./escaping { Enclosed, Rule, Scheme, TooSmall, escaped_is_unique, escaped_splits }
 
 // Unescaping gives back the original bytes, whatever the scheme is made of.
 pub proof fn unescaping_restores(scheme: Scheme, text: [u8]) {
@@ -100,6 +100,95 @@ pub proof fn an_enclosed_cut_wastes_nothing(
   claim scheme.escaped(text[..size]).size > min(limit, 1 << 48)
 
   escaping.enclosed_grows(scheme, text[..size], cut + 1)
+}
+
+// A cut that's given a marker keeps to its limit. If it left anything out, it reads back as a start
+// of the text and then the whole marker. If not, it reads back as just the text.
+pub proof fn a_cut_is_marked(scheme: Scheme, text: [u8], limit: Size, marker: [u8]) {
+  claim if scheme.escape_up_to_marked(text, limit, marker) returns cut {
+    cut.bytes.size <= limit
+      and scheme.unescape(cut.bytes)
+        == if cut.input_size < text.size { text[..cut.input_size] + marker } else { text }
+  }
+
+  if scheme.escape_up_to_marked(text, limit, marker) returns cut {
+    escaped_is_unique(scheme, escaping.marked(text, cut.input_size, marker))
+  }
+}
+
+pub proof fn an_enclosed_cut_is_marked(scheme: Enclosed, text: [u8], limit: Size, marker: [u8]) {
+  claim if scheme.escape_up_to_marked(text, limit, marker) returns cut {
+    cut.bytes.size <= limit
+      and scheme.unescape(cut.bytes)
+        == if cut.input_size < text.size { text[..cut.input_size] + marker } else { text }
+  }
+
+  if scheme.escape_up_to_marked(text, limit, marker) returns cut {
+    escaping.enclosed_is_unique(scheme, escaping.marked(text, cut.input_size, marker))
+  }
+}
+
+// No longer start of the text would have left room for the marker. So there's only one place to cut
+// it, which `escape_up_to_marked` and `fitting_size_marked` both find.
+pub proof fn a_marked_cut_wastes_nothing(
+  scheme: Scheme,
+  text: [u8],
+  limit: Size,
+  marker: [u8],
+  cut: Size,
+  size: Size,
+) {
+  require scheme.is_marked_cut(text, limit, marker, cut), cut < size <= text.size
+  claim scheme.escaped(text[..size] + marker).size > min(limit, 1 << 48)
+
+  escaping.marked_text_grows(scheme, text, marker, cut + 1, size)
+}
+
+pub proof fn an_enclosed_marked_cut_wastes_nothing(
+  scheme: Enclosed,
+  text: [u8],
+  limit: Size,
+  marker: [u8],
+  cut: Size,
+  size: Size,
+) {
+  require scheme.is_marked_cut(text, limit, marker, cut), cut < size <= text.size
+  claim scheme.escaped(text[..size] + marker).size > min(limit, 1 << 48)
+
+  escaping.enclosed_marked_text_grows(scheme, text, marker, cut + 1, size)
+}
+
+// An empty marker changes nothing.
+pub proof fn an_empty_marker_gives_a_plain_cut(scheme: Scheme, text: [u8], limit: Size) {
+  claim scheme.escape_up_to_marked(text, limit, []) returns cut
+    and cut == scheme.escape_up_to(text, limit)
+
+  plain = scheme.escape_up_to(text, limit)
+  if scheme.escape_up_to_marked(text, limit, []) returns cut {
+    if cut.input_size < plain.input_size {
+      a_cut_wastes_nothing(scheme, text, limit, cut.input_size, plain.input_size)
+    } else if plain.input_size < cut.input_size {
+      a_cut_wastes_nothing(scheme, text, limit, plain.input_size, cut.input_size)
+    }
+  }
+}
+
+pub proof fn an_empty_marker_gives_a_plain_enclosed_cut(scheme: Enclosed, text: [u8], limit: Size) {
+  claim if scheme.escape_up_to(text, limit) returns plain {
+    scheme.escape_up_to_marked(text, limit, []) returns cut and cut == plain
+  } else {
+    scheme.escape_up_to_marked(text, limit, []) fails TooSmall
+  }
+
+  if scheme.escape_up_to(text, limit) returns plain
+      and scheme.escape_up_to_marked(text, limit, []) returns cut {
+    escaping.enclosed_grows(scheme, text, plain.input_size)
+    if cut.input_size < plain.input_size {
+      an_enclosed_cut_wastes_nothing(scheme, text, limit, cut.input_size, plain.input_size)
+    } else if plain.input_size < cut.input_size {
+      an_enclosed_cut_wastes_nothing(scheme, text, limit, plain.input_size, cut.input_size)
+    }
+  }
 }
 
 // No text can break out of its enclosure. Whatever follows a field, it's read back and no further,
