@@ -466,19 +466,6 @@ pub proof fn enclosed_grows(enclosed: Enclosed, text: [u8], size: Int) {
   escaped_splits(enclosed.scheme, text, size)
 }
 
-pub proof fn enclosed_marked_text_grows(
-  enclosed: Enclosed,
-  text: [u8],
-  marker: [u8],
-  less: Int,
-  more: Int,
-) {
-  require 0 <= less <= more <= text.size
-  claim enclosed.escaped(text[..less] + marker).size <= enclosed.escaped(text[..more] + marker).size
-
-  marked_text_grows(enclosed.scheme, text, marker, less, more)
-}
-
 // A text begins with at most one field.
 pub proof fn field_is_unique(enclosed: Enclosed, text: [u8], a: List<u8>, b: List<u8>) {
   require enclosed.outer_closing().size > 0, enclosed.is_field(text, a), enclosed.is_field(text, b)

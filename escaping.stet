@@ -254,7 +254,6 @@ fn Scheme.fit_marked(self, text: [u8], limit: Size, marker: [u8]) -> MarkedFit
 
   room = min(limit, max_size)
   unmarked = @passes.fit(text, room)
-  proof passes.nothing_is_escaped(@passes)
   proof escaped_splits(self, text, min(unmarked.input_size + 1, text.size))
   if unmarked.input_size == text.size {
     return MarkedFit { text: unmarked, marker: Fit { input_size: 0, output_size: 0 } }
@@ -265,8 +264,6 @@ fn Scheme.fit_marked(self, text: [u8], limit: Size, marker: [u8]) -> MarkedFit
   if mark.input_size < marker.size { fail NoRoomForMarker {} }
 
   kept = @passes.fit(text, room - mark.output_size)
-  proof passes.escaped_joins(@passes, text[..kept.input_size], marker)
-  proof passes.escaped_joins(@passes, text.first_items(kept.input_size + 1), marker)
   MarkedFit { text: kept, marker: mark }
 }
 
@@ -455,15 +452,6 @@ pub proof fn escaped_splits(scheme: Scheme, text: [u8], middle: Int) {
   claim scheme.escaped(text) == scheme.escaped(text[..middle]) + scheme.escaped(text[middle..])
 
   passes.escaped_splits(scheme.passes, text, middle)
-}
-
-pub proof fn marked_text_grows(scheme: Scheme, text: [u8], marker: [u8], less: Int, more: Int) {
-  require 0 <= less <= more <= text.size
-  claim scheme.escaped(text[..less] + marker).size <= scheme.escaped(text[..more] + marker).size
-
-  escaped_splits(scheme, text[..more], less)
-  passes.escaped_joins(scheme.passes, text[..less], marker)
-  passes.escaped_joins(scheme.passes, text[..more], marker)
 }
 
 pub proof fn escaped_never_shrinks(scheme: Scheme, text: [u8]) {

@@ -141,7 +141,7 @@ pub proof fn a_marked_cut_wastes_nothing(
   require scheme.is_marked_cut(text, limit, marker, cut), cut < size <= text.size
   claim scheme.escaped(text[..size] + marker).size > min(limit, 1 << 48)
 
-  escaping.marked_text_grows(scheme, text, marker, cut + 1, size)
+  escaped_splits(scheme, text[..size], cut + 1)
 }
 
 pub proof fn an_enclosed_marked_cut_wastes_nothing(
@@ -155,7 +155,7 @@ pub proof fn an_enclosed_marked_cut_wastes_nothing(
   require scheme.is_marked_cut(text, limit, marker, cut), cut < size <= text.size
   claim scheme.escaped(text[..size] + marker).size > min(limit, 1 << 48)
 
-  escaping.enclosed_marked_text_grows(scheme, text, marker, cut + 1, size)
+  escaping.enclosed_grows(scheme, text[..size], cut + 1)
 }
 
 // An empty marker changes nothing.
@@ -167,8 +167,6 @@ pub proof fn an_empty_marker_gives_a_plain_cut(scheme: Scheme, text: [u8], limit
   if scheme.escape_up_to_marked(text, limit, []) returns cut {
     if cut.input_size < plain.input_size {
       a_cut_wastes_nothing(scheme, text, limit, cut.input_size, plain.input_size)
-    } else if plain.input_size < cut.input_size {
-      a_cut_wastes_nothing(scheme, text, limit, plain.input_size, cut.input_size)
     }
   }
 }
@@ -185,8 +183,6 @@ pub proof fn an_empty_marker_gives_a_plain_enclosed_cut(scheme: Enclosed, text: 
     escaping.enclosed_grows(scheme, text, plain.input_size)
     if cut.input_size < plain.input_size {
       an_enclosed_cut_wastes_nothing(scheme, text, limit, cut.input_size, plain.input_size)
-    } else if plain.input_size < cut.input_size {
-      an_enclosed_cut_wastes_nothing(scheme, text, limit, plain.input_size, cut.input_size)
     }
   }
 }
