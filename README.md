@@ -1,5 +1,5 @@
 # escaping
-A package that replaces reserved bytes with escape sequences, by rules that you define, and turns them back. You can stack schemes for text that passes through several formats, get the exact output size first, and cut the output to a limit. A layer can also put its text between quotes or tags, and read such a field back out of a document.
+A package that replaces reserved bytes with escape sequences, by rules that you define, and turns them back. You can stack schemes for text that passes through several formats, get the exact output size first, and cut the output to a limit, with a marker to show that it was cut. A layer can also put its text between quotes or tags, and read such a field back out of a document.
 
 Add it to your project with `stet add PATH/TO/THIS/FOLDER local/escaping`, and then:
 
@@ -70,6 +70,31 @@ It has all the calls above, and its sizes and limits include the openings and cl
 - **Put a separator after a field if its closing starts a replacement.** The outermost layer reads on for as long as it can, so CSV takes `"a""b"` for one field. That can't happen with a closing such as JSON's quote or `</td>`.
 - **Openings and closings multiply too.** Forty layers of CSV write two terabytes for empty input. Building such a stack, sizing its output and refusing a short text or a small limit never write that much. Those of over about 16 KB for each layer are worked out again by each call that writes or compares them, with a pass for each layer.
 
+## Marking a cut
+Shortened text looks complete to its reader, unless you end it with a marker. `Scheme` and `Enclosed` both have these calls, and the marker is any bytes.
+
+```stet
+import local/escaping { Enclosed, Rule }
+
+fn main() {
+  csv = Enclosed([Rule('"', `""`)], `"`, `"`)
+  note = "Do not ship before May"
+
+  Console.print(csv.escape_up_to_marked(note, 16, "...").bytes.utf8_lossy()) // "Do not ship..."
+  Console.print(csv.escape_up_to_marked(note, 24, "...").bytes.utf8_lossy()) // "Do not ship before May"
+}
+```
+
+| Call | What it does |
+|-|-|
+| `escape_up_to_marked(text, limit, marker)` | Returns the whole output, unmarked, if that fits. Otherwise it keeps as much of the input as leaves room for the marker, which may be none, and puts the marker after it, inside every closing. `input_size` doesn't count the marker. |
+| `fitting_size_marked(text, limit, marker)` | Returns just that count. |
+
+- **The marker is escaped like the text,** by every layer, so give it unescaped. Its escaped size is what counts against the limit.
+- **Both fail with `NoRoomForMarker`** if the text has to be cut and the marker wouldn't fit even alone. An `Enclosed` fails with `TooSmall` first, as it does without a marker. An empty marker gives the same answers as `escape_up_to` and `fitting_size`.
+- **Nothing takes a marker off.** `unescape` and `read_field` return it as part of the text, and can't tell it from a text that really ended that way.
+- **To keep UTF-8 characters whole,** get `kept` from `fitting_size_marked`. If it's less than the text's size, escape `text.first_bytes(kept) + marker`, and otherwise the text.
+
 ## Speed
 Text is handled 64 bytes at a time. Where a row's replacements all have the format's usual size, of up to four bytes, shuffles open the gaps for them and close them again, as in CSV, JSON and percent-encoding. Other rows, such as those with HTML's entities or with few reserved bytes, are done by vector copies of the runs between sequences. Layers share one pass while their combined replacements stay within 16 bytes, and take a pass each if the text is thick with sequences.
 
@@ -98,6 +123,8 @@ bench/main.stet times each call by itself. These are GB of unescaped text a seco
 
 `read_field` takes time for the field alone, however much follows it. It finds the end by the same shuffles, on one core, and a stack then unescapes the field. In bench/enclosed.stet, it takes one to three times as long as `unescape` for notes and documents, and 40 to 200 ns for a short field.
 
+A marked cut takes time for its limit, however large the text or the marker is. It measures what it keeps twice, so `fitting_size_marked` takes twice as long as `fitting_size` for a text that's cut. For JSON, `escape_up_to_marked` took 30 to 50 ns for a short field, and up to a third longer than `escape_up_to` for notes and documents.
+
 ## What's proved
 These hold for any rules, any number of layers and any text. They're proved of the code that runs, including its shuffles and its pieces on several cores.
 - **Your rules are followed.** `escape` replaces each reserved byte as its rule says, and touches no other. A stack gives what its layers would in turn.
@@ -116,6 +143,12 @@ With openings and closings, it's still proved that unescaping gives back the ori
 - **`unescape` refuses just the text that the scheme couldn't have written.** `Malformed.at` is 0 if an opening is missing. Otherwise the closings could have come there, and no later, except in the same stacks as above.
 - **No text can break out of its enclosure.** If the outermost layer has a closing, `read_field` gives back your bytes and stops at their field's end, whatever follows, unless that closing and what follows begin with a longer replacement of that layer. It accepts nothing but such a field, and its `Malformed.at` keeps the same rule as `unescape`'s.
 
+These are proved of a cut with a marker, with or without openings and closings:
+- **Shortened output ends its text with your whole marker, and output that left nothing out never gains one.** It's the whole output for the kept bytes and then the marker, or for the whole text if that fits. It keeps to its limit, and unescapes to just those bytes.
+- **No longer start would have left room for the marker.** `fitting_size_marked` finds the same place.
+- **It fails just when neither the whole text nor the marker alone would fit.** That's `TooSmall` if the output for empty input is over the limit, and otherwise `NoRoomForMarker`.
+- **An empty marker gives what `escape_up_to` does.**
+
 The claims are on the functions in escaping.stet and enclosed.stet, and proved.stet has those that are about several calls. `stet doc FILE --code` prints a file without its proofs.
 
 ### Where the proofs stop
@@ -128,7 +161,8 @@ The claims are on the functions in escaping.stet and enclosed.stet, and proved.s
 - That `Malformed.at` finds a bare reserved byte in the stacks that are excepted above. For other faults it can be early there: by a byte under CR LF, and with odd rules it can be 0 for a fault at the end.
 - That `read_field` and `unescape` give the very same offset in those stacks. In any other, the rule leaves only one.
 - That `read_field` takes no time for what follows the field, and that a deep stack's openings and closings aren't written until they're needed.
+- That a marked cut takes no time for the rest of a huge text or marker.
 - That the shuffles' tables fit common formats, so that those take the quick path. Speed itself is only measured, by bench/.
-- That a real build does what the source says. test/large.sh compares one with a plain loop, on megabytes of text, with cuts, faults, fields and a thousand layers. It does so on one core and on several, with and without AVX-512 if the machine has it.
+- That a real build does what the source says. test/large.sh compares one with a plain loop, on megabytes of text, with cuts, markers, faults, fields and a thousand layers. It does so on one core and on several, with and without AVX-512 if the machine has it.
 
 The tests also compare each call with the plain version in tests/model.tests, on real formats and generated ones, alone and stacked, with whole and damaged text. That would catch a claim that says the wrong thing.

@@ -48,6 +48,13 @@ test "a marker isn't mistaken for the end of a sequence that the kept text begin
   expect crlf.unescape(cut.bytes) == "a\r\n".bytes
 }
 
+test "fitting_size_marked lets a caller keep characters whole" {
+  percent = scheme_of(:percent)
+  kept = percent.fitting_size_marked("café noir", 9, "cut")
+  expect kept == 4
+  expect percent.escape("café noir".first_bytes(kept) + "cut") == "cafcut".bytes
+}
+
 test "a text or a marker may be too large to write" {
   deep = nested(:csv, 100)
   limit = each(1000, 1 << 56)
