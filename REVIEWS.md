@@ -19,3 +19,23 @@ All but the last are known gaps, which README.md or NOTES.md names.
 4. **The marker is escaped,** so it can be larger than it looks. If percent-encoding reserves `.`, then `...` comes out as `%2e%2e%2e`, and takes nine bytes of the limit.
 5. **Crafted rules are slow.** With `b` → 32,000 `a` and a `b`, unescaping 1 MB of `a` took 1.4 s.
 6. **Refusing a text can take 10 to 20 times as long as reading it,** even with ordinary rules. Under LF → CR LF, 150 MB of line ends took 0.4 s to unescape, and 4.5 s to refuse with a bare LF at the end. The time grows in step with the size.
+
+## 2027-01-07, at 7facdc2
+**No bug was found.**
+
+I looked where the review above didn't, from callers that I haven't committed:
+- **Other hosts.** I wrapped the package as Python (with and without AVX-512), JavaScript and Wasm libraries, and compared every call with a model of my own on 38,000 stacks of up to six layers, grouped at random. They had rules for all 256 bytes, permutations, replacements of about 16, 64 and 256 bytes, and openings of 20 KB. A separate test for ambiguity agreed on every layer, including 3,500 that were refused.
+- **Other programs' readers.** Python's own CSV, JSON, URL and HTML readers gave the right text for 19,000 marked cuts, in every stack of up to three of those formats.
+- **Memory.** From C, texts of 0 to 299 bytes and their escaped forms lay against an unreadable page, at either end. Nothing read past them, and valgrind found no fault or leak.
+- **Odd uses.** A list escaped or unescaped into itself, a stack kept in a `const`, eight Python threads, a fork after a large call, and 5,000 large texts appended to one list.
+- **The edge at 2^48,** with 46 to 70 layers of CSV, for sizes, cuts and markers.
+- **Releases** of the README's first example. Builds for ARM Linux, macOS and Windows couldn't be made here.
+
+### For the owner to decide
+None of these gives an answer that SPEC.md, README.md or NOTES.md rules out.
+1. **A field that has lost its closing can read as a good one.** With quoted CSV, `read_field` on `"abc,"def"` gives `abc,` and takes 6, with no failure, since the next field's opening passes for the closing. A caller only finds out by checking that a separator comes next, which the README doesn't tell them to do.
+2. **A program that says `must not panic` or `must terminate` can't be released with this package.** Add it with `stet add`, put either line above the README's first example, and run `stet release`. The first is refused at every call, and the second for five of the package's loops. The README says that no call panics or runs forever, and that `stet add` counts a few checks as unproved, but not that this can stop a release. `must only panic explicitly` works, and so does `must not panic` in a program inside this folder, so it may be a limit of the toolchain. I saw no panic.
+3. **`SchemeError` can't be passed on to Python.** An `export fn` that lists it as a failure is refused, because `Collision` is in a private module. JavaScript and Wasm take it. The caller has to copy it into a type of their own.
+4. **Unescaping thick text takes a pass for each layer, however many could share one.** Stack JSON and then 1,000 layers that swap `a` and `b`. 20 MB took 0.02 s to escape and 3.2 s to unescape, against 0.01 s with one such layer.
+5. **Crafted rules can be quick on good text and slow on bad,** so trying them on a sample doesn't show the cost. Write each byte n as `0` and n `1`s. 39 MB took 0.2 s to unescape, and 28 s to refuse with a `"` added at the end.
+6. **Lists can hold much more memory than their size.** Keeping 4 million 70-byte fields from `read_field`, which is 280 MB, took 1.1 GB. A failed `unescape_into` leaves the list's bytes alone but keeps the room that it took, so 2,000 empty lists held 390 MB after each had refused 200 KB.
