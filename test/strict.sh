@@ -1,0 +1,23 @@
+#!/bin/sh
+# Adds the package to a new program, which has to be released when it says that it must not panic,
+# and when it says that it must terminate. Only such a program shows this, since its release proves
+# the package's guards and loops again, and has fewer ways to do so than `stet prove` has here.
+set -eu
+
+package=$(pwd)
+folder=$(mktemp -d)
+trap 'rm -rf "$folder"' EXIT
+cd "$folder"
+stet new strict tool empty
+cd strict
+stet add "$package" local/escaping
+
+release() {
+  for line in 'must not panic' 'must terminate'; do
+    printf '%s\n\n%s\n' "$line" "$1" > src/main.stet
+    stet release
+  done
+}
+
+# README.md's first example.
+release "$(awk '/^```$/ { exit } is_inside; /^```stet$/ { is_inside = 1 }' "$package/README.md")"
