@@ -21,3 +21,10 @@ release() {
 
 # README.md's first example.
 release "$(awk '/^```$/ { exit } is_inside; /^```stet$/ { is_inside = 1 }' "$package/README.md")"
+
+# A call that's added to the package has to be added to this program too.
+for call in $(sed -En 's/^pub (simd )?fn ([A-Za-z]+\.[a-z_]+).*/\2/p' "$package"/*.stet); do
+  grep -qi "$call(" "$package/tests/every_call.stet" || { echo "not called: $call"; exit 1; }
+done
+
+release "$(sed 's|^import escaping|import local/escaping|' "$package/tests/every_call.stet")"
