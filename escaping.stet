@@ -4,6 +4,9 @@
 pub module
 
 // Text and rules may come from outside, and mustn't be able to stop the caller's program.
+//
+// A caller that says either of these proves them again, and can't if any `proved require` that it
+// reaches calls ordinary code, even through a spec function. test/strict.sh checks for that.
 must not panic
 must terminate
 
@@ -385,7 +388,7 @@ spec fn Scheme.has_sizes(self, text: [u8], marker: [u8], fit: MarkedFit) -> Bool
     and fit.marker.input_size == (if fit.text.input_size < text.size { marker.size } else { 0 })
     and fit.text.output_size == @escaped(text[..fit.text.input_size]).size
     and fit.marker.output_size == @escaped(marker[..fit.marker.input_size]).size
-    and fit.output_size() <= max_size
+    and fit.text.output_size + fit.marker.output_size <= max_size
 }
 
 pub spec fn Scheme.could_write(self, text: [u8]) -> Bool {

@@ -21,7 +21,13 @@ pub type Contractor {
   // parts[n] gives byte n of a spelling. Bytes that aren't in `unfit` are spelled just so.
   parts: [SumTable; max_width],
   unfit: Filter,
+  code: ProofOnly<Code>,
 }
+  // The tables are true to the code.
+  claim @width == 0
+    or 2 <= @width <= max_width and every byte: u8 {
+      @unfit.has(byte) or spells(@parts[..@width], byte, @code.spellings[byte])
+    }
 
 pub fn Contractor.new(code: Code) -> Contractor {
   claim result.is_for(code)
@@ -56,6 +62,7 @@ pub fn Contractor.new(code: Code) -> Contractor {
     last,
     parts,
     unfit: Filter(byte => not fitting.has(byte)),
+    code: proof_only(code),
   }
 }
 

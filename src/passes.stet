@@ -279,6 +279,8 @@ type Writing { passes: read Passes, text: [u8], step: Size where it > 0 }
 Writing is Source {
   fn count(self) -> Size { @text.size.ceil_div(@step) }
 
+  spec fn has_piece(self, index: Int) -> Bool { index < @text.size.ceil_div(@step) }
+
   spec fn is_start(self, count: Int, bytes: [u8]) -> Bool {
     opaque
 
@@ -407,6 +409,8 @@ type Reading { passes: read Passes, text: [u8], bounds: [Int] } where bounds.siz
 
 Reading is Source {
   fn count(self) -> Size { @bounds.size - 1 }
+
+  spec fn has_piece(self, index: Int) -> Bool { index < @bounds.size - 1 }
 
   spec fn is_start(self, count: Int, bytes: [u8]) -> Bool {
     opaque

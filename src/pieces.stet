@@ -16,13 +16,16 @@ data Piece { bytes: List<u8> = [], is_made: Bool = true }
 // What the pieces are made from. It isn't a closure, since that couldn't claim what it makes.
 pub trait Source {
   count(self) -> Size
+    claim every index: Size { @has_piece(index) == (index < result) }
+
+  spec has_piece(self, index: Int) -> Bool
 
   // Whether these bytes are what the first `count` pieces should come to.
   spec is_start(self, count: Int, bytes: [u8]) -> Bool
 
   // Appends a piece to an empty list, and returns whether it could.
   pure make(self, index: Size, edit bytes: List<u8>) -> Bool
-    proved require index < @count(), bytes.is_empty()
+    proved require @has_piece(index), bytes.is_empty()
     claim if result { is_piece(self, index, bytes) }
     claim result or @may_fail()
 

@@ -53,6 +53,9 @@ pub fn Filter.new(is_wanted: fn(u8) -> Bool) -> Filter {
 
 pub fn Filter.has(self, byte: u8) -> Bool { @low[byte & 15] & @high[byte >> 4] != 0 }
 
+// This is `has` for a `proved require`, which mustn't call code. escaping.stet says why.
+pub spec fn Filter.holds(self, byte: u8) -> Bool { @low[byte & 15] & @high[byte >> 4] != 0 }
+
 // Returns a row that's 0 in just those lanes whose byte the filter doesn't have.
 pub inline fn Filter.test(self, row: Row) -> Row {
   claim every k in 0..row_size { (result[k] != 0) == @has(row[k]) }

@@ -357,7 +357,7 @@ spec fn Writer.has_room(self, text: [u8], out: [u8], start: Int) -> Bool {
 // The mask has a bit for just those of the text's bytes that the filter has.
 spec fn Writer.is_marked(self, text: [u8], mask: u64) -> Bool {
   every k in 0..row_size {
-    has_bit(mask, k) == (k < text.size and @expander.reserved.has(text[k]))
+    has_bit(mask, k) == (k < text.size and @expander.reserved.holds(text[k]))
   }
 }
 

@@ -2,13 +2,7 @@
 
 part of contract
 
-// The tables are true to the code.
-pub spec fn Contractor.is_for(self, code: Code) -> Bool {
-  @width == 0
-    or 2 <= @width <= max_width and every byte: u8 {
-      @unfit.has(byte) or spells(@parts[..@width], byte, code.spellings[byte])
-    }
-}
+pub spec fn Contractor.is_for(self, code: Code) -> Bool { identical(@code, code) }
 
 // The text from a row's first lane on, of which the bytes before `from` have been read.
 pub spec data Source { code: Code, text: List<u8>, from: Int }
