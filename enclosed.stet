@@ -187,7 +187,8 @@ pub fn Enclosed.escape_into(self, edit out: List<u8>, text: [u8]) fails TooLarge
 
 // Returns the whole output for the longest start of the text that fits in `limit` bytes. So it has
 // every opening and closing, and never ends inside a sequence of any layer.
-pub fn Enclosed.escape_up_to(self, text: [u8], limit: Size) -> Shortened fails TooSmall {
+pub fn Enclosed.escape_up_to(self, text: [u8], limit: Size, _between: CutUnit = :bytes) -> Shortened
+    fails TooSmall {
   claim fails == (@escaped([]).size > min(limit, 1 << 48))
   claim if succeeds {
     @is_cut(text, limit, result.input_size) and result.bytes == @escaped(text[..result.input_size])
@@ -200,7 +201,8 @@ pub fn Enclosed.escape_up_to(self, text: [u8], limit: Size) -> Shortened fails T
 }
 
 // Returns how many of the text's bytes `escape_up_to` would keep, without escaping them.
-pub fn Enclosed.fitting_size(self, text: [u8], limit: Size) -> Size fails TooSmall {
+pub fn Enclosed.fitting_size(self, text: [u8], limit: Size, _between: CutUnit = :bytes) -> Size
+    fails TooSmall {
   claim fails == (@escaped([]).size > min(limit, 1 << 48))
   claim if succeeds { @is_cut(text, limit, result) }
 
@@ -209,8 +211,13 @@ pub fn Enclosed.fitting_size(self, text: [u8], limit: Size) -> Size fails TooSma
 
 // Returns the whole output if that fits in `limit` bytes. Otherwise it's the output for as much of
 // the text as leaves room for the marker, followed by the marker, which is inside every closing.
-pub simd fn Enclosed.escape_up_to_marked(self, text: [u8], limit: Size, marker: [u8]) -> Shortened
-    fails TooSmall | NoRoomForMarker {
+pub simd fn Enclosed.escape_up_to_marked(
+  self,
+  text: [u8],
+  limit: Size,
+  marker: [u8],
+  _between: CutUnit = :bytes,
+) -> Shortened fails TooSmall | NoRoomForMarker {
   claim (fails TooSmall) == (@escaped([]).size > min(limit, 1 << 48))
   claim fails == @lacks_room(text, limit, marker)
   claim if succeeds {
@@ -228,8 +235,13 @@ pub simd fn Enclosed.escape_up_to_marked(self, text: [u8], limit: Size, marker: 
 }
 
 // Returns how many of the text's bytes `escape_up_to_marked` would keep, without escaping them.
-pub fn Enclosed.fitting_size_marked(self, text: [u8], limit: Size, marker: [u8]) -> Size
-    fails TooSmall | NoRoomForMarker {
+pub fn Enclosed.fitting_size_marked(
+  self,
+  text: [u8],
+  limit: Size,
+  marker: [u8],
+  _between: CutUnit = :bytes,
+) -> Size fails TooSmall | NoRoomForMarker {
   claim (fails TooSmall) == (@escaped([]).size > min(limit, 1 << 48))
   claim fails == @lacks_room(text, limit, marker)
   claim if succeeds { @is_marked_cut(text, limit, marker, result) }

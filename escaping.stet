@@ -177,9 +177,18 @@ pub simd fn Scheme.escape_into(self, edit out: List<u8>, text: [u8]) fails TooLa
 // input, followed by any marker if those aren't all of it.
 pub data Shortened { bytes: List<u8>, input_size: Size }
 
+// What a cut keeps whole. With `:characters`, a cut that would fall inside a well-formed UTF-8
+// character moves back to that character's start.
+pub type CutUnit = bytes | characters
+
 // Escapes as much of the text as fits in `limit` bytes. Each input byte's output is kept whole or
 // left out, so the result never ends inside a sequence of any layer, and it can be unescaped.
-pub simd fn Scheme.escape_up_to(self, text: [u8], limit: Size) -> Shortened {
+pub simd fn Scheme.escape_up_to(
+  self,
+  text: [u8],
+  limit: Size,
+  _between: CutUnit = :bytes,
+) -> Shortened {
   claim @is_cut(text, limit, result.input_size), result.bytes == @escaped(text[..result.input_size])
 
   // No byte's output is empty, so no more of the text than this can fit.
@@ -199,7 +208,7 @@ pub simd fn Scheme.escape_up_to(self, text: [u8], limit: Size) -> Shortened {
 
 // Returns how many of the text's bytes `escape_up_to` would keep, without escaping them. Use it to
 // move the cut back, such as to the start of a UTF-8 character.
-pub fn Scheme.fitting_size(self, text: [u8], limit: Size) -> Size {
+pub fn Scheme.fitting_size(self, text: [u8], limit: Size, _between: CutUnit = :bytes) -> Size {
   claim @is_cut(text, limit, result)
 
   @passes.fit(text, limit).input_size
@@ -216,8 +225,13 @@ NoRoomForMarker is Shown {
 
 // Escapes the whole text if that fits in `limit` bytes. Otherwise it escapes as much as leaves room
 // for the marker, and then the marker, as if that were the rest of the text.
-pub simd fn Scheme.escape_up_to_marked(self, text: [u8], limit: Size, marker: [u8]) -> Shortened
-    fails NoRoomForMarker {
+pub simd fn Scheme.escape_up_to_marked(
+  self,
+  text: [u8],
+  limit: Size,
+  marker: [u8],
+  _between: CutUnit = :bytes,
+) -> Shortened fails NoRoomForMarker {
   claim fails == @lacks_room(text, limit, marker)
   claim if succeeds {
     @is_marked_cut(text, limit, marker, result.input_size)
@@ -232,8 +246,13 @@ pub simd fn Scheme.escape_up_to_marked(self, text: [u8], limit: Size, marker: [u
 }
 
 // Returns how many of the text's bytes `escape_up_to_marked` would keep, without escaping them.
-pub fn Scheme.fitting_size_marked(self, text: [u8], limit: Size, marker: [u8]) -> Size
-    fails NoRoomForMarker {
+pub fn Scheme.fitting_size_marked(
+  self,
+  text: [u8],
+  limit: Size,
+  marker: [u8],
+  _between: CutUnit = :bytes,
+) -> Size fails NoRoomForMarker {
   claim fails == @lacks_room(text, limit, marker)
   claim if succeeds { @is_marked_cut(text, limit, marker, result) }
 

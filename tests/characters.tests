@@ -1,0 +1,71 @@
+import escaping { Enclosed, NoRoomForMarker, Rule, Scheme, Shortened, TooSmall }
+import ./samples { all_bytes, enclosed_of, scheme_of }
+
+fn shortened(bytes: [u8], input_size: Size) -> Shortened {
+  Shortened { bytes: copy bytes, input_size }
+}
+
+test "a marked cut keeps characters whole if it's asked to" {
+  json = enclosed_of(:json)
+  (limit, expected) = each(
+    (12, shortened(`"café noir"`, 10)),
+    (10, shortened(`"café..."`, 5)),
+    (9, shortened(`"caf..."`, 3)),
+  )
+  expect json.escape_up_to_marked("café noir", limit, "...", :characters) == expected
+  expect json.fitting_size_marked("café noir", limit, "...", :characters) == expected.input_size
+}
+
+test "so does one with no marker" {
+  json = enclosed_of(:json)
+  (limit, expected) = each((7, shortened(`"café"`, 5)), (6, shortened(`"caf"`, 3)))
+  expect json.escape_up_to("café noir", limit, :characters) == expected
+  expect json.fitting_size("café noir", limit, :characters) == expected.input_size
+}
+
+test "a caller who doesn't ask still gets a cut between bytes" {
+  json = enclosed_of(:json)
+  expect json.escape_up_to("café noir", 6) == shortened(concat([`"caf`, [0xc3], `"`]), 4)
+  expect json.fitting_size("café noir", 6) == 4
+  expect json.fitting_size_marked("café noir", 9, "...") == 4
+}
+
+test "it fails just when a cut between bytes does" {
+  json = enclosed_of(:json)
+  expect json.escape_up_to_marked("café noir", 4, "...", :characters) fails NoRoomForMarker {}
+  expect json.fitting_size_marked("café noir", 4, "...", :characters) fails NoRoomForMarker {}
+  expect json.escape_up_to("é", 1, :characters) fails TooSmall {}
+  expect json.escape_up_to("é", 3, :characters) == shortened(`""`, 0)
+  expect json.escape_up_to_marked("日本", 6, "...", :characters) == shortened(`"..."`, 0)
+}
+
+test "a character's sequences are all kept or all left out" {
+  reserved = all_bytes().filter(byte => byte == '%' or byte >= 128)
+  percent = Scheme(reserved.map(byte => Rule(byte, "%{Int(byte).hex(2).upper_ascii()}")))
+  (limit, expected) = each(
+    (18, shortened("%E6%97%A5%E6%9C%AC", 6)),
+    (17, shortened("%E6%97%A5", 3)),
+    (8, shortened("", 0)),
+  )
+  expect percent.escape_up_to("日本", limit, :characters) == expected
+  expect percent.fitting_size("日本", limit, :characters) == expected.input_size
+}
+
+test "only a well-formed character moves the cut" {
+  (text, limit, kept): (List<u8>, Size, Size) = each(
+    ([0x61, 0xf0, 0x9f, 0x98, 0x80, 0x62], 4, 1),
+    ([0x61, 0xf0, 0x9f, 0x98, 0x80, 0x62], 5, 5),
+    ([0x61, 0xe2, 0x82, 0x62], 2, 2),
+    ([0xed, 0xa0, 0x80], 2, 2),
+    ([0xc3, 0xa9, 0xa9, 0xa9], 3, 3),
+    ([0x61, 0xe2, 0x82], 2, 2),
+    ([0xc0, 0x80], 1, 1),
+    ([0xf4, 0x90, 0x80, 0x80], 3, 3),
+  )
+  expect scheme_of(:csv).escape_up_to(text, limit, :characters) == shortened(text[..kept], kept)
+  expect scheme_of(:csv).fitting_size(text, limit, :characters) == kept
+}
+
+test "an accent that's a character of its own gets no special care" {
+  expect scheme_of(:csv).escape_up_to("e\u{301}", 2, :characters) == shortened("e", 1)
+}
