@@ -187,11 +187,12 @@ pub fn Enclosed.escape_into(self, edit out: List<u8>, text: [u8]) fails TooLarge
 
 // Returns the whole output for the longest start of the text that fits in `limit` bytes. So it has
 // every opening and closing, and never ends inside a sequence of any layer.
-pub fn Enclosed.escape_up_to(self, text: [u8], limit: Size, _between: CutUnit = :bytes) -> Shortened
+pub fn Enclosed.escape_up_to(self, text: [u8], limit: Size, between: CutUnit = :bytes) -> Shortened
     fails TooSmall {
   claim fails == (@escaped([]).size > min(limit, 1 << 48))
   claim if succeeds {
-    @is_cut(text, limit, result.input_size) and result.bytes == @escaped(text[..result.input_size])
+    @is_cut_between(between, text, limit, result.input_size)
+      and result.bytes == @escaped(text[..result.input_size])
   }
 
   fit = @scheme.passes.fit(text, @room_within(limit))
@@ -201,10 +202,10 @@ pub fn Enclosed.escape_up_to(self, text: [u8], limit: Size, _between: CutUnit = 
 }
 
 // Returns how many of the text's bytes `escape_up_to` would keep, without escaping them.
-pub fn Enclosed.fitting_size(self, text: [u8], limit: Size, _between: CutUnit = :bytes) -> Size
+pub fn Enclosed.fitting_size(self, text: [u8], limit: Size, between: CutUnit = :bytes) -> Size
     fails TooSmall {
   claim fails == (@escaped([]).size > min(limit, 1 << 48))
-  claim if succeeds { @is_cut(text, limit, result) }
+  claim if succeeds { @is_cut_between(between, text, limit, result) }
 
   @scheme.fitting_size(text, @room_within(limit))
 }
@@ -216,12 +217,12 @@ pub simd fn Enclosed.escape_up_to_marked(
   text: [u8],
   limit: Size,
   marker: [u8],
-  _between: CutUnit = :bytes,
+  between: CutUnit = :bytes,
 ) -> Shortened fails TooSmall | NoRoomForMarker {
   claim (fails TooSmall) == (@escaped([]).size > min(limit, 1 << 48))
   claim fails == @lacks_room(text, limit, marker)
   claim if succeeds {
-    @is_marked_cut(text, limit, marker, result.input_size)
+    @is_marked_cut_between(between, text, limit, marker, result.input_size)
       and result.bytes == @escaped(marked(text, result.input_size, marker))
   }
 
@@ -240,11 +241,11 @@ pub fn Enclosed.fitting_size_marked(
   text: [u8],
   limit: Size,
   marker: [u8],
-  _between: CutUnit = :bytes,
+  between: CutUnit = :bytes,
 ) -> Size fails TooSmall | NoRoomForMarker {
   claim (fails TooSmall) == (@escaped([]).size > min(limit, 1 << 48))
   claim fails == @lacks_room(text, limit, marker)
-  claim if succeeds { @is_marked_cut(text, limit, marker, result) }
+  claim if succeeds { @is_marked_cut_between(between, text, limit, marker, result) }
 
   @scheme.fitting_size_marked(text, @room_within(limit), marker)
 }
@@ -395,23 +396,46 @@ fn Enclosed.empty_size(self) -> Size { @opening.size + @closing.size }
 
 // The rest of this file is only for the proofs.
 
-// The output for the first `size` bytes of the text fits in the limit, and that for one more
-// wouldn't.
-pub spec fn Enclosed.is_cut(self, text: [u8], limit: Int, size: Int) -> Bool {
+// The first `size` bytes of the text are whole units, and their output fits in the limit. That for
+// one more unit wouldn't.
+pub spec fn Enclosed.is_cut_between(
+  self,
+  between: CutUnit,
+  text: [u8],
+  limit: Int,
+  size: Int,
+) -> Bool {
   room = min(limit, 1 << 48)
-  0 <= size <= text.size
+  between.is_boundary(text, size)
     and @escaped(text[..size]).size <= room
-    and (size == text.size or @escaped(text[..size + 1]).size > room)
+    and (size == text.size or @escaped(text[..between.end_of(text, size)]).size > room)
 }
 
-// `size` is the whole text's if its output fits in the limit. Otherwise the output for the first
-// `size` bytes and the marker fits, and that with one more wouldn't.
-pub spec fn Enclosed.is_marked_cut(self, text: [u8], limit: Int, marker: [u8], size: Int) -> Bool {
+// `size` is the whole text's if its output fits in the limit. Otherwise the first `size`
+// bytes are whole units, and the output for them and the marker fits. That with one more wouldn't.
+pub spec fn Enclosed.is_marked_cut_between(
+  self,
+  between: CutUnit,
+  text: [u8],
+  limit: Int,
+  marker: [u8],
+  size: Int,
+) -> Bool {
   room = min(limit, 1 << 48)
   if @escaped(text).size <= room { return size == text.size }
-  0 <= size < text.size
+  between.is_boundary(text, size)
+    and size < text.size
     and @escaped(text[..size] + marker).size <= room
-    and @escaped(text[..size + 1] + marker).size > room
+    and @escaped(text[..between.end_of(text, size)] + marker).size > room
+}
+
+// The same two, for a caller who gives no unit.
+pub spec fn Enclosed.is_cut(self, text: [u8], limit: Int, size: Int) -> Bool {
+  @is_cut_between(:bytes, text, limit, size)
+}
+
+pub spec fn Enclosed.is_marked_cut(self, text: [u8], limit: Int, marker: [u8], size: Int) -> Bool {
+  @is_marked_cut_between(:bytes, text, limit, marker, size)
 }
 
 // Neither the output for the whole text nor that for the marker alone fits in the limit.

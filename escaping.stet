@@ -187,9 +187,10 @@ pub simd fn Scheme.escape_up_to(
   self,
   text: [u8],
   limit: Size,
-  _between: CutUnit = :bytes,
+  between: CutUnit = :bytes,
 ) -> Shortened {
-  claim @is_cut(text, limit, result.input_size), result.bytes == @escaped(text[..result.input_size])
+  claim @is_cut_between(between, text, limit, result.input_size),
+    result.bytes == @escaped(text[..result.input_size])
 
   // No byte's output is empty, so no more of the text than this can fit.
   start = text.first_items(limit)
@@ -208,8 +209,8 @@ pub simd fn Scheme.escape_up_to(
 
 // Returns how many of the text's bytes `escape_up_to` would keep, without escaping them. Use it to
 // move the cut back, such as to the start of a UTF-8 character.
-pub fn Scheme.fitting_size(self, text: [u8], limit: Size, _between: CutUnit = :bytes) -> Size {
-  claim @is_cut(text, limit, result)
+pub fn Scheme.fitting_size(self, text: [u8], limit: Size, between: CutUnit = :bytes) -> Size {
+  claim @is_cut_between(between, text, limit, result)
 
   @passes.fit(text, limit).input_size
 }
@@ -230,11 +231,11 @@ pub simd fn Scheme.escape_up_to_marked(
   text: [u8],
   limit: Size,
   marker: [u8],
-  _between: CutUnit = :bytes,
+  between: CutUnit = :bytes,
 ) -> Shortened fails NoRoomForMarker {
   claim fails == @lacks_room(text, limit, marker)
   claim if succeeds {
-    @is_marked_cut(text, limit, marker, result.input_size)
+    @is_marked_cut_between(between, text, limit, marker, result.input_size)
       and result.bytes == @escaped(marked(text, result.input_size, marker))
   }
 
@@ -251,10 +252,10 @@ pub fn Scheme.fitting_size_marked(
   text: [u8],
   limit: Size,
   marker: [u8],
-  _between: CutUnit = :bytes,
+  between: CutUnit = :bytes,
 ) -> Size fails NoRoomForMarker {
   claim fails == @lacks_room(text, limit, marker)
-  claim if succeeds { @is_marked_cut(text, limit, marker, result) }
+  claim if succeeds { @is_marked_cut_between(between, text, limit, marker, result) }
 
   @fit_marked(text, limit, marker).text.input_size
 }
@@ -372,12 +373,31 @@ fn starts_like_hex(text: [u8]) -> Bool {
 
 // The rest of this file is only for the proofs.
 
-// The first `size` bytes of the text fit in the limit once they're escaped, and one more wouldn't.
-pub spec fn Scheme.is_cut(self, text: [u8], limit: Int, size: Int) -> Bool {
+// Where the unit that begins at `at` ends. A byte that begins no well-formed character is a unit.
+pub spec fn CutUnit.end_of(self, text: [u8], at: Int) -> Int {
+  require 0 <= at < text.size
+
+  if self == :characters and utf8_whole(text, at) { at + utf8_width(text[at]) } else { at + 1 }
+}
+
+// The offset is in the text, and isn't inside a unit.
+pub spec fn CutUnit.is_boundary(self, text: [u8], at: Int) -> Bool {
+  0 <= at <= text.size and every start in 0..at { @end_of(text, start) <= at }
+}
+
+// The first `size` bytes of the text are whole units, and fit in the limit once they're escaped.
+// One more unit wouldn't.
+pub spec fn Scheme.is_cut_between(
+  self,
+  between: CutUnit,
+  text: [u8],
+  limit: Int,
+  size: Int,
+) -> Bool {
   room = min(limit, 1 << 48)
-  0 <= size <= text.size
+  between.is_boundary(text, size)
     and @escaped(text[..size]).size <= room
-    and (size == text.size or @escaped(text[..size + 1]).size > room)
+    and (size == text.size or @escaped(text[..between.end_of(text, size)]).size > room)
 }
 
 // What a marked cut stands for: the first `size` bytes of the text, and then the marker if they
@@ -386,14 +406,31 @@ pub spec fn marked(text: [u8], size: Int, marker: [u8]) -> [u8] {
   if 0 <= size < text.size { text[..size] + marker } else { text }
 }
 
-// `size` is the whole text's if that fits in the limit. Otherwise the first `size` bytes fit along
-// with the marker, and one more wouldn't.
-pub spec fn Scheme.is_marked_cut(self, text: [u8], limit: Int, marker: [u8], size: Int) -> Bool {
+// `size` is the whole text's if that fits in the limit. Otherwise the first `size` bytes are whole
+// units, and fit along with the marker. One more unit wouldn't.
+pub spec fn Scheme.is_marked_cut_between(
+  self,
+  between: CutUnit,
+  text: [u8],
+  limit: Int,
+  marker: [u8],
+  size: Int,
+) -> Bool {
   room = min(limit, 1 << 48)
   if @escaped(text).size <= room { return size == text.size }
-  0 <= size < text.size
+  between.is_boundary(text, size)
+    and size < text.size
     and @escaped(text[..size] + marker).size <= room
-    and @escaped(text[..size + 1] + marker).size > room
+    and @escaped(text[..between.end_of(text, size)] + marker).size > room
+}
+
+// The same two, for a caller who gives no unit.
+pub spec fn Scheme.is_cut(self, text: [u8], limit: Int, size: Int) -> Bool {
+  @is_cut_between(:bytes, text, limit, size)
+}
+
+pub spec fn Scheme.is_marked_cut(self, text: [u8], limit: Int, marker: [u8], size: Int) -> Bool {
+  @is_marked_cut_between(:bytes, text, limit, marker, size)
 }
 
 // Neither the whole text nor the marker alone fits in the limit.

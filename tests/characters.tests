@@ -1,5 +1,9 @@
 import escaping { Enclosed, NoRoomForMarker, Rule, Scheme, Shortened, TooSmall }
-import ./samples { all_bytes, enclosed_of, scheme_of }
+import random { Rng }
+import ./model { Layer }
+import ./samples {
+  all_bytes, any_enclosures, any_mark, enclosed_of, enclosed_stack, scheme_of, stack_of,
+}
 
 fn shortened(bytes: [u8], input_size: Size) -> Shortened {
   Shortened { bytes: copy bytes, input_size }
@@ -68,4 +72,86 @@ test "only a well-formed character moves the cut" {
 
 test "an accent that's a character of its own gets no special care" {
   expect scheme_of(:csv).escape_up_to("e\u{301}", 2, :characters) == shortened("e", 1)
+}
+
+// Returns characters of every size, and reserved bytes. Some of the characters are damaged.
+fn any_characters(edit rng: Rng, rules: [Rule]) -> List<u8> {
+  kinds = ["a", "é", "\u{7ff}", "\u{800}", "日", "\u{d7ff}", "\u{10000}", "😀", "\u{10ffff}"]
+  var text = List<u8>()
+  for _ in 0..rng.below([6, 40][rng.below(2)]) {
+    var part = copy kinds[rng.below(kinds.size)].bytes
+    match rng.below(8) {
+      0 => part.truncate(part.size - 1)
+      1 => part[rng.below(part.size)] = u8(128 + rng.below(128))
+      2 => part.extend(any_mark(edit rng, rules))
+      else => {}
+    }
+
+    text.extend(part)
+  }
+
+  text
+}
+
+// Returns the model's cut between bytes, moved back to keep characters whole.
+fn model_cut(layers: [Layer], text: [u8], limit: Size, marker: [u8]) -> Shortened? {
+  (cut, whole) = try model.marked_cut(layers, text, limit, marker)
+  if cut == text.size { return shortened(whole, cut) }
+  kept = model.keep_characters_whole(text, cut)
+  shortened(model.enclose(layers, text[..kept] + marker), kept)
+}
+
+test "every scheme's cut is the one between bytes, moved out of any character" (seed: u64) {
+  var rng = random.new(seed)
+  rules = samples.any_layers(edit rng).first_items(3).list()
+  stack = stack_of(rules)
+  layers = rules.map(own => Layer { rules: own, opening: [], closing: [] })
+  text = any_characters(edit rng, rules.flatten())
+  marker = any_mark(edit rng, rules.flatten())
+  for _ in 0..5 {
+    limit = rng.below(model.enclose(layers, text).size + 2)
+    expect model_cut(layers, text, limit, []) is some(plain)
+      and stack.escape_up_to(text, limit, :characters) == plain
+      and stack.fitting_size(text, limit, :characters) == plain.input_size
+
+    if model_cut(layers, text, limit, marker) is some(cut) {
+      expect stack.escape_up_to_marked(text, limit, marker, :characters) == cut
+      expect stack.fitting_size_marked(text, limit, marker, :characters) == cut.input_size
+    } else {
+      expect stack.escape_up_to_marked(text, limit, marker, :characters) fails NoRoomForMarker {}
+      expect stack.fitting_size_marked(text, limit, marker, :characters) fails NoRoomForMarker {}
+    }
+  }
+}
+
+test "so is an enclosed cut" (seed: u64) {
+  var rng = random.new(seed)
+  layers = any_enclosures(edit rng).first_items(3).list()
+  stack = enclosed_stack(edit rng, layers)
+  rules = layers.flat_map(layer => layer.rules)
+  text = any_characters(edit rng, rules)
+  marker = any_mark(edit rng, rules)
+  least = model.enclose(layers, []).size
+  for _ in 0..5 {
+    limit = least + rng.below(model.enclose(layers, text).size - least + 2)
+    expect model_cut(layers, text, limit, []) is some(plain)
+      and stack.escape_up_to(text, limit, :characters) == plain
+      and stack.fitting_size(text, limit, :characters) == plain.input_size
+
+    if model_cut(layers, text, limit, marker) is some(cut) {
+      expect stack.escape_up_to_marked(text, limit, marker, :characters) == cut
+      expect stack.fitting_size_marked(text, limit, marker, :characters) == cut.input_size
+    } else {
+      expect stack.escape_up_to_marked(text, limit, marker, :characters) fails NoRoomForMarker {}
+      expect stack.fitting_size_marked(text, limit, marker, :characters) fails NoRoomForMarker {}
+    }
+  }
+}
+
+test "a cut of valid UTF-8 is valid UTF-8, at any limit" (text: Text) {
+  json = enclosed_of(:json)
+  for limit in 5..=json.escaped_size(text) {
+    expect json.escape_up_to(text, limit, :characters).bytes.utf8() is not none
+    expect json.escape_up_to_marked(text, limit, "…", :characters).bytes.utf8() is not none
+  }
 }

@@ -66,6 +66,17 @@ pub fn marked_cut(layers: [Layer], text: [u8], limit: Size, marker: [u8]) -> (Si
   none
 }
 
+// Moves a cut that's inside a well-formed UTF-8 character back to that character's start.
+pub fn keep_characters_whole(text: [u8], cut: Size) -> Size {
+  for start in max(cut - 3, 0)..cut {
+    for end in cut + 1..=min(start + 4, text.size) {
+      if text[start..end].utf8() is some(part) and part.char_count() == 1 { return start }
+    }
+  }
+
+  cut
+}
+
 // Returns what's written for each of the 256 bytes.
 pub fn spellings(rules: [Rule]) -> List<List<u8>> {
   List.filled_by(256, byte => escape(rules, [u8(byte)]))
