@@ -1,18 +1,18 @@
 # Notes
 
 ## Open questions about the spec
-- **What if the text has to be cut, and the marker doesn't fit even with none of it?** The call fails with `NoRoomForMarker`, and gives no output, since part of a marker, or none, would break rule 8. A cut without a marker can't fail that way, so a marker is given to calls of its own, and existing callers still compile.
-- **Is the marker escaped?** Yes, by every layer, as if it were the end of the input, and it's the escaped size that counts against the limit. The ticket's cases have no reserved byte in a marker. Written as it is, one with a quote in it would break rules 5 and 7.
+None.
 
 ## Rules that must always hold
 1. Unescaping gives me back my original bytes, through any number of layers.
 2. A scheme in which two inputs could produce the same text is refused. A reversible one is only refused if it has a closing, and either its rules need lookahead or the closing begins with what it writes for some byte.
 3. The size that I'm told is exactly the size of the output, with its openings and closings.
-4. Shortened output fits my limit, has every opening and closing whole, never ends partway through an escape sequence, and leaves out no byte that would have fitted next, with room left for any marker. If even empty input wouldn't fit, or the text has to be cut and my marker alone wouldn't fit, I get no output, and am told so.
+4. Shortened output fits my limit, has every opening and closing whole, never ends partway through an escape sequence, and leaves out no byte that would have fitted next, with room left for any marker, unless I ask for whole characters. If even empty input wouldn't fit, or the text has to be cut and my marker alone wouldn't fit, I get no output, and am told so.
 5. Every reserved byte is replaced as my rules say, and no other byte is touched. A layer's own opening and closing are only escaped by the layers outside it.
 6. Text that the scheme couldn't have written is refused, and never decoded to something else.
 7. No text can break out of its enclosure. Reading a field gives back my bytes and stops at its end, whatever follows, unless the outermost closing and what follows begin with a replacement of that layer.
 8. Shortened output always ends its text with my whole marker, and output that left nothing out never gains one.
+9. When I ask for whole characters, a cut never splits one, and leaves out no character that would have fitted next, with room for any marker.
 
 ## Other rules
 - A rule may be given twice, or replace a byte with itself. Two different replacements for one byte are refused.
@@ -28,4 +28,5 @@
 - If the outermost layer has no closing, reading a field fails for that reason, whatever the text is.
 - Every cut treats a limit above 2^48 as 2^48. It fails first if the openings and closings don't fit, and otherwise only if a marker is needed and doesn't fit. A text that fits whole is returned however large the marker is.
 - The marker comes inside every closing, and isn't counted among the input bytes that were kept. Unescaping and reading a field return it as part of the text.
+- A character is a well-formed UTF-8 sequence of the whole input, so an overlong form, a surrogate or one that the input's end cuts off is just bytes. Asking for whole characters never changes whether a cut fails, or whether it's marked.
 - A cut takes time for its limit, however large the text or the marker is.

@@ -31,7 +31,7 @@ demo/main.stet does a little more, with JSON's control characters too. Build it 
 | `unescape(text)` | Returns the original bytes. It fails with `Malformed { at }` on any text that `escape` couldn't have written, so it isn't a parser for other programs' JSON or HTML. |
 | `escape_into(edit out, text)`, `unescape_into(edit out, text)` | Append to your list, and leave it alone if they fail. |
 
-- **Cuts are between bytes.** To keep UTF-8 characters whole too, escape `text.first_bytes(scheme.fitting_size(text, limit))`.
+- **Cuts are between bytes,** unless you ask for whole UTF-8 characters, as in `escape_up_to(text, limit, :characters)`. Every call that cuts, or says how much fits, takes that as its last argument. A cut that would fall inside a well-formed character then moves back to its start. Any other stays where it is, including among bytes that aren't well-formed UTF-8. Accents and emoji that are made of several characters get no special care.
 - **A limit is a `Size`,** from 0 to 2^56. Any other Int panics at your call, so test a remaining budget that could be negative.
 - **Each layer multiplies the output,** by up to the size of its longest replacement. `escape` and `escaped_size` fail with `TooLarge` above 2^48 bytes, but memory runs out long before that. With a deep stack and outside input, ask for the size first, or use `escape_up_to`. A stack that takes several passes also needs two buffers of up to the escaped text's size.
 - **Lookahead has costs.** A scheme needs lookahead if what it writes for one byte begins what it writes for another, as when LF becomes CR LF and CR is left alone. Unescaping may then need two more bytes of memory for each byte of text.
@@ -93,7 +93,7 @@ fn main() {
 - **The marker is escaped like the text,** by every layer, so give it unescaped. Its escaped size is what counts against the limit.
 - **Both fail with `NoRoomForMarker`** if the text has to be cut and the marker wouldn't fit even alone. An `Enclosed` fails with `TooSmall` first, as it does without a marker. An empty marker gives the same answers as `escape_up_to` and `fitting_size`.
 - **Nothing takes a marker off.** `unescape` and `read_field` return it as part of the text, and can't tell it from a text that really ended that way.
-- **To keep UTF-8 characters whole,** get `kept` from `fitting_size_marked`. If it's less than the text's size, escape `text.first_bytes(kept) + marker`, and otherwise the text.
+- **To keep UTF-8 characters whole,** add `:characters`. With quoted JSON, `escape_up_to_marked("café noir", 9, "...", :characters)` gives `"caf..."`. It fails just when the cut between bytes would.
 
 ## Speed
 Text is handled 64 bytes at a time. Where a row's replacements all have the format's usual size, of up to four bytes, shuffles open the gaps for them and close them again, as in CSV, JSON and percent-encoding. Other rows, such as those with HTML's entities or with few reserved bytes, are done by vector copies of the runs between sequences. Layers share one pass while their combined replacements stay within 16 bytes, and take a pass each if the text is thick with sequences.
@@ -149,6 +149,8 @@ These are proved of a cut with a marker, with or without openings and closings:
 - **No longer start would have left room for the marker.** `fitting_size_marked` finds the same place.
 - **It fails just when neither the whole text nor the marker alone would fit.** That's `TooSmall` if the output for empty input is over the limit, and otherwise `NoRoomForMarker`.
 - **An empty marker gives what `escape_up_to` does.**
+
+All of that is proved of cuts that keep characters whole too, with "start" meaning one that doesn't end inside a well-formed UTF-8 character. So **such a cut never splits a character, and leaves out none that would have fitted next.**
 
 The claims are on the functions in escaping.stet and enclosed.stet, and proved.stet has those that are about several calls. `stet doc FILE --code` prints a file without its proofs.
 

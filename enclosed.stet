@@ -195,7 +195,7 @@ pub fn Enclosed.escape_up_to(self, text: [u8], limit: Size, between: CutUnit = :
       and result.bytes == @escaped(text[..result.input_size])
   }
 
-  fit = @scheme.passes.fit(text, @room_within(limit))
+  fit = @scheme.fit(text, @room_within(limit), between)
   var bytes = List<u8>()
   @write(edit bytes, text[..fit.input_size], @empty_size() + fit.output_size)
   Shortened { bytes, input_size: fit.input_size }
@@ -207,7 +207,7 @@ pub fn Enclosed.fitting_size(self, text: [u8], limit: Size, between: CutUnit = :
   claim fails == (@escaped([]).size > min(limit, 1 << 48))
   claim if succeeds { @is_cut_between(between, text, limit, result) }
 
-  @scheme.fitting_size(text, @room_within(limit))
+  @scheme.fitting_size(text, @room_within(limit), between)
 }
 
 // Returns the whole output if that fits in `limit` bytes. Otherwise it's the output for as much of
@@ -226,7 +226,7 @@ pub simd fn Enclosed.escape_up_to_marked(
       and result.bytes == @escaped(marked(text, result.input_size, marker))
   }
 
-  fit = @scheme.fit_marked(text, @room_within(limit), marker)
+  fit = @scheme.fit_marked(text, @room_within(limit), marker, between)
   var bytes = List<u8>()
   bytes.reserve(@empty_size() + fit.output_size() + row_size)
   @opening.append_to(edit bytes, @scheme.passes)
@@ -247,7 +247,7 @@ pub fn Enclosed.fitting_size_marked(
   claim fails == @lacks_room(text, limit, marker)
   claim if succeeds { @is_marked_cut_between(between, text, limit, marker, result) }
 
-  @scheme.fitting_size_marked(text, @room_within(limit), marker)
+  @scheme.fitting_size_marked(text, @room_within(limit), marker, between)
 }
 
 // Returns how much of the limit the openings and closings leave for the text.

@@ -181,6 +181,19 @@ pub data Shortened { bytes: List<u8>, input_size: Size }
 // character moves back to that character's start.
 pub type CutUnit = bytes | characters
 
+// Returns the start of the unit that an offset is inside, or the offset itself if it's inside none.
+inline fn CutUnit.start_of(self, text: [u8], at: Size) -> Size {
+  require at <= text.size
+  claim @is_boundary(text, result), result == at or result < at < @end_of(text, result)
+
+  if self == :bytes { return at }
+  for start in max(at - 3, 0)..at {
+    if text.decode_char(start) is some((_, size)) and start + size > at { return start }
+  }
+
+  at
+}
+
 // Escapes as much of the text as fits in `limit` bytes. Each input byte's output is kept whole or
 // left out, so the result never ends inside a sequence of any layer, and it can be unescaped.
 pub simd fn Scheme.escape_up_to(
@@ -196,23 +209,39 @@ pub simd fn Scheme.escape_up_to(
   start = text.first_items(limit)
   if start.size <= row_size
       and @passes.write_short(start, min(limit, row_size)) is some(written)
-      and (limit <= row_size or written.input_size == start.size) {
+      and (limit <= row_size or written.input_size == start.size)
+      and between.start_of(text, written.input_size) == written.input_size {
     proof escaped_never_shrinks(self, text.first_items(written.input_size + 1))
+    proof cut_moves_back(self, between, text, limit, written.input_size, written.input_size)
     return Shortened { bytes: written.output.list(), input_size: written.input_size }
   }
 
-  fit = @passes.fit(text, limit)
+  fit = @fit(text, limit, between)
   var bytes = List<u8>()
   @passes.write(edit bytes, text[..fit.input_size], fit.output_size)
   Shortened { bytes, input_size: fit.input_size }
 }
 
-// Returns how many of the text's bytes `escape_up_to` would keep, without escaping them. Use it to
-// move the cut back, such as to the start of a UTF-8 character.
+// Returns how many of the text's bytes `escape_up_to` would keep, without escaping them.
 pub fn Scheme.fitting_size(self, text: [u8], limit: Size, between: CutUnit = :bytes) -> Size {
   claim @is_cut_between(between, text, limit, result)
 
-  @passes.fit(text, limit).input_size
+  @fit(text, limit, between).input_size
+}
+
+// Finds the longest start of the text that's whole units, and whose output is within the limit.
+inline fn Scheme.fit(self, text: [u8], limit: Size, between: CutUnit) -> Fit {
+  claim @is_cut_between(between, text, limit, result.input_size)
+  claim result.output_size == @escaped(text[..result.input_size]).size
+
+  fit = @passes.fit(text, limit)
+  start = between.start_of(text, fit.input_size)
+  proof cut_moves_back(self, between, text, limit, fit.input_size, start)
+  if start == fit.input_size { return fit }
+
+  proof escaped_splits(self, text[..fit.input_size], start)
+  left_out = @escaped_size(text[start..fit.input_size]) catch _ { never }
+  Fit { input_size: start, output_size: fit.output_size - left_out }
 }
 
 // The text has to be cut, and the marker wouldn't fit in the limit even with none of the text.
@@ -239,7 +268,7 @@ pub simd fn Scheme.escape_up_to_marked(
       and result.bytes == @escaped(marked(text, result.input_size, marker))
   }
 
-  fit = @fit_marked(text, limit, marker)
+  fit = @fit_marked(text, limit, marker, between)
   var bytes = List<u8>()
   bytes.reserve(fit.output_size() + row_size)
   @write_marked(edit bytes, text, marker, fit)
@@ -257,7 +286,7 @@ pub fn Scheme.fitting_size_marked(
   claim fails == @lacks_room(text, limit, marker)
   claim if succeeds { @is_marked_cut_between(between, text, limit, marker, result) }
 
-  @fit_marked(text, limit, marker).text.input_size
+  @fit_marked(text, limit, marker, between).text.input_size
 }
 
 // How much of each is written. That's all of the text and none of the marker, or else some of the
@@ -268,11 +297,12 @@ fn MarkedFit.output_size(self) -> Int { @text.output_size + @marker.output_size 
 
 // `fit` never looks further than its limit, so this takes no time for the rest of a huge text, or
 // of a huge marker.
-fn Scheme.fit_marked(self, text: [u8], limit: Size, marker: [u8]) -> MarkedFit
+fn Scheme.fit_marked(self, text: [u8], limit: Size, marker: [u8], between: CutUnit) -> MarkedFit
     fails NoRoomForMarker {
   claim fails == @lacks_room(text, limit, marker)
   claim if succeeds {
-    @is_marked_cut(text, limit, marker, result.text.input_size) and @has_sizes(text, marker, result)
+    @is_marked_cut_between(between, text, limit, marker, result.text.input_size)
+      and @has_sizes(text, marker, result)
   }
 
   room = min(limit, max_size)
@@ -286,7 +316,7 @@ fn Scheme.fit_marked(self, text: [u8], limit: Size, marker: [u8]) -> MarkedFit
   proof escaped_splits(self, marker, min(mark.input_size + 1, marker.size))
   if mark.input_size < marker.size { fail NoRoomForMarker {} }
 
-  kept = @passes.fit(text, room - mark.output_size)
+  kept = @fit(text, room - mark.output_size, between)
   MarkedFit { text: kept, marker: mark }
 }
 
@@ -376,6 +406,7 @@ fn starts_like_hex(text: [u8]) -> Bool {
 // Where the unit that begins at `at` ends. A byte that begins no well-formed character is a unit.
 pub spec fn CutUnit.end_of(self, text: [u8], at: Int) -> Int {
   require 0 <= at < text.size
+  claim at < result <= text.size
 
   if self == :characters and utf8_whole(text, at) { at + utf8_width(text[at]) } else { at + 1 }
 }
@@ -496,6 +527,25 @@ pub spec fn replacement_by(rules: [Rule], byte: u8) -> [u8] {
 pub spec fn escaped_by(rules: [Rule], text: [u8]) -> [u8] {
   first = text.first() else return []
   replacement_by(rules, first) + escaped_by(rules, text[1..])
+}
+
+// A cut between bytes gives the one between units, once it's moved to the start of its unit.
+proof fn cut_moves_back(
+  scheme: Scheme,
+  between: CutUnit,
+  text: [u8],
+  limit: Int,
+  cut: Int,
+  start: Int,
+) {
+  require scheme.passes.is_cut(text, min(limit, max_size), cut), between.is_boundary(text, start)
+  require start == cut or start < cut < between.end_of(text, start)
+  claim scheme.is_cut_between(between, text, limit, start)
+
+  escaped_splits(scheme, text[..cut], start)
+  if start < text.size {
+    escaped_splits(scheme, text[..between.end_of(text, start)], cut + 1)
+  }
 }
 
 pub proof fn escaped_is_unique(scheme: Scheme, text: [u8]) {

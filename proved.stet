@@ -219,6 +219,8 @@ pub proof fn an_empty_marker_gives_a_plain_cut(
   if scheme.escape_up_to_marked(text, limit, [], between) returns cut {
     if cut.input_size < plain.input_size {
       a_cut_wastes_nothing(scheme, text, limit, cut.input_size, plain.input_size, between)
+    } else if plain.input_size < cut.input_size {
+      a_cut_wastes_nothing(scheme, text, limit, plain.input_size, cut.input_size, between)
     }
   }
 }

@@ -144,6 +144,26 @@ fn check_small_limits(rules: [Rule]) {
   }
 }
 
+// Nor may keeping characters whole, even among bytes that could only be the end of one.
+fn check_small_limits_on_characters(rules: [Rule]) {
+  quoted = Enclosed(rules, `"`, `"`)
+  huge = "日".repeat(80 << 20)
+  ends = List.filled(256 << 20, u8(0xa9))
+  for round in 0..500_000 {
+    limit = 5 + round % 200
+    if quoted.escape_up_to(huge, limit, :characters).input_size != (limit - 2) / 3 * 3
+        or quoted.fitting_size_marked(huge, limit, "...", :characters) != (limit - 5) / 3 * 3
+        or quoted.fitting_size(ends, limit, :characters) != limit - 2 {
+      panic("huge characters: wrong cut at {limit}")
+    }
+  }
+
+  cut = quoted.escape_up_to_marked(huge, 100 << 20, "…", :characters)
+  if cut.bytes != `"`.bytes + huge.first_bytes((100 << 20) - 5).bytes + `…"`.bytes {
+    panic("huge characters: wrong large cut")
+  }
+}
+
 // Reads a document of short fields, of which every other one is damaged. If either kind took time
 // for what follows it, this would run for an hour.
 fn check_document(name: Str, layers: [List<Rule>], text: [u8], damaged: [u8], fault: Size) {
@@ -241,4 +261,5 @@ fn main() {
   check_marked("a marker in pieces", [csv, json, percent], text, text[..1 << 20])
   check_marked("a marker in several passes", [csv, json, html, json, percent], long, `<"cut">`)
   check_small_limits(csv)
+  check_small_limits_on_characters(csv)
 }
