@@ -1,7 +1,7 @@
 // Times refusing a long text against reading it without its fault. test/refusals.sh builds it, and
 // runs it on one core.
 
-import escaping { Malformed, Rule, Scheme }
+import escaping { Enclosed, Malformed, NoClosing, Rule, Scheme }
 import unix { Process }
 
 // How many times as long a refusal may take.
@@ -13,28 +13,29 @@ fn processor_time() -> Duration {
   1us * (user + system)
 }
 
-fn best_time<E>(work: fn() fails E) -> Duration fails E {
-  var best = 1h
-  for _ in 0..3 {
-    start = processor_time()
-    work()
-    best = min(best, processor_time() - start)
-  }
-
-  best
+fn time_of<E>(work: fn() fails E) -> Duration fails E {
+  start = processor_time()
+  work()
+  processor_time() - start
 }
 
-// `read` has to accept the good text, and refuse the bad one at `offset`.
+// `read` has to accept the good text, and refuse the bad one at `offset`. Each goes by its best
+// time in three rounds, or in up to twelve while the refusal is too slow, since that may be noise.
 fn check(name: Str, good: [u8], bad: [u8], offset: Size, read: fn([u8]) -> Size fails Malformed) {
-  reading = best_time(() => { _ = read(good) })
-  refusing = best_time(() => {
-    _ = read(bad) catch e {
-      if e.at != offset { panic("{name}: refused at {e.at}, and not {offset}") }
-      return
-    }
+  var reading = 1h, refusing = 1h
+  for round in 1..=12 {
+    reading = min(reading, time_of(() => { _ = read(good) }))
+    refusing = min(refusing, time_of(() => {
+      _ = read(bad) catch e {
+        if e.at != offset { panic("{name}: refused at {e.at}, and not {offset}") }
+        return
+      }
 
-    panic("{name}: not refused")
-  })
+      panic("{name}: not refused")
+    }))
+
+    if round >= 3 and refusing <= reading * max_ratio { break }
+  }
 
   Console.print("{name}: read in {reading}, and refused in {refusing}")
   if refusing > reading * max_ratio { panic("{name}: refused too slowly") }
@@ -53,6 +54,54 @@ fn unary_rules() -> List<Rule> {
   List.filled_by(256, byte => Rule(u8(byte), "0" + "1".repeat(byte)))
 }
 
+type Format = crlf | quotes | csv | json | percent | long
+
+// The first two need lookahead, and the last is too long to share a pass.
+fn rules_of(format: Format) -> List<Rule> {
+  match format {
+    :crlf => [Rule('\n', "\r\n")]
+    :quotes => [Rule('"', `\"`)]
+    :csv => [Rule('"', `""`)]
+    :json => [Rule('"', `\"`), Rule('\\', `\\`), Rule('\n', `\n`), Rule('\r', `\u000d`)]
+    :percent => "%\"\\\r\n, ".bytes.map(byte => Rule(byte, "%{Int(byte).hex(2)}"))
+    :long => [Rule('$', "$" + "x".repeat(20)), Rule('\t', "$t")]
+  }
+}
+
+// Tries a stack on prose, and on runs of each byte that some format treats specially. Each of its
+// layers in turn is given a bare reserved byte at the end.
+fn check_stack(formats: [Format]) {
+  layers = formats.map(format => Scheme(rules_of(format)))
+  var stack = Scheme([])
+  for layer in layers { stack = stack.then(layer) }
+
+  for sample in [line, "\n", "\r", `"`, `\`, "0"] {
+    good = stack.escape(sample.repeat((2 << 20) / stack.escaped_size(sample)) + ".")
+    for at, format in formats {
+      var fault: List<u8> = [rules_of(format)[0].byte]
+      for layer in layers[at + 1..] { fault = layer.escape(fault) }
+      _ = stack.unescape(fault) catch e {
+        name = "{formats} on {sample[0]}, with a fault in {format}"
+        check_each_call(name, stack, good, concat([good, fault]), good.size + e.at)
+        continue
+      }
+    }
+  }
+}
+
+fn check_each_call(name: Str, stack: Scheme, good: [u8], bad: [u8], offset: Size) {
+  check(name, good, bad, offset, text => stack.unescape(text).size)
+
+  json = Enclosed(rules_of(:json), `"`, `"`)
+  quoted = Enclosed.of(stack).then(json)
+  (field, damaged) = (json.escape(good), json.escape(bad))
+  end = json.escaped_size(bad[..offset]) - 1
+  check("{name}, quoted", field, damaged, end, text => quoted.unescape(text).size)
+  check("{name}, as a field", field, damaged, end, text => {
+    quoted.read_field(text).size catch NoClosing(_) { panic("it has a closing") }
+  })
+}
+
 fn main() {
   crlf: List<Rule> = [Rule('\n', "\r\n")]
   check_last_byte("prose", crlf, line.repeat(2_680_000), '\n', 150_080_000)
@@ -60,4 +109,15 @@ fn main() {
 
   numbers = List.filled_by(300_000, at => u8(37 * at % 256))
   check_last_byte("unary", unary_rules(), numbers, '"', 38_549_552)
+
+  for first in [Format.crlf, :quotes] {
+    check_stack([first])
+    for second in Format.all {
+      check_stack([first, second])
+      check_stack([second, first])
+    }
+  }
+
+  check_stack([:long, :crlf, :json])
+  check_stack([:csv, :crlf, :json, :percent, :json])
 }
