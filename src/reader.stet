@@ -2,7 +2,8 @@
 //
 // Such a text splits into spellings in only one way. So if taking the longest spelling each time
 // gets to the end, that's the answer. It always does unless one spelling begins with another, and
-// only then is there a slower search to fall back on.
+// only then is there a slower search to fall back on. For most codes, that only has to go back over
+// the last few bytes.
 
 part proofs/reader
 
@@ -12,8 +13,10 @@ import ./code {
   written_grows, written_joins, written_never_shrinks, written_run, written_splits,
 }
 import ./contract { Contractor, Source }
+import ./lookahead { settles }
 import ./matcher { Matcher, is_longest_at, is_longest_prefix }
 import ./rows { Density, Row, first_lanes, is_left, load, load_from, row_size, shift_down, store }
+import ./stack
 import ./tables { table_of }
 import ./vectors { Filter }
 
@@ -31,6 +34,8 @@ pub type Reader {
   is_special_exact: Bool,
   contractor: Contractor,
   matcher: Matcher,
+  // Bytes are settled once this much well-formed text follows them, if there's any such limit.
+  pub readonly lookahead: Size?,
   words: [Word; 256],
   // For most formats, the byte at one offset in a sequence says which it is. These are the words to
   // try first, by that byte.
@@ -42,6 +47,7 @@ pub type Reader {
   claim every byte: u8 { @is_plain[byte] == @code.is_plain(byte) }
   claim every byte: u8 { @words[byte].is_for(@code, byte) }
   claim every word in @likely_words { word.is_final(@code) }
+  claim if @lookahead is some(distance) { settles([@code], distance) }
 
 // A spelling as a number, to compare with eight bytes of text.
 data Word { bits: u64, mask: u64, size: u8, byte: u8 }
@@ -104,6 +110,7 @@ pub fn Reader.new(code: Code) -> Reader {
     words: table_of(byte => Word(code, u8(byte))),
     key_offset,
     likely_words: likely_words(code, matcher, key_offset),
+    lookahead: lookahead.of_code(code, matcher),
     matcher,
   }
 }
@@ -124,8 +131,35 @@ pub fn Reader.append(self, edit out: List<u8>, text: [u8]) -> Bool {
     return done.from == text.size
   }
 
-  out.truncate(start)
-  @append_by_search(edit out, text)
+  spec input = out[start..][..done.to]
+  settled = @settled_part(out[start..][..done.to], done.from)
+  out.truncate(start + settled.to)
+  is_whole = @append_by_search(edit out, text[settled.from..])
+  spec rest = out[start + settled.to..]
+  prove out[start..] == input[..settled.to] + rest
+  proof search_completes_reading(@code, text, input, settled.to, @lookahead, rest)
+  is_whole
+}
+
+// Given bytes that were read from `size` bytes of text, leaves out those that may have been
+// misread.
+fn Reader.settled_part(self, input: [u8], size: Size) -> Progress {
+  proved require size == @code.written(input).size
+  claim result.to <= input.size, result.from <= size
+  claim result.from == @code.written(input[..result.to]).size
+  claim result.to == 0 or @lookahead is some(distance) and size - result.from >= distance
+
+  distance = @lookahead else return Progress { from: 0, to: 0 }
+  var from = size, to = input.size
+  while to > 0 and size - from < distance {
+    invariant 0 <= to <= input.size, from <= size, from == @code.written(input[..to]).size
+
+    to -= 1
+    proof written_run(@code, input, to, to)
+    from -= @code.spelling(input[to]).size
+  }
+
+  Progress { from, to }
 }
 
 // Appends what the text stands for up to a place at which no spelling matches, and returns that
@@ -431,14 +465,16 @@ fn Reader.append_by_search(self, edit out: List<u8>, text: [u8]) -> Bool {
   claim (old out).is_prefix_of(out), @code.reads_as(text, out[(old out).size..])
   claim result == (@code.written(out[(old out).size..]).size == text.size)
 
-  // If text[..end] is well formed, last_bytes[end] is the last byte that it stands for.
-  var last_bytes = List<u8?>.filled(text.size + 1, none), well_formed: Size = 0
+  // If text[..end] is well formed, last_bytes[end] is the last byte that it stands for. The list
+  // grows as it's needed, so the text after a fault costs nothing.
+  var last_bytes = List<u8?>.filled(min(text.size, row_size) + 1, none), well_formed: Size = 0
   proof beginnings_are_shorter(@code)
   proof no_spelling_is_empty(@code)
   for at in 0..text.size {
     invariant is_traced(@code, text, last_bytes, well_formed),
       is_searched(@code, text, last_bytes, at)
 
+    if at > well_formed { break }
     if at > 0 and last_bytes[at] is none { continue }
     var found = @next(text, at).map(((byte, _)) => byte)
     while found is some(byte) {
@@ -456,6 +492,7 @@ fn Reader.append_by_search(self, edit out: List<u8>, text: [u8]) -> Bool {
       decreases if found is some(next) { @code.spellings[next].size } else { 0 }
 
       end = at + @code.spelling(byte).size
+      if end >= last_bytes.size { last_bytes.grow_to(min(4 * end, text.size) + 1, none) }
       last_bytes[end] = byte
       well_formed = max(well_formed, end)
       prove is_longest_prefix(@code, byte, @matcher.prefixes[byte])

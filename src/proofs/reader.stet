@@ -157,7 +157,7 @@ spec fn is_reached(last_bytes: [u8?], at: Int) -> Bool {
 // Each byte that the search has noted is spelled there, from a place that it had reached.
 // `furthest` is the last place.
 spec fn is_traced(code: Code, text: [u8], last_bytes: [u8?], furthest: Int) -> Bool {
-  last_bytes.size == text.size + 1
+  0 < last_bytes.size <= text.size + 1
     and is_reached(last_bytes, furthest)
     and every end, last in last_bytes {
       if last is some(byte) {
@@ -201,4 +201,45 @@ proof fn search_misses_nothing(code: Code, text: [u8], last_bytes: [u8?], furthe
   } by {
     search_reaches(code, text, last_bytes, input.bytes)
   }
+}
+
+// The settled part of one reading, and the search's reading of the rest, make the longest.
+proof fn search_completes_reading(
+  code: Code,
+  text: [u8],
+  input: [u8],
+  count: Int,
+  distance: Int?,
+  rest: [u8],
+) {
+  spec from = code.written(input[..count]).size
+
+  require 0 <= count <= input.size, code.written(input).is_prefix_of(text), from <= text.size
+  require count == 0
+    or distance is some(size)
+      and 0 <= size <= code.written(input).size - from
+      and settles([code], size)
+  require code.reads_as(text[from..], rest)
+
+  claim code.reads_as(text, input[..count] + rest)
+  claim code.written(input[..count] + rest).size == from + code.written(rest).size
+
+  written_splits(code, input, count, input.size)
+  written_joins(code, input[..count], rest)
+  prove every any_input: AnyText {
+    stack.through([code], any_input.bytes) == code.written(any_input.bytes)
+  } by {
+    stack.through_one(code, any_input.bytes)
+  }
+
+  stack.through_one(code, input[..count])
+  stack.through_one(code, input[count..])
+  lookahead.longest_start_goes_on(
+    [code],
+    text,
+    input[..count],
+    input[count..],
+    distance,
+    code.written(rest).size,
+  )
 }
