@@ -294,7 +294,12 @@ pub fn Enclosed.unescape_into(self, edit out: List<u8>, text: [u8]) fails Malfor
 
   claim if fails Malformed { at } { @is_fault(text, at) and out == old out }
 
-  if not @read(edit out, text) { fail Malformed { at: @find_fault(text) } }
+  start = out.size
+  if @read(edit out, text) { return }
+
+  at = @find_fault(text, out[start..])
+  out.truncate(start)
+  fail Malformed { at }
 }
 
 // A field's original bytes, and how much of the text it took up, with its openings and closings.
@@ -359,36 +364,49 @@ pub fn Enclosed.read_field_into(self, edit out: List<u8>, text: [u8]) -> Size
   }
 
   // No well-formed start goes past `end`, so what follows can't move the fault.
-  fault = @find_fault(text[..end])
+  spec known = out[start..]
+  proof if known.size > 0 { start_ends_by_stop(self, text, read, end, known) }
+  fault = @find_fault(text[..end], out[start..])
   proof fault_is_before_stop(self, text, read, end, fault)
+  out.truncate(start)
   fail Malformed { at: fault }
 }
 
-// Appends what a text stands for if it's well formed, and returns whether it was.
+// Appends what a text stands for if it's well formed, and returns whether it was. If it wasn't,
+// this appends as much as it had read.
 fn Enclosed.read(self, edit out: List<u8>, text: [u8]) -> Bool {
-  claim result == @could_write(text)
+  claim result == @could_write(text), (old out).is_prefix_of(out)
   claim if result {
-    (old out).is_prefix_of(out) and @escaped(out[(old out).size..]) == text
+    @escaped(out[(old out).size..]) == text
   } else {
-    out == old out
+    @begins_with(text, out[(old out).size..])
   }
 
   if text.size < @empty_size() { return false }
   end = text.size - @closing.size
   if not @opening.begins(text, @scheme.passes) { return false }
   if not @closing.begins(text[end..], @scheme.passes) { return false }
-  @scheme.unescape_into(edit out, text[@opening.size..end]) catch _ { return false }
-  true
+  @scheme.read(edit out, text[@opening.size..end])
 }
 
+// `known` is what has been read of the text already, most of which needn't be read again.
+//
 // This reads on into what may be the closings, since those can pass for text too. In CSV, `"a""`
 // is well formed to its end, and only lacks a closing.
-fn Enclosed.find_fault(self, text: [u8]) -> Size {
+fn Enclosed.find_fault(self, text: [u8], known: [u8]) -> Size {
+  proved require @begins_with(text, known)
   claim @is_fault(text, result)
 
   if not @opening.begins(text, @scheme.passes) { return 0 }
-  _ = @scheme.unescape(text[@opening.size..]) catch e { return @opening.size + e.at }
-  text.size
+  proof passes.nothing_is_escaped(@scheme.passes)
+  settled = @scheme.passes.settled_part(known)
+  proof escaped_splits(@scheme, known, settled.input_size)
+  from = @opening.size + settled.output_size
+  var rest = List<u8>()
+  is_whole = @scheme.read(edit rest, text[from..])
+  size = @scheme.passes.size_of(rest) else never
+  proof fault_is_found(self, text, known, settled.input_size, rest, is_whole)
+  from + size
 }
 
 // The size of the output for empty input, or some size above `max_size` if that is.
@@ -463,6 +481,11 @@ pub spec fn Enclosed.is_fault(self, text: [u8], at: Size) -> Bool {
 pub spec fn Enclosed.is_field(self, text: [u8], input: [u8]) -> Bool {
   field = @escaped(input)
   field.is_prefix_of(text) and not @reads_on(@outer_closing() + text[field.size..])
+}
+
+// The text begins with the openings and the output for `input`, unless that's empty.
+spec fn Enclosed.begins_with(self, text: [u8], input: [u8]) -> Bool {
+  input.size == 0 or (@openings() + @scheme.escaped(input)).is_prefix_of(text)
 }
 
 // The text begins with what the outermost layer writes for some byte.

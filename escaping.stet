@@ -385,6 +385,16 @@ simd fn Scheme.unescape_long(self, edit out: List<u8>, text: [u8]) fails Malform
   fail Malformed { at }
 }
 
+// Appends what a well-formed start of the text stands for, and returns whether that was all of it.
+simd fn Scheme.read(self, edit out: List<u8>, text: [u8]) -> Bool {
+  claim (old out).is_prefix_of(out), @passes.reads_as(text, out[(old out).size..], result)
+
+  if @passes.read_short(edit out, text) { return true }
+  if not @passes.is_short_and_plain(text) { return @passes.read(edit out, text) }
+  out.extend(text)
+  true
+}
+
 // Shows bytes in a message, with any that aren't plain ASCII in hex, as in <0a>. So that different
 // bytes are never shown alike, a `<` is in hex too where the text itself looks like that.
 fn quoted(bytes: [u8]) -> Text {

@@ -9,10 +9,11 @@ import ./code { AnyText, Code, input_is_unique, no_spelling_is_empty, written_jo
 import ./matcher { Matcher }
 import ./stack { are_reversible, has_no_longer_start, through }
 
-// Returns none if taking the longest spelling can be a mistake, since there may then be no limit.
+// That's the size of the longest spelling. Returns none if taking the longest one that matches can
+// be a mistake, since there may then be no limit.
 pub fn of_code(code: Code, matcher: Matcher) -> Size? {
   proved require identical(matcher.code, code)
-  claim if result is some(distance) { settles([code], distance) }
+  claim if result is some(distance) { is_lookahead(code, distance) }
 
   for byte, spelling in code.spellings {
     invariant every done: u8 {

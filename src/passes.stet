@@ -7,8 +7,10 @@ part proofs/passes
 
 import masks
 import ./code {
-  Code, no_spelling_is_empty, shared_pass_is_prefix_free, shared_pass_is_reversible, written_one,
+  AnyText, Code, no_spelling_is_empty, shared_pass_is_prefix_free, shared_pass_is_reversible,
+  written_one,
 }
+import ./lookahead { settles }
 import ./measure { Fit, Measure, max_size, too_large }
 import ./pieces { Source, min_parallel_size, piece_size }
 import ./reader { Reader }
@@ -442,11 +444,69 @@ fn Passes.read_whole(self, edit out: List<u8>, text: [u8]) -> Bool {
       return true
     }
 
-    // A layer that's read alone may look ahead to a fault, and so misread the text before it.
-    out.truncate(start)
+    // A layer that's read alone may look ahead to a fault, and so misread the text just before it.
+    spec input = out[start..]
+    proof layers_are_the_stack(self, input)
+    settled = @settled_part(out[start..])
+    prove settled.output_size <= text.size
+    out.truncate(start + settled.input_size)
+    is_whole = read_with(@readers, edit out, text[settled.output_size..])
+    spec rest = out[start + settled.input_size..]
+    prove out[start..] == input[..settled.input_size] + rest
+    proof reading_resumes(self, text, input, settled.input_size, rest, is_whole)
+    return is_whole
   }
 
   read_with(@readers, edit out, text)
+}
+
+// Given what a well-formed start of a text stands for, leaves out the bytes that a longer start may
+// not have. Reading on from there then finds what reading the whole text would.
+pub fn Passes.settled_part(self, input: [u8]) -> Fit {
+  proved require @escaped(input).size <= max_size
+  claim @is_settled(input, result.input_size), result.output_size <= @escaped(input).size
+  claim result.output_size == @escaped(input[..result.input_size]).size
+
+  proof nothing_is_escaped(self)
+  distance = @lookahead() else return Fit { input_size: 0, output_size: 0 }
+  size = @size_of(input) else never
+  var end = input.size, kept = size
+  while end > 0 and size - kept < distance {
+    invariant 0 <= end <= input.size, kept <= size, kept == @escaped(input[..end]).size
+
+    proof stack.through_last(codes_written(@writers), input[..end])
+    end -= 1
+    kept -= @measure.sizes[input[end]]
+  }
+
+  proof escaped_splits(self, input, end)
+  prove @is_settled_by(input, end, distance)
+  Fit { input_size: end, output_size: kept }
+}
+
+// Bytes are settled once this much well-formed text follows them. Returns none if no text has that
+// much, or there may be no limit.
+fn Passes.lookahead(self) -> Size? {
+  spec codes = codes_read(@readers)
+
+  claim if result is some(distance) { settles(codes, distance) }
+
+  var distance: Size = 0
+  proof lookahead.no_codes_settle(codes[..0])
+  for at, reader in @readers {
+    invariant distance <= max_size, settles(codes[..at], distance)
+
+    own = try reader.lookahead
+    prove identical(reader.code, codes[at]), identical(codes[..at + 1][..at], codes[..at])
+    proof no_spelling_is_empty(reader.code)
+    proof lookahead.outer_code_settles(codes[..at + 1], distance, own)
+    next = try own.checked_mul(distance + 1)
+    if next > max_size { return none }
+    distance = next
+  }
+
+  prove identical(codes[..@readers.size], codes)
+  distance
 }
 
 // If one reader stops early, the rest still read what it got, since they may stop earlier still.

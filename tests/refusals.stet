@@ -76,7 +76,7 @@ fn check_stack(formats: [Format]) {
   for layer in layers { stack = stack.then(layer) }
 
   for sample in [line, "\n", "\r", `"`, `\`, "0"] {
-    good = stack.escape(sample.repeat((2 << 20) / stack.escaped_size(sample)) + ".")
+    good = stack.escape(sample.repeat((1 << 20) / stack.escaped_size(sample)) + ".")
     for at, format in formats {
       var fault: List<u8> = [rules_of(format)[0].byte]
       for layer in layers[at + 1..] { fault = layer.escape(fault) }

@@ -14,6 +14,11 @@ pub spec fn settles(codes: [Code], distance: Int) -> Bool {
   }
 }
 
+// The distance settles the code's bytes, and no spelling is longer.
+pub spec fn is_lookahead(code: Code, distance: Int) -> Bool {
+  settles([code], distance) and every spelling in code.spellings { spelling.size <= distance }
+}
+
 spec fn is_shared(codes: [Code], start: [u8], more: [u8], distance: Int, input: [u8]) -> Bool {
   0 <= distance <= through(codes, more).size
     and (through(codes, start) + through(codes, more)[..distance]).is_prefix_of(
@@ -162,6 +167,72 @@ proof fn longest_settles(code: Code, longest: Int) {
     stack.through_one(code, more.bytes)
     stack.through_one(code, input.bytes)
     greedy_start_is_settled(code, longest, start.bytes, more.bytes, input.bytes)
+  }
+}
+
+pub proof fn no_codes_settle(codes: [Code]) {
+  require codes.size == 0
+  claim settles(codes, 0)
+
+  unfold settles(codes, 0)
+}
+
+proof fn written_is_bounded(code: Code, longest: Int, text: [u8]) {
+  require every spelling in code.spellings { spelling.size <= longest }
+  decreases text.size
+  claim code.written(text).size <= text.size * longest
+
+  if text.size > 0 { written_is_bounded(code, longest, text[1..]) }
+}
+
+// The outermost code has to settle enough of its own input for those inside it to settle theirs.
+proof fn outer_start_is_settled(
+  codes: [Code],
+  inside: Int,
+  own: Int,
+  start: [u8],
+  more: [u8],
+  input: [u8],
+) {
+  spec inner = codes[..codes.size - 1]
+  spec outer = codes[codes.size - 1]
+
+  require codes.size > 0, inside >= 0, own > 0, settles(inner, inside), is_lookahead(outer, own)
+  require is_shared(codes, start, more, inside * own + own, input)
+
+  claim start.is_prefix_of(input)
+
+  middle = through(inner, more)
+  written_is_bounded(outer, own, middle)
+  prove inside <= middle.size
+  near = middle[..inside]
+  far = middle[inside..]
+  written_is_bounded(outer, own, near)
+  prove middle == near + far
+  written_joins(outer, near, far)
+  prove outer.written(near).size + own <= inside * own + own
+
+  settled = through(inner, start) + near
+  written_joins(outer, through(inner, start), near)
+  stack.through_one(outer, settled)
+  stack.through_one(outer, far)
+  stack.through_one(outer, through(inner, input))
+  prove (outer.written(settled) + outer.written(far)[..own]).is_prefix_of(through(codes, input))
+  start_is_settled([outer], own, settled, far, through(inner, input))
+  start_is_settled(inner, inside, start, more, input)
+}
+
+pub proof fn outer_code_settles(codes: [Code], inside: Int, own: Int) {
+  require codes.size > 0, inside >= 0, own > 0, settles(codes[..codes.size - 1], inside)
+  require is_lookahead(codes[codes.size - 1], own)
+  claim settles(codes, inside * own + own)
+
+  prove every start: AnyText, more: AnyText, input: AnyText {
+    if is_shared(codes, start.bytes, more.bytes, inside * own + own, input.bytes) {
+      start.bytes.is_prefix_of(input.bytes)
+    }
+  } by {
+    outer_start_is_settled(codes, inside, own, start.bytes, more.bytes, input.bytes)
   }
 }
 

@@ -154,3 +154,72 @@ proof fn reading_serves(passes: Passes, text: [u8], input: [u8]) {
 
   stack.agree_on_texts(codes_written(passes.writers), layers, input)
 }
+
+// Enough of the input's output follows that of its first `count` bytes to settle them.
+pub spec fn Passes.is_settled(self, input: [u8], count: Int) -> Bool {
+  0 <= count <= input.size
+    and (count == 0 or any distance: Size { @is_settled_by(input, count, distance) })
+}
+
+spec fn Passes.is_settled_by(self, input: [u8], count: Int, distance: Int) -> Bool {
+  0 <= count <= input.size
+    and settles(codes_written(@writers), distance)
+    and (count == 0 or 0 <= distance <= @escaped(input[count..]).size)
+}
+
+// No well-formed start of the text is longer than `size`.
+pub spec fn Passes.has_no_longer_start(self, text: [u8], size: Int) -> Bool {
+  has_no_longer_start(codes_written(@writers), text, size)
+}
+
+pub proof fn longest_start_goes_on(passes: Passes, text: [u8], input: [u8], count: Int, size: Int) {
+  spec from = passes.escaped(input[..count]).size
+
+  require passes.is_settled(input, count), passes.escaped(input).is_prefix_of(text)
+  require from <= text.size, passes.has_no_longer_start(text[from..], size)
+
+  claim passes.has_no_longer_start(text, from + size)
+
+  codes = codes_written(passes.writers)
+  escaped_splits(passes, input, count)
+  if count == 0 {
+    lookahead.longest_start_goes_on(codes, text, input[..count], input[count..], none, size)
+  } else {
+    prove every distance: Size {
+      if passes.is_settled_by(input, count, distance) {
+        has_no_longer_start(codes, text, from + size)
+      }
+    } by {
+      lookahead.longest_start_goes_on(codes, text, input[..count], input[count..], distance, size)
+    }
+  }
+}
+
+// The settled part of a malformed text's reading, and then a reading of the rest, make a reading.
+proof fn reading_resumes(
+  passes: Passes,
+  text: [u8],
+  input: [u8],
+  count: Int,
+  rest: [u8],
+  is_whole: Bool,
+) {
+  spec from = passes.escaped(input[..count]).size
+
+  require passes.is_settled(input, count), is_best_reading(passes.layers(), text, input, false)
+  require from <= text.size, passes.reads_as(text[from..], rest, is_whole)
+
+  claim passes.reads_as(text, input[..count] + rest, is_whole)
+
+  layers_are_the_stack(passes, input)
+  escaped_splits(passes, input, count)
+  escaped_joins(passes, input[..count], rest)
+  prove every other: AnyText { passes.escaped(other.bytes) != text } by {
+    layers_are_the_stack(passes, other.bytes)
+  }
+
+  prove passes.escaped(AnyText { bytes: input[..count] + rest }.bytes) != text
+  if passes.is_one_pass() or not passes.needs_lookahead() {
+    longest_start_goes_on(passes, text, input, count, passes.escaped(rest).size)
+  }
+}
