@@ -466,14 +466,12 @@ pub spec fn Enclosed.could_write(self, text: [u8]) -> Bool {
 }
 
 // `at` is 0 if the text lacks an opening. Otherwise the scheme could have written the text up to
-// `at` and then the closings. It couldn't have written any more of it before them, except in a
-// stack that needs lookahead and takes several passes.
+// `at` and then the closings. It couldn't have written any more of it before them.
 pub spec fn Enclosed.is_fault(self, text: [u8], at: Size) -> Bool {
   if not @openings().is_prefix_of(text) { return at == 0 }
   at <= text.size
     and @could_write(text[..at] + @closings())
-    and (not @is_one_pass() and @needs_lookahead()
-      or every end in at + 1..=text.size { not @could_write(text[..end] + @closings()) })
+    and every end in at + 1..=text.size { not @could_write(text[..end] + @closings()) }
 }
 
 // The text begins with the output for `input`, and the outermost layer can't read on from where its

@@ -492,13 +492,11 @@ pub spec fn Scheme.could_write(self, text: [u8]) -> Bool {
   any input: List<u8> { @escaped(input) == text }
 }
 
-// The scheme could have written the text up to `at`. It couldn't have written any more of it,
-// except in a stack that needs lookahead and takes several passes.
+// The scheme could have written the text up to `at`, and couldn't have written any more of it.
 pub spec fn Scheme.is_fault(self, text: [u8], at: Size) -> Bool {
   at < text.size
     and @could_write(text[..at])
-    and (not @is_one_pass() and @needs_lookahead()
-      or every end in at + 1..=text.size { not @could_write(text[..end]) })
+    and every end in at + 1..=text.size { not @could_write(text[..end]) }
 }
 
 // All the layers are handled in one pass over the text. `new` and `then` claim when they are.

@@ -75,7 +75,7 @@ test "a replacement may be longer than any window" {
   expect scheme.read_field(text + text) == field("$a$$", text.size)
 }
 
-test "a stack whose faults may be early still fails where unescaping would" {
+test "a stack of several passes that needs lookahead fails where unescaping would" {
   inner = Enclosed.of(scheme_of(:long).then(scheme_of(:lookahead)))
   stack = inner.then(enclosed_of(:json))
   start = stack.escape("b" + "c".repeat(each(1, 1000)))

@@ -38,7 +38,6 @@ test "its fault is found at the same place too, when the outer layer needs looka
   expect letters.unescape(whole + ['b']) fails Malformed { at } and at == whole.size
 }
 
-// The claims would let this stack report any well-formed start, even an empty one.
 test "a stack of several passes that needs lookahead finds a bare reserved byte where it is" {
   stack = scheme_of(:long).then(scheme_of(:csv)).then(scheme_of(:crlf))
   start = stack.escape("$ \"a\"\r\n".repeat(each(1, 100)))

@@ -143,19 +143,6 @@ test "a deep stack refuses a short text without writing its openings or closings
   expect stack.unescape(`ab"""`) fails Malformed { at: 2 }
 }
 
-// A fault's offset may be early if a layer needs lookahead, and some of the layers' combined
-// replacements are over 16 bytes.
-fn may_be_early(layers: [Layer]) -> Bool {
-  var longest = 0
-  for first in 0..layers.size {
-    for rule in model.combined_rules(layers[first..]) {
-      longest = max(longest, rule.replacement.size)
-    }
-  }
-
-  layers.size > 1 and longest > 16 and layers.any(layer => model.needs_lookahead(layer.rules))
-}
-
 test "enclosed text is read as the model says, whole or damaged" (seed: u64) {
   var rng = random.new(seed)
   layers = any_enclosures(edit rng).first_items(3).list()
@@ -169,7 +156,7 @@ test "enclosed text is read as the model says, whole or damaged" (seed: u64) {
     samples.damage(edit rng, edit text)
     read = stack.unescape(text) catch e {
       expected = model.fault(layers, text)
-      expect e.at == expected or (e.at < expected and may_be_early(layers))
+      expect e.at == expected
       if expected == 0 { continue }
       text = text[..e.at] + closings
       stack.unescape(text)
