@@ -13,7 +13,7 @@ import ./stack { are_reversible, has_no_longer_start, through }
 // be a mistake, since there may then be no limit.
 pub fn of_code(code: Code, matcher: Matcher) -> Size? {
   proved require identical(matcher.code, code)
-  claim if result is some(distance) { is_lookahead(code, distance) }
+  claim if result is some(distance) { is_greedy(code, distance) }
 
   for byte, spelling in code.spellings {
     invariant every done: u8 {
@@ -27,9 +27,7 @@ pub fn of_code(code: Code, matcher: Matcher) -> Size? {
     }
   }
 
-  longest = code.longest_size()
-  proof longest_settles(code, longest)
-  longest
+  code.longest_size()
 }
 
 // Returns whether the spelling's bytes can also come of writing shorter spellings, and then all or

@@ -10,7 +10,7 @@ import ./code {
   AnyText, Code, no_spelling_is_empty, shared_pass_is_prefix_free, shared_pass_is_reversible,
   written_one,
 }
-import ./lookahead { settles }
+import ./lookahead
 import ./measure { Fit, Measure, max_size, too_large }
 import ./pieces { Source, min_parallel_size, piece_size }
 import ./reader { Reader }
@@ -467,46 +467,25 @@ pub fn Passes.settled_part(self, input: [u8]) -> Fit {
   claim @is_settled(input, result.input_size), result.output_size <= @escaped(input).size
   claim result.output_size == @escaped(input[..result.input_size]).size
 
-  proof nothing_is_escaped(self)
-  distance = @lookahead() else return Fit { input_size: 0, output_size: 0 }
-  size = @size_of(input) else never
-  var end = input.size, kept = size
-  while end > 0 and size - kept < distance {
-    invariant 0 <= end <= input.size, kept <= size, kept == @escaped(input[..end]).size
-
-    proof stack.through_last(codes_written(@writers), input[..end])
-    end -= 1
-    kept -= @measure.sizes[input[end]]
-  }
-
-  proof escaped_splits(self, input, end)
-  prove @is_settled_by(input, end, distance)
-  Fit { input_size: end, output_size: kept }
-}
-
-// Bytes are settled once this much well-formed text follows them. Returns none if no text has that
-// much, or there may be no limit.
-fn Passes.lookahead(self) -> Size? {
+  // Every byte gives each pass at least one, so it's enough to leave out that many for each in
+  // turn.
+  var count = input.size
   spec codes = codes_read(@readers)
+  proof nothing_is_escaped(self)
+  proof lookahead.settling_starts(codes, input)
+  for at, reader in reverse @readers {
+    invariant 0 <= count <= input.size, lookahead.is_settled(codes, at, input, count)
 
-  claim if result is some(distance) { settles(codes, distance) }
-
-  var distance: Size = 0
-  proof lookahead.no_codes_settle(codes[..0])
-  for at, reader in @readers {
-    invariant distance <= max_size, settles(codes[..at], distance)
-
-    own = try reader.lookahead
-    prove identical(reader.code, codes[at]), identical(codes[..at + 1][..at], codes[..at])
-    proof no_spelling_is_empty(reader.code)
-    proof lookahead.outer_code_settles(codes[..at + 1], distance, own)
-    next = try own.checked_mul(distance + 1)
-    if next > max_size { return none }
-    distance = next
+    distance = reader.lookahead else count
+    if distance >= count { return Fit { input_size: 0, output_size: 0 } }
+    prove identical(reader.code, codes[at])
+    proof stack.through_never_shrinks(codes[..at + 1], input[count - distance..count])
+    proof lookahead.settling_goes_in(codes, at, distance, input, count, count - distance)
+    count -= distance
   }
 
-  prove identical(codes[..@readers.size], codes)
-  distance
+  proof escaped_splits(self, input, count)
+  Fit { input_size: count, output_size: @size_of(input[..count]) else never }
 }
 
 // If one reader stops early, the rest still read what it got, since they may stop earlier still.

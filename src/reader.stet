@@ -13,7 +13,7 @@ import ./code {
   written_grows, written_joins, written_never_shrinks, written_run, written_splits,
 }
 import ./contract { Contractor, Source }
-import ./lookahead { is_lookahead, settles }
+import ./lookahead { is_greedy }
 import ./matcher { Matcher, is_longest_at, is_longest_prefix }
 import ./rows { Density, Row, first_lanes, is_left, load, load_from, row_size, shift_down, store }
 import ./stack
@@ -47,7 +47,7 @@ pub type Reader {
   claim every byte: u8 { @is_plain[byte] == @code.is_plain(byte) }
   claim every byte: u8 { @words[byte].is_for(@code, byte) }
   claim every word in @likely_words { word.is_final(@code) }
-  claim if @lookahead is some(distance) { is_lookahead(@code, distance) }
+  claim if @lookahead is some(distance) { is_greedy(@code, distance) }
 
 // A spelling as a number, to compare with eight bytes of text.
 data Word { bits: u64, mask: u64, size: u8, byte: u8 }

@@ -2,44 +2,6 @@
 
 part of lookahead
 
-// If a text begins with the output for `start`, and then `distance` bytes of the output for some
-// more, then any input that's written as that text begins with `start`.
-pub spec fn settles(codes: [Code], distance: Int) -> Bool {
-  opaque
-
-  every start: AnyText, more: AnyText, input: AnyText {
-    if is_shared(codes, start.bytes, more.bytes, distance, input.bytes) {
-      start.bytes.is_prefix_of(input.bytes)
-    }
-  }
-}
-
-// The distance settles the code's bytes, and no spelling is longer.
-pub spec fn is_lookahead(code: Code, distance: Int) -> Bool {
-  settles([code], distance) and every spelling in code.spellings { spelling.size <= distance }
-}
-
-spec fn is_shared(codes: [Code], start: [u8], more: [u8], distance: Int, input: [u8]) -> Bool {
-  0 <= distance <= through(codes, more).size
-    and (through(codes, start) + through(codes, more)[..distance]).is_prefix_of(
-      through(codes, input)
-    )
-}
-
-proof fn start_is_settled(codes: [Code], distance: Int, start: [u8], more: [u8], input: [u8]) {
-  require settles(codes, distance), is_shared(codes, start, more, distance, input)
-  claim start.is_prefix_of(input)
-
-  unfold settles(codes, distance)
-  prove is_shared(
-    codes,
-    AnyText { bytes: start }.bytes,
-    AnyText { bytes: more }.bytes,
-    distance,
-    AnyText { bytes: input }.bytes,
-  )
-}
-
 // A text that begins with this spelling is never written for an input whose first byte has a
 // shorter one.
 spec fn is_unmistakable(code: Code, spelling: [u8]) -> Bool {
@@ -125,7 +87,10 @@ proof fn dead_ends_are_unmistakable(code: Code, spelling: [u8], is_reached: [Boo
   }
 }
 
-spec fn is_greedy(code: Code, longest: Int) -> Bool {
+// Taking the longest spelling is never a mistake, and none is longer than `longest`.
+pub spec fn is_greedy(code: Code, longest: Int) -> Bool {
+  opaque
+
   code.is_reversible() and every byte: u8 {
     code.spellings[byte].size <= longest and is_unmistakable(code, code.spellings[byte])
   }
@@ -134,17 +99,18 @@ spec fn is_greedy(code: Code, longest: Int) -> Bool {
 // Where two inputs first differed, each one's spelling would be in the text, and neither could be
 // the shorter.
 proof fn greedy_start_is_settled(code: Code, longest: Int, start: [u8], more: [u8], input: [u8]) {
-  require is_greedy(code, longest), 0 <= longest <= code.written(more).size
-  require (code.written(start) + code.written(more)[..longest]).is_prefix_of(code.written(input))
+  require is_greedy(code, longest), longest <= code.written(more).size
+  require (code.written(start) + code.written(more)).is_prefix_of(code.written(input))
   decreases start.size
   claim start.is_prefix_of(input)
 
+  unfold is_greedy(code, longest)
   if start.size > 0 {
     no_spelling_is_empty(code)
     written_joins(code, start, more)
     prove input.size > 0
     prove code.spellings[start[0]].is_prefix_of(code.written(input))
-    prove code.spellings[input[0]].is_prefix_of(code.written(start) + code.written(more)[..longest])
+    prove code.spellings[input[0]].is_prefix_of(code.written(start) + code.written(more))
     first_is_no_shorter(code, code.spellings[start[0]], input)
     first_is_no_shorter(code, code.spellings[input[0]], start + more)
     prove code.spellings[start[0]] == code.spellings[input[0]]
@@ -154,127 +120,88 @@ proof fn greedy_start_is_settled(code: Code, longest: Int, start: [u8], more: [u
   }
 }
 
-proof fn longest_settles(code: Code, longest: Int) {
-  require is_greedy(code, longest)
-  claim settles([code], longest)
+// Take any other input whose output begins with this one's. What the first `depth` codes make of it
+// begins with what they make of this one's first `count` bytes. At depth 0, those bytes are
+// settled.
+pub spec fn is_settled(codes: [Code], depth: Int, input: [u8], count: Int) -> Bool {
+  opaque
 
-  prove every start: AnyText, more: AnyText, input: AnyText {
-    if is_shared([code], start.bytes, more.bytes, longest, input.bytes) {
-      start.bytes.is_prefix_of(input.bytes)
+  0 <= depth <= codes.size and 0 <= count <= input.size and every other: AnyText {
+    if through(codes, input).is_prefix_of(through(codes, other.bytes)) {
+      through(codes[..depth], input[..count]).is_prefix_of(through(codes[..depth], other.bytes))
     }
-  } by {
-    stack.through_one(code, start.bytes)
-    stack.through_one(code, more.bytes)
-    stack.through_one(code, input.bytes)
-    greedy_start_is_settled(code, longest, start.bytes, more.bytes, input.bytes)
   }
 }
 
-pub proof fn no_codes_settle(codes: [Code]) {
-  require codes.size == 0
-  claim settles(codes, 0)
+pub proof fn settling_starts(codes: [Code], input: [u8]) {
+  claim is_settled(codes, codes.size, input, input.size), is_settled(codes, 0, input, 0)
 
-  unfold settles(codes, 0)
+  prove identical(codes[..codes.size], codes), input[..input.size] == input
+
+  unfold is_settled(codes, codes.size, input, input.size)
+  unfold is_settled(codes, 0, input, 0)
 }
 
-proof fn written_is_bounded(code: Code, longest: Int, text: [u8]) {
-  require every spelling in code.spellings { spelling.size <= longest }
-  decreases text.size
-  claim code.written(text).size <= text.size * longest
-
-  if text.size > 0 { written_is_bounded(code, longest, text[1..]) }
-}
-
-// The outermost code has to settle enough of its own input for those inside it to settle theirs.
-proof fn outer_start_is_settled(
+// Leaving out enough bytes from `count` back to `kept` settles what one more code was given.
+pub proof fn settling_goes_in(
   codes: [Code],
-  inside: Int,
-  own: Int,
-  start: [u8],
-  more: [u8],
+  at: Int,
+  longest: Int,
   input: [u8],
+  count: Int,
+  kept: Int,
 ) {
-  spec inner = codes[..codes.size - 1]
-  spec outer = codes[codes.size - 1]
+  require 0 <= at < codes.size, is_greedy(codes[at], longest), 0 <= kept <= count <= input.size
+  require is_settled(codes, at + 1, input, count)
+  require longest <= through(codes[..at + 1], input[kept..count]).size
+  claim is_settled(codes, at, input, kept)
 
-  require codes.size > 0, inside >= 0, own > 0, settles(inner, inside), is_lookahead(outer, own)
-  require is_shared(codes, start, more, inside * own + own, input)
-
-  claim start.is_prefix_of(input)
-
-  middle = through(inner, more)
-  written_is_bounded(outer, own, middle)
-  prove inside <= middle.size
-  near = middle[..inside]
-  far = middle[inside..]
-  written_is_bounded(outer, own, near)
-  prove middle == near + far
-  written_joins(outer, near, far)
-  prove outer.written(near).size + own <= inside * own + own
-
-  settled = through(inner, start) + near
-  written_joins(outer, through(inner, start), near)
-  stack.through_one(outer, settled)
-  stack.through_one(outer, far)
-  stack.through_one(outer, through(inner, input))
-  prove (outer.written(settled) + outer.written(far)[..own]).is_prefix_of(through(codes, input))
-  start_is_settled([outer], own, settled, far, through(inner, input))
-  start_is_settled(inner, inside, start, more, input)
-}
-
-pub proof fn outer_code_settles(codes: [Code], inside: Int, own: Int) {
-  require codes.size > 0, inside >= 0, own > 0, settles(codes[..codes.size - 1], inside)
-  require is_lookahead(codes[codes.size - 1], own)
-  claim settles(codes, inside * own + own)
-
-  prove every start: AnyText, more: AnyText, input: AnyText {
-    if is_shared(codes, start.bytes, more.bytes, inside * own + own, input.bytes) {
-      start.bytes.is_prefix_of(input.bytes)
+  inner = codes[..at]
+  prove identical(codes[..at + 1][..at], inner)
+  stack.through_splits(codes[..at + 1], input, kept, count)
+  unfold is_settled(codes, at + 1, input, count)
+  prove every other: AnyText {
+    if through(codes, input).is_prefix_of(through(codes, other.bytes)) {
+      through(inner, input[..kept]).is_prefix_of(through(inner, other.bytes))
     }
   } by {
-    outer_start_is_settled(codes, inside, own, start.bytes, more.bytes, input.bytes)
+    prove through(codes[..at + 1], input[..count])
+      .is_prefix_of(through(codes[..at + 1], other.bytes))
+    greedy_start_is_settled(
+      codes[at],
+      longest,
+      through(inner, input[..kept]),
+      through(inner, input[kept..count]),
+      through(inner, other.bytes),
+    )
   }
 }
 
-// The output for `start` is in the text, and so is enough of that for some more to settle it.
-pub spec fn is_settled(codes: [Code], text: [u8], start: [u8], more: [u8], distance: Int?) -> Bool {
-  (through(codes, start) + through(codes, more)).is_prefix_of(text)
-    and (start.size == 0
-      or distance is some(size) and 0 <= size <= through(codes, more).size and settles(codes, size))
-}
+// The longest well-formed start of a text is found by reading on from any settled bytes.
+pub proof fn longest_start_goes_on(codes: [Code], text: [u8], input: [u8], count: Int, size: Int) {
+  spec from = through(codes, input[..count]).size
 
-// The longest well-formed start of the text is then found by reading on from there.
-pub proof fn longest_start_goes_on(
-  codes: [Code],
-  text: [u8],
-  start: [u8],
-  more: [u8],
-  distance: Int?,
-  size: Int,
-) {
-  spec from = through(codes, start).size
-
-  require is_settled(codes, text, start, more, distance)
+  require 0 <= count <= input.size, is_settled(codes, 0, input, count)
+  require through(codes, input).is_prefix_of(text), from <= text.size
   require has_no_longer_start(codes, text[from..], size)
 
   claim has_no_longer_start(codes, text, from + size)
 
-  prove through(codes, AnyText { bytes: more }.bytes).is_prefix_of(text[from..])
-  prove through(codes, more).size <= size
-  stack.through_nothing(codes)
-  prove every input: AnyText {
-    if through(codes, input.bytes).is_prefix_of(text) {
-      through(codes, input.bytes).size <= from + size
+  stack.through_splits(codes, input, count, input.size)
+  prove through(codes, AnyText { bytes: input[count..] }.bytes).is_prefix_of(text[from..])
+  prove through(codes, input).size <= from + size
+  unfold is_settled(codes, 0, input, count)
+  prove every other: AnyText {
+    if through(codes, other.bytes).is_prefix_of(text) {
+      through(codes, other.bytes).size <= from + size
     }
   } by {
-    if through(codes, input.bytes).size > from + size {
-      if start.size > 0 and distance is some(enough) {
-        start_is_settled(codes, enough, start, more, input.bytes)
-      }
-
-      rest = AnyText { bytes: input.bytes[start.size..] }
-      prove input.bytes == start + rest.bytes
-      stack.through_joins(codes, start, rest.bytes)
+    if through(codes, other.bytes).size > from + size {
+      prove through(codes, input).is_prefix_of(through(codes, other.bytes))
+      prove input[..count].is_prefix_of(other.bytes)
+      rest = AnyText { bytes: other.bytes[count..] }
+      prove other.bytes == input[..count] + rest.bytes
+      stack.through_joins(codes, input[..count], rest.bytes)
       prove through(codes, rest.bytes).is_prefix_of(text[from..])
     }
   }

@@ -155,16 +155,9 @@ proof fn reading_serves(passes: Passes, text: [u8], input: [u8]) {
   stack.agree_on_texts(codes_written(passes.writers), layers, input)
 }
 
-// Enough of the input's output follows that of its first `count` bytes to settle them.
+// Any input whose output begins with this one's has the same first `count` bytes.
 pub spec fn Passes.is_settled(self, input: [u8], count: Int) -> Bool {
-  0 <= count <= input.size
-    and (count == 0 or any distance: Size { @is_settled_by(input, count, distance) })
-}
-
-spec fn Passes.is_settled_by(self, input: [u8], count: Int, distance: Int) -> Bool {
-  0 <= count <= input.size
-    and settles(codes_written(@writers), distance)
-    and (count == 0 or 0 <= distance <= @escaped(input[count..]).size)
+  0 <= count <= input.size and lookahead.is_settled(codes_written(@writers), 0, input, count)
 }
 
 // No well-formed start of the text is longer than `size`.
@@ -180,19 +173,7 @@ pub proof fn longest_start_goes_on(passes: Passes, text: [u8], input: [u8], coun
 
   claim passes.has_no_longer_start(text, from + size)
 
-  codes = codes_written(passes.writers)
-  escaped_splits(passes, input, count)
-  if count == 0 {
-    lookahead.longest_start_goes_on(codes, text, input[..count], input[count..], none, size)
-  } else {
-    prove every distance: Size {
-      if passes.is_settled_by(input, count, distance) {
-        has_no_longer_start(codes, text, from + size)
-      }
-    } by {
-      lookahead.longest_start_goes_on(codes, text, input[..count], input[count..], distance, size)
-    }
-  }
+  lookahead.longest_start_goes_on(codes_written(passes.writers), text, input, count, size)
 }
 
 // The settled part of a malformed text's reading, and then a reading of the rest, make a reading.

@@ -216,9 +216,7 @@ proof fn search_completes_reading(
 
   require 0 <= count <= input.size, code.written(input).is_prefix_of(text), from <= text.size
   require count == 0
-    or distance is some(size)
-      and 0 <= size <= code.written(input).size - from
-      and settles([code], size)
+    or distance is some(size) and size <= code.written(input).size - from and is_greedy(code, size)
   require code.reads_as(text[from..], rest)
 
   claim code.reads_as(text, input[..count] + rest)
@@ -232,14 +230,14 @@ proof fn search_completes_reading(
     stack.through_one(code, any_input.bytes)
   }
 
+  stack.through_one(code, input)
   stack.through_one(code, input[..count])
   stack.through_one(code, input[count..])
-  lookahead.longest_start_goes_on(
-    [code],
-    text,
-    input[..count],
-    input[count..],
-    distance,
-    code.written(rest).size,
-  )
+  lookahead.settling_starts([code], input)
+  if count > 0 and distance is some(size) {
+    prove identical([code][..1], [code]), input[count..input.size] == input[count..]
+    lookahead.settling_goes_in([code], 0, size, input, input.size, count)
+  }
+
+  lookahead.longest_start_goes_on([code], text, input, count, code.written(rest).size)
 }
