@@ -13,6 +13,7 @@ None.
 7. No text can break out of its enclosure. Reading a field gives back my bytes and stops at its end, whatever follows, unless the outermost closing and what follows begin with a replacement of that layer.
 8. Shortened output always ends its text with my whole marker, and output that left nothing out never gains one.
 9. When I ask for whole characters, a cut never splits one, and leaves out no character that would have fitted next, with room for any marker.
+10. The offset of a fault is the end of the longest well-formed start of my text, in every stack.
 
 ## Other rules
 - A rule may be given twice, or replace a byte with itself. Two different replacements for one byte are refused.
@@ -23,7 +24,8 @@ None.
 - Rules and output have no size limit below 2^48 bytes. A stack whose openings and closings are larger than that can still be built, and its faults are placed as if it could write them.
 - In a stack, an escape sequence is all that one input byte becomes, after every layer.
 - Unescaping is strict. It refuses text that a format's own readers would accept, such as `%41` for `A`, a missing opening or closing, and anything after the closings.
-- `Malformed.at` is an offset in the text that was passed in, even for a fault in an inner layer. It's 0 if the text doesn't begin with all the openings. Otherwise the text before it can be unescaped once the closings are added, and it may be the text's size. It's the largest such offset, except in a stack that needs lookahead, and in which some layers' combined replacements are over 16 bytes.
+- `Malformed.at` is an offset in the text that was passed in, even for a fault in an inner layer. It's 0 if the text doesn't begin with all the openings. Otherwise the text before it can be unescaped once the closings are added, and it may be the text's size.
+- Refusing a long text takes no more than about five times as long as reading it would, on one core, unless the longest replacement that matches can be the wrong one to take. A deep stack refuses a short text at once.
 - The outermost layer alone finds where a field ends, by passing over what it writes for each byte for as long as it can. A missing or damaged field fails with the offset that unescaping the whole text would give. The time that it takes never depends on what follows the field.
 - If the outermost layer has no closing, reading a field fails for that reason, whatever the text is.
 - Every cut treats a limit above 2^48 as 2^48. It fails first if the openings and closings don't fit, and otherwise only if a marker is needed and doesn't fit. A text that fits whole is returned however large the marker is.

@@ -129,7 +129,7 @@ A marked cut takes time for its limit, however large the text or the marker is. 
 These hold for any rules, any number of layers and any text. They're proved of the code that runs, including its shuffles and its pieces on several cores.
 - **Your rules are followed.** `escape` replaces each reserved byte as its rule says, and touches no other. A stack gives what its layers would in turn.
 - **Unescaping gives back the original bytes,** whether you take off all the layers at once or one at a time.
-- **`unescape` refuses just the text that the scheme couldn't have written.** `Malformed.at` is the end of the longest start that it could have written, with one exception, under "Where the proofs stop".
+- **`unescape` refuses just the text that the scheme couldn't have written.** `Malformed.at` is the end of the longest start that it could have written, in every stack.
 - **`Scheme(rules)` refuses rules just when they conflict or are ambiguous.** The byte in `:conflicting_rules` does have two replacements, and the two inputs in `:ambiguous` do differ, and do give the same text.
 - **Sizes are exact.** `TooLarge` comes just when the output would be over 2^48 bytes.
 - **A cut keeps to its limit, and never ends inside a sequence of any layer.** It's the whole output for a start of your text, and no longer start would have fitted. `fitting_size` finds the same place. A limit above 2^48 counts as 2^48.
@@ -140,9 +140,9 @@ With openings and closings, it's still proved that unescaping gives back the ori
 - **A layer writes its opening, the escaped text and its closing,** and a stack gives what its layers would in turn.
 - **A layer is refused just for the reasons under "Quotes and tags", in that order,** and the bytes in the refusal do show the reason.
 - **A cut is properly closed.** `TooSmall` comes just when the output for empty input is over the limit.
-- **`unescape` refuses just the text that the scheme couldn't have written.** `Malformed.at` is 0 if an opening is missing. Otherwise it's the last place where the closings could have come, with the same exception.
+- **`unescape` refuses just the text that the scheme couldn't have written.** `Malformed.at` is 0 if an opening is missing. Otherwise it's the last place where the closings could have come.
 - **No text can break out of its enclosure, when `read_field` reads it.** If the outermost layer has a closing, you get your bytes back, and reading stops at the field's end. What follows only matters if it turns that closing into an escape sequence, as a quote does straight after a CSV field.
-- **`read_field` accepts only a field that the scheme could have written.** Its `Malformed.at` keeps the same rule as `unescape`'s.
+- **`read_field` accepts only a field that the scheme could have written.** Its `Malformed.at` keeps the same rule as `unescape`'s, so it's the same offset.
 
 These are proved of a cut with a marker, with or without openings and closings:
 - **Shortened output ends its text with your whole marker, and output that left nothing out never gains one.** If the whole text fits, you get its usual output. Otherwise the kept bytes and the marker are escaped together, as one text. Either way the output keeps to its limit, and unescapes to just those bytes.
@@ -155,7 +155,6 @@ All of that is proved of cuts that keep characters whole too, with "start" meani
 The claims are on the functions in escaping.stet and enclosed.stet, and proved.stet has those that are about several calls. `stet doc FILE --code` prints a file without its proofs.
 
 ### Where the proofs stop
-- **`Malformed.at` can be too early, and even 0,** in a stack that needs lookahead, if one or more of its layers turn some byte into over 16 bytes. The text is still refused, and the part before `at` is still well formed.
 - **They don't know your format.** Another program's reader is only safe if your rules suit it. A `<td>` layer that writes `<` as `\<` and `\` as `\\` is accepted, but a `</td>` in its text would still end the cell in a browser.
 - **Running out of memory** can still stop your program. A deep stack, or a long replacement, can ask for far more than the text's size.
 - **They say nothing about time.** A shortcut that was never taken would pass them.
@@ -163,8 +162,6 @@ The claims are on the functions in escaping.stet and enclosed.stet, and proved.s
 
 ## What's only tested
 - The wording of the failures' messages, and that they never show two different inputs alike.
-- That `Malformed.at` finds a bare reserved byte, in one of the stacks where it can be too early. That isn't so for all of them: it can be early by a whole sequence under CR LF, and with odd rules it can be 0 for a fault at the end.
-- That `read_field` and `unescape` give the same offset in those stacks. In any other, that follows from what's proved.
 - That `read_field` takes no time for what follows the field, and that a deep stack's openings and closings aren't written until they're needed.
 - That a marked cut takes no time for the rest of a huge text or marker.
 - That the shuffles' tables fit common formats, so that those take the quick path. Speed itself is only measured, by bench/.

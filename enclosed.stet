@@ -403,9 +403,12 @@ fn Enclosed.find_fault(self, text: [u8], known: [u8]) -> Size {
   proof escaped_splits(@scheme, known, settled.input_size)
   from = @opening.size + settled.output_size
   var rest = List<u8>()
-  is_whole = @scheme.read(edit rest, text[from..])
-  size = @scheme.passes.size_of(rest) else never
-  proof fault_is_found(self, text, known, settled.input_size, rest, is_whole)
+  _ = @scheme.read(edit rest, text[from..])
+  size = @scheme.passes.well_formed_size(text[from..], rest)
+  spec body = text[@opening.size..]
+  prove body[settled.output_size..] == text[from..]
+  proof passes.search_goes_on(@scheme.passes, body, known, settled.input_size, size)
+  proof fault_is_found(self, text, from + size)
   from + size
 }
 

@@ -14,7 +14,7 @@ part enclosed
 part src/proofs/enclosed
 
 import ./src/ambiguity
-import ./src/code { Code, written_joins }
+import ./src/code { AnyText, Code, written_joins }
 import ./src/edge { Edge }
 import ./src/matcher { is_longest_at }
 import ./src/measure { Fit, max_size }
@@ -380,7 +380,8 @@ simd fn Scheme.unescape_long(self, edit out: List<u8>, text: [u8]) fails Malform
   start = out.size
   if @passes.read(edit out, text) { return }
 
-  at = @passes.size_of(out[start..]) else never
+  at = @passes.well_formed_size(text, out[start..])
+  proof longest_start_is_found(self, text, at)
   out.truncate(start)
   fail Malformed { at }
 }
@@ -553,6 +554,19 @@ proof fn cut_moves_back(
   escaped_splits(scheme, text[..cut], start)
   if start < text.size {
     escaped_splits(scheme, text[..between.end_of(text, start)], cut + 1)
+  }
+}
+
+proof fn longest_start_is_found(scheme: Scheme, text: [u8], size: Int) {
+  require text.size <= max_size, scheme.passes.is_longest_start(text, size)
+  claim scheme.could_write(text[..size])
+  claim every end in size + 1..=text.size { not scheme.could_write(text[..end]) }
+
+  unfold scheme.passes.could_write(text[..size])
+  prove every input: AnyText {
+    if scheme.escaped(input.bytes) == text[..size] { scheme.could_write(text[..size]) }
+  } by {
+    escaped_never_shrinks(scheme, input.bytes)
   }
 }
 

@@ -3,6 +3,7 @@
 // Layers that follow each other amount to one code, so they share a pass. But spellings can double
 // in size with each layer, so a new pass starts once they'd outgrow the writer's slots.
 
+part faults
 part proofs/passes
 
 import masks
@@ -34,13 +35,16 @@ pub type Passes {
   // These have at least the bytes that some pass reserves, and that aren't plain to some pass.
   reserved: Filter,
   special: Filter,
+  // For each byte, those whose output begins with it.
+  openers: List<List<u8>>,
   // Only a stack of one pass has these.
   seams: Seams?,
 }
   where writers.size > 0,
     readers.size == writers.size,
     layer_readers.size >= readers.size,
-    layer_writers.size == layer_readers.size
+    layer_writers.size == layer_readers.size,
+    openers.size == 256
   claim identical(codes_read(@readers), codes_written(@writers))
   claim identical(codes_read(@layer_readers), codes_written(@layer_writers))
   claim are_reversible(codes_written(@writers)), are_reversible(codes_written(@layer_writers))
@@ -50,6 +54,7 @@ pub type Passes {
   }
   claim measures(@measure, codes_written(@writers))
   claim covers(@reserved, codes_written(@writers)), covers(@special, codes_written(@writers))
+  claim every byte: u8 { opens(@openers, codes_written(@writers), byte) }
 
 // What the stack makes of a text.
 pub spec fn Passes.escaped(self, text: [u8]) -> [u8] { through(codes_written(@writers), text) }
@@ -74,14 +79,14 @@ pub spec fn Passes.needs_lookahead(self) -> Bool {
 }
 
 // The input is escaped to a start of the text, which is all of it if any input is. It's the longest
-// such start, except in a stack that needs lookahead and takes several passes.
+// such start if no pass outside the innermost needs lookahead.
 pub spec fn Passes.reads_as(self, text: [u8], input: [u8], is_whole: Bool) -> Bool {
   codes = codes_written(@writers)
   is_reading(codes, text, input, is_whole)
-    and (is_whole
-      or not @is_one_pass() and @needs_lookahead()
-      or has_no_longer_start(codes, text, @escaped(input).size))
+    and (is_whole or not @reads_longest() or @has_no_longer_start(text, @escaped(input).size))
 }
+
+spec fn Passes.reads_longest(self) -> Bool { are_prefix_free(codes_written(@writers)[1..]) }
 
 pub fn Passes.new(take code: Code) -> Passes {
   proved require code.is_reversible()
@@ -109,6 +114,7 @@ pub fn Passes.new(take code: Code) -> Passes {
     measure,
     reserved: Filter(byte => code.is_reserved(byte)),
     special: reader.special,
+    openers: openers_of(code),
     seams: Seams(code),
     writers: [writer],
     readers: [reader],
@@ -130,6 +136,7 @@ pub fn Passes.then(take self, outer: Passes) -> Passes {
   spec outer_codes = codes_written(outer.writers)
   spec inner_layers = codes_written(@layer_writers)
   spec outer_layers = codes_written(outer.layer_writers)
+  spec inner_openers = @openers
   var measure = outer.measure
   for at, writer in reverse @writers {
     invariant measures(measure, inner_codes[at..] + outer_codes)
@@ -184,7 +191,46 @@ pub fn Passes.then(take self, outer: Passes) -> Passes {
   seams = if writers.size == 1 { Seams(writers[0].code) } else { none }
   reserved = Filter(byte => @reserved.has(byte) or outer.reserved.has(byte))
   special = Filter(byte => @special.has(byte) or outer.special.has(byte))
-  Passes { writers, readers, layer_writers, layer_readers, measure, reserved, special, seams }
+  openers = join_openers(@openers, outer.openers)
+  prove every byte: u8 { opens(openers, codes, byte) } by {
+    openers_join(openers, inner_openers, outer.openers, inner_codes, outer_codes, byte)
+  }
+
+  Passes {
+    writers,
+    readers,
+    layer_writers,
+    layer_readers,
+    measure,
+    reserved,
+    special,
+    openers,
+    seams,
+  }
+}
+
+fn openers_of(code: Code) -> List<List<u8>> {
+  proved require every spelling in code.spellings { spelling.size > 0 }
+  claim result.size == 256, every byte: u8 { result[code.spellings[byte][0]].has(byte) }
+
+  var openers = List.filled(256, List<u8>())
+  for byte, spelling in code.spellings {
+    invariant openers.size == 256
+    invariant every done: u8 {
+      if done < byte { openers[code.spellings[done][0]].has(done) }
+    }
+
+    openers[spelling[0]].push(u8(byte))
+  }
+
+  openers
+}
+
+fn join_openers(inner: [List<u8>], outer: [List<u8>]) -> List<List<u8>> {
+  require inner.size == 256, outer.size == 256
+  claim result.size == 256, are_joined(result, inner, outer)
+
+  outer.map(middles => middles.flat_map(middle => inner[middle]))
 }
 
 // Returns the reader of the outermost layer alone.

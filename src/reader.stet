@@ -218,6 +218,13 @@ pub inline fn Reader.read_short(self, text: [u8], row: Row, special: u64, edit o
   if done.end <= text.size { done.output_size } else { none }
 }
 
+// Returns whether no spelling begins with another.
+pub fn Reader.is_prefix_free(self) -> Bool {
+  claim result == @code.is_prefix_free()
+
+  @matcher.is_prefix_free()
+}
+
 // Returns two bytes of which the first's spelling begins the second's, if there are any.
 pub fn Reader.overlap(self) -> (u8, u8)? {
   claim (result is none) == @code.is_prefix_free()

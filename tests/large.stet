@@ -67,6 +67,15 @@ fn check_refusals(name: Str, layers: [List<Rule>], text: [u8], fault: [u8]) {
   }
 }
 
+// The last byte makes the outer layer read the text, or some of it, in a way that the inner can't.
+fn check_misread(name: Str, layers: [List<Rule>], text: [u8], last: u8) {
+  good = plain_layers(layers, text)
+  var place: Size? = none
+  var out = List<u8>()
+  stack_of(layers).unescape_into(edit out, good + [last]) catch Malformed(e) { place = e.at }
+  if place != good.size { panic("{name}: wrong refusal") }
+}
+
 // Each layer puts its text between quotes.
 fn plain_quoted(layers: [List<Rule>], text: [u8]) -> List<u8> {
   var out = copy text
@@ -246,6 +255,16 @@ fn main() {
   check_refusals("several passes, outside", [csv, json, html, json, percent], long, "%2")
   check_refusals("lookahead", [[Rule('b', "ab"), Rule('c', "bb")]], "a" + "c".repeat(1 << 20), "c")
   check_refusals("lookahead in a stack", [crlf, json], long.replace("\r", " "), `\n`)
+
+  padded: List<Rule> = [Rule('$', "$" + "x".repeat(20)), Rule('\n', "$n"), Rule('b', "$1")]
+  check_misread("a misread end", [padded, crlf], long + ['\r'], '\n')
+  check_misread(
+    "a misread text",
+    [padded, [Rule('b', "ab"), Rule('c', "bb")]],
+    "a" + "c".repeat(1 << 20),
+    'b',
+  )
+  check_misread("a deep misreading", [padded, crlf] + List.filled(1000, csv), "a\r", '\n')
 
   check_quoted("quoted csv", [csv], text)
   check_quoted("quoted percent", [percent], text)

@@ -121,40 +121,27 @@ proof fn fault_is_before_stop(enclosed: Enclosed, text: [u8], read: [u8], end: I
   }
 }
 
-// The fault is where a reading ends that goes on from the settled part of another.
-proof fn fault_is_found(
-  enclosed: Enclosed,
-  text: [u8],
-  known: [u8],
-  count: Int,
-  rest: [u8],
-  is_whole: Bool,
-) {
-  spec stack = enclosed.scheme.passes
+// The fault is at the end of the longest well-formed start of what follows the openings.
+proof fn fault_is_found(enclosed: Enclosed, text: [u8], at: Size) {
   spec first = enclosed.openings().size
-  spec from = first + stack.escaped(known[..count]).size
-  spec at = from + stack.escaped(rest).size
 
-  require stack.is_settled(known, count),
-    (enclosed.openings() + stack.escaped(known)).is_prefix_of(text)
-  require from <= text.size <= max_size, stack.reads_as(text[from..], rest, is_whole)
+  require enclosed.openings().is_prefix_of(text), text.size <= max_size
+  require enclosed.scheme.passes.is_longest_start(text[first..], at - first)
 
-  claim at <= text.size, enclosed.is_fault(text, at)
+  claim enclosed.is_fault(text, at)
 
-  passes.escaped_splits(stack, known, count)
-  passes.escaped_joins(stack, known[..count], rest)
-  passes.escaped_never_shrinks(stack, known[..count] + rest)
-  prove enclosed.escaped(known[..count] + rest) == text[..at] + enclosed.closings()
-  if not is_whole and (enclosed.is_one_pass() or not enclosed.needs_lookahead()) {
-    prove text[first..][from - first..] == text[from..]
-    passes.longest_start_goes_on(stack, text[first..], known, count, stack.escaped(rest).size)
-    prove every end in at + 1..=text.size, input: List<u8> {
-      enclosed.escaped(input) != text[..end] + enclosed.closings()
-    } by {
-      if enclosed.escaped(input) == text[..end] + enclosed.closings() {
-        prove stack.escaped(input) == text[first..end]
-        prove stack.escaped(input).is_prefix_of(text[first..])
-      }
+  longest_start_is_found(enclosed.scheme, text[first..], at - first)
+  prove every input: List<u8> {
+    if enclosed.scheme.escaped(input) == text[first..][..at - first] {
+      enclosed.escaped(input) == text[..at] + enclosed.closings()
+    }
+  }
+
+  prove every end in at + 1..=text.size, input: List<u8> {
+    enclosed.escaped(input) != text[..end] + enclosed.closings()
+  } by {
+    if enclosed.escaped(input) == text[..end] + enclosed.closings() {
+      prove enclosed.scheme.escaped(input) == text[first..][..end - first]
     }
   }
 }

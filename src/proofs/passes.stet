@@ -18,6 +18,41 @@ spec fn covers(filter: Filter, codes: [Code]) -> Bool {
   every byte: u8 { filter.has(byte) or through(codes, [byte]) == [byte] }
 }
 
+// The byte is listed under the first of its output.
+spec fn opens(openers: [List<u8>], codes: [Code], byte: u8) -> Bool {
+  output = through(codes, [byte])
+  openers.size == 256 and output.size > 0 and openers[output[0]].has(byte)
+}
+
+spec fn are_joined(both: [List<u8>], inner: [List<u8>], outer: [List<u8>]) -> Bool {
+  both.size == 256
+    and inner.size == 256
+    and outer.size == 256
+    and every first: u8, middle: u8, byte: u8 {
+      if outer[first].has(middle) and inner[middle].has(byte) { both[first].has(byte) }
+    }
+}
+
+proof fn openers_join(
+  both: [List<u8>],
+  inner: [List<u8>],
+  outer: [List<u8>],
+  inner_codes: [Code],
+  outer_codes: [Code],
+  byte: u8,
+) {
+  spec output = through(outer_codes, through(inner_codes, [byte]))
+
+  require are_joined(both, inner, outer), opens(inner, inner_codes, byte)
+  require every middle: u8 { opens(outer, outer_codes, middle) }
+
+  claim output.size > 0 and both[output[0]].has(byte)
+
+  middles = through(inner_codes, [byte])
+  prove middles == [middles[0]] + middles[1..], opens(outer, outer_codes, middles[0])
+  stack.through_joins(outer_codes, [middles[0]], middles[1..])
+}
+
 proof fn unmarked_text_is_kept(filter: Filter, codes: [Code], text: [u8]) {
   require covers(filter, codes)
   decreases text.size
@@ -165,7 +200,7 @@ pub spec fn Passes.has_no_longer_start(self, text: [u8], size: Int) -> Bool {
   has_no_longer_start(codes_written(@writers), text, size)
 }
 
-pub proof fn longest_start_goes_on(passes: Passes, text: [u8], input: [u8], count: Int, size: Int) {
+proof fn longest_start_goes_on(passes: Passes, text: [u8], input: [u8], count: Int, size: Int) {
   spec from = passes.escaped(input[..count]).size
 
   require passes.is_settled(input, count), passes.escaped(input).is_prefix_of(text)
@@ -200,7 +235,7 @@ proof fn reading_resumes(
   }
 
   prove passes.escaped(AnyText { bytes: input[..count] + rest }.bytes) != text
-  if passes.is_one_pass() or not passes.needs_lookahead() {
+  if passes.reads_longest() {
     longest_start_goes_on(passes, text, input, count, passes.escaped(rest).size)
   }
 }
