@@ -13,4 +13,12 @@ compare() {
   [ $((5 * peak)) -le $((6 * usual)) ]
 }
 
-for size in 10 70 200; do compare 4000000 "$size"; done
+for size in 10 70 200; do compare 4000000 "$size" plain; done
+
+# The sizes are on each side of a row and of two, and then go up to a field that's all there is.
+for size in 0 1 63 64 65 128 129 300 500 1100 2100 4200 9000 17000 33000 70000 140000 300000 \
+  1100000 4300000 17000000 40000000; do
+  for kind in plain quotes stacked; do compare $((40000000 / (size + 100) + 1)) "$size" "$kind"; done
+done
+compare 1 100000000 plain
+compare 1 100000000 stacked

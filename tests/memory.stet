@@ -5,15 +5,16 @@ import escaping { Enclosed, Rule }
 import unix { Process }
 
 fn main() {
-  [way, count_arg, size_arg] = Env.args() else panic("give the way, the count and the size")
+  [way, count_arg, size_arg, kind] = Env.args() else panic("give the way, count, size and kind")
   count = count_arg.to_int() else panic("the count isn't a number")
   size = size_arg.to_int() else panic("the size isn't a number")
 
-  scheme = Enclosed([Rule('"', `""`)], `"`, `"`)
-  var document = List<u8>()
-  scheme.escape_into(edit document, "a".repeat(size))
-  step = document.size + 1
+  // A field of quotes is twice its size in the document, and four times in a stack.
+  csv = Enclosed([Rule('"', `""`)], `"`, `"`)
+  scheme = if kind == "stacked" { csv.then(csv) } else { csv }
+  var document = scheme.escape(List.filled(size, if kind == "plain" { u8('a') } else { '"' }))
   document.push(',')
+  step = document.size
   document.reserve_exact(step * (count - 1))
   for at in step..step * count { document.push(document[at - step]) }
 
