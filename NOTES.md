@@ -27,6 +27,7 @@ None.
 - `Malformed.at` is an offset in the text that was passed in, even for a fault in an inner layer. It's 0 if the text doesn't begin with all the openings. Otherwise the text before it can be unescaped once the closings are added, and it may be the text's size.
 - Refusing a long text takes no more than about five times as long as reading it would, on one core, unless the longest replacement that matches can be the wrong one to take. A deep stack refuses a short text at once.
 - The outermost layer alone finds where a field ends, by passing over what it writes for each byte for as long as it can. A missing or damaged field fails with the offset that unescaping the whole text would give. The time that it takes never depends on what follows the field.
+- Keeping fields from `read_field` peaks no more than a fifth above unescaping each and keeping it, at any size of field.
 - If the outermost layer has no closing, reading a field fails for that reason, whatever the text is.
 - Every cut treats a limit above 2^48 as 2^48. It fails first if the openings and closings don't fit, and otherwise only if a marker is needed and doesn't fit. A text that fits whole is returned however large the marker is.
 - The marker comes inside every closing, and isn't counted among the input bytes that were kept. Unescaping and reading a field return it as part of the text.

@@ -65,7 +65,7 @@ It has all the calls above, and its sizes and limits include the openings and cl
 | `escape_up_to`, `fitting_size` | A cut keeps every opening and closing. They fail with `TooSmall` if even empty input wouldn't fit. |
 | `unescape`, `unescape_into` | No opening or closing may be missing, and nothing may follow. `Malformed.at` is 0 if an opening is missing, and otherwise the last place where the closings could have come, which may be the text's end. |
 | `read_field(text)` | Returns the original bytes of the field that the text begins with, and the field's size in the text. It fails with the `Malformed` that `unescape(text)` would give, or with `NoClosing` if the outermost layer has none. |
-| `read_field_into(edit out, text)` | Appends those bytes and returns the size. It leaves your list alone if it fails. |
+| `read_field_into(edit out, text)` | Appends those bytes and returns the size. It leaves your list alone if it fails. It grows the list with room to spare, so use it on one that you reuse or add to, and `read_field` for fields that you keep apart. |
 
 - **Put a separator after a field if its closing starts a replacement.** The outermost layer reads on for as long as it can, so CSV takes `"a""b"` for one field. That can't happen with a closing such as JSON's quote or `</td>`.
 - **Openings and closings multiply too.** Forty layers of CSV write two terabytes for empty input. Building such a stack, sizing its output and refusing a short text or a small limit never write that much. Those of over about 16 KB for each layer are worked out again by each call that writes or compares them, with a pass for each layer.
@@ -121,7 +121,7 @@ bench/main.stet times each call by itself. These are GB of unescaped text a seco
 | HTML | 1.7, 0.9, 0.3 | 32, 7.6, 2.0 | 37, 4.5, 1.3 |
 | CSV in JSON | 0.8, 0.5, 0.2 | 27, 6.4, 4.4 | 32, 3.7, 2.8 |
 
-`read_field` takes time for the field alone, however much follows it. It finds the end by the same shuffles, on one core, and a stack then unescapes the field. In bench/enclosed.stet, it takes one to three times as long as `unescape` for notes and documents, and 40 to 200 ns for a short field.
+`read_field` takes time for the field alone, however much follows it. It finds the end by the same shuffles, on one core, and a stack then unescapes the field. In bench/enclosed.stet, it takes one to three times as long as `unescape` for notes and documents, and 40 to 200 ns for a short field. Fields that you keep take about as much memory as they would from `unescape`, or less.
 
 A marked cut takes time for its limit, however large the text or the marker is. It measures what it keeps twice, so `fitting_size_marked` takes twice as long as `fitting_size` for a text that's cut. For JSON, `escape_up_to_marked` took 30 to 50 ns for a short field, and up to a third longer than `escape_up_to` for notes and documents.
 

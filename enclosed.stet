@@ -305,6 +305,10 @@ pub fn Enclosed.unescape_into(self, edit out: List<u8>, text: [u8]) fails Malfor
 // A field's original bytes, and how much of the text it took up, with its openings and closings.
 pub data Field { bytes: List<u8>, size: Size }
 
+// Reading can't know a field's size, so it leaves spare room, which a field of up to this size
+// gives back. A larger one has hardly touched its own, and would be held twice while it was moved.
+const max_trimmed_size = 256 << 10
+
 // Reads the field that the text begins with, whatever comes after it. The outermost layer alone
 // finds the end. A missing or damaged field fails as `unescape(text)` would.
 pub fn Enclosed.read_field(self, text: [u8]) -> Field fails Malformed | NoClosing {
@@ -318,6 +322,7 @@ pub fn Enclosed.read_field(self, text: [u8]) -> Field fails Malformed | NoClosin
 
   var bytes = List<u8>()
   size = @read_field_into(edit bytes, text)
+  if bytes.size <= max_trimmed_size { bytes.shrink_to_fit() }
   Field { bytes, size }
 }
 
@@ -342,16 +347,19 @@ pub fn Enclosed.read_field_into(self, edit out: List<u8>, text: [u8]) -> Size
   if closing.is_empty() { fail NoClosing {} }
   if not text.starts_with(opening) { fail Malformed { at: 0 } }
 
+  // A lone layer is unescaped on the way to its end. A stack is read again, by the passes that it
+  // shares.
   start = out.size
-  end = opening.size + @scheme.passes.outermost().append_start(edit out, text[opening.size..])
+  is_alone = @scheme.passes.layer_writers.size == 1
+  stop = @scheme.passes.outermost().read_start(edit out, text[opening.size..], is_alone)
+  end = opening.size + stop.size
   is_closed = text[end..].starts_with(closing)
-  spec read = out[start..]
+  spec read = stop.input
 
   // The rest of the proof only needs to know where the outermost layer stopped.
   prove @stops_at(text, read, end)
 
-  // A lone layer has been unescaped already. A stack is read again, by the passes that it shares.
-  if is_closed and @scheme.passes.layer_writers.size == 1 {
+  if is_closed and is_alone {
     proof one_layer_is_all(self, read)
     return end + closing.size
   }

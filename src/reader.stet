@@ -23,7 +23,7 @@ import ./vectors { Filter }
 // How far past the end of its output a store may reach.
 const slack = row_size
 
-// The most text that `append_start` takes on at a time. Its output then stays in the cache.
+// The most text that `read_start` takes on at a time. Its output then stays in the cache.
 const max_window_size = 16 << 10
 
 pub type Reader {
@@ -162,35 +162,40 @@ fn Reader.settled_part(self, input: [u8], size: Size) -> Progress {
   Progress { from, to }
 }
 
-// Appends what the text stands for up to a place at which no spelling matches, and returns that
-// place. It reads in windows that double in size, so what lies beyond costs it nothing.
-pub fn Reader.append_start(self, edit out: List<u8>, text: [u8]) -> Size {
-  claim (old out).is_prefix_of(out), result <= text.size
-  claim @code.written(out[(old out).size..]) == text[..result]
-  claim is_longest_at(@code, text[result..], 0, none)
+// The first `size` bytes of a text stand for `input`.
+pub data Stop { size: Size, input: ProofOnly<List<u8>> }
+
+// Reads the text up to a place at which no spelling matches, and appends what it stands for if
+// that's to be kept. It reads in windows that double in size, so what lies beyond costs it nothing.
+pub fn Reader.read_start(self, edit out: List<u8>, text: [u8], is_kept: Bool) -> Stop {
+  claim result.size <= text.size, @code.written(result.input) == text[..result.size]
+  claim is_longest_at(@code, text[result.size..], 0, none)
+  claim out == if is_kept { old out + result.input } else { old out }
 
   var from: Size = 0, window_size = row_size
+  spec var input: [u8] = []
   loop {
-    invariant (old out).is_prefix_of(out), from <= text.size
-    invariant @code.written(out[(old out).size..]) == text[..from]
+    invariant from <= text.size, @code.written(input) == text[..from]
+    invariant out == if is_kept { old out + input } else { old out }
     decreases text.size - from
 
-    spec before = out[(old out).size..]
     window = text[from..].first_items(window_size)
     start = out.size
     out.grow_by(window.size + slack, 0)
     done = @read_greedily(window, edit out[start..])
-    spec input = out[start..][..done.to]
-    out.truncate(start + done.to)
-    proof written_joins(@code, before, input)
+    spec more = out[start..][..done.to]
+    out.truncate(if is_kept { start + done.to } else { start })
+    proof written_joins(@code, input, more)
     prove text[..from + done.from] == text[..from] + window[..done.from]
     from += done.from
+    spec input = input + more
 
     // The window may have ended inside a spelling, which could be longer than any window.
-    byte = @first_byte(text[from..]) else return from
-    out.push(byte)
-    prove out[(old out).size..] == before + input + [byte]
-    proof written_grows(@code, before + input, byte)
+    proof written_never_shrinks(@code, input)
+    byte = @first_byte(text[from..]) else return Stop { size: from, input: proof_only(input) }
+    if is_kept { out.push(byte) }
+    proof written_grows(@code, input, byte)
+    spec input = input + [byte]
     from += @code.spelling(byte).size
     window_size = min(2 * window_size, max_window_size)
   }
