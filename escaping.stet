@@ -6,7 +6,7 @@ pub module
 // Text and rules may come from outside, and mustn't be able to stop the caller's program.
 //
 // A caller that says either of these proves them again, and can't if any `proved require` that it
-// reaches calls ordinary code, even through a spec function. test/strict.sh checks for that.
+// reaches calls ordinary code, even through a spec function. slow/strict.sh checks for that.
 must not panic
 must terminate
 

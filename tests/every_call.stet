@@ -1,4 +1,4 @@
-// Makes every call of the package, on input from outside, and shows every failure. test/strict.sh
+// Makes every call of the package, on input from outside, and shows every failure. slow/strict.sh
 // releases it as a separate program.
 
 import escaping { CutUnit, Enclosed, Rule, Scheme }

@@ -2,6 +2,9 @@
 # Adds the package to a new program, which has to be released when it says that it must not panic,
 # and when it says that it must terminate. Only such a program shows this, since its release proves
 # the package's guards and loops again, and has fewer ways to do so than `stet prove` has here.
+#
+# It can take a few minutes, so the gate doesn't run it. Run it from the project's top after any
+# change to the package's code or proofs.
 set -eu
 
 package=$(pwd)
