@@ -32,4 +32,5 @@ None.
 - Every cut treats a limit above 2^48 as 2^48. It fails first if the openings and closings don't fit, and otherwise only if a marker is needed and doesn't fit. A text that fits whole is returned however large the marker is.
 - The marker comes inside every closing, and isn't counted among the input bytes that were kept. Unescaping and reading a field return it as part of the text.
 - A character is a well-formed UTF-8 sequence of the whole input, so an overlong form, a surrogate or one that the input's end cuts off is just bytes. Asking for whole characters never changes whether a cut fails, or whether it's marked.
+- A program that says `must not panic` or `must terminate` can be released, whichever calls it makes.
 - A cut takes time for its limit, however large the text or the marker is.

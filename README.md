@@ -35,6 +35,8 @@ demo/main.stet does a little more, with JSON's control characters too. Build it 
 - **A limit is a `Size`,** from 0 to 2^56. Any other Int panics at your call, so test a remaining budget that could be negative.
 - **Each layer multiplies the output,** by up to the size of its longest replacement. `escape` and `escaped_size` fail with `TooLarge` above 2^48 bytes, but memory runs out long before that. With a deep stack and outside input, ask for the size first, or use `escape_up_to`. A stack that takes several passes also needs two buffers of up to the escaped text's size.
 - **Lookahead has costs.** A scheme needs lookahead if what it writes for one byte begins what it writes for another, as when LF becomes CR LF and CR is left alone. Unescaping may then need two more bytes of memory for each byte of text.
+- **A fault costs little,** with ordinary rules. On one core, a long text takes one to four times as long to refuse as it would to read. A short one takes under a microsecond, or up to some tens of them in a stack that needs lookahead and takes several passes.
+- **Crafted rules can be quick on good text and slow to refuse.** That's if the longest replacement that matches can be the wrong one to take, as when `b` becomes `ab` and `c` becomes `bb`, so that `abb` stands for `ac`. Two layers that each need lookahead can combine into such rules. A fault then costs a search of the whole text, at 10 to 20 ns a byte for short replacements, which is up to twenty times as long as reading. Long ones that begin alike can make that hundreds of times.
 - **Rules from outside can be slow,** if they need lookahead and have long replacements. Crafted rules of 32 KB made `unescape` take 5 s for each MB, and 3 MB of them kept `Scheme(rules)` busy for five minutes. Building a stack also takes four times as long for twice the layers, and about a second for a thousand. So limit the size of such rules, or do the work in `tasks.isolated`, with limits on CPU time and memory.
 
 ## Quotes and tags
@@ -134,7 +136,7 @@ These hold for any rules, any number of layers and any text. They're proved of t
 - **Sizes are exact.** `TooLarge` comes just when the output would be over 2^48 bytes.
 - **A cut keeps to its limit, and never ends inside a sequence of any layer.** It's the whole output for a start of your text, and no longer start would have fitted. `fitting_size` finds the same place. A limit above 2^48 counts as 2^48.
 - **`escape_into` and `unescape_into` append just that output,** and leave your list alone if they fail.
-- **No call panics or runs forever.** Every index and sum is proved safe. A build still checks some of them as it runs, and `stet add` counts a few as unproved, since their proofs rest on the claims. None of those checks can fail.
+- **No call panics or runs forever.** Every index and sum is proved safe. A build still checks some of them as it runs, and `stet add` counts a few as unproved, since their proofs rest on the claims. None of those checks can fail, and a program that says `must not panic` or `must terminate` can be released with any of the calls. Its first release takes a minute or so to prove that for itself.
 
 With openings and closings, it's still proved that unescaping gives back the original bytes, that sizes are exact, that a cut keeps the longest start that fits, that appending adds just the output, and that no call panics or runs forever. These are proved too:
 - **A layer writes its opening, the escaped text and its closing,** and a stack gives what its layers would in turn.
@@ -163,7 +165,10 @@ The claims are on the functions in escaping.stet and enclosed.stet, and proved.s
 ## What's only tested
 - The wording of the failures' messages, and that they never show two different inputs alike.
 - That `read_field` takes no time for what follows the field, and that a deep stack's openings and closings aren't written until they're needed.
-- That a marked cut takes no time for the rest of a huge text or marker.
+- That a cut takes no time for the rest of a huge text or marker, with whole characters too.
+- That a refusal takes at most five times as long as reading, which test/refusals.sh times for a thousand cases.
+- That kept fields peak at most a fifth above unescaped ones, which test/memory.sh measures from empty fields up to 100 MB.
+- That a separate program which must not panic, or must terminate, can be released. slow/strict.sh tries that with every call, and isn't run by `stet test`.
 - That the shuffles' tables fit common formats, so that those take the quick path. Speed itself is only measured, by bench/.
 - That a real build does what the source says. test/large.sh compares one with a plain loop, on megabytes of text, with cuts, markers, faults, fields and a thousand layers. It does so on one core and on several, with and without AVX-512 if the machine has it.
 
