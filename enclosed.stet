@@ -408,13 +408,11 @@ fn Enclosed.find_fault(self, text: [u8], known: [u8]) -> Size {
   if not @opening.begins(text, @scheme.passes) { return 0 }
   proof passes.nothing_is_escaped(@scheme.passes)
   settled = @scheme.passes.settled_part(known)
-  proof escaped_splits(@scheme, known, settled.input_size)
   from = @opening.size + settled.output_size
   var rest = List<u8>()
   _ = @scheme.read(edit rest, text[from..])
   size = @scheme.passes.well_formed_size(text[from..], rest)
   spec body = text[@opening.size..]
-  prove body[settled.output_size..] == text[from..]
   proof passes.search_goes_on(@scheme.passes, body, known, settled.input_size, size)
   proof fault_is_found(self, text, from + size)
   from + size

@@ -562,7 +562,6 @@ proof fn longest_start_is_found(scheme: Scheme, text: [u8], size: Int) {
   claim scheme.could_write(text[..size])
   claim every end in size + 1..=text.size { not scheme.could_write(text[..end]) }
 
-  unfold scheme.passes.could_write(text[..size])
   prove every input: AnyText {
     if scheme.escaped(input.bytes) == text[..size] { scheme.could_write(text[..size]) }
   } by {

@@ -12,13 +12,9 @@ pub fn Passes.well_formed_size(self, text: [u8], input: [u8]) -> Size {
   claim @is_longest_start(text, result)
 
   size = @size_of(input) else never
-  if size == text.size or @readers[1..].all(reader => reader.is_prefix_free()) {
-    proof reading_is_longest(self, text, input)
-    return size
-  }
+  if size == text.size or @readers[1..].all(reader => reader.is_prefix_free()) { return size }
 
   settled = @settled_part(input)
-  prove settled.output_size <= text.size
   rest = @search(text[settled.output_size..])
   proof search_goes_on(self, text, input, settled.input_size, rest)
   settled.output_size + rest
@@ -33,6 +29,7 @@ fn Passes.search(self, text: [u8]) -> Size {
   var is_reached: List<Bool> = [true]
   proof nothing_can_be_written(self, text)
   for at, first in text {
+    // Each place that's been reached is well formed, and those before `at` have been followed up.
     invariant @are_outputs(outputs), @are_starts(text, is_reached)
     invariant every from in 0..at, byte: u8 { @is_followed(text, is_reached, from, byte) }
 
@@ -78,33 +75,22 @@ pub spec fn Passes.could_write(self, text: [u8]) -> Bool {
   any input: AnyText { @escaped(input.bytes) == text }
 }
 
-pub proof fn output_could_be_written(passes: Passes, input: [u8]) {
-  claim passes.could_write(passes.escaped(input))
-
-  unfold passes.could_write(passes.escaped(input))
-  prove passes.escaped(AnyText { bytes: input }.bytes) == passes.escaped(input)
-}
-
 proof fn nothing_can_be_written(passes: Passes, text: [u8]) {
   claim passes.could_write(text[..0])
 
   nothing_is_escaped(passes)
-  output_could_be_written(passes, [])
 }
 
-pub proof fn written_parts_join(passes: Passes, before: [u8], after: [u8]) {
+proof fn written_parts_join(passes: Passes, before: [u8], after: [u8]) {
   require passes.could_write(before), passes.could_write(after)
   claim passes.could_write(before + after)
 
-  unfold passes.could_write(before)
-  unfold passes.could_write(after)
   prove every a: AnyText, b: AnyText {
     if passes.escaped(a.bytes) == before and passes.escaped(b.bytes) == after {
       passes.could_write(before + after)
     }
   } by {
     escaped_joins(passes, a.bytes, b.bytes)
-    output_could_be_written(passes, a.bytes + b.bytes)
   }
 }
 
@@ -115,21 +101,7 @@ proof fn start_grows(passes: Passes, text: [u8], at: Int, byte: u8) {
 
   claim passes.could_write(text[..at + output.size])
 
-  output_could_be_written(passes, [byte])
   written_parts_join(passes, text[..at], output)
-  prove text[..at + output.size] == text[..at] + output
-}
-
-proof fn reading_is_longest(passes: Passes, text: [u8], input: [u8]) {
-  spec size = passes.escaped(input).size
-
-  require passes.reads_as(text, input, size == text.size),
-    size == text.size or passes.reads_longest()
-
-  claim passes.is_longest_start(text, size)
-
-  output_could_be_written(passes, input)
-  prove text[..size] == passes.escaped(input)
 }
 
 pub proof fn search_goes_on(passes: Passes, text: [u8], input: [u8], count: Int, size: Int) {
@@ -142,9 +114,7 @@ pub proof fn search_goes_on(passes: Passes, text: [u8], input: [u8], count: Int,
 
   longest_start_goes_on(passes, text, input, count, size)
   escaped_splits(passes, input, count)
-  output_could_be_written(passes, input[..count])
   written_parts_join(passes, passes.escaped(input[..count]), text[from..][..size])
-  prove text[..from + size] == passes.escaped(input[..count]) + text[from..][..size]
 }
 
 // Each is its byte's output, or is empty until that's needed.
@@ -189,8 +159,6 @@ proof fn search_reaches(passes: Passes, text: [u8], is_reached: [Bool], input: [
     before = input[..input.size - 1]
     from = passes.escaped(before).size
     search_reaches(passes, text, is_reached, before)
-    escaped_never_shrinks(passes, [last])
-    prove passes.escaped([last]).is_prefix_of(text[from..])
     prove passes.is_followed(text, is_reached, from, last)
   }
 }

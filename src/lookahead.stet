@@ -7,24 +7,16 @@ part proofs/lookahead
 
 import ./code { AnyText, Code, input_is_unique, no_spelling_is_empty, written_joins }
 import ./matcher { Matcher }
-import ./stack { are_reversible, has_no_longer_start, through }
+import ./stack { has_no_longer_start, through }
 
-// That's the size of the longest spelling. Returns none if taking the longest one that matches can
-// be a mistake, since there may then be no limit.
+// Returns that distance for one code, which is the size of its longest spelling. Returns none if
+// taking the longest one that matches can be a mistake, since there may then be no limit.
 pub fn of_code(code: Code, matcher: Matcher) -> Size? {
   proved require identical(matcher.code, code)
   claim if result is some(distance) { is_greedy(code, distance) }
 
   for byte, spelling in code.spellings {
-    invariant every done: u8 {
-      if done < byte { is_unmistakable(code, code.spellings[done]) }
-    }
-
-    if matcher.prefix_of(u8(byte)) is none {
-      proof nothing_begins(code, u8(byte))
-    } else if can_be_mistaken(code, spelling) {
-      return none
-    }
+    if matcher.prefix_of(u8(byte)) is not none and can_be_mistaken(code, spelling) { return none }
   }
 
   code.longest_size()
@@ -39,13 +31,9 @@ fn can_be_mistaken(code: Code, spelling: [u8]) -> Bool {
   var is_reached = List.filled_by(spelling.size, at => at == 0)
   proof no_spelling_is_empty(code)
   for at in 0..spelling.size {
-    invariant is_reached.size == spelling.size, spelling.size == 0 or is_reached[0]
-    invariant every from in 0..at, byte: u8 { is_followed(code, spelling, is_reached, from, byte) }
-
     if not is_reached[at] { continue }
     rest = spelling[at..]
     for index, next in code.spellings {
-      invariant is_reached.size == spelling.size, is_reached[0]
       invariant every from in 0..=at, byte: u8 {
         if from < at or byte < index { is_followed(code, spelling, is_reached, from, byte) }
       }

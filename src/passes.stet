@@ -9,7 +9,6 @@ part proofs/passes
 import masks
 import ./code {
   AnyText, Code, no_spelling_is_empty, shared_pass_is_prefix_free, shared_pass_is_reversible,
-  written_one,
 }
 import ./lookahead
 import ./measure { Fit, Measure, max_size, too_large }
@@ -105,10 +104,7 @@ pub fn Passes.new(take code: Code) -> Passes {
     stack.through_one(code, text)
   }
 
-  prove every byte: u8 { through([code], [byte]) == code.spellings[byte] } by {
-    stack.through_one(code, [byte])
-    written_one(code, byte)
-  }
+  prove every byte: u8 { through([code], [byte]) == code.spellings[byte] }
 
   Passes {
     measure,
@@ -214,14 +210,7 @@ fn openers_of(code: Code) -> List<List<u8>> {
   claim result.size == 256, every byte: u8 { result[code.spellings[byte][0]].has(byte) }
 
   var openers = List.filled(256, List<u8>())
-  for byte, spelling in code.spellings {
-    invariant openers.size == 256
-    invariant every done: u8 {
-      if done < byte { openers[code.spellings[done][0]].has(done) }
-    }
-
-    openers[spelling[0]].push(u8(byte))
-  }
+  for byte, spelling in code.spellings { openers[spelling[0]].push(u8(byte)) }
 
   openers
 }
@@ -513,18 +502,15 @@ pub fn Passes.settled_part(self, input: [u8]) -> Fit {
   claim @is_settled(input, result.input_size), result.output_size <= @escaped(input).size
   claim result.output_size == @escaped(input[..result.input_size]).size
 
-  // Every byte gives each pass at least one, so it's enough to leave out that many for each in
-  // turn.
+  // Each input byte is at least one byte to every pass, so the passes' lookaheads just add up.
   var count = input.size
   spec codes = codes_read(@readers)
-  proof nothing_is_escaped(self)
-  proof lookahead.settling_starts(codes, input)
   for at, reader in reverse @readers {
+    // What the passes inside `at` make of the first `count` bytes is settled.
     invariant 0 <= count <= input.size, lookahead.is_settled(codes, at, input, count)
 
     distance = reader.lookahead else count
     if distance >= count { return Fit { input_size: 0, output_size: 0 } }
-    prove identical(reader.code, codes[at])
     proof stack.through_never_shrinks(codes[..at + 1], input[count - distance..count])
     proof lookahead.settling_goes_in(codes, at, distance, input, count, count - distance)
     count -= distance

@@ -136,7 +136,6 @@ pub fn Reader.append(self, edit out: List<u8>, text: [u8]) -> Bool {
   out.truncate(start + settled.to)
   is_whole = @append_by_search(edit out, text[settled.from..])
   spec rest = out[start + settled.to..]
-  prove out[start..] == input[..settled.to] + rest
   proof search_completes_reading(@code, text, input, settled.to, @lookahead, rest)
   is_whole
 }
@@ -152,8 +151,6 @@ fn Reader.settled_part(self, input: [u8], size: Size) -> Progress {
   distance = @lookahead else return Progress { from: 0, to: 0 }
   var from = size, to = input.size
   while to > 0 and size - from < distance {
-    invariant 0 <= to <= input.size, from <= size, from == @code.written(input[..to]).size
-
     to -= 1
     proof written_run(@code, input, to, to)
     from -= @code.spelling(input[to]).size
@@ -186,7 +183,6 @@ pub fn Reader.read_start(self, edit out: List<u8>, text: [u8], is_kept: Bool) ->
     spec more = out[start..][..done.to]
     out.truncate(if is_kept { start + done.to } else { start })
     proof written_joins(@code, input, more)
-    prove text[..from + done.from] == text[..from] + window[..done.from]
     from += done.from
     spec input = input + more
 

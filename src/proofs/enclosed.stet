@@ -131,17 +131,4 @@ proof fn fault_is_found(enclosed: Enclosed, text: [u8], at: Size) {
   claim enclosed.is_fault(text, at)
 
   longest_start_is_found(enclosed.scheme, text[first..], at - first)
-  prove every input: List<u8> {
-    if enclosed.scheme.escaped(input) == text[first..][..at - first] {
-      enclosed.escaped(input) == text[..at] + enclosed.closings()
-    }
-  }
-
-  prove every end in at + 1..=text.size, input: List<u8> {
-    enclosed.escaped(input) != text[..end] + enclosed.closings()
-  } by {
-    if enclosed.escaped(input) == text[..end] + enclosed.closings() {
-      prove enclosed.scheme.escaped(input) == text[first..][..end - first]
-    }
-  }
 }

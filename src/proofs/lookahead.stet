@@ -14,29 +14,6 @@ spec fn is_unmistakable(code: Code, spelling: [u8]) -> Bool {
   }
 }
 
-proof fn first_is_no_shorter(code: Code, spelling: [u8], input: [u8]) {
-  require is_unmistakable(code, spelling),
-    input.size > 0,
-    spelling.is_prefix_of(code.written(input))
-  claim spelling.size <= code.spellings[input[0]].size
-
-  unfold is_unmistakable(code, spelling)
-  prove spelling.is_prefix_of(code.written(AnyText { bytes: input }.bytes))
-}
-
-proof fn nothing_begins(code: Code, byte: u8) {
-  require every other: u8 { not code.begins(other, byte) }
-  claim is_unmistakable(code, code.spellings[byte])
-
-  prove every input: AnyText {
-    if input.bytes.size > 0 and code.spellings[byte].is_prefix_of(code.written(input.bytes)) {
-      code.spellings[byte].size <= code.spellings[input.bytes[0]].size
-    }
-  } by {
-    prove not code.begins(input.bytes[0], byte)
-  }
-}
-
 // If the search reached `from`, then this byte's spelling leads from there to another place that it
 // reached, or nowhere.
 spec fn is_followed(code: Code, spelling: [u8], is_reached: [Bool], from: Int, byte: u8) -> Bool {
@@ -61,9 +38,7 @@ proof fn never_gets_past(code: Code, spelling: [u8], is_reached: [Bool], from: I
   claim not spelling[from..].is_prefix_of(code.written(input))
 
   if input.size > 0 and spelling[from..].is_prefix_of(code.written(input)) {
-    prove is_followed(code, spelling, is_reached, from, input[0])
     next = code.spellings[input[0]]
-    prove from + next.size < spelling.size, next.is_prefix_of(spelling[from..])
     never_gets_past(code, spelling, is_reached, from + next.size, input[1..])
   }
 }
@@ -73,7 +48,6 @@ proof fn dead_ends_are_unmistakable(code: Code, spelling: [u8], is_reached: [Boo
   require spelling.size == 0 or is_reached[0]
   claim is_unmistakable(code, spelling)
 
-  no_spelling_is_empty(code)
   prove every input: AnyText {
     if input.bytes.size > 0 and spelling.is_prefix_of(code.written(input.bytes)) {
       spelling.size <= code.spellings[input.bytes[0]].size
@@ -81,7 +55,6 @@ proof fn dead_ends_are_unmistakable(code: Code, spelling: [u8], is_reached: [Boo
   } by {
     first = code.spellings[input.bytes[0]]
     if first.size < spelling.size {
-      prove is_followed(code, spelling, is_reached, 0, input.bytes[0]), first.is_prefix_of(spelling)
       never_gets_past(code, spelling, is_reached, first.size, input.bytes[1..])
     }
   }
@@ -104,18 +77,11 @@ proof fn greedy_start_is_settled(code: Code, longest: Int, start: [u8], more: [u
   decreases start.size
   claim start.is_prefix_of(input)
 
-  unfold is_greedy(code, longest)
   if start.size > 0 {
-    no_spelling_is_empty(code)
     written_joins(code, start, more)
-    prove input.size > 0
     prove code.spellings[start[0]].is_prefix_of(code.written(input))
     prove code.spellings[input[0]].is_prefix_of(code.written(start) + code.written(more))
-    first_is_no_shorter(code, code.spellings[start[0]], input)
-    first_is_no_shorter(code, code.spellings[input[0]], start + more)
-    prove code.spellings[start[0]] == code.spellings[input[0]]
     input_is_unique(code, [start[0]], [input[0]])
-    prove start[0] == input[0]
     greedy_start_is_settled(code, longest, start[1..], more, input[1..])
   }
 }
@@ -133,15 +99,6 @@ pub spec fn is_settled(codes: [Code], depth: Int, input: [u8], count: Int) -> Bo
   }
 }
 
-pub proof fn settling_starts(codes: [Code], input: [u8]) {
-  claim is_settled(codes, codes.size, input, input.size), is_settled(codes, 0, input, 0)
-
-  prove identical(codes[..codes.size], codes), input[..input.size] == input
-
-  unfold is_settled(codes, codes.size, input, input.size)
-  unfold is_settled(codes, 0, input, 0)
-}
-
 // Leaving out enough bytes from `count` back to `kept` settles what one more code was given.
 pub proof fn settling_goes_in(
   codes: [Code],
@@ -157,16 +114,12 @@ pub proof fn settling_goes_in(
   claim is_settled(codes, at, input, kept)
 
   inner = codes[..at]
-  prove identical(codes[..at + 1][..at], inner)
   stack.through_splits(codes[..at + 1], input, kept, count)
-  unfold is_settled(codes, at + 1, input, count)
   prove every other: AnyText {
     if through(codes, input).is_prefix_of(through(codes, other.bytes)) {
       through(inner, input[..kept]).is_prefix_of(through(inner, other.bytes))
     }
   } by {
-    prove through(codes[..at + 1], input[..count])
-      .is_prefix_of(through(codes[..at + 1], other.bytes))
     greedy_start_is_settled(
       codes[at],
       longest,
@@ -188,21 +141,14 @@ pub proof fn longest_start_goes_on(codes: [Code], text: [u8], input: [u8], count
   claim has_no_longer_start(codes, text, from + size)
 
   stack.through_splits(codes, input, count, input.size)
-  prove through(codes, AnyText { bytes: input[count..] }.bytes).is_prefix_of(text[from..])
-  prove through(codes, input).size <= from + size
-  unfold is_settled(codes, 0, input, count)
   prove every other: AnyText {
     if through(codes, other.bytes).is_prefix_of(text) {
       through(codes, other.bytes).size <= from + size
     }
   } by {
     if through(codes, other.bytes).size > from + size {
-      prove through(codes, input).is_prefix_of(through(codes, other.bytes))
-      prove input[..count].is_prefix_of(other.bytes)
       rest = AnyText { bytes: other.bytes[count..] }
-      prove other.bytes == input[..count] + rest.bytes
       stack.through_joins(codes, input[..count], rest.bytes)
-      prove through(codes, rest.bytes).is_prefix_of(text[from..])
     }
   }
 }

@@ -230,11 +230,8 @@ proof fn reading_resumes(
   layers_are_the_stack(passes, input)
   escaped_splits(passes, input, count)
   escaped_joins(passes, input[..count], rest)
-  prove every other: AnyText { passes.escaped(other.bytes) != text } by {
-    layers_are_the_stack(passes, other.bytes)
-  }
+  prove every other: AnyText { passes.escaped(other.bytes) != text }
 
-  prove passes.escaped(AnyText { bytes: input[..count] + rest }.bytes) != text
   if passes.reads_longest() {
     longest_start_goes_on(passes, text, input, count, passes.escaped(rest).size)
   }

@@ -223,19 +223,11 @@ proof fn search_completes_reading(
   claim code.written(input[..count] + rest).size == from + code.written(rest).size
 
   written_splits(code, input, count, input.size)
-  written_joins(code, input[..count], rest)
   prove every any_input: AnyText {
     stack.through([code], any_input.bytes) == code.written(any_input.bytes)
-  } by {
-    stack.through_one(code, any_input.bytes)
   }
 
-  stack.through_one(code, input)
-  stack.through_one(code, input[..count])
-  stack.through_one(code, input[count..])
-  lookahead.settling_starts([code], input)
   if count > 0 and distance is some(size) {
-    prove identical([code][..1], [code]), input[count..input.size] == input[count..]
     lookahead.settling_goes_in([code], 0, size, input, input.size, count)
   }
 
