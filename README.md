@@ -35,7 +35,7 @@ demo/main.stet does a little more, with JSON's control characters too. Build it 
 - **A limit is a `Size`,** from 0 to 2^56. Any other Int panics at your call, so test a remaining budget that could be negative.
 - **Each layer multiplies the output,** by up to the size of its longest replacement. `escape` and `escaped_size` fail with `TooLarge` above 2^48 bytes, but memory runs out long before that. With a deep stack and outside input, ask for the size first, or use `escape_up_to`. A stack that takes several passes also needs two buffers of up to the escaped text's size.
 - **Lookahead has costs.** A scheme needs lookahead if what it writes for one byte begins what it writes for another, as when LF becomes CR LF and CR is left alone. Unescaping may then need two more bytes of memory for each byte of text.
-- **A fault costs little,** with ordinary rules. On one core, a long text takes one to four times as long to refuse as it would to read. A short one takes under a microsecond, or up to some tens of them in a stack that needs lookahead and takes several passes.
+- **A fault costs little,** with ordinary rules. On one core, a long text takes one to four times as long to refuse as it would to read. For common formats, a short one takes under a microsecond, or up to some tens of them in a stack that needs lookahead and takes several passes.
 - **Crafted rules can be quick on good text and slow to refuse.** That's if the longest replacement that matches can be the wrong one to take, as when `b` becomes `ab` and `c` becomes `bb`, so that `abb` stands for `ac`. Two layers that each need lookahead can combine into such rules. A fault then costs a search of the whole text, at 10 to 20 ns a byte for short replacements, which is up to twenty times as long as reading. Long ones that begin alike can make that hundreds of times.
 - **Rules from outside can be slow,** if they need lookahead and have long replacements. Crafted rules of 32 KB made `unescape` take 5 s for each MB, and 3 MB of them kept `Scheme(rules)` busy for five minutes. Building a stack also takes four times as long for twice the layers, and about a second for a thousand. So limit the size of such rules, or do the work in `tasks.isolated`, with limits on CPU time and memory.
 
