@@ -7,7 +7,7 @@
 part of passes
 
 // `input` is what `read` made of the text.
-pub fn Passes.well_formed_size(self, text: [u8], input: [u8]) -> Size {
+pub simd fn Passes.well_formed_size(self, text: [u8], input: [u8]) -> Size {
   proved require @reads_as(text, input, @escaped(input).size == text.size)
   claim @is_longest_start(text, result)
 
