@@ -7,7 +7,7 @@ None.
 1. Unescaping gives me back my original bytes, through any number of layers.
 2. A scheme in which two inputs could produce the same text is refused. A reversible one is only refused if it has a closing, and either its rules need lookahead or the closing begins with what it writes for some byte.
 3. The size that I'm told is exactly the size of the output, with its openings and closings.
-4. Shortened output fits my limit, has every opening and closing whole, never ends partway through an escape sequence, and leaves out no byte that would have fitted next, with room left for any marker, unless I ask for whole characters. If even empty input wouldn't fit, or the text has to be cut and my marker alone wouldn't fit, I get no output, and am told so.
+4. Shortened output fits my limit, has every opening and closing whole, never ends partway through an escape sequence, and leaves out no byte that would have fitted next (or no character, under rule 9), with room left for any marker. If even empty input wouldn't fit, or the text has to be cut and my marker alone wouldn't fit, I get no output, and am told so.
 5. Every reserved byte is replaced as my rules say, and no other byte is touched. A layer's own opening and closing are only escaped by the layers outside it.
 6. Text that the scheme couldn't have written is refused, and never decoded to something else.
 7. No text can break out of its enclosure. Reading a field gives back my bytes and stops at its end, whatever follows, unless the outermost closing and what follows begin with a replacement of that layer.
