@@ -55,6 +55,32 @@ test "a character's sequences are all kept or all left out" {
   expect percent.fitting_size("日本", limit, :characters) == expected.input_size
 }
 
+test "whole characters leave room for the marker as it's escaped" {
+  reserved = all_bytes().filter(byte => byte == '%' or byte == '.' or byte >= 128)
+  percent = Scheme(reserved.map(byte => Rule(byte, "%{Int(byte).hex(2).upper_ascii()}")))
+  expect percent.escape_up_to_marked("aé日本", 8, "...", :characters) fails NoRoomForMarker {}
+
+  (limit, expected) = each(
+    (25, shortened("a%C3%A9%E6%97%A5%E6%9C%AC", 9)),
+    (24, shortened("a%C3%A9%2E%2E%2E", 3)),
+    (15, shortened("a%2E%2E%2E", 1)),
+    (9, shortened("%2E%2E%2E", 0)),
+  )
+  expect percent.escape_up_to_marked("aé日本", limit, "...", :characters) == expected
+}
+
+test "only the input says what a character is, even if the marker would complete one" {
+  expect scheme_of(:csv).escape_up_to_marked([0x61, 0xc3, 0x62, 0x63], 3, [0xa9], :characters)
+    == shortened([0x61, 0xc3, 0xa9], 2)
+}
+
+test "characters are kept whole at the most that a List can hold too" {
+  deep = samples.nested_csv(47)
+  expect deep.fitting_size("aé", 1 << 56) == 2
+  expect deep.fitting_size("aé", 1 << 56, :characters) == 1
+  expect deep.fitting_size("é", 1 << 56, :characters) == 2
+}
+
 test "only a well-formed character moves the cut" {
   (text, limit, kept): (List<u8>, Size, Size) = each(
     ([0x61, 0xf0, 0x9f, 0x98, 0x80, 0x62], 4, 1),

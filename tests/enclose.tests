@@ -51,6 +51,12 @@ test "conflicting and ambiguous rules are refused first, and lookahead next" {
   expect Enclosed(rules_of(:crlf), "", "x") fails ClosingError.needs_lookahead(_)
 }
 
+test "a rule that writes nothing is ambiguous, even between quotes" {
+  expect Enclosed([Rule('a', "")], `"`, `"`) fails SchemeError.ambiguous(pair)
+    and pair.first == "a".bytes
+    and pair.second.is_empty()
+}
+
 test "the refusals explain themselves" {
   expect "{ClosingError.needs_lookahead(Overlap { shorter: '\r', longer: '\n' })}"
     == "what's written for `<0d>` begins what's written for `<0a>`, so the layer can't have a closing"

@@ -39,6 +39,11 @@ test "a rule may be repeated, but not contradicted" {
   expect Scheme([Rule('"', `"`), Rule('"', `""`)]) fails :conflicting_rules('"')
 }
 
+test "a rule may write a byte as itself" {
+  scheme = Scheme([Rule('a', "a"), Rule('"', `""`)])
+  expect scheme.escape(`a"a`) == `a""a`.bytes and scheme.unescape(`a""a`) == `a"a`.bytes
+}
+
 fn expect_escapes_as_model(rules: [Rule], seed: u64) {
   var rng = random.new(seed)
   scheme = Scheme(rules)

@@ -41,6 +41,26 @@ test "a closing is taken for text if it and what follows begin with a replacemen
   expect enclosed_of(:shell).read_field(`'a'` + `\'`) == field("a", 3)
 }
 
+test "a field that has lost its closing can end at the next one's opening" {
+  csv = enclosed_of(:csv)
+  expect csv.read_field(`"abc,"def"`) == field("abc,", 6)
+  expect csv.unescape(`"abc,"def"`) fails Malformed { at: 5 }
+}
+
+test "a closing of several bytes has to be whole, and is only taken once" {
+  cell = enclosed_of(:cell)
+  expect cell.read_field("<td>a&lt;</tr>") fails Malformed { at: 9 }
+  expect cell.read_field("<td></td></td>") == field("", 9)
+}
+
+test "an inner layer may need lookahead" {
+  stack = Enclosed(rules_of(:crlf), "", "").then(enclosed_of(:csv))
+  text = stack.escape("a\r\n\"\r")
+  expect text == "\"a\r\r\n\"\"\r\"".bytes
+  expect stack.read_field(text + `,"b"`.bytes) == field("a\r\n\"\r", 9)
+  expect stack.read_field("\"a\r\n\nb\",\"c\"") fails Malformed { at: 4 }
+}
+
 test "no field can be read if the outermost layer has no closing" {
   in_query = enclosed_of(:csv).then(enclosed_of(:query))
   expect in_query.read_field(each("?q=%222%22%22%20nails%22", "", "x")) fails NoClosing {}
