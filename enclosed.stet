@@ -394,7 +394,7 @@ fn Enclosed.read(self, edit out: List<u8>, text: [u8]) -> Bool {
   end = text.size - @closing.size
   if not @opening.begins(text, @scheme.passes) { return false }
   if not @closing.begins(text[end..], @scheme.passes) { return false }
-  @scheme.read(edit out, text[@opening.size..end])
+  @scheme.passes.read(edit out, text[@opening.size..end]) == :whole
 }
 
 // `known` is what has been read of the text already, most of which needn't be read again.
@@ -407,15 +407,9 @@ fn Enclosed.find_fault(self, text: [u8], known: [u8]) -> Size {
 
   if not @opening.begins(text, @scheme.passes) { return 0 }
   proof passes.nothing_is_escaped(@scheme.passes)
-  settled = @scheme.passes.settled_part(known)
-  from = @opening.size + settled.output_size
-  var rest = List<u8>()
-  _ = @scheme.read(edit rest, text[from..])
-  size = @scheme.passes.well_formed_size(text[from..], rest)
-  spec body = text[@opening.size..]
-  proof passes.search_goes_on(@scheme.passes, body, known, settled.input_size, size)
-  proof fault_is_found(self, text, from + size)
-  from + size
+  at = @opening.size + @scheme.passes.find_fault(text[@opening.size..], known, :unfinished)
+  proof fault_is_found(self, text, at)
+  at
 }
 
 // The size of the output for empty input, or some size above `max_size` if that is.

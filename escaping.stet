@@ -376,24 +376,14 @@ simd fn Scheme.unescape_long(self, edit out: List<u8>, text: [u8]) fails Malform
 
   claim if fails Malformed { at } { @is_fault(text, at) and out == old out }
 
-  if @passes.is_short_and_plain(text) { return out.extend(text) }
   start = out.size
-  if @passes.read(edit out, text) { return }
+  outcome = @passes.read_long(edit out, text)
+  if outcome == :whole { return }
 
-  at = @passes.well_formed_size(text, out[start..])
+  at = @passes.find_fault(text, out[start..], outcome)
   proof longest_start_is_found(self, text, at)
   out.truncate(start)
   fail Malformed { at }
-}
-
-// Appends what a well-formed start of the text stands for, and returns whether that was all of it.
-simd fn Scheme.read(self, edit out: List<u8>, text: [u8]) -> Bool {
-  claim (old out).is_prefix_of(out), @passes.reads_as(text, out[(old out).size..], result)
-
-  if @passes.read_short(edit out, text) { return true }
-  if not @passes.is_short_and_plain(text) { return @passes.read(edit out, text) }
-  out.extend(text)
-  true
 }
 
 // Shows bytes in a message, with any that aren't plain ASCII in hex, as in <0a>. So that different

@@ -1,23 +1,80 @@
-// Finds where the longest well-formed start of a text ends.
+// Finds a text's fault, which is where its longest well-formed start ends.
 //
-// Each pass gives the next just its own longest reading. If it needs lookahead, a reading that it
-// dropped may be the one that the passes inside it could have gone further with. Only what the
-// whole stack writes for each byte can show that.
+// Reading is tuned for good text, and may stop short of the fault. So a refusal takes these steps,
+// and most texts need only the first.
+//
+// 1. `Passes.read` reads as far as it can, and its `Outcome` says how it got there.
+// 2. If it was only given part of the text, as when the closings were taken off, it reads on.
+// 3. If it read a layer at a time, it reads on by passes.
+// 4. If a pass outside the innermost needs lookahead, `search` tries what the whole stack writes.
+//
+// Each step after the first goes back only to what's settled, which is what no longer start could
+// read differently. For ordinary rules that's a few bytes, so the text isn't read again.
+//
+// There are two searches. A reader backtracks by itself, in step 1, since good text can need that
+// too. But it knows only its own code, and hands the next pass just its longest reading, though the
+// passes inside it might have gone further with another. Step 4 can't miss that one, but is too
+// slow to read by.
 
 part of passes
 
-// `input` is what `read` made of the text.
-pub simd fn Passes.well_formed_size(self, text: [u8], input: [u8]) -> Size {
-  proved require @reads_as(text, input, @escaped(input).size == text.size)
+// How a reading ended. Each case is one step further from the answer than the case before it.
+pub type Outcome = whole | failed_by_passes | failed_by_layers | unfinished
+
+// Returns the size of the text's longest well-formed start. `known` is what some start stands for.
+pub simd fn Passes.find_fault(self, text: [u8], known: [u8], outcome: Outcome) -> Size {
+  proved require @reads_as(text, known, outcome)
+  decreases Int(outcome)
   claim @is_longest_start(text, result)
 
-  size = @size_of(input) else never
-  if size == text.size or @readers[1..].all(reader => reader.is_prefix_free()) { return size }
+  if outcome == :whole { return text.size }
+  if outcome == :failed_by_passes and @readers[1..].all(reader => reader.is_prefix_free()) {
+    return @size_of(known) else never
+  }
 
-  settled = @settled_part(input)
-  rest = @search(text[settled.output_size..])
-  proof search_goes_on(self, text, input, settled.input_size, rest)
-  settled.output_size + rest
+  count = @settled_count(known)
+  proof escaped_splits(self, known, count)
+  from = @size_of(known[..count]) else never
+  rest = text[from..]
+  var input = List<u8>()
+  size = match outcome {
+    :unfinished => {
+      next = @read(edit input, rest)
+      @find_fault(rest, input, next)
+    }
+    // A layer that's read alone may look ahead to a fault, and so misread the text just before it.
+    :failed_by_layers => {
+      next = @read_by_passes(edit input, rest)
+      @find_fault(rest, input, next)
+    }
+    :failed_by_passes => @search(rest)
+    :whole => never
+  }
+
+  proof search_goes_on(self, text, known, count, size)
+  from + size
+}
+
+// Given what a well-formed start of a text stands for, returns how many of those bytes any longer
+// start must have too.
+fn Passes.settled_count(self, input: [u8]) -> Size {
+  claim @is_settled(input, result)
+
+  // Each input byte is at least one byte to every pass, so the passes' lookaheads just add up.
+  var count = input.size
+  spec codes = codes_read(@readers)
+  for at, reader in reverse @readers {
+    // What the passes inside `at` make of the first `count` bytes is settled.
+    invariant 0 <= count <= input.size, lookahead.is_settled(codes, at, input, count)
+
+    distance = reader.lookahead else count
+    if distance >= count { return 0 }
+    proof stack.through_never_shrinks(codes[..at + 1], input[count - distance..count])
+    proof lookahead.settling_goes_in(codes, at, distance, input, count, count - distance)
+    count -= distance
+  }
+
+  count
 }
 
 // Follows each byte whose output is in the text, from each place that such bytes lead to.
@@ -64,6 +121,16 @@ fn Passes.search(self, text: [u8]) -> Size {
 
 // The rest of this file is only for the proofs.
 
+// The input is escaped to a start of the text. A reading only fails if no input gives all of the
+// text. One by passes is then the longest, if no pass outside the innermost needs lookahead.
+pub spec fn Passes.reads_as(self, text: [u8], input: [u8], outcome: Outcome) -> Bool {
+  if outcome == :unfinished { return @escaped(input).is_prefix_of(text) }
+  codes = codes_written(@writers)
+  is_longest = outcome == :failed_by_passes and are_prefix_free(codes[1..])
+  is_reading(codes, text, input, outcome == :whole)
+    and (not is_longest or @has_no_longer_start(text, @escaped(input).size))
+}
+
 // The stack could have written the text up to `size`, and no more of it.
 pub spec fn Passes.is_longest_start(self, text: [u8], size: Int) -> Bool {
   0 <= size <= text.size and @could_write(text[..size]) and @has_no_longer_start(text, size)
@@ -104,7 +171,7 @@ proof fn start_grows(passes: Passes, text: [u8], at: Int, byte: u8) {
   written_parts_join(passes, text[..at], output)
 }
 
-pub proof fn search_goes_on(passes: Passes, text: [u8], input: [u8], count: Int, size: Int) {
+proof fn search_goes_on(passes: Passes, text: [u8], input: [u8], count: Int, size: Int) {
   spec from = passes.escaped(input[..count]).size
 
   require passes.is_settled(input, count), passes.escaped(input).is_prefix_of(text)

@@ -77,16 +77,6 @@ pub spec fn Passes.needs_lookahead(self) -> Bool {
   not are_prefix_free(codes_written(@layer_writers))
 }
 
-// The input is escaped to a start of the text, which is all of it if any input is. It's the longest
-// such start if no pass outside the innermost needs lookahead.
-pub spec fn Passes.reads_as(self, text: [u8], input: [u8], is_whole: Bool) -> Bool {
-  codes = codes_written(@writers)
-  is_reading(codes, text, input, is_whole)
-    and (is_whole or not @reads_longest() or @has_no_longer_start(text, @escaped(input).size))
-}
-
-spec fn Passes.reads_longest(self) -> Bool { are_prefix_free(codes_written(@writers)[1..]) }
-
 pub fn Passes.new(take code: Code) -> Passes {
   proved require code.is_reversible()
   claim every text: List<u8> { result.escaped(text) == code.written(text) }
@@ -376,6 +366,15 @@ fn write_with(writers: [Writer], edit out: List<u8>, text: [u8], size: Size) {
   writers[last].append(edit out, current, size)
 }
 
+// Appends what a well-formed start of the text stands for. If that isn't all of it, `find_fault`
+// can go on from there.
+pub simd fn Passes.read(self, edit out: List<u8>, text: [u8]) -> Outcome {
+  claim (old out).is_prefix_of(out), @reads_as(text, out[(old out).size..], result)
+  claim result != :unfinished
+
+  if @read_short(edit out, text) { :whole } else { @read_long(edit out, text) }
+}
+
 // Appends what a text stands for if that can be done within one row, and returns whether it was.
 pub inline fn Passes.read_short(self, edit out: List<u8>, text: [u8]) -> Bool {
   claim if result {
@@ -405,20 +404,29 @@ pub inline fn Passes.read_short(self, edit out: List<u8>, text: [u8]) -> Bool {
 }
 
 // Returns whether a text is one to two rows long, and stands for itself.
-pub inline fn Passes.is_short_and_plain(self, text: [u8]) -> Bool {
+inline fn Passes.is_short_and_plain(self, text: [u8]) -> Bool {
   claim if result { @escaped(text) == text }
 
   proof unmarked_text_is_kept(@special, codes_written(@writers), text)
   @special.misses_two_rows(text)
 }
 
-// Appends what a well-formed start of the text stands for, and returns whether that was all of it.
-pub fn Passes.read(self, edit out: List<u8>, text: [u8]) -> Bool {
+// Does what `read` does, for a text that `read_short` has turned down.
+pub inline fn Passes.read_long(self, edit out: List<u8>, text: [u8]) -> Outcome {
   claim (old out).is_prefix_of(out), @reads_as(text, out[(old out).size..], result)
+  claim result != :unfinished
+
+  if @is_short_and_plain(text) {
+    out.extend(text)
+    return :whole
+  }
 
   // Seams can't be trusted in malformed text, so that's read again to find its well-formed start.
-  (text.size >= min_parallel_size and @read_in_pieces(edit out, text, piece_size))
-    or @read_whole(edit out, text)
+  if text.size >= min_parallel_size and @read_in_pieces(edit out, text, piece_size) {
+    return :whole
+  }
+
+  @read_whole(edit out, text)
 }
 
 // Returns false, and appends nothing, if the text is malformed or the stack has no seams. If every
@@ -458,7 +466,7 @@ Reading is Source {
   spec fn may_fail(self) -> Bool { true }
 
   fn make(self, index: Size, edit bytes: List<u8>) -> Bool {
-    is_whole = @passes.read_whole(edit bytes, @text[@bounds[index]..@bounds[index + 1]])
+    is_whole = @passes.read_whole(edit bytes, @text[@bounds[index]..@bounds[index + 1]]) == :whole
     prove every before: List<u8> {
       if is_whole and @is_start(index, before) { @is_start(index + 1, before + bytes) }
     } by {
@@ -469,55 +477,32 @@ Reading is Source {
   }
 }
 
-fn Passes.read_whole(self, edit out: List<u8>, text: [u8]) -> Bool {
+fn Passes.read_whole(self, edit out: List<u8>, text: [u8]) -> Outcome {
   claim (old out).is_prefix_of(out), @reads_as(text, out[(old out).size..], result)
+  claim result != :unfinished
 
-  start = out.size
   if @layer_readers.size > @readers.size and @readers[@readers.size - 1].looks_dense(text) {
-    if read_with(@layer_readers, edit out, text) {
-      proof reading_serves(self, text, out[start..])
-      return true
-    }
-
-    // A layer that's read alone may look ahead to a fault, and so misread the text just before it.
-    spec input = out[start..]
-    proof layers_are_the_stack(self, input)
-    settled = @settled_part(out[start..])
-    prove settled.output_size <= text.size
-    out.truncate(start + settled.input_size)
-    is_whole = read_with(@readers, edit out, text[settled.output_size..])
-    spec rest = out[start + settled.input_size..]
-    prove out[start..] == input[..settled.input_size] + rest
-    proof reading_resumes(self, text, input, settled.input_size, rest, is_whole)
-    return is_whole
+    @read_by_layers(edit out, text)
+  } else {
+    @read_by_passes(edit out, text)
   }
-
-  read_with(@readers, edit out, text)
 }
 
-// Given what a well-formed start of a text stands for, leaves out the bytes that a longer start may
-// not have. Reading on from there then finds what reading the whole text would.
-pub fn Passes.settled_part(self, input: [u8]) -> Fit {
-  proved require @escaped(input).size <= max_size
-  claim @is_settled(input, result.input_size), result.output_size <= @escaped(input).size
-  claim result.output_size == @escaped(input[..result.input_size]).size
+inline fn Passes.read_by_layers(self, edit out: List<u8>, text: [u8]) -> Outcome {
+  claim (old out).is_prefix_of(out), @reads_as(text, out[(old out).size..], result)
+  claim result is :whole | :failed_by_layers
 
-  // Each input byte is at least one byte to every pass, so the passes' lookaheads just add up.
-  var count = input.size
-  spec codes = codes_read(@readers)
-  for at, reader in reverse @readers {
-    // What the passes inside `at` make of the first `count` bytes is settled.
-    invariant 0 <= count <= input.size, lookahead.is_settled(codes, at, input, count)
+  spec start = out.size
+  is_whole = read_with(@layer_readers, edit out, text)
+  proof reading_serves(self, text, out[start..], is_whole)
+  if is_whole { :whole } else { :failed_by_layers }
+}
 
-    distance = reader.lookahead else count
-    if distance >= count { return Fit { input_size: 0, output_size: 0 } }
-    proof stack.through_never_shrinks(codes[..at + 1], input[count - distance..count])
-    proof lookahead.settling_goes_in(codes, at, distance, input, count, count - distance)
-    count -= distance
-  }
+inline fn Passes.read_by_passes(self, edit out: List<u8>, text: [u8]) -> Outcome {
+  claim (old out).is_prefix_of(out), @reads_as(text, out[(old out).size..], result)
+  claim result is :whole | :failed_by_passes
 
-  proof escaped_splits(self, input, count)
-  Fit { input_size: count, output_size: @size_of(input[..count]) else never }
+  if read_with(@readers, edit out, text) { :whole } else { :failed_by_passes }
 }
 
 // If one reader stops early, the rest still read what it got, since they may stop earlier still.

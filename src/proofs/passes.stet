@@ -179,19 +179,19 @@ pub proof fn escaped_is_unique(passes: Passes, a: [u8]) {
   }
 }
 
-// If the text is well formed, it makes no difference whether it's read by passes or by layers.
-proof fn reading_serves(passes: Passes, text: [u8], input: [u8]) {
-  spec layers = codes_written(passes.layer_writers)
+// Whether a text is well formed doesn't depend on whether it's read by passes or by layers.
+proof fn reading_serves(passes: Passes, text: [u8], input: [u8], is_whole: Bool) {
+  require is_best_reading(passes.layers(), text, input, is_whole)
+  claim is_reading(codes_written(passes.writers), text, input, is_whole)
 
-  require is_best_reading(layers, text, input, true)
-
-  claim passes.reads_as(text, input, true)
-
-  stack.agree_on_texts(codes_written(passes.writers), layers, input)
+  layers_are_the_stack(passes, input)
+  prove every other: AnyText { is_whole or passes.escaped(other.bytes) != text } by {
+    layers_are_the_stack(passes, other.bytes)
+  }
 }
 
 // Any input whose output begins with this one's has the same first `count` bytes.
-pub spec fn Passes.is_settled(self, input: [u8], count: Int) -> Bool {
+spec fn Passes.is_settled(self, input: [u8], count: Int) -> Bool {
   0 <= count <= input.size and lookahead.is_settled(codes_written(@writers), 0, input, count)
 }
 
@@ -209,30 +209,4 @@ proof fn longest_start_goes_on(passes: Passes, text: [u8], input: [u8], count: I
   claim passes.has_no_longer_start(text, from + size)
 
   lookahead.longest_start_goes_on(codes_written(passes.writers), text, input, count, size)
-}
-
-// The settled part of a malformed text's reading, and then a reading of the rest, make a reading.
-proof fn reading_resumes(
-  passes: Passes,
-  text: [u8],
-  input: [u8],
-  count: Int,
-  rest: [u8],
-  is_whole: Bool,
-) {
-  spec from = passes.escaped(input[..count]).size
-
-  require passes.is_settled(input, count), is_best_reading(passes.layers(), text, input, false)
-  require from <= text.size, passes.reads_as(text[from..], rest, is_whole)
-
-  claim passes.reads_as(text, input[..count] + rest, is_whole)
-
-  layers_are_the_stack(passes, input)
-  escaped_splits(passes, input, count)
-  escaped_joins(passes, input[..count], rest)
-  prove every other: AnyText { passes.escaped(other.bytes) != text }
-
-  if passes.reads_longest() {
-    longest_start_goes_on(passes, text, input, count, passes.escaped(rest).size)
-  }
 }
