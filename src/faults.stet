@@ -11,10 +11,10 @@
 // Each step after the first goes back only to what's settled, which is what no longer start could
 // read differently. For ordinary rules that's a few bytes, so the text isn't read again.
 //
-// There are two searches. A reader backtracks by itself, in step 1, since good text can need that
-// too. But it knows only its own code, and hands the next pass just its longest reading, though the
-// passes inside it might have gone further with another. Step 4 can't miss that one, but is too
-// slow to read by.
+// There are two searches. The one in backtrack.stet is part of reading, since good text can need it
+// too. But it knows only one pass's code, and hands the next pass just its longest reading, though
+// that pass might have gone further with another. Step 4 misses no reading, but is too slow to use
+// on every text.
 
 part of passes
 

@@ -2,9 +2,9 @@
 //
 // Such a text splits into spellings in only one way. So if taking the longest spelling each time
 // gets to the end, that's the answer. It always does unless one spelling begins with another, and
-// only then is there a slower search to fall back on. For most codes, that only has to go back over
-// the last few bytes.
+// only then may the reader have to backtrack.
 
+part backtrack
 part proofs/reader
 
 import masks
@@ -124,39 +124,13 @@ pub fn Reader.append(self, edit out: List<u8>, text: [u8]) -> Bool {
   start = out.size
   out.grow_by(text.size + slack, 0)
   done = @read_greedily(text, edit out[start..])
-  if done.from == text.size or @matcher.is_prefix_free() {
-    spec input = out[start..][..done.to]
-    out.truncate(start + done.to)
-    proof if done.from < text.size { greedy_reading_is_longest(@code, text, input) }
-    return done.from == text.size
-  }
-
   spec input = out[start..][..done.to]
-  settled = @settled_part(out[start..][..done.to], done.from)
-  out.truncate(start + settled.to)
-  is_whole = @append_by_search(edit out, text[settled.from..])
-  spec rest = out[start + settled.to..]
-  proof search_completes_reading(@code, text, input, settled.to, @lookahead, rest)
-  is_whole
-}
+  out.truncate(start + done.to)
+  if done.from == text.size { return true }
+  if not @matcher.is_prefix_free() { return @backtrack(edit out, start, text, done.from) }
 
-// Given bytes that were read from `size` bytes of text, leaves out those that may have been
-// misread.
-fn Reader.settled_part(self, input: [u8], size: Size) -> Progress {
-  proved require size == @code.written(input).size
-  claim result.to <= input.size, result.from <= size
-  claim result.from == @code.written(input[..result.to]).size
-  claim result.to == 0 or @lookahead is some(distance) and size - result.from >= distance
-
-  distance = @lookahead else return Progress { from: 0, to: 0 }
-  var from = size, to = input.size
-  while to > 0 and size - from < distance {
-    to -= 1
-    proof written_run(@code, input, to, to)
-    from -= @code.spelling(input[to]).size
-  }
-
-  Progress { from, to }
+  proof greedy_reading_is_longest(@code, text, input)
+  false
 }
 
 // The first `size` bytes of a text stand for `input`.
@@ -466,66 +440,4 @@ fn Reader.next_by_matcher(self, text: [u8], at: Size) -> (u8, Size)? {
 
   byte = try @matcher.longest(@code, text, at)
   (byte, @code.spelling(byte).size)
-}
-
-// Does what `append` does, by following every spelling that matches, in one pass over the text.
-fn Reader.append_by_search(self, edit out: List<u8>, text: [u8]) -> Bool {
-  claim (old out).is_prefix_of(out), @code.reads_as(text, out[(old out).size..])
-  claim result == (@code.written(out[(old out).size..]).size == text.size)
-
-  // If text[..end] is well formed, last_bytes[end] is the last byte that it stands for. The list
-  // grows as it's needed, so the text after a fault costs nothing.
-  var last_bytes = List<u8?>.filled(min(text.size, row_size) + 1, none), well_formed: Size = 0
-  proof beginnings_are_shorter(@code)
-  proof no_spelling_is_empty(@code)
-  for at in 0..text.size {
-    invariant is_traced(@code, text, last_bytes, well_formed),
-      is_searched(@code, text, last_bytes, at)
-
-    if at > well_formed { break }
-    if at > 0 and last_bytes[at] is none { continue }
-    var found = @next(text, at).map(((byte, _)) => byte)
-    while found is some(byte) {
-      invariant is_traced(@code, text, last_bytes, well_formed),
-        is_searched(@code, text, last_bytes, at)
-      invariant is_reached(last_bytes, at)
-      invariant if found is some(next) { @code.is_at(text, at, next) }
-      invariant every other: u8 {
-        if @code.is_at(text, at, other) {
-          is_reached(last_bytes, at + @code.spellings[other].size)
-            or found is some(next) and @code.spellings[other].is_prefix_of(@code.spellings[next])
-        }
-      }
-
-      decreases if found is some(next) { @code.spellings[next].size } else { 0 }
-
-      end = at + @code.spelling(byte).size
-      if end >= last_bytes.size { last_bytes.grow_to(min(4 * end, text.size) + 1, none) }
-      last_bytes[end] = byte
-      well_formed = max(well_formed, end)
-      prove is_longest_prefix(@code, byte, @matcher.prefixes[byte])
-      found = @matcher.prefix_of(byte)
-    }
-  }
-
-  prove @code.has_no_longer_start(text, well_formed) by {
-    search_misses_nothing(@code, text, last_bytes, well_formed)
-  }
-
-  start = out.size
-  var end = well_formed
-  spec var input: [u8] = []
-  while last_bytes[end] is some(byte) {
-    invariant 0 <= end <= well_formed, is_reached(last_bytes, end)
-    invariant out == old out + input.reversed(), @code.written(input) == text[end..well_formed]
-    decreases end
-
-    out.push(byte)
-    end -= @code.spelling(byte).size
-    spec input = [byte] + input
-  }
-
-  out[start..].reverse()
-  prove out[start..] == input
-  well_formed == text.size
 }

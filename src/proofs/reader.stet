@@ -148,88 +148,3 @@ pub proof fn stop_is_furthest(code: Code, text: [u8], input: [u8], other: [u8]) 
 
   greedy_reading_is_longest(code, text, input)
 }
-
-// The search has found that the text is well formed up to here.
-spec fn is_reached(last_bytes: [u8?], at: Int) -> Bool {
-  at == 0 or 0 < at < last_bytes.size and last_bytes[at] is not none
-}
-
-// Each byte that the search has noted is spelled there, from a place that it had reached.
-// `furthest` is the last place.
-spec fn is_traced(code: Code, text: [u8], last_bytes: [u8?], furthest: Int) -> Bool {
-  0 < last_bytes.size <= text.size + 1
-    and is_reached(last_bytes, furthest)
-    and every end, last in last_bytes {
-      if last is some(byte) {
-        end <= furthest
-          and code.is_at(text, end - code.spellings[byte].size, byte)
-          and is_reached(last_bytes, end - code.spellings[byte].size)
-      }
-    }
-}
-
-// The search has followed every spelling from each place that it reached before `count`.
-spec fn is_searched(code: Code, text: [u8], last_bytes: [u8?], count: Int) -> Bool {
-  every at in 0..count, byte: u8 {
-    if is_reached(last_bytes, at) and code.is_at(text, at, byte) {
-      is_reached(last_bytes, at + code.spellings[byte].size)
-    }
-  }
-}
-
-proof fn search_reaches(code: Code, text: [u8], last_bytes: [u8?], input: [u8]) {
-  require code.is_reversible(),
-    is_searched(code, text, last_bytes, text.size),
-    code.written(input).is_prefix_of(text)
-  decreases input.size
-  claim is_reached(last_bytes, code.written(input).size)
-
-  if input.last() is some(last) {
-    rest = input[..input.size - 1]
-    search_reaches(code, text, last_bytes, rest)
-  }
-}
-
-proof fn search_misses_nothing(code: Code, text: [u8], last_bytes: [u8?], furthest: Int) {
-  require code.is_reversible(),
-    is_traced(code, text, last_bytes, furthest),
-    is_searched(code, text, last_bytes, text.size)
-  claim code.has_no_longer_start(text, furthest)
-
-  prove every input: AnyText {
-    if code.written(input.bytes).is_prefix_of(text) { code.written(input.bytes).size <= furthest }
-  } by {
-    search_reaches(code, text, last_bytes, input.bytes)
-  }
-}
-
-// The settled part of one reading, and the search's reading of the rest, make the longest.
-proof fn search_completes_reading(
-  code: Code,
-  text: [u8],
-  input: [u8],
-  count: Int,
-  distance: Int?,
-  rest: [u8],
-) {
-  spec from = code.written(input[..count]).size
-
-  require 0 <= count <= input.size, code.written(input).is_prefix_of(text), from <= text.size
-  require count == 0
-    or distance is some(size) and size <= code.written(input).size - from and is_greedy(code, size)
-  require code.reads_as(text[from..], rest)
-
-  claim code.reads_as(text, input[..count] + rest)
-  claim code.written(input[..count] + rest).size == from + code.written(rest).size
-
-  written_splits(code, input, count, input.size)
-  prove every any_input: AnyText {
-    stack.through([code], any_input.bytes) == code.written(any_input.bytes)
-  }
-
-  if count > 0 and distance is some(size) {
-    lookahead.settling_goes_in([code], 0, size, input, input.size, count)
-  }
-
-  lookahead.longest_start_goes_on([code], text, input, count, code.written(rest).size)
-}
