@@ -92,11 +92,12 @@ fn Passes.search(self, text: [u8]) -> Size {
 
     if at >= is_reached.size { break }
     if not is_reached[at] { continue }
-    for index, byte in @openers[first] {
+    candidates = @openers.starting_with(first)
+    for index, byte in candidates {
       invariant @are_outputs(outputs), @are_starts(text, is_reached)
       invariant at < is_reached.size, is_reached[at]
       invariant every from in 0..at, other: u8 { @is_followed(text, is_reached, from, other) }
-      invariant every k in 0..index { @is_followed(text, is_reached, at, @openers[first][k]) }
+      invariant every k in 0..index { @is_followed(text, is_reached, at, candidates[k]) }
 
       size = @measure.sizes[byte]
       if size > text.size - at { continue }
@@ -111,7 +112,7 @@ fn Passes.search(self, text: [u8]) -> Size {
     }
 
     prove every byte: u8 { @is_followed(text, is_reached, at, byte) } by {
-      prove opens(@openers, codes_written(@writers), byte)
+      prove @openers.has(codes_written(@writers), byte)
     }
   }
 

@@ -12,6 +12,7 @@ import ./code {
 }
 import ./lookahead
 import ./measure { Fit, Measure, max_size, too_large }
+import ./openers { Openers, openers_join }
 import ./pieces { Source, min_parallel_size, piece_size }
 import ./reader { Reader }
 import ./rows { Short, first_lanes, load_field, row_size }
@@ -34,16 +35,14 @@ pub type Passes {
   // These have at least the bytes that some pass reserves, and that aren't plain to some pass.
   reserved: Filter,
   special: Filter,
-  // For each byte, those whose output begins with it.
-  openers: List<List<u8>>,
+  openers: Openers,
   // Only a stack of one pass has these.
   seams: Seams?,
 }
   where writers.size > 0,
     readers.size == writers.size,
     layer_readers.size >= readers.size,
-    layer_writers.size == layer_readers.size,
-    openers.size == 256
+    layer_writers.size == layer_readers.size
   claim identical(codes_read(@readers), codes_written(@writers))
   claim identical(codes_read(@layer_readers), codes_written(@layer_writers))
   claim are_reversible(codes_written(@writers)), are_reversible(codes_written(@layer_writers))
@@ -53,7 +52,7 @@ pub type Passes {
   }
   claim measures(@measure, codes_written(@writers))
   claim covers(@reserved, codes_written(@writers)), covers(@special, codes_written(@writers))
-  claim every byte: u8 { opens(@openers, codes_written(@writers), byte) }
+  claim every byte: u8 { @openers.has(codes_written(@writers), byte) }
 
 // What the stack makes of a text.
 pub spec fn Passes.escaped(self, text: [u8]) -> [u8] { through(codes_written(@writers), text) }
@@ -100,7 +99,7 @@ pub fn Passes.new(take code: Code) -> Passes {
     measure,
     reserved: Filter(byte => code.is_reserved(byte)),
     special: reader.special,
-    openers: openers_of(code),
+    openers: Openers(code),
     seams: Seams(code),
     writers: [writer],
     readers: [reader],
@@ -118,11 +117,40 @@ pub fn Passes.then(take self, outer: Passes) -> Passes {
 
   claim identical(result.layers(), @layers() + outer.layers())
 
+  spec inner = self
+  measure = @measure_inside(outer)
+  var writers = take @writers, readers = take @readers
+  add_passes(edit writers, edit readers, outer)
+  var layer_writers = take @layer_writers, layer_readers = take @layer_readers
+  layer_writers.extend(outer.layer_writers)
+  layer_readers.extend(outer.layer_readers)
+  openers = @openers.then(outer.openers)
+
+  spec layers = inner.layers() + outer.layers()
+  prove identical(codes_written(layer_writers), layers),
+    identical(codes_read(layer_readers), layers)
+  proof stacks_join(codes_written(writers), openers, inner, outer)
+
+  Passes {
+    reserved: Filter(byte => @reserved.has(byte) or outer.reserved.has(byte)),
+    special: Filter(byte => @special.has(byte) or outer.special.has(byte)),
+    seams: if writers.size == 1 { Seams(writers[0].code) } else { none },
+    writers,
+    readers,
+    layer_writers,
+    layer_readers,
+    measure,
+    openers,
+  }
+}
+
+// Returns the measure of these passes and then `outer`'s.
+fn Passes.measure_inside(self, outer: Passes) -> Measure {
   spec inner_codes = codes_written(@writers)
   spec outer_codes = codes_written(outer.writers)
-  spec inner_layers = codes_written(@layer_writers)
-  spec outer_layers = codes_written(outer.layer_writers)
-  spec inner_openers = @openers
+
+  claim measures(result, inner_codes + outer_codes)
+
   var measure = outer.measure
   for at, writer in reverse @writers {
     invariant measures(measure, inner_codes[at..] + outer_codes)
@@ -138,9 +166,21 @@ pub fn Passes.then(take self, outer: Passes) -> Passes {
     )
   }
 
-  var writers = take @writers, readers = take @readers
-  var layer_writers = take @layer_writers, layer_readers = take @layer_readers
-  var joined = 0
+  measure
+}
+
+// Adds `outer`'s passes after these. The two that meet become one, if its spellings fit the slots.
+fn add_passes(edit writers: List<Writer>, edit readers: List<Reader>, outer: Passes) {
+  spec inner_codes = codes_written(old writers)
+  spec outer_codes = codes_written(outer.writers)
+
+  require writers.size > 0, readers.size == writers.size
+  proved require identical(codes_read(readers), codes_written(writers))
+  proved require are_reversible(codes_written(writers))
+  claim identical(codes_read(readers), codes_written(writers))
+  claim are_joined(codes_written(writers), inner_codes, outer_codes)
+
+  var shared_count = 0
   spec var codes = inner_codes + outer_codes
   last = writers.size - 1
   if writers[last].code.then(outer.writers[0].code, slot_size) is some(code) {
@@ -148,68 +188,12 @@ pub fn Passes.then(take self, outer: Passes) -> Passes {
     proof merging_keeps_stack(inner_codes, outer_codes, code)
     readers[last] = Reader(code)
     writers[last] = Writer(code)
-    joined = 1
+    shared_count = 1
   }
 
-  writers.extend(outer.writers[joined..])
-  readers.extend(outer.readers[joined..])
-  layer_writers.extend(outer.layer_writers)
-  layer_readers.extend(outer.layer_readers)
+  writers.extend(outer.writers[shared_count..])
+  readers.extend(outer.readers[shared_count..])
   prove identical(codes_written(writers), codes), identical(codes_read(readers), codes)
-  prove identical(codes_written(layer_writers), inner_layers + outer_layers)
-  prove identical(codes_read(layer_readers), inner_layers + outer_layers)
-  prove are_prefix_free(inner_layers + outer_layers)
-    == (are_prefix_free(inner_layers) and are_prefix_free(outer_layers))
-  proof stacks_join(codes, inner_codes, outer_codes, inner_layers, outer_layers)
-  prove every byte: u8 {
-    through(codes, [byte]) == through(outer_codes, through(inner_codes, [byte]))
-  }
-
-  proof if inner_codes.size == 1 and outer_codes.size == 1 {
-    prove every byte: u8 {
-      through(codes, [byte]) == outer_codes[0].written(inner_codes[0].spellings[byte])
-    } by {
-      one_pass_is_all(inner_codes)
-      stack.through_one(outer_codes[0], inner_codes[0].spellings[byte])
-    }
-  }
-
-  seams = if writers.size == 1 { Seams(writers[0].code) } else { none }
-  reserved = Filter(byte => @reserved.has(byte) or outer.reserved.has(byte))
-  special = Filter(byte => @special.has(byte) or outer.special.has(byte))
-  openers = join_openers(@openers, outer.openers)
-  prove every byte: u8 { opens(openers, codes, byte) } by {
-    openers_join(openers, inner_openers, outer.openers, inner_codes, outer_codes, byte)
-  }
-
-  Passes {
-    writers,
-    readers,
-    layer_writers,
-    layer_readers,
-    measure,
-    reserved,
-    special,
-    openers,
-    seams,
-  }
-}
-
-fn openers_of(code: Code) -> List<List<u8>> {
-  proved require every spelling in code.spellings { spelling.size > 0 }
-  claim result.size == 256, every byte: u8 { result[code.spellings[byte][0]].has(byte) }
-
-  var openers = List.filled(256, List<u8>())
-  for byte, spelling in code.spellings { openers[spelling[0]].push(u8(byte)) }
-
-  openers
-}
-
-fn join_openers(inner: [List<u8>], outer: [List<u8>]) -> List<List<u8>> {
-  require inner.size == 256, outer.size == 256
-  claim result.size == 256, are_joined(result, inner, outer)
-
-  outer.map(middles => middles.flat_map(middle => inner[middle]))
 }
 
 // Returns the reader of the outermost layer alone.

@@ -18,41 +18,6 @@ spec fn covers(filter: Filter, codes: [Code]) -> Bool {
   every byte: u8 { filter.has(byte) or through(codes, [byte]) == [byte] }
 }
 
-// The byte is listed under the first of its output.
-spec fn opens(openers: [List<u8>], codes: [Code], byte: u8) -> Bool {
-  output = through(codes, [byte])
-  openers.size == 256 and output.size > 0 and openers[output[0]].has(byte)
-}
-
-spec fn are_joined(both: [List<u8>], inner: [List<u8>], outer: [List<u8>]) -> Bool {
-  both.size == 256
-    and inner.size == 256
-    and outer.size == 256
-    and every first: u8, middle: u8, byte: u8 {
-      if outer[first].has(middle) and inner[middle].has(byte) { both[first].has(byte) }
-    }
-}
-
-proof fn openers_join(
-  both: [List<u8>],
-  inner: [List<u8>],
-  outer: [List<u8>],
-  inner_codes: [Code],
-  outer_codes: [Code],
-  byte: u8,
-) {
-  spec output = through(outer_codes, through(inner_codes, [byte]))
-
-  require are_joined(both, inner, outer), opens(inner, inner_codes, byte)
-  require every middle: u8 { opens(outer, outer_codes, middle) }
-
-  claim output.size > 0 and both[output[0]].has(byte)
-
-  middles = through(inner_codes, [byte])
-  prove middles == [middles[0]] + middles[1..], opens(outer, outer_codes, middles[0])
-  stack.through_joins(outer_codes, [middles[0]], middles[1..])
-}
-
 proof fn unmarked_text_is_kept(filter: Filter, codes: [Code], text: [u8]) {
   require covers(filter, codes)
   decreases text.size
@@ -156,18 +121,50 @@ proof fn merging_keeps_stack(inner: [Code], outer: [Code], both: Code) {
   }
 }
 
-proof fn stacks_join(
-  codes: [Code],
-  inner: [Code],
-  outer: [Code],
-  inner_layers: [Code],
-  outer_layers: [Code],
-) {
-  require agree(codes, inner + outer), agree(inner, inner_layers), agree(outer, outer_layers)
-  claim agree(codes, inner_layers + outer_layers)
-  claim every text: List<u8> { through(codes, text) == through(outer, through(inner, text)) } by {
-    stack.agree_on_texts(codes, inner + outer, text)
-    stack.through_both(inner, outer, text)
+// The codes do the work of `inner` and then `outer`, in no more passes. Two lone passes only stay
+// apart if one code for both would have a spelling that's too long.
+spec fn are_joined(codes: [Code], inner: [Code], outer: [Code]) -> Bool {
+  0 < codes.size <= inner.size + outer.size
+    and are_reversible(codes)
+    and agree(codes, inner + outer)
+    and (not (are_prefix_free(inner) and are_prefix_free(outer)) or are_prefix_free(codes))
+    and (codes.size == 1
+      or inner.size > 1
+      or outer.size > 1
+      or any byte: u8 { outer[0].written(inner[0].spellings[byte]).size > slot_size })
+}
+
+proof fn stacks_join(codes: [Code], both: Openers, inner: Passes, outer: Passes) {
+  spec inner_codes = codes_written(inner.writers)
+  spec outer_codes = codes_written(outer.writers)
+
+  require are_joined(codes, inner_codes, outer_codes), both.joins(inner.openers, outer.openers)
+
+  claim every text: List<u8> { through(codes, text) == outer.escaped(inner.escaped(text)) } by {
+    stack.agree_on_texts(codes, inner_codes + outer_codes, text)
+    stack.through_both(inner_codes, outer_codes, text)
+  }
+
+  claim every byte: u8 {
+    through(codes, [byte]) == outer.escaped(inner.escaped([byte]))
+  } by {
+    stack.through_both(inner_codes, outer_codes, [byte])
+  }
+
+  claim agree(codes, inner.layers() + outer.layers())
+  claim are_prefix_free(inner.layers() + outer.layers())
+    == (are_prefix_free(inner.layers()) and are_prefix_free(outer.layers()))
+  claim every byte: u8 { both.has(codes, byte) } by {
+    openers_join(both, inner.openers, outer.openers, inner_codes, outer_codes, byte)
+  }
+
+  claim if inner.is_one_pass() and outer.is_one_pass() {
+    every byte: u8 {
+      through(codes, [byte]) == outer_codes[0].written(inner_codes[0].spellings[byte])
+    }
+  } by {
+    one_pass_is_all(inner_codes)
+    one_pass_is_all(outer_codes)
   }
 }
 
