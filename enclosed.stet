@@ -294,12 +294,58 @@ pub fn Enclosed.unescape_into(self, edit out: List<u8>, text: [u8]) fails Malfor
 
   claim if fails Malformed { at } { @is_fault(text, at) and out == old out }
 
+  @unescape_or_refuse(edit out, text, text.size)
+}
+
+// Does the same, for a caller who knows that no well-formed start of the text goes past `end`.
+inline fn Enclosed.unescape_or_refuse(self, edit out: List<u8>, text: [u8], end: Size)
+    fails Malformed {
+  proved require @has_no_start_past(text, end)
+  claim succeeds == @could_write(text)
+  claim if succeeds {
+    (old out).is_prefix_of(out) and @escaped(out[(old out).size..]) == text
+  }
+
+  claim if fails Malformed { at } { @is_fault(text[..end], at) and out == old out }
+
   start = out.size
   if @read(edit out, text) { return }
 
-  at = @find_fault(text, out[start..])
+  at = @find_fault(text[..end], out[start..])
   out.truncate(start)
   fail Malformed { at }
+}
+
+// Appends what a text stands for if it's well formed, and returns whether it was. If it wasn't,
+// this appends as much as it had read.
+fn Enclosed.read(self, edit out: List<u8>, text: [u8]) -> Bool {
+  claim result == @could_write(text), (old out).is_prefix_of(out)
+  claim if result {
+    @escaped(out[(old out).size..]) == text
+  } else {
+    @begins_with(text, out[(old out).size..])
+  }
+
+  if text.size < @empty_size() { return false }
+  end = text.size - @closing.size
+  if not @opening.begins(text, @scheme.passes) { return false }
+  if not @closing.begins(text[end..], @scheme.passes) { return false }
+  @scheme.passes.read(edit out, text[@opening.size..end]) == :whole
+}
+
+// `known` is what has been read of the text already, most of which needn't be read again.
+//
+// This reads on into what may be the closings, since those can pass for text too. In CSV, `"a""`
+// is well formed to its end, and only lacks a closing.
+fn Enclosed.find_fault(self, text: [u8], known: [u8]) -> Size {
+  proved require @begins_with(text, known)
+  claim @is_fault(text, result)
+
+  if not @opening.begins(text, @scheme.passes) { return 0 }
+  proof passes.nothing_is_escaped(@scheme.passes)
+  at = @opening.size + @scheme.passes.find_fault(text[@opening.size..], known, :unfinished)
+  proof fault_is_found(self, text, at)
+  at
 }
 
 // A field's original bytes, and how much of the text it took up, with its openings and closings.
@@ -342,74 +388,68 @@ pub fn Enclosed.read_field_into(self, edit out: List<u8>, text: [u8]) -> Size
 
   claim if fails Malformed { at } { @is_fault(text, at) }
 
-  opening = @opening.outermost()
-  closing = @closing.outermost()
-  if closing.is_empty() { fail NoClosing {} }
-  if not text.starts_with(opening) { fail Malformed { at: 0 } }
-
-  // A lone layer is unescaped on the way to its end. A stack is read again, by the passes that it
-  // shares.
-  start = out.size
-  is_alone = @scheme.passes.layer_writers.size == 1
-  stop = @scheme.passes.outermost().read_start(edit out, text[opening.size..], is_alone)
-  end = opening.size + stop.size
-  is_closed = text[end..].starts_with(closing)
-  spec read = stop.input
-
-  // The rest of the proof only needs to know where the outermost layer stopped.
-  prove @stops_at(text, read, end)
-
-  if is_closed and is_alone {
-    proof one_layer_is_all(self, read)
-    return end + closing.size
-  }
-
-  out.truncate(start)
-  if is_closed and @read(edit out, text[..end + closing.size]) { return end + closing.size }
-
-  prove every input: List<u8> { not @is_field(text, input) } by {
-    if @is_field(text, input) { field_ends_at_stop(self, text, read, end, input) }
-  }
-
-  // No well-formed start goes past `end`, so what follows can't move the fault.
-  spec known = out[start..]
-  proof if known.size > 0 { start_ends_by_stop(self, text, read, end, known) }
-  fault = @find_fault(text[..end], out[start..])
-  proof fault_is_before_stop(self, text, read, end, fault)
-  out.truncate(start)
-  fail Malformed { at: fault }
-}
-
-// Appends what a text stands for if it's well formed, and returns whether it was. If it wasn't,
-// this appends as much as it had read.
-fn Enclosed.read(self, edit out: List<u8>, text: [u8]) -> Bool {
-  claim result == @could_write(text), (old out).is_prefix_of(out)
-  claim if result {
-    @escaped(out[(old out).size..]) == text
+  if @closing.outermost().is_empty() { fail NoClosing {} }
+  if not text.starts_with(@opening.outermost()) { fail Malformed { at: 0 } }
+  if @scheme.passes.layer_count() == 1 {
+    @read_lone_field(edit out, text)
   } else {
-    @begins_with(text, out[(old out).size..])
+    @read_stacked_field(edit out, text)
   }
-
-  if text.size < @empty_size() { return false }
-  end = text.size - @closing.size
-  if not @opening.begins(text, @scheme.passes) { return false }
-  if not @closing.begins(text[end..], @scheme.passes) { return false }
-  @scheme.passes.read(edit out, text[@opening.size..end]) == :whole
 }
 
-// `known` is what has been read of the text already, most of which needn't be read again.
-//
-// This reads on into what may be the closings, since those can pass for text too. In CSV, `"a""`
-// is well formed to its end, and only lacks a closing.
-fn Enclosed.find_fault(self, text: [u8], known: [u8]) -> Size {
-  proved require @begins_with(text, known)
-  claim @is_fault(text, result)
+// A lone layer is unescaped on the way to its end, and any fault is just where it stops.
+inline fn Enclosed.read_lone_field(self, edit out: List<u8>, text: [u8]) -> Size fails Malformed {
+  proved require @is_opened(text), @scheme.passes.layers().size == 1
+  claim if succeeds { @has_read_field(text, old out, out, result) }
+  claim if fails Malformed { at } { @lacks_field(text, at) and out == old out }
 
-  if not @opening.begins(text, @scheme.passes) { return 0 }
-  proof passes.nothing_is_escaped(@scheme.passes)
-  at = @opening.size + @scheme.passes.find_fault(text[@opening.size..], known, :unfinished)
-  proof fault_is_found(self, text, at)
-  at
+  start = out.size
+  opening_size = @opening.outermost().size
+  stop = @scheme.passes.outermost().append_start(edit out, text[opening_size..])
+  end = opening_size + stop.size
+  prove @stops_at(text, stop.input, end)
+  proof one_layer_is_all(self, stop.input)
+  if @field_size(text, end) is some(size) { return size }
+
+  proof lone_fault_is_at_stop(self, text, out[start..], end)
+  proof field_is_only_at_stop(self, text, stop.input, end, end)
+  out.truncate(start)
+  fail Malformed { at: end }
+}
+
+// A stack's outermost layer only finds the end. The field is then unescaped by the passes that the
+// layers share. No well-formed start goes past that end, so any fault is looked for before it.
+inline fn Enclosed.read_stacked_field(self, edit out: List<u8>, text: [u8]) -> Size
+    fails Malformed {
+  proved require @is_opened(text)
+  claim if succeeds { @has_read_field(text, old out, out, result) }
+  claim if fails Malformed { at } { @lacks_field(text, at) and out == old out }
+
+  opening_size = @opening.outermost().size
+  stop = @scheme.passes.outermost().skip_start(edit out, text[opening_size..])
+  end = opening_size + stop.size
+  prove @stops_at(text, stop.input, end)
+  size = @field_size(text, end) else {
+    at = @find_fault(text[..end], [])
+    proof field_is_only_at_stop(self, text, stop.input, end, at)
+    fail Malformed { at }
+  }
+
+  proof starts_end_by_stop(self, text, stop.input, end)
+  @unescape_or_refuse(edit out, text[..size], end) catch e {
+    proof field_is_only_at_stop(self, text, stop.input, end, e.at)
+    fail e
+  }
+
+  size
+}
+
+// Returns the size of a field whose outermost closing is at `end`, or none if that isn't there.
+inline fn Enclosed.field_size(self, text: [u8], end: Size) -> Size? {
+  require end <= text.size
+
+  closing = @closing.outermost()
+  if text[end..].starts_with(closing) { end + closing.size } else { none }
 }
 
 // The size of the output for empty input, or some size above `max_size` if that is.

@@ -36,7 +36,7 @@ pub spec fn Edge.is_for(self, passes: Passes) -> Bool { identical(@layers, passe
 pub fn Edge.new(side: Side, passes: Passes, part: [u8]) -> Edge {
   claim result.side == side, result.is_for(passes), result.text() == part
 
-  var parts = List.filled(passes.layer_writers.size - 1, List<u8>())
+  var parts = List.filled(passes.layer_count() - 1, List<u8>())
   proof empty_parts_add_nothing(side, passes.layers()[..parts.size], parts)
   parts.push(part)
   Edge { side, parts, size: part.size, kept: copy part, layers: proof_only(passes.layers()) }
@@ -56,7 +56,7 @@ pub fn Edge.then(take self, outer: Edge, outer_passes: Passes, both: Passes) -> 
   if @kept is some(inner)
       and outer.kept is some(own)
       and outer_passes.size_of(inner) is some(size)
-      and (own.size + size) / kept_size_per_layer < both.layer_writers.size {
+      and (own.size + size) / kept_size_per_layer < both.layer_count() {
     var bytes = List<u8>()
     outer_passes.write(edit bytes, inner, size)
     kept = @side.join(own, bytes)

@@ -196,6 +196,8 @@ fn add_passes(edit writers: List<Writer>, edit readers: List<Reader>, outer: Pas
   prove identical(codes_written(writers), codes), identical(codes_read(readers), codes)
 }
 
+pub fn Passes.layer_count(self) -> Size { @layer_writers.size }
+
 // Returns the reader of the outermost layer alone.
 pub fn Passes.outermost(self) -> read Reader {
   claim identical(result.code, @outer_code())

@@ -23,7 +23,7 @@ import ./vectors { Filter }
 // How far past the end of its output a store may reach.
 const slack = row_size
 
-// The most text that `read_start` takes on at a time. Its output then stays in the cache.
+// The most text that `read_in_windows` takes on at a time. Its output then stays in the cache.
 const max_window_size = 16 << 10
 
 pub type Reader {
@@ -136,11 +136,24 @@ pub fn Reader.append(self, edit out: List<u8>, text: [u8]) -> Bool {
 // The first `size` bytes of a text stand for `input`.
 pub data Stop { size: Size, input: ProofOnly<List<u8>> }
 
-// Reads the text up to a place at which no spelling matches, and appends what it stands for if
-// that's to be kept. It reads in windows that double in size, so what lies beyond costs it nothing.
-pub fn Reader.read_start(self, edit out: List<u8>, text: [u8], is_kept: Bool) -> Stop {
-  claim result.size <= text.size, @code.written(result.input) == text[..result.size]
-  claim is_longest_at(@code, text[result.size..], 0, none)
+// Reads the text up to a place at which no spelling matches, and appends what it stands for.
+pub inline fn Reader.append_start(self, edit out: List<u8>, text: [u8]) -> Stop {
+  claim result.is_true(@code, text), out == old out + result.input
+
+  @read_in_windows(edit out, text, is_kept: true)
+}
+
+// Finds the same place, and appends nothing. It works in `scratch`'s spare room, so that a caller
+// who has a list needn't pay for another.
+pub inline fn Reader.skip_start(self, edit scratch: List<u8>, text: [u8]) -> Stop {
+  claim result.is_true(@code, text), scratch == old scratch
+
+  @read_in_windows(edit scratch, text, is_kept: false)
+}
+
+// The windows double in size, so what lies beyond the stop costs nothing.
+fn Reader.read_in_windows(self, edit out: List<u8>, text: [u8], is_kept: Bool) -> Stop {
+  claim result.is_true(@code, text)
   claim out == if is_kept { old out + result.input } else { old out }
 
   var from: Size = 0, window_size = row_size

@@ -35,6 +35,29 @@ spec fn Enclosed.stops_at(self, text: [u8], read: [u8], end: Int) -> Bool {
     and is_longest_at(@scheme.passes.outer_code(), text[end..], 0, none)
 }
 
+// The outermost layer has a closing, and the text begins with its opening.
+spec fn Enclosed.is_opened(self, text: [u8]) -> Bool {
+  @outer_closing().size > 0 and @opening.outermost().is_prefix_of(text)
+}
+
+// What's been appended to `before` is the bytes of the text's field, which takes up `size`.
+spec fn Enclosed.has_read_field(self, text: [u8], before: [u8], out: [u8], size: Int) -> Bool {
+  before.is_prefix_of(out)
+    and @is_field(text, out[before.size..])
+    and size == @escaped(out[before.size..]).size
+}
+
+// The text begins with no field, and its fault is at `at`.
+spec fn Enclosed.lacks_field(self, text: [u8], at: Size) -> Bool {
+  @is_fault(text, at) and every input: List<u8> { not @is_field(text, input) }
+}
+
+spec fn Enclosed.has_no_start_past(self, text: [u8], end: Int) -> Bool {
+  0 <= end <= text.size and every input: List<u8> {
+    if @begins_with(text, input) { @begins_with(text[..end], input) }
+  }
+}
+
 // What the outermost layer is given for an input, up to the closings of the layers inside it.
 spec fn Enclosed.inner_start(self, input: [u8]) -> [u8] {
   @opening.inner() + @scheme.passes.inner_escaped(input)
@@ -57,7 +80,7 @@ proof fn outermost_writes_all(enclosed: Enclosed, input: [u8]) {
 
 // A lone layer's reading is the stack's.
 proof fn one_layer_is_all(enclosed: Enclosed, input: [u8]) {
-  require enclosed.scheme.passes.layer_writers.size == 1
+  require enclosed.scheme.passes.layers().size == 1
   claim enclosed.escaped(input)
     == enclosed.opening.outermost()
       + enclosed.scheme.passes.outer_code().written(input)
@@ -102,6 +125,41 @@ proof fn start_ends_by_stop(enclosed: Enclosed, text: [u8], read: [u8], end: Int
   rest = text[enclosed.opening.outermost().size..]
   passes.outermost_comes_off(enclosed.scheme.passes, input)
   reader.stop_is_furthest(code, rest, read, enclosed.inner_start(input))
+}
+
+proof fn starts_end_by_stop(enclosed: Enclosed, text: [u8], read: [u8], end: Int) {
+  require enclosed.stops_at(text, read, end)
+  claim enclosed.has_no_start_past(text, end)
+
+  prove every input: List<u8> {
+    if enclosed.begins_with(text, input) { enclosed.begins_with(text[..end], input) }
+  } by {
+    if input.size > 0 { start_ends_by_stop(enclosed, text, read, end, input) }
+  }
+}
+
+// If no field ends where the outermost layer stops, there's none, and the fault is before the stop.
+proof fn field_is_only_at_stop(enclosed: Enclosed, text: [u8], read: [u8], end: Int, at: Size) {
+  spec closing = enclosed.outer_closing()
+
+  require enclosed.stops_at(text, read, end), enclosed.is_fault(text[..end], at)
+  require not closing.is_prefix_of(text[end..])
+    or not enclosed.could_write(text[..end + closing.size])
+
+  claim enclosed.lacks_field(text, at)
+
+  fault_is_before_stop(enclosed, text, read, end, at)
+  prove every input: List<u8> { not enclosed.is_field(text, input) } by {
+    if enclosed.is_field(text, input) { field_ends_at_stop(enclosed, text, read, end, input) }
+  }
+}
+
+proof fn lone_fault_is_at_stop(enclosed: Enclosed, text: [u8], read: List<u8>, end: Size) {
+  require enclosed.scheme.passes.layers().size == 1, enclosed.stops_at(text, read, end)
+  claim enclosed.is_fault(text[..end], end)
+
+  one_layer_is_all(enclosed, read)
+  prove enclosed.escaped(read) == text[..end] + enclosed.closings()
 }
 
 proof fn fault_is_before_stop(enclosed: Enclosed, text: [u8], read: [u8], end: Int, at: Size) {

@@ -45,6 +45,13 @@ spec fn Cursor.is_true(self, code: Code, text: [u8], out: [u8]) -> Bool {
   is_read(code, text, out, @start + @skipped, @to)
 }
 
+// No spelling matches where the stop is.
+pub spec fn Stop.is_true(self, code: Code, text: [u8]) -> Bool {
+  @size <= text.size
+    and code.written(@input) == text[..@size]
+    and is_longest_at(code, text[@size..], 0, none)
+}
+
 proof fn reading_goes_on(
   code: Code,
   text: [u8],
