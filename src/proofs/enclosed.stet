@@ -1,6 +1,129 @@
-// The terms and lemmas for the proofs in enclosed.stet.
+// The terms and lemmas for the proofs about an Enclosed. A caller's own claims can use the pub
+// ones.
 
 part of escaping
+
+// The first `size` bytes of the text are whole units, and their output fits in the limit. That for
+// one more unit wouldn't.
+pub spec fn Enclosed.is_cut_between(
+  self,
+  between: CutUnit,
+  text: [u8],
+  limit: Int,
+  size: Int,
+) -> Bool {
+  room = min(limit, 1 << 48)
+  between.is_boundary(text, size)
+    and @escaped(text[..size]).size <= room
+    and (size == text.size or @escaped(text[..between.end_of(text, size)]).size > room)
+}
+
+// `size` is the whole text's if its output fits in the limit. Otherwise the first `size`
+// bytes are whole units, and the output for them and the marker fits. That with one more wouldn't.
+pub spec fn Enclosed.is_marked_cut_between(
+  self,
+  between: CutUnit,
+  text: [u8],
+  limit: Int,
+  marker: [u8],
+  size: Int,
+) -> Bool {
+  room = min(limit, 1 << 48)
+  if @escaped(text).size <= room { return size == text.size }
+  between.is_boundary(text, size)
+    and size < text.size
+    and @escaped(text[..size] + marker).size <= room
+    and @escaped(text[..between.end_of(text, size)] + marker).size > room
+}
+
+// The same two, for a caller who gives no unit.
+pub spec fn Enclosed.is_cut(self, text: [u8], limit: Int, size: Int) -> Bool {
+  @is_cut_between(:bytes, text, limit, size)
+}
+
+pub spec fn Enclosed.is_marked_cut(self, text: [u8], limit: Int, marker: [u8], size: Int) -> Bool {
+  @is_marked_cut_between(:bytes, text, limit, marker, size)
+}
+
+// Neither the output for the whole text nor that for the marker alone fits in the limit.
+pub spec fn Enclosed.lacks_room(self, text: [u8], limit: Int, marker: [u8]) -> Bool {
+  min(@escaped(text).size, @escaped(marker).size) > min(limit, 1 << 48)
+}
+
+pub spec fn Enclosed.could_write(self, text: [u8]) -> Bool {
+  any input: List<u8> { @escaped(input) == text }
+}
+
+// `at` is 0 if the text lacks an opening. Otherwise the scheme could have written the text up to
+// `at` and then the closings. It couldn't have written any more of it before them.
+pub spec fn Enclosed.is_fault(self, text: [u8], at: Size) -> Bool {
+  if not @openings().is_prefix_of(text) { return at == 0 }
+  at <= text.size
+    and @could_write(text[..at] + @closings())
+    and every end in at + 1..=text.size { not @could_write(text[..end] + @closings()) }
+}
+
+// The text begins with the output for `input`, and the outermost layer can't read on from where its
+// closing is.
+pub spec fn Enclosed.is_field(self, text: [u8], input: [u8]) -> Bool {
+  field = @escaped(input)
+  field.is_prefix_of(text) and not @reads_on(@outer_closing() + text[field.size..])
+}
+
+// The text begins with the openings and the output for `input`, unless that's empty.
+spec fn Enclosed.begins_with(self, text: [u8], input: [u8]) -> Bool {
+  input.size == 0 or (@openings() + @scheme.escaped(input)).is_prefix_of(text)
+}
+
+// The text begins with what the outermost layer writes for some byte.
+pub spec fn Enclosed.reads_on(self, text: [u8]) -> Bool {
+  any byte: u8 { @outer_replacement(byte).is_prefix_of(text) }
+}
+
+// The outermost layer's own closing, and what that layer alone writes for a byte.
+pub spec fn Enclosed.outer_closing(self) -> [u8] { @closing.outermost() }
+
+pub spec fn Enclosed.outer_replacement(self, byte: u8) -> [u8] {
+  @scheme.passes.outer_code().spellings[byte]
+}
+
+// Openings and closings make no difference to these two.
+pub spec fn Enclosed.is_one_pass(self) -> Bool { @scheme.is_one_pass() }
+
+pub spec fn Enclosed.needs_lookahead(self) -> Bool { @scheme.needs_lookahead() }
+
+// The closing is, or begins with, what the rules say to write for some byte.
+pub spec fn reads_as_text(rules: [Rule], closing: [u8]) -> Bool {
+  any byte: u8 { replacement_by(rules, byte).is_prefix_of(closing) }
+}
+
+pub proof fn enclosed_is_unique(enclosed: Enclosed, text: [u8]) {
+  claim every other: List<u8> {
+    if enclosed.escaped(other) == enclosed.escaped(text) { other == text }
+  }
+
+  escaped_is_unique(enclosed.scheme, text)
+}
+
+pub proof fn enclosed_grows(enclosed: Enclosed, text: [u8], size: Int) {
+  require 0 <= size <= text.size
+  claim enclosed.escaped(text[..size]).size <= enclosed.escaped(text).size
+
+  escaped_splits(enclosed.scheme, text, size)
+}
+
+// A text begins with at most one field.
+pub proof fn field_is_unique(enclosed: Enclosed, text: [u8], a: List<u8>, b: List<u8>) {
+  require enclosed.outer_closing().size > 0, enclosed.is_field(text, a), enclosed.is_field(text, b)
+  claim a == b
+
+  outermost_writes_all(enclosed, a)
+  inside = enclosed.inner_start(a) + enclosed.closing.inner()
+  end = enclosed.escaped(a).size - enclosed.outer_closing().size
+  reads_on_is_a_match(enclosed, text[end..])
+  field_ends_at_stop(enclosed, text, inside, end, b)
+  enclosed_is_unique(enclosed, a)
+}
 
 proof fn enclosures_nest(inner: Enclosed, outer: Enclosed, both: Enclosed) {
   require both.openings() == outer.openings() + outer.scheme.escaped(inner.openings())
