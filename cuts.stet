@@ -34,14 +34,7 @@ pub simd fn Scheme.escape_up_to(
   claim @is_cut_between(between, text, limit, result.input_size),
     result.bytes == @escaped(text[..result.input_size])
 
-  // No byte's output is empty, so no more of the text than this can fit.
-  start = text.first_items(limit)
-  if start.size <= row_size
-      and @passes.write_short(start, min(limit, row_size)) is some(written)
-      and (limit <= row_size or written.input_size == start.size)
-      and between.start_of(text, written.input_size) == written.input_size {
-    proof escaped_never_shrinks(self, text.first_items(written.input_size + 1))
-    proof cut_moves_back(self, between, text, limit, written.input_size, written.input_size)
+  if @cut_in_row(text, limit, between) is some(written) {
     return Shortened { bytes: written.output.list(), input_size: written.input_size }
   }
 
@@ -49,6 +42,31 @@ pub simd fn Scheme.escape_up_to(
   var bytes = List<u8>()
   @passes.write(edit bytes, text[..fit.input_size], fit.output_size)
   Shortened { bytes, input_size: fit.input_size }
+}
+
+// Escapes and cuts a short text in one step, with no need to measure it first. Returns none if that
+// may not give the right cut.
+inline fn Scheme.cut_in_row(self, text: [u8], limit: Size, between: CutUnit) -> Written? {
+  claim if result is some(written) {
+    @is_cut_between(between, text, limit, written.input_size)
+      and written.output.bytes() == @escaped(text[..written.input_size])
+  }
+
+  // No byte's output is empty, so no more of the text than this can fit.
+  start = text.first_items(limit)
+  if start.size > row_size { return none }
+  written = try @passes.write_short(start, min(limit, row_size))
+  kept = written.input_size
+
+  // If it was the row that ran out, and not the limit, more of the text may fit.
+  if limit > row_size and kept < start.size { return none }
+
+  // A row is cut between bytes. Moving that out of a character would take a measure after all.
+  if between.start_of(text, kept) != kept { return none }
+
+  proof escaped_never_shrinks(self, text.first_items(kept + 1))
+  proof cut_moves_back(self, between, text, limit, kept, kept)
+  written
 }
 
 // Returns how many of the text's bytes `escape_up_to` would keep, without escaping them.

@@ -24,6 +24,7 @@ import ./src/messages { quoted }
 import ./src/passes { Passes }
 import ./src/reader { Reader }
 import ./src/rows { row_size }
+import ./src/writer { Written }
 
 // Reserves a byte, and says what's written in its place.
 pub data Rule { byte: u8, replacement: List<u8> }

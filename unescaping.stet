@@ -36,6 +36,8 @@ pub simd fn Scheme.unescape_into(self, edit out: List<u8>, text: [u8]) fails Mal
   if not @passes.read_short(edit out, text) { @unescape_long(edit out, text) }
 }
 
+// Does the rest for a text that doesn't fit a row's shortcut. It's kept apart so that the two calls
+// above stay small.
 simd fn Scheme.unescape_long(self, edit out: List<u8>, text: [u8]) fails Malformed {
   claim succeeds == @could_write(text)
   claim if succeeds {
