@@ -28,7 +28,7 @@ pub simd fn Passes.find_fault(self, text: [u8], known: [u8], outcome: Outcome) -
   claim @is_longest_start(text, result)
 
   if outcome == :whole { return text.size }
-  if outcome == :failed_by_passes and @readers[1..].all(reader => reader.is_prefix_free()) {
+  if outcome == :failed_by_passes and @readers[1..].all(reader => reader.is_prefix_free) {
     return @size_of(known) else never
   }
 

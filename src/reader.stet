@@ -34,6 +34,8 @@ pub type Reader {
   is_special_exact: Bool,
   contractor: Contractor,
   matcher: Matcher,
+  // No spelling begins with another.
+  pub readonly is_prefix_free: Bool,
   // Bytes are settled once this much well-formed text follows them, if there's any such limit.
   pub readonly lookahead: Size?,
   words: [Word; 256],
@@ -47,6 +49,7 @@ pub type Reader {
   claim every byte: u8 { @is_plain[byte] == @code.is_plain(byte) }
   claim every byte: u8 { @words[byte].is_for(@code, byte) }
   claim every word in @likely_words { word.is_final(@code) }
+  claim @is_prefix_free == @code.is_prefix_free()
   claim if @lookahead is some(distance) { is_greedy(@code, distance) }
 
 // A spelling as a number, to compare with eight bytes of text.
@@ -110,6 +113,7 @@ pub fn Reader.new(code: Code) -> Reader {
     words: table_of(byte => Word(code, u8(byte))),
     key_offset,
     likely_words: likely_words(code, matcher, key_offset),
+    is_prefix_free: matcher.is_prefix_free(),
     lookahead: lookahead.of_code(code, matcher),
     matcher,
   }
@@ -127,7 +131,7 @@ pub fn Reader.append(self, edit out: List<u8>, text: [u8]) -> Bool {
   spec input = out[start..][..done.to]
   out.truncate(start + done.to)
   if done.from == text.size { return true }
-  if not @matcher.is_prefix_free() { return @backtrack(edit out, start, text, done.from) }
+  if not @is_prefix_free { return @backtrack(edit out, start, text, done.from) }
 
   proof greedy_reading_is_longest(@code, text, input)
   false
@@ -204,13 +208,6 @@ pub inline fn Reader.read_short(self, text: [u8], row: Row, special: u64, edit o
   }
 
   if done.end <= text.size { done.output_size } else { none }
-}
-
-// Returns whether no spelling begins with another.
-pub fn Reader.is_prefix_free(self) -> Bool {
-  claim result == @code.is_prefix_free()
-
-  @matcher.is_prefix_free()
 }
 
 // Returns two bytes of which the first's spelling begins the second's, if there are any.
