@@ -1,7 +1,7 @@
 // The claim would let every code have no limit, which is right but slow.
 
 import escaping { Rule }
-import /tests/samples { Format, rules_of }
+import /tests/sample_rules { Format, rules_of, unary_rules }
 
 fn of_rules(rules: [Rule]) -> Size? {
   var code = Code()
@@ -15,7 +15,7 @@ test "ordinary rules settle within their longest replacement" {
   expect of_rules(rules_of(:crlf)) == 2
   expect of_rules([Rule('\n', "\r\r\r\n")]) == 4
   expect of_rules([Rule('"', `\"`), Rule('\n', "\r\n")]) == 2
-  expect of_rules(List.filled_by(256, byte => Rule(u8(byte), "0" + "1".repeat(byte)))) == 256
+  expect of_rules(unary_rules()) == 256
 }
 
 test "there's no limit if the longest spelling can be the wrong one" {

@@ -1,9 +1,8 @@
 import escaping { Enclosed, NoRoomForMarker, Rule, Scheme, Shortened, TooSmall }
 import random { Rng }
 import ./model { Layer }
-import ./samples {
-  all_bytes, any_enclosures, any_mark, enclosed_of, enclosed_stack, scheme_of, stack_of,
-}
+import ./sample_rules { hex_rules, stack_of }
+import ./samples { any_enclosures, any_mark, enclosed_of, enclosed_stack, scheme_of }
 
 fn shortened(bytes: [u8], input_size: Size) -> Shortened {
   Shortened { bytes: copy bytes, input_size }
@@ -44,8 +43,7 @@ test "it fails just when a cut between bytes does" {
 }
 
 test "a character's sequences are all kept or all left out" {
-  reserved = all_bytes().filter(byte => byte == '%' or byte >= 128)
-  percent = Scheme(reserved.map(byte => Rule(byte, "%{Int(byte).hex(2).upper_ascii()}")))
+  percent = Scheme(hex_rules("%", byte => byte == '%' or byte >= 128, :upper))
   (limit, expected) = each(
     (18, shortened("%E6%97%A5%E6%9C%AC", 6)),
     (17, shortened("%E6%97%A5", 3)),
@@ -56,8 +54,7 @@ test "a character's sequences are all kept or all left out" {
 }
 
 test "whole characters leave room for the marker as it's escaped" {
-  reserved = all_bytes().filter(byte => byte == '%' or byte == '.' or byte >= 128)
-  percent = Scheme(reserved.map(byte => Rule(byte, "%{Int(byte).hex(2).upper_ascii()}")))
+  percent = Scheme(hex_rules("%", byte => byte == '%' or byte == '.' or byte >= 128, :upper))
   expect percent.escape_up_to_marked("aé日本", 8, "...", :characters) fails NoRoomForMarker {}
 
   (limit, expected) = each(

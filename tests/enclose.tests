@@ -1,9 +1,10 @@
 import escaping { ClosingError, Enclosed, Malformed, Overlap, Rule, SchemeError, TooLarge }
 import random
 import ./model { Layer }
+import ./sample_rules { rules_of }
 import ./samples {
   any_enclosures, any_mark, any_rules, any_text, built, enclosed_of, enclosed_stack, layer_of,
-  nested_csv, rules_of, scheme_of,
+  nested_csv, scheme_of,
 }
 
 test "a layer writes its opening, the escaped text and its closing" {

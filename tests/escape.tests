@@ -2,7 +2,8 @@ import codec
 import escaping { Collision, Rule, Scheme }
 import random
 import ./model
-import ./samples { Format, any_rules, any_text, rules_of, scheme_of }
+import ./sample_rules { Format, all_bytes, rules_of }
+import ./samples { any_rules, any_text, scheme_of }
 
 test "familiar formats, worked by hand" {
   expect scheme_of(:csv).escape(`say "hi"`) == `say ""hi""`.bytes
@@ -13,9 +14,7 @@ test "familiar formats, worked by hand" {
   expect scheme_of(:csv).escape("").is_empty()
 }
 
-test "with no rules, nothing changes" {
-  expect Scheme([]).escape(samples.all_bytes()) == samples.all_bytes()
-}
+test "with no rules, nothing changes" { expect Scheme([]).escape(all_bytes()) == all_bytes() }
 
 test "escape_into keeps what the list already holds" {
   var out = copy "name=".bytes

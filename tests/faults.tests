@@ -3,20 +3,19 @@
 import escaping { Enclosed, Malformed, Rule, Scheme }
 import random { Rng }
 import ./model { Layer }
-import ./samples { enclosed_stack, layer_of, nested, rules_of, scheme_of }
+import ./sample_rules { json_rules, rules_of }
+import ./samples { enclosed_stack, layer_of, nested, scheme_of }
 
 fn long_lines() -> Scheme {
   Scheme([Rule('$', "$" + "x".repeat(20)), Rule('\n', "$n")]).then(scheme_of(:crlf))
 }
 
-fn json_rules() -> List<Rule> {
-  [Rule('"', `\"`), Rule('\\', `\\`), Rule('\n', `\n`), Rule('\r', `\u000d`)]
-}
-
 test "a CR is well formed, even if an outer layer would take it for half of a line end" {
-  expect long_lines().then(Scheme(json_rules())).unescape(`abc\u000d\n`) fails Malformed { at: 9 }
+  expect long_lines().then(Scheme(json_rules(:long_cr))).unescape(`abc\u000d\n`) fails Malformed {
+    at: 9,
+  }
 
-  quoted = Enclosed.of(long_lines()).then(Enclosed(json_rules(), `"`, `"`))
+  quoted = Enclosed.of(long_lines()).then(Enclosed(json_rules(:long_cr), `"`, `"`))
   expect quoted.unescape(`"abc\u000d\n"`) fails Malformed { at: 10 }
   expect quoted.read_field(`"abc\u000d\n","d"`) fails Malformed { at: 10 }
 }

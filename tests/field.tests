@@ -1,9 +1,10 @@
 import escaping { Enclosed, Field, Malformed, NoClosing, Rule }
 import random
 import ./model { Layer }
+import ./sample_rules { rules_of }
 import ./samples {
   Enclosure, any_enclosures, any_text, built, enclosed_of, enclosed_stack, layer_of, nested_csv,
-  rules_of, scheme_of,
+  scheme_of,
 }
 
 fn field(bytes: Str, size: Size) -> Field { Field { bytes: copy bytes.bytes, size } }

@@ -3,6 +3,7 @@
 
 import escaping { Enclosed, Malformed, NoRoomForMarker, Rule, Scheme }
 import random
+import ./sample_rules { hex_rules, json_rules, quoted_stack_of, rules_of }
 
 fn plain_escape(rules: [Rule], text: [u8]) -> List<u8> {
   var spellings = List.filled_by(256, byte => [u8(byte)].list()), out = List<u8>()
@@ -17,6 +18,7 @@ fn plain_layers(layers: [List<Rule>], text: [u8]) -> List<u8> {
   out
 }
 
+// This begins with a layer that has no rules, so that even a lone format is read as a stack.
 fn stack_of(layers: [List<Rule>]) -> Scheme {
   var scheme = Scheme([])
   for rules in layers { scheme = scheme.then(Scheme(rules)) }
@@ -81,12 +83,6 @@ fn plain_quoted(layers: [List<Rule>], text: [u8]) -> List<u8> {
   var out = copy text
   for rules in layers { out = concat([`"`, plain_escape(rules, out), `"`]) }
   out
-}
-
-fn quoted_stack_of(layers: [List<Rule>]) -> Enclosed {
-  var scheme = Enclosed(layers[0], `"`, `"`)
-  for rules in layers[1..] { scheme = scheme.then(Enclosed(rules, `"`, `"`)) }
-  scheme
 }
 
 fn check_quoted(name: Str, layers: [List<Rule>], text: [u8]) {
@@ -204,13 +200,6 @@ fn check_deep_openings() {
   if scheme.unescape(expected) != "a".bytes { panic("deep openings: not restored") }
 }
 
-fn hex_rules(prefix: Str, is_reserved: fn(u8) -> Bool) -> List<Rule> {
-  List
-    .filled_by(256, byte => u8(byte))
-    .filter(is_reserved)
-    .map(byte => Rule(byte, "{prefix}{Int(byte).hex(2)}"))
-}
-
 fn main() {
   // Stretches of plain letters, of prose with reserved bytes, of little else, and of any bytes.
   var rng = random.new(1)
@@ -223,11 +212,10 @@ fn main() {
     }
   })
 
-  csv: List<Rule> = [Rule('"', `""`)]
+  csv = rules_of(:csv)
   html: List<Rule> = [Rule('<', "&lt;"), Rule('&', "&amp;"), Rule('"', "&quot;")]
-  json =
-    hex_rules(`\u00`, byte => byte < '\n') + [Rule('"', `\"`), Rule('\\', `\\`), Rule('\n', `\n`)]
-  percent = hex_rules("%", byte => not byte.is_letter() and not byte.is_digit())
+  json = json_rules(:low_controls)
+  percent = rules_of(:percent)
   check("csv", [csv], text)
   check("json", [json], text)
   check("html", [html], text)
@@ -237,7 +225,7 @@ fn main() {
   check("five layers", [csv, json, html, json, percent], text[..2 << 20])
 
   // Only the last byte says how to read the first, so this needs the slower search.
-  check("lookahead", [[Rule('b', "ab"), Rule('c', "bb")]], "a" + "c".repeat(4 << 20))
+  check("lookahead", [rules_of(:lookahead)], "a" + "c".repeat(4 << 20))
   check("a long replacement", [[Rule('$', "$" + "ab".repeat(50_000))]], "a$$b$".repeat(20))
   check("a thousand layers", List.filled(1000, json), "no reserved bytes".repeat(100))
 
@@ -245,7 +233,7 @@ fn main() {
 
   // This is long enough for several waves of pieces.
   long = text[..1200 << 10]
-  crlf: List<Rule> = [Rule('\n', "\r\n")]
+  crlf = rules_of(:crlf)
   check_refusals("a pair cut short", [csv], long, `"`)
   check_refusals("a sequence cut short", [json], long, `\u00`)
   check_refusals("an entity cut short", [html], long, "&quot")
@@ -253,17 +241,12 @@ fn main() {
   check_refusals("an outer layer's fault", [csv, json], long, `\"\`)
   check_refusals("several passes, inside", [csv, json, html, json, percent], long, "%26")
   check_refusals("several passes, outside", [csv, json, html, json, percent], long, "%2")
-  check_refusals("lookahead", [[Rule('b', "ab"), Rule('c', "bb")]], "a" + "c".repeat(1 << 20), "c")
+  check_refusals("lookahead", [rules_of(:lookahead)], "a" + "c".repeat(1 << 20), "c")
   check_refusals("lookahead in a stack", [crlf, json], long.replace("\r", " "), `\n`)
 
   padded: List<Rule> = [Rule('$', "$" + "x".repeat(20)), Rule('\n', "$n"), Rule('b', "$1")]
   check_misread("a misread end", [padded, crlf], long + ['\r'], '\n')
-  check_misread(
-    "a misread text",
-    [padded, [Rule('b', "ab"), Rule('c', "bb")]],
-    "a" + "c".repeat(1 << 20),
-    'b',
-  )
+  check_misread("a misread text", [padded, rules_of(:lookahead)], "a" + "c".repeat(1 << 20), 'b')
   check_misread("a deep misreading", [padded, crlf] + List.filled(1000, csv), "a\r", '\n')
 
   check_quoted("quoted csv", [csv], text)

@@ -1,7 +1,8 @@
 import escaping { Malformed, Rule, Scheme, TooLarge }
 import random
 import ./model
-import ./samples { any_layers, any_text, nested, rules_of, scheme_of, stack_of }
+import ./sample_rules { rules_of, stack_of }
+import ./samples { any_layers, any_text, nested, scheme_of }
 
 test "a CSV field, in a JSON string, in a URL" {
   stack = scheme_of(:csv).then(scheme_of(:json)).then(scheme_of(:percent))

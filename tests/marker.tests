@@ -1,9 +1,10 @@
 import escaping { Field, NoRoomForMarker, Scheme, Shortened, TooSmall }
 import random
 import ./model { Layer }
+import ./sample_rules { json_rules, stack_of }
 import ./samples {
-  any_enclosures, any_layers, any_mark, any_text, enclosed_of, enclosed_stack, layer_of, nested,
-  nested_csv, scheme_of, stack_of,
+  any_enclosures, any_layers, any_mark, any_text, enclosed_of, enclosed_stack, nested, nested_csv,
+  scheme_of,
 }
 
 fn shortened(bytes: Str, input_size: Size) -> Shortened {
@@ -11,7 +12,7 @@ fn shortened(bytes: Str, input_size: Size) -> Shortened {
 }
 
 test "a text that's cut ends with the marker, and one that fits doesn't" {
-  json = Scheme(layer_of(:json).rules)
+  json = Scheme(json_rules(:minimal))
   (limit, expected) = each(
     (1 << 56, shortened(`say \"hi\" now`, 12)),
     (14, shortened(`say \"hi\" now`, 12)),

@@ -3,6 +3,7 @@
 
 import escaping { Enclosed, Malformed, NoClosing, Rule, Scheme }
 import unix { Process }
+import ./sample_rules { json_rules, unary_rules }
 
 // How many times as long a refusal may take.
 const max_ratio = 5
@@ -49,20 +50,16 @@ fn check_last_byte(name: Str, rules: [Rule], original: [u8], fault: u8, offset: 
 
 const line = "The quick brown fox jumps over the lazy dog, and again\n"
 
-// Each byte n is written as a 0 and n 1s.
-fn unary_rules() -> List<Rule> {
-  List.filled_by(256, byte => Rule(u8(byte), "0" + "1".repeat(byte)))
-}
-
 type Format = crlf | quotes | csv | json | percent | long
 
-// The first two need lookahead, and the last is too long to share a pass.
+// The first two need lookahead, and the last is too long to share a pass. Each one's first rule is
+// for the byte that's left bare as its fault.
 fn rules_of(format: Format) -> List<Rule> {
   match format {
     :crlf => [Rule('\n', "\r\n")]
     :quotes => [Rule('"', `\"`)]
     :csv => [Rule('"', `""`)]
-    :json => [Rule('"', `\"`), Rule('\\', `\\`), Rule('\n', `\n`), Rule('\r', `\u000d`)]
+    :json => json_rules(:long_cr)
     :percent => "%\"\\\r\n, ".bytes.map(byte => Rule(byte, "%{Int(byte).hex(2)}"))
     :long => [Rule('$', "$" + "x".repeat(20)), Rule('\t', "$t")]
   }
@@ -103,7 +100,7 @@ fn check_each_call(name: Str, stack: Scheme, good: [u8], bad: [u8], offset: Size
 }
 
 fn main() {
-  crlf: List<Rule> = [Rule('\n', "\r\n")]
+  crlf = rules_of(:crlf)
   check_last_byte("prose", crlf, line.repeat(2_680_000), '\n', 150_080_000)
   check_last_byte("line ends", crlf, "\n".repeat(75_040_000), '\n', 150_080_000)
 

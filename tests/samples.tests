@@ -1,42 +1,9 @@
-// Rules and texts for the tests.
+// Schemes and texts for the tests, which are fixed or drawn at random.
 
 import escaping { Enclosed, Rule, Scheme }
 import random { Rng }
 import ./model { Layer }
-
-pub type Format = csv | json | html | percent | hex | shell | slip | crlf | lookahead | swap | long
-
-pub fn rules_of(format: Format) -> List<Rule> {
-  match format {
-    :csv => [Rule('"', `""`)]
-    :json => json_rules()
-    :html => [Rule('<', "&lt;"), Rule('>', "&gt;"), Rule('&', "&amp;"), Rule('"', "&quot;")]
-    :percent => hex_rules("%", byte => not byte.is_letter() and not byte.is_digit())
-    :hex => hex_rules(`\x`, byte => byte < ' ' or byte > '~' or byte == '\\')
-    :shell => [Rule('\'', `'\''`)]
-    :slip => [Rule(0xc0, [0xdb, 0xdc]), Rule(0xdb, [0xdb, 0xdd])]
-    :crlf => [Rule('\n', "\r\n")]
-    // Whether "abbb…" starts with a or with b depends on where the b's end.
-    :lookahead => [Rule('b', "ab"), Rule('c', "bb")]
-    :swap => [Rule('a', "b"), Rule('b', "a"), Rule(0, [0xff]), Rule(0xff, [0])]
-    :long => [
-      Rule('$', "$" + "-".repeat(15)),
-      Rule('a', "$" + "a".repeat(16)),
-      Rule('b', "$" + "b".repeat(300)),
-    ]
-  }
-}
-
-fn json_rules() -> List<Rule> {
-  short = [Rule('"', `\"`), Rule('\\', `\\`), Rule('\n', `\n`), Rule('\r', `\r`), Rule('\t', `\t`)]
-  short.list() + hex_rules(`\u00`, byte => byte < ' ' and not short.any(rule => rule.byte == byte))
-}
-
-fn hex_rules(prefix: Str, is_reserved: fn(u8) -> Bool) -> List<Rule> {
-  all_bytes().filter(is_reserved).map(byte => Rule(byte, "{prefix}{Int(byte).hex(2)}"))
-}
-
-pub fn all_bytes() -> List<u8> { List.filled_by(256, byte => u8(byte)) }
+import ./sample_rules { Format, all_bytes, json_rules, rules_of }
 
 pub fn scheme_of(format: Format) -> Scheme { Scheme(rules_of(format)) }
 
@@ -115,12 +82,6 @@ pub fn any_layers(edit rng: Rng) -> List<List<Rule>> {
   })
 }
 
-pub fn stack_of(layers: [List<Rule>]) -> Scheme {
-  var stack = Scheme(layers[0])
-  for rules in layers[1..] { stack = stack.then(Scheme(rules)) }
-  stack
-}
-
 // Returns the format stacked on itself.
 pub fn nested(format: Format, depth: Size) -> Scheme {
   layer = scheme_of(format)
@@ -134,7 +95,7 @@ pub type Enclosure = csv | json | query | cell | shell
 pub fn layer_of(enclosure: Enclosure) -> Layer {
   (rules, opening, closing): (List<Rule>, Str, Str) = match enclosure {
     :csv => (rules_of(:csv), `"`, `"`)
-    :json => ([Rule('"', `\"`), Rule('\\', `\\`), Rule('\n', `\n`)], `"`, `"`)
+    :json => (json_rules(:minimal), `"`, `"`)
     :query => ([Rule('%', "%25"), Rule('"', "%22"), Rule(' ', "%20")], "?q=", "")
     :cell => ([Rule('<', "&lt;"), Rule('&', "&amp;")], "<td>", "</td>")
     :shell => (rules_of(:shell), "'", "'")

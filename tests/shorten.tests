@@ -1,9 +1,9 @@
 import escaping { Shortened, TooSmall }
 import random
 import ./model
+import ./sample_rules { stack_of }
 import ./samples {
   any_enclosures, any_layers, any_text, enclosed_of, enclosed_stack, nested, nested_csv, scheme_of,
-  stack_of,
 }
 
 fn shortened(bytes: Str, input_size: Size) -> Shortened {

@@ -1,9 +1,9 @@
 import escaping { Enclosed, Malformed, Rule, Scheme }
 import random
 import ./model { Layer }
+import ./sample_rules { Format, all_bytes, rules_of }
 import ./samples {
-  Format, any_enclosures, any_rules, any_text, enclosed_of, enclosed_stack, nested_csv, rules_of,
-  scheme_of,
+  any_enclosures, any_rules, any_text, enclosed_of, enclosed_stack, nested_csv, scheme_of,
 }
 
 test "familiar formats, worked by hand" {
@@ -41,7 +41,7 @@ test "unescape_into keeps what the list already holds, and adds nothing if it fa
 
 test "every byte comes back, in every format" {
   scheme = scheme_of(each(Format.all))
-  expect scheme.unescape(scheme.escape(samples.all_bytes())) == samples.all_bytes()
+  expect scheme.unescape(scheme.escape(all_bytes())) == all_bytes()
 }
 
 fn expect_unescapes_as_model(rules: [Rule], seed: u64) {
