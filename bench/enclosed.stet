@@ -2,14 +2,9 @@
 // which is told where each one ends, and by `read_field`, which has to find that out.
 
 import escaping { Enclosed }
+import /tests/sample_rules { quoted_stack_of }
 import ./corpus { Texts }
-import ./formats { Format }
-
-fn quoted(format: Format) -> Enclosed {
-  var scheme = Enclosed(format.layers[0], `"`, `"`)
-  for rules in format.layers[1..] { scheme = scheme.then(Enclosed(rules, `"`, `"`)) }
-  scheme
-}
+import ./formats
 
 // Returns the best of three rounds, in ms.
 fn best_time<E>(work: fn() fails E) -> Text fails E {
@@ -62,8 +57,8 @@ fn main() {
     ("documents", corpus.documents(total)),
   ] {
     Console.print("{texts.count()} {kind}".pad_end(17) + "     escape   unescape read_field")
-    for format in formats.all() {
-      Console.print(format.name.pad_end(17) + times(quoted(format), texts))
+    for format in formats.for_exports() {
+      Console.print(format.name.pad_end(17) + times(quoted_stack_of(format.layers), texts))
     }
   }
 }

@@ -3,6 +3,7 @@
 // number of rounds, and optionally the one kind of text and the one format to time.
 
 import escaping { Scheme }
+import /tests/sample_rules { stack_of }
 import ./corpus { Texts }
 import ./formats
 
@@ -71,8 +72,8 @@ fn main() {
     return Log.line("usage: export [MB [ROUNDS [KIND [FORMAT]]]]")
   }
 
-  chosen = formats.all().filter(format => args.size < 4 or args[3] == format.name)
-  schemes = chosen.map(format => format.scheme())
+  chosen = formats.for_exports().filter(format => args.size < 4 or args[3] == format.name)
+  schemes = chosen.map(format => stack_of(format.layers))
   Console.print("Best times, in ms, for {chosen.map(format => format.name).join(", ")} and all")
 
   var whole = 0s, total = 0

@@ -1,54 +1,35 @@
 // The formats that the benchmarks time.
 
-import escaping { Rule, Scheme }
+import escaping { Rule }
+import /tests/sample_rules { hex_rules, json_rules, rules_of }
 
-// The layers are innermost first.
-pub data Format { name: Text, layers: List<List<Rule>> }
+// The layers are innermost first. `common` has the reserved bytes that a text is likeliest to hold.
+pub data Format { name: Text, layers: List<List<Rule>>, common: Text }
 
-pub fn Format.scheme(self) -> Scheme {
-  var scheme = Scheme(@layers[0])
-  for rules in @layers[1..] { scheme = scheme.then(Scheme(rules)) }
-  scheme
+// For real text, the rules are those that an exporter would use.
+pub fn for_exports() -> List<Format> {
+  formats_of(
+    json: json_rules(:full),
+    percent: hex_rules("%", byte => not is_safe_in_url(byte), :upper),
+    html: rules_of(:html) + [Rule('\'', "&#39;")],
+  )
 }
 
-pub fn all() -> List<Format> {
-  csv: List<Rule> = [Rule('"', `""`)]
-  html: List<Rule> = [
-    Rule('<', "&lt;"),
-    Rule('>', "&gt;"),
-    Rule('&', "&amp;"),
-    Rule('"', "&quot;"),
-    Rule('\'', "&#39;"),
-  ]
-  percent = hex_rules("%", byte => not (byte.is_letter() or byte.is_digit() or "-._~".has(byte)))
-  json = json_rules()
+// For random letters with `common` bytes among them, plainer rules will do.
+pub fn for_letters() -> List<Format> {
+  formats_of(json: json_rules(:all_controls), percent: rules_of(:percent), html: rules_of(:html))
+}
+
+fn formats_of(json: List<Rule>, percent: List<Rule>, html: List<Rule>) -> List<Format> {
+  csv = rules_of(:csv)
   [
-    Format { name: "csv", layers: [csv] },
-    Format { name: "json", layers: [json] },
-    Format { name: "percent", layers: [percent] },
-    Format { name: "html", layers: [html] },
-    Format { name: "csv+json", layers: [csv, json] },
-    Format { name: "csv+json+percent", layers: [csv, json, percent] },
+    Format { name: "csv", layers: [csv], common: `"` },
+    Format { name: "json", layers: [json], common: "\"\\\n" },
+    Format { name: "percent", layers: [percent], common: " /,=é" },
+    Format { name: "html", layers: [html], common: `<>&"` },
+    Format { name: "csv+json", layers: [csv, json], common: "\"\\\n" },
+    Format { name: "csv+json+percent", layers: [csv, json, percent], common: "\"\n /" },
   ]
 }
 
-fn json_rules() -> List<Rule> {
-  short: List<Rule> = [
-    Rule('"', `\"`),
-    Rule('\\', `\\`),
-    Rule(8, `\b`),
-    Rule(12, `\f`),
-    Rule('\n', `\n`),
-    Rule('\r', `\r`),
-    Rule('\t', `\t`),
-  ]
-
-  short + hex_rules(`\u00`, byte => byte < ' ' and not short.any(rule => rule.byte == byte))
-}
-
-fn hex_rules(prefix: Str, is_reserved: fn(u8) -> Bool) -> List<Rule> {
-  List
-    .filled_by(256, byte => u8(byte))
-    .filter(is_reserved)
-    .map(byte => Rule(byte, "{prefix}{Int(byte).hex(2).upper_ascii()}"))
-}
+fn is_safe_in_url(byte: u8) -> Bool { byte.is_letter() or byte.is_digit() or "-._~".has(byte) }

@@ -1,33 +1,10 @@
 // Times the package on a few formats, beside a plain loop. Speeds are in GB of unescaped text a
 // second. The arguments are the size of each text, and optionally the one format to time.
 
-import escaping { Rule, Scheme }
+import escaping { Rule }
 import random
-
-data Format { name: Text, layers: List<List<Rule>>, common: Text }
-
-fn formats() -> List<Format> {
-  csv: List<Rule> = [Rule('"', `""`)]
-  html: List<Rule> = [Rule('<', "&lt;"), Rule('>', "&gt;"), Rule('&', "&amp;"), Rule('"', "&quot;")]
-  percent = hex_rules("%", byte => not byte.is_letter() and not byte.is_digit())
-  json = hex_rules(`\u00`, byte => byte < ' ' and byte != '\n')
-    + [Rule('"', `\"`), Rule('\\', `\\`), Rule('\n', `\n`)]
-  [
-    Format { name: "csv", layers: [csv], common: `"` },
-    Format { name: "json", layers: [json], common: "\"\\\n" },
-    Format { name: "percent", layers: [percent], common: " /,=é" },
-    Format { name: "html", layers: [html], common: `<>&"` },
-    Format { name: "csv+json", layers: [csv, json], common: "\"\\\n" },
-    Format { name: "csv+json+percent", layers: [csv, json, percent], common: "\"\n /" },
-  ]
-}
-
-fn hex_rules(prefix: Str, is_reserved: fn(u8) -> Bool) -> List<Rule> {
-  List
-    .filled_by(256, byte => u8(byte))
-    .filter(is_reserved)
-    .map(byte => Rule(byte, "{prefix}{Int(byte).hex(2)}"))
-}
+import /tests/sample_rules { stack_of }
+import ./formats
 
 // Returns random letters, of which `percent` in 100 are changed to one of the common reserved
 // bytes.
@@ -79,10 +56,9 @@ fn main() {
   if size < 1 { return Log.line("usage: bench [SIZE [FORMAT]]") }
 
   Console.print("format           reserved    plain     size   escape unescape")
-  for format in formats() {
+  for format in formats.for_letters() {
     if args.get(1) is some(name) and name != format.name { continue }
-    var scheme = Scheme(format.layers[0])
-    for rules in format.layers[1..] { scheme = scheme.then(Scheme(rules)) }
+    scheme = stack_of(format.layers)
     tables = format.layers.map(rules => lookup_table(rules))
 
     for percent in [0, 1, 5, 30] {
