@@ -1,12 +1,9 @@
-import escaping { Enclosed, NoRoomForMarker, Rule, Scheme, Shortened, TooSmall }
+import escaping { NoRoomForMarker, Rule, Scheme, TooSmall }
 import random { Rng }
-import ./model { Layer }
+import ./cut_checks { Stack, model_cut, shortened }
+import ./model
 import ./sample_rules { hex_rules, stack_of }
 import ./samples { any_enclosures, any_mark, enclosed_of, enclosed_stack, scheme_of }
-
-fn shortened(bytes: [u8], input_size: Size) -> Shortened {
-  Shortened { bytes: copy bytes, input_size }
-}
 
 test "a marked cut keeps characters whole if it's asked to" {
   json = enclosed_of(:json)
@@ -116,34 +113,20 @@ fn any_characters(edit rng: Rng, rules: [Rule]) -> List<u8> {
   text
 }
 
-// Returns the model's cut between bytes, moved back to keep characters whole.
-fn model_cut(layers: [Layer], text: [u8], limit: Size, marker: [u8]) -> Shortened? {
-  (cut, whole) = try model.marked_cut(layers, text, limit, marker)
-  if cut == text.size { return shortened(whole, cut) }
-  kept = model.keep_characters_whole(text, cut)
-  shortened(model.enclose(layers, text[..kept] + marker), kept)
-}
-
 test "every scheme's cut is the one between bytes, moved out of any character" (seed: u64) {
   var rng = random.new(seed)
   rules = samples.any_layers(edit rng).first_items(3).list()
   stack = stack_of(rules)
-  layers = rules.map(own => Layer { rules: own, opening: [], closing: [] })
+  layers = model.bare_layers(rules)
   text = any_characters(edit rng, rules.flatten())
   marker = any_mark(edit rng, rules.flatten())
   for _ in 0..5 {
     limit = rng.below(model.enclose(layers, text).size + 2)
-    expect model_cut(layers, text, limit, []) is some(plain)
+    expect model_cut(layers, text, limit, [], :characters) is some(plain)
       and stack.escape_up_to(text, limit, :characters) == plain
       and stack.fitting_size(text, limit, :characters) == plain.input_size
 
-    if model_cut(layers, text, limit, marker) is some(cut) {
-      expect stack.escape_up_to_marked(text, limit, marker, :characters) == cut
-      expect stack.fitting_size_marked(text, limit, marker, :characters) == cut.input_size
-    } else {
-      expect stack.escape_up_to_marked(text, limit, marker, :characters) fails NoRoomForMarker {}
-      expect stack.fitting_size_marked(text, limit, marker, :characters) fails NoRoomForMarker {}
-    }
+    _ = Stack.bare(stack).expect_marked_cut(layers, text, limit, marker, :characters)
   }
 }
 
@@ -157,17 +140,11 @@ test "so is an enclosed cut" (seed: u64) {
   least = model.enclose(layers, []).size
   for _ in 0..5 {
     limit = least + rng.below(model.enclose(layers, text).size - least + 2)
-    expect model_cut(layers, text, limit, []) is some(plain)
+    expect model_cut(layers, text, limit, [], :characters) is some(plain)
       and stack.escape_up_to(text, limit, :characters) == plain
       and stack.fitting_size(text, limit, :characters) == plain.input_size
 
-    if model_cut(layers, text, limit, marker) is some(cut) {
-      expect stack.escape_up_to_marked(text, limit, marker, :characters) == cut
-      expect stack.fitting_size_marked(text, limit, marker, :characters) == cut.input_size
-    } else {
-      expect stack.escape_up_to_marked(text, limit, marker, :characters) fails NoRoomForMarker {}
-      expect stack.fitting_size_marked(text, limit, marker, :characters) fails NoRoomForMarker {}
-    }
+    _ = Stack.enclosed(stack).expect_marked_cut(layers, text, limit, marker, :characters)
   }
 }
 

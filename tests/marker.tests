@@ -1,14 +1,11 @@
-import escaping { Field, NoRoomForMarker, Scheme, Shortened, TooSmall }
+import escaping { Field, NoRoomForMarker, Scheme, TooSmall }
 import random
-import ./model { Layer }
+import ./cut_checks { Stack, shortened }
+import ./model
 import ./sample_rules { json_rules, stack_of }
 import ./samples {
   any_enclosures, any_layers, any_mark, any_text, enclosed_of, enclosed_stack, nested, nested_csv,
   scheme_of,
-}
-
-fn shortened(bytes: Str, input_size: Size) -> Shortened {
-  Shortened { bytes: copy bytes.bytes, input_size }
 }
 
 test "a text that's cut ends with the marker, and one that fits doesn't" {
@@ -74,20 +71,13 @@ test "a marked cut is what the model says, and an empty marker gives a plain cut
   var rng = random.new(seed)
   rules = any_layers(edit rng)
   stack = stack_of(rules)
-  layers = rules.map(own => Layer { rules: own, opening: [], closing: [] })
+  layers = model.bare_layers(rules)
   text = any_text(edit rng, rules.flatten(), [8, 100][rng.below(2)])
   marker = any_text(edit rng, rules.flatten(), [4, 4, 80][rng.below(3)])
   least = model.enclose(layers, marker).size
   most = model.enclose(layers, text).size
   for limit in [max(least - 1, 0), least, rng.below(most + 1), max(most - 1, 0), most] {
-    if model.marked_cut(layers, text, limit, marker) is some((input_size, bytes)) {
-      expect stack.escape_up_to_marked(text, limit, marker) == Shortened { bytes, input_size }
-      expect stack.fitting_size_marked(text, limit, marker) == input_size
-    } else {
-      expect stack.escape_up_to_marked(text, limit, marker) fails NoRoomForMarker {}
-      expect stack.fitting_size_marked(text, limit, marker) fails NoRoomForMarker {}
-    }
-
+    _ = Stack.bare(stack).expect_marked_cut(layers, text, limit, marker, :bytes)
     expect stack.escape_up_to_marked(text, limit, "") == stack.escape_up_to(text, limit)
   }
 }
@@ -189,13 +179,9 @@ test "an enclosed marked cut is what the model says, and can be read back" (seed
 
   for wanted in [least - 1, least, empty + rng.below(most - empty + 1), most - 1, most] {
     limit = max(wanted, empty)
-    if model.marked_cut(layers, text, limit, marker) is some((input_size, bytes)) {
-      expect stack.escape_up_to_marked(text, limit, marker) == Shortened { bytes, input_size }
-      expect stack.fitting_size_marked(text, limit, marker) == input_size
-      expect stack.unescape(bytes) == if limit < most { text[..input_size] + marker } else { text }
-    } else {
-      expect stack.escape_up_to_marked(text, limit, marker) fails NoRoomForMarker {}
-      expect stack.fitting_size_marked(text, limit, marker) fails NoRoomForMarker {}
+    if Stack.enclosed(stack).expect_marked_cut(layers, text, limit, marker, :bytes) is some(cut) {
+      expect stack.unescape(cut.bytes)
+        == if limit < most { text[..cut.input_size] + marker } else { text }
     }
 
     expect stack.escape_up_to_marked(text, limit, "") == stack.escape_up_to(text, limit)

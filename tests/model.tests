@@ -43,6 +43,11 @@ pub fn escape_layers(layers: [List<Rule>], text: [u8]) -> List<u8> {
 
 pub data Layer { rules: List<Rule>, opening: List<u8>, closing: List<u8> }
 
+// Returns layers that have no openings or closings.
+pub fn bare_layers(layers: [List<Rule>]) -> List<Layer> {
+  layers.map(rules => Layer { rules, opening: [], closing: [] })
+}
+
 // Each layer in turn writes its opening, the escaped text and its closing, innermost first.
 pub fn enclose(layers: [Layer], text: [u8]) -> List<u8> {
   var out = copy text

@@ -1,13 +1,10 @@
-import escaping { Shortened, TooSmall }
+import escaping { TooSmall }
 import random
+import ./cut_checks { shortened }
 import ./model
 import ./sample_rules { stack_of }
 import ./samples {
   any_enclosures, any_layers, any_text, enclosed_of, enclosed_stack, nested, nested_csv, scheme_of,
-}
-
-fn shortened(bytes: Str, input_size: Size) -> Shortened {
-  Shortened { bytes: copy bytes.bytes, input_size }
 }
 
 test "a sequence is kept whole or left out" {
