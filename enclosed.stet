@@ -62,10 +62,6 @@ pub fn Enclosed.new(rules: [Rule], opening: [u8], closing: [u8]) -> Enclosed
   }
 
   claim if succeeds {
-    result.is_one_pass() and result.needs_lookahead() == has_overlap(rules)
-  }
-
-  claim if succeeds {
     result.outer_closing() == closing and every byte: u8 {
       result.outer_replacement(byte) == replacement_by(rules, byte)
     }
@@ -107,8 +103,6 @@ fn check_closing(reader: Reader, closing: [u8]) fails ClosingError {
 pub fn Enclosed.of(take scheme: Scheme) -> Enclosed {
   claim every text: List<u8> { result.escaped(text) == scheme.escaped(text) }
   claim result.openings() == [], result.closings() == [], result.outer_closing() == []
-  claim result.is_one_pass() == scheme.is_one_pass()
-  claim result.needs_lookahead() == scheme.needs_lookahead()
 
   Enclosed {
     opening: Edge(:opening, scheme.passes, []),
@@ -128,12 +122,6 @@ pub fn Enclosed.then(take self, outer: Enclosed) -> Enclosed {
     result.outer_replacement(byte) == outer.outer_replacement(byte)
   }
 
-  claim result.needs_lookahead() == (@needs_lookahead() or outer.needs_lookahead())
-  claim if @is_one_pass() and outer.is_one_pass() {
-    result.is_one_pass()
-      or any byte: u8 { result.escaped([byte]).size > result.escaped([]).size + 16 }
-  }
-
   spec before = self
   Enclosed { scheme: inner, opening, closing } = take self
   scheme = inner.then(outer.scheme)
@@ -144,7 +132,6 @@ pub fn Enclosed.then(take self, outer: Enclosed) -> Enclosed {
   }
 
   proof enclosures_nest(before, outer, both)
-  proof edges_are_all_that_is_added(both)
   both
 }
 

@@ -68,10 +68,6 @@ pub fn Scheme.new(rules: [Rule]) -> Scheme fails SchemeError {
     every text: List<u8> { result.escaped(text) == escaped_by(rules, text) }
   }
 
-  claim if succeeds {
-    result.is_one_pass() and result.needs_lookahead() == has_overlap(rules)
-  }
-
   // If the rules are accepted, no two inputs come out as the same text.
   claim if succeeds {
     every a: List<u8>, b: List<u8> {
@@ -130,10 +126,6 @@ fn code_of(rules: [Rule]) -> Code fails SchemeError {
 // CSV field inside a JSON string, that's `csv.then(json)`. Either may be a stack already.
 pub fn Scheme.then(take self, outer: Scheme) -> Scheme {
   claim every text: List<u8> { result.escaped(text) == outer.escaped(@escaped(text)) }
-  claim result.needs_lookahead() == (@needs_lookahead() or outer.needs_lookahead())
-  claim if @is_one_pass() and outer.is_one_pass() {
-    result.is_one_pass() or any byte: u8 { result.escaped([byte]).size > 16 }
-  }
 
   Scheme { passes: @passes.then(outer.passes) }
 }

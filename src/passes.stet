@@ -69,18 +69,13 @@ pub spec fn Passes.is_cut(self, text: [u8], room: Int, size: Int) -> Bool {
     and (size == text.size or @escaped(text[..size + 1]).size > room)
 }
 
+// All the layers are handled in one pass over the text.
 pub spec fn Passes.is_one_pass(self) -> Bool { @writers.size == 1 }
-
-// In some layer, one spelling begins another.
-pub spec fn Passes.needs_lookahead(self) -> Bool {
-  not are_prefix_free(codes_written(@layer_writers))
-}
 
 pub fn Passes.new(take code: Code) -> Passes {
   proved require code.is_reversible()
   claim every text: List<u8> { result.escaped(text) == code.written(text) }
-  claim result.is_one_pass(), result.needs_lookahead() == not code.is_prefix_free()
-  claim identical(result.layers(), [code])
+  claim result.is_one_pass(), identical(result.layers(), [code])
 
   proof no_spelling_is_empty(code)
   reader = Reader(code)
@@ -110,12 +105,12 @@ pub fn Passes.new(take code: Code) -> Passes {
 
 pub fn Passes.then(take self, outer: Passes) -> Passes {
   claim every text: List<u8> { result.escaped(text) == outer.escaped(@escaped(text)) }
-  claim result.needs_lookahead() == (@needs_lookahead() or outer.needs_lookahead())
-  claim if @is_one_pass() and outer.is_one_pass() {
-    result.is_one_pass() or any byte: u8 { result.escaped([byte]).size > slot_size }
-  }
-
   claim identical(result.layers(), @layers() + outer.layers())
+
+  // Short replacements share a pass.
+  claim if @is_one_pass() and outer.is_one_pass() {
+    result.is_one_pass() or any byte: u8 { result.escaped([byte]).size > 16 }
+  }
 
   spec inner = self
   measure = @measure_inside(outer)

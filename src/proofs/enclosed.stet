@@ -36,15 +36,6 @@ pub spec fn Enclosed.is_marked_cut_between(
     and @escaped(text[..between.end_of(text, size)] + marker).size > room
 }
 
-// The same two, for a caller who gives no unit.
-pub spec fn Enclosed.is_cut(self, text: [u8], limit: Int, size: Int) -> Bool {
-  @is_cut_between(:bytes, text, limit, size)
-}
-
-pub spec fn Enclosed.is_marked_cut(self, text: [u8], limit: Int, marker: [u8], size: Int) -> Bool {
-  @is_marked_cut_between(:bytes, text, limit, marker, size)
-}
-
 // Neither the output for the whole text nor that for the marker alone fits in the limit.
 pub spec fn Enclosed.lacks_room(self, text: [u8], limit: Int, marker: [u8]) -> Bool {
   min(@escaped(text).size, @escaped(marker).size) > min(limit, 1 << 48)
@@ -86,11 +77,6 @@ pub spec fn Enclosed.outer_closing(self) -> [u8] { @closing.outermost() }
 pub spec fn Enclosed.outer_replacement(self, byte: u8) -> [u8] {
   @scheme.passes.outer_code().spellings[byte]
 }
-
-// Openings and closings make no difference to these two.
-pub spec fn Enclosed.is_one_pass(self) -> Bool { @scheme.is_one_pass() }
-
-pub spec fn Enclosed.needs_lookahead(self) -> Bool { @scheme.needs_lookahead() }
 
 // The closing is, or begins with, what the rules say to write for some byte.
 pub spec fn reads_as_text(rules: [Rule], closing: [u8]) -> Bool {
@@ -136,15 +122,6 @@ proof fn enclosures_nest(inner: Enclosed, outer: Enclosed, both: Enclosed) {
     body = inner.scheme.escaped(text)
     passes.escaped_joins(outer.scheme.passes, inner.openings() + body, inner.closings())
   }
-}
-
-proof fn edges_are_all_that_is_added(enclosed: Enclosed) {
-  claim every byte: u8 {
-    enclosed.escaped([byte]).size
-      == enclosed.escaped([]).size + enclosed.scheme.escaped([byte]).size
-  }
-
-  passes.nothing_is_escaped(enclosed.scheme.passes)
 }
 
 // From the end of its opening, the outermost layer reads the text as `read`, and can go no further

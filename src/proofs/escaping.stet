@@ -54,15 +54,6 @@ pub spec fn Scheme.is_marked_cut_between(
     and @escaped(text[..between.end_of(text, size)] + marker).size > room
 }
 
-// The same two, for a caller who gives no unit.
-pub spec fn Scheme.is_cut(self, text: [u8], limit: Int, size: Int) -> Bool {
-  @is_cut_between(:bytes, text, limit, size)
-}
-
-pub spec fn Scheme.is_marked_cut(self, text: [u8], limit: Int, marker: [u8], size: Int) -> Bool {
-  @is_marked_cut_between(:bytes, text, limit, marker, size)
-}
-
 // Neither the whole text nor the marker alone fits in the limit.
 pub spec fn Scheme.lacks_room(self, text: [u8], limit: Int, marker: [u8]) -> Bool {
   min(@escaped(text).size, @escaped(marker).size) > min(limit, 1 << 48)
@@ -87,12 +78,6 @@ pub spec fn Scheme.is_fault(self, text: [u8], at: Size) -> Bool {
     and @could_write(text[..at])
     and every end in at + 1..=text.size { not @could_write(text[..end]) }
 }
-
-// All the layers are handled in one pass over the text. `new` and `then` claim when they are.
-pub spec fn Scheme.is_one_pass(self) -> Bool { @passes.is_one_pass() }
-
-// Some layer's rules overlap, as `has_overlap` says.
-pub spec fn Scheme.needs_lookahead(self) -> Bool { @passes.needs_lookahead() }
 
 // What's written for one byte begins what's written for another.
 pub spec fn has_overlap(rules: [Rule]) -> Bool {
