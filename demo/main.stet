@@ -27,9 +27,8 @@ fn main() {
     Console.print("within {limit}:  {stack.escape_up_to(note, limit).bytes.utf8_lossy()}")
   }
 
-  // The package cuts between bytes, and `first_bytes` moves that back to a whole character.
-  start = note.first_bytes(stack.fitting_size(note, 22))
-  Console.print("within 22: {stack.escape(start).utf8_lossy()}")
+  // Half of the é would fit, and `:characters` leaves it out.
+  Console.print("within 22: {stack.escape_up_to(note, 22, :characters).bytes.utf8_lossy()}")
 
   _ = stack.unescape(`2\" nails`) catch e { Console.print("refused:   {e}") }
 

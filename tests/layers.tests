@@ -110,6 +110,7 @@ test "a stack does what its layers do in turn, however it's put together" (seed:
     samples.damage(edit rng, edit text)
     read = stack.unescape(text) catch e {
       expect e.at < text.size
+      expect e.at == model.fault(model.bare_layers(inner + outer), text)
       text.truncate(e.at)
       stack.unescape(text)
     }

@@ -46,7 +46,7 @@ test "a marker isn't mistaken for the end of a sequence that the kept text begin
   expect crlf.unescape(cut.bytes) == "a\r\n".bytes
 }
 
-test "fitting_size_marked lets a caller keep characters whole" {
+test "fitting_size_marked counts bytes by default, and may stop inside a character" {
   percent = scheme_of(:percent)
   kept = percent.fitting_size_marked("café noir", 9, "cut")
   expect kept == 4

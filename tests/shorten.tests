@@ -26,7 +26,7 @@ test "a text can be shortened even if all of it would be too large" {
   expect nested(:csv, 100).escape_up_to(`ab"c`, each(2, 1000, 1 << 56)) == shortened("ab", 2)
 }
 
-test "fitting_size lets a caller keep characters whole" {
+test "fitting_size counts bytes by default, and may stop inside a character" {
   percent = scheme_of(:percent)
   expect percent.fitting_size("café", 8) == 4
   expect percent.escape("café".first_bytes(4)) == "caf".bytes
