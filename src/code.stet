@@ -49,23 +49,23 @@ pub fn Code.plain_bytes(self) -> [Bool; 256] {
 }
 
 // Returns the code that does this one's work and then `outer`'s, or none if it would have a
-// spelling of over `max_size` bytes.
-pub fn Code.then(self, outer: Code, max_size: u8) -> Code? {
+// spelling of over `max_spelling_size` bytes.
+pub fn Code.then(self, outer: Code, max_spelling_size: u8) -> Code? {
   claim if result is some(both) {
     every text: List<u8> { both.written(text) == outer.written(@written(text)) }
   }
 
   claim if result is some(both) { both.does_both(self, outer) }
   claim if result is none and outer.is_reversible() {
-    any byte: u8 { outer.written(@spellings[byte]).size > max_size }
+    any byte: u8 { outer.written(@spellings[byte]).size > max_spelling_size }
   }
 
   var both = Code()
   for byte, spelling in @spellings {
     proof written_size_is_sum(outer, spelling)
     proof if outer.is_reversible() { written_never_shrinks(outer, spelling) }
-    if spelling.size > max_size { return none }
-    if spelling.sum(part => outer.spelling(part).size) > max_size { return none }
+    if spelling.size > max_spelling_size { return none }
+    if spelling.sum(part => outer.spelling(part).size) > max_spelling_size { return none }
     both.spellings[byte] = spelling.flat_map(part => outer.spellings[part])
     proof written_is_flat_map(outer, spelling)
   }

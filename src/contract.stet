@@ -125,18 +125,18 @@ pub inline fn Contractor.contract<width>(
   special: u64,
   unread: u64,
   edit out: [u8],
-  source: ProofOnly<Source>,
+  input: ProofOnly<RowInput>,
 ) -> Contracted? {
   require out.size == row_size, 2 <= width <= max_width
-  proved require width == @width, @is_for(source.code), source.is_loaded(rows, special, unread)
+  proved require width == @width, @is_for(input.code), input.is_loaded(rows, special, unread)
   claim out.size == old out.size, if result is none { out == old out }
   claim if result is some(row) {
     row.output_size <= row_size and row.end < row_size + max_width
   }
 
-  claim if result is some(row) and row.end <= source.text.size {
-    source.code.written(out[..row.output_size])
-      == source.text[source.from..max(source.count(), row.end)]
+  claim if result is some(row) and row.end <= input.text.size {
+    input.code.written(out[..row.output_size])
+      == input.text[input.from..max(input.count(), row.end)]
   }
 
   starts = if width == 2 { pair_starts(special) } else { special }
@@ -166,14 +166,14 @@ pub inline fn Contractor.contract<width>(
     has_bit(unread & ~gaps, k) == (has_bit(unread, k) and not has_bit(gaps, k))
   }
 
-  proof if end <= source.text.size {
+  proof if end <= input.text.size {
     prove every k in 0..row_size {
-      if has_bit(starts, k) { @spells_at(source.code, rows, row[k], k) }
+      if has_bit(starts, k) { @spells_at(input.code, rows, row[k], k) }
     }
 
-    prove is_parsed(source, row, width, starts, unread & ~gaps)
-    kept_lanes_are_input(source, row, width, starts, unread & ~gaps, row_size)
-    prove source.count() + overhang(starts, width, source.count()) == max(source.count(), end)
+    prove is_parsed(input, row, width, starts, unread & ~gaps)
+    kept_lanes_are_input(input, row, width, starts, unread & ~gaps, row_size)
+    prove input.count() + overhang(starts, width, input.count()) == max(input.count(), end)
   }
 
   Contracted { end, output_size: close_gaps(row, unread & ~gaps, edit out) }

@@ -19,8 +19,8 @@ fn contracted<width>(code: Code, text: Str) -> (Size, Text)? {
   special = masks.bitmask_x64(k => not is_plain[padded[k]])
   shifted: [Row; max_width] = table_of(n => table_of(k => padded[n + k]))
   var out = List.filled(row_size, u8(0))
-  source: ProofOnly<Source> = proof_only(Source { code, text: padded, from: 0 })
-  row = try contractor.contract<width>(shifted, special, u64.max_value(), edit out, source)
+  input: ProofOnly<RowInput> = proof_only(RowInput { code, text: padded, from: 0 })
+  row = try contractor.contract<width>(shifted, special, u64.max_value(), edit out, input)
   (row.end, out[..row.output_size].utf8_lossy())
 }
 

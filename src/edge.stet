@@ -8,7 +8,7 @@ part proofs/edge
 import ./code { Code, no_spelling_is_empty, written_joins }
 import ./measure { Measure, max_size, too_large }
 import ./passes { Passes, layers_are_the_stack, measure_takes_layer, measures, total_is_size }
-import ./stack { are_reversible, through }
+import ./proofs/stack { are_reversible, through }
 
 // A stack's edge is kept spelled out up to this size for each layer, which is less than the layer's
 // tables take. Any other is measured again, a layer at a time, whenever the stack grows.

@@ -7,7 +7,7 @@ part proofs/lookahead
 
 import ./code { AnyText, Code, input_is_unique, no_spelling_is_empty, written_joins }
 import ./matcher { Matcher }
-import ./stack { has_no_longer_start, through }
+import ./proofs/stack { has_no_longer_start, through }
 
 // Returns that distance for one code, which is the size of its longest spelling. Returns none if
 // taking the longest one that matches can be a mistake, since there may then be no limit.

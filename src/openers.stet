@@ -2,7 +2,7 @@
 // then tries just those at each place, and not all 256.
 
 import ./code { Code }
-import ./stack { through }
+import ./proofs/stack { through }
 
 // For each byte, those whose output begins with it.
 pub type Openers { lists: List<List<u8>> } where lists.size == 256

@@ -14,12 +14,12 @@ import ./lookahead
 import ./measure { Fit, Measure, max_size, too_large }
 import ./openers { Openers, openers_join }
 import ./pieces { Source, min_parallel_size, piece_size }
+import ./proofs/stack {
+  agree, are_prefix_free, are_reversible, has_no_longer_start, is_best_reading, is_reading, through,
+}
 import ./reader { Reader }
 import ./rows { Short, first_lanes, load_field, row_size }
 import ./seams { Seams, are_bounds }
-import ./stack {
-  agree, are_prefix_free, are_reversible, has_no_longer_start, is_best_reading, is_reading, through,
-}
 import ./vectors { Filter }
 import ./writer { Writer, Written, slot_size }
 

@@ -12,11 +12,11 @@ import ./code {
   AnyText, Code, beginnings_are_shorter, no_spelling_is_empty, prefix_free_keeps_order,
   written_grows, written_joins, written_never_shrinks, written_run, written_splits,
 }
-import ./contract { Contractor, Source }
+import ./contract { Contractor, RowInput }
 import ./lookahead { is_greedy }
 import ./matcher { Matcher, is_longest_at, is_longest_prefix }
+import ./proofs/stack
 import ./rows { Density, Row, first_lanes, is_left, load, load_from, row_size, shift_down, store }
-import ./stack
 import ./tables { table_of }
 import ./vectors { Filter }
 
@@ -199,11 +199,11 @@ pub inline fn Reader.read_short(self, text: [u8], row: Row, special: u64, edit o
 
   shifted = [row, shift_down(row, 1), shift_down(row, 2), shift_down(row, 3)]
   lanes = first_lanes(text.size)
-  source: ProofOnly<Source> = proof_only(Source { code: @code, text, from: 0 })
+  input: ProofOnly<RowInput> = proof_only(RowInput { code: @code, text, from: 0 })
   done = try match @contractor.width {
-    2 => @contractor.contract<2>(shifted, special & lanes, lanes, edit out, source)
-    3 => @contractor.contract<3>(shifted, special & lanes, lanes, edit out, source)
-    4 => @contractor.contract<4>(shifted, special & lanes, lanes, edit out, source)
+    2 => @contractor.contract<2>(shifted, special & lanes, lanes, edit out, input)
+    3 => @contractor.contract<3>(shifted, special & lanes, lanes, edit out, input)
+    4 => @contractor.contract<4>(shifted, special & lanes, lanes, edit out, input)
     else => none
   }
 
@@ -346,10 +346,11 @@ inline fn Reader.read_row<width>(
       load_from(rest, 2, is_near_end),
       load_from(rest, 3, is_near_end),
     ]
-    source: ProofOnly<Source> = proof_only(Source { code: @code, text: rest, from: cursor.skipped })
+    input: ProofOnly<RowInput> =
+      proof_only(RowInput { code: @code, text: rest, from: cursor.skipped })
     spec before = out
     edit room = out[cursor.to..cursor.to + row_size]
-    if @contractor.contract<width>(shifted, left, unread, edit room, source) is some(row)
+    if @contractor.contract<width>(shifted, left, unread, edit room, input) is some(row)
         and (not is_near_end or row.end <= rest.size) {
       proof reading_goes_on(
         @code,

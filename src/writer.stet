@@ -62,13 +62,13 @@ pub fn Writer.new(take code: Code) -> Writer {
   Writer { longest: code.longest_size(), slack, expander, code, sizes, slots }
 }
 
-// Appends the escaped text, which the caller has found to be at most `max_size` bytes.
-pub fn Writer.append(self, edit out: List<u8>, text: [u8], max_size: Size) {
-  proved require @code.written(text).size <= max_size <= 1 << 48
+// Appends the escaped text, which the caller has found to be at most `size_bound` bytes.
+pub fn Writer.append(self, edit out: List<u8>, text: [u8], size_bound: Size) {
+  proved require @code.written(text).size <= size_bound <= 1 << 48
   claim out == old out + @code.written(text)
 
   start = out.size
-  out.grow_by(max_size + @slack, 0)
+  out.grow_by(size_bound + @slack, 0)
   written = @write(text, edit out[start..])
   out.truncate(start + written)
 }

@@ -18,7 +18,8 @@ fn plain_layers(layers: [List<Rule>], text: [u8]) -> List<u8> {
   out
 }
 
-// This begins with a layer that has no rules, so that even a lone format is read as a stack.
+// Unlike the one in sample_rules.stet, this begins with a layer that has no rules. So even a lone
+// format is a stack.
 fn stack_of(layers: [List<Rule>]) -> Scheme {
   var scheme = Scheme([])
   for rules in layers { scheme = scheme.then(Scheme(rules)) }

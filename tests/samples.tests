@@ -37,7 +37,7 @@ pub fn any_rules(edit rng: Rng) -> List<Rule> {
 }
 
 // Returns a text in which the bytes that the rules mention are anything from rare to all there is.
-pub fn any_text(edit rng: Rng, rules: [Rule], max_size: Size) -> List<u8> {
+pub fn any_text(edit rng: Rng, rules: [Rule], longest: Size) -> List<u8> {
   var mentioned = List<u8>()
   for _ in 0..1 + rng.below(6) {
     rule = rng.choice(rules) else break
@@ -47,7 +47,7 @@ pub fn any_text(edit rng: Rng, rules: [Rule], max_size: Size) -> List<u8> {
 
   rarity = [1, 2, 5, 20, 100][rng.below(5)]
   is_binary = rng.below(3) == 0
-  List.filled_by(rng.below(max_size + 1), _ => {
+  List.filled_by(rng.below(longest + 1), _ => {
     if rng.below(rarity) == 0 and rng.choice(mentioned) is some(byte) { return byte }
     if is_binary { u8(rng.below(256)) } else { u8('d' + rng.below(20)) }
   })

@@ -5,13 +5,13 @@ part of contract
 pub spec fn Contractor.is_for(self, code: Code) -> Bool { identical(@code, code) }
 
 // The text from a row's first lane on, of which the bytes before `from` have been read.
-pub spec data Source { code: Code, text: List<u8>, from: Int }
+pub spec data RowInput { code: Code, text: List<u8>, from: Int }
 
 // How many of the row's lanes hold text.
-pub spec fn Source.count(self) -> Int { min(@text.size, row_size) }
+pub spec fn RowInput.count(self) -> Int { min(@text.size, row_size) }
 
 // These are the rows and the masks that `contract` needs.
-pub spec fn Source.is_loaded(self, rows: [Row; max_width], special: u64, unread: u64) -> Bool {
+pub spec fn RowInput.is_loaded(self, rows: [Row; max_width], special: u64, unread: u64) -> Bool {
   0 <= @from <= @count()
     and (every n in 0..max_width, k in 0..row_size {
       k + n >= @text.size or rows[n][k] == @text[k + n]
@@ -48,12 +48,12 @@ spec fn overhang(starts: u64, width: Int, lane: Int) -> Int {
 
 // The lanes that are kept are the unread ones that no sequence covers, and each of those holds a
 // byte whose spelling is in the text there.
-spec fn is_parsed(source: Source, row: Row, width: Int, starts: u64, kept: u64) -> Bool {
-  0 <= source.from <= source.count() and 2 <= width <= max_width and every k in 0..row_size {
-    has_bit(kept, k) == (source.from <= k < source.count() and overhang(starts, width, k) == 0)
+spec fn is_parsed(input: RowInput, row: Row, width: Int, starts: u64, kept: u64) -> Bool {
+  0 <= input.from <= input.count() and 2 <= width <= max_width and every k in 0..row_size {
+    has_bit(kept, k) == (input.from <= k < input.count() and overhang(starts, width, k) == 0)
       and if has_bit(kept, k) {
-        source.code.is_at(source.text, k, row[k])
-          and source.code.spellings[row[k]].size == if has_bit(starts, k) { width } else { 1 }
+        input.code.is_at(input.text, k, row[k])
+          and input.code.spellings[row[k]].size == if has_bit(starts, k) { width } else { 1 }
       } else {
         not has_bit(starts, k)
       }
@@ -110,24 +110,24 @@ proof fn group_closes(
 }
 
 proof fn kept_lanes_are_input(
-  source: Source,
+  input: RowInput,
   row: Row,
   width: Int,
   starts: u64,
   kept: u64,
   count: Int,
 ) {
-  spec lane = count.clamp(source.from, source.count())
+  spec lane = count.clamp(input.from, input.count())
   spec end = lane + overhang(starts, width, lane)
 
-  require is_parsed(source, row, width, starts, kept), 0 <= count <= row_size
+  require is_parsed(input, row, width, starts, kept), 0 <= count <= row_size
   decreases count
 
-  claim end <= source.text.size,
-    source.code.written(kept_lanes(row, kept, count)) == source.text[source.from..end]
+  claim end <= input.text.size,
+    input.code.written(kept_lanes(row, kept, count)) == input.text[input.from..end]
 
   if count > 0 {
-    kept_lanes_are_input(source, row, width, starts, kept, count - 1)
-    written_grows(source.code, kept_lanes(row, kept, count - 1), row[count - 1])
+    kept_lanes_are_input(input, row, width, starts, kept, count - 1)
+    written_grows(input.code, kept_lanes(row, kept, count - 1), row[count - 1])
   }
 }

@@ -1,5 +1,4 @@
-// The terms and lemmas for the proofs about an Enclosed. A caller's own claims can use the pub
-// ones.
+// The terms and lemmas for the proofs about an Enclosed. A caller's claims can use the pub ones.
 
 part of escaping
 

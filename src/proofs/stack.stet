@@ -1,6 +1,6 @@
-// Says what a stack of codes does to a text. It's only for the proofs.
+// Says what a stack of codes does to a text.
 
-import ./code {
+import ../code {
   AnyText, Code, prefix_free_keeps_order, shared_pass_is_both, written_joins, written_never_shrinks,
 }
 
