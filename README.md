@@ -1,107 +1,101 @@
 # escaping
-A package that replaces reserved bytes with escape sequences, by rules that you define, and turns them back. You can stack schemes for text that passes through several formats, get the exact output size first, and cut the output to a limit, with a marker to show that it was cut. A layer can also put its text between quotes or tags, and read such a field back out of a document.
+This package is for exporters that put text inside another format, such as a note inside a CSV field or a JSON string. You say which bytes are reserved and what replaces each, and the package refuses rules that couldn't be reversed. It then escapes your text, tells you the exact size first, cuts the output to a limit, and reads it back. Formats can be stacked to any depth.
 
-Add it to your project with `stet add PATH/TO/THIS/FOLDER local/escaping`, and then:
-
-```stet
-import local/escaping { Rule, Scheme }
-
-fn main() {
-  csv = Scheme([Rule('"', `""`)])
-  json = Scheme([Rule('"', `\"`), Rule('\\', `\\`), Rule('\n', `\n`)])
-  stack = csv.then(json)  // A CSV field, inside a JSON string.
-
-  escaped = stack.escape(`2" nails`)
-  Console.print(escaped.utf8_lossy())                                 // 2\"\" nails
-  Console.print(stack.unescape(escaped).utf8_lossy())                 // 2" nails
-  Console.print("{stack.escaped_size(`2" nails`)}")                   // 11
-  Console.print(stack.escape_up_to(`2" nails`, 4).bytes.utf8_lossy()) // 2
-}
-```
-demo/main.stet does a little more, with JSON's control characters too. Build it with `stet build demo/main.stet -o tmp/demo`.
-
-| Call | What it does |
-|-|-|
-| `Scheme(rules)` | Builds a scheme. It fails with `:ambiguous`, which holds two inputs that would give the same text, or with `:conflicting_rules`. Build a scheme once, and keep it. |
-| `inner.then(outer)` | Stacks two schemes. The result is a scheme too. |
-| `escape(text)` | Returns the escaped bytes. |
-| `escaped_size(text)` | Returns their exact size, without writing them. |
-| `escape_up_to(text, limit)` | Returns as much as fits in `limit` bytes, and how much of the input that is. It never ends inside a sequence of any layer. |
-| `fitting_size(text, limit)` | Returns just how much of the input fits. |
-| `unescape(text)` | Returns the original bytes. It fails with `Malformed { at }` on any text that `escape` couldn't have written, so it isn't a parser for other programs' JSON or HTML. |
-| `escape_into(edit out, text)`, `unescape_into(edit out, text)` | Append to your list, and leave it alone if they fail. |
-
-- **Cuts are between bytes,** unless you ask for whole UTF-8 characters, as in `escape_up_to(text, limit, :characters)`. Every call that cuts, or says how much fits, takes that as its last argument. A cut that would fall inside a well-formed character then moves back to its start. Any other stays where it is, including among bytes that aren't well-formed UTF-8. Accents and emoji that are made of several characters get no special care.
-- **A limit is a `Size`,** from 0 to 2^56. Any other Int panics at your call, so test a remaining budget that could be negative.
-- **Each layer multiplies the output,** by up to the size of its longest replacement. `escape` and `escaped_size` fail with `TooLarge` above 2^48 bytes, but memory runs out long before that. With a deep stack and outside input, ask for the size first, or use `escape_up_to`. A stack that takes several passes also needs two buffers of up to the escaped text's size.
-- **Lookahead has costs.** A scheme needs lookahead if what it writes for one byte begins what it writes for another, as when LF becomes CR LF and CR is left alone. Unescaping may then need two more bytes of memory for each byte of text.
-- **A fault costs little,** with ordinary rules. On one core, a long text takes one to four times as long to refuse as it would to read. For common formats, a short one takes under a microsecond, or up to some tens of them in a stack that needs lookahead and takes several passes.
-- **Crafted rules can be quick on good text and slow to refuse.** That's if the longest replacement that matches can be the wrong one to take, as when `b` becomes `ab` and `c` becomes `bb`, so that `abb` stands for `ac`. Two layers that each need lookahead can combine into such rules. A fault then costs a search of the whole text, at 10 to 20 ns a byte for short replacements, which is up to twenty times as long as reading. Long ones that begin alike can make that hundreds of times.
-- **Rules from outside can be slow,** if they need lookahead and have long replacements. Crafted rules of 32 KB made `unescape` take 5 s for each MB, and 3 MB of them kept `Scheme(rules)` busy for five minutes. Building a stack also takes four times as long for twice the layers, and about a second for a thousand. So limit the size of such rules, or do the work in `tasks.isolated`, with limits on CPU time and memory.
-
-## Quotes and tags
-An `Enclosed` is a scheme whose layers each have an opening and a closing. Either may be empty. A layer doesn't escape its own, but the layers outside it do.
+## A first example
+Add the package to your project with `stet add PATH/TO/THIS/FOLDER local/escaping`. This program writes a quoted CSV field, cuts it to 20 bytes, and reads it back from the start of a row.
 
 ```stet
 import local/escaping { Enclosed, Rule }
+
+fn main() {
+  // A quote is doubled, and the field opens and closes with one.
+  csv = Enclosed([Rule('"', `""`)], `"`, `"`)
+  note = `2" nails, café door`
+  Console.print(csv.escape(note).utf8_lossy())                  // "2"" nails, café door"
+
+  // The marker shows that text was left out, and `:characters` keeps half of the é out.
+  cut = csv.escape_up_to_marked(note, 20, "...", :characters)
+  Console.print(cut.bytes.utf8_lossy())                         // "2"" nails, caf..."
+
+  field = csv.read_field(cut.bytes + `,"next"`)
+  Console.print("{field.bytes.utf8_lossy()} took {field.size}") // 2" nails, caf... took 19
+}
+```
+
+## Stacking formats
+An `Enclosed` puts its text between an opening and a closing, either of which may be empty. A `Scheme` only replaces bytes, so its calls have fewer ways to fail. Both stack with `then`, and `Enclosed.of` lets a `Scheme` join a stack of the other type. A layer doesn't escape its own opening and closing, but the layers outside it do.
+
+```stet
+import local/escaping { Enclosed, Rule, Scheme }
 
 fn main() {
   csv = Enclosed([Rule('"', `""`)], `"`, `"`)
   json = Enclosed([Rule('"', `\"`), Rule('\\', `\\`), Rule('\n', `\n`)], `"`, `"`)
-  stack = csv.then(json)
+  stack = csv.then(json)  // A CSV field, inside a JSON string.
 
-  Console.print(stack.escape(`2" nails`).utf8_lossy())                 // "\"2\"\" nails\""
-  Console.print(stack.escape_up_to(`2" nails`, 10).bytes.utf8_lossy()) // "\"2\""
+  escaped = stack.escape(`2" nails`)
+  Console.print(escaped.utf8_lossy())                 // "\"2\"\" nails\""
+  Console.print(stack.unescape(escaped).utf8_lossy()) // 2" nails
 
-  field = csv.read_field(`"a""b","c"`)
-  Console.print("{field.bytes.utf8_lossy()} took {field.size}")        // a"b took 6
+  percent = Scheme([Rule('%', "%25"), Rule('"', "%22"), Rule(' ', "%20")])
+  query = csv.then(Enclosed.of(percent))
+  Console.print(query.escape("a b").utf8_lossy())     // %22a%20b%22
 }
 ```
 
-It has all the calls above, and its sizes and limits include the openings and closings. It's a separate type so that `Scheme`'s calls gain no new failures.
+These three JSON rules leave out the other control characters, such as tab, which real JSON has to escape too. demo/main.stet has them all, and you can build it with `stet build demo/main.stet -o tmp/demo`.
 
-| Call | What's new |
-|-|-|
-| `Enclosed(rules, opening, closing)` | Builds a layer. It fails as `Scheme(rules)` does. If the closing isn't empty, it then fails with `:needs_lookahead`, which holds two bytes that show it, or with `:closing_reads_as(byte)` if the closing begins with what's written for that byte. |
-| `Enclosed.of(scheme)` | Lets a `Scheme` be stacked with these, as in `csv.then(Enclosed.of(percent))`. |
-| `escape_up_to`, `fitting_size` | A cut keeps every opening and closing. They fail with `TooSmall` if even empty input wouldn't fit. |
-| `unescape`, `unescape_into` | No opening or closing may be missing, and nothing may follow. `Malformed.at` is 0 if an opening is missing, and otherwise the last place where the closings could have come, which may be the text's end. |
-| `read_field(text)` | Returns the original bytes of the field that the text begins with, and the field's size in the text. It fails with the `Malformed` that `unescape(text)` would give, or with `NoClosing` if the outermost layer has none. |
-| `read_field_into(edit out, text)` | Appends those bytes and returns the size. It leaves your list alone if it fails. It grows the list with room to spare, so use it on one that you reuse or add to, and `read_field` for fields that you keep apart. |
-
-- **Put a separator after a field if its closing starts a replacement.** The outermost layer reads on for as long as it can, so CSV takes `"a""b"` for one field. That can't happen with a closing such as JSON's quote or `</td>`.
-- **Openings and closings multiply too.** Forty layers of CSV write two terabytes for empty input. Building such a stack, sizing its output and refusing a short text or a small limit never write that much. Those of over about 16 KB for each layer are worked out again by each call that writes or compares them, with a pass for each layer.
-
-## Marking a cut
-Shortened text looks complete to its reader, unless you end it with a marker. `Scheme` and `Enclosed` both have these calls, and the marker is any bytes.
-
-```stet
-import local/escaping { Enclosed, Rule }
-
-fn main() {
-  csv = Enclosed([Rule('"', `""`)], `"`, `"`)
-  note = "Do not ship before May"
-
-  Console.print(csv.escape_up_to_marked(note, 16, "...").bytes.utf8_lossy()) // "Do not ship..."
-  Console.print(csv.escape_up_to_marked(note, 24, "...").bytes.utf8_lossy()) // "Do not ship before May"
-}
-```
+## The calls
+Build a scheme once, and keep it. Both types have the calls below, and an `Enclosed` counts its openings and closings in every size and limit. `stet doc escaping.stet` gives the signatures.
 
 | Call | What it does |
 |-|-|
-| `escape_up_to_marked(text, limit, marker)` | Returns the whole output, unmarked, if that fits. Otherwise it keeps as much of the input as leaves room for the marker, which may be none, and puts the marker after it, inside every closing. `input_size` doesn't count the marker. |
-| `fitting_size_marked(text, limit, marker)` | Returns just that count. |
+| `inner.then(outer)` | Stacks two schemes into one. |
+| `escape(text)` | Returns the escaped bytes. |
+| `escaped_size(text)` | Returns their exact size, without writing them. |
+| `unescape(text)` | Returns the original bytes. |
+| `escape_into(edit out, text)`, `unescape_into(edit out, text)` | Append to your list, and leave its bytes alone if they fail. |
+| `escape_up_to(text, limit)` | Returns the `bytes` that fit in the limit, and the `input_size` that they stand for. |
+| `escape_up_to_marked(text, limit, marker)` | Does the same, and ends the text with the marker if any was left out. |
+| `fitting_size(text, limit)`, `fitting_size_marked(text, limit, marker)` | Return just the `input_size`. |
+| `read_field(text)` | Returns the original `bytes` of the field that the text begins with, and its `size` in the text. Only an `Enclosed` has this and the next. |
+| `read_field_into(edit out, text)` | Appends those bytes and returns the size, and leaves your list's bytes alone if it fails. |
 
-- **The marker is escaped like the text,** by every layer, so give it unescaped. Its escaped size is what counts against the limit.
-- **Both fail with `NoRoomForMarker`** if the text has to be cut and the marker wouldn't fit even alone. An `Enclosed` fails with `TooSmall` first, as it does without a marker. An empty marker gives the same answers as `escape_up_to` and `fitting_size`.
-- **Nothing takes a marker off.** `unescape` and `read_field` return it as part of the text, and can't tell it from a text that really ended that way.
-- **To keep UTF-8 characters whole,** add `:characters`. With quoted JSON, `escape_up_to_marked("café noir", 9, "...", :characters)` gives `"caf..."`. It fails just when the cut between bytes would.
+### Building
+`Scheme(rules)` fails with `:conflicting_rules` if a byte has two replacements. It fails with `:ambiguous`, which holds two inputs, if those would give the same text.
 
-## Speed
-Text is handled 64 bytes at a time. Where a row's replacements all have the format's usual size, of up to four bytes, shuffles open the gaps for them and close them again, as in CSV, JSON and percent-encoding. Other rows, such as those with HTML's entities or with few reserved bytes, are done by vector copies of the runs between sequences. Layers share one pass while their combined replacements stay within 16 bytes, and take a pass each if the text is thick with sequences.
+`Enclosed(rules, opening, closing)` first fails in those ways. If the closing isn't empty, it next fails with `:needs_lookahead` if what's written for one byte begins what's written for another, as when LF becomes CR LF and CR is left alone. Such rules are fine in a layer that has no closing. Last, it fails with `:closing_reads_as(byte)` if the closing begins with all that's written for that byte. The closing may be just the start of a replacement, as CSV's is.
 
-- **A short field** is usually handled inside one row. A new list for one has room for 64 bytes, so if you keep millions, append them to one list with `escape_into`.
-- **A text of 256 KB or more** is handled in pieces on all the idle cores, with a few MB of buffers. The answers are the same on any number of cores, and `STET_CORES=1` keeps it to one. This brings in the runtime's threads, which add about 1 MB to a program. A stack whose combined replacements are over 16 bytes is unescaped on one core. So is a stretch in which any two neighboring bytes could be inside one sequence, such as a run of CSV quotes or text that's all hex digits, and that takes a buffer of up to its own size.
+### Cutting
+A cut never ends inside an escape sequence of any layer, and keeps every opening and closing. An `Enclosed` fails with `TooSmall` if even empty input wouldn't fit.
+
+A cut falls between bytes, unless you pass `:characters` as the last argument. One that would fall inside a well-formed UTF-8 character then moves back to its start, and any other stays where it is. That never changes whether a cut fails. Accents and emoji that are made of several characters get no special care.
+
+A text that fits whole is returned unmarked, however large the marker is. Otherwise the marker follows the kept text, inside every closing, and `input_size` doesn't count it. Give the marker unescaped, since every layer escapes it, and its escaped size counts against the limit. If it wouldn't fit even alone, the call fails with `NoRoomForMarker`, unless it has failed with `TooSmall` first. Reading returns the marker as part of the text, and can't tell it from a text that really ended that way.
+
+### Reading
+`unescape` fails with `Malformed { at }` on any text that `escape` couldn't have written, such as `%41` for `A`, a missing opening or closing, or anything after the closing. So it isn't a parser for other programs' JSON or HTML. `at` is the end of the longest well-formed start. In an `Enclosed`, that's the last place where the closings could have come, or 0 if an opening is missing.
+
+`read_field` finds a field's end by the outermost layer alone, and fails with `NoClosing`, whatever the text, if that layer has no closing. Otherwise it fails with the `Malformed` that `unescape` would give.
+
+## Limits and costs
+### What a caller has to check
+- **After `read_field`, check that a separator or the document's end comes next.** A lost closing can pass unnoticed. Quoted CSV reads `"abc,"def"` as `abc,`, since the next field's opening passes for the closing.
+- **Write a separator after a field if its closing starts a replacement.** CSV takes `"a""b"` for one field. That can't happen with a closing such as JSON's quote or `</td>`.
+- **A limit is a `Size`,** from 0 to 2^56. Any other Int panics at your call, so test a remaining budget that could be negative.
+- **`SchemeError` can't be passed on to Python as it is.** An `export fn` has to catch it, and fail with a type of your own.
+
+### Memory
+- **Each layer multiplies the output,** by up to the size of its longest replacement. An output of over 2^48 bytes fails with `TooLarge`, and a limit above that counts as 2^48, but memory runs out long before. With a deep stack and outside input, ask for the size first, or use `escape_up_to`.
+- **Openings and closings multiply too.** Forty layers of quoted CSV write two terabytes for empty input. Building such a stack, sizing its output and refusing a short text or a small limit never write that much. Those of over about 16 KB for each layer are worked out again by each call that writes or compares them.
+- **Some schemes need buffers.** A stack that takes several passes needs two, of up to the escaped text's size. Rules that need lookahead may take two more bytes for each byte that's unescaped.
+- **A failed `unescape_into` keeps the room that it took,** although your list's bytes are as they were.
+- **Lists have room to spare.** A new list for a short field has room for 64 bytes, so if you keep millions, append them to one list with `escape_into`. Use `read_field_into` for a list that you reuse or add to, and `read_field` for fields that you keep apart. Those peak at most a fifth above what they would from `unescape`.
+
+### Time
+Text is handled 64 bytes at a time, by shuffles where the replacements have one size of up to four bytes, and otherwise by vector copies. Layers share one pass while their combined replacements stay within 16 bytes, and take a pass each if the text is thick with sequences.
+
+A text of 256 KB or more is handled on all the idle cores, with a few MB of buffers and the same answers. That adds about 1 MB to a program, and `STET_CORES=1` keeps it to one core. Unescaping uses one core for a stack whose combined replacements are over 16 bytes. It also does for a stretch that it can't split, such as a run of CSV quotes, which takes a buffer of up to its own size.
 
 bench/export.stet sizes, escapes, cuts and unescapes 85 MB of each kind of text below. These are its times in ms, on four cores of an EPYC with AVX-512. With only AVX2, the whole export takes twice as long, and on one core the documents do. To time your own machine, build it as you would the demo.
 
@@ -123,53 +117,37 @@ bench/main.stet times each call by itself. These are GB of unescaped text a seco
 | HTML | 1.7, 0.9, 0.3 | 32, 7.6, 2.0 | 37, 4.5, 1.3 |
 | CSV in JSON | 0.8, 0.5, 0.2 | 27, 6.4, 4.4 | 32, 3.7, 2.8 |
 
-`read_field` takes time for the field alone, however much follows it. It finds the end by the same shuffles, on one core, and a stack then unescapes the field. In bench/enclosed.stet, it takes one to three times as long as `unescape` for notes and documents, and 40 to 200 ns for a short field. Fields that you keep take about as much memory as they would from `unescape`, or less.
-
-A marked cut takes time for its limit, however large the text or the marker is. It measures what it keeps twice, so `fitting_size_marked` takes twice as long as `fitting_size` for a text that's cut. For JSON, `escape_up_to_marked` took 30 to 50 ns for a short field, and up to a third longer than `escape_up_to` for notes and documents.
+- **A cut takes time for its limit,** however large the text or the marker is. A marked cut measures what it keeps twice, which adds up to a third to a long cut of JSON, and doubles the time of `fitting_size`.
+- **`read_field` takes time for the field alone,** however much follows it. That's 40 to 200 ns for a short field, and one to three times as long as `unescape` for a long one.
+- **A fault costs little, with ordinary rules.** On one core, a long text takes one to four times as long to refuse as to read. In common formats, a short one takes under a microsecond, or some tens of them in a stack that needs lookahead and takes several passes.
+- **Crafted rules can be quick on good text and slow to refuse.** That's if the longest replacement that matches can be the wrong one, as when `b` becomes `ab` and `c` becomes `bb`, so that `abb` stands for `ac`. Two layers that each need lookahead can combine into such rules. A fault then costs up to twenty times as much as reading, or hundreds of times with long replacements that begin alike.
+- **Rules from outside can be slow,** if they need lookahead and have long replacements. Crafted rules of 32 KB made `unescape` take 5 s for each MB, and 3 MB of them kept `Scheme(rules)` busy for five minutes. Twice the layers take four times as long to stack, and a thousand take about a second. So limit the size of such rules, or do the work in `tasks.isolated`, with limits on CPU time and memory.
 
 ## What's proved
-These hold for any rules, any number of layers and any text. They're proved of the code that runs, including its shuffles and its pieces on several cores.
-- **Your rules are followed.** `escape` replaces each reserved byte as its rule says, and touches no other. A stack gives what its layers would in turn.
-- **Unescaping gives back the original bytes,** whether you take off all the layers at once or one at a time.
-- **`unescape` refuses just the text that the scheme couldn't have written.** `Malformed.at` is the end of the longest start that it could have written, in every stack.
-- **`Scheme(rules)` refuses rules just when they conflict or are ambiguous.** The byte in `:conflicting_rules` does have two replacements, and the two inputs in `:ambiguous` do differ, and do give the same text.
-- **Sizes are exact.** `TooLarge` comes just when the output would be over 2^48 bytes.
-- **A cut keeps to its limit, and never ends inside a sequence of any layer.** It's the whole output for a start of your text, and no longer start would have fitted. `fitting_size` finds the same place. A limit above 2^48 counts as 2^48.
-- **`escape_into` and `unescape_into` append just that output,** and leave your list alone if they fail.
-- **No call panics or runs forever.** Every index and sum is proved safe. A build still checks some of them as it runs, and `stet add` counts a few as unproved, since their proofs rest on the claims. None of those checks can fail, and a program that says `must not panic` or `must terminate` can be released with any of the calls. Its first release takes a minute or so to prove that for itself.
+These hold for both types, with any rules, any number of layers and any text. They're proved of the code that runs, including its shuffles and its work on several cores.
+- **Your rules are followed.** A layer writes its opening, the text with each reserved byte replaced and no other touched, and its closing. A stack gives what its layers would in turn.
+- **Unescaping gives back the original bytes.** A `Scheme`'s layers can also be taken off one at a time.
+- **A layer is refused just for the reasons under "Building".** The bytes or inputs in the refusal do show the reason, and the closing's two reasons come last, in that order.
+- **Sizes are exact,** and `TooLarge` comes just when the output would be over 2^48 bytes.
+- **`unescape` refuses just the text that the scheme couldn't have written,** and `Malformed.at` is as "Reading" says, in every stack.
+- **A cut is the whole output for the longest start of your text that fits the limit.** So it's properly closed, and never ends inside a sequence. `fitting_size` finds the same place, and `TooSmall` comes just when empty input wouldn't fit.
+- **A marked cut ends its text with your whole marker just when it left something out.** It keeps to its limit, and no longer start would have left room for the marker. It fails just when neither the whole text nor the marker alone would fit. `fitting_size_marked` finds the same place, and an empty marker gives a plain cut.
+- **A cut with `:characters` never splits a well-formed character,** and leaves out none that would have fitted next.
+- **No text can break out of its enclosure, when `read_field` reads it.** If the outermost layer has a closing, you get your bytes back, and reading stops at the field's end. What follows only matters if it turns that closing into an escape sequence.
+- **`read_field` accepts only a field that the scheme could have written,** and places a fault by the same rule as `unescape`.
+- **The calls that append add just their output,** and leave your list's bytes alone if they fail.
+- **No call panics or runs forever.** A build still checks some indexes and sums as it runs, and `stet add` counts a few as unproved, since their proofs rest on the claims. None of those checks can fail.
 
-With openings and closings, it's still proved that unescaping gives back the original bytes, that sizes are exact, that a cut keeps the longest start that fits, that appending adds just the output, and that no call panics or runs forever. These are proved too:
-- **A layer writes its opening, the escaped text and its closing,** and a stack gives what its layers would in turn.
-- **A layer is refused just for the reasons under "Quotes and tags", in that order,** and the bytes in the refusal do show the reason.
-- **A cut is properly closed.** `TooSmall` comes just when the output for empty input is over the limit.
-- **`unescape` refuses just the text that the scheme couldn't have written.** `Malformed.at` is 0 if an opening is missing. Otherwise it's the last place where the closings could have come.
-- **No text can break out of its enclosure, when `read_field` reads it.** If the outermost layer has a closing, you get your bytes back, and reading stops at the field's end. What follows only matters if it turns that closing into an escape sequence, as a quote does straight after a CSV field.
-- **`read_field` accepts only a field that the scheme could have written.** Its `Malformed.at` keeps the same rule as `unescape`'s, so it's the same offset.
+The claims are on the public functions, in escaping.stet and its parts, and proved.stet has those that are about several calls. Their terms are defined in src/proofs. `stet doc FILE --code` prints a file without its proofs.
 
-These are proved of a cut with a marker, with or without openings and closings:
-- **Shortened output ends its text with your whole marker, and output that left nothing out never gains one.** If the whole text fits, you get its usual output. Otherwise the kept bytes and the marker are escaped together, as one text. Either way the output keeps to its limit, and unescapes to just those bytes.
-- **No longer start would have left room for the marker.** `fitting_size_marked` finds the same place.
-- **It fails just when neither the whole text nor the marker alone would fit.** That's `TooSmall` if the output for empty input is over the limit, and otherwise `NoRoomForMarker`.
-- **An empty marker gives what `escape_up_to` does.**
-
-All of that is proved of cuts that keep characters whole too, with "start" meaning one that doesn't end inside a well-formed UTF-8 character. So **such a cut never splits a character, and leaves out none that would have fitted next.**
-
-The claims are on the functions in escaping.stet and enclosed.stet, and proved.stet has those that are about several calls. `stet doc FILE --code` prints a file without its proofs.
-
-### Where the proofs stop
-- **They don't know your format.** Another program's reader is only safe if your rules suit it. A `<td>` layer that writes `<` as `\<` and `\` as `\\` is accepted, but a `</td>` in its text would still end the cell in a browser.
-- **Running out of memory** can still stop your program. A deep stack, or a long replacement, can ask for far more than the text's size.
-- **They say nothing about time.** A shortcut that was never taken would pass them.
-- **They trust Stet** and its standard library, including that the compiler turns rows into the right vector instructions, and that work on several cores gives a plain loop's result.
+The proofs don't know your format, so another program's reader is only safe if your rules suit it. A `<td>` layer that writes `<` as `\<` and `\` as `\\` is accepted, but a `</td>` in its text would still end the cell in a browser. They say nothing about time, and running out of memory can still stop your program. They also trust Stet, its standard library, and the vector instructions and threads that it makes of the code.
 
 ## What's only tested
-- The wording of the failures' messages, and that they never show two different inputs alike.
-- That `read_field` takes no time for what follows the field, and that a deep stack's openings and closings aren't written until they're needed.
-- That a cut takes no time for the rest of a huge text or marker, with whole characters too.
-- That a refusal takes at most five times as long as reading, which test/refusals.sh times for a thousand cases.
-- That kept fields peak at most a fifth above unescaped ones, which test/memory.sh measures from empty fields up to 100 MB.
-- That a separate program which must not panic, or must terminate, can be released. slow/strict.sh tries that with every call, and isn't run by `stet test`.
-- That the shuffles' tables fit common formats, so that those take the quick path. Speed itself is only measured, by bench/.
-- That a real build does what the source says. test/large.sh compares one with a plain loop, on megabytes of text, with cuts, markers, faults, fields and a thousand layers. It does so on one core and on several, with and without AVX-512 if the machine has it.
-
-The tests also compare each call with the plain version in tests/model.tests, on real formats and generated ones, alone and stacked, with whole and damaged text. That would catch a claim that says the wrong thing.
+Run the tests with `stet test --scripts`. They compare each call with the plain version in tests/model.tests, on real and generated formats, with whole and damaged text. That would catch a claim that says the wrong thing. These have no proof:
+- The failures' messages are worded as they should be, and never show two different inputs alike.
+- A cut takes no time for the rest of a huge text or marker, nor `read_field` for what follows the field. A deep stack's openings and closings aren't written until they're needed, so it refuses a short text at once.
+- With ordinary rules, a refusal takes at most five times as long as reading. test/refusals.sh times a thousand cases.
+- Kept fields peak at most a fifth above unescaped ones. test/memory.sh measures that from empty fields up to 100 MB.
+- The shuffles' tables fit common formats, so those take the quick path. Speed itself is only measured, by bench/.
+- A real build does what the source says. test/large.sh compares one with a plain loop on megabytes of text, on one core and on several, with and without AVX-512 if the machine has it.
+- A program that says `must not panic` or `must terminate` can be released with any of the calls. Its first release takes a minute or so. slow/strict.sh tries that, and isn't run by `stet test`.
