@@ -30,6 +30,9 @@ pub type Edge {
 
 pub spec fn Edge.text(self) -> [u8] { edge_of(@side, @layers, @parts) }
 
+// This is `outermost` for a `proved require`, which mustn't call ordinary code. See escaping.stet.
+pub spec fn Edge.outer_part(self) -> [u8] { @parts[@parts.size - 1] }
+
 pub spec fn Edge.is_for(self, passes: Passes) -> Bool { identical(@layers, passes.layers()) }
 
 // Returns the edge of a stack in which only the outermost layer has a part.

@@ -136,7 +136,7 @@ spec fn Enclosed.stops_at(self, text: [u8], read: [u8], end: Int) -> Bool {
 
 // The outermost layer has a closing, and the text begins with its opening.
 spec fn Enclosed.is_opened(self, text: [u8]) -> Bool {
-  @outer_closing().size > 0 and @opening.outermost().is_prefix_of(text)
+  @closing.outer_part().size > 0 and @opening.outer_part().is_prefix_of(text)
 }
 
 // What's been appended to `before` is the bytes of the text's field, which takes up `size`.
