@@ -70,11 +70,9 @@ inline fn Enclosed.read_lone_field(self, edit out: List<u8>, text: [u8]) -> Size
   opening_size = @opening.outermost().size
   stop = @scheme.passes.outermost().append_start(edit out, text[opening_size..])
   end = opening_size + stop.size
-  prove @stops_at(text, stop.input, end)
   proof one_layer_is_all(self, stop.input)
   if @field_size(text, end) is some(size) { return size }
 
-  proof lone_fault_is_at_stop(self, text, out[start..], end)
   proof field_is_only_at_stop(self, text, stop.input, end, end)
   out.truncate(start)
   fail Malformed { at: end }
@@ -91,7 +89,6 @@ inline fn Enclosed.read_stacked_field(self, edit out: List<u8>, text: [u8]) -> S
   opening_size = @opening.outermost().size
   stop = @scheme.passes.outermost().skip_start(edit out, text[opening_size..])
   end = opening_size + stop.size
-  prove @stops_at(text, stop.input, end)
   size = @field_size(text, end) else {
     at = @find_fault(text[..end], [])
     proof field_is_only_at_stop(self, text, stop.input, end, at)
@@ -99,11 +96,7 @@ inline fn Enclosed.read_stacked_field(self, edit out: List<u8>, text: [u8]) -> S
   }
 
   proof starts_end_by_stop(self, text, stop.input, end)
-  @unescape_or_refuse(edit out, text[..size], end) catch e {
-    proof field_is_only_at_stop(self, text, stop.input, end, e.at)
-    fail e
-  }
-
+  @unescape_or_refuse(edit out, text[..size], end)
   size
 }
 

@@ -13,7 +13,6 @@ pub fn Openers.new(code: Code) -> Openers {
 
   var lists = List.filled(256, List<u8>())
   for byte, spelling in code.spellings { lists[spelling[0]].push(u8(byte)) }
-  prove every byte: u8 { through([code], [byte]) == code.spellings[byte] }
 
   Openers { lists }
 }

@@ -148,17 +148,12 @@ fn Passes.measure_inside(self, outer: Passes) -> Measure {
 
   var measure = outer.measure
   for at, writer in reverse @writers {
+    // The measure is that of the passes taken so far, and all that lies outside them.
     invariant measures(measure, inner_codes[at..] + outer_codes)
 
     spec before = measure
-    prove identical(writer.code, inner_codes[at])
-    proof no_spelling_is_empty(writer.code)
     measure = measure.after(writer.code)
     proof measure_takes_layer(before, inner_codes[at + 1..] + outer_codes, writer.code, measure)
-    prove identical(
-      [writer.code] + (inner_codes[at + 1..] + outer_codes),
-      inner_codes[at..] + outer_codes,
-    )
   }
 
   measure

@@ -253,14 +253,6 @@ proof fn field_is_only_at_stop(enclosed: Enclosed, text: [u8], read: [u8], end: 
   }
 }
 
-proof fn lone_fault_is_at_stop(enclosed: Enclosed, text: [u8], read: List<u8>, end: Size) {
-  require enclosed.scheme.passes.layers().size == 1, enclosed.stops_at(text, read, end)
-  claim enclosed.is_fault(text[..end], end)
-
-  one_layer_is_all(enclosed, read)
-  prove enclosed.escaped(read) == text[..end] + enclosed.closings()
-}
-
 proof fn fault_is_before_stop(enclosed: Enclosed, text: [u8], read: [u8], end: Int, at: Size) {
   require enclosed.stops_at(text, read, end), enclosed.is_fault(text[..end], at)
   claim enclosed.is_fault(text, at)

@@ -147,8 +147,6 @@ proof fn stacks_join(codes: [Code], both: Openers, inner: Passes, outer: Passes)
 
   claim every byte: u8 {
     through(codes, [byte]) == outer.escaped(inner.escaped([byte]))
-  } by {
-    stack.through_both(inner_codes, outer_codes, [byte])
   }
 
   claim agree(codes, inner.layers() + outer.layers())
@@ -182,9 +180,6 @@ proof fn reading_serves(passes: Passes, text: [u8], input: [u8], is_whole: Bool)
   claim is_reading(codes_written(passes.writers), text, input, is_whole)
 
   layers_are_the_stack(passes, input)
-  prove every other: AnyText { is_whole or passes.escaped(other.bytes) != text } by {
-    layers_are_the_stack(passes, other.bytes)
-  }
 }
 
 // Any input whose output begins with this one's has the same first `count` bytes.
